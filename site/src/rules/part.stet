@@ -1,0 +1,53 @@
+// Stems that have been kept together, and everywhere that they've been.
+import json { Json }
+import ./aging { Celsius, Life, Pace }
+
+pub table Place | label: Str | whereabouts: Str {
+  intake        | "Intake"   | "at intake"
+  cooler        | "Cooler"   | "in the cooler"
+  bunching      | "Bunching" | "in bunching"
+  dock          | "Dock"     | "on the dock"
+  truck         | "Truck"    | "in the truck"
+}
+
+// A time, in minutes since 1970 began, up to the end of the year 9999.
+pub type Minute = Int where 0 <= it < 4_223_371_680
+
+// A stay records its own pace, so a later change to a temperature or a rate can't alter the past.
+pub data Climate { place: Place, celsius: Celsius, pace: Pace }
+pub data Stay { climate: Climate, since: Minute, minutes: Size = 0 }
+
+pub fn Stay.life_used(self) -> Life { @minutes * @climate.pace }
+
+// `card` is the id of the card that these stems are on.
+pub data Part { card: Int, stems: Stems, past: List<Stay> = [], stay: Stay }
+
+pub type Stems = Int where 1 <= it <= 1_000_000, "Enter a whole number from 1 to 1,000,000."
+
+pub Place is Json
+pub Climate is Json
+pub Stay is Json
+pub Part is Json
+
+pub fn Part.life_used(self) -> Life { @past.sum(stay => stay.life_used()) + @stay.life_used() }
+
+pub fn Part.history(self) -> List<Stay> { @past + [@stay] }
+
+pub fn Part.aged(self, minutes: Size) -> Part {
+  claim result.life_used() == @life_used() + minutes * @stay.climate.pace
+  claim result.life_used() >= @life_used()
+
+  Part { ..self, stay: Stay { ..@stay, minutes: @stay.minutes + minutes } }
+}
+
+pub fn Part.moved(self, climate: Climate, now: Minute) -> Part {
+  claim result.life_used() == @life_used()
+  claim result.stay.climate == climate
+  claim result.stems == @stems and result.card == @card
+
+  if climate == @stay.climate { return self }
+
+  // A stay that took no time, as when a card is dropped in the wrong column, isn't worth keeping.
+  past = if @stay.minutes == 0 { @past } else { @history() }
+  Part { ..self, past, stay: Stay { climate, since: now } }
+}
