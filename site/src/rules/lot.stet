@@ -1,0 +1,90 @@
+// One delivery from a grower, and the parts that it has been split into.
+import json { Json }
+import ./aging { Celsius, Days, Life, Variety, life_of }
+import ./part { Climate, Minute, Part, Place, Stay, Stems }
+
+pub type Lot {
+  pub readonly number: Int,
+  pub variety: Variety,
+  pub readonly grower: Text,
+  pub readonly stems: Stems,
+  pub readonly fresh_days: Days,
+  pub readonly parts: List<Part>,
+}
+  // However a lot is split, its parts add up to the stems that came in.
+  claim @parts.sum(part => part.stems) == @stems
+
+pub Lot is Json
+
+pub data Delivery { variety: Variety, grower: Text, stems: Stems, fresh_days: Days }
+
+pub fn Lot.new(number: Int, delivery: Delivery, card: Int, celsius: Celsius, now: Minute) -> Lot {
+  claim result.stems == delivery.stems
+
+  Delivery { variety, grower, stems, fresh_days } = delivery
+  stay = Stay { climate: climate_for(variety, :intake, celsius), since: now }
+  Lot { number, variety, grower, stems, fresh_days, parts: [Part { card, stems, stay }] }
+}
+
+pub fn climate_for(variety: Variety, place: Place, celsius: Celsius) -> Climate {
+  Climate { place, celsius, pace: variety.curve.pace(celsius) }
+}
+
+pub fn Lot.life_left(self, part: Part) -> Life { max(0, life_of(@fresh_days) - part.life_used()) }
+
+pub spec fn is_as_fresh(after: Lot, before: Lot) -> Bool {
+  after.stems == before.stems
+    and after.parts.size == before.parts.size
+    and every i, part in before.parts { after.life_left(after.parts[i]) == before.life_left(part) }
+}
+
+pub spec fn is_no_fresher(after: Lot, before: Lot) -> Bool {
+  after.stems == before.stems
+    and after.parts.size == before.parts.size
+    and every i, part in before.parts { after.life_left(after.parts[i]) <= before.life_left(part) }
+}
+
+pub fn Lot.aged(self, minutes: Size) -> Lot {
+  claim is_no_fresher(result, self)
+
+  Lot { ..self, parts: @parts.map(part => part.aged(minutes)) }
+}
+
+// Puts the parts that are on any of these cards in a place.
+pub fn Lot.moved(self, cards: [Int], place: Place, celsius: Celsius, now: Minute) -> Lot {
+  claim is_as_fresh(result, self)
+
+  climate = climate_for(@variety, place, celsius)
+  parts = @parts.map(part => if cards.has(part.card) { part.moved(climate, now) } else { part })
+  Lot { ..self, parts }
+}
+
+// Takes some of a part's stems for another card.
+pub fn Lot.split(edit self, index: Size, stems: Stems, card: Int) {
+  require index < @parts.size and stems < @parts[index].stems
+  spec whole = old @parts[index]
+  claim @parts.size == old @parts.size + 1
+  claim identical(self, Lot { ..old self, parts: @parts })
+
+  // Both halves have all of the history.
+  claim @parts[index] == Part { ..whole, stems: whole.stems - stems }
+  claim @parts.last() == Part { ..whole, stems, card }
+  claim every i, part in old @parts { i == index or @parts[i] == part }
+
+  piece = Part { ..@parts[index], stems, card }
+  @parts[index].stems -= stems
+  @parts.push(piece)
+}
+
+// Hands a whole part over to another card.
+pub fn Lot.hand_over(edit self, index: Size, card: Int) {
+  require index < @parts.size
+  claim is_as_fresh(self, old self)
+
+  @parts[index].card = card
+}
+
+// A whole lot goes by its number, and its parts by 104.1, 104.2 and so on.
+pub fn Lot.code(self, index: Size) -> Text {
+  if @parts.size == 1 { "{@number}" } else { "{@number}.{index + 1}" }
+}
