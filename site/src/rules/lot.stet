@@ -1,7 +1,7 @@
 // One delivery from a grower, and the parts that it has been split into.
 import json { Json }
 import ./aging { Celsius, Days, Life, Variety, life_of }
-import ./part { Climate, Minute, Part, Place, Stay, Stems }
+import ./part { Climate, Minute, Part, Place, Stay, Stems, used_by }
 
 pub type Lot {
   pub readonly number: Int,
@@ -30,18 +30,24 @@ pub fn climate_for(variety: Variety, place: Place, celsius: Celsius) -> Climate 
   Climate { place, celsius, pace: variety.curve.pace(celsius) }
 }
 
-pub fn Lot.life_left(self, part: Part) -> Life { max(0, life_of(@fresh_days) - part.life_used()) }
+pub spec fn left_in(lot: Lot, part: Part) -> Int { max(0, life_of(lot.fresh_days) - used_by(part)) }
+
+pub fn Lot.life_left(self, part: Part) -> Life {
+  claim result == left_in(self, part)
+
+  max(0, life_of(@fresh_days) - part.life_used())
+}
 
 pub spec fn is_as_fresh(after: Lot, before: Lot) -> Bool {
   after.stems == before.stems
     and after.parts.size == before.parts.size
-    and every i, part in before.parts { after.life_left(after.parts[i]) == before.life_left(part) }
+    and every i, part in before.parts { left_in(after, after.parts[i]) == left_in(before, part) }
 }
 
 pub spec fn is_no_fresher(after: Lot, before: Lot) -> Bool {
   after.stems == before.stems
     and after.parts.size == before.parts.size
-    and every i, part in before.parts { after.life_left(after.parts[i]) <= before.life_left(part) }
+    and every i, part in before.parts { left_in(after, after.parts[i]) <= left_in(before, part) }
 }
 
 pub fn Lot.aged(self, minutes: Size) -> Lot {

@@ -29,19 +29,29 @@ pub Climate is Json
 pub Stay is Json
 pub Part is Json
 
-pub fn Part.life_used(self) -> Life { @past.sum(stay => stay.life_used()) + @stay.life_used() }
+// Claims use this, since its arithmetic can't overflow.
+pub spec fn used_by(part: Part) -> Int {
+  part.past.sum(stay => stay.minutes * stay.climate.pace)
+    + part.stay.minutes * part.stay.climate.pace
+}
+
+pub fn Part.life_used(self) -> Life {
+  claim result == used_by(self)
+
+  @past.sum(stay => stay.life_used()) + @stay.life_used()
+}
 
 pub fn Part.history(self) -> List<Stay> { @past + [@stay] }
 
 pub fn Part.aged(self, minutes: Size) -> Part {
-  claim result.life_used() == @life_used() + minutes * @stay.climate.pace
-  claim result.life_used() >= @life_used()
+  claim used_by(result) == used_by(self) + minutes * @stay.climate.pace
+  claim used_by(result) >= used_by(self)
 
   Part { ..self, stay: Stay { ..@stay, minutes: @stay.minutes + minutes } }
 }
 
 pub fn Part.moved(self, climate: Climate, now: Minute) -> Part {
-  claim result.life_used() == @life_used()
+  claim used_by(result) == used_by(self)
   claim result.stay.climate == climate
   claim result.stems == @stems and result.card == @card
 
