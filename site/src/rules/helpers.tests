@@ -1,6 +1,8 @@
 // Two varieties with round numbers. The rose starts with less life, but the tulip minds warmth
 // more.
 import ./aging { Curve, Variety }
+import ./board { Board }
+import ./lot { Delivery }
 import ./reach { Customer }
 
 pub const rose = Variety {
@@ -38,4 +40,23 @@ pub const paris = Customer {
   journey_hours: 0,
   journey_celsius: 10,
   minimum_days: 5.0,
+}
+
+// Card 1 has 500 roses and card 2 has 300 tulips, both at intake. The places are at 10, 0, 20, 30
+// and 10 °C.
+pub fn small_board() -> Board {
+  var board = Board([rose, tulip], [paris, oslo])
+  board.set_celsius(:intake, 10)
+  board.set_celsius(:cooler, 0)
+  board.set_celsius(:bunching, 20)
+  board.set_celsius(:dock, 30)
+  board.set_celsius(:truck, 10)
+  _ = board.receive(Delivery { variety: rose, grower: "Berg", stems: 500, fresh_days: 9.0 })
+  _ = board.receive(Delivery { variety: tulip, grower: "Smit", stems: 300, fresh_days: 10.0 })
+  board
+}
+
+// The life of each flower on a card, in hundredths of a day.
+pub fn lives(board: Board, card_id: Int) -> List<Int> {
+  board.flowers_on(card_id).map(flower => flower.life / 14_400)
 }

@@ -2,10 +2,11 @@
 import json { Json }
 import ./aging { Celsius, Days, Life, Variety, life_of }
 import ./part { Climate, Minute, Part, Place, Stay, Stems, used_by }
+import ./reach { Flower }
 
 pub type Lot {
   pub readonly number: Int,
-  pub variety: Variety,
+  pub readonly variety: Variety,
   pub readonly grower: Text,
   pub readonly stems: Stems,
   pub readonly fresh_days: Days,
@@ -93,4 +94,26 @@ pub fn Lot.hand_over(edit self, index: Size, card: Int) {
 // A whole lot goes by its number, and its parts by 104.1, 104.2 and so on.
 pub fn Lot.code(self, index: Size) -> Text {
   if @parts.size == 1 { "{@number}" } else { "{@number}.{index + 1}" }
+}
+
+pub fn Lot.with_variety(self, variety: Variety) -> Lot {
+  claim is_as_fresh(result, self)
+
+  Lot { ..self, variety }
+}
+
+pub fn Lot.flower(self, index: Size) -> Flower {
+  require index < @parts.size
+  claim result.life == left_in(self, @parts[index])
+
+  part = @parts[index]
+  Flower {
+    code: @code(index),
+    lot_number: @number,
+    part_index: index,
+    variety: @variety,
+    stems: part.stems,
+    life: @life_left(part),
+    climate: part.stay.climate,
+  }
 }

@@ -1,0 +1,174 @@
+// The whole board, and each change that can be made to it.
+import json { Json }
+import extra/sortable/moves { Move }
+import ./aging { Celsius, Variety }
+import ./card { Card, Departure, Outcome, Refusal }
+import ./lot { Delivery, Lot, is_as_fresh, is_no_fresher }
+import ./part { Minute, Place }
+import ./reach { Customer, Flower, can_reach, is_fit_after, weakest_on_arrival }
+
+pub type Board {
+  pub readonly now: Minute = 0,
+  temperatures: [Celsius; 5] = [14, 2, 16, 22, 5],
+  pub readonly varieties: List<Variety>,
+  pub readonly customers: List<Customer>,
+  pub readonly lots: List<Lot> = [],
+  pub readonly cards: List<Card> = [],
+  last_card_id: Int = 0,
+  last_lot_number: Int = 100,
+}
+
+pub Board is Json
+
+pub fn Board.new(varieties: [Variety], customers: [Customer]) -> Board {
+  Board { varieties, customers }
+}
+
+spec fn keeps_life(after: [Lot], before: [Lot]) -> Bool {
+  after.size == before.size and every i, lot in before { is_as_fresh(after[i], lot) }
+}
+
+pub fn Board.celsius(self, place: Place) -> Celsius { @temperatures[Int(place)] }
+
+pub fn Board.flowers_on(self, card_id: Int) -> List<Flower> {
+  var flowers = List<Flower>()
+  for lot in @lots {
+    for index, part in lot.parts {
+      if part.card == card_id { flowers.push(lot.flower(index)) }
+    }
+  }
+
+  flowers
+}
+
+fn Board.find_card(self, id: Int) -> Size {
+  @cards.find_where(card => card.id == id and card.departure is none) else fail Refusal.card_gone
+}
+
+// If the clock has been set back, nothing grows younger, and aging goes on from the new time.
+pub fn Board.advance_to(edit self, now: Minute) {
+  claim @lots.size == old @lots.size
+  claim every i, lot in old @lots { is_no_fresher(@lots[i], lot) }
+
+  elapsed = max(0, now - @now)
+  @lots = @lots.map(lot => lot.aged(elapsed))
+  @now = now
+}
+
+// Returns the id of the new lot's card.
+pub fn Board.receive(edit self, delivery: Delivery) -> Int {
+  @last_card_id += 1
+  @last_lot_number += 1
+  @lots.push(Lot(@last_lot_number, delivery, @last_card_id, @celsius(:intake), @now))
+  @cards.push(Card { id: @last_card_id, place: :intake })
+  @last_card_id
+}
+
+pub fn Board.move(edit self, id: Int, place: Place) {
+  claim keeps_life(@lots, old @lots)
+
+  at = @find_card(id)
+  @cards[at].place = place
+  @lots = @lots.map(lot => lot.moved([id], place, @celsius(place), @now))
+}
+
+pub fn Board.reorder(edit self, move: Move<Int>) { move.apply(edit @cards, card => card.id) }
+
+pub fn Board.set_celsius(edit self, place: Place, celsius: Celsius) {
+  claim keeps_life(@lots, old @lots)
+
+  @temperatures[Int(place)] = celsius
+  @update_paces(place)
+}
+
+// Adds a variety, or replaces the one with its id. Its lots age at the new rates from now on.
+pub fn Board.save_variety(edit self, variety: Variety) {
+  claim keeps_life(@lots, old @lots)
+
+  match @varieties.find_where(other => other.id == variety.id) {
+    some(at) => @varieties[at] = variety
+    none => @varieties.push(variety)
+  }
+
+  @lots =
+    @lots.map(lot => if lot.variety.id == variety.id { lot.with_variety(variety) } else { lot })
+  for place in Place.all {
+    invariant keeps_life(@lots, old @lots)
+
+    @update_paces(place)
+  }
+}
+
+// Starts a new stay for everything in a place whose temperature or rate has changed.
+fn Board.update_paces(edit self, place: Place) {
+  claim keeps_life(@lots, old @lots)
+
+  here = @cards.filter(card => card.place == place and card.departure is none).map(card => card.id)
+  @lots = @lots.map(lot => lot.moved(here, place, @celsius(place), @now))
+}
+
+// Lots have their own copy of a variety, and go on aging by it.
+pub fn Board.remove_variety(edit self, id: Int) { @varieties.retain(variety => variety.id != id) }
+
+pub fn Board.unused_variety_id(self) -> Int {
+  ids = @varieties.map(variety => variety.id) + @lots.map(lot => lot.variety.id)
+  (ids.max() else 0) + 1
+}
+
+// Adds a customer, or replaces the one with its id. The nearest come first.
+pub fn Board.save_customer(edit self, customer: Customer) {
+  @remove_customer(customer.id)
+  @customers.push(customer)
+  @customers.sort_by(other => (other.journey_hours, other.id))
+}
+
+pub fn Board.remove_customer(edit self, id: Int) {
+  @customers.retain(customer => customer.id != id)
+}
+
+pub fn Board.unused_customer_id(self) -> Int {
+  (@customers.map(customer => customer.id).max() else 0) + 1
+}
+
+pub fn Board.ship(edit self, id: Int, customer_id: Int) {
+  // No customer is sent a flower that will arrive below their minimum.
+  claim if succeeds {
+    any customer in @customers {
+      customer.id == customer_id
+        and every flower in (old self).flowers_on(id) { is_fit_after(flower, 0, customer) }
+    }
+  }
+
+  claim if fails { identical(self, old self) }
+
+  if @cards[@find_card(id)].place != :truck { fail Refusal.not_loaded }
+  customer =
+    @customers.first_where(other => other.id == customer_id) else fail Refusal.customer_gone
+  flowers = @flowers_on(id)
+  if not can_reach(flowers, customer) { fail Refusal.below_minimum }
+  life = weakest_on_arrival(flowers, customer).life_on_arrival(customer)
+  @depart(id, :shipped(customer.city, life))
+}
+
+pub fn Board.discard(edit self, id: Int) { @depart(id, :discarded) }
+
+fn Board.depart(edit self, id: Int, outcome: Outcome) {
+  at = @find_card(id)
+  @cards[at].departure = Departure { at: @now, outcome }
+}
+
+// A card that has left goes on aging as it did in its last place, so it comes back no fresher.
+pub fn Board.put_back(edit self, id: Int) {
+  claim keeps_life(@lots, old @lots)
+
+  at = @cards.find_where(card => card.id == id) else fail Refusal.card_gone
+  @cards[at].departure = none
+  @update_paces(@cards[at].place)
+}
+
+// Forgets the cards that have left, and each lot that has nothing on the board any more.
+pub fn Board.clear_log(edit self) {
+  @cards.retain(card => card.departure is none)
+  ids = Set.of(@cards.map(card => card.id))
+  @lots.retain(lot => lot.parts.any(part => ids.has(part.card)))
+}
