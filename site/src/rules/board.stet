@@ -2,9 +2,9 @@
 import json { Json }
 import extra/sortable/moves { Move }
 import ./aging { Celsius, Variety }
-import ./card { Card, Departure, Outcome, Refusal }
+import ./card { Bouquet, Card, Departure, Outcome, Refusal }
 import ./lot { Delivery, Lot, is_as_fresh, is_no_fresher }
-import ./part { Minute, Place }
+import ./part { Minute, Place, Stems }
 import ./reach { Customer, Flower, can_reach, is_fit_after, weakest_on_arrival }
 
 pub type Board {
@@ -31,14 +31,12 @@ spec fn keeps_life(after: [Lot], before: [Lot]) -> Bool {
 pub fn Board.celsius(self, place: Place) -> Celsius { @temperatures[Int(place)] }
 
 pub fn Board.flowers_on(self, card_id: Int) -> List<Flower> {
-  var flowers = List<Flower>()
-  for lot in @lots {
-    for index, part in lot.parts {
-      if part.card == card_id { flowers.push(lot.flower(index)) }
-    }
+  // No flower on the card is overlooked when it's judged.
+  claim every lot in @lots {
+    every index, part in lot.parts { part.card != card_id or result.has(lot.flower(index)) }
   }
 
-  flowers
+  @lots.flat_map(lot => lot.flowers_on(card_id))
 }
 
 fn Board.find_card(self, id: Int) -> Size {
@@ -57,11 +55,69 @@ pub fn Board.advance_to(edit self, now: Minute) {
 
 // Returns the id of the new lot's card.
 pub fn Board.receive(edit self, delivery: Delivery) -> Int {
-  @last_card_id += 1
+  id = @insert_card(@cards.size, :intake)
   @last_lot_number += 1
-  @lots.push(Lot(@last_lot_number, delivery, @last_card_id, @celsius(:intake), @now))
-  @cards.push(Card { id: @last_card_id, place: :intake })
+  @lots.push(Lot(@last_lot_number, delivery, id, @celsius(:intake), @now))
+  id
+}
+
+fn Board.insert_card(edit self, at: Size, place: Place, bouquet: Bouquet? = none) -> Int {
+  @last_card_id += 1
+  @cards.insert(at, Card { id: @last_card_id, place, bouquet })
   @last_card_id
+}
+
+// Takes some of a card's stems, or some of its bouquets, for a new card, and returns that card's
+// id.
+pub fn Board.split(edit self, id: Int, amount: Stems) -> Int {
+  at = @find_card(id)
+  flowers = @flowers_on(id)
+  whole = @cards[at].bouquet?.count else flowers.sum(flower => flower.stems)
+  if amount >= whole { fail Refusal.nothing_left }
+
+  if edit @cards[at].bouquet is some(bouquet) { bouquet.count -= amount }
+  taken = @cards[at].bouquet.map(bouquet => Bouquet { ..bouquet, count: amount })
+  new_id = @insert_card(at + 1, @cards[at].place, bouquet: taken)
+  for flower in flowers { @take_stems(flower, flower.stems / whole * amount, new_id) }
+  new_id
+}
+
+// `recipe` says how many stems each bouquet takes from each card. The new card is in bunching.
+pub fn Board.make_bouquets(edit self, bouquet: Bouquet, recipe: Map<Int, Stems>) -> Int {
+  if recipe.size < 2 { fail Refusal.not_mixed }
+  var needed = List<(Flower, Int)>()
+  for id, stems_each in recipe {
+    if @cards[@find_card(id)].bouquet is not none { fail Refusal.not_mixed }
+    [flower] = @flowers_on(id) else fail Refusal.not_mixed
+    if stems_each * bouquet.count > flower.stems { fail Refusal.too_few_stems }
+    needed.push((flower, stems_each * bouquet.count))
+  }
+
+  new_id = @insert_card(0, :bunching, bouquet: bouquet)
+  for (flower, stems) in needed { @take_stems(flower, stems, new_id) }
+  emptied = recipe.keys().filter(id => @flowers_on(id).is_empty())
+  @cards.retain(card => not emptied.has(card.id))
+  @move(new_id, :bunching)
+  new_id
+}
+
+// Gives each flower of a batch of bouquets a card of its own.
+pub fn Board.take_apart(edit self, id: Int) {
+  at = @find_card(id)
+  place = @cards.remove(at).place
+  for flower in @flowers_on(id).reversed() {
+    new_id = @insert_card(at, place)
+    @take_stems(flower, flower.stems, new_id)
+  }
+}
+
+fn Board.take_stems(edit self, flower: Flower, stems: Stems, card_id: Int) {
+  at = @lots.find_where(lot => lot.number == flower.lot_number) else panic("a flower has no lot")
+  if stems == flower.stems {
+    @lots[at].hand_over(flower.part_index, card_id)
+  } else {
+    @lots[at].split(flower.part_index, stems, card_id)
+  }
 }
 
 pub fn Board.move(edit self, id: Int, place: Place) {

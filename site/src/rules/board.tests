@@ -68,3 +68,109 @@ test "a removed variety's id isn't used again while a lot has it" {
   board.remove_variety(tulip.id)
   expect board.unused_variety_id() == 3
 }
+
+fn stems_on(board: Board, id: Int) -> List<Int> { board.flowers_on(id).map(flower => flower.stems) }
+
+fn bunch(edit board: Board, count: Stems, recipe: [(Int, Stems)]) -> Int {
+  board.make_bouquets(Bouquet { name: "Mix", count }, Map.of(recipe, pick => pick))
+}
+
+test "a split has to leave stems on both cards" {
+  var board = small_board()
+  expect board.split(1, 500) fails Refusal.nothing_left
+  id = board.split(1, 499)
+  expect stems_on(board, 1) == [1] and stems_on(board, id) == [499]
+}
+
+test "bouquets take their stems from the cards, and can be split or taken apart" {
+  var board = small_board()
+  board.advance_to(day)
+  id = bunch(edit board, 100, [(1, 2), (2, 3)])
+  expect board.cards.map(card => card.id) == [id, 1]
+  expect stems_on(board, 1) == [300] and stems_on(board, id) == [200, 300]
+  expect lives(board, id) == [860, 900]
+
+  other = board.split(id, 10)
+  expect stems_on(board, id) == [180, 270] and stems_on(board, other) == [20, 30]
+  expect board.cards.filter_map(card => card.bouquet?.count) == [90, 10]
+
+  board.take_apart(other)
+  board.advance_to(2 * day)
+  expect board.cards.map(card => lives(board, card.id)) == [[760, 700], [760], [700], [820]]
+}
+
+test "bouquets that are refused take nothing" {
+  var board = small_board()
+  expect bunch(edit board, 101, [(1, 2), (2, 3)]) fails Refusal.too_few_stems
+  expect bunch(edit board, 1, [(1, 2)]) fails Refusal.not_mixed
+  expect bunch(edit board, 1, [(1, 2), (9, 1)]) fails Refusal.card_gone
+  expect board == small_board()
+}
+
+type Few = Int where 1 <= it <= 300
+
+type Step =
+  | wait(Few)
+  | move(u8, Place)
+  | split(u8, Few)
+  | bunch(u8, u8, Few)
+  | untie(u8)
+  | heat(Place, Celsius)
+  | discard(u8)
+  | put_back(u8)
+
+fn pick(board: Board, choice: u8) -> Int { board.cards[choice % board.cards.size].id }
+
+fn take_step(edit board: Board, step: Step) {
+  match step {
+    :wait(minutes) => board.advance_to(board.now + minutes)
+    :move(card, place) => board.move(pick(board, card), place)
+    :split(card, amount) => _ = board.split(pick(board, card), amount)
+    :bunch(first, second, count) => {
+      recipe: List<(Int, Stems)> = [(pick(board, first), 1), (pick(board, second), 2)]
+      _ = bunch(edit board, count, recipe)
+    }
+    :untie(card) => board.take_apart(pick(board, card))
+    :heat(place, celsius) => board.set_celsius(place, celsius)
+    :discard(card) => board.discard(pick(board, card))
+    :put_back(card) => board.put_back(pick(board, card))
+  }
+}
+
+// The life of every single stem of a variety that's on some card, from the least to the most.
+fn stem_lives(board: Board, variety: Variety) -> List<Int> {
+  flowers = board.cards
+    .flat_map(card => board.flowers_on(card.id))
+    .filter(flower => flower.variety == variety)
+  flowers
+    .sorted_by(flower => flower.life)
+    .flat_map(flower => List.filled(flower.stems, Int(flower.life)))
+}
+
+test "whatever is done, the cards hold every stem, and only time changes a stem's life" (
+  steps: List<Step>,
+) {
+  var board = small_board()
+  for step in steps {
+    before = copy board
+    take_step(edit board, step) catch _ { expect board == before }
+    for (variety, stems) in [(rose, 500), (tulip, 300)] {
+      (was, now) = (stem_lives(before, variety), stem_lives(board, variety))
+      expect now.size == stems
+      if step is :wait(_) {
+        for i, life in now { expect life < was[i] or life == 0 }
+      } else {
+        expect now == was
+      }
+    }
+
+    for card in board.cards.filter(it => it.departure is none) {
+      for flower in board.flowers_on(card.id) {
+        expect flower.climate.place == card.place
+        expect flower.climate.pace == flower.variety.curve.pace(board.celsius(card.place))
+      }
+    }
+  }
+
+  expect json.try_decode<Board>(json.encode(board)) == board
+}

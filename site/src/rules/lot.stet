@@ -117,3 +117,14 @@ pub fn Lot.flower(self, index: Size) -> Flower {
     climate: part.stay.climate,
   }
 }
+
+pub fn Lot.flowers_on(self, card: Int) -> List<Flower> {
+  claim every index, part in @parts { part.card != card or result.has(@flower(index)) }
+
+  var flowers = List<Flower>()
+  for index, part in @parts {
+    if part.card == card { flowers.push(@flower(index)) }
+  }
+
+  flowers
+}
