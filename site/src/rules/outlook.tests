@@ -1,0 +1,38 @@
+import ./helpers { small_board }
+
+fn urgent_id(board: Board) -> Int? { most_urgent(outlooks(board)).map(first => first.card.id) }
+
+test "the next loss is the customer whose deadline comes first" {
+  var board = small_board()
+  board.move(1, :dock)
+
+  // The roses have 1.6 days to spare for Oslo, which go at 3 a day here and 0.1 in the cooler.
+  expect outlooks(board)[0].next_loss
+    == Loss { city: "Oslo", minutes: 768, minutes_if_cooled: 23_040 }
+}
+
+test "the most urgent card is the first to lose a customer, and not the one with least life" {
+  var board = small_board()
+  expect urgent_id(board) == 2
+  board.move(2, :cooler)
+  expect urgent_id(board) == 1
+  board.move(1, :cooler)
+  expect urgent_id(board) is none
+}
+
+test "a card with no customers left comes last, and a spent one doesn't count" {
+  var board = small_board()
+  board.move(2, :dock)
+  board.advance_to(2300)
+  expect urgent_id(board) == 1
+  board.move(1, :cooler)
+  expect urgent_id(board) == 2
+  board.advance_to(2400)
+  expect urgent_id(board) is none
+}
+
+test "nothing is sent to a cooler that's no colder than where it is" {
+  var board = small_board()
+  board.set_celsius(:cooler, 10)
+  expect urgent_id(board) is none
+}
