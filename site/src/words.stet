@@ -1,0 +1,65 @@
+// How the page writes its figures.
+import locale
+import ./rules/aging { Life, Pace, life_per_day, life_per_tenth }
+import ./rules/card { Card }
+import ./rules/outlook { Loss }
+import ./rules/part { Minute }
+import ./rules/reach { Flower }
+
+// This rounds down, so a figure never seems to meet a minimum that it misses.
+pub fn days(life: Life) -> Text {
+  tenths = life / life_per_tenth
+  "{tenths / 10}.{tenths % 10}"
+}
+
+// What a stay has cost, which is often less than a tenth of a day.
+pub fn cost(life: Life) -> Text { (F64(life) / F64(life_per_day)).to_fixed(2) }
+
+pub fn rate(pace: Pace) -> Text { "{(F64(pace) / 1000.0).to_fixed(2)}×" }
+
+pub fn span(minutes: Int) -> Text {
+  hours = minutes / 60
+  if hours == 0 { return "{minutes} min" }
+  if hours < 24 {
+    return if minutes % 60 == 0 { "{hours} h" } else { "{hours} h {minutes % 60} min" }
+  }
+
+  if hours % 24 == 0 { "{hours / 24} d" } else { "{hours / 24} d {hours % 24} h" }
+}
+
+pub fn time(minute: Minute) -> Text {
+  moment = Moment.checked_from_ms(minute * 60_000) else panic("every Minute is a Moment")
+  "{locale.moment_date(moment, :month_and_day)}, {locale.moment_time(moment)}"
+}
+
+pub fn loss(next: Loss) -> Text {
+  match next.city {
+    some(city) => "Loses {city} in {span(next.minutes)}"
+    none => "Spent in {span(next.minutes)}"
+  }
+}
+
+pub fn stems(count: Int) -> Text { count.with_noun("stem", "stems") }
+
+pub fn title(card: Card, flowers: [Flower]) -> Text {
+  card.bouquet?.name else flowers.map(flower => flower.variety.name).join(", ")
+}
+
+pub fn amount(card: Card, flowers: [Flower]) -> Text {
+  match card.bouquet {
+    some(bouquet) => bouquet.count.with_noun("bouquet", "bouquets")
+    none => stems(flowers.sum(flower => flower.stems))
+  }
+}
+
+pub fn lots(flowers: [Flower]) -> Text { flowers.map(flower => "#{flower.code}").join(" ") }
+
+// Tells a card from the others of its variety.
+pub fn full_name(card: Card, flowers: [Flower]) -> Text { "{title(card, flowers)} {lots(flowers)}" }
+
+expect days(7 * life_per_day - 1) == "6.9"
+
+expect [0, 59, 60, 61, 1440, 1559].map(span)
+  == ["0 min", "59 min", "1 h", "1 h 1 min", "1 d", "1 d 1 h"]
+
+expect stems(1500) == "1,500 stems"
