@@ -1,0 +1,15 @@
+// What the page tests share.
+import json
+import test_tabs { BrowserTab, css, open_tab }
+import ./rules/board { Board }
+
+// Opens the page with this as its practice board.
+pub fn open_with(board: Board) -> BrowserTab {
+  tab = open_tab("/")
+  tab.store(:local, "practice", json.encode(board))
+  tab
+}
+
+pub fn titles_in(tab: BrowserTab, place: Str) -> List<Text> { tab.texts(css("#place-{place} h3")) }
+
+pub fn days(tab: BrowserTab) -> List<Text> { tab.texts(css(".lot .days")) }

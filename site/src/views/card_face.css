@@ -1,0 +1,33 @@
+.lot {
+  display: grid;
+  gap: 0.5rem;
+  width: 100%;
+  min-width: 0;
+  padding: 0.7rem;
+  border-radius: 0.75rem;
+  background: var(--card);
+  box-shadow: 0 0 0 1px #0000000d, 0 2px 5px #3a2d1017;
+}
+
+header { display: flex; gap: 0.4rem; align-items: start; }
+.names { flex: 1; min-width: 0; overflow-wrap: anywhere; }
+h3 { font: 700 1.08rem/1.2 var(--font-heading); }
+.amount { font-size: 0.82rem; }
+.codes, .weakest, .life { color: var(--muted-foreground); font-size: 0.75rem; }
+.life { text-align: end; line-height: 1.1; }
+.days { display: block; color: var(--foreground); font: 700 1.7rem/1 var(--font-heading); }
+
+.posy { display: grid; flex: none; }
+.posy > div { grid-area: 1 / 1; display: flex; transform-origin: 46% 88%; }
+.mixed > div { scale: 0.8; }
+
+.gauge { height: 5px; border-radius: 3px; background: var(--border); overflow: hidden; }
+.gauge > div { height: 100%; background: var(--leaf); transition: width 0.3s; }
+
+.cities { display: flex; flex-wrap: wrap; gap: 3px; font-size: 0.72rem; }
+.cities > * { position: relative; padding: 0.05rem 0.4rem; border-radius: 1rem; }
+.open { background: var(--leaf-wash); color: var(--leaf-text); font-weight: 600; }
+s { color: var(--muted-foreground); }
+
+.loss { display: flex; gap: 0.3rem; align-items: center; color: var(--muted-foreground); font-size: 0.8rem; }
+.soon { color: var(--heat); font-weight: 600; }

@@ -1,0 +1,60 @@
+// A card, as it's seen on the board.
+import icons { Icon }
+import ../rules/aging { life_of }
+import ../rules/outlook { Outlook }
+import ../rules/reach { Flower }
+import ../words
+import ./bloom { Bloom }
+
+// A loss that's this near is shown in red.
+const soon_minutes = 6 * 60
+
+pub view CardFace(outlook: Outlook) {
+  live weakest = outlook.weakest
+
+  <article class="lot" id="card-{outlook.card.id}">
+    <header>
+      <Posy flowers={outlook.flowers}/>
+      <div class="names">
+        <h3>{words.title(outlook.card, outlook.flowers)}</h3>
+        <p class="amount">{words.amount(outlook.card, outlook.flowers)}</p>
+        <p class="codes">{words.lots(outlook.flowers)}</p>
+      </div>
+      <p class="life"><b class="days">{words.days(@weakest.life)}</b>" days"</p>
+    </header>
+    <div class="gauge">
+      <div style.width="{min(100, @weakest.life * 100 / life_of(@weakest.variety.vase_days))}%"></div>
+    </div>
+    if outlook.flowers.size > 1 {
+      <p class="weakest">"Shortest-lived: {@weakest.variety.name}"</p>
+    }
+    <p class="cities">
+      for prospect in outlook.prospects key prospect.customer.id {
+        if prospect.is_open() {
+          <span class="open">{prospect.customer.city}</span>
+        } else {
+          <s><span class="sr-only">"not "</span>{prospect.customer.city}</s>
+        }
+      }
+    </p>
+    match outlook.next_loss {
+      some(loss) => <p class="loss" class.soon={loss.minutes < soon_minutes}>
+        <Icon name={icons.hourglass}/>{words.loss(loss)}
+      </p>
+      none => <p class="loss soon">"No vase life left"</p>
+    }
+  </article>
+}
+
+// The first few flowers of a card, fanned out as if they were tied together.
+pub view Posy(flowers: [Flower]) {
+  live count = min(3, flowers.size)
+
+  <div class="posy" class.mixed={@count > 1}>
+    for i, flower in flowers[..@count] key i {
+      <div style.rotate="{(2 * i + 1 - @count) * 13}deg">
+        <Bloom variety={flower.variety} life={flower.life}/>
+      </div>
+    }
+  </div>
+}
