@@ -12,7 +12,9 @@
   --frost: light-dark(#1f66a8, #8cc4f5);
 }
 
-body { background: var(--paper); }
+:root, body { background: var(--paper); }
+p, h1, h2, h3 { margin: 0; }
+h2, h3 { font-family: var(--font-heading); }
 
 /* A column, a stay and a band of the chart all take their color from their temperature. */
 .icy { --tone: #3f93dc; }
@@ -25,3 +27,7 @@ body { background: var(--paper); }
 .masthead { display: flex; flex-wrap: wrap; gap: 0.5rem 1.5rem; align-items: center; margin-bottom: 0.9rem; }
 .masthead h1 { display: flex; gap: 0.4rem; align-items: center; font-size: 1.6rem; }
 .masthead img { width: 1.8rem; }
+
+/* The card draws its own box, so extra/sortable's row only holds it, with the handle in a corner. */
+.cards > li { position: relative; margin: 0; padding: 0; border: 0; border-radius: 0.75rem; }
+.cards > li > button { position: absolute; z-index: 1; inset: auto 0.2rem 0.25rem auto; }

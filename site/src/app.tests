@@ -4,7 +4,7 @@ import ./rules/helpers { small_board }
 
 with test_tabs
 
-test "a first visit shows the practice board" { expect open_tab("/").count(css(".lot")) == 10 }
+test "a first visit shows the practice board" { expect open_tab("/").count(css(".lot")) == 11 }
 
 test "a card shows its life, the cities that it can reach and the next that it loses" {
   var board = small_board()

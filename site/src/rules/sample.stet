@@ -59,8 +59,10 @@ pub fn practice_board(now: Minute) -> Board {
 
 fn play_earlier_days(edit board: Board) {
   forgotten = bring(edit board, freesia, "Van Staalduinen", 350, :dock)
-  pass_hours(edit board, 36)
+  _ = bring(edit board, tulip, "Noordwijk", 150, :dock)
+  pass_hours(edit board, 33)
   board.move(forgotten, :cooler)
+  pass_hours(edit board, 3)
   lilies = bring(edit board, lily, "De Veenhoeve", 600, :intake)
   roses = bring(edit board, rose, "Rozenhof", 1200, :intake)
   pass_hours(edit board, 6)

@@ -29,5 +29,5 @@ h3 { font: 700 1.08rem/1.2 var(--font-heading); }
 .open { background: var(--leaf-wash); color: var(--leaf-text); font-weight: 600; }
 s { color: var(--muted-foreground); }
 
-.loss { display: flex; gap: 0.3rem; align-items: center; color: var(--muted-foreground); font-size: 0.8rem; }
+.loss { padding-inline-end: 1.2rem; display: flex; gap: 0.3rem; align-items: center; color: var(--muted-foreground); font-size: 0.8rem; }
 .soon { color: var(--heat); font-weight: 600; }
