@@ -24,6 +24,7 @@ h2, h3 { font-family: var(--font-heading); }
 .hot { --tone: #e0442e; }
 
 .page { max-width: 100rem; margin-inline: auto; padding: 0.9rem 1.25rem 2rem; }
+.screen { display: grid; grid-template-columns: 100%; gap: 0.7rem; }
 .masthead { display: flex; flex-wrap: wrap; gap: 0.5rem 1.5rem; align-items: center; margin-bottom: 0.9rem; }
 .masthead h1 { display: flex; gap: 0.4rem; align-items: center; font-size: 1.6rem; }
 .masthead img { width: 1.8rem; }

@@ -1,4 +1,5 @@
 .lot {
+  position: relative;
   display: grid;
   gap: 0.5rem;
   width: 100%;
@@ -7,6 +8,20 @@
   border-radius: 0.75rem;
   background: var(--card);
   box-shadow: 0 0 0 1px #0000000d, 0 2px 5px #3a2d1017;
+}
+
+.dimmed > * { opacity: 0.3; }
+.urgent { box-shadow: 0 0 0 2px var(--heat), 0 3px 12px #b3321c40; }
+
+.flag {
+  position: absolute;
+  inset: -0.6rem auto auto 3.9rem;
+  padding: 0 0.5rem;
+  border-radius: 1rem;
+  background: var(--heat);
+  color: var(--card);
+  font-size: 0.72rem;
+  font-weight: 700;
 }
 
 header { display: flex; gap: 0.4rem; align-items: start; }

@@ -3,6 +3,8 @@ import icons { Icon }
 import ../rules/aging { life_of }
 import ../rules/outlook { Outlook }
 import ../rules/reach { Flower }
+import ../shop
+import ./destinations
 import ../words
 import ./bloom { Bloom }
 
@@ -11,8 +13,16 @@ const soon_minutes = 6 * 60
 
 pub view CardFace(outlook: Outlook) {
   live weakest = outlook.weakest
+  live is_urgent = shop.most_urgent?.card.id == outlook.card.id
+  live is_dimmed = destinations.chosen is some(customer) and not outlook.can_reach(customer.id)
 
-  <article class="lot" id="card-{outlook.card.id}">
+  <article
+    class="lot"
+    class.urgent={@is_urgent}
+    class.dimmed={@is_dimmed}
+    id="card-{outlook.card.id}"
+  >
+    if @is_urgent { <p class="flag">"Cool first"</p> }
     <header>
       <Posy flowers={outlook.flowers}/>
       <div class="names">
