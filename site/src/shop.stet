@@ -1,4 +1,5 @@
 // The page's state. Every change to a board goes through `change`.
+import json { Json }
 import storage
 import widgets/toasts
 import ./rules/board { Board }
@@ -7,10 +8,26 @@ import ./rules/outlook
 import ./rules/part { Minute }
 import ./rules/sample
 
+// The exporter's own board follows the real clock. The practice board's only moves when it's told
+// to.
+pub table Mode | label: Str {
+  practice     | "Practice"
+  own          | "My board"
+}
+
+pub Mode is Json
+
 var first_practice_board = sample.practice_board(wall_clock())
 live practice = storage.slot("practice", @first_practice_board)
+live own = storage.slot("board", sample.empty_board())
+live last_mode = storage.slot("mode", Mode.practice)
 
-pub live board = @practice.value
+// Each tab has its own mode, so that another tab can't swap the board under an open form.
+pub var mode = @last_mode.value
+pub var is_running = false
+
+pub live board = if @mode == :own { @own.value } else { @practice.value }
+pub live is_unreadable = @mode == :own and @own.is_unreadable
 pub live cards = outlook.outlooks(@board)
 pub live most_urgent = outlook.most_urgent(@cards)
 
@@ -18,10 +35,57 @@ fn wall_clock() -> Minute { Clock.now().ms() / 60_000 }
 
 // Saves a change. If the rules refuse it, this says why and returns false.
 pub fn change(make_change: pure fn(edit Board) fails Refusal) -> ignorable Bool {
-  @practice.change(it => make_change(edit it)) catch refusal {
+  save(make_change) catch refusal {
     toasts.show(refusal.message, kind: :error)
     return false
   }
 
   true
+}
+
+fn save(make_change: pure fn(edit Board) fails Refusal) {
+  now = wall_clock()
+  match @mode {
+    :practice => @practice.change(it => make_change(edit it))
+    :own => @own.change(it => {
+      it.advance_to(now)
+      make_change(edit it)
+    })
+  }
+}
+
+pub fn switch_to(next: Mode) {
+  @mode = next
+  @is_running = false
+  @last_mode.set(next)
+}
+
+pub fn toggle_running() { @is_running = not @is_running }
+
+pub fn skip_ahead(minutes: Int) { @practice.change(it => it.advance_to(it.now + minutes)) }
+
+pub fn reset_practice() {
+  @is_running = false
+  @practice.set(sample.practice_board(wall_clock()))
+}
+
+// Each minute is saved, so that a clock that's set back can't return life that was seen to go.
+task follow_wall_clock {
+  run while @mode == :own and not @is_unreadable
+
+  loop {
+    now = wall_clock()
+    if now != @own.value.now { @own.change(it => it.advance_to(now)) }
+    await sleep(5s)
+  }
+}
+
+// An hour passes each second.
+task run_practice_clock {
+  run while @is_running
+
+  loop {
+    await sleep(250ms)
+    skip_ahead(15)
+  }
 }

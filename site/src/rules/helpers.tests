@@ -3,6 +3,7 @@
 import ./aging { Curve, Variety }
 import ./board { Board }
 import ./lot { Delivery }
+import ./part { Minute }
 import ./reach { Customer }
 
 pub const rose = Variety {
@@ -44,8 +45,9 @@ pub const paris = Customer {
 
 // Card 1 has 500 roses and card 2 has 300 tulips, both at intake. The places are at 10, 0, 20, 30
 // and 10 °C.
-pub fn small_board() -> Board {
+pub fn small_board(now: Minute = 0) -> Board {
   var board = Board([rose, tulip], [paris, oslo])
+  board.advance_to(now)
   board.set_celsius(:intake, 10)
   board.set_celsius(:cooler, 0)
   board.set_celsius(:bunching, 20)

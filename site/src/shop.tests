@@ -1,0 +1,70 @@
+import test_tabs { BrowserTab, css, open_tab, wait }
+import ./page_helpers { days, open_with, titles_in }
+import ./rules/helpers { small_board }
+
+with test_tabs
+
+fn open_own_board() -> BrowserTab {
+  tab = open_tab("/")
+  tab.click("My board")
+  saved = json.decode<Board>(tab.stored(:local, "board") else "")
+  tab.store(:local, "board", json.encode(small_board(now: saved.now)))
+  tab
+}
+
+test "the practice clock moves only when it's told to" {
+  tab = open_with(small_board())
+  wait(1h)
+  expect days(tab) == ["9.0", "10.0"]
+  tab.click("+1 hour")
+  expect tab.texts(css("#card-2 .loss")) == ["Loses Oslo in 1 d 23 h"]
+  tab.click("Let time run")
+  wait(23s)
+  tab.click("Pause")
+  wait(10s)
+  expect days(tab) == ["8.6", "9.0"]
+  tab.click("Start over")
+  expect days(tab).size == 11
+}
+
+test "her own board ages in real time, even while the page is closed" {
+  tab = open_own_board()
+  wait(10m + 5s)
+  expect days(tab) == ["8.9", "9.9"]
+  tab.close()
+  wait(24h)
+  expect days(open_tab("/")) == ["8.5", "8.9"]
+}
+
+test "practice never touches her own board" {
+  tab = open_own_board()
+  tab.click("Practice")
+  tab.click("Start over")
+  tab.click("Let time run")
+  wait(2s)
+  tab.click("My board")
+  wait(2s)
+  expect days(tab) == ["9.0", "10.0"]
+}
+
+test "two tabs that work on one board keep each other's changes, and don't age it twice" {
+  first = open_own_board()
+  second = open_tab("/")
+  first.type("Intake temperature", "30")
+  second.click("Cool it")
+  first.press("enter")
+  wait(10m + 5s)
+  for tab in [first, second] {
+    expect titles_in(tab, "cooler") == ["Tulip"]
+    expect tab.texts(css("#card-1 .loss")) == ["Loses Oslo in 12 h 38 min"]
+  }
+}
+
+test "a saved board whose stems don't add up is reported, and isn't written over" {
+  tab = open_own_board()
+  damaged = json.encode(small_board()).replace(`"card":1,"stems":500`, `"card":1,"stems":501`)
+  tab.store(:local, "board", damaged)
+  wait(2m)
+  expect tab.has_text(css(".alert"), "couldn’t be read")
+  expect tab.stored(:local, "board") == damaged
+}

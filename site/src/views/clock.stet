@@ -1,0 +1,26 @@
+// The choice of board, and that board's clock.
+import icons { Icon }
+import ../shop { Mode }
+import ../words
+
+pub view ClockBar() {
+  <div class="row clock">
+    <time>{words.time(shop.board.now)}</time>
+    if shop.mode == :practice {
+      <button on.click={shop.toggle_running()}>
+        if shop.is_running {
+          <Icon name={icons.pause}/>"Pause"
+        } else {
+          <Icon name={icons.play}/>"Let time run"
+        }
+      </button>
+      <button on.click={shop.skip_ahead(60)}>"+1 hour"</button>
+      <button class="ghost" on.click={shop.reset_practice()}>"Start over"</button>
+    }
+  </div>
+  <div class="segmented" role="group" aria-label="Which board">
+    for mode in Mode.all {
+      <button aria-pressed={mode == shop.mode} on.click={shop.switch_to(mode)}>{mode.label}</button>
+    }
+  </div>
+}
