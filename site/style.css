@@ -32,3 +32,12 @@ h2, h3 { font-family: var(--font-heading); }
 /* The card draws its own box, so extra/sortable's row only holds it, with the handle in a corner. */
 .cards > li { position: relative; margin: 0; padding: 0; border: 0; border-radius: 0.75rem; }
 .cards > li > button { position: absolute; z-index: 1; inset: auto 0.2rem 0.25rem auto; }
+
+.board-top { display: flex; flex-wrap: wrap; gap: 0.7rem; align-items: center; }
+.board-top > section { flex: 1 1 32rem; }
+.tools { display: flex; flex-wrap: wrap; gap: 0.4rem; }
+.welcome { padding: 0.9rem 1rem; border-radius: 1rem; background: var(--leaf-wash); }
+
+.form-dialog { width: 36rem; }
+.form-dialog h2 { font-size: 1.4rem; }
+.fields { display: grid; grid-auto-flow: column; grid-auto-columns: minmax(0, 1fr); gap: 0.7rem; align-items: end; }

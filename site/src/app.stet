@@ -1,8 +1,6 @@
 import widgets/toasts
 import ./views/clock { ClockBar }
-import ./views/columns { Columns }
-import ./views/destinations { Destinations }
-import ./views/urgent { Urgent }
+import ./views/board_screen { BoardScreen }
 import ./shop
 
 view Page() {
@@ -17,9 +15,7 @@ view Page() {
           "Your saved board couldn’t be read. Any change starts a new one."
         </p>
       }
-      <Urgent/>
-      <Destinations/>
-      <Columns/>
+      <BoardScreen/>
     </main>
     <toasts.ToastList/>
   </div>

@@ -1,0 +1,39 @@
+import test_tabs { css }
+import ../page_helpers { days, open_with, titles_in }
+import ../rules/helpers { small_board }
+
+with test_tabs
+
+test "a new lot arrives at intake with its variety's vase life" {
+  tab = open_with(small_board())
+  tab.click("Receive a lot")
+  tab.type("Variety", "Tulip")
+  tab.type("Stems", "1200")
+  tab.click("Add to intake")
+  expect titles_in(tab, "intake") == ["Rose", "Tulip", "Tulip"]
+  expect tab.texts(css("#card-3 .names p")) == ["1,200 stems", "#103"]
+  expect days(tab) == ["9.0", "10.0", "10.0"]
+}
+
+test "an empty board says how to begin, and takes a lot that came in tired" {
+  tab = open_with(small_board())
+  tab.click("My board")
+  expect tab.is_visible("No flowers on the board")
+  tab.click("Receive a lot")
+  tab.type("Stems", "50")
+  tab.type("Days of vase life", "6.5")
+  tab.click("Add to intake")
+  expect days(tab) == ["6.5"]
+}
+
+test "a lot without a proper count isn't received" {
+  tab = open_with(small_board())
+  tab.click("Receive a lot")
+  for typed in ["", "0", "-5", "2.5", "many"] {
+    tab.type("Stems", typed)
+    tab.click("Add to intake")
+  }
+
+  tab.click("Cancel")
+  expect days(tab).size == 2
+}
