@@ -41,3 +41,15 @@ h2, h3 { font-family: var(--font-heading); }
 .form-dialog { width: 36rem; }
 .form-dialog h2 { font-size: 1.4rem; }
 .fields { display: grid; grid-auto-flow: column; grid-auto-columns: minmax(0, 1fr); gap: 0.7rem; align-items: end; }
+
+.card-sheet { width: 37rem; max-width: 100vw; }
+.card-sheet[open] { display: grid; grid-template-columns: 100%; grid-auto-rows: max-content; gap: 1.1rem; }
+.card-sheet > * { margin: 0; }
+.card-sheet > header { display: flex; gap: 0.7rem; align-items: center; }
+.card-sheet > header > button { margin-inline-start: auto; }
+.card-sheet > section { display: grid; gap: 0.4rem; }
+.card-sheet h2 { font-size: 1.6rem; overflow-wrap: anywhere; }
+.card-sheet h3 { font-size: 1.15rem; }
+.card-sheet :is(ul, ol) { margin: 0; padding: 0; list-style: none; }
+.card-sheet .segmented { width: 100%; }
+.card-sheet .segmented > button { flex: 1; padding-inline: 0.3rem; }

@@ -1,6 +1,7 @@
 // The main screen, with the advice, the destinations and the five places.
 import icons { Icon }
 import ../shop
+import ./card_sheet { CardSheet }
 import ./columns { Columns }
 import ./destinations { Destinations }
 import ./receive_form { ReceiveForm }
@@ -19,6 +20,10 @@ pub view BoardScreen() {
   </div>
   <Destinations/>
   <Columns/>
+  <p class="muted">
+    "Drag a card to another place, or click it to see its story, split it or ship it."
+  </p>
+  <CardSheet/>
   if @is_receiving { <ReceiveForm on.close={@is_receiving = false}/> }
 }
 

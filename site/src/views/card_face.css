@@ -44,5 +44,6 @@ h3 { font: 700 1.08rem/1.2 var(--font-heading); }
 .open { background: var(--leaf-wash); color: var(--leaf-text); font-weight: 600; }
 s { color: var(--muted-foreground); }
 
-.loss { padding-inline-end: 1.2rem; display: flex; gap: 0.3rem; align-items: center; color: var(--muted-foreground); font-size: 0.8rem; }
+.details { justify-self: start; min-height: 0; margin-inline-end: 1.2rem; padding: 0; text-align: start; }
+.loss { display: flex; gap: 0.3rem; align-items: center; color: var(--muted-foreground); font-size: 0.8rem; }
 .soon { color: var(--heat); font-weight: 600; }

@@ -1,9 +1,10 @@
 // A card, as it's seen on the board.
 import icons { Icon }
 import ../rules/aging { life_of }
-import ../rules/outlook { Outlook }
+import ../rules/outlook { Loss, Outlook }
 import ../rules/reach { Flower }
 import ../shop
+import ./card_sheet
 import ./destinations
 import ../words
 import ./bloom { Bloom }
@@ -21,6 +22,7 @@ pub view CardFace(outlook: Outlook) {
     class.urgent={@is_urgent}
     class.dimmed={@is_dimmed}
     id="card-{outlook.card.id}"
+    on.click={card_sheet.open(outlook.card.id)}
   >
     if @is_urgent { <p class="flag">"Cool first"</p> }
     <header>
@@ -47,13 +49,23 @@ pub view CardFace(outlook: Outlook) {
         }
       }
     </p>
-    match outlook.next_loss {
-      some(loss) => <p class="loss" class.soon={loss.minutes < soon_minutes}>
-        <Icon name={icons.hourglass}/>{words.loss(loss)}
-      </p>
-      none => <p class="loss soon">"No vase life left"</p>
-    }
+    // This is the keyboard's way in. Its click bubbles up to the card.
+    <button
+      class="plain details"
+      aria-label="Open {words.full_name(outlook.card, outlook.flowers)}"
+    >
+      <NextLoss loss={outlook.next_loss}/>
+    </button>
   </article>
+}
+
+view NextLoss(loss: Loss?) {
+  match loss {
+    some(next) => <span class="loss" class.soon={next.minutes < soon_minutes}>
+      <Icon name={icons.hourglass}/>{words.loss(next)}
+    </span>
+    none => <span class="loss soon">"No vase life left"</span>
+  }
 }
 
 // The first few flowers of a card, fanned out as if they were tied together.

@@ -1,0 +1,54 @@
+// The drawer that tells one card's whole story.
+import icons { Icon }
+import widgets/dialog
+import ../rules/outlook { Outlook }
+import ../rules/part { Place }
+import ../shop
+import ../words
+import ./card_face { Posy }
+import ./history { History }
+import ./prospects { Prospects }
+
+var open_id: Int? = none
+
+pub fn open(id: Int) { @open_id = id }
+
+pub fn close() { @open_id = none }
+
+pub view CardSheet() {
+  if shop.cards.first_where(it => @open_id == it.card.id) is some(outlook) {
+    <dialog.Sheet side={:right} class="card-sheet" aria-label="Card details" on.close={close()}>
+      <Heading outlook={outlook}/>
+      <PlaceChooser id={outlook.card.id} current={outlook.card.place}/>
+      <Prospects outlook={outlook}/>
+      for flower in outlook.flowers key (flower.lot_number, flower.part_index) {
+        <History flower={flower}/>
+      }
+    </dialog.Sheet>
+  }
+}
+
+view Heading(outlook: Outlook) {
+  <header>
+    <Posy flowers={outlook.flowers}/>
+    <div>
+      <h2>{words.title(outlook.card, outlook.flowers)}</h2>
+      <p class="summary">
+        "{words.amount(outlook.card, outlook.flowers)} with "
+        <b>"{words.days(outlook.weakest.life)} days"</b>
+        " of vase life left"
+      </p>
+    </div>
+    <button class="ghost icon" aria-label="Close" on.click={close()}><Icon name={icons.x}/></button>
+  </header>
+}
+
+view PlaceChooser(id: Int, current: Place) {
+  <div class="segmented" role="group" aria-label="Where it is">
+    for place in Place.all {
+      <button aria-pressed={place == current} on.click={move(id, place)}>{place.label}</button>
+    }
+  </div>
+}
+
+fn move(id: Int, place: Place) { shop.change(it => it.move(id, place)) }
