@@ -4,7 +4,7 @@ import extra/sortable/moves { Move }
 import ./aging { Celsius, Variety }
 import ./card { Bouquet, Card, Departure, Outcome, Refusal }
 import ./lot { Delivery, Lot, is_as_fresh, is_no_fresher }
-import ./part { Minute, Place, Stems }
+import ./part { Minute, Part, Place, Stems }
 import ./reach { Customer, Flower, can_reach, is_fit_after, weakest_on_arrival }
 
 pub type Board {
@@ -37,6 +37,14 @@ pub fn Board.flowers_on(self, card_id: Int) -> List<Flower> {
   }
 
   @lots.flat_map(lot => lot.flowers_on(card_id))
+}
+
+pub fn Board.lot_of(self, flower: Flower) -> read Lot { @lots[@find_lot(flower)] }
+
+pub fn Board.part_of(self, flower: Flower) -> read Part { @lot_of(flower).parts[flower.part_index] }
+
+fn Board.find_lot(self, flower: Flower) -> Size {
+  @lots.find_where(lot => lot.number == flower.lot_number) else panic("a flower has no lot")
 }
 
 fn Board.find_card(self, id: Int) -> Size {
@@ -112,7 +120,7 @@ pub fn Board.take_apart(edit self, id: Int) {
 }
 
 fn Board.take_stems(edit self, flower: Flower, stems: Stems, card_id: Int) {
-  at = @lots.find_where(lot => lot.number == flower.lot_number) else panic("a flower has no lot")
+  at = @find_lot(flower)
   if stems == flower.stems {
     @lots[at].hand_over(flower.part_index, card_id)
   } else {

@@ -7,6 +7,7 @@ import ../shop
 import ../words
 import ./card_face { Posy }
 import ./history { History }
+import ./life_chart { LifeChart }
 import ./prospects { Prospects }
 
 var open_id: Int? = none
@@ -20,6 +21,7 @@ pub view CardSheet() {
     <dialog.Sheet side={:right} class="card-sheet" aria-label="Card details" on.close={close()}>
       <Heading outlook={outlook}/>
       <PlaceChooser id={outlook.card.id} current={outlook.card.place}/>
+      <LifeChart outlook={outlook}/>
       <Prospects outlook={outlook}/>
       for flower in outlook.flowers key (flower.lot_number, flower.part_index) {
         <History flower={flower}/>

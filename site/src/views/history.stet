@@ -6,8 +6,7 @@ import ../words
 import ./columns { warmth }
 
 pub view History(flower: Flower) {
-  lot = shop.board.lots.first_where(it => it.number == flower.lot_number) else return
-  own_part = lot.parts.get(flower.part_index) else return
+  lot = shop.board.lot_of(flower)
 
   <section>
     <h3>"The story of {flower.variety.name} #{flower.code}"</h3>
@@ -17,7 +16,7 @@ pub view History(flower: Flower) {
       " as {words.stems(lot.stems)} with {lot.fresh_days} days."
     </p>
     <ol>
-      for i, stay in own_part.history() key i { <StayLine stay={stay}/> }
+      for i, stay in shop.board.part_of(flower).history() key i { <StayLine stay={stay}/> }
     </ol>
     if lot.parts.size > 1 {
       <ul class="family" aria-label="The parts of lot {lot.number}">

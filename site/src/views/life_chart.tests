@@ -1,0 +1,29 @@
+import test_tabs { css }
+import ../page_helpers { open_with }
+import ../rules/helpers { small_board }
+
+with test_tabs
+
+test "the chart follows the card's past, and both of its futures" {
+  var board = small_board()
+  board.move(2, :cooler)
+  board.advance_to(5 * 1440)
+  board.move(2, :intake)
+  board.advance_to(7 * 1440)
+  tab = open_with(board)
+  tab.click("Open Tulip #102")
+
+  // Ten days are 46 units each, and the top is 12 days. The life went from 10 to 9 to 7 days.
+  expect tab.attribute(css(".past"), "points") == "30,36.7 260,50.0 352,76.7"
+  expect tab.attribute(css("rect.icy"), "width") == "230"
+  expect tab.texts(css(".cooled .ends")) == ["6.4"] and tab.texts(css(".stays .ends")) == ["4.0"]
+  expect tab.texts(css(".city")) == ["Paris"] and tab.attribute(css(".stays circle"), "cx") == "444"
+}
+
+test "the line of a spent card reaches zero when the life ran out" {
+  var board = small_board()
+  board.advance_to(20 * 1440)
+  tab = open_with(board)
+  tab.click("Open Tulip #102")
+  expect tab.attribute(css(".past"), "points") == "30,36.7 230,170.0 430,170.0"
+}
