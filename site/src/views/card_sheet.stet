@@ -1,10 +1,12 @@
 // The drawer that tells one card's whole story.
 import icons { Icon }
 import widgets/dialog
+import ../departures
 import ../rules/outlook { Outlook }
 import ../rules/part { Place }
 import ../shop
 import ../words
+import ./card_actions { CardActions }
 import ./card_face { Posy }
 import ./history { History }
 import ./life_chart { LifeChart }
@@ -21,8 +23,12 @@ pub view CardSheet() {
     <dialog.Sheet side={:right} class="card-sheet" aria-label="Card details" on.close={close()}>
       <Heading outlook={outlook}/>
       <PlaceChooser id={outlook.card.id} current={outlook.card.place}/>
+      <CardActions outlook={outlook} on.done={close()}/>
       <LifeChart outlook={outlook}/>
-      <Prospects outlook={outlook}/>
+      <Prospects
+        outlook={outlook}
+        on.ship={if departures.ship(outlook.card.id, value) { close() }}
+      />
       for flower in outlook.flowers key (flower.lot_number, flower.part_index) {
         <History flower={flower}/>
       }

@@ -7,6 +7,7 @@
 }
 
 b { grid-area: city; padding-inline-end: 0.4rem; overflow-wrap: anywhere; }
+button { grid-area: ship; margin-inline-start: 0.7rem; }
 .arrival { grid-area: arrival; color: var(--muted-foreground); }
 .deadline { grid-area: deadline; padding-inline-start: 0.4rem; color: var(--leaf-text); font-weight: 600; }
 .track { grid-area: track; position: relative; height: 7px; border-radius: 4px; background: var(--border); }

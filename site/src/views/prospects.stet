@@ -1,9 +1,10 @@
 // How a card would fare with each customer.
 import ../rules/aging { life_of }
 import ../rules/outlook { Outlook, Prospect }
+import ../rules/reach { Customer }
 import ../words
 
-pub view Prospects(outlook: Outlook) {
+pub view Prospects(outlook: Outlook, on.ship: Customer) {
   live highest_minimum = outlook.prospects.map(it => life_of(it.customer.minimum_days)).max() else 0
   live full_bar = max(outlook.weakest.life, @highest_minimum * 11 / 10)
 
@@ -25,9 +26,20 @@ pub view Prospects(outlook: Outlook) {
           </div>
           <small class="arrival">{arrival(prospect, outlook.flowers.size > 1)}</small>
           <small class="deadline">{deadline(prospect)}</small>
+          if outlook.card.place == :truck {
+            <button
+              class="small"
+              aria-label="Ship to {prospect.customer.city}"
+              disabled={not prospect.is_open()}
+              on.click={on.ship(prospect.customer)}
+            >
+              "Ship"
+            </button>
+          }
         </li>
       }
     </ul>
+    if outlook.card.place != :truck { <p class="muted">"To ship it, move it to the truck."</p> }
   </section>
 }
 
