@@ -29,6 +29,7 @@ pub var is_running = false
 pub live board = if @mode == :own { @own.value } else { @practice.value }
 pub live is_unreadable = @mode == :own and @own.is_unreadable
 pub live cards = outlook.outlooks(@board)
+pub live loose_cards = @cards.filter(it => it.card.bouquet is none)
 pub live most_urgent = outlook.most_urgent(@cards)
 
 fn wall_clock() -> Minute { Clock.now().ms() / 60_000 }

@@ -1,4 +1,4 @@
-// Splitting a card, and throwing one away.
+// Splitting a card, taking its bouquets apart, and throwing it away.
 import icons { Icon }
 import ../departures
 import ../rules/outlook { Outlook }
@@ -14,6 +14,10 @@ pub view CardActions(outlook: Outlook, on.done) {
     if shop.change(it => _ = it.split(id, count)) { on.done() }
   }
 
+  fn take_apart(id: Int) {
+    if shop.change(it => it.take_apart(id)) { on.done() }
+  }
+
   <div class="tools">
     <form on.submit={split()}>
       <input
@@ -25,6 +29,9 @@ pub view CardActions(outlook: Outlook, on.done) {
       />
       <button><Icon name={icons.split}/>"Split"</button>
     </form>
+    if outlook.card.bouquet is not none {
+      <button class="ghost" on.click={take_apart(outlook.card.id)}>"Take apart"</button>
+    }
     <button class="ghost" on.click={if departures.discard(outlook.card.id) { on.done() }}>
       <Icon name={icons.trash_2}/>"Discard"
     </button>

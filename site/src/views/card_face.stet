@@ -1,7 +1,7 @@
 // A card, as it's seen on the board.
 import icons { Icon }
 import ../rules/aging { life_of }
-import ../rules/outlook { Loss, Outlook }
+import ../rules/outlook { Loss, Outlook, Prospect }
 import ../rules/reach { Flower }
 import ../shop
 import ./card_sheet
@@ -40,15 +40,7 @@ pub view CardFace(outlook: Outlook) {
     if outlook.flowers.size > 1 {
       <p class="weakest">"Shortest-lived: {@weakest.variety.name}"</p>
     }
-    <p class="cities">
-      for prospect in outlook.prospects key prospect.customer.id {
-        if prospect.is_open() {
-          <span class="open">{prospect.customer.city}</span>
-        } else {
-          <s><span class="sr-only">"not "</span>{prospect.customer.city}</s>
-        }
-      }
-    </p>
+    <Cities prospects={outlook.prospects}/>
     // This is the keyboard's way in. Its click bubbles up to the card.
     <button
       class="plain details"
@@ -57,6 +49,18 @@ pub view CardFace(outlook: Outlook) {
       <NextLoss loss={outlook.next_loss}/>
     </button>
   </article>
+}
+
+pub view Cities(prospects: [Prospect]) {
+  <p class="cities">
+    for prospect in prospects key prospect.customer.id {
+      if prospect.is_open() {
+        <span class="open">{prospect.customer.city}</span>
+      } else {
+        <s><span class="sr-only">"not "</span>{prospect.customer.city}</s>
+      }
+    }
+  </p>
 }
 
 view NextLoss(loss: Loss?) {

@@ -1,0 +1,60 @@
+import json
+import test_tabs { BrowserTab, css }
+import ../page_helpers { days, open_with, titles_in }
+import ../rules/helpers { small_board }
+
+with test_tabs
+
+// The roses have 7.8 days and could reach Oslo alone. The tulips have 7.0, and can't.
+fn start_bouquet() -> BrowserTab {
+  var board = small_board()
+  board.advance_to(3 * 1440)
+  tab = open_with(board)
+  tab.click("Make bouquets")
+  tab.type("Stems of Rose #101", "3")
+  tab.type("Stems of Tulip #102", "7")
+  tab
+}
+
+test "a bouquet is judged by its shortest-lived flower, before it's made and after" {
+  tab = start_bouquet()
+  expect tab.texts(css(".lasts")) == ["It lasts 7.0 days, as long as its Tulip."]
+  expect tab.texts(css(".preview .open")) == ["Paris"]
+  tab.click("Bunch them")
+  expect tab.texts(css(".amount")) == ["470 stems", "230 stems", "10 bouquets"]
+  expect tab.texts(css("#place-bunching .total")) == ["100 stems"]
+  expect days(tab) == ["7.8", "7.0", "7.0"] and tab.texts(css("#card-3 .open")) == ["Paris"]
+  tab.click("Open Mixed bouquet #101.2 #102.2")
+  expect tab.texts(css(".closed .arrival")) == ["Tulip arrives with 6.0 days, needs 7.0"]
+}
+
+test "bouquets can't be made from too few stems, or from one card" {
+  tab = start_bouquet()
+  expect tab.texts(css(".enough")) == ["There are enough stems for 42 bouquets."]
+  tab.type("Bouquets", "43")
+  expect tab.is_disabled("Bunch them")
+  tab.type("Bouquets", "42")
+  expect not tab.is_disabled("Bunch them")
+  tab.type("Stems of Rose #101", "")
+  expect tab.is_disabled("Bunch them")
+}
+
+test "a card that another tab takes away drops out of the recipe" {
+  tab = start_bouquet()
+  var board = small_board()
+  board.discard(1)
+  tab.store(:local, "practice", json.encode(board))
+  expect tab.is_disabled("Bunch them")
+}
+
+test "a batch can be split by the bouquet, and taken apart" {
+  tab = start_bouquet()
+  tab.click("Bunch them")
+  tab.click("Open Mixed bouquet #101.2 #102.2")
+  tab.type("Bouquets to split off", "4")
+  tab.click("Split")
+  tab.click("Open Mixed bouquet #101.3 #102.3")
+  tab.click("Take apart")
+  expect titles_in(tab, "bunching") == ["Mixed bouquet", "Rose", "Tulip"]
+  expect tab.texts(css("#place-bunching .amount")) == ["6 bouquets", "12 stems", "28 stems"]
+}
