@@ -33,6 +33,7 @@ h2, h3 { font-family: var(--font-heading); }
 .cards > li { position: relative; margin: 0; padding: 0; border: 0; border-radius: 0.75rem; }
 .cards > li > button { position: absolute; z-index: 1; inset: auto 0.2rem 0.25rem auto; }
 
+.intro { display: flex; flex-wrap: wrap; gap: 0.7rem; align-items: center; justify-content: space-between; }
 .board-top { display: flex; flex-wrap: wrap; gap: 0.7rem; align-items: center; }
 .board-top > section { flex: 1 1 32rem; }
 .tools { display: flex; flex-wrap: wrap; gap: 0.4rem; }

@@ -1,22 +1,47 @@
+import widgets/dialog
+import widgets/tabs
 import widgets/toasts
-import ./views/clock { ClockBar }
-import ./views/board_screen { BoardScreen }
 import ./shop
+import ./views/board_screen { BoardScreen }
+import ./views/clock { ClockBar }
+import ./views/customers { CustomersScreen }
+
+table Screen | label: Str {
+  board      | "Board"
+  customers  | "Customers"
+}
+
+var screen = Screen.board
 
 view Page() {
   <div class="page">
     <header class="masthead">
       <h1><img src="/icon.svg" alt=""/>"Flower Freshness Board"</h1>
+      <tabs.Tabs
+        id="screens"
+        aria-label="Screens"
+        items={Screen.all}
+        selected={@screen}
+        on.select={@screen = value}
+      >
+        view label(tab) { {tab.label} }
+      </tabs.Tabs>
       <ClockBar/>
     </header>
-    <main class="screen">
+    <main>
       if shop.is_unreadable {
         <p class="alert danger">
           "Your saved board couldn’t be read. Any change starts a new one."
         </p>
       }
-      <BoardScreen/>
+      <tabs.Panel id="screens" class="screen">
+        match @screen {
+          :board => <BoardScreen/>
+          :customers => <CustomersScreen/>
+        }
+      </tabs.Panel>
     </main>
+    <dialog.ConfirmDialog/>
     <toasts.ToastList/>
   </div>
 }

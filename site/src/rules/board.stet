@@ -7,6 +7,9 @@ import ./lot { Delivery, Lot, is_as_fresh, is_no_fresher }
 import ./part { Minute, Part, Place, Stems }
 import ./reach { Customer, Flower, can_reach, is_fit_after, weakest_on_arrival }
 
+// The id of a customer or a variety that isn't on a board yet.
+pub const unsaved = 0
+
 pub type Board {
   pub readonly now: Minute = 0,
   temperatures: [Celsius; 5] = [14, 2, 16, 22, 5],
@@ -179,10 +182,12 @@ pub fn Board.unused_variety_id(self) -> Int {
   (ids.max() else 0) + 1
 }
 
-// Adds a customer, or replaces the one with its id. The nearest come first.
+// Replaces the customer that has this id, or adds one whose id is `unsaved`. The nearest come
+// first.
 pub fn Board.save_customer(edit self, customer: Customer) {
-  @remove_customer(customer.id)
-  @customers.push(customer)
+  id = if customer.id == unsaved { @unused_customer_id() } else { customer.id }
+  @remove_customer(id)
+  @customers.push(Customer { ..customer, id })
   @customers.sort_by(other => (other.journey_hours, other.id))
 }
 
@@ -190,7 +195,7 @@ pub fn Board.remove_customer(edit self, id: Int) {
   @customers.retain(customer => customer.id != id)
 }
 
-pub fn Board.unused_customer_id(self) -> Int {
+fn Board.unused_customer_id(self) -> Int {
   (@customers.map(customer => customer.id).max() else 0) + 1
 }
 

@@ -1,4 +1,5 @@
 // Which customers some flowers can still be sent to, and for how much longer.
+import fields
 import json { Json }
 import ./aging { Celsius, Days, Life, Name, Variety, life_of }
 import ./part { Climate, Stems }
@@ -15,6 +16,7 @@ pub data Customer {
 }
 
 pub Customer is Json
+pub Customer is fields.Fields
 
 // One part of a lot, as it is at this moment. A bouquet has several.
 pub data Flower {
