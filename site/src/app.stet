@@ -5,10 +5,12 @@ import ./shop
 import ./views/board_screen { BoardScreen }
 import ./views/clock { ClockBar }
 import ./views/customers { CustomersScreen }
+import ./views/varieties { VarietiesScreen }
 
 table Screen | label: Str {
   board      | "Board"
   customers  | "Customers"
+  varieties  | "Varieties"
 }
 
 var screen = Screen.board
@@ -38,6 +40,7 @@ view Page() {
         match @screen {
           :board => <BoardScreen/>
           :customers => <CustomersScreen/>
+          :varieties => <VarietiesScreen/>
         }
       </tabs.Panel>
     </main>

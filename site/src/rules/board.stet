@@ -148,12 +148,15 @@ pub fn Board.set_celsius(edit self, place: Place, celsius: Celsius) {
   @update_paces(place)
 }
 
-// Adds a variety, or replaces the one with its id. Its lots age at the new rates from now on.
+// Replaces the variety that has this id, or adds one whose id is `unsaved`. Its lots age at the new
+// rates from now on.
 pub fn Board.save_variety(edit self, variety: Variety) {
   claim keeps_life(@lots, old @lots)
 
   match @varieties.find_where(other => other.id == variety.id) {
     some(at) => @varieties[at] = variety
+    none if variety.id == unsaved =>
+      @varieties.push(Variety { ..variety, id: @unused_variety_id() })
     none => @varieties.push(variety)
   }
 
@@ -177,7 +180,7 @@ fn Board.update_paces(edit self, place: Place) {
 // Lots have their own copy of a variety, and go on aging by it.
 pub fn Board.remove_variety(edit self, id: Int) { @varieties.retain(variety => variety.id != id) }
 
-pub fn Board.unused_variety_id(self) -> Int {
+fn Board.unused_variety_id(self) -> Int {
   ids = @varieties.map(variety => variety.id) + @lots.map(lot => lot.variety.id)
   (ids.max() else 0) + 1
 }

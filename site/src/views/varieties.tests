@@ -1,0 +1,46 @@
+import test_tabs { css }
+import ../page_helpers { days, open_with }
+import ../rules/helpers { small_board }
+
+with test_tabs
+
+test "a gentler rate changes a lot's future, and not its past" {
+  var board = small_board()
+  board.advance_to(1440)
+  tab = open_with(board)
+  tab.click("Varieties")
+  tab.click("Edit Tulip")
+  tab.type("At 10 °C", "0.5")
+  tab.type("Vase days when fresh", "20")
+  tab.click("Save")
+  expect tab.texts(css("#variety-2 .pace b")) == ["0.50×", "0.20×", "2.00×", "6.00×", "0.50×"]
+  expect tab.attribute(css("#variety-1 .hot > div"), "style") == "width: 50%;"
+  tab.click("Board")
+  expect days(tab) == ["8.6", "9.0"] and tab.texts(css("#card-2 .loss")) == ["Loses Oslo in 3 d"]
+}
+
+test "a new variety's rates have to rise with the temperature" {
+  tab = open_with(small_board())
+  tab.click("Varieties")
+  tab.click("Add a variety")
+  tab.type("Name", "Peony")
+  tab.type("At 0 °C", "0.35")
+  tab.click("Save")
+  expect tab.is_visible("Enter four rates from 0.01 to 20, each higher than the one before.")
+  tab.type("At 0 °C", "0.2")
+  tab.click("Save")
+  expect tab.texts(css(".variety h2")) == ["Rose", "Tulip", "Peony"]
+}
+
+test "a removed variety's lots go on aging" {
+  tab = open_with(small_board())
+  tab.click("Varieties")
+  for name in ["Rose", "Tulip"] {
+    tab.click("Remove {name}")
+    tab.click("Remove")
+  }
+
+  tab.click("Board")
+  tab.click("+1 hour")
+  expect days(tab) == ["8.9", "9.9"] and tab.is_disabled("Receive a lot")
+}
