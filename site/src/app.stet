@@ -5,12 +5,14 @@ import ./shop
 import ./views/board_screen { BoardScreen }
 import ./views/clock { ClockBar }
 import ./views/customers { CustomersScreen }
+import ./views/logbook { LogScreen }
 import ./views/varieties { VarietiesScreen }
 
 table Screen | label: Str {
   board      | "Board"
   customers  | "Customers"
   varieties  | "Varieties"
+  log        | "Log"
 }
 
 var screen = Screen.board
@@ -41,6 +43,7 @@ view Page() {
           :board => <BoardScreen/>
           :customers => <CustomersScreen/>
           :varieties => <VarietiesScreen/>
+          :log => <LogScreen/>
         }
       </tabs.Panel>
     </main>
