@@ -8,6 +8,9 @@ import ./views/customers { CustomersScreen }
 import ./views/logbook { LogScreen }
 import ./views/varieties { VarietiesScreen }
 
+// A backup never replaces her board without asking.
+claim before shop.replace_own_board(_) { dialog.confirm returned true }
+
 table Screen | label: Str {
   board      | "Board"
   customers  | "Customers"

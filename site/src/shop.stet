@@ -55,6 +55,11 @@ fn save(make_change: pure fn(edit Board) fails Refusal) {
   }
 }
 
+pub fn replace_own_board(take backup: Board) {
+  backup.advance_to(wall_clock())
+  @own.set(backup)
+}
+
 pub fn switch_to(next: Mode) {
   @mode = next
   @is_running = false
@@ -72,11 +77,11 @@ pub fn reset_practice() {
 
 // Each minute is saved, so that a clock that's set back can't return life that was seen to go.
 task follow_wall_clock {
-  run while @mode == :own and not @is_unreadable
+  run while @mode == :own
 
   loop {
     now = wall_clock()
-    if now != @own.value.now { @own.change(it => it.advance_to(now)) }
+    if now != @own.value.now and not @is_unreadable { @own.change(it => it.advance_to(now)) }
     await sleep(5s)
   }
 }

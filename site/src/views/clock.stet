@@ -2,6 +2,7 @@
 import icons { Icon }
 import ../shop { Mode }
 import ../words
+import ./backup { BackupButtons }
 
 pub view ClockBar() {
   <div class="row clock">
@@ -16,6 +17,8 @@ pub view ClockBar() {
       </button>
       <button on.click={shop.skip_ahead(60)}>"+1 hour"</button>
       <button class="ghost" on.click={shop.reset_practice()}>"Start over"</button>
+    } else {
+      <BackupButtons/>
     }
   </div>
   <div class="segmented" role="group" aria-label="Which board">

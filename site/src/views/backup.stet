@@ -1,0 +1,43 @@
+// The exporter's board lives in one browser, so she can keep a copy of it in a file.
+import browser
+import json
+import uploads
+import widgets/dialog
+import widgets/toasts
+import ../rules/board { Board }
+import ../shop
+
+pub view BackupButtons() {
+  <button class="ghost" disabled={shop.is_unreadable} on.click={download()}>"Save a backup"</button>
+  <uploads.FileButton
+    class="ghost"
+    accept=".json"
+    multiple={false}
+    on.files={for file in value { restore(file) }}
+  >
+    "Open a backup"
+  </uploads.FileButton>
+}
+
+fn download() {
+  Files.download(File([json.encode(shop.board)], "flower-board.json"))
+}
+
+action restore(file: File) {
+  skip if running
+
+  board = json.try_decode<Board>((await Files.read_text(file)) else "") else {
+    toasts.show("That file isn’t a backup of a board.", kind: :error)
+    return
+  }
+
+  detail = "The backup’s flowers are aged up to now, as if they had stayed where they were."
+  if await dialog.confirm(
+    "Replace your board?",
+    detail,
+    accept: "Replace it",
+    is_destructive: true,
+  ) {
+    shop.replace_own_board(board)
+  }
+}

@@ -1,0 +1,39 @@
+import test_tabs { BrowserTab, css, open_tab, wait }
+import ../page_helpers { days }
+
+with test_tabs
+
+fn open_with_roses() -> BrowserTab {
+  tab = open_tab("/")
+  tab.click("My board")
+  tab.click("Receive a lot")
+  tab.type("Stems", "50")
+  tab.click("Add to intake")
+  tab
+}
+
+fn choose(tab: BrowserTab, bytes: [u8]) {
+  tab.add_file("board.json", "application/json", bytes)
+  tab.type(css("input[type=file]"), "board.json")
+}
+
+test "a backup opens in another browser, older by the time that has passed" {
+  tab = open_with_roses()
+  tab.click("Save a backup")
+  backup = tab.downloads()[0].body
+  wait(2m)
+  phone = open_tab("/", browser: "phone")
+  phone.click("My board")
+  choose(phone, backup)
+  phone.click("Cancel")
+  expect days(phone) == []
+  choose(phone, backup)
+  phone.click("Replace it")
+  expect days(phone) == ["10.9"]
+}
+
+test "any other file is turned down" {
+  tab = open_with_roses()
+  choose(tab, `{}`)
+  expect tab.is_visible("That file isn’t a backup of a board.") and days(tab) == ["11.0"]
+}
