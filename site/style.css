@@ -25,7 +25,7 @@ h2, h3 { font-family: var(--font-heading); }
 
 .page { max-width: 100rem; margin-inline: auto; padding: 0.9rem 1.25rem 2rem; }
 .screen { display: grid; grid-template-columns: 100%; gap: 0.7rem; }
-.masthead { display: flex; flex-wrap: wrap; gap: 0.5rem 1.5rem; align-items: center; margin-bottom: 0.9rem; }
+.masthead { display: flex; flex-wrap: wrap; gap: 0.5rem 1rem; align-items: center; margin-bottom: 0.9rem; }
 .masthead h1 { display: flex; gap: 0.4rem; align-items: center; font-size: 1.6rem; }
 .masthead img { width: 1.8rem; }
 
@@ -34,6 +34,7 @@ h2, h3 { font-family: var(--font-heading); }
 .cards > li > button { position: absolute; z-index: 1; inset: auto 0.2rem 0.25rem auto; }
 
 .intro { display: flex; flex-wrap: wrap; gap: 0.7rem; align-items: center; justify-content: space-between; }
+.ledger { padding: 0.3rem 1rem; border: 1px solid var(--border); border-radius: 1rem; background: var(--background); }
 .board-top { display: flex; flex-wrap: wrap; gap: 0.7rem; align-items: center; }
 .board-top > section { flex: 1 1 32rem; }
 .tools { display: flex; flex-wrap: wrap; gap: 0.4rem; }
@@ -41,12 +42,13 @@ h2, h3 { font-family: var(--font-heading); }
 
 .form-dialog { width: 36rem; }
 .form-dialog h2 { font-size: 1.4rem; }
+.form-dialog h3 { font-size: 1.1rem; }
 .fields { display: grid; grid-auto-flow: column; grid-auto-columns: minmax(0, 1fr); gap: 0.7rem; align-items: end; }
 
 .card-sheet { width: 37rem; max-width: 100vw; }
 .card-sheet[open] { display: grid; grid-template-columns: 100%; grid-auto-rows: max-content; gap: 1.1rem; }
 .card-sheet > * { margin: 0; }
-.card-sheet > header { display: flex; gap: 0.7rem; align-items: center; }
+.card-sheet > header { display: flex; flex-wrap: nowrap; gap: 0.7rem; align-items: center; }
 .card-sheet > header > button { margin-inline-start: auto; }
 .card-sheet > section { display: grid; gap: 0.4rem; }
 .card-sheet h2 { font-size: 1.6rem; overflow-wrap: anywhere; }
@@ -54,3 +56,11 @@ h2, h3 { font-family: var(--font-heading); }
 .card-sheet :is(ul, ol) { margin: 0; padding: 0; list-style: none; }
 .card-sheet .segmented { width: 100%; }
 .card-sheet .segmented > button { flex: 1; padding-inline: 0.3rem; }
+
+@media (width < 32rem) {
+  .page { padding-inline: 0.6rem; }
+  .masthead { justify-content: space-between; column-gap: 0.3rem; }
+  .masthead h1 { gap: 0.1rem; font-size: 1.1rem; order: -2; }
+  .masthead img { width: 1.4rem; }
+  .masthead .segmented { order: -1; }
+}

@@ -34,3 +34,12 @@ test "a new temperature changes the outlook, and one that's out of range doesn't
     expect tab.texts(css("#card-2 .loss")) == ["Loses Oslo in 1 d"]
   }
 }
+
+test "every screen fits a phone" {
+  tab = open_tab("/")
+  tab.resize(390, 800)
+  for name in ["Customers", "Varieties", "Log", "Board", "My board"] {
+    tab.click(name)
+    expect not tab.overflows_horizontally(css("html"))
+  }
+}

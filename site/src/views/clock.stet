@@ -8,7 +8,7 @@ pub view ClockBar() {
   <div class="row clock">
     <time>{words.time(shop.board.now)}</time>
     if shop.mode == :practice {
-      <button on.click={shop.toggle_running()}>
+      <button class="run" on.click={shop.toggle_running()}>
         if shop.is_running {
           <Icon name={icons.pause}/>"Pause"
         } else {

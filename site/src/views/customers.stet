@@ -37,20 +37,30 @@ pub view CustomersScreen() {
       <Icon name={icons.plus}/>"Add a customer"
     </button>
   </header>
-  <data_table.Table table={@table} label="All customers" empty="There are no customers yet.">
-    view cell(customer, field) {
-      if field == "actions" {
-        <button class="ghost icon" aria-label="Edit {customer.city}" on.click={@editing = customer}>
-          <Icon name={icons.pencil}/>
-        </button>
-        <button class="ghost icon" aria-label="Remove {customer.city}" on.click={remove(customer)}>
-          <Icon name={icons.trash_2}/>
-        </button>
-      } else {
-        {@table.cell_text(customer, field)}
+  <div class="ledger">
+    <data_table.Table table={@table} label="All customers" empty="There are no customers yet.">
+      view cell(customer, field) {
+        if field == "actions" {
+          <button
+            class="ghost icon"
+            aria-label="Edit {customer.city}"
+            on.click={@editing = customer}
+          >
+            <Icon name={icons.pencil}/>
+          </button>
+          <button
+            class="ghost icon"
+            aria-label="Remove {customer.city}"
+            on.click={remove(customer)}
+          >
+            <Icon name={icons.trash_2}/>
+          </button>
+        } else {
+          {@table.cell_text(customer, field)}
+        }
       }
-    }
-  </data_table.Table>
+    </data_table.Table>
+  </div>
   if @editing is some(customer) {
     <CustomerForm key={customer.id} first={customer} on.close={@editing = none}/>
   }

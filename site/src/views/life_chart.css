@@ -10,3 +10,11 @@ polyline { fill: none; stroke: currentColor; stroke-width: 2; stroke-linejoin: r
 circle, .ends, .city { fill: currentColor; }
 .ends { font-weight: 700; }
 figcaption { display: flex; flex-wrap: wrap; gap: 0 1rem; color: var(--muted-foreground); font-size: 0.78rem; }
+
+/* The two figures are nudged apart, since their lines may end in the same place. */
+.stays .ends { translate: 0 5px; }
+.cooled .ends { translate: 0 -5px; }
+
+@media (width < 32rem) {
+  text { font-size: 13px; }
+}

@@ -49,26 +49,28 @@ pub view LogScreen() {
     <data_table.Search table={@table} label="Search the log"/>
     <button disabled={@entries.is_empty()} on.click={clear()}>"Clear the log"</button>
   </header>
-  <data_table.Table
-    table={@table}
-    label="Departures"
-    empty="Nothing has left yet. Move a card to the truck, and open it to ship it."
-  >
-    view cell(entry, field) {
-      match field {
-        "at" => "{words.time(entry.at)}"
-        "life_on_arrival" => if entry.life_on_arrival is some(life) { "{words.days(life)}" }
-        "actions" => <button
-          class="small"
-          aria-label="Put back {entry.name}"
-          on.click={departures.put_back(entry.id)}
-        >
-          "Put back"
-        </button>
-        else => "{@table.cell_text(entry, field)}"
+  <div class="ledger">
+    <data_table.Table
+      table={@table}
+      label="Departures"
+      empty="Nothing has left yet. Move a card to the truck, and open it to ship it."
+    >
+      view cell(entry, field) {
+        match field {
+          "at" => "{words.time(entry.at)}"
+          "life_on_arrival" => if entry.life_on_arrival is some(life) { "{words.days(life)}" }
+          "actions" => <button
+            class="small"
+            aria-label="Put back {entry.name}"
+            on.click={departures.put_back(entry.id)}
+          >
+            "Put back"
+          </button>
+          else => "{@table.cell_text(entry, field)}"
+        }
       }
-    }
-  </data_table.Table>
+    </data_table.Table>
+  </div>
   <data_table.Footer table={@table}/>
 }
 
