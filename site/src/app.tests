@@ -1,4 +1,4 @@
-import test_tabs { css, open_tab }
+import test_tabs { css, open_tab, wait }
 import ./page_helpers { days, open_with, titles_in }
 import ./rules/helpers { small_board }
 
@@ -42,4 +42,25 @@ test "every screen fits a phone" {
     tab.click(name)
     expect not tab.overflows_horizontally(css("html"))
   }
+}
+
+test "a drag outlasts the ticks of the clock, and Escape cancels one" {
+  tab = open_with(small_board())
+  tab.click("Let time run")
+  for is_canceled in [true, false] {
+    tab.point_at(css("#card-1 .amount"), 5.0, 5.0)
+    tab.pointer_down()
+    tab.point_at(css("#place-cooler .cards"), 40.0, 40.0)
+    tab.point_at(css("#place-cooler .cards"), 90.0, 60.0)
+    wait(1s)
+    if is_canceled { tab.press("escape") }
+    tab.pointer_up()
+    wait(1s)
+    expect titles_in(tab, "cooler").size == if is_canceled { 0 } else { 1 }
+  }
+}
+
+test "clicking and typing at random never breaks the page" {
+  set_time_limit(120s)
+  open_tab("/").run_random_steps(120)
 }

@@ -24,6 +24,7 @@ test "the practice clock moves only when it's told to" {
   wait(10s)
   expect days(tab) == ["8.6", "9.0"]
   tab.click("Start over")
+  tab.click("Reset it")
   expect days(tab).size == 11
 }
 
@@ -40,6 +41,7 @@ test "practice never touches her own board" {
   tab = open_own_board()
   tab.click("Practice")
   tab.click("Start over")
+  tab.click("Reset it")
   tab.click("Let time run")
   wait(2s)
   tab.click("My board")

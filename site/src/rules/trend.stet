@@ -1,7 +1,7 @@
-// A card's vase life over time, for its chart.
+// A card's vase life over time, for its chart and its story.
 import ./aging { Celsius, Life, life_of }
 import ./lot { Lot }
-import ./part { Part }
+import ./part { Part, Stay }
 import ./reach { Flower }
 
 // Minutes count from now, so those in the past are negative.
@@ -40,4 +40,16 @@ pub fn life_after(flowers: [Flower], minutes: Int) -> Point {
   least = flowers.map(flower => Int(flower.life) - minutes * flower.climate.pace).min()
     else panic("there are no flowers")
   Point { minutes, life: max(0, least) }
+}
+
+// Each stay and the life that it took, which is no more than there was left.
+pub fn costs(lot: Lot, part: Part) -> List<(Stay, Life)> {
+  var found = List<(Stay, Life)>(), life = life_of(lot.fresh_days)
+  for stay in part.history() {
+    cost = min(life, stay.life_used())
+    found.push((stay, cost))
+    life -= cost
+  }
+
+  found
 }

@@ -13,13 +13,21 @@ import ./life_chart { LifeChart }
 import ./prospects { Prospects }
 
 var open_id: Int? = none
+live shown = shop.cards.first_where(it => @open_id == it.card.id)
+
+// Without this, a card that another tab took away would spring open when it was put back.
+task forget_missing_card {
+  run while @shown is none and @open_id is not none
+
+  close()
+}
 
 pub fn open(id: Int) { @open_id = id }
 
 pub fn close() { @open_id = none }
 
 pub view CardSheet() {
-  if shop.cards.first_where(it => @open_id == it.card.id) is some(outlook) {
+  if @shown is some(outlook) {
     <dialog.Sheet side={:right} class="card-sheet" aria-label="Card details" on.close={close()}>
       <Heading outlook={outlook}/>
       <PlaceChooser id={outlook.card.id} current={outlook.card.place}/>

@@ -1,3 +1,4 @@
+import json
 import test_tabs { css, role }
 import ../page_helpers { open_with, titles_in }
 import ../rules/helpers { small_board }
@@ -42,4 +43,26 @@ test "dragging a card doesn't open it, and clicking it does" {
   expect titles_in(tab, "dock") == ["Rose"] and not tab.is_visible("If it left now")
   tab.click(css("#card-1 .amount"))
   expect tab.is_visible("If it left now")
+}
+
+test "the sheet closes for good when another tab takes its card away" {
+  var board = small_board()
+  tab = open_with(board)
+  tab.click("Open Tulip #102")
+  board.discard(2)
+  tab.store(:local, "practice", json.encode(board))
+  expect not tab.is_visible("If it left now")
+  board.put_back(2)
+  tab.store(:local, "practice", json.encode(board))
+  expect titles_in(tab, "intake") == ["Rose", "Tulip"] and not tab.is_visible("If it left now")
+}
+
+test "a stay never costs more life than there was" {
+  var board = small_board()
+  board.advance_to(1440)
+  board.move(2, :dock)
+  board.advance_to(5 * 1440)
+  tab = open_with(board)
+  tab.click("Open Tulip #102")
+  expect tab.texts(css(".stay b")) == ["−1.00 days", "−9.00 days"]
 }

@@ -1,5 +1,6 @@
 // The choice of board, and that board's clock.
 import icons { Icon }
+import widgets/dialog
 import ../shop { Mode }
 import ../words
 import ./backup { BackupButtons }
@@ -16,7 +17,7 @@ pub view ClockBar() {
         }
       </button>
       <button on.click={shop.skip_ahead(60)}>"+1 hour"</button>
-      <button class="ghost" on.click={shop.reset_practice()}>"Start over"</button>
+      <button class="ghost" on.click={start_over()}>"Start over"</button>
     } else {
       <BackupButtons/>
     }
@@ -26,4 +27,13 @@ pub view ClockBar() {
       <button aria-pressed={mode == shop.mode} on.click={shop.switch_to(mode)}>{mode.label}</button>
     }
   </div>
+}
+
+action start_over() {
+  skip if running
+
+  detail = "Its lots, customers and varieties go back to the sample. Your own board isn’t touched."
+  if await dialog.confirm("Reset the practice board?", detail, accept: "Reset it") {
+    shop.reset_practice()
+  }
 }

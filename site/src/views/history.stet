@@ -1,6 +1,8 @@
 // Where a flower has been, what each stay cost it, and where the rest of its lot is.
+import ../rules/aging { Life }
 import ../rules/part { Stay }
 import ../rules/reach { Flower }
+import ../rules/trend
 import ../shop
 import ../words
 import ./columns { warmth }
@@ -16,7 +18,9 @@ pub view History(flower: Flower) {
       " as {words.stems(lot.stems)} with {lot.fresh_days} days."
     </p>
     <ol>
-      for i, stay in shop.board.part_of(flower).history() key i { <StayLine stay={stay}/> }
+      for i, (stay, cost) in trend.costs(lot, shop.board.part_of(flower)) key i {
+        <StayLine stay={stay} cost={cost}/>
+      }
     </ol>
     if lot.parts.size > 1 {
       <ul class="family" aria-label="The parts of lot {lot.number}">
@@ -31,7 +35,7 @@ pub view History(flower: Flower) {
   </section>
 }
 
-view StayLine(stay: Stay) {
+view StayLine(stay: Stay, cost: Life) {
   live climate = stay.climate
 
   <li class="stay {warmth(@climate.celsius)}">
@@ -39,7 +43,7 @@ view StayLine(stay: Stay) {
       <p>"{words.span(stay.minutes)} {@climate.place.whereabouts} at {@climate.celsius} °C"</p>
       <small>"From {words.time(stay.since)}, aging at {words.rate(@climate.pace)}"</small>
     </div>
-    <b>"−{words.cost(stay.life_used())} days"</b>
+    <b>"−{words.cost(cost)} days"</b>
   </li>
 }
 

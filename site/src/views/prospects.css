@@ -1,12 +1,13 @@
 .prospect {
   display: grid;
-  grid-template: "city track track ship" "city arrival deadline ship" / 5rem 1fr auto auto;
+  grid-template: "city track track ship" "city arrival deadline ship" / 7rem 1fr auto auto;
   gap: 0.15rem 0;
   align-items: center;
   padding-block: 0.4rem;
 }
 
-b { grid-area: city; padding-inline-end: 0.4rem; overflow-wrap: anywhere; }
+.customer small { color: var(--muted-foreground); font-size: 0.72rem; }
+.customer { grid-area: city; display: grid; padding-inline-end: 0.4rem; overflow-wrap: anywhere; }
 button { grid-area: ship; margin-inline-start: 0.7rem; }
 .arrival { grid-area: arrival; color: var(--muted-foreground); }
 .deadline { grid-area: deadline; padding-inline-start: 0.4rem; color: var(--leaf-text); font-weight: 600; }
@@ -17,6 +18,6 @@ button { grid-area: ship; margin-inline-start: 0.7rem; }
 .closed .deadline { color: var(--heat); }
 
 @media (width < 32rem) {
-  .prospect { grid-template: "city track ship" "city arrival ship" "city deadline ship" / 4.5rem 1fr auto; }
+  .prospect { grid-template: "city track ship" "city arrival ship" "city deadline ship" / 5.5rem 1fr auto; }
   .deadline { padding: 0; }
 }

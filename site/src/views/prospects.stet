@@ -16,7 +16,9 @@ pub view Prospects(outlook: Outlook, on.ship: Customer) {
     <ul>
       for prospect in outlook.prospects key prospect.customer.id {
         <li class="prospect" class.closed={not prospect.is_open()}>
-          <b>{prospect.customer.city}</b>
+          <p class="customer">
+            <b>{prospect.customer.city}</b><small>{prospect.customer.name}</small>
+          </p>
           <div class="track">
             <div class="arrives" style.width="{prospect.life_on_arrival * 100 / @full_bar}%"></div>
             <div
