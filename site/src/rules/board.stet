@@ -134,6 +134,15 @@ fn Board.take_stems(edit self, flower: Flower, stems: Stems, card_id: Int) {
 pub fn Board.move(edit self, id: Int, place: Place) {
   claim keeps_life(@lots, old @lots)
 
+  // From now on, each flower on the card ages at its variety's rate for that place.
+  claim if succeeds {
+    every lot in @lots {
+      every part in lot.parts {
+        part.card != id or part.stay.climate.pace == lot.variety.curve.pace(@celsius(place))
+      }
+    }
+  }
+
   at = @find_card(id)
   @cards[at].place = place
   @lots = @lots.map(lot => lot.moved([id], place, @celsius(place), @now))

@@ -53,6 +53,10 @@ pub spec fn is_no_fresher(after: Lot, before: Lot) -> Bool {
 
 pub fn Lot.aged(self, minutes: Size) -> Lot {
   claim is_no_fresher(result, self)
+  claim every i, part in @parts {
+    left_in(result, result.parts[i])
+      == max(0, left_in(self, part) - minutes * part.stay.climate.pace)
+  }
 
   Lot { ..self, parts: @parts.map(part => part.aged(minutes)) }
 }
@@ -60,6 +64,9 @@ pub fn Lot.aged(self, minutes: Size) -> Lot {
 // Puts the parts that are on any of these cards in a place.
 pub fn Lot.moved(self, cards: [Int], place: Place, celsius: Celsius, now: Minute) -> Lot {
   claim is_as_fresh(result, self)
+  claim every part in result.parts {
+    not cards.has(part.card) or part.stay.climate.pace == result.variety.curve.pace(celsius)
+  }
 
   climate = climate_for(@variety, place, celsius)
   parts = @parts.map(part => if cards.has(part.card) { part.moved(climate, now) } else { part })
