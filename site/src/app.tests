@@ -64,3 +64,10 @@ test "clicking and typing at random never breaks the page" {
   set_time_limit(120s)
   open_tab("/").run_random_steps(120)
 }
+
+test "the keyboard puts a column's cards in order" {
+  tab = open_with(small_board())
+  tab.focus("Move Tulip #102")
+  for key in ["space", "up", "space"] { tab.press(key) }
+  expect titles_in(tab, "intake") == ["Tulip", "Rose"]
+}

@@ -4,11 +4,11 @@ import ./rules/helpers { small_board }
 
 with test_tabs
 
-fn open_own_board() -> BrowserTab {
+fn open_own_board(minutes_behind: Int = 0) -> BrowserTab {
   tab = open_tab("/")
   tab.click("My board")
   saved = json.decode<Board>(tab.stored(:local, "board") else "")
-  tab.store(:local, "board", json.encode(small_board(now: saved.now)))
+  tab.store(:local, "board", json.encode(small_board(now: saved.now - minutes_behind)))
   tab
 }
 
@@ -69,4 +69,10 @@ test "a saved board whose stems don't add up is reported, and isn't written over
   wait(2m)
   expect tab.has_text(css(".alert"), "couldn’t be read")
   expect tab.stored(:local, "board") == damaged
+}
+
+test "a card that's cooled just as the device wakes is charged for where it had been" {
+  tab = open_own_board(minutes_behind: 1440)
+  tab.click("Cool it")
+  expect days(tab) == ["8.6", "9.0"]
 }

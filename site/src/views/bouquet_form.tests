@@ -22,6 +22,7 @@ test "a bouquet is judged by its shortest-lived flower, before it's made and aft
   expect tab.texts(css(".preview .open")) == ["Paris"]
   tab.click("Bunch them")
   expect tab.texts(css(".amount")) == ["470 stems", "230 stems", "10 bouquets"]
+  expect tab.texts(css(".weakest")) == ["Shortest-lived: Tulip"]
   expect tab.texts(css("#place-bunching .total")) == ["100 stems"]
   expect days(tab) == ["7.8", "7.0", "7.0"] and tab.texts(css("#card-3 .open")) == ["Paris"]
   tab.click("Open Mixed bouquet #101.2 #102.2")

@@ -1,6 +1,8 @@
 import test_tabs { css }
 import ../page_helpers { open_with }
+import ../rules/card { Bouquet }
 import ../rules/helpers { small_board }
+import ../rules/part { Stems }
 
 with test_tabs
 
@@ -26,4 +28,16 @@ test "the line of a spent card reaches zero when the life ran out" {
   tab = open_with(board)
   tab.click("Open Tulip #102")
   expect tab.attribute(css(".past"), "points") == "30,36.7 230,170.0 430,170.0"
+}
+
+test "a bouquet's future follows whichever flower is shortest-lived by then" {
+  var board = small_board()
+  recipe: List<(Int, Stems)> = [(1, 5), (2, 3)]
+  _ = board.make_bouquets(Bouquet { name: "Mix", count: 100 }, Map.of(recipe, pick => pick))
+  tab = open_with(board)
+  tab.click("Open Mix #101 #102")
+  expect tab.count(css(".past")) == 2
+
+  // In the cooler that's still the rose. In bunching, the tulip overtakes it.
+  expect tab.texts(css(".ends")) == ["8.7", "4.0"]
 }
