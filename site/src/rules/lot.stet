@@ -112,6 +112,7 @@ pub fn Lot.with_variety(self, variety: Variety) -> Lot {
 pub fn Lot.flower(self, index: Size) -> Flower {
   require index < @parts.size
   claim result.life == left_in(self, @parts[index])
+  claim result.variety == @variety and result.climate == @parts[index].stay.climate
 
   part = @parts[index]
   Flower {
