@@ -35,6 +35,7 @@ h2, h3 { font-family: var(--font-heading); }
 
 .intro { display: flex; flex-wrap: wrap; gap: 0.7rem; align-items: center; justify-content: space-between; }
 .ledger { padding: 0.3rem 1rem; border: 1px solid var(--border); border-radius: 1rem; background: var(--background); }
+.ledger button.icon { min-width: 2.2rem; min-height: 2.2rem; margin-inline: 0; }
 .board-top { display: flex; flex-wrap: wrap; gap: 0.7rem; align-items: center; }
 .board-top > section { flex: 1 1 32rem; }
 .tools { display: flex; flex-wrap: wrap; gap: 0.4rem; }
