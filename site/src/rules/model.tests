@@ -1,0 +1,158 @@
+// A slow, plain board to compare the real one with. It's written from README.md, and calls none of
+// the rules. Here a card holds its flowers itself, and their life is counted down as time passes.
+import ./aging { Celsius, Variety }
+import ./card { Bouquet, Card, Departure, Refusal }
+import ./lot { Delivery }
+import ./part { Climate, Minute, Place, Stay, Stems }
+import ./reach { Customer }
+
+// One part of a lot. Its stays include those that took no time.
+pub data Bundle { lot: Int, part: Int, variety: Variety, stems: Int, life: Int, stays: List<Stay> }
+pub data Holder { card: Card, bundles: List<Bundle> }
+
+pub data Model {
+  now: Minute = 0,
+  temperatures: [Celsius; 5] = [14, 2, 16, 22, 5],
+  holders: List<Holder> = [],
+  part_counts: Map<Int, Int> = Map(),
+  last_id: Int = 0,
+}
+
+fn pace_at(variety: Variety, celsius: Int) -> Int {
+  curve = variety.curve
+  rates = [curve.at_0.units, curve.at_10.units, curve.at_20.units, curve.at_30.units]
+  band = min(celsius / 10, 2)
+  above = celsius - 10 * band
+  rates[band] * (10 - above) + rates[band + 1] * above
+}
+
+fn Model.find(self, id: Int) -> Size {
+  @holders.find_where(it => it.card.id == id and it.card.departure is none)
+    else fail Refusal.card_gone
+}
+
+fn Model.add_card(edit self, at: Size, place: Place, bouquet: Bouquet?, bundles: [Bundle]) {
+  @last_id += 1
+  card = Card { id: @last_id, place, bouquet }
+  @holders.insert(at, Holder { card, bundles: bundles.sorted_by(it => (it.lot, it.part)) })
+}
+
+// Takes stems out of a bundle. Unless that's all of them, they become a new part of the lot.
+fn Model.draw(edit self, at: Size, index: Size, stems: Int) -> Bundle {
+  var drawn = Bundle { ..@holders[at].bundles[index], stems }
+  @holders[at].bundles[index].stems -= stems
+  if @holders[at].bundles[index].stems > 0 {
+    drawn.part = @part_counts[drawn.lot]
+    @part_counts[drawn.lot] = drawn.part + 1
+  }
+
+  drawn
+}
+
+// Call this after each change. Whatever is on the board takes on the climate of its place.
+pub fn Model.settle(edit self) {
+  for edit holder in @holders {
+    if holder.card.departure is not none { continue }
+    place = holder.card.place
+    celsius = @temperatures[Int(place)]
+    for edit bundle in holder.bundles {
+      climate = Climate { place, celsius, pace: pace_at(bundle.variety, celsius) }
+      if bundle.stays.last()?.climate != climate {
+        bundle.stays.push(Stay { climate, since: @now })
+      }
+    }
+  }
+}
+
+pub fn Model.advance_to(edit self, now: Minute) {
+  minutes = now - @now
+  @now = now
+  if minutes < 0 { return }
+  for edit holder in @holders {
+    for edit bundle in holder.bundles {
+      last = bundle.stays.size - 1
+      bundle.stays[last].minutes += minutes
+      bundle.life = max(0, bundle.life - minutes * bundle.stays[last].climate.pace)
+    }
+  }
+}
+
+pub fn Model.receive(edit self, delivery: Delivery) {
+  lot = 101 + @part_counts.size
+  @part_counts[lot] = 1
+  life = delivery.fresh_days.units * 144_000
+  (variety, stems) = (delivery.variety, delivery.stems)
+  @add_card(@holders.size, :intake, none, [Bundle { lot, part: 0, variety, stems, life, stays: [] }])
+}
+
+pub fn Model.move(edit self, id: Int, place: Place) {
+  at = @find(id)
+  @holders[at].card.place = place
+}
+
+pub fn Model.put_last(edit self, id: Int) { @holders.sort_by(it => it.card.id == id) }
+
+pub fn Model.split(edit self, id: Int, amount: Stems) {
+  at = @find(id)
+  Holder { card, bundles } = copy @holders[at]
+  whole = card.bouquet?.count else bundles[0].stems
+  if amount >= whole { fail Refusal.nothing_left }
+
+  var drawn = List<Bundle>()
+  for index, bundle in bundles { drawn.push(@draw(at, index, bundle.stems * amount / whole)) }
+  @holders[at].card.bouquet = card.bouquet.map(it => Bouquet { ..it, count: whole - amount })
+  @add_card(at + 1, card.place, card.bouquet.map(it => Bouquet { ..it, count: amount }), drawn)
+}
+
+pub fn Model.make_bouquets(edit self, bouquet: Bouquet, recipe: Map<Int, Stems>) {
+  if recipe.size < 2 { fail Refusal.not_mixed }
+  for id, stems in recipe {
+    holder = @holders[@find(id)]
+    if holder.card.bouquet is not none { fail Refusal.not_mixed }
+    if holder.bundles[0].stems < stems * bouquet.count { fail Refusal.too_few_stems }
+  }
+
+  var drawn = List<Bundle>()
+  for id, stems in recipe { drawn.push(@draw(@find(id), 0, stems * bouquet.count)) }
+  @holders.retain(it => it.bundles[0].stems > 0)
+  @add_card(0, :bunching, bouquet, drawn)
+}
+
+pub fn Model.take_apart(edit self, id: Int) {
+  at = @find(id)
+  holder = @holders.remove(at)
+  for bundle in reverse holder.bundles { @add_card(at, holder.card.place, none, [bundle]) }
+}
+
+pub fn Model.save_variety(edit self, variety: Variety) {
+  for edit holder in @holders {
+    for edit bundle in holder.bundles {
+      if bundle.variety.id == variety.id { bundle.variety = variety }
+    }
+  }
+}
+
+pub fn Model.ship(edit self, id: Int, customer: Customer) {
+  at = @find(id)
+  if @holders[at].card.place != :truck { fail Refusal.not_loaded }
+  var least = Int.max_value()
+  for bundle in @holders[at].bundles {
+    journey = customer.journey_hours * 60 * pace_at(bundle.variety, customer.journey_celsius)
+    least = min(least, bundle.life - journey)
+  }
+
+  if least < customer.minimum_days.units * 144_000 { fail Refusal.below_minimum }
+  @holders[at].card.departure = Departure { at: @now, outcome: :shipped(customer.city, least) }
+}
+
+pub fn Model.discard(edit self, id: Int) {
+  at = @find(id)
+  @holders[at].card.departure = Departure { at: @now, outcome: :discarded }
+}
+
+pub fn Model.put_back(edit self, id: Int) {
+  at = @holders.find_where(it => it.card.id == id) else fail Refusal.card_gone
+  @holders[at].card.departure = none
+}
+
+pub fn Model.clear_log(edit self) { @holders.retain(it => it.card.departure is none) }
