@@ -3,7 +3,7 @@ import json { Json }
 import extra/sortable/moves { Move }
 import ./aging { Celsius, Variety }
 import ./card { Bouquet, Card, Departure, Outcome, Refusal }
-import ./lot { Delivery, Lot, is_as_fresh, is_no_fresher }
+import ./lot { Delivery, Lot, has_aged_by, has_same_past, is_no_fresher }
 import ./part { Minute, Part, Place, Stems }
 import ./reach { Customer, Flower, can_reach, is_fit_after, weakest_on_arrival }
 
@@ -27,8 +27,8 @@ pub fn Board.new(varieties: [Variety], customers: [Customer]) -> Board {
   Board { varieties, customers }
 }
 
-spec fn keeps_life(after: [Lot], before: [Lot]) -> Bool {
-  after.size == before.size and every i, lot in before { is_as_fresh(after[i], lot) }
+spec fn keeps_past(after: [Lot], before: [Lot]) -> Bool {
+  after.size == before.size and every i, lot in before { has_same_past(after[i], lot) }
 }
 
 pub fn Board.celsius(self, place: Place) -> Celsius { @temperatures[Int(place)] }
@@ -58,6 +58,10 @@ fn Board.find_card(self, id: Int) -> Size {
 pub fn Board.advance_to(edit self, now: Minute) {
   claim @lots.size == old @lots.size
   claim every i, lot in old @lots { is_no_fresher(@lots[i], lot) }
+  claim every i, lot in old @lots { has_aged_by(@lots[i], lot, max(0, now - old @now)) }
+
+  // So no minute is charged twice.
+  claim identical(self, Board { ..old self, now, lots: @lots })
 
   elapsed = max(0, now - @now)
   @lots = @lots.map(lot => lot.aged(elapsed))
@@ -132,7 +136,7 @@ fn Board.take_stems(edit self, flower: Flower, stems: Stems, card_id: Int) {
 }
 
 pub fn Board.move(edit self, id: Int, place: Place) {
-  claim keeps_life(@lots, old @lots)
+  claim keeps_past(@lots, old @lots)
 
   // From now on, each flower on the card ages at its variety's rate for that place.
   claim if succeeds {
@@ -151,7 +155,7 @@ pub fn Board.move(edit self, id: Int, place: Place) {
 pub fn Board.reorder(edit self, move: Move<Int>) { move.apply(edit @cards, card => card.id) }
 
 pub fn Board.set_celsius(edit self, place: Place, celsius: Celsius) {
-  claim keeps_life(@lots, old @lots)
+  claim keeps_past(@lots, old @lots)
 
   @temperatures[Int(place)] = celsius
   @update_paces(place)
@@ -160,7 +164,7 @@ pub fn Board.set_celsius(edit self, place: Place, celsius: Celsius) {
 // Replaces the variety that has this id, or adds one whose id is `unsaved`. Its lots age at the new
 // rates from now on.
 pub fn Board.save_variety(edit self, variety: Variety) {
-  claim keeps_life(@lots, old @lots)
+  claim keeps_past(@lots, old @lots)
 
   match @varieties.find_where(other => other.id == variety.id) {
     some(at) => @varieties[at] = variety
@@ -172,7 +176,7 @@ pub fn Board.save_variety(edit self, variety: Variety) {
   @lots =
     @lots.map(lot => if lot.variety.id == variety.id { lot.with_variety(variety) } else { lot })
   for place in Place.all {
-    invariant keeps_life(@lots, old @lots)
+    invariant keeps_past(@lots, old @lots)
 
     @update_paces(place)
   }
@@ -180,7 +184,7 @@ pub fn Board.save_variety(edit self, variety: Variety) {
 
 // Starts a new stay for everything in a place whose temperature or rate has changed.
 fn Board.update_paces(edit self, place: Place) {
-  claim keeps_life(@lots, old @lots)
+  claim keeps_past(@lots, old @lots)
 
   here = @cards.filter(card => card.place == place and card.departure is none).map(card => card.id)
   @lots = @lots.map(lot => lot.moved(here, place, @celsius(place), @now))
@@ -240,7 +244,7 @@ fn Board.depart(edit self, id: Int, outcome: Outcome) {
 
 // A card that has left goes on aging as it did in its last place, so it comes back no fresher.
 pub fn Board.put_back(edit self, id: Int) {
-  claim keeps_life(@lots, old @lots)
+  claim keeps_past(@lots, old @lots)
 
   at = @cards.find_where(card => card.id == id) else fail Refusal.card_gone
   @cards[at].departure = none

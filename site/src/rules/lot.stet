@@ -1,7 +1,7 @@
 // One delivery from a grower, and the parts that it has been split into.
 import json { Json }
 import ./aging { Celsius, Days, Life, Variety, life_of }
-import ./part { Climate, Minute, Part, Place, Stay, Stems, used_by }
+import ./part { Climate, Minute, Part, Place, Stay, Stems, is_older_by, lived, used_by }
 import ./reach { Flower }
 
 pub type Lot {
@@ -45,6 +45,32 @@ pub spec fn is_as_fresh(after: Lot, before: Lot) -> Bool {
     and every i, part in before.parts { left_in(after, after.parts[i]) == left_in(before, part) }
 }
 
+pub spec fn is_same_delivery(after: Lot, before: Lot) -> Bool {
+  after.number == before.number
+    and after.grower == before.grower
+    and after.stems == before.stems
+    and after.fresh_days == before.fresh_days
+}
+
+// Each part has the stems, the life and the history that it had.
+pub spec fn has_same_past(after: Lot, before: Lot) -> Bool {
+  is_same_delivery(after, before) and is_as_fresh(after, before) and every i, part in before.parts {
+    after.parts[i].stems == part.stems and lived(after.parts[i]) == lived(part)
+  }
+}
+
+// Each part has stayed where it was for this long, and has lost life at its own pace.
+pub spec fn has_aged_by(after: Lot, before: Lot, minutes: Int) -> Bool {
+  is_same_delivery(after, before)
+    and after.variety == before.variety
+    and after.parts.size == before.parts.size
+    and every i, part in before.parts {
+      is_older_by(after.parts[i], part, minutes)
+        and left_in(after, after.parts[i])
+          == max(0, left_in(before, part) - minutes * part.stay.climate.pace)
+    }
+}
+
 pub spec fn is_no_fresher(after: Lot, before: Lot) -> Bool {
   after.stems == before.stems
     and after.parts.size == before.parts.size
@@ -53,17 +79,14 @@ pub spec fn is_no_fresher(after: Lot, before: Lot) -> Bool {
 
 pub fn Lot.aged(self, minutes: Size) -> Lot {
   claim is_no_fresher(result, self)
-  claim every i, part in @parts {
-    left_in(result, result.parts[i])
-      == max(0, left_in(self, part) - minutes * part.stay.climate.pace)
-  }
+  claim has_aged_by(result, self, minutes)
 
   Lot { ..self, parts: @parts.map(part => part.aged(minutes)) }
 }
 
 // Puts the parts that are on any of these cards in a place.
 pub fn Lot.moved(self, cards: [Int], place: Place, celsius: Celsius, now: Minute) -> Lot {
-  claim is_as_fresh(result, self)
+  claim has_same_past(result, self)
   claim every part in result.parts {
     not cards.has(part.card) or part.stay.climate.pace == result.variety.curve.pace(celsius)
   }
@@ -93,7 +116,7 @@ pub fn Lot.split(edit self, index: Size, stems: Stems, card: Int) {
 // Hands a whole part over to another card.
 pub fn Lot.hand_over(edit self, index: Size, card: Int) {
   require index < @parts.size
-  claim is_as_fresh(self, old self)
+  claim has_same_past(self, old self)
 
   @parts[index].card = card
 }
@@ -104,7 +127,7 @@ pub fn Lot.code(self, index: Size) -> Text {
 }
 
 pub fn Lot.with_variety(self, variety: Variety) -> Lot {
-  claim is_as_fresh(result, self)
+  claim has_same_past(result, self)
 
   Lot { ..self, variety }
 }

@@ -82,7 +82,9 @@ pub fn Model.receive(edit self, delivery: Delivery) {
   @part_counts[lot] = 1
   life = delivery.fresh_days.units * 144_000
   (variety, stems) = (delivery.variety, delivery.stems)
-  @add_card(@holders.size, :intake, none, [Bundle { lot, part: 0, variety, stems, life, stays: [] }])
+  @add_card(@holders.size, :intake, none, [
+    Bundle { lot, part: 0, variety, stems, life, stays: [] },
+  ])
 }
 
 pub fn Model.move(edit self, id: Int, place: Place) {

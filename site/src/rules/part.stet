@@ -35,6 +35,17 @@ pub spec fn used_by(part: Part) -> Int {
     + part.stay.minutes * part.stay.climate.pace
 }
 
+// Where a part has spent its time so far. A stay that has only just begun isn't yet among these.
+pub spec fn lived(part: Part) -> [Stay] {
+  if part.stay.minutes == 0 { part.past } else { part.past + [part.stay] }
+}
+
+// Only the current stay has changed, and it's longer by this much.
+pub spec fn is_older_by(after: Part, before: Part, minutes: Int) -> Bool {
+  after.stay.minutes == before.stay.minutes + minutes
+    and after == Part { ..before, stay: Stay { ..before.stay, minutes: after.stay.minutes } }
+}
+
 pub fn Part.life_used(self) -> Life {
   claim result == used_by(self)
 
@@ -46,12 +57,15 @@ pub fn Part.history(self) -> List<Stay> { @past + [@stay] }
 pub fn Part.aged(self, minutes: Size) -> Part {
   claim used_by(result) == used_by(self) + minutes * @stay.climate.pace
   claim used_by(result) >= used_by(self)
+  claim is_older_by(result, self, minutes)
 
   Part { ..self, stay: Stay { ..@stay, minutes: @stay.minutes + minutes } }
 }
 
 pub fn Part.moved(self, climate: Climate, now: Minute) -> Part {
   claim used_by(result) == used_by(self)
+  claim lived(result) == lived(self)
+  claim result == self or result.stay == Stay { climate, since: now }
   claim result.stay.climate == climate
   claim result.stems == @stems and result.card == @card
 
