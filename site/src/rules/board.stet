@@ -3,7 +3,9 @@ import json { Json }
 import extra/sortable/moves { Move }
 import ./aging { Celsius, Variety }
 import ./card { Bouquet, Card, Departure, Outcome, Refusal }
-import ./lot { Delivery, Lot, has_aged_by, has_same_past, is_no_fresher }
+import ./lot {
+  Delivery, Lot, has_aged_by, has_same_past, is_no_fresher, is_on_card, parts_on, stems_on,
+}
 import ./part { Minute, Part, Place, Stems }
 import ./reach { Customer, Flower, can_reach, is_fit_after, weakest_on_arrival }
 
@@ -38,6 +40,14 @@ pub fn Board.flowers_on(self, card_id: Int) -> List<Flower> {
   claim every lot in @lots {
     every index, part in lot.parts { part.card != card_id or result.has(lot.flower(index)) }
   }
+
+  // None is another card's, and none is counted twice.
+  claim every flower in result {
+    any lot in @lots { is_on_card(flower, lot, card_id) }
+  }
+
+  claim result.size == @lots.sum(lot => parts_on(lot, card_id))
+  claim result.sum(flower => flower.stems) == @lots.sum(lot => stems_on(lot, card_id))
 
   @lots.flat_map(lot => lot.flowers_on(card_id))
 }

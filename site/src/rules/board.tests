@@ -69,7 +69,7 @@ test "a removed variety's id isn't used again while a lot has it" {
   expect board.unused_variety_id() == 3
 }
 
-fn stems_on(board: Board, id: Int) -> List<Int> { board.flowers_on(id).map(flower => flower.stems) }
+fn stems_of(board: Board, id: Int) -> List<Int> { board.flowers_on(id).map(flower => flower.stems) }
 
 fn bunch(edit board: Board, count: Stems, recipe: [(Int, Stems)]) -> Int {
   board.make_bouquets(Bouquet { name: "Mix", count }, Map.of(recipe, pick => pick))
@@ -79,7 +79,7 @@ test "a split has to leave stems on both cards" {
   var board = small_board()
   expect board.split(1, 500) fails Refusal.nothing_left
   id = board.split(1, 499)
-  expect stems_on(board, 1) == [1] and stems_on(board, id) == [499]
+  expect stems_of(board, 1) == [1] and stems_of(board, id) == [499]
 }
 
 test "bouquets take their stems from the cards, and can be split or taken apart" {
@@ -87,11 +87,11 @@ test "bouquets take their stems from the cards, and can be split or taken apart"
   board.advance_to(day)
   id = bunch(edit board, 100, [(1, 2), (2, 3)])
   expect board.cards.map(card => card.id) == [id, 1]
-  expect stems_on(board, 1) == [300] and stems_on(board, id) == [200, 300]
+  expect stems_of(board, 1) == [300] and stems_of(board, id) == [200, 300]
   expect lives(board, id) == [860, 900]
 
   other = board.split(id, 10)
-  expect stems_on(board, id) == [180, 270] and stems_on(board, other) == [20, 30]
+  expect stems_of(board, id) == [180, 270] and stems_of(board, other) == [20, 30]
   expect board.cards.filter_map(card => card.bouquet?.count) == [90, 10]
 
   board.take_apart(other)

@@ -136,6 +136,8 @@ pub fn Lot.flower(self, index: Size) -> Flower {
   require index < @parts.size
   claim result.life == left_in(self, @parts[index])
   claim result.variety == @variety and result.climate == @parts[index].stay.climate
+  claim result.stems == @parts[index].stems
+  claim result.lot_number == @number and result.part_index == index
 
   part = @parts[index]
   Flower {
@@ -149,8 +151,28 @@ pub fn Lot.flower(self, index: Size) -> Flower {
   }
 }
 
+pub spec fn parts_on(lot: Lot, card: Int) -> Int { lot.parts.count(part => part.card == card) }
+
+pub spec fn stems_on(lot: Lot, card: Int) -> Int {
+  lot.parts.sum(part => if part.card == card { part.stems } else { 0 })
+}
+
+// The flower is a true picture of one of this lot's parts, and that part is on the card.
+pub spec fn is_on_card(flower: Flower, lot: Lot, card: Int) -> Bool {
+  lot.parts.get(flower.part_index) is some(part)
+    and part.card == card
+    and flower.lot_number == lot.number
+    and flower.variety == lot.variety
+    and flower.stems == part.stems
+    and flower.life == left_in(lot, part)
+    and flower.climate == part.stay.climate
+}
+
 pub fn Lot.flowers_on(self, card: Int) -> List<Flower> {
   claim every index, part in @parts { part.card != card or result.has(@flower(index)) }
+  claim every flower in result { is_on_card(flower, self, card) }
+  claim result.size == parts_on(self, card)
+  claim result.sum(flower => flower.stems) == stems_on(self, card)
 
   var flowers = List<Flower>()
   for index, part in @parts {
