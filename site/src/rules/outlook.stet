@@ -3,7 +3,11 @@ import ./aging { Life }
 import ./board { Board }
 import ./card { Card }
 import ./lot { climate_for }
-import ./reach { Customer, Flower, minutes_to_leave, weakest_on_arrival }
+import ./part { Climate }
+import ./reach {
+  Customer, Flower, are_fit_after, fit_sooner, is_deadline, left_on_arrival, minutes_to_leave,
+  weakest_on_arrival,
+}
 
 // How a card would fare with one customer. It has no `minutes_to_leave` if it's too late already.
 pub data Prospect {
@@ -26,12 +30,31 @@ pub data Outlook {
   is_warmer_than_cooler: Bool,
 }
 
+// All that a card shows is true of its own flowers, and of the board's customers and temperatures.
+spec fn is_true_outlook(shown: Outlook, board: Board) -> Bool {
+  flowers = shown.flowers
+  flowers == board.flowers_on(shown.card.id)
+    and flowers.has(shown.weakest)
+    and (every flower in flowers { shown.weakest.life <= flower.life })
+    and shown.prospects.size == board.customers.size
+    and (every i, customer in board.customers {
+      is_true_prospect(shown.prospects[i], flowers, customer)
+    })
+    and is_next_loss(shown.next_loss, flowers, cooled(board, flowers), board.customers)
+    and shown.is_warmer_than_cooler == (board.celsius(shown.card.place) > board.celsius(:cooler))
+}
+
 // One for each card that's on the board.
 pub fn outlooks(board: Board) -> List<Outlook> {
+  claim every shown in result { is_true_outlook(shown, board) }
+
   board.cards.filter(card => card.departure is none).filter_map(card => outlook_for(board, card))
 }
 
 fn outlook_for(board: Board, card: Card) -> Outlook? {
+  claim (result is none) == board.flowers_on(card.id).is_empty()
+  claim if result is some(shown) { shown.card == card and is_true_outlook(shown, board) }
+
   flowers = board.flowers_on(card.id)
   weakest = try flowers.min_by(flower => flower.life)
   Outlook {
@@ -44,8 +67,26 @@ fn outlook_for(board: Board, card: Card) -> Outlook? {
   }
 }
 
+spec fn is_true_prospect(shown: Prospect, flowers: [Flower], customer: Customer) -> Bool {
+  shown.customer == customer
+    and (every flower in flowers { shown.life_on_arrival <= left_on_arrival(flower, customer) })
+    and (any flower in flowers {
+      shown.life_on_arrival == left_on_arrival(flower, customer)
+        and shown.judged_by == flower.variety.name
+    })
+    and match shown.minutes_to_leave {
+      some(wait) => is_deadline(wait, flowers, customer)
+      none => not are_fit_after(flowers, 0, customer)
+    }
+}
+
 pub fn prospect_for(flowers: [Flower], customer: Customer) -> Prospect {
   require flowers.size > 0
+  claim is_true_prospect(result, flowers, customer)
+
+  // A city is never offered beside a figure that misses its minimum, or struck out beside one that
+  // meets it.
+  claim result.is_open() == (result.life_on_arrival >= customer.minimum_days.units * 144_000)
 
   weakest = weakest_on_arrival(flowers, customer)
   Prospect {
@@ -58,18 +99,92 @@ pub fn prospect_for(flowers: [Flower], customer: Customer) -> Prospect {
 
 // The same flowers, as if they had just been put in the cooler.
 pub fn cooled(board: Board, flowers: [Flower]) -> List<Flower> {
+  spec cold = board.celsius(:cooler)
+  claim result.size == flowers.size
+  claim every i, flower in flowers {
+    climate = Climate { place: :cooler, celsius: cold, pace: flower.variety.curve.pace(cold) }
+    result[i] == Flower { ..flower, climate }
+  }
+
   celsius = board.celsius(:cooler)
   flowers.map(flower => Flower { ..flower, climate: climate_for(flower.variety, :cooler, celsius) })
 }
 
+// The first of the flowers runs out of life within a minute after this.
+spec fn is_spent_in(minutes: Int, flowers: [Flower]) -> Bool {
+  (every flower in flowers { minutes * flower.climate.pace <= flower.life })
+    and any flower in flowers { (minutes + 1) * flower.climate.pace > flower.life }
+}
+
+// No customer who's in reach now is lost any sooner than the one that's named.
+spec fn is_first_customer_lost(
+  loss: Loss,
+  flowers: [Flower],
+  if_cooled: [Flower],
+  customers: [Customer],
+) -> Bool {
+  (any customer in customers {
+    loss.city == customer.city
+      and is_deadline(loss.minutes, flowers, customer)
+      and is_deadline(loss.minutes_if_cooled, if_cooled, customer)
+  })
+    and every customer in customers {
+      if are_fit_after(flowers, 0, customer) { are_fit_after(flowers, loss.minutes, customer) }
+    }
+}
+
+spec fn is_next_loss(
+  next: Loss?,
+  flowers: [Flower],
+  if_cooled: [Flower],
+  customers: [Customer],
+) -> Bool {
+  if any customer in customers { are_fit_after(flowers, 0, customer) } {
+    next is some(loss) and is_first_customer_lost(loss, flowers, if_cooled, customers)
+  } else if every flower in flowers { flower.life > 0 } {
+    next is some(loss)
+      and loss.city is none
+      and is_spent_in(loss.minutes, flowers)
+      and is_spent_in(loss.minutes_if_cooled, if_cooled)
+  } else {
+    next is none
+  }
+}
+
 fn next_loss(flowers: [Flower], if_cooled: [Flower], customers: [Customer]) -> Loss? {
+  proved require flowers.size > 0 and if_cooled.size == flowers.size
+  proved require every i, flower in flowers {
+    if_cooled[i].life == flower.life and if_cooled[i].variety == flower.variety
+  }
+
+  claim is_next_loss(result, flowers, if_cooled, customers)
+
+  prove every customer in customers {
+    are_fit_after(flowers, 0, customer) == are_fit_after(if_cooled, 0, customer)
+  }
+
   losses = customers.filter_map(customer => Loss {
     city: customer.city,
     minutes: try minutes_to_leave(flowers, customer),
     minutes_if_cooled: try minutes_to_leave(if_cooled, customer),
   })
 
-  if losses.min_by(loss => loss.minutes) is some(first) { return first }
+  if losses.min_by(loss => loss.minutes) is some(first) {
+    prove every customer in customers {
+      if minutes_to_leave(flowers, customer) is some(wait) { first.minutes <= wait }
+    }
+
+    prove every customer in customers {
+      if are_fit_after(flowers, 0, customer) { are_fit_after(flowers, first.minutes, customer) }
+    } by {
+      if minutes_to_leave(flowers, customer) is some(wait) {
+        fit_sooner(flowers, first.minutes, wait, customer)
+      }
+    }
+
+    return first
+  }
+
   if flowers.any(flower => flower.life == 0) { return none }
   Loss {
     city: none,
@@ -79,6 +194,8 @@ fn next_loss(flowers: [Flower], if_cooled: [Flower], customers: [Customer]) -> L
 }
 
 fn minutes_to_wilt(flowers: [Flower]) -> Int? {
+  claim if result is some(minutes) { is_spent_in(minutes, flowers) } else { flowers.is_empty() }
+
   flowers.map(flower => Int(flower.life) / flower.climate.pace).min()
 }
 

@@ -36,3 +36,13 @@ test "nothing is sent to a cooler that's no colder than where it is" {
   board.set_celsius(:cooler, 10)
   expect urgent_id(board) is none
 }
+
+test "with no customer left, the next loss is the last of a card's life" {
+  var board = small_board()
+  board.move(2, :dock)
+  board.advance_to(1440)
+
+  // The tulips have 4 days left, which go at 6 a day here and 0.2 in the cooler.
+  expect outlooks(board)[1].next_loss
+    == Loss { city: none, minutes: 960, minutes_if_cooled: 28_800 }
+}

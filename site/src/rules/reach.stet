@@ -35,8 +35,30 @@ pub spec fn is_fit_after(flower: Flower, wait: Int, customer: Customer) -> Bool 
   flower.life - wait * flower.climate.pace - journey >= customer.minimum_days.units * 144_000
 }
 
+pub spec fn are_fit_after(flowers: [Flower], wait: Int, customer: Customer) -> Bool {
+  every flower in flowers { is_fit_after(flower, wait, customer) }
+}
+
+pub proof fn fit_sooner(flowers: [Flower], sooner: Int, later: Int, customer: Customer) {
+  require sooner <= later and are_fit_after(flowers, later, customer)
+  claim are_fit_after(flowers, sooner, customer)
+}
+
+// This is the last minute at which the flowers can leave for the customer.
+pub spec fn is_deadline(wait: Int, flowers: [Flower], customer: Customer) -> Bool {
+  wait >= 0
+    and are_fit_after(flowers, wait, customer)
+    and not are_fit_after(flowers, wait + 1, customer)
+}
+
+pub spec fn left_on_arrival(flower: Flower, customer: Customer) -> Int {
+  pace = flower.variety.curve.pace(customer.journey_celsius)
+  max(0, flower.life - customer.journey_hours * 60 * pace)
+}
+
 pub fn Flower.life_on_arrival(self, customer: Customer) -> Life {
   claim 0 <= result <= @life
+  claim result == left_on_arrival(self, customer)
 
   max(0, @life - customer.journey_hours * 60 * @variety.curve.pace(customer.journey_celsius))
 }
@@ -63,6 +85,7 @@ pub fn can_reach(flowers: [Flower], customer: Customer) -> Bool {
 pub fn minutes_to_leave(flowers: [Flower], customer: Customer) -> Int? {
   require flowers.size > 0
   claim (result is none) == not can_reach(flowers, customer)
+  claim if result is some(wait) { wait >= 0 }
   claim if result is some(wait) {
     every flower in flowers { is_fit_after(flower, wait, customer) }
   }
