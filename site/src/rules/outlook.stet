@@ -209,6 +209,9 @@ pub fn Outlook.can_reach(self, customer_id: Int) -> Bool {
 
 // What the cooler would put off, if it would help this card at all.
 pub fn Outlook.loss_to_put_off(self) -> Loss? {
+  claim (result is none) == (@next_loss is none or not @is_warmer_than_cooler)
+  claim result is none or result == @next_loss
+
   if @is_warmer_than_cooler { @next_loss } else { none }
 }
 
@@ -228,6 +231,15 @@ pub fn most_urgent(cards: [Outlook]) -> Outlook? {
   claim if result is some(first) and first.loss_to_put_off() is some(loss) {
     every card in cards {
       if card.loss_to_put_off() is some(other) { is_at_least_as_urgent(loss, other) }
+    }
+  }
+
+  // A tie goes to the earlier card, so all that come before this one are less urgent.
+  claim if result is some(first) and first.loss_to_put_off() is some(loss) {
+    any at, card in cards {
+      card == first and every i in 0..at {
+        if cards[i].loss_to_put_off() is some(other) { not is_at_least_as_urgent(other, loss) }
+      }
     }
   }
 

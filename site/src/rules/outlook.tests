@@ -1,3 +1,4 @@
+import extra/sortable/moves { Move }
 import ./helpers { small_board }
 
 fn urgent_id(board: Board) -> Int? { most_urgent(outlooks(board)).map(first => first.card.id) }
@@ -45,4 +46,17 @@ test "with no customer left, the next loss is the last of a card's life" {
   // The tulips have 4 days left, which go at 6 a day here and 0.2 in the cooler.
   expect outlooks(board)[1].next_loss
     == Loss { city: none, minutes: 960, minutes_if_cooled: 28_800 }
+}
+
+// The halves of a split are exactly alike. By the later time, they have no customer left.
+test "a tie goes to the card that's earlier on the board, whatever its id" {
+  var board = small_board()
+  board.discard(1)
+  half = board.split(2, 100)
+  board.advance_to(each(0, 6 * 1440))
+  expect urgent_id(board) == 2
+
+  top = moves.Place { list: 0, index: 0 }
+  board.reorder(Move { id: half, from: moves.Place { ..top, index: 1 }, to: top, before: 2 })
+  expect urgent_id(board) == half
 }
