@@ -4,7 +4,8 @@ import extra/sortable/moves { Move }
 import ./aging { Celsius, Variety }
 import ./card { Bouquet, Card, Departure, Outcome, Refusal }
 import ./lot {
-  Delivery, Lot, has_aged_by, has_same_past, is_no_fresher, is_on_card, parts_on, stems_on,
+  Delivery, Lot, has_aged_by, has_same_past, has_same_stems, is_no_fresher, is_on_card, parts_on,
+  stems_on,
 }
 import ./part { Minute, Part, Place, Stems }
 import ./reach { Customer, Flower, can_reach, is_fit_after, weakest_on_arrival }
@@ -22,6 +23,8 @@ pub type Board {
   last_card_id: Int = 0,
   last_lot_number: Int = 100,
 }
+  // Only time changes a stem's life or its history. The exceptions have claims of their own.
+  claim every pub method except [advance_to, receive, clear_log] { keeps_stems(@lots, old @lots) }
 
 pub Board is Json
 
@@ -31,6 +34,10 @@ pub fn Board.new(varieties: [Variety], customers: [Customer]) -> Board {
 
 spec fn keeps_past(after: [Lot], before: [Lot]) -> Bool {
   after.size == before.size and every i, lot in before { has_same_past(after[i], lot) }
+}
+
+spec fn keeps_stems(after: [Lot], before: [Lot]) -> Bool {
+  after.size == before.size and every i, lot in before { has_same_stems(after[i], lot) }
 }
 
 pub fn Board.celsius(self, place: Place) -> Celsius { @temperatures[Int(place)] }
@@ -64,6 +71,12 @@ fn Board.find_card(self, id: Int) -> Size {
   @cards.find_where(card => card.id == id and card.departure is none) else fail Refusal.card_gone
 }
 
+// Returns the positions of a lot and of its part.
+fn Board.find_last_part(self, id: Int) -> (Size, Size)? {
+  lot_at = try @lots.find_last_where(lot => lot.parts.any(part => part.card == id))
+  (lot_at, try @lots[lot_at].parts.find_last_where(part => part.card == id))
+}
+
 // If the clock has been set back, nothing grows younger, and aging goes on from the new time.
 pub fn Board.advance_to(edit self, now: Minute) {
   claim @lots.size == old @lots.size
@@ -80,6 +93,8 @@ pub fn Board.advance_to(edit self, now: Minute) {
 
 // Returns the id of the new lot's card.
 pub fn Board.receive(edit self, delivery: Delivery) -> Int {
+  claim @lots.size == old @lots.size + 1 and (old @lots).is_prefix_of(@lots)
+
   id = @insert_card(@cards.size, :intake)
   @last_lot_number += 1
   @lots.push(Lot(@last_lot_number, delivery, id, @celsius(:intake), @now))
@@ -96,52 +111,56 @@ fn Board.insert_card(edit self, at: Size, place: Place, bouquet: Bouquet? = none
 // id.
 pub fn Board.split(edit self, id: Int, amount: Stems) -> Int {
   at = @find_card(id)
-  flowers = @flowers_on(id)
-  whole = @cards[at].bouquet?.count else flowers.sum(flower => flower.stems)
+  whole = @cards[at].bouquet?.count else @flowers_on(id).sum(flower => flower.stems)
   if amount >= whole { fail Refusal.nothing_left }
 
   if edit @cards[at].bouquet is some(bouquet) { bouquet.count -= amount }
   taken = @cards[at].bouquet.map(bouquet => Bouquet { ..bouquet, count: amount })
   new_id = @insert_card(at + 1, @cards[at].place, bouquet: taken)
-  for flower in flowers { @take_stems(flower, flower.stems / whole * amount, new_id) }
+  for edit lot in @lots { lot.share_out(id, new_id, amount, whole) }
   new_id
 }
 
 // `recipe` says how many stems each bouquet takes from each card. The new card is in bunching.
 pub fn Board.make_bouquets(edit self, bouquet: Bouquet, recipe: Map<Int, Stems>) -> Int {
   if recipe.size < 2 { fail Refusal.not_mixed }
-  var needed = List<(Flower, Int)>()
-  for id, stems_each in recipe {
-    if @cards[@find_card(id)].bouquet is not none { fail Refusal.not_mixed }
-    [flower] = @flowers_on(id) else fail Refusal.not_mixed
-    if stems_each * bouquet.count > flower.stems { fail Refusal.too_few_stems }
-    needed.push((flower, stems_each * bouquet.count))
-  }
+  for id, stems_each in recipe { @check_loose_stems(id, stems_each * bouquet.count) }
 
   new_id = @insert_card(0, :bunching, bouquet: bouquet)
-  for (flower, stems) in needed { @take_stems(flower, stems, new_id) }
-  emptied = recipe.keys().filter(id => @flowers_on(id).is_empty())
-  @cards.retain(card => not emptied.has(card.id))
+  for id, stems_each in recipe {
+    invariant keeps_stems(@lots, old @lots)
+
+    @take_stems(id, stems_each * bouquet.count, new_id)
+  }
+
   @move(new_id, :bunching)
   new_id
+}
+
+fn Board.check_loose_stems(self, id: Int, needed: Int) {
+  if @cards[@find_card(id)].bouquet is not none { fail Refusal.not_mixed }
+  [flower] = @flowers_on(id) else fail Refusal.not_mixed
+  if needed > flower.stems { fail Refusal.too_few_stems }
+}
+
+// Takes stems from a card of loose ones, which goes if that leaves it empty.
+fn Board.take_stems(edit self, from: Int, stems: Stems, to: Int) {
+  claim keeps_stems(@lots, old @lots)
+
+  (lot_at, index) = @find_last_part(from) else panic("a card has no stems")
+  if stems == @lots[lot_at].parts[index].stems { @cards.retain(card => card.id != from) }
+  @lots[lot_at].take_stems(index, stems, to)
 }
 
 // Gives each flower of a batch of bouquets a card of its own.
 pub fn Board.take_apart(edit self, id: Int) {
   at = @find_card(id)
   place = @cards.remove(at).place
-  for flower in @flowers_on(id).reversed() {
-    new_id = @insert_card(at, place)
-    @take_stems(flower, flower.stems, new_id)
-  }
-}
+  while @find_last_part(id) is some((lot_at, index)) {
+    invariant keeps_stems(@lots, old @lots)
 
-fn Board.take_stems(edit self, flower: Flower, stems: Stems, card_id: Int) {
-  at = @find_lot(flower)
-  if stems == flower.stems {
-    @lots[at].hand_over(flower.part_index, card_id)
-  } else {
-    @lots[at].split(flower.part_index, stems, card_id)
+    new_id = @insert_card(at, place)
+    @lots[lot_at].hand_over(index, new_id)
   }
 }
 
@@ -186,7 +205,7 @@ pub fn Board.save_variety(edit self, variety: Variety) {
   @lots =
     @lots.map(lot => if lot.variety.id == variety.id { lot.with_variety(variety) } else { lot })
   for place in Place.all {
-    invariant keeps_past(@lots, old @lots)
+    invariant keeps_past(@lots, old @lots) and keeps_stems(@lots, old @lots)
 
     @update_paces(place)
   }
@@ -194,7 +213,7 @@ pub fn Board.save_variety(edit self, variety: Variety) {
 
 // Starts a new stay for everything in a place whose temperature or rate has changed.
 fn Board.update_paces(edit self, place: Place) {
-  claim keeps_past(@lots, old @lots)
+  claim keeps_past(@lots, old @lots) and keeps_stems(@lots, old @lots)
 
   here = @cards.filter(card => card.place == place and card.departure is none).map(card => card.id)
   @lots = @lots.map(lot => lot.moved(here, place, @celsius(place), @now))
@@ -263,7 +282,24 @@ pub fn Board.put_back(edit self, id: Int) {
 
 // Forgets the cards that have left, and each lot that has nothing on the board any more.
 pub fn Board.clear_log(edit self) {
+  claim @cards == (old @cards).filter(card => card.departure is none)
+  claim @lots == (old @lots).filter(lot => is_held(lot, @cards))
+
   @cards.retain(card => card.departure is none)
   ids = Set.of(@cards.map(card => card.id))
+  prove every id: Int { ids.has(id) == has_card(@cards, id) }
+  proof filter_same(
+    @lots,
+    lot => lot.parts.any(part => ids.has(part.card)),
+    lot => is_held(lot, @cards),
+  )
   @lots.retain(lot => lot.parts.any(part => ids.has(part.card)))
+}
+
+spec fn has_card(cards: [Card], id: Int) -> Bool {
+  any card in cards { card.id == id }
+}
+
+spec fn is_held(lot: Lot, cards: [Card]) -> Bool {
+  any part in lot.parts { has_card(cards, part.card) }
 }

@@ -59,6 +59,22 @@ pub spec fn has_same_past(after: Lot, before: Lot) -> Bool {
   }
 }
 
+// The stems that have used the same life as `like`, and have been through the same stays.
+spec fn stems_like(parts: [Part], like: Part) -> Int {
+  parts.sum(part => if used_by(part) == used_by(like) and lived(part) == lived(like) {
+    part.stems
+  } else {
+    0
+  })
+}
+
+// However the lot is now divided, each single stem has the life and the history that it had.
+pub spec fn has_same_stems(after: Lot, before: Lot) -> Bool {
+  is_same_delivery(after, before) and every like: Part {
+    stems_like(after.parts, like) == stems_like(before.parts, like)
+  }
+}
+
 // Each part has stayed where it was for this long, and has lost life at its own pace.
 pub spec fn has_aged_by(after: Lot, before: Lot, minutes: Int) -> Bool {
   is_same_delivery(after, before)
@@ -86,7 +102,7 @@ pub fn Lot.aged(self, minutes: Size) -> Lot {
 
 // Puts the parts that are on any of these cards in a place.
 pub fn Lot.moved(self, cards: [Int], place: Place, celsius: Celsius, now: Minute) -> Lot {
-  claim has_same_past(result, self)
+  claim has_same_past(result, self) and has_same_stems(result, self)
   claim every part in result.parts {
     not cards.has(part.card) or part.stay.climate.pace == result.variety.curve.pace(celsius)
   }
@@ -97,7 +113,7 @@ pub fn Lot.moved(self, cards: [Int], place: Place, celsius: Celsius, now: Minute
 }
 
 // Takes some of a part's stems for another card.
-pub fn Lot.split(edit self, index: Size, stems: Stems, card: Int) {
+fn Lot.split(edit self, index: Size, stems: Stems, card: Int) {
   require index < @parts.size and stems < @parts[index].stems
   spec whole = old @parts[index]
   claim @parts.size == old @parts.size + 1
@@ -107,6 +123,7 @@ pub fn Lot.split(edit self, index: Size, stems: Stems, card: Int) {
   claim @parts[index] == Part { ..whole, stems: whole.stems - stems }
   claim @parts.last() == Part { ..whole, stems, card }
   claim every i, part in old @parts { i == index or @parts[i] == part }
+  claim has_same_stems(self, old self)
 
   piece = Part { ..@parts[index], stems, card }
   @parts[index].stems -= stems
@@ -116,9 +133,29 @@ pub fn Lot.split(edit self, index: Size, stems: Stems, card: Int) {
 // Hands a whole part over to another card.
 pub fn Lot.hand_over(edit self, index: Size, card: Int) {
   require index < @parts.size
-  claim has_same_past(self, old self)
+  claim has_same_past(self, old self) and has_same_stems(self, old self)
 
   @parts[index].card = card
+}
+
+// Takes some or all of a part's stems for another card.
+pub fn Lot.take_stems(edit self, index: Size, stems: Stems, card: Int) {
+  require index < @parts.size and stems <= @parts[index].stems
+  claim has_same_stems(self, old self)
+
+  if stems == @parts[index].stems { @hand_over(index, card) } else { @split(index, stems, card) }
+}
+
+// Splits each part that's on the card `from`, and gives `amount` in `whole` of its stems to `to`.
+pub fn Lot.share_out(edit self, from: Int, to: Int, amount: Stems, whole: Int) {
+  require amount < whole
+  claim has_same_stems(self, old self)
+
+  for index in 0..@parts.size {
+    invariant has_same_stems(self, old self)
+
+    if @parts[index].card == from { @split(index, @parts[index].stems / whole * amount, to) }
+  }
 }
 
 // A whole lot goes by its number, and its parts by 104.1, 104.2 and so on.
@@ -127,7 +164,7 @@ pub fn Lot.code(self, index: Size) -> Text {
 }
 
 pub fn Lot.with_variety(self, variety: Variety) -> Lot {
-  claim has_same_past(result, self)
+  claim has_same_past(result, self) and has_same_stems(result, self)
 
   Lot { ..self, variety }
 }
