@@ -1,5 +1,4 @@
 // The whole board, and each change that can be made to it.
-import json { Json }
 import extra/sortable/moves { Move }
 import ./aging { Celsius, Variety }
 import ./card { Bouquet, Card, Departure, Outcome, Refusal }
@@ -9,6 +8,7 @@ import ./lot {
 }
 import ./part { Minute, Part, Place, Stems }
 import ./reach { Customer, Flower, can_reach, is_fit_after, weakest_on_arrival }
+import ./saved { SavedBoard }
 
 // The id of a customer or a variety that isn't on a board yet.
 pub const unsaved = 0
@@ -26,7 +26,38 @@ pub type Board {
   // Only time changes a stem's life or its history. The exceptions have claims of their own.
   claim every pub method except [advance_to, receive, clear_log] { keeps_stems(@lots, old @lots) }
 
-pub Board is Json
+pub Board is StandIn {
+  fn stand_in(self) -> SavedBoard { @to_saved() }
+  fn from_stand_in(take value: SavedBoard) -> Board? { Board.from_saved(value) }
+}
+
+fn Board.to_saved(self) -> SavedBoard {
+  SavedBoard {
+    now: @now,
+    temperatures: @temperatures,
+    varieties: @varieties,
+    customers: @customers,
+    lots: @lots,
+    cards: @cards,
+    last_card_id: @last_card_id,
+    last_lot_number: @last_lot_number,
+  }
+}
+
+fn Board.from_saved(take value: SavedBoard) -> Board? {
+  SavedBoard {
+    now,
+    temperatures,
+    varieties,
+    customers,
+    lots,
+    cards,
+    last_card_id,
+    last_lot_number,
+  } = take value
+
+  Board { now, temperatures, varieties, customers, lots, cards, last_card_id, last_lot_number }
+}
 
 pub fn Board.new(varieties: [Variety], customers: [Customer]) -> Board {
   Board { varieties, customers }

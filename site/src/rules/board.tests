@@ -1,3 +1,4 @@
+import json
 import ./aging { life_of }
 import ./helpers { lives, oslo, paris, rose, small_board, tulip }
 
