@@ -2,8 +2,12 @@
 import extra/sortable/moves { Move }
 import ./aging { Celsius, Variety }
 import ./card { Bouquet, Card, Departure, Outcome, Refusal }
+import ./holdings {
+  are_filled, count_parts, has_card, have_sound_ids, held_lots_have_every_part, is_held, is_loose,
+  keeps_layout, keeps_past, layout_is_kept, keeps_stems, strands_nothing,
+}
 import ./lot {
-  Delivery, Lot, has_aged_by, has_same_past, has_same_stems, is_no_fresher, is_on_card, parts_on,
+  Delivery, Lot, divides_evenly, has_aged_by, is_no_fresher, is_on_card, shares_divide_evenly,
   stems_on,
 }
 import ./part { Minute, Part, Place, Stems }
@@ -23,8 +27,22 @@ pub type Board {
   last_card_id: Int = 0,
   last_lot_number: Int = 100,
 }
+  // A saved board or a backup that breaks one of these can't be opened. First, no id is used twice,
+  // and the next that's given out is new.
+  claim @varieties.all_distinct(variety => variety.id)
+  claim @customers.all_distinct(customer => customer.id)
+  claim @lots.all_distinct(lot => lot.number)
+  claim every lot in @lots { lot.number <= @last_lot_number }
+  claim have_sound_ids(@cards, @lots, @last_card_id)
+  // Every card has its stems, and every lot has a card.
+  claim are_filled(@cards, @lots)
+  claim every lot in @lots { is_held(lot, @cards) }
   // Only time changes a stem's life or its history. The exceptions have claims of their own.
   claim every pub method except [advance_to, receive, clear_log] { keeps_stems(@lots, old @lots) }
+  // A stem that's on a card stays on one, until that card is cleared from the log.
+  claim every pub method except [receive, clear_log] {
+    strands_nothing(@cards, @lots, old @cards, old @lots, none)
+  }
 
 pub Board is StandIn {
   fn stand_in(self) -> SavedBoard { @to_saved() }
@@ -45,6 +63,7 @@ fn Board.to_saved(self) -> SavedBoard {
 }
 
 fn Board.from_saved(take value: SavedBoard) -> Board? {
+  if not value.is_sound() { return none }
   SavedBoard {
     now,
     temperatures,
@@ -59,16 +78,14 @@ fn Board.from_saved(take value: SavedBoard) -> Board? {
   Board { now, temperatures, varieties, customers, lots, cards, last_card_id, last_lot_number }
 }
 
+// The test of a saved board never turns down one that the page made.
+pub proof fn reopens(board: Board) { claim Board.from_saved(board.to_saved()) == board }
+
 pub fn Board.new(varieties: [Variety], customers: [Customer]) -> Board {
+  proved require varieties.all_distinct(variety => variety.id)
+  proved require customers.all_distinct(customer => customer.id)
+
   Board { varieties, customers }
-}
-
-spec fn keeps_past(after: [Lot], before: [Lot]) -> Bool {
-  after.size == before.size and every i, lot in before { has_same_past(after[i], lot) }
-}
-
-spec fn keeps_stems(after: [Lot], before: [Lot]) -> Bool {
-  after.size == before.size and every i, lot in before { has_same_stems(after[i], lot) }
 }
 
 pub fn Board.celsius(self, place: Place) -> Celsius { @temperatures[Int(place)] }
@@ -84,7 +101,7 @@ pub fn Board.flowers_on(self, card_id: Int) -> List<Flower> {
     any lot in @lots { is_on_card(flower, lot, card_id) }
   }
 
-  claim result.size == @lots.sum(lot => parts_on(lot, card_id))
+  claim result.size == count_parts(@lots, card_id)
   claim result.sum(flower => flower.stems) == @lots.sum(lot => stems_on(lot, card_id))
 
   @lots.flat_map(lot => lot.flowers_on(card_id))
@@ -102,12 +119,6 @@ fn Board.find_card(self, id: Int) -> Size {
   @cards.find_where(card => card.id == id and card.departure is none) else fail Refusal.card_gone
 }
 
-// Returns the positions of a lot and of its part.
-fn Board.find_last_part(self, id: Int) -> (Size, Size)? {
-  lot_at = try @lots.find_last_where(lot => lot.parts.any(part => part.card == id))
-  (lot_at, try @lots[lot_at].parts.find_last_where(part => part.card == id))
-}
-
 // If the clock has been set back, nothing grows younger, and aging goes on from the new time.
 pub fn Board.advance_to(edit self, now: Minute) {
   claim @lots.size == old @lots.size
@@ -119,6 +130,7 @@ pub fn Board.advance_to(edit self, now: Minute) {
 
   elapsed = max(0, now - @now)
   @lots = @lots.map(lot => lot.aged(elapsed))
+  proof layout_is_kept(@lots, old @lots)
   @now = now
 }
 
@@ -126,15 +138,19 @@ pub fn Board.advance_to(edit self, now: Minute) {
 pub fn Board.receive(edit self, delivery: Delivery) -> Int {
   claim @lots.size == old @lots.size + 1 and (old @lots).is_prefix_of(@lots)
 
-  id = @insert_card(@cards.size, :intake)
+  id = @next_card_id()
   @last_lot_number += 1
   @lots.push(Lot(@last_lot_number, delivery, id, @celsius(:intake), @now))
+  @cards.push(Card { id, place: :intake })
   id
 }
 
-fn Board.insert_card(edit self, at: Size, place: Place, bouquet: Bouquet? = none) -> Int {
+fn Board.next_card_id(edit self) -> Int {
+  claim result == old @last_card_id + 1
+  claim identical(self, Board { ..old self, last_card_id: result })
+  claim count_parts(@lots, result) == 0
+
   @last_card_id += 1
-  @cards.insert(at, Card { id: @last_card_id, place, bouquet })
   @last_card_id
 }
 
@@ -142,56 +158,75 @@ fn Board.insert_card(edit self, at: Size, place: Place, bouquet: Bouquet? = none
 // id.
 pub fn Board.split(edit self, id: Int, amount: Stems) -> Int {
   at = @find_card(id)
-  whole = @cards[at].bouquet?.count else @flowers_on(id).sum(flower => flower.stems)
+  card = copy @cards[at]
+  whole = card.bouquet?.count else @flowers_on(id).sum(flower => flower.stems)
   if amount >= whole { fail Refusal.nothing_left }
 
+  new_id = @next_card_id()
+  holdings.share_out(edit @lots, id, new_id, amount, whole)
+  prove every i, lot in @lots {
+    if card.bouquet is not none {
+      divides_evenly(lot, id, whole - amount) and divides_evenly(lot, new_id, amount)
+    }
+  } by {
+    shares_divide_evenly(lot, (old @lots)[i], id, new_id, amount, whole)
+  }
+
   if edit @cards[at].bouquet is some(bouquet) { bouquet.count -= amount }
-  taken = @cards[at].bouquet.map(bouquet => Bouquet { ..bouquet, count: amount })
-  new_id = @insert_card(at + 1, @cards[at].place, bouquet: taken)
-  for edit lot in @lots { lot.share_out(id, new_id, amount, whole) }
+  prove have_sound_ids(@cards, @lots, new_id)
+  prove are_filled(@cards, @lots)
+  prove strands_nothing(@cards, @lots, old @cards, old @lots, new_id)
+  taken = card.bouquet.map(bouquet => Bouquet { ..bouquet, count: amount })
+  holdings.insert_card(edit @cards, at + 1, Card { ..card, id: new_id, bouquet: taken })
   new_id
 }
 
 // `recipe` says how many stems each bouquet takes from each card. The new card is in bunching.
 pub fn Board.make_bouquets(edit self, bouquet: Bouquet, recipe: Map<Int, Stems>) -> Int {
   if recipe.size < 2 { fail Refusal.not_mixed }
-  for id, stems_each in recipe { @check_loose_stems(id, stems_each * bouquet.count) }
-
-  new_id = @insert_card(0, :bunching, bouquet: bouquet)
   for id, stems_each in recipe {
-    invariant keeps_stems(@lots, old @lots)
+    invariant every checked, _ in recipe { _rest.has(checked) or is_loose(@cards, checked) }
 
-    @take_stems(id, stems_each * bouquet.count, new_id)
+    @check_loose_stems(id, stems_each * bouquet.count)
   }
 
+  new_id = @next_card_id()
+  for id, stems_each in recipe {
+    invariant keeps_stems(@lots, old @lots)
+    invariant have_sound_ids(@cards, @lots, new_id) and are_filled(@cards, @lots)
+    invariant strands_nothing(@cards, @lots, old @cards, old @lots, new_id)
+    invariant not has_card(@cards, new_id)
+    invariant every waiting, _ in _rest { is_loose(@cards, waiting) }
+    invariant count_parts(@lots, new_id) == recipe.size - _rest.size()
+    invariant every lot in @lots { divides_evenly(lot, new_id, bouquet.count) }
+
+    holdings.draw_stems(edit @cards, edit @lots, id, stems_each * bouquet.count, new_id)
+  }
+
+  holdings.insert_card(edit @cards, 0, Card { id: new_id, place: :bunching, bouquet })
   @move(new_id, :bunching)
   new_id
 }
 
 fn Board.check_loose_stems(self, id: Int, needed: Int) {
+  claim if succeeds { is_loose(@cards, id) }
+
   if @cards[@find_card(id)].bouquet is not none { fail Refusal.not_mixed }
-  [flower] = @flowers_on(id) else fail Refusal.not_mixed
-  if needed > flower.stems { fail Refusal.too_few_stems }
-}
-
-// Takes stems from a card of loose ones, which goes if that leaves it empty.
-fn Board.take_stems(edit self, from: Int, stems: Stems, to: Int) {
-  claim keeps_stems(@lots, old @lots)
-
-  (lot_at, index) = @find_last_part(from) else panic("a card has no stems")
-  if stems == @lots[lot_at].parts[index].stems { @cards.retain(card => card.id != from) }
-  @lots[lot_at].take_stems(index, stems, to)
+  if needed > @flowers_on(id).sum(flower => flower.stems) { fail Refusal.too_few_stems }
 }
 
 // Gives each flower of a batch of bouquets a card of its own.
 pub fn Board.take_apart(edit self, id: Int) {
   at = @find_card(id)
   place = @cards.remove(at).place
-  while @find_last_part(id) is some((lot_at, index)) {
+  while holdings.find_last_part(@lots, id) is some(part) {
     invariant keeps_stems(@lots, old @lots)
+    invariant have_sound_ids(@cards, @lots, @last_card_id) and are_filled(@cards, @lots)
+    invariant strands_nothing(@cards, @lots, old @cards, old @lots, id)
+    invariant not has_card(@cards, id)
 
-    new_id = @insert_card(at, place)
-    @lots[lot_at].hand_over(index, new_id)
+    @last_card_id += 1
+    holdings.add_card_for(edit @cards, edit @lots, part, at, Card { id: @last_card_id, place })
   }
 }
 
@@ -209,7 +244,8 @@ pub fn Board.move(edit self, id: Int, place: Place) {
 
   at = @find_card(id)
   @cards[at].place = place
-  @lots = @lots.map(lot => lot.moved([id], place, @celsius(place), @now))
+  celsius = @celsius(place)
+  holdings.move(edit @lots, [id], place, celsius, @now)
 }
 
 pub fn Board.reorder(edit self, move: Move<Int>) { move.apply(edit @cards, card => card.id) }
@@ -235,7 +271,9 @@ pub fn Board.save_variety(edit self, variety: Variety) {
 
   @lots =
     @lots.map(lot => if lot.variety.id == variety.id { lot.with_variety(variety) } else { lot })
+  proof layout_is_kept(@lots, old @lots)
   for place in Place.all {
+    invariant keeps_layout(@lots, old @lots) and @cards == old @cards
     invariant keeps_past(@lots, old @lots) and keeps_stems(@lots, old @lots)
 
     @update_paces(place)
@@ -247,7 +285,8 @@ fn Board.update_paces(edit self, place: Place) {
   claim keeps_past(@lots, old @lots) and keeps_stems(@lots, old @lots)
 
   here = @cards.filter(card => card.place == place and card.departure is none).map(card => card.id)
-  @lots = @lots.map(lot => lot.moved(here, place, @celsius(place), @now))
+  celsius = @celsius(place)
+  holdings.move(edit @lots, here, place, celsius, @now)
 }
 
 // Lots have their own copy of a variety, and go on aging by it.
@@ -325,12 +364,9 @@ pub fn Board.clear_log(edit self) {
     lot => is_held(lot, @cards),
   )
   @lots.retain(lot => lot.parts.any(part => ids.has(part.card)))
-}
-
-spec fn has_card(cards: [Card], id: Int) -> Bool {
-  any card in cards { card.id == id }
-}
-
-spec fn is_held(lot: Lot, cards: [Card]) -> Bool {
-  any part in lot.parts { has_card(cards, part.card) }
+  prove every card in @cards {
+    count_parts(@lots, card.id) == count_parts(old @lots, card.id)
+  } by {
+    held_lots_have_every_part(old @lots, @cards, card.id)
+  }
 }

@@ -75,6 +75,13 @@ pub spec fn has_same_stems(after: Lot, before: Lot) -> Bool {
   }
 }
 
+// Each part is on the card that it was on, with as many stems.
+pub spec fn has_same_layout(after: Lot, before: Lot) -> Bool {
+  after.parts.size == before.parts.size and every i, part in before.parts {
+    after.parts[i].card == part.card and after.parts[i].stems == part.stems
+  }
+}
+
 // Each part has stayed where it was for this long, and has lost life at its own pace.
 pub spec fn has_aged_by(after: Lot, before: Lot, minutes: Int) -> Bool {
   is_same_delivery(after, before)
@@ -103,6 +110,8 @@ pub fn Lot.aged(self, minutes: Size) -> Lot {
 // Puts the parts that are on any of these cards in a place.
 pub fn Lot.moved(self, cards: [Int], place: Place, celsius: Celsius, now: Minute) -> Lot {
   claim has_same_past(result, self) and has_same_stems(result, self)
+  claim has_same_layout(result, self)
+  claim every id: Int { parts_on(result, id) == parts_on(self, id) }
   claim every part in result.parts {
     not cards.has(part.card) or part.stay.climate.pace == result.variety.curve.pace(celsius)
   }
@@ -131,28 +140,126 @@ fn Lot.split(edit self, index: Size, stems: Stems, card: Int) {
 }
 
 // Hands a whole part over to another card.
-pub fn Lot.hand_over(edit self, index: Size, card: Int) {
+fn Lot.hand_over(edit self, index: Size, card: Int) {
   require index < @parts.size
   claim has_same_past(self, old self) and has_same_stems(self, old self)
 
   @parts[index].card = card
 }
 
+// The part at `index` has gone to the card, or else a new last part has that many of its stems.
+pub spec fn is_taken(after: Lot, before: Lot, index: Size, stems: Stems, card: Int) -> Bool {
+  before.parts.get(index) is some(source)
+    and after.variety == before.variety
+    and after.parts.size == before.parts.size + (if stems == source.stems { 0 } else { 1 })
+    and every i, part in after.parts {
+      if i == before.parts.size or (i == index and stems == source.stems) {
+        is_share(part, source, card, stems)
+      } else if i == index {
+        is_share(part, source, source.card, source.stems - stems)
+      } else {
+        part == before.parts[i]
+      }
+    }
+}
+
 // Takes some or all of a part's stems for another card.
 pub fn Lot.take_stems(edit self, index: Size, stems: Stems, card: Int) {
   require index < @parts.size and stems <= @parts[index].stems
   claim has_same_stems(self, old self)
+  claim is_taken(self, old self, index, stems, card)
 
   if stems == @parts[index].stems { @hand_over(index, card) } else { @split(index, stems, card) }
+}
+
+pub spec fn divides_evenly(lot: Lot, card: Int, count: Int) -> Bool {
+  count > 0 and every part in lot.parts { part.card != card or part.stems % count == 0 }
+}
+
+// `share` is this many of the part's stems, on this card, with all of their history.
+spec fn is_share(share: Part, part: Part, card: Int, stems: Int) -> Bool {
+  share.card == card
+    and share.stems == stems
+    and share.past == part.past
+    and share.stay == part.stay
+}
+
+pub spec fn is_shared_out(
+  after: Lot,
+  before: Lot,
+  from: Int,
+  to: Int,
+  amount: Stems,
+  whole: Int,
+) -> Bool {
+  whole > 0
+    and after.variety == before.variety
+    and after.parts.size >= before.parts.size
+    and (every i, part in before.parts {
+      if part.card == from {
+        is_share(after.parts[i], part, from, part.stems - part.stems / whole * amount)
+      } else {
+        after.parts[i] == part
+      }
+    })
+    and (every i in before.parts.size..after.parts.size {
+      any part in before.parts {
+        part.card == from and is_share(after.parts[i], part, to, part.stems / whole * amount)
+      }
+    })
+    and every id: Int {
+      parts_on(after, id) == parts_on(before, if id == to { from } else { id })
+    }
+}
+
+// Whole bouquets stay behind, and whole bouquets go.
+pub proof fn shares_divide_evenly(
+  after: Lot,
+  before: Lot,
+  from: Int,
+  to: Int,
+  amount: Stems,
+  whole: Int,
+) {
+  require amount < whole and from != to and parts_on(before, to) == 0
+  require is_shared_out(after, before, from, to, amount, whole)
+    and divides_evenly(before, from, whole)
+  claim divides_evenly(after, from, whole - amount) and divides_evenly(after, to, amount)
+
+  prove every part in before.parts {
+    share = part.stems / whole * amount
+    if part.card == from {
+      share % amount == 0 and (part.stems - share) % (whole - amount) == 0
+    }
+  }
 }
 
 // Splits each part that's on the card `from`, and gives `amount` in `whole` of its stems to `to`.
 pub fn Lot.share_out(edit self, from: Int, to: Int, amount: Stems, whole: Int) {
   require amount < whole
+  proved require from != to and parts_on(self, to) == 0
   claim has_same_stems(self, old self)
+  claim is_shared_out(self, old self, from, to, amount, whole)
 
   for index in 0..@parts.size {
-    invariant has_same_stems(self, old self)
+    invariant has_same_stems(self, old self) and @variety == old @variety
+    invariant @parts.size >= old @parts.size
+    invariant every i, part in old @parts {
+      if i < index and part.card == from {
+        is_share(@parts[i], part, from, part.stems - part.stems / whole * amount)
+      } else {
+        @parts[i] == part
+      }
+    }
+
+    invariant every i in old @parts.size..@parts.size {
+      any part in old @parts {
+        part.card == from and is_share(@parts[i], part, to, part.stems / whole * amount)
+      }
+    }
+
+    invariant parts_on(self, to) == (old @parts)[..index].count(part => part.card == from)
+    invariant every id: Int { id == to or parts_on(self, id) == parts_on(old self, id) }
 
     if @parts[index].card == from { @split(index, @parts[index].stems / whole * amount, to) }
   }

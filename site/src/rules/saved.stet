@@ -2,6 +2,7 @@
 import json { Json }
 import ./aging { Celsius, Variety }
 import ./card { Card }
+import ./holdings { are_filled, count_parts, has_card, have_sound_ids, is_held }
 import ./lot { Lot }
 import ./part { Minute }
 import ./reach { Customer }
@@ -18,3 +19,86 @@ pub data SavedBoard {
 }
 
 pub SavedBoard is Json
+
+// Tests a Board's claims. As they're written, they'd compare every card with every part.
+pub fn SavedBoard.is_sound(self) -> Bool {
+  are_distinct(@varieties.map(variety => variety.id))
+    and are_distinct(@customers.map(customer => customer.id))
+    and are_distinct(@lots.map(lot => lot.number))
+    and @lots.all(lot => lot.number <= @last_lot_number)
+    and @has_sound_card_ids()
+    and fit_together(@cards, @lots)
+}
+
+fn are_distinct(ids: [Int]) -> Bool {
+  claim result == ids.all_distinct(id => id)
+
+  var seen = Set<Int>()
+  for at, id in ids {
+    invariant every other: Int { seen.has(other) == ids[..at].has(other) }
+
+    if seen.has(id) { return false }
+    seen.add(id)
+  }
+
+  true
+}
+
+fn SavedBoard.has_sound_card_ids(self) -> Bool {
+  claim result == have_sound_ids(@cards, @lots, @last_card_id)
+
+  are_distinct(@cards.map(card => card.id))
+    and @cards.all(card => card.id <= @last_card_id)
+    and @lots.all(lot => lot.parts.all(part => part.card <= @last_card_id))
+}
+
+fn fit_together(cards: [Card], lots: [Lot]) -> Bool {
+  proved require cards.all_distinct(card => card.id)
+  claim result == (are_filled(cards, lots) and every lot in lots { is_held(lot, cards) })
+
+  counts = count_parts_by_card(lots)
+  for card in cards {
+    count = counts.get(card.id) else 0
+    if count == 0 or (count == 1) != (card.bouquet is none) { return false }
+  }
+
+  by_id = index_by_id(cards)
+  lots.all(lot => lot.parts.any(part => by_id.has(part.card)) and suits_its_cards(lot, by_id))
+}
+
+fn suits_its_cards(lot: Lot, cards: Map<Int, Card>) -> Bool {
+  for part in lot.parts {
+    card = cards.get(part.card) else continue
+    if card.bouquet is some(bouquet) and part.stems % bouquet.count != 0 { return false }
+  }
+
+  true
+}
+
+fn index_by_id(cards: [Card]) -> Map<Int, Card> {
+  proved require cards.all_distinct(card => card.id)
+  claim every card in cards { result.get(card.id) == card }
+  claim every id, card in result { card.id == id and cards.has(card) }
+
+  Map.of(cards, card => (card.id, card))
+}
+
+fn count_parts_by_card(lots: [Lot]) -> Map<Int, Int> {
+  claim every id: Int { (result.get(id) else 0) == count_parts(lots, id) }
+
+  var counts = Map<Int, Int>()
+  for at, lot in lots {
+    invariant every id: Int { (counts.get(id) else 0) == count_parts(lots[..at], id) }
+
+    for index, part in lot.parts {
+      invariant every id: Int {
+        (counts.get(id) else 0)
+          == count_parts(lots[..at], id) + lot.parts[..index].count(it => it.card == id)
+      }
+
+      counts.get_or_insert(part.card, 0) += 1
+    }
+  }
+
+  counts
+}

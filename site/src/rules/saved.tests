@@ -1,12 +1,43 @@
 import ./board { Board }
-import ./helpers { lives }
+import ./helpers { lives, small_board }
 
 // This was saved before a board had any claims. Card 1 has 250 roses, and card 3 has 90 bouquets,
 // which used up card 2. Card 4 was shipped and cleared from the log, and card 5 was discarded
 // before intake grew warmer. The tulip is no longer among the varieties.
 const first_release: Str = embed "golden/first_release.json"
 
+fn opens_with(saved: Str, was: Str, now: Str) -> Bool {
+  expect saved.contains(was) and json.try_decode<Board>(saved) is not none
+  json.try_decode<Board>(saved.replace(was, now)) is not none
+}
+
 test "a board that the first release saved still opens" {
   board = json.decode<Board>(first_release)
   expect board.cards.map(card => lives(board, card.id)) == [[760, 700], [820], [820]]
+}
+
+test "a board doesn't open with its roses on no card, or with two lots on one card" {
+  saved = json.encode(small_board())
+  expect not opens_with(saved, `"card":1,`, `"card":9,`)
+  expect not opens_with(saved, `"card":2,`, `"card":1,`)
+  expect not opens_with(saved, `{"id":1,"place":"intake"},`, "")
+}
+
+test "a board doesn't open if a card lacks the stems for what it says it is" {
+  expect not opens_with(first_release, `"cards":[`, `"cards":[{"id":2,"place":"dock"},`)
+  expect not opens_with(first_release, `,"bouquet":{"name":"Mix","count":90}`, "")
+  expect not opens_with(first_release, `"card":3,"stems":180`, `"card":4,"stems":180`)
+  expect not opens_with(first_release, `"count":90`, `"count":180`)
+  expect opens_with(first_release, `"count":90`, `"count":45`)
+}
+
+test "a board doesn't open if an id is used twice, or would be given out again" {
+  saved = json.encode(small_board())
+  expect not opens_with(saved, `"cards":[`, `"cards":[{"id":2,"place":"intake"},`)
+  expect not opens_with(saved, `"number":102`, `"number":101`)
+  expect not opens_with(saved, `"id":4,"city"`, `"id":3,"city"`)
+  expect not opens_with(saved, `"id":2,"name"`, `"id":1,"name"`)
+  expect not opens_with(saved, `"last_card_id":2`, `"last_card_id":1`)
+  expect not opens_with(saved, `"last_lot_number":102`, `"last_lot_number":101`)
+  expect not opens_with(first_release, `"card":4,`, `"card":6,`)
 }

@@ -1,5 +1,7 @@
+import json
 import test_tabs { BrowserTab, css, open_tab, wait }
 import ../page_helpers { days }
+import ../rules/helpers { small_board }
 
 with test_tabs
 
@@ -35,5 +37,12 @@ test "a backup opens in another browser, older by the time that has passed" {
 test "any other file is turned down" {
   tab = open_with_roses()
   choose(tab, `{}`)
+  expect tab.is_visible("That file isn’t a backup of a board.") and days(tab) == ["11.0"]
+}
+
+test "a backup whose lots and cards don't match is turned down" {
+  tab = open_with_roses()
+  (was, now) = each((`"card":1,`, `"card":9,`), (`"card":2,`, `"card":1,`))
+  choose(tab, json.encode(small_board()).replace(was, now))
   expect tab.is_visible("That file isn’t a backup of a board.") and days(tab) == ["11.0"]
 }

@@ -1,0 +1,245 @@
+// How the lots' parts are tied to the cards, and the steps that pass stems from one card to
+// another. A board's claims don't hold between these steps, so they take its lots and its cards
+// instead.
+import ./aging { Celsius }
+import ./card { Card }
+import ./lot {
+  Lot, divides_evenly, has_same_layout, has_same_past, has_same_stems, is_shared_out, is_taken,
+  parts_on,
+}
+import ./part { Minute, Part, Place, Stems }
+
+pub spec fn has_card(cards: [Card], id: Int) -> Bool {
+  any card in cards { card.id == id }
+}
+
+pub spec fn is_held(lot: Lot, cards: [Card]) -> Bool {
+  any part in lot.parts { has_card(cards, part.card) }
+}
+
+pub spec fn count_parts(lots: [Lot], id: Int) -> Int { lots.sum(lot => parts_on(lot, id)) }
+
+pub proof fn held_lots_have_every_part(lots: [Lot], cards: [Card], id: Int) {
+  require has_card(cards, id)
+  claim count_parts(lots.filter(lot => is_held(lot, cards)), id) == count_parts(lots, id)
+
+  prove every lot in lots { is_held(lot, cards) or parts_on(lot, id) == 0 }
+}
+
+// No two cards share an id, and nothing has one that's yet to be given out.
+pub spec fn have_sound_ids(cards: [Card], lots: [Lot], last_id: Int) -> Bool {
+  cards.all_distinct(card => card.id)
+    and (every card in cards { card.id <= last_id })
+    and every lot in lots {
+      every part in lot.parts { part.card <= last_id }
+    }
+}
+
+// A card of loose stems has one part. A card of bouquets has several, which its bouquets share
+// equally.
+pub spec fn are_filled(cards: [Card], lots: [Lot]) -> Bool {
+  every card in cards {
+    match card.bouquet {
+      none => count_parts(lots, card.id) == 1
+      some(bouquet) => count_parts(lots, card.id) >= 2
+        and every lot in lots { divides_evenly(lot, card.id, bouquet.count) }
+    }
+  }
+}
+
+pub spec fn keeps_past(after: [Lot], before: [Lot]) -> Bool {
+  after.size == before.size and every i, lot in before { has_same_past(after[i], lot) }
+}
+
+// No stem has gone to another card.
+pub spec fn keeps_layout(after: [Lot], before: [Lot]) -> Bool {
+  after.size == before.size
+    and (every i, lot in before { has_same_layout(after[i], lot) })
+    and every id: Int { count_parts(after, id) == count_parts(before, id) }
+}
+
+pub proof fn layout_is_kept(after: [Lot], before: [Lot]) {
+  require after.size == before.size and every i, lot in before { has_same_layout(after[i], lot) }
+  claim keeps_layout(after, before)
+
+  prove every id: Int {
+    every i, lot in before { parts_on(after[i], id) == parts_on(lot, id) }
+  }
+}
+
+pub spec fn keeps_stems(after: [Lot], before: [Lot]) -> Bool {
+  after.size == before.size and every i, lot in before { has_same_stems(after[i], lot) }
+}
+
+// These very stems were on no card before. A lot keeps such a part when its card is cleared from
+// the log, so that it still adds up.
+spec fn was_cleared(part: Part, before: Part?, old_cards: [Card]) -> Bool {
+  before is some(was)
+    and was.card == part.card
+    and was.stems == part.stems
+    and not has_card(old_cards, was.card)
+}
+
+// Every other part is on a card. Partway through a change, that may be the one that's `pending`.
+pub spec fn strands_nothing(
+  cards: [Card],
+  lots: [Lot],
+  old_cards: [Card],
+  old_lots: [Lot],
+  pending: Int?,
+) -> Bool {
+  lots.size == old_lots.size and every i, lot in lots {
+    lot.parts.size >= old_lots[i].parts.size and every j, part in lot.parts {
+      has_card(cards, part.card)
+        or pending == part.card
+        or was_cleared(part, old_lots[i].parts.get(j), old_cards)
+    }
+  }
+}
+
+// Returns the positions of a lot and of its part.
+pub fn find_last_part(lots: [Lot], id: Int) -> (Size, Size)? {
+  claim match result {
+    some((at, index)) =>
+      at < lots.size and index < lots[at].parts.size and lots[at].parts[index].card == id
+    none => every lot in lots {
+      every part in lot.parts { part.card != id }
+    }
+  }
+
+  at = try lots.find_last_where(lot => lot.parts.any(part => part.card == id))
+  (at, try lots[at].parts.find_last_where(part => part.card == id))
+}
+
+pub fn share_out(edit lots: List<Lot>, from: Int, to: Int, amount: Stems, whole: Int) {
+  require amount < whole and from != to
+  proved require every lot in lots { parts_on(lot, to) == 0 }
+  claim keeps_stems(lots, old lots)
+  claim every i, lot in old lots { is_shared_out(lots[i], lot, from, to, amount, whole) }
+  claim every id: Int {
+    count_parts(lots, id) == count_parts(old lots, if id == to { from } else { id })
+  }
+
+  for edit lot in lots { lot.share_out(from, to, amount, whole) }
+}
+
+proof fn is_only_part(lots: [Lot], at: Size, index: Size) {
+  require at < lots.size and index < lots[at].parts.size
+
+  spec id = lots[at].parts[index].card
+
+  require count_parts(lots, id) == 1
+
+  claim every i, lot in lots {
+    every j, part in lot.parts { part.card != id or (i == at and j == index) }
+  }
+
+  sum_without(lots, at, lot => parts_on(lot, id))
+  prove parts_on(lots[at], id) == 1
+  prove every lot in lots.without(at) { parts_on(lot, id) == 0 }
+  prove every i, lot in lots { i == at or parts_on(lot, id) == 0 }
+}
+
+pub fn insert_card(edit cards: List<Card>, at: Size, new: Card) {
+  proved require cards.all_distinct(card => card.id) and not has_card(cards, new.id)
+  claim cards.all_distinct(card => card.id)
+  claim every card in cards { card == new or (old cards).has(card) }
+  claim every id: Int {
+    has_card(cards, id) == (id == new.id or has_card(old cards, id))
+  }
+
+  cards.insert(at, new)
+}
+
+fn remove_card(edit cards: List<Card>, id: Int) {
+  proved require cards.all_distinct(card => card.id)
+  claim cards.all_distinct(card => card.id)
+  claim every card in cards { card.id != id and (old cards).has(card) }
+  claim every card in old cards { card.id == id or cards.has(card) }
+
+  cards.retain(card => card.id != id)
+}
+
+fn take_stems(edit lots: List<Lot>, at: Size, index: Size, stems: Stems, to: Int) {
+  require at < lots.size and index < lots[at].parts.size
+  proved require lots[at].parts[index].card != to
+  spec source = old lots[at].parts[index]
+  claim keeps_stems(lots, old lots)
+  claim every i, lot in lots { i == at or lot == (old lots)[i] }
+  claim is_taken(lots[at], old lots[at], index, stems, to)
+  claim count_parts(lots, to) == count_parts(old lots, to) + 1
+  claim every id: Int {
+    if id != to and (id != source.card or stems < source.stems) {
+      count_parts(lots, id) == count_parts(old lots, id)
+    }
+  }
+
+  lots[at].take_stems(index, stems, to)
+}
+
+// Puts the parts that are on any of these cards in a place.
+pub fn move(edit lots: List<Lot>, ids: [Int], place: Place, celsius: Celsius, now: Minute) {
+  claim keeps_past(lots, old lots) and keeps_stems(lots, old lots)
+  claim keeps_layout(lots, old lots)
+
+  lots = lots.map(lot => lot.moved(ids, place, celsius, now))
+}
+
+// Takes stems from a card of loose ones, which goes if that leaves it empty. `to` is the id of a
+// card that's yet to be added.
+pub fn draw_stems(edit cards: List<Card>, edit lots: List<Lot>, from: Int, stems: Stems, to: Int) {
+  proved require have_sound_ids(cards, lots, to) and are_filled(cards, lots)
+  proved require is_loose(cards, from) and not has_card(cards, to)
+  claim have_sound_ids(cards, lots, to) and are_filled(cards, lots)
+  claim keeps_stems(lots, old lots)
+  claim strands_nothing(cards, lots, old cards, old lots, to)
+  claim every card in cards { (old cards).has(card) }
+  claim every card in old cards { card.id == from or cards.has(card) }
+  claim count_parts(lots, to) == count_parts(old lots, to) + 1
+  claim every i, lot in lots {
+    every part in lot.parts {
+      part.card != to or part.stems == stems or (old lots)[i].parts.has(part)
+    }
+  }
+
+  (at, index) = find_last_part(lots, from) else panic("a card has no stems")
+  is_used_up = stems == lots[at].parts[index].stems
+  proof is_only_part(lots, at, index)
+  if is_used_up { remove_card(edit cards, from) }
+  take_stems(edit lots, at, index, stems, to)
+  prove every id: Int {
+    if id != to and not (is_used_up and id == from) {
+      count_parts(lots, id) == count_parts(old lots, id)
+    }
+  }
+}
+
+pub spec fn is_loose(cards: [Card], id: Int) -> Bool {
+  any card in cards { card.id == id and card.bouquet is none }
+}
+
+// Adds a card of loose stems, and gives it a part whose own card has been removed.
+pub fn add_card_for(
+  edit cards: List<Card>,
+  edit lots: List<Lot>,
+  part: (Size, Size),
+  at: Size,
+  card: Card,
+) {
+  proved require part.0 < lots.size and part.1 < lots[part.0].parts.size
+  spec from = old lots[part.0].parts[part.1].card
+  proved require have_sound_ids(cards, lots, card.id - 1) and are_filled(cards, lots)
+  proved require card.bouquet is none and not has_card(cards, from)
+  claim have_sound_ids(cards, lots, card.id) and are_filled(cards, lots)
+  claim keeps_stems(lots, old lots)
+  claim strands_nothing(cards, lots, old cards, old lots, none)
+  claim not has_card(cards, from)
+
+  prove count_parts(lots, card.id) == 0
+  insert_card(edit cards, at, card)
+  take_stems(edit lots, part.0, part.1, lots[part.0].parts[part.1].stems, card.id)
+  prove count_parts(lots, card.id) == 1
+  prove every id: Int {
+    if id != from and id != card.id { count_parts(lots, id) == count_parts(old lots, id) }
+  }
+}
