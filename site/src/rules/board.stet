@@ -3,8 +3,9 @@ import extra/sortable/moves { Move }
 import ./aging { Celsius, Variety }
 import ./card { Bouquet, Card, Departure, Outcome, Refusal }
 import ./holdings {
-  are_filled, count_parts, has_card, have_sound_ids, held_lots_have_every_part, is_held, is_loose,
-  keeps_layout, keeps_past, layout_is_kept, keeps_stems, strands_nothing,
+  all_age_in, are_filled, are_settled, count_parts, has_card, have_sound_ids,
+  held_lots_have_every_part, is_held, is_loose, keeps_layout, keeps_past, layout_is_kept,
+  keeps_stems, stay_settled, strands_nothing,
 }
 import ./lot {
   Delivery, Lot, divides_evenly, has_aged_by, is_no_fresher, is_on_card, shares_divide_evenly,
@@ -37,6 +38,8 @@ pub type Board {
   // Every card has its stems, and every lot has a card.
   claim are_filled(@cards, @lots)
   claim every lot in @lots { is_held(lot, @cards) }
+  // Every flower on the board ages at its variety's rate for the temperature of its card's place.
+  claim are_settled(@cards, @lots, @temperatures)
   // Only time changes a stem's life or its history. The exceptions have claims of their own.
   claim every pub method except [advance_to, receive, clear_log] { keeps_stems(@lots, old @lots) }
   // A stem that's on a card stays on one, until that card is cleared from the log.
@@ -164,6 +167,7 @@ pub fn Board.split(edit self, id: Int, amount: Stems) -> Int {
 
   new_id = @next_card_id()
   holdings.share_out(edit @lots, id, new_id, amount, whole)
+  proof stay_settled(@cards, @lots, old @lots, id, new_id, @temperatures)
   prove every i, lot in @lots {
     if card.bouquet is not none {
       divides_evenly(lot, id, whole - amount) and divides_evenly(lot, new_id, amount)
@@ -175,6 +179,8 @@ pub fn Board.split(edit self, id: Int, amount: Stems) -> Int {
   if edit @cards[at].bouquet is some(bouquet) { bouquet.count -= amount }
   prove have_sound_ids(@cards, @lots, new_id)
   prove are_filled(@cards, @lots)
+  prove are_settled(@cards, @lots, @temperatures)
+  prove all_age_in(@lots, new_id, card.place, @temperatures)
   prove strands_nothing(@cards, @lots, old @cards, old @lots, new_id)
   taken = card.bouquet.map(bouquet => Bouquet { ..bouquet, count: amount })
   holdings.insert_card(edit @cards, at + 1, Card { ..card, id: new_id, bouquet: taken })
@@ -199,12 +205,18 @@ pub fn Board.make_bouquets(edit self, bouquet: Bouquet, recipe: Map<Int, Stems>)
     invariant every waiting, _ in _rest { is_loose(@cards, waiting) }
     invariant count_parts(@lots, new_id) == recipe.size - _rest.size()
     invariant every lot in @lots { divides_evenly(lot, new_id, bouquet.count) }
+    invariant are_settled(@cards, @lots, @temperatures)
 
+    spec (cards, lots) = (@cards, @lots)
     holdings.draw_stems(edit @cards, edit @lots, id, stems_each * bouquet.count, new_id)
+    proof stay_settled(cards, @lots, lots, id, new_id, @temperatures)
   }
 
   holdings.insert_card(edit @cards, 0, Card { id: new_id, place: :bunching, bouquet })
-  @move(new_id, :bunching)
+  prove have_sound_ids(@cards, @lots, new_id)
+  prove are_filled(@cards, @lots)
+  prove strands_nothing(@cards, @lots, old @cards, old @lots, none)
+  holdings.move(edit @lots, [new_id], :bunching, @temperatures[Int(Place.bunching)], @now)
   new_id
 }
 
@@ -224,9 +236,14 @@ pub fn Board.take_apart(edit self, id: Int) {
     invariant have_sound_ids(@cards, @lots, @last_card_id) and are_filled(@cards, @lots)
     invariant strands_nothing(@cards, @lots, old @cards, old @lots, id)
     invariant not has_card(@cards, id)
+    invariant are_settled(@cards, @lots, @temperatures)
+      and all_age_in(@lots, id, place, @temperatures)
 
+    spec (cards, lots) = (@cards, @lots)
     @last_card_id += 1
+    prove count_parts(@lots, @last_card_id) == 0
     holdings.add_card_for(edit @cards, edit @lots, part, at, Card { id: @last_card_id, place })
+    proof stay_settled(cards, @lots, lots, id, @last_card_id, @temperatures)
   }
 }
 
@@ -243,8 +260,8 @@ pub fn Board.move(edit self, id: Int, place: Place) {
   }
 
   at = @find_card(id)
-  @cards[at].place = place
   celsius = @celsius(place)
+  @cards[at].place = place
   holdings.move(edit @lots, [id], place, celsius, @now)
 }
 
@@ -254,7 +271,7 @@ pub fn Board.set_celsius(edit self, place: Place, celsius: Celsius) {
   claim keeps_past(@lots, old @lots)
 
   @temperatures[Int(place)] = celsius
-  @update_paces(place)
+  holdings.update_paces(edit @lots, @cards, place, @temperatures, @now)
 }
 
 // Replaces the variety that has this id, or adds one whose id is `unsaved`. Its lots age at the new
@@ -272,21 +289,18 @@ pub fn Board.save_variety(edit self, variety: Variety) {
   @lots =
     @lots.map(lot => if lot.variety.id == variety.id { lot.with_variety(variety) } else { lot })
   proof layout_is_kept(@lots, old @lots)
-  for place in Place.all {
-    invariant keeps_layout(@lots, old @lots) and @cards == old @cards
+  for done, place in Place.all {
+    invariant keeps_layout(@lots, old @lots)
+    invariant every card in @cards {
+      if card.departure is none and Int(card.place) < done {
+        all_age_in(@lots, card.id, card.place, @temperatures)
+      }
+    }
+
     invariant keeps_past(@lots, old @lots) and keeps_stems(@lots, old @lots)
 
-    @update_paces(place)
+    holdings.update_paces(edit @lots, @cards, place, @temperatures, @now)
   }
-}
-
-// Starts a new stay for everything in a place whose temperature or rate has changed.
-fn Board.update_paces(edit self, place: Place) {
-  claim keeps_past(@lots, old @lots) and keeps_stems(@lots, old @lots)
-
-  here = @cards.filter(card => card.place == place and card.departure is none).map(card => card.id)
-  celsius = @celsius(place)
-  holdings.move(edit @lots, here, place, celsius, @now)
 }
 
 // Lots have their own copy of a variety, and go on aging by it.
@@ -347,7 +361,7 @@ pub fn Board.put_back(edit self, id: Int) {
 
   at = @cards.find_where(card => card.id == id) else fail Refusal.card_gone
   @cards[at].departure = none
-  @update_paces(@cards[at].place)
+  holdings.update_paces(edit @lots, @cards, @cards[at].place, @temperatures, @now)
 }
 
 // Forgets the cards that have left, and each lot that has nothing on the board any more.

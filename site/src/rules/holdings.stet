@@ -4,8 +4,8 @@
 import ./aging { Celsius }
 import ./card { Card }
 import ./lot {
-  Lot, divides_evenly, has_same_layout, has_same_past, has_same_stems, is_shared_out, is_taken,
-  parts_on,
+  Lot, ages_in, divides_evenly, has_same_layout, has_same_past, has_same_stems, is_moved,
+  is_passed_on, is_shared_out, is_taken, parts_on,
 }
 import ./part { Minute, Part, Place, Stems }
 
@@ -43,6 +43,46 @@ pub spec fn are_filled(cards: [Card], lots: [Lot]) -> Bool {
       none => count_parts(lots, card.id) == 1
       some(bouquet) => count_parts(lots, card.id) >= 2
         and every lot in lots { divides_evenly(lot, card.id, bouquet.count) }
+    }
+  }
+}
+
+pub spec fn all_age_in(lots: [Lot], id: Int, place: Place, temperatures: [Celsius; 5]) -> Bool {
+  every lot in lots { ages_in(lot, id, place, temperatures[Int(place)]) }
+}
+
+// A card in the log is left out, since it goes on aging as it did when it left.
+pub spec fn are_settled(cards: [Card], lots: [Lot], temperatures: [Celsius; 5]) -> Bool {
+  every card in cards {
+    card.departure is not none or all_age_in(lots, card.id, card.place, temperatures)
+  }
+}
+
+pub spec fn are_passed_on(after: [Lot], before: [Lot], from: Int, to: Int) -> Bool {
+  after.size == before.size and every i, lot in before { is_passed_on(after[i], lot, from, to) }
+}
+
+pub proof fn stay_settled(
+  cards: [Card],
+  after: [Lot],
+  before: [Lot],
+  from: Int,
+  to: Int,
+  temperatures: [Celsius; 5],
+) {
+  require are_passed_on(after, before, from, to)
+  require are_settled(cards, before, temperatures) and not has_card(cards, to)
+  claim are_settled(cards, after, temperatures)
+  claim every place: Place {
+    if count_parts(before, to) == 0 and all_age_in(before, from, place, temperatures) {
+      all_age_in(after, from, place, temperatures) and all_age_in(after, to, place, temperatures)
+    }
+  }
+
+  if count_parts(before, to) == 0 {
+    prove every lot in before { parts_on(lot, to) == 0 }
+    prove every lot in before {
+      every part in lot.parts { part.card != to }
     }
   }
 }
@@ -115,6 +155,7 @@ pub fn share_out(edit lots: List<Lot>, from: Int, to: Int, amount: Stems, whole:
   require amount < whole and from != to
   proved require every lot in lots { parts_on(lot, to) == 0 }
   claim keeps_stems(lots, old lots)
+  claim are_passed_on(lots, old lots, from, to)
   claim every i, lot in old lots { is_shared_out(lots[i], lot, from, to, amount, whole) }
   claim every id: Int {
     count_parts(lots, id) == count_parts(old lots, if id == to { from } else { id })
@@ -166,6 +207,7 @@ fn take_stems(edit lots: List<Lot>, at: Size, index: Size, stems: Stems, to: Int
   spec source = old lots[at].parts[index]
   claim keeps_stems(lots, old lots)
   claim every i, lot in lots { i == at or lot == (old lots)[i] }
+  claim are_passed_on(lots, old lots, source.card, to)
   claim is_taken(lots[at], old lots[at], index, stems, to)
   claim count_parts(lots, to) == count_parts(old lots, to) + 1
   claim every id: Int {
@@ -181,8 +223,35 @@ fn take_stems(edit lots: List<Lot>, at: Size, index: Size, stems: Stems, to: Int
 pub fn move(edit lots: List<Lot>, ids: [Int], place: Place, celsius: Celsius, now: Minute) {
   claim keeps_past(lots, old lots) and keeps_stems(lots, old lots)
   claim keeps_layout(lots, old lots)
+  claim every i, lot in old lots { is_moved(lots[i], lot, ids, place, celsius) }
 
   lots = lots.map(lot => lot.moved(ids, place, celsius, now))
+}
+
+// Starts a new stay for everything in a place whose temperature or rate has changed.
+pub fn update_paces(
+  edit lots: List<Lot>,
+  cards: [Card],
+  place: Place,
+  temperatures: [Celsius; 5],
+  now: Minute,
+) {
+  proved require cards.all_distinct(card => card.id)
+  claim keeps_past(lots, old lots) and keeps_stems(lots, old lots) and keeps_layout(lots, old lots)
+  claim every i, lot in old lots { lots[i].variety == lot.variety }
+  claim every card in cards {
+    if card.departure is none
+        and (card.place == place or all_age_in(old lots, card.id, card.place, temperatures)) {
+      all_age_in(lots, card.id, card.place, temperatures)
+    }
+  }
+
+  here = cards.filter(card => card.place == place and card.departure is none).map(card => card.id)
+  prove every card in cards {
+    here.has(card.id) == (card.place == place and card.departure is none)
+  }
+
+  move(edit lots, here, place, temperatures[Int(place)], now)
 }
 
 // Takes stems from a card of loose ones, which goes if that leaves it empty. `to` is the id of a
@@ -193,6 +262,7 @@ pub fn draw_stems(edit cards: List<Card>, edit lots: List<Lot>, from: Int, stems
   claim have_sound_ids(cards, lots, to) and are_filled(cards, lots)
   claim keeps_stems(lots, old lots)
   claim strands_nothing(cards, lots, old cards, old lots, to)
+  claim are_passed_on(lots, old lots, from, to)
   claim every card in cards { (old cards).has(card) }
   claim every card in old cards { card.id == from or cards.has(card) }
   claim count_parts(lots, to) == count_parts(old lots, to) + 1
@@ -234,6 +304,8 @@ pub fn add_card_for(
   claim keeps_stems(lots, old lots)
   claim strands_nothing(cards, lots, old cards, old lots, none)
   claim not has_card(cards, from)
+  claim are_passed_on(lots, old lots, from, card.id)
+  claim every other in cards { other == card or (old cards).has(other) }
 
   prove count_parts(lots, card.id) == 0
   insert_card(edit cards, at, card)

@@ -82,6 +82,25 @@ pub spec fn has_same_layout(after: Lot, before: Lot) -> Bool {
   }
 }
 
+// Each part that's on the card is aging at its variety's rate for this place and temperature.
+pub spec fn ages_in(lot: Lot, card: Int, place: Place, celsius: Celsius) -> Bool {
+  every part in lot.parts {
+    part.card != card
+      or part.stay.climate == Climate { place, celsius, pace: lot.variety.curve.pace(celsius) }
+  }
+}
+
+// Each part has the stays of one that was on its card, or for the card `to`, on `from`.
+pub spec fn is_passed_on(after: Lot, before: Lot, from: Int, to: Int) -> Bool {
+  after.variety == before.variety and every part in after.parts {
+    any was in before.parts {
+      was.past == part.past
+        and was.stay == part.stay
+        and (was.card == part.card or (was.card == from and part.card == to))
+    }
+  }
+}
+
 // Each part has stayed where it was for this long, and has lost life at its own pace.
 pub spec fn has_aged_by(after: Lot, before: Lot, minutes: Int) -> Bool {
   is_same_delivery(after, before)
@@ -107,14 +126,24 @@ pub fn Lot.aged(self, minutes: Size) -> Lot {
   Lot { ..self, parts: @parts.map(part => part.aged(minutes)) }
 }
 
+pub spec fn is_moved(
+  after: Lot,
+  before: Lot,
+  cards: [Int],
+  place: Place,
+  celsius: Celsius,
+) -> Bool {
+  after.variety == before.variety
+    and (every id in cards { ages_in(after, id, place, celsius) })
+    and every i, part in before.parts { cards.has(part.card) or after.parts.get(i) == part }
+}
+
 // Puts the parts that are on any of these cards in a place.
 pub fn Lot.moved(self, cards: [Int], place: Place, celsius: Celsius, now: Minute) -> Lot {
   claim has_same_past(result, self) and has_same_stems(result, self)
   claim has_same_layout(result, self)
   claim every id: Int { parts_on(result, id) == parts_on(self, id) }
-  claim every part in result.parts {
-    not cards.has(part.card) or part.stay.climate.pace == result.variety.curve.pace(celsius)
-  }
+  claim is_moved(result, self, cards, place, celsius)
 
   climate = climate_for(@variety, place, celsius)
   parts = @parts.map(part => if cards.has(part.card) { part.moved(climate, now) } else { part })

@@ -2,8 +2,8 @@
 import json { Json }
 import ./aging { Celsius, Variety }
 import ./card { Card }
-import ./holdings { are_filled, count_parts, has_card, have_sound_ids, is_held }
-import ./lot { Lot }
+import ./holdings { are_filled, are_settled, count_parts, have_sound_ids, is_held }
+import ./lot { Lot, ages_in, climate_for, divides_evenly }
 import ./part { Minute }
 import ./reach { Customer }
 
@@ -27,7 +27,7 @@ pub fn SavedBoard.is_sound(self) -> Bool {
     and are_distinct(@lots.map(lot => lot.number))
     and @lots.all(lot => lot.number <= @last_lot_number)
     and @has_sound_card_ids()
-    and fit_together(@cards, @lots)
+    and fit_together(@cards, @lots, @temperatures)
 }
 
 fn are_distinct(ids: [Int]) -> Bool {
@@ -52,9 +52,12 @@ fn SavedBoard.has_sound_card_ids(self) -> Bool {
     and @lots.all(lot => lot.parts.all(part => part.card <= @last_card_id))
 }
 
-fn fit_together(cards: [Card], lots: [Lot]) -> Bool {
+fn fit_together(cards: [Card], lots: [Lot], temperatures: [Celsius; 5]) -> Bool {
   proved require cards.all_distinct(card => card.id)
-  claim result == (are_filled(cards, lots) and every lot in lots { is_held(lot, cards) })
+  claim result
+    == (are_filled(cards, lots)
+      and are_settled(cards, lots, temperatures)
+      and every lot in lots { is_held(lot, cards) })
 
   counts = count_parts_by_card(lots)
   for card in cards {
@@ -63,13 +66,23 @@ fn fit_together(cards: [Card], lots: [Lot]) -> Bool {
   }
 
   by_id = index_by_id(cards)
-  lots.all(lot => lot.parts.any(part => by_id.has(part.card)) and suits_its_cards(lot, by_id))
+  lots.all(
+    lot => lot.parts.any(part => by_id.has(part.card)) and suits_its_cards(lot, by_id, temperatures)
+  )
 }
 
-fn suits_its_cards(lot: Lot, cards: Map<Int, Card>) -> Bool {
+fn suits_its_cards(lot: Lot, cards: Map<Int, Card>, temperatures: [Celsius; 5]) -> Bool {
+  claim result == every id, card in cards {
+    (if card.bouquet is some(bouquet) { divides_evenly(lot, id, bouquet.count) })
+      and (card.departure is not none
+        or ages_in(lot, id, card.place, temperatures[Int(card.place)]))
+  }
+
   for part in lot.parts {
     card = cards.get(part.card) else continue
     if card.bouquet is some(bouquet) and part.stems % bouquet.count != 0 { return false }
+    climate = climate_for(lot.variety, card.place, temperatures[Int(card.place)])
+    if card.departure is none and part.stay.climate != climate { return false }
   }
 
   true

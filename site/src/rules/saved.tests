@@ -41,3 +41,10 @@ test "a board doesn't open if an id is used twice, or would be given out again" 
   expect not opens_with(saved, `"last_lot_number":102`, `"last_lot_number":101`)
   expect not opens_with(first_release, `"card":4,`, `"card":6,`)
 }
+
+test "a board doesn't open if a card wouldn't age at the rate of its place" {
+  saved = json.encode(small_board())
+  expect not opens_with(saved, `"id":1,"place":"intake"`, `"id":1,"place":"dock"`)
+  expect not opens_with(saved, `"temperatures":[10,`, `"temperatures":[30,`)
+  expect not opens_with(saved, `"pace":400`, `"pace":40`)
+}
