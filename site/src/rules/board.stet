@@ -3,13 +3,14 @@ import extra/sortable/moves { Move }
 import ./aging { Celsius, Variety }
 import ./card { Bouquet, Card, Departure, Outcome, Refusal }
 import ./holdings {
-  all_age_in, are_filled, are_settled, count_parts, has_card, have_sound_ids,
-  held_lots_have_every_part, is_held, is_loose, keeps_layout, keeps_past, layout_is_kept,
-  keeps_stems, stay_settled, strands_nothing,
+  all_age_in, are_filled, are_passed_on, are_settled, count_parts, count_stems, has_card,
+  have_sound_ids, held_lots_have_every_part, is_held, is_loose, is_on_board, keeps_layout,
+  keeps_past, keeps_stems, layout_is_kept, only_part_has_every_stem, stay_settled, strands_nothing,
+  touches_only,
 }
 import ./lot {
-  Delivery, Lot, divides_evenly, has_aged_by, is_no_fresher, is_on_card, shares_divide_evenly,
-  stems_on,
+  Delivery, Lot, divides_evenly, has_aged_by, is_fair_split, is_no_fresher, is_on_card,
+  shares_divide_evenly,
 }
 import ./part { Minute, Part, Place, Stems }
 import ./reach { Customer, Flower, can_reach, is_fit_after, weakest_on_arrival }
@@ -105,7 +106,7 @@ pub fn Board.flowers_on(self, card_id: Int) -> List<Flower> {
   }
 
   claim result.size == count_parts(@lots, card_id)
-  claim result.sum(flower => flower.stems) == @lots.sum(lot => stems_on(lot, card_id))
+  claim result.sum(flower => flower.stems) == count_stems(@lots, card_id)
 
   @lots.flat_map(lot => lot.flowers_on(card_id))
 }
@@ -151,21 +152,45 @@ pub fn Board.receive(edit self, delivery: Delivery) -> Int {
 fn Board.next_card_id(edit self) -> Int {
   claim result == old @last_card_id + 1
   claim identical(self, Board { ..old self, last_card_id: result })
-  claim count_parts(@lots, result) == 0
+  claim count_parts(@lots, result) == 0 and count_stems(@lots, result) == 0
 
   @last_card_id += 1
   @last_card_id
 }
 
+// A card's bouquets, or else its stems.
+spec fn amount_on(card: Card, lots: [Lot]) -> Int {
+  if card.bouquet is some(bouquet) { bouquet.count } else { count_stems(lots, card.id) }
+}
+
 // Takes some of a card's stems, or some of its bouquets, for a new card, and returns that card's
 // id.
 pub fn Board.split(edit self, id: Int, amount: Stems) -> Int {
+  claim succeeds == any card in old @cards {
+    card.id == id and card.departure is none and amount < amount_on(card, old @lots)
+  }
+
+  claim touches_only(@lots, old @lots, [id])
+
+  // The new card has just its share of each lot, with the history that it had on the old one.
+  claim if succeeds { are_passed_on(@lots, old @lots, id, result) }
+  claim every card in old @cards {
+    if succeeds and card.id == id {
+      every i, lot in old @lots {
+        is_fair_split(@lots[i], lot, id, result, amount, amount_on(card, old @lots))
+      }
+    }
+  }
+
   at = @find_card(id)
   card = copy @cards[at]
   whole = card.bouquet?.count else @flowers_on(id).sum(flower => flower.stems)
+  prove every other in @cards { other.id != id or amount_on(other, @lots) == whole }
   if amount >= whole { fail Refusal.nothing_left }
 
   new_id = @next_card_id()
+  proof if card.bouquet is none { only_part_has_every_stem(@lots, id) }
+  prove every lot in @lots { divides_evenly(lot, id, whole) }
   holdings.share_out(edit @lots, id, new_id, amount, whole)
   proof stay_settled(@cards, @lots, old @lots, id, new_id, @temperatures)
   prove every i, lot in @lots {
@@ -189,9 +214,27 @@ pub fn Board.split(edit self, id: Int, amount: Stems) -> Int {
 
 // `recipe` says how many stems each bouquet takes from each card. The new card is in bunching.
 pub fn Board.make_bouquets(edit self, bouquet: Bouquet, recipe: Map<Int, Stems>) -> Int {
+  claim succeeds
+    == (recipe.size >= 2
+      and every id, stems_each in recipe { can_supply(old self, id, stems_each * bouquet.count) })
+  claim touches_only(@lots, old @lots, recipe.keys())
+
+  // Each card gives just what the recipe asks of it, and no other card gives or gains any.
+  claim if succeeds {
+    every id: Int {
+      id == result
+        or count_stems(@lots, id)
+          == count_stems(old @lots, id) - (recipe.get(id) else 0) * bouquet.count
+    }
+  }
+
+  claim if succeeds { @cards.has(Card { id: result, place: :bunching, bouquet }) }
+
   if recipe.size < 2 { fail Refusal.not_mixed }
   for id, stems_each in recipe {
-    invariant every checked, _ in recipe { _rest.has(checked) or is_loose(@cards, checked) }
+    invariant every checked, stems in recipe {
+      _rest.has(checked) or can_supply(self, checked, stems * bouquet.count)
+    }
 
     @check_loose_stems(id, stems_each * bouquet.count)
   }
@@ -202,6 +245,12 @@ pub fn Board.make_bouquets(edit self, bouquet: Bouquet, recipe: Map<Int, Stems>)
     invariant have_sound_ids(@cards, @lots, new_id) and are_filled(@cards, @lots)
     invariant strands_nothing(@cards, @lots, old @cards, old @lots, new_id)
     invariant not has_card(@cards, new_id)
+    invariant touches_only(@lots, old @lots, recipe.keys())
+    invariant every other: Int {
+      drawn = if _rest.has(other) { 0 } else { (recipe.get(other) else 0) * bouquet.count }
+      other == new_id or count_stems(@lots, other) == count_stems(old @lots, other) - drawn
+    }
+
     invariant every waiting, _ in _rest { is_loose(@cards, waiting) }
     invariant count_parts(@lots, new_id) == recipe.size - _rest.size()
     invariant every lot in @lots { divides_evenly(lot, new_id, bouquet.count) }
@@ -220,8 +269,14 @@ pub fn Board.make_bouquets(edit self, bouquet: Bouquet, recipe: Map<Int, Stems>)
   new_id
 }
 
+spec fn can_supply(board: Board, id: Int, needed: Int) -> Bool {
+  is_on_board(board.cards, id)
+    and is_loose(board.cards, id)
+    and needed <= count_stems(board.lots, id)
+}
+
 fn Board.check_loose_stems(self, id: Int, needed: Int) {
-  claim if succeeds { is_loose(@cards, id) }
+  claim succeeds == can_supply(self, id, needed)
 
   if @cards[@find_card(id)].bouquet is not none { fail Refusal.not_mixed }
   if needed > @flowers_on(id).sum(flower => flower.stems) { fail Refusal.too_few_stems }
@@ -229,13 +284,30 @@ fn Board.check_loose_stems(self, id: Int, needed: Int) {
 
 // Gives each flower of a batch of bouquets a card of its own.
 pub fn Board.take_apart(edit self, id: Int) {
+  claim succeeds == is_on_board(old @cards, id)
+  claim touches_only(@lots, old @lots, [id])
+
+  // The card makes way for cards of loose stems, in the same place.
+  claim if succeeds { not has_card(@cards, id) }
+  claim every was in old @cards {
+    if was.id == id {
+      every card in @cards {
+        (old @cards).has(card) or card == Card { id: card.id, place: was.place }
+      }
+    }
+  }
+
   at = @find_card(id)
   place = @cards.remove(at).place
   while holdings.find_last_part(@lots, id) is some(part) {
     invariant keeps_stems(@lots, old @lots)
     invariant have_sound_ids(@cards, @lots, @last_card_id) and are_filled(@cards, @lots)
     invariant strands_nothing(@cards, @lots, old @cards, old @lots, id)
-    invariant not has_card(@cards, id)
+    invariant not has_card(@cards, id) and touches_only(@lots, old @lots, [id])
+    invariant every card in @cards {
+      (old @cards).has(card) or card == Card { id: card.id, place }
+    }
+
     invariant are_settled(@cards, @lots, @temperatures)
       and all_age_in(@lots, id, place, @temperatures)
 

@@ -4,8 +4,8 @@
 import ./aging { Celsius }
 import ./card { Card }
 import ./lot {
-  Lot, ages_in, divides_evenly, has_same_layout, has_same_past, has_same_stems, is_moved,
-  is_passed_on, is_shared_out, is_taken, parts_on,
+  Lot, ages_in, divides_evenly, gain, has_same_layout, has_same_past, has_same_stems, is_fair_split,
+  is_moved, is_passed_on, is_shared_out, is_taken, parts_on, stems_on,
 }
 import ./part { Minute, Part, Place, Stems }
 
@@ -13,11 +13,24 @@ pub spec fn has_card(cards: [Card], id: Int) -> Bool {
   any card in cards { card.id == id }
 }
 
+pub spec fn is_on_board(cards: [Card], id: Int) -> Bool {
+  any card in cards { card.id == id and card.departure is none }
+}
+
 pub spec fn is_held(lot: Lot, cards: [Card]) -> Bool {
   any part in lot.parts { has_card(cards, part.card) }
 }
 
 pub spec fn count_parts(lots: [Lot], id: Int) -> Int { lots.sum(lot => parts_on(lot, id)) }
+
+pub spec fn count_stems(lots: [Lot], id: Int) -> Int { lots.sum(lot => stems_on(lot, id)) }
+
+// Every part that was on some other card is just as it was.
+pub spec fn touches_only(after: [Lot], before: [Lot], ids: [Int]) -> Bool {
+  after.size == before.size and every i, lot in before {
+    every j, part in lot.parts { ids.has(part.card) or after[i].parts.get(j) == part }
+  }
+}
 
 pub proof fn held_lots_have_every_part(lots: [Lot], cards: [Card], id: Int) {
   require has_card(cards, id)
@@ -95,7 +108,10 @@ pub spec fn keeps_past(after: [Lot], before: [Lot]) -> Bool {
 pub spec fn keeps_layout(after: [Lot], before: [Lot]) -> Bool {
   after.size == before.size
     and (every i, lot in before { has_same_layout(after[i], lot) })
-    and every id: Int { count_parts(after, id) == count_parts(before, id) }
+    and every id: Int {
+      count_parts(after, id) == count_parts(before, id)
+        and count_stems(after, id) == count_stems(before, id)
+    }
 }
 
 pub proof fn layout_is_kept(after: [Lot], before: [Lot]) {
@@ -103,7 +119,9 @@ pub proof fn layout_is_kept(after: [Lot], before: [Lot]) {
   claim keeps_layout(after, before)
 
   prove every id: Int {
-    every i, lot in before { parts_on(after[i], id) == parts_on(lot, id) }
+    every i, lot in before {
+      parts_on(after[i], id) == parts_on(lot, id) and stems_on(after[i], id) == stems_on(lot, id)
+    }
   }
 }
 
@@ -156,6 +174,10 @@ pub fn share_out(edit lots: List<Lot>, from: Int, to: Int, amount: Stems, whole:
   proved require every lot in lots { parts_on(lot, to) == 0 }
   claim keeps_stems(lots, old lots)
   claim are_passed_on(lots, old lots, from, to)
+  claim every i, lot in old lots {
+    if divides_evenly(lot, from, whole) { is_fair_split(lots[i], lot, from, to, amount, whole) }
+  }
+
   claim every i, lot in old lots { is_shared_out(lots[i], lot, from, to, amount, whole) }
   claim every id: Int {
     count_parts(lots, id) == count_parts(old lots, if id == to { from } else { id })
@@ -181,9 +203,26 @@ proof fn is_only_part(lots: [Lot], at: Size, index: Size) {
   prove every i, lot in lots { i == at or parts_on(lot, id) == 0 }
 }
 
+pub proof fn only_part_has_every_stem(lots: [Lot], id: Int) {
+  require count_parts(lots, id) == 1
+  claim every lot in lots {
+    every part in lot.parts { part.card != id or part.stems == count_stems(lots, id) }
+  }
+
+  if find_last_part(lots, id) is some((at, index)) {
+    is_only_part(lots, at, index)
+    sum_without(lots, at, lot => stems_on(lot, id))
+    sum_without(lots[at].parts, index, part => if part.card == id { part.stems } else { 0 })
+    prove every part in lots[at].parts.without(index) { part.card != id }
+    prove stems_on(lots[at], id) == lots[at].parts[index].stems
+    prove every lot in lots.without(at) { stems_on(lot, id) == 0 }
+  }
+}
+
 pub fn insert_card(edit cards: List<Card>, at: Size, new: Card) {
   proved require cards.all_distinct(card => card.id) and not has_card(cards, new.id)
   claim cards.all_distinct(card => card.id)
+  claim cards.has(new)
   claim every card in cards { card == new or (old cards).has(card) }
   claim every id: Int {
     has_card(cards, id) == (id == new.id or has_card(old cards, id))
@@ -208,6 +247,11 @@ fn take_stems(edit lots: List<Lot>, at: Size, index: Size, stems: Stems, to: Int
   claim keeps_stems(lots, old lots)
   claim every i, lot in lots { i == at or lot == (old lots)[i] }
   claim are_passed_on(lots, old lots, source.card, to)
+  claim touches_only(lots, old lots, [source.card])
+  claim every id: Int {
+    count_stems(lots, id) == count_stems(old lots, id) + gain(id, source.card, to, stems)
+  }
+
   claim is_taken(lots[at], old lots[at], index, stems, to)
   claim count_parts(lots, to) == count_parts(old lots, to) + 1
   claim every id: Int {
@@ -226,6 +270,7 @@ pub fn move(edit lots: List<Lot>, ids: [Int], place: Place, celsius: Celsius, no
   claim every i, lot in old lots { is_moved(lots[i], lot, ids, place, celsius) }
 
   lots = lots.map(lot => lot.moved(ids, place, celsius, now))
+  proof layout_is_kept(lots, old lots)
 }
 
 // Starts a new stay for everything in a place whose temperature or rate has changed.
@@ -262,6 +307,11 @@ pub fn draw_stems(edit cards: List<Card>, edit lots: List<Lot>, from: Int, stems
   claim have_sound_ids(cards, lots, to) and are_filled(cards, lots)
   claim keeps_stems(lots, old lots)
   claim strands_nothing(cards, lots, old cards, old lots, to)
+  claim touches_only(lots, old lots, [from])
+  claim every id: Int {
+    count_stems(lots, id) == count_stems(old lots, id) + gain(id, from, to, stems)
+  }
+
   claim are_passed_on(lots, old lots, from, to)
   claim every card in cards { (old cards).has(card) }
   claim every card in old cards { card.id == from or cards.has(card) }
@@ -304,6 +354,7 @@ pub fn add_card_for(
   claim keeps_stems(lots, old lots)
   claim strands_nothing(cards, lots, old cards, old lots, none)
   claim not has_card(cards, from)
+  claim touches_only(lots, old lots, [from])
   claim are_passed_on(lots, old lots, from, card.id)
   claim every other in cards { other == card or (old cards).has(other) }
 

@@ -192,11 +192,19 @@ pub spec fn is_taken(after: Lot, before: Lot, index: Size, stems: Stems, card: I
     }
 }
 
+// What the card with this id gains, when some stems go from one card to another.
+pub spec fn gain(id: Int, from: Int, to: Int, stems: Int) -> Int {
+  (if id == to { stems } else { 0 }) - (if id == from { stems } else { 0 })
+}
+
 // Takes some or all of a part's stems for another card.
 pub fn Lot.take_stems(edit self, index: Size, stems: Stems, card: Int) {
   require index < @parts.size and stems <= @parts[index].stems
   claim has_same_stems(self, old self)
   claim is_taken(self, old self, index, stems, card)
+  claim every id: Int {
+    stems_on(self, id) == stems_on(old self, id) + gain(id, old @parts[index].card, card, stems)
+  }
 
   if stems == @parts[index].stems { @hand_over(index, card) } else { @split(index, stems, card) }
 }
@@ -263,12 +271,29 @@ pub proof fn shares_divide_evenly(
   }
 }
 
+// The two cards add up to what `from` had of this lot, and `to` has exactly `amount` in `whole` of
+// that.
+pub spec fn is_fair_split(
+  after: Lot,
+  before: Lot,
+  from: Int,
+  to: Int,
+  amount: Int,
+  whole: Int,
+) -> Bool {
+  stems_on(after, from) + stems_on(after, to) == stems_on(before, from)
+    and stems_on(after, to) * whole == stems_on(before, from) * amount
+}
+
 // Splits each part that's on the card `from`, and gives `amount` in `whole` of its stems to `to`.
 pub fn Lot.share_out(edit self, from: Int, to: Int, amount: Stems, whole: Int) {
   require amount < whole
   proved require from != to and parts_on(self, to) == 0
   claim has_same_stems(self, old self)
   claim is_shared_out(self, old self, from, to, amount, whole)
+  claim if divides_evenly(old self, from, whole) {
+    is_fair_split(self, old self, from, to, amount, whole)
+  }
 
   for index in 0..@parts.size {
     invariant has_same_stems(self, old self) and @variety == old @variety
@@ -285,6 +310,13 @@ pub fn Lot.share_out(edit self, from: Int, to: Int, amount: Stems, whole: Int) {
       any part in old @parts {
         part.card == from and is_share(@parts[i], part, to, part.stems / whole * amount)
       }
+    }
+
+    invariant stems_on(self, from) + stems_on(self, to) == stems_on(old self, from)
+    invariant if divides_evenly(old self, from, whole) {
+      stems_on(self, to) * whole
+        == (old @parts)[..index].sum(part => if part.card == from { part.stems } else { 0 })
+          * amount
     }
 
     invariant parts_on(self, to) == (old @parts)[..index].count(part => part.card == from)
