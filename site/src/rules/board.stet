@@ -9,11 +9,11 @@ import ./holdings {
   touches_only,
 }
 import ./lot {
-  Delivery, Lot, divides_evenly, has_aged_by, is_fair_split, is_no_fresher, is_on_card,
-  shares_divide_evenly,
+  Delivery, Lot, divides_evenly, has_aged_by, is_fair_split, is_just_delivered, is_no_fresher,
+  is_on_card, shares_divide_evenly,
 }
 import ./part { Minute, Part, Place, Stems }
-import ./reach { Customer, Flower, can_reach, is_fit_after, weakest_on_arrival }
+import ./reach { Customer, Flower, are_fit_after, can_reach, is_fit_after, weakest_on_arrival }
 import ./saved { SavedBoard }
 
 // The id of a customer or a variety that isn't on a board yet.
@@ -43,6 +43,15 @@ pub type Board {
   claim are_settled(@cards, @lots, @temperatures)
   // Only time changes a stem's life or its history. The exceptions have claims of their own.
   claim every pub method except [advance_to, receive, clear_log] { keeps_stems(@lots, old @lots) }
+  // Nothing else sets the clock, which would let minutes pass without aging, or a temperature.
+  claim every pub method except [advance_to] { @now == old @now }
+  claim every pub method except [set_celsius] { @temperatures == old @temperatures }
+  // A change that's refused changes nothing.
+  claim every pub method { succeeds or identical(self, old self) }
+  // Stems only change cards in a split, a bunching or a taking apart.
+  claim every pub method except [receive, clear_log, split, make_bouquets, take_apart] {
+    keeps_layout(@lots, old @lots)
+  }
   // A stem that's on a card stays on one, until that card is cleared from the log.
   claim every pub method except [receive, clear_log] {
     strands_nothing(@cards, @lots, old @cards, old @lots, none)
@@ -141,6 +150,8 @@ pub fn Board.advance_to(edit self, now: Minute) {
 // Returns the id of the new lot's card.
 pub fn Board.receive(edit self, delivery: Delivery) -> Int {
   claim @lots.size == old @lots.size + 1 and (old @lots).is_prefix_of(@lots)
+  claim @cards == old @cards + [Card { id: result, place: :intake }]
+  claim @lots.last() is some(lot) and is_just_delivered(lot, delivery, result)
 
   id = @next_card_id()
   @last_lot_number += 1
@@ -321,6 +332,10 @@ pub fn Board.take_apart(edit self, id: Int) {
 
 pub fn Board.move(edit self, id: Int, place: Place) {
   claim keeps_past(@lots, old @lots)
+  claim succeeds == is_on_board(old @cards, id)
+  claim if succeeds {
+    @cards == (old @cards).map(card => if card.id == id { Card { ..card, place } } else { card })
+  }
 
   // From now on, each flower on the card ages at its variety's rate for that place.
   claim if succeeds {
@@ -341,15 +356,25 @@ pub fn Board.reorder(edit self, move: Move<Int>) { move.apply(edit @cards, card 
 
 pub fn Board.set_celsius(edit self, place: Place, celsius: Celsius) {
   claim keeps_past(@lots, old @lots)
+  claim every other: Place {
+    @celsius(other) == if other == place { celsius } else { old @celsius(other) }
+  }
 
   @temperatures[Int(place)] = celsius
   holdings.update_paces(edit @lots, @cards, place, @temperatures, @now)
+}
+
+spec fn has_new_variety(after: [Lot], before: [Lot], variety: Variety) -> Bool {
+  after.size == before.size and every i, lot in before {
+    after[i].variety == if lot.variety.id == variety.id { variety } else { lot.variety }
+  }
 }
 
 // Replaces the variety that has this id, or adds one whose id is `unsaved`. Its lots age at the new
 // rates from now on.
 pub fn Board.save_variety(edit self, variety: Variety) {
   claim keeps_past(@lots, old @lots)
+  claim has_new_variety(@lots, old @lots, variety)
 
   match @varieties.find_where(other => other.id == variety.id) {
     some(at) => @varieties[at] = variety
@@ -362,7 +387,7 @@ pub fn Board.save_variety(edit self, variety: Variety) {
     @lots.map(lot => if lot.variety.id == variety.id { lot.with_variety(variety) } else { lot })
   proof layout_is_kept(@lots, old @lots)
   for done, place in Place.all {
-    invariant keeps_layout(@lots, old @lots)
+    invariant keeps_layout(@lots, old @lots) and has_new_variety(@lots, old @lots, variety)
     invariant every card in @cards {
       if card.departure is none and Int(card.place) < done {
         all_age_in(@lots, card.id, card.place, @temperatures)
@@ -409,7 +434,16 @@ pub fn Board.ship(edit self, id: Int, customer_id: Int) {
     }
   }
 
-  claim if fails { identical(self, old self) }
+  // A card that's loaded and fit does ship, and none ships twice.
+  claim succeeds
+    == ((any card in old @cards {
+      card.id == id and card.departure is none and card.place == :truck
+    })
+      and any customer in @customers {
+        customer.id == customer_id and are_fit_after((old self).flowers_on(id), 0, customer)
+      })
+
+  claim if succeeds { not is_on_board(@cards, id) }
 
   if @cards[@find_card(id)].place != :truck { fail Refusal.not_loaded }
   customer =

@@ -19,8 +19,19 @@ pub Lot is Json
 
 pub data Delivery { variety: Variety, grower: Text, stems: Stems, fresh_days: Days }
 
+// All of the delivery's stems are on this card, with all of their life and no history.
+pub spec fn is_just_delivered(lot: Lot, delivery: Delivery, card: Int) -> Bool {
+  lot.variety == delivery.variety
+    and lot.parts is [part]
+    and part.card == card
+    and part.stems == delivery.stems
+    and lived(part).is_empty()
+    and left_in(lot, part) == life_of(delivery.fresh_days)
+}
+
 pub fn Lot.new(number: Int, delivery: Delivery, card: Int, celsius: Celsius, now: Minute) -> Lot {
   claim result.stems == delivery.stems
+  claim is_just_delivered(result, delivery, card)
 
   Delivery { variety, grower, stems, fresh_days } = delivery
   stay = Stay { climate: climate_for(variety, :intake, celsius), since: now }

@@ -1,7 +1,8 @@
 // What lies ahead for each card, and which of them most needs the cooler.
-import ./aging { Life }
+import ./aging { Life, colder_is_slower }
 import ./board { Board }
 import ./card { Card }
+import ./holdings { count_parts }
 import ./lot { climate_for }
 import ./part { Climate }
 import ./reach {
@@ -46,17 +47,18 @@ spec fn is_true_outlook(shown: Outlook, board: Board) -> Bool {
 
 // One for each card that's on the board.
 pub fn outlooks(board: Board) -> List<Outlook> {
+  claim result.map(shown => shown.card) == board.cards.filter(card => card.departure is none)
   claim every shown in result { is_true_outlook(shown, board) }
 
-  board.cards.filter(card => card.departure is none).filter_map(card => outlook_for(board, card))
+  board.cards.filter(card => card.departure is none).map(card => outlook_for(board, card))
 }
 
-fn outlook_for(board: Board, card: Card) -> Outlook? {
-  claim (result is none) == board.flowers_on(card.id).is_empty()
-  claim if result is some(shown) { shown.card == card and is_true_outlook(shown, board) }
+fn outlook_for(board: Board, card: Card) -> Outlook {
+  proved require count_parts(board.lots, card.id) > 0
+  claim result.card == card and is_true_outlook(result, board)
 
   flowers = board.flowers_on(card.id)
-  weakest = try flowers.min_by(flower => flower.life)
+  weakest = flowers.min_by(flower => flower.life) else panic("a card has no flowers")
   Outlook {
     card,
     flowers,
@@ -213,6 +215,18 @@ pub fn Outlook.loss_to_put_off(self) -> Loss? {
   claim result is none or result == @next_loss
 
   if @is_warmer_than_cooler { @next_loss } else { none }
+}
+
+// The advice does no harm. Each flower on a card that could be picked would age more slowly in the
+// cooler.
+pub proof fn cooling_helps(board: Board, card: Card) {
+  require board.cards.has(card) and card.departure is none
+  require board.celsius(card.place) > board.celsius(:cooler)
+  claim every flower in board.flowers_on(card.id) {
+    flower.variety.curve.pace(board.celsius(:cooler)) < flower.climate.pace
+  } by {
+    colder_is_slower(flower.variety.curve, board.celsius(:cooler), board.celsius(card.place))
+  }
 }
 
 spec fn is_at_least_as_urgent(loss: Loss, other: Loss) -> Bool {
