@@ -41,7 +41,8 @@ pub type Board {
   claim every lot in @lots { is_held(lot, @cards) }
   // Every flower on the board ages at its variety's rate for the temperature of its card's place.
   claim are_settled(@cards, @lots, @temperatures)
-  // Only time changes a stem's life or its history. The exceptions have claims of their own.
+  // The rest are about each change, and the exceptions have claims of their own. Only time changes
+  // a stem's life or its history.
   claim every pub method except [advance_to, receive, clear_log] { keeps_stems(@lots, old @lots) }
   // Nothing else sets the clock, which would let minutes pass without aging, or a temperature.
   claim every pub method except [advance_to] { @now == old @now }
@@ -276,7 +277,7 @@ pub fn Board.make_bouquets(edit self, bouquet: Bouquet, recipe: Map<Int, Stems>)
   prove have_sound_ids(@cards, @lots, new_id)
   prove are_filled(@cards, @lots)
   prove strands_nothing(@cards, @lots, old @cards, old @lots, none)
-  holdings.move(edit @lots, [new_id], :bunching, @temperatures[Int(Place.bunching)], @now)
+  holdings.move(edit @lots, [new_id], :bunching, @temperatures, @now)
   new_id
 }
 
@@ -347,9 +348,8 @@ pub fn Board.move(edit self, id: Int, place: Place) {
   }
 
   at = @find_card(id)
-  celsius = @celsius(place)
   @cards[at].place = place
-  holdings.move(edit @lots, [id], place, celsius, @now)
+  holdings.move(edit @lots, [id], place, @temperatures, @now)
 }
 
 pub fn Board.reorder(edit self, move: Move<Int>) { move.apply(edit @cards, card => card.id) }
@@ -435,14 +435,15 @@ pub fn Board.ship(edit self, id: Int, customer_id: Int) {
   }
 
   // A card that's loaded and fit does ship, and none ships twice.
-  claim succeeds
-    == ((any card in old @cards {
-      card.id == id and card.departure is none and card.place == :truck
-    })
-      and any customer in @customers {
-        customer.id == customer_id and are_fit_after((old self).flowers_on(id), 0, customer)
-      })
+  spec is_loaded = any card in old @cards {
+    card.id == id and card.departure is none and card.place == :truck
+  }
 
+  spec is_fit = any customer in old @customers {
+    customer.id == customer_id and are_fit_after((old self).flowers_on(id), 0, customer)
+  }
+
+  claim succeeds == (is_loaded and is_fit)
   claim if succeeds { not is_on_board(@cards, id) }
 
   if @cards[@find_card(id)].place != :truck { fail Refusal.not_loaded }

@@ -264,12 +264,26 @@ fn take_stems(edit lots: List<Lot>, at: Size, index: Size, stems: Stems, to: Int
 }
 
 // Puts the parts that are on any of these cards in a place.
-pub fn move(edit lots: List<Lot>, ids: [Int], place: Place, celsius: Celsius, now: Minute) {
+pub fn move(
+  edit lots: List<Lot>,
+  ids: [Int],
+  place: Place,
+  temperatures: [Celsius; 5],
+  now: Minute,
+) {
   claim keeps_past(lots, old lots) and keeps_stems(lots, old lots)
   claim keeps_layout(lots, old lots)
-  claim every i, lot in old lots { is_moved(lots[i], lot, ids, place, celsius) }
+  claim every i, lot in old lots { lots[i].variety == lot.variety }
+  claim every id in ids { all_age_in(lots, id, place, temperatures) }
+  claim every id: Int {
+    every other: Place {
+      if not ids.has(id) and all_age_in(old lots, id, other, temperatures) {
+        all_age_in(lots, id, other, temperatures)
+      }
+    }
+  }
 
-  lots = lots.map(lot => lot.moved(ids, place, celsius, now))
+  lots = lots.map(lot => lot.moved(ids, place, temperatures[Int(place)], now))
   proof layout_is_kept(lots, old lots)
 }
 
@@ -296,7 +310,7 @@ pub fn update_paces(
     here.has(card.id) == (card.place == place and card.departure is none)
   }
 
-  move(edit lots, here, place, temperatures[Int(place)], now)
+  move(edit lots, here, place, temperatures, now)
 }
 
 // Takes stems from a card of loose ones, which goes if that leaves it empty. `to` is the id of a
