@@ -76,3 +76,11 @@ test "a card that's cooled just as the device wakes is charged for where it had 
   tab.click("Cool it")
   expect days(tab) == ["8.6", "9.0"]
 }
+
+test "a clock that's been set back a day restores nothing, and her board goes on aging" {
+  tab = open_own_board(minutes_behind: -1440)
+  wait(5s)
+  expect days(tab) == ["9.0", "10.0"]
+  wait(10m)
+  expect days(tab) == ["8.9", "9.9"]
+}

@@ -1,4 +1,5 @@
 // The whole board, and each change that can be made to it.
+import json
 import extra/sortable/moves { Move }
 import ./aging { Celsius, Variety }
 import ./card { Bouquet, Card, Departure, Outcome, Refusal }
@@ -94,6 +95,19 @@ fn Board.from_saved(take value: SavedBoard) -> Board? {
 
 // The test of a saved board never turns down one that the page made.
 pub proof fn reopens(board: Board) { claim Board.from_saved(board.to_saved()) == board }
+
+// A stay that's longer than the calendar can only be damage, and working out its life could
+// overflow.
+pub fn Board.from_backup(text: Str) -> Board? {
+  board = try json.try_decode<Board>(text)
+  for lot in board.lots {
+    for part in lot.parts {
+      if part.history().any(stay => Minute.of(stay.minutes) is none) { return none }
+    }
+  }
+
+  board
+}
 
 pub fn Board.new(varieties: [Variety], customers: [Customer]) -> Board {
   proved require varieties.all_distinct(variety => variety.id)

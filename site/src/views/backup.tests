@@ -46,3 +46,9 @@ test "a backup whose lots and cards don't match is turned down" {
   choose(tab, json.encode(small_board()).replace(was, now))
   expect tab.is_visible("That file isn’t a backup of a board.") and days(tab) == ["11.0"]
 }
+
+test "a backup with a stay that's too long to work out is turned down" {
+  tab = open_with_roses()
+  choose(tab, json.encode(small_board()).replace(`"minutes":0`, `"minutes":72057594037927935`))
+  expect tab.is_visible("That file isn’t a backup of a board.") and days(tab) == ["11.0"]
+}
