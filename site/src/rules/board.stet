@@ -326,8 +326,9 @@ pub fn Board.take_apart(edit self, id: Int) {
   at = @find_card(id)
   place = @cards.remove(at).place
   while holdings.find_last_part(@lots, id) is some(part) {
-    invariant keeps_stems(@lots, old @lots)
+    // The cards are in order throughout. Only the parts that still have `id` are on none.
     invariant have_sound_ids(@cards, @lots, @last_card_id) and are_filled(@cards, @lots)
+    invariant keeps_stems(@lots, old @lots)
     invariant strands_nothing(@cards, @lots, old @cards, old @lots, id)
     invariant not has_card(@cards, id) and touches_only(@lots, old @lots, [id])
     invariant every card in @cards {
@@ -401,14 +402,11 @@ pub fn Board.save_variety(edit self, variety: Variety) {
     @lots.map(lot => if lot.variety.id == variety.id { lot.with_variety(variety) } else { lot })
   proof layout_is_kept(@lots, old @lots)
   for done, place in Place.all {
-    invariant keeps_layout(@lots, old @lots) and has_new_variety(@lots, old @lots, variety)
     invariant every card in @cards {
       if card.departure is none and Int(card.place) < done {
         all_age_in(@lots, card.id, card.place, @temperatures)
       }
     }
-
-    invariant keeps_past(@lots, old @lots) and keeps_stems(@lots, old @lots)
 
     holdings.update_paces(edit @lots, @cards, place, @temperatures, @now)
   }

@@ -35,8 +35,6 @@ pub spec fn touches_only(after: [Lot], before: [Lot], ids: [Int]) -> Bool {
 pub proof fn held_lots_have_every_part(lots: [Lot], cards: [Card], id: Int) {
   require has_card(cards, id)
   claim count_parts(lots.filter(lot => is_held(lot, cards)), id) == count_parts(lots, id)
-
-  prove every lot in lots { is_held(lot, cards) or parts_on(lot, id) == 0 }
 }
 
 // No two cards share an id, and nothing has one that's yet to be given out.
@@ -94,9 +92,6 @@ pub proof fn stay_settled(
 
   if count_parts(before, to) == 0 {
     prove every lot in before { parts_on(lot, to) == 0 }
-    prove every lot in before {
-      every part in lot.parts { part.card != to }
-    }
   }
 }
 
@@ -117,12 +112,6 @@ pub spec fn keeps_layout(after: [Lot], before: [Lot]) -> Bool {
 pub proof fn layout_is_kept(after: [Lot], before: [Lot]) {
   require after.size == before.size and every i, lot in before { has_same_layout(after[i], lot) }
   claim keeps_layout(after, before)
-
-  prove every id: Int {
-    every i, lot in before {
-      parts_on(after[i], id) == parts_on(lot, id) and stems_on(after[i], id) == stems_on(lot, id)
-    }
-  }
 }
 
 pub spec fn keeps_stems(after: [Lot], before: [Lot]) -> Bool {
@@ -197,10 +186,8 @@ proof fn is_only_part(lots: [Lot], at: Size, index: Size) {
     every j, part in lot.parts { part.card != id or (i == at and j == index) }
   }
 
-  sum_without(lots, at, lot => parts_on(lot, id))
   prove parts_on(lots[at], id) == 1
   prove every lot in lots.without(at) { parts_on(lot, id) == 0 }
-  prove every i, lot in lots { i == at or parts_on(lot, id) == 0 }
 }
 
 pub proof fn only_part_has_every_stem(lots: [Lot], id: Int) {
@@ -211,11 +198,7 @@ pub proof fn only_part_has_every_stem(lots: [Lot], id: Int) {
 
   if find_last_part(lots, id) is some((at, index)) {
     is_only_part(lots, at, index)
-    sum_without(lots, at, lot => stems_on(lot, id))
-    sum_without(lots[at].parts, index, part => if part.card == id { part.stems } else { 0 })
-    prove every part in lots[at].parts.without(index) { part.card != id }
     prove stems_on(lots[at], id) == lots[at].parts[index].stems
-    prove every lot in lots.without(at) { stems_on(lot, id) == 0 }
   }
 }
 
@@ -375,8 +358,4 @@ pub fn add_card_for(
   prove count_parts(lots, card.id) == 0
   insert_card(edit cards, at, card)
   take_stems(edit lots, part.0, part.1, lots[part.0].parts[part.1].stems, card.id)
-  prove count_parts(lots, card.id) == 1
-  prove every id: Int {
-    if id != from and id != card.id { count_parts(lots, id) == count_parts(old lots, id) }
-  }
 }

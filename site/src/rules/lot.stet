@@ -273,13 +273,6 @@ pub proof fn shares_divide_evenly(
   require is_shared_out(after, before, from, to, amount, whole)
     and divides_evenly(before, from, whole)
   claim divides_evenly(after, from, whole - amount) and divides_evenly(after, to, amount)
-
-  prove every part in before.parts {
-    share = part.stems / whole * amount
-    if part.card == from {
-      share % amount == 0 and (part.stems - share) % (whole - amount) == 0
-    }
-  }
 }
 
 // The two cards add up to what `from` had of this lot, and `to` has exactly `amount` in `whole` of

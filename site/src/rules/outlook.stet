@@ -6,7 +6,7 @@ import ./holdings { count_parts }
 import ./lot { climate_for }
 import ./part { Climate }
 import ./reach {
-  Customer, Flower, are_fit_after, fit_sooner, is_deadline, left_on_arrival, minutes_to_leave,
+  Customer, Flower, are_fit_after, is_deadline, left_on_arrival, minutes_to_leave,
   weakest_on_arrival,
 }
 
@@ -161,10 +161,6 @@ fn next_loss(flowers: [Flower], if_cooled: [Flower], customers: [Customer]) -> L
 
   claim is_next_loss(result, flowers, if_cooled, customers)
 
-  prove every customer in customers {
-    are_fit_after(flowers, 0, customer) == are_fit_after(if_cooled, 0, customer)
-  }
-
   losses = customers.filter_map(customer => Loss {
     city: customer.city,
     minutes: try minutes_to_leave(flowers, customer),
@@ -173,15 +169,7 @@ fn next_loss(flowers: [Flower], if_cooled: [Flower], customers: [Customer]) -> L
 
   if losses.min_by(loss => loss.minutes) is some(first) {
     prove every customer in customers {
-      if minutes_to_leave(flowers, customer) is some(wait) { first.minutes <= wait }
-    }
-
-    prove every customer in customers {
       if are_fit_after(flowers, 0, customer) { are_fit_after(flowers, first.minutes, customer) }
-    } by {
-      if minutes_to_leave(flowers, customer) is some(wait) {
-        fit_sooner(flowers, first.minutes, wait, customer)
-      }
     }
 
     return first

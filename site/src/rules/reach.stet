@@ -39,11 +39,6 @@ pub spec fn are_fit_after(flowers: [Flower], wait: Int, customer: Customer) -> B
   every flower in flowers { is_fit_after(flower, wait, customer) }
 }
 
-pub proof fn fit_sooner(flowers: [Flower], sooner: Int, later: Int, customer: Customer) {
-  require sooner <= later and are_fit_after(flowers, later, customer)
-  claim are_fit_after(flowers, sooner, customer)
-}
-
 // This is the last minute at which the flowers can leave for the customer.
 pub spec fn is_deadline(wait: Int, flowers: [Flower], customer: Customer) -> Bool {
   wait >= 0

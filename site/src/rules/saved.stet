@@ -101,6 +101,7 @@ fn count_parts_by_card(lots: [Lot]) -> Map<Int, Int> {
 
   var counts = Map<Int, Int>()
   for at, lot in lots {
+    // The counts cover the lots before this one, and then its parts one by one.
     invariant every id: Int { (counts.get(id) else 0) == count_parts(lots[..at], id) }
 
     for index, part in lot.parts {
