@@ -30,29 +30,60 @@ Boards are kept in the browser, so save a backup now and then. Clear the log whe
 
 **Splits.** The parts of a lot keep its history, and add up to its stems, counting those that are in bouquets or have left.
 
+**Damaged boards.** A backup is turned down if its lots and cards don't match, an id is used twice, a card doesn't age at its place's rate, or a stay is thousands of years long. The first three also make a board that's kept in the browser unreadable. Damage that leaves a consistent board, such as a changed number of days, can't be noticed.
+
 **Customers.** A card can reach a customer if every flower on it has at least their minimum after the journey, which has its own length and temperature. So a bouquet is judged by the flower that's shortest-lived on arrival. Time in the Truck column is waiting, and the journey begins at Ship.
 
 **Cool first.** Of the cards that have life left and are somewhere warmer than the cooler, the most urgent is the first to lose a customer. Those that have no customer left come last, and a tie goes to the card that's earlier in the board's order.
 
 ## What's proved
 
-The rules are in site/src/rules. These hold for every input on which the code returns. It isn't proved never to panic.
+The rules are in site/src/rules, and the claims on a whole board are at the top of board.stet. They hold for every input on which the code returns. It isn't proved never to panic.
 
-- A colder temperature always ages a variety more slowly, and a card that's moved takes on the rate for its new place.
-- Time takes life at a part's current rate, and never adds any. Moving a card, putting it back, or changing a temperature or a variety leaves the life of every part as it was.
-- A lot's parts always add up to its stems. When a part is split, both halves have all of its history.
-- Some flowers can reach a customer exactly when every one of them meets the minimum after the journey, and their deadline is the last minute at which that's so.
-- Shipping never succeeds if a flower on the card would arrive below the minimum.
-- Given each card's next loss and whether it's warmer than the cooler, no card is more urgent than the one that's picked.
+**Aging**
+
+- A colder temperature always ages a variety more slowly.
+- Every flower on the board ages at its variety's rate for its card's place. That's still so after a move, a new temperature, a new rate or Put back.
+- When a board's clock goes forward, each part loses exactly those minutes at its rate, down to no life, and only its current stay grows. Setting the clock back changes no part.
+- Nothing else changes any stem's life, or where it has spent its time. That covers splitting, bunching and taking apart, and any method that's added to Board later. A new lot starts with the days that were entered.
+
+**Stems and cards**
+
+- A lot's parts always add up to its stems.
+- A stem that's on a card stays on one, until that card is cleared from the log. Clearing drops just the cards that have left, and the lots that have nothing on the board. A lot that stays keeps its cleared parts, on no card.
+- A card of loose stems has one part. A card of bouquets has at least two, which divide evenly among its bouquets. No two cards, lots, customers or varieties share an id.
+- A card on the board can be split exactly when that leaves something on both halves. The new card gets its exact share of each lot, with its history.
+- Bouquets are made exactly when two or more cards of loose stems are named, and each is on the board and has enough. Each gives just what the recipe asks.
+- Taking a card apart leaves cards of loose stems in its place. None of these three changes touches another card's stems.
+- A change that's refused leaves the board as it was.
+
+**What a card shows**
+
+- Every card on the board has an outlook, in the board's order. It's worked out from all of that card's flowers and no others.
+- Its days left are its shortest-lived flower's, and for each customer, its days on arrival are those of the flower that's shortest-lived by then.
+- It can reach a customer exactly when every flower meets the minimum after the journey, and its deadline is the last minute at which that's so.
+- Its next loss is the customer whose deadline comes first, or with none left, the end of its life. How long that would take in the cooler is right too.
+- Cool first picks the most urgent card by the rule above, with a tie going to the earlier one. Each of that card's flowers would age more slowly in the cooler.
+- A card ships to a customer exactly when it's in the truck and can reach them, and then it leaves the board.
+
+**Backups**
+
 - The function that puts a backup in place of your board is only called after you've said yes. This one rests on Stet's experimental model of pages.
+
+## What's checked as it runs
+
+Each board that's read from the browser or a backup is checked for the damage that's described above. It's proved that any board which passes meets a board's claims, and that the check of those claims passes every board that the page can make. The limit on a backup's stays is only tested.
 
 ## What's only tested
 
-- Working out each card's next loss, whether the cooler would help it, and the rates between the four that are entered.
-- Which stems go on which card when cards are split, bunched or taken apart. Generated sequences of changes check that the cards hold every stem, and that only time changes a stem's life.
-- That a new temperature or rate reaches the cards that are already there, and that a card that's fit does ship.
-- The clocks, saving, two tabs at once, backups and the log.
-- What the page draws. Page tests compare its figures, lists and chart with answers that were worked out by hand.
+- The rates between the four that are entered.
+- The number of bouquets on each half of a split, where a new card goes in the board's order, that Discard and Put back take a card off the board and return it, and what the log records.
+- Editing the lists of customers and varieties.
+- That the page passes the rules the right card, figures and time, and otherwise replaces a board only on Start over. That includes the clocks, saving and two tabs at once.
+- That a board reads back from its JSON, including one that the first release saved.
+- What the page draws, including its rounding, totals, chart and the cost of each stay. Page tests compare those with answers that were worked out by hand.
+
+Generated sequences also compare the board with a plain model (sequences.tests and model.tests). They receive, move, reorder, split, bunch, take apart, ship, discard, put back, clear the log, change temperatures and rates, and set the clock both ways. After each step, the two must agree on any refusal, and on every card, stem, life and stay.
 
 ## Stet's parts
 
