@@ -81,7 +81,7 @@ Each board that's read from the browser or a backup is checked for the damage th
 - Editing the lists of customers and varieties.
 - That the page passes the rules the right card, figures and time, and otherwise replaces a board only on Start over. That includes the clocks, saving and two tabs at once.
 - That a board reads back from its JSON, including one that the first release saved.
-- What the page draws, including its rounding, totals, chart and the cost of each stay. Page tests compare those with answers that were worked out by hand.
+- What the page draws, including its rounding, totals and chart, the cost of each stay, and the cards that a city picks out. Page tests compare those with answers that were worked out by hand.
 
 Generated sequences also compare the board with a plain model (sequences.tests and model.tests). They receive, move, reorder, split, bunch, take apart, ship, discard, put back, clear the log, change temperatures and rates, and set the clock both ways. After each step, the two must agree on any refusal, and on every card, stem, life and stay.
 
