@@ -59,3 +59,15 @@ test "a batch can be split by the bouquet, and taken apart" {
   expect titles_in(tab, "bunching") == ["Mixed bouquet", "Rose", "Tulip"]
   expect tab.texts(css("#place-bunching .amount")) == ["6 bouquets", "12 stems", "28 stems"]
 }
+
+test "a card that another tab takes away and puts back shows the stems that it will give" {
+  tab = start_bouquet()
+  var board = small_board()
+  board.discard(2)
+  tab.store(:local, "practice", json.encode(board))
+  board.put_back(2)
+  tab.store(:local, "practice", json.encode(board))
+  expect tab.value("Stems of Tulip #102") == "7"
+  tab.click("Bunch them")
+  expect tab.texts(css(".amount")) == ["470 stems", "230 stems", "10 bouquets"]
+}
