@@ -1,6 +1,8 @@
 import json
+import random
 import test_tabs { BrowserTab, css }
 import ../page_helpers { days, open_with, titles_in }
+import ../rules/board { Board }
 import ../rules/helpers { small_board }
 
 with test_tabs
@@ -70,4 +72,38 @@ test "a card that another tab takes away and puts back shows the stems that it w
   expect tab.value("Stems of Tulip #102") == "7"
   tab.click("Bunch them")
   expect tab.texts(css(".amount")) == ["470 stems", "230 stems", "10 bouquets"]
+}
+
+test "whatever another tab does meanwhile, bouquets take just what the fields show" {
+  var rng = random.new(each(0..8))
+  var board = small_board()
+  _ = board.split(1, 100)
+  fields = ["Stems of Rose #101.1", "Stems of Tulip #102", "Stems of Rose #101.2"]
+  tab = open_with(board)
+  tab.click("Make bouquets")
+  for field in fields { tab.type(field, "1") }
+  for _ in 0..12 {
+    row = rng.below(3)
+    if not tab.is_visible(fields[row]) {
+      board.put_back(row + 1)
+    } else if rng.below(3) == 0 {
+      board.discard(row + 1)
+    } else {
+      tab.type(fields[row], "{rng.below(4)}")
+    }
+
+    tab.store(:local, "practice", json.encode(board))
+  }
+
+  // Here a blank field, or a card that has gone, gives nothing.
+  shown =
+    fields.map(field => if tab.is_visible(field) { tab.value(field).to_int() else 0 } else { 0 })
+  expect tab.is_disabled("Bunch them") == (shown.count(stems => stems > 0) < 2)
+  if tab.is_disabled("Bunch them") { return }
+
+  tab.click("Bunch them")
+  after = json.decode<Board>(tab.stored(:local, "practice") else "")
+  for row, stems in shown {
+    expect after.flowers_on(row + 1)[0].stems == board.flowers_on(row + 1)[0].stems - 10 * stems
+  }
 }
