@@ -13,22 +13,23 @@ type StemsEach = Int where 0 <= it <= 999, "Enter a whole number from 0 to 999."
 pub view BouquetForm(on.close) {
   var name = "Mixed bouquet"
   var count: Stems? = 10
-  var stems_each = Map<Int, Stems>()
+  var stems_each = Map<Int, StemsEach>()
   live picked = shop.loose_cards.filter(it => @stems_each.has(it.card.id))
   live most = @picked.map(it => it.stems() / @stems_each[it.card.id]).min() else 0
   live is_ready =
     @picked.size >= 2 and not @name.is_blank() and @count is some(wanted) and wanted <= @most
 
   fn pick(id: Int, stems: StemsEach?) {
-    match Stems.of(stems else 0) {
-      some(each) => @stems_each[id] = each
-      none => _ = @stems_each.swap_remove(id)
+    if stems is some(each) and each > 0 {
+      @stems_each[id] = each
+    } else {
+      _ = @stems_each.swap_remove(id)
     }
   }
 
   fn make() {
     bouquet = Bouquet { name: @name.trim(), count: @count else return }
-    recipe = Map.of(@picked, it => (it.card.id, @stems_each[it.card.id]))
+    recipe = Map.of(@picked, it => (it.card.id, Stems(@stems_each[it.card.id])))
     if shop.change(it => _ = it.make_bouquets(bouquet, recipe)) { on.close() }
   }
 
@@ -46,7 +47,11 @@ pub view BouquetForm(on.close) {
     <h3>"Stems in each bouquet"</h3>
     <div class="ingredients">
       for card in shop.loose_cards key card.card.id {
-        <Ingredient outlook={card} on.pick={pick(card.card.id, value)}/>
+        <Ingredient
+          outlook={card}
+          first={@stems_each.get(card.card.id)}
+          on.pick={pick(card.card.id, value)}
+        />
       }
     </div>
     <div class="preview" role="status">
@@ -62,8 +67,10 @@ pub view BouquetForm(on.close) {
   </FormDialog>
 }
 
-view Ingredient(outlook: Outlook, on.pick: StemsEach?) {
-  var stems: StemsEach? = none
+// A card can leave the board and come back while the form is open, so its field starts from the
+// recipe.
+view Ingredient(outlook: Outlook, first: StemsEach?, on.pick: StemsEach?) {
+  var stems = first
   live name = words.full_name(outlook.card, outlook.flowers)
 
   <div class="ingredient">
