@@ -1,4 +1,4 @@
-import test_tabs { css }
+import test_tabs { css, open_tab }
 import ../page_helpers { days, open_with }
 import ../rules/helpers { small_board }
 
@@ -43,4 +43,18 @@ test "a removed variety's lots go on aging" {
   tab.click("Board")
   tab.click("+1 hour")
   expect days(tab) == ["8.9", "9.9"] and tab.is_disabled("Receive a lot")
+}
+
+test "a form or a question about a variety doesn't undo the rates that another tab has saved" {
+  first = open_with(small_board())
+  second = open_tab("/")
+  (begin, finish) = each(("Edit Tulip", "Save"), ("Remove Tulip", "Remove"))
+  for step in ["Varieties", begin] { first.click(step) }
+  for step in ["Varieties", "Edit Tulip"] { second.click(step) }
+  second.type("At 10 °C", "1.5")
+  second.click("Save")
+  first.click(finish)
+  expect second.texts(css("#variety-2 .pace b")) == ["1.50×", "0.20×", "2.00×", "6.00×", "1.50×"]
+  expect first.is_visible("That variety has been changed or removed meanwhile. Open it again.")
+  expect first.is_visible("At 10 °C") == (finish == "Save")
 }
