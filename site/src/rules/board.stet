@@ -48,6 +48,8 @@ pub type Board {
   // Nothing else sets the clock, which would let minutes pass without aging, or a temperature.
   claim every pub method except [advance_to] { @now == old @now }
   claim every pub method except [set_celsius] { @temperatures == old @temperatures }
+  claim every pub method except [save_customer, remove_customer] { @customers == old @customers }
+  claim every pub method except [save_variety, remove_variety] { @varieties == old @varieties }
   // A change that's refused changes nothing.
   claim every pub method { succeeds or identical(self, old self) }
   // Stems only change cards in a split, a bunching or a taking apart.
@@ -385,11 +387,18 @@ spec fn has_new_variety(after: [Lot], before: [Lot], variety: Variety) -> Bool {
   }
 }
 
-// Replaces the variety that has this id, or adds one whose id is `unsaved`. Its lots age at the new
-// rates from now on.
-pub fn Board.save_variety(edit self, variety: Variety) {
+// Replaces the variety that she saw as `was`, or adds one if that's `unsaved`. Its lots age at the
+// new rates from now on.
+pub fn Board.save_variety(edit self, was: Variety, variety: Variety) {
+  require variety.id == was.id
+  claim succeeds == (was.id == unsaved or (old @varieties).has(was))
+  claim if succeeds {
+    any saved in @varieties { saved == Variety { ..variety, id: saved.id } }
+  }
+
+  claim every other in old @varieties { other == was or @varieties.has(other) }
   claim keeps_past(@lots, old @lots)
-  claim has_new_variety(@lots, old @lots, variety)
+  claim if succeeds { has_new_variety(@lots, old @lots, variety) }
 
   match @varieties.find_where(other => other.id == variety.id) {
     some(at) => @varieties[at] = variety
@@ -413,24 +422,44 @@ pub fn Board.save_variety(edit self, variety: Variety) {
 }
 
 // Lots have their own copy of a variety, and go on aging by it.
-pub fn Board.remove_variety(edit self, id: Int) { @varieties.retain(variety => variety.id != id) }
+pub fn Board.remove_variety(edit self, was: Variety) {
+  claim succeeds == (old @varieties).has(was)
+  claim every other: Variety {
+    @varieties.has(other) == (other != was and (old @varieties).has(other))
+  }
+
+  @varieties.retain(variety => variety.id != was.id)
+}
 
 fn Board.unused_variety_id(self) -> Int {
   ids = @varieties.map(variety => variety.id) + @lots.map(lot => lot.variety.id)
   (ids.max() else 0) + 1
 }
 
-// Replaces the customer that has this id, or adds one whose id is `unsaved`. The nearest come
+// Replaces the customer that she saw as `was`, or adds one if that's `unsaved`. The nearest come
 // first.
-pub fn Board.save_customer(edit self, customer: Customer) {
+pub fn Board.save_customer(edit self, was: Customer, customer: Customer) {
+  require customer.id == was.id
+  claim succeeds == (was.id == unsaved or (old @customers).has(was))
+  claim if succeeds {
+    any saved in @customers { saved == Customer { ..customer, id: saved.id } }
+  }
+
+  claim every other in old @customers { other == was or @customers.has(other) }
+
   id = if customer.id == unsaved { @unused_customer_id() } else { customer.id }
-  @remove_customer(id)
+  @customers.retain(other => other.id != id)
   @customers.push(Customer { ..customer, id })
   @customers.sort_by(other => (other.journey_hours, other.id))
 }
 
-pub fn Board.remove_customer(edit self, id: Int) {
-  @customers.retain(customer => customer.id != id)
+pub fn Board.remove_customer(edit self, was: Customer) {
+  claim succeeds == (old @customers).has(was)
+  claim every other: Customer {
+    @customers.has(other) == (other != was and (old @customers).has(other))
+  }
+
+  @customers.retain(customer => customer.id != was.id)
 }
 
 fn Board.unused_customer_id(self) -> Int {

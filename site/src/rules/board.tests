@@ -20,7 +20,7 @@ test "a new temperature or rate counts from when it was entered" {
   board.set_celsius(:intake, 20)
   board.advance_to(2 * day)
   expect lives(board, 1) == [760]
-  board.save_variety(Variety { ..rose, vase_days: 30.0, curve: tulip.curve })
+  board.save_variety(rose, Variety { ..rose, vase_days: 30.0, curve: tulip.curve })
   board.advance_to(3 * day)
   expect lives(board, 1) == [560]
 }
@@ -66,7 +66,7 @@ test "clearing the log keeps what's on the board" {
 
 test "a removed variety's id isn't used again while a lot has it" {
   var board = small_board()
-  board.remove_variety(tulip.id)
+  board.remove_variety(tulip)
   expect board.unused_variety_id() == 3
 }
 

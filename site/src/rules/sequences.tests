@@ -90,8 +90,9 @@ fn Pair.take_step(edit self, step: Step) {
     :heat(place, celsius) =>
       @both(it => it.set_celsius(place, celsius), it => it.temperatures[Int(place)] = celsius)
     :change_rates(is_rose, curve) => {
-      variety = Variety { ..variety_for(is_rose), curve }
-      @both(it => it.save_variety(variety), it => it.save_variety(variety))
+      was = copy @board.varieties[if is_rose { 0 } else { 1 }]
+      variety = Variety { ..was, curve }
+      @both(it => it.save_variety(was, variety), it => it.save_variety(variety))
     }
     :ship(card, is_far) => {
       id = pick(@model, card)

@@ -70,7 +70,7 @@ action remove(customer: Customer) {
   skip if running
 
   if await dialog.confirm("Remove {customer.city}?", accept: "Remove", is_destructive: true) {
-    shop.change(it => it.remove_customer(customer.id))
+    shop.change(it => it.remove_customer(customer))
   }
 }
 
@@ -94,7 +94,8 @@ view CustomerForm(first: Customer, on.close) {
 
   fn save() {
     customer = entered() else return
-    shop.change(it => it.save_customer(customer))
+    was = copy first
+    shop.change(it => it.save_customer(was, customer))
     on.close()
   }
 

@@ -72,6 +72,6 @@ action remove(variety: Variety) {
     accept: "Remove",
     is_destructive: true,
   ) {
-    shop.change(it => it.remove_variety(variety.id))
+    shop.change(it => it.remove_variety(variety))
   }
 }

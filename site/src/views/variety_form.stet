@@ -40,7 +40,8 @@ pub view VarietyForm(first: Variety, on.close) {
 
   fn save() {
     variety = entered() else return
-    shop.change(it => it.save_variety(variety))
+    was = copy first
+    shop.change(it => it.save_variety(was, variety))
     on.close()
   }
 
