@@ -398,15 +398,19 @@ pub fn Board.save_variety(edit self, was: Variety, variety: Variety) {
 
   claim every other in old @varieties { other == was or @varieties.has(other) }
   claim keeps_past(@lots, old @lots)
-  claim if succeeds { has_new_variety(@lots, old @lots, variety) }
-
-  match @varieties.find_where(other => other.id == variety.id) {
-    some(at) => @varieties[at] = variety
-    none if variety.id == unsaved =>
-      @varieties.push(Variety { ..variety, id: @unused_variety_id() })
-    none => @varieties.push(variety)
+  claim if was.id == unsaved {
+    @lots == old @lots
+  } else {
+    fails or has_new_variety(@lots, old @lots, variety)
   }
 
+  if was.id == unsaved {
+    @varieties.push(Variety { ..variety, id: @unused_variety_id() })
+    return
+  }
+
+  at = @varieties.find(was) else fail Refusal.variety_changed
+  @varieties[at] = variety
   @lots =
     @lots.map(lot => if lot.variety.id == variety.id { lot.with_variety(variety) } else { lot })
   proof layout_is_kept(@lots, old @lots)
@@ -428,6 +432,7 @@ pub fn Board.remove_variety(edit self, was: Variety) {
     @varieties.has(other) == (other != was and (old @varieties).has(other))
   }
 
+  if not @varieties.has(was) { fail Refusal.variety_changed }
   @varieties.retain(variety => variety.id != was.id)
 }
 
@@ -447,7 +452,8 @@ pub fn Board.save_customer(edit self, was: Customer, customer: Customer) {
 
   claim every other in old @customers { other == was or @customers.has(other) }
 
-  id = if customer.id == unsaved { @unused_customer_id() } else { customer.id }
+  if was.id != unsaved and not @customers.has(was) { fail Refusal.customer_changed }
+  id = if was.id == unsaved { @unused_customer_id() } else { was.id }
   @customers.retain(other => other.id != id)
   @customers.push(Customer { ..customer, id })
   @customers.sort_by(other => (other.journey_hours, other.id))
@@ -459,6 +465,7 @@ pub fn Board.remove_customer(edit self, was: Customer) {
     @customers.has(other) == (other != was and (old @customers).has(other))
   }
 
+  if not @customers.has(was) { fail Refusal.customer_changed }
   @customers.retain(customer => customer.id != was.id)
 }
 

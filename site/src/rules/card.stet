@@ -19,6 +19,8 @@ pub Card is Json
 pub table Refusal | message: Str {
   card_gone       | "That card is no longer on the board."
   customer_gone   | "That customer has been removed."
+  customer_changed | "That customer has been changed or removed meanwhile. Open it again."
+  variety_changed | "That variety has been changed or removed meanwhile. Open it again."
   not_loaded      | "Load the card onto the truck first."
   below_minimum   | "It would arrive below the customer’s minimum."
   nothing_left    | "A split has to leave something on each card."

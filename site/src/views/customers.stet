@@ -95,8 +95,7 @@ view CustomerForm(first: Customer, on.close) {
   fn save() {
     customer = entered() else return
     was = copy first
-    shop.change(it => it.save_customer(was, customer))
-    on.close()
+    if shop.change(it => it.save_customer(was, customer)) { on.close() }
   }
 
   <FormDialog

@@ -41,8 +41,7 @@ pub view VarietyForm(first: Variety, on.close) {
   fn save() {
     variety = entered() else return
     was = copy first
-    shop.change(it => it.save_variety(was, variety))
-    on.close()
+    if shop.change(it => it.save_variety(was, variety)) { on.close() }
   }
 
   <FormDialog title={first.name} accept="Save" on.accept={save()} on.close={on.close()}>
