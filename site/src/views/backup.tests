@@ -1,7 +1,7 @@
 import json
 import test_tabs { BrowserTab, css, open_tab, wait }
 import ../page_helpers { days }
-import ../rules/helpers { small_board }
+import ../rules/helpers { paris, small_board }
 
 with test_tabs
 
@@ -51,4 +51,17 @@ test "a backup with a stay that's too long to work out is turned down" {
   tab = open_with_roses()
   choose(tab, json.encode(small_board()).replace(`"minutes":0`, `"minutes":72057594037927935`))
   expect tab.is_visible("That file isn’t a backup of a board.") and days(tab) == ["11.0"]
+}
+
+test "Undo doesn't bring back a backup's card that happens to have the same id" {
+  tab = open_with_roses()
+  tab.click("Open Naomi rose #101")
+  tab.click("Discard")
+  var board = small_board(now: Clock.now().ms() / 60_000)
+  board.move(1, :truck)
+  board.ship(1, paris.id)
+  choose(tab, json.encode(board))
+  tab.click("Replace it")
+  tab.click("Undo")
+  expect tab.texts(css(".lot h3")) == ["Tulip"]
 }

@@ -1,4 +1,4 @@
-import test_tabs { css, role }
+import test_tabs { css, open_tab, role }
 import ../page_helpers { days, open_with, titles_in }
 import ../rules/helpers { small_board }
 
@@ -50,4 +50,20 @@ test "Undo does nothing to the other board" {
   tab.click("My board")
   tab.click("Undo")
   expect tab.is_visible("Go back to Practice, and put it back from the log.")
+}
+
+test "Undo for a discard doesn't take back a shipment that another tab has made since" {
+  var board = small_board()
+  board.move(1, :truck)
+  first = open_with(board)
+  first.click("Open Rose #101")
+  first.click("Discard")
+  second = open_tab("/")
+  for step in ["Log", "Put back Rose #101", "Board", "Open Rose #101", "Ship to Paris"] {
+    second.click(step)
+  }
+
+  first.click("Undo")
+  expect titles_in(first, "truck") == []
+  expect first.is_visible("That can’t be undone, since the card has changed.")
 }
