@@ -22,11 +22,12 @@ action offer_undo(id: Int, news: Text) {
   overlap if running
 
   mode = copy shop.mode
+  card = copy (shop.board.cards.first_where(it => it.id == id) else panic("it has just left"))
   if not await toasts.show_with_button(news, "Undo") { return }
 
   // On the other board, this id would be some other card's.
   if shop.mode == mode {
-    put_back(id)
+    shop.change(it => it.undo_departure(card))
   } else {
     toasts.show("Go back to {mode.label}, and put it back from the log.")
   }

@@ -512,11 +512,26 @@ fn Board.depart(edit self, id: Int, outcome: Outcome) {
 
 // A card that has left goes on aging as it did in its last place, so it comes back no fresher.
 pub fn Board.put_back(edit self, id: Int) {
+  claim succeeds == has_card(old @cards, id)
+  claim @cards
+    == (old @cards).map(card => if card.id == id { Card { ..card, departure: none } } else { card })
   claim keeps_past(@lots, old @lots)
 
   at = @cards.find_where(card => card.id == id) else fail Refusal.card_gone
   @cards[at].departure = none
   holdings.update_paces(edit @lots, @cards, @cards[at].place, @temperatures, @now)
+}
+
+// Puts back a card that was seen to leave. By now it may have left again, or a backup may have
+// given its id to another.
+pub fn Board.undo_departure(edit self, was: Card) {
+  claim succeeds == (old @cards).has(was)
+  claim if succeeds {
+    @cards
+      == (old @cards).map(card => if card == was { Card { ..card, departure: none } } else { card })
+  }
+
+  @put_back(was.id)
 }
 
 // Forgets the cards that have left, and each lot that has nothing on the board any more.
