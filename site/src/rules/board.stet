@@ -531,6 +531,7 @@ pub fn Board.undo_departure(edit self, was: Card) {
       == (old @cards).map(card => if card == was { Card { ..card, departure: none } } else { card })
   }
 
+  if not @cards.has(was) { fail Refusal.card_changed }
   @put_back(was.id)
 }
 

@@ -16,14 +16,15 @@ pub Outcome is Json
 pub Departure is Json
 pub Card is Json
 
-pub table Refusal | message: Str {
-  card_gone       | "That card is no longer on the board."
-  customer_gone   | "That customer has been removed."
+pub table Refusal  | message: Str {
+  card_gone        | "That card is no longer on the board."
+  card_changed     | "That can’t be undone, since the card has changed."
+  customer_gone    | "That customer has been removed."
   customer_changed | "That customer has been changed or removed meanwhile. Open it again."
-  variety_changed | "That variety has been changed or removed meanwhile. Open it again."
-  not_loaded      | "Load the card onto the truck first."
-  below_minimum   | "It would arrive below the customer’s minimum."
-  nothing_left    | "A split has to leave something on each card."
-  not_mixed       | "Choose at least two cards of loose stems."
-  too_few_stems   | "There aren’t enough stems for that many bouquets."
+  variety_changed  | "That variety has been changed or removed meanwhile. Open it again."
+  not_loaded       | "Load the card onto the truck first."
+  below_minimum    | "It would arrive below the customer’s minimum."
+  nothing_left     | "A split has to leave something on each card."
+  not_mixed        | "Choose at least two cards of loose stems."
+  too_few_stems    | "There aren’t enough stems for that many bouquets."
 }
