@@ -84,3 +84,11 @@ test "a clock that's been set back a day restores nothing, and her board goes on
   wait(10m)
   expect days(tab) == ["8.9", "9.9"]
 }
+
+test "a saved board with a stay that's too long to work out is reported" {
+  tab = open_own_board()
+  damaged = json.encode(small_board()).replace(`"minutes":0`, `"minutes":72057594037927935`)
+  tab.store(:local, "board", damaged)
+  tab.reload()
+  expect tab.has_text(css(".alert"), "couldn’t be read")
+}

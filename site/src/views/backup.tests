@@ -65,3 +65,10 @@ test "Undo doesn't bring back a backup's card that happens to have the same id" 
   tab.click("Undo")
   expect tab.texts(css(".lot h3")) == ["Tulip"]
 }
+
+test "a backup that has no id left for a new card is turned down" {
+  tab = open_with_roses()
+  saved = json.encode(small_board())
+  choose(tab, saved.replace(`"last_card_id":2`, `"last_card_id":9223372036854775807`))
+  expect tab.is_visible("That file isn’t a backup of a board.") and days(tab) == ["11.0"]
+}
