@@ -1,5 +1,8 @@
-import ./board { Board }
-import ./helpers { lives, small_board }
+import ./board { Board, unsaved }
+import ./helpers { lives, oslo, rose, small_board }
+import ./lot { Delivery }
+import ./outlook { outlooks }
+import ./trend
 
 // This was saved before a board had any claims. Card 1 has 250 roses, and card 3 has 90 bouquets,
 // which used up card 2. Card 4 was shipped and cleared from the log, and card 5 was discarded
@@ -47,4 +50,51 @@ test "a board doesn't open if a card wouldn't age at the rate of its place" {
   expect not opens_with(saved, `"id":1,"place":"intake"`, `"id":1,"place":"dock"`)
   expect not opens_with(saved, `"temperatures":[10,`, `"temperatures":[30,`)
   expect not opens_with(saved, `"pace":400`, `"pace":40`)
+}
+
+// Where each number starts and ends.
+fn numbers_in(saved: Str) -> List<(Size, Size)> {
+  var found = List<(Size, Size)>()
+  for from in 1..saved.size {
+    if not saved[from].is_digit() or saved[from - 1] is not (':' | ',' | '[') { continue }
+    var to = from
+    while saved[to].is_digit() or saved[to] == '.' { to += 1 }
+    found.push((from, to))
+  }
+
+  found
+}
+
+// Works out all that the page shows, and makes a change of each kind that gives out an id.
+fn work_with(edit board: Board) {
+  board.advance_to(board.now + 1440)
+  for card in copy board.cards { board.put_back(card.id) }
+  for shown in outlooks(board) {
+    for flower in shown.flowers {
+      (lot, part) = (board.lot_of(flower), board.part_of(flower))
+      expect trend.life_so_far(lot, part).last()?.life == flower.life
+    }
+  }
+
+  board.save_customer(Customer { ..oslo, id: unsaved }, Customer { ..oslo, id: unsaved })
+  board.save_variety(Variety { ..rose, id: unsaved }, Variety { ..rose, id: unsaved })
+  variety = copy board.varieties[0]
+  id = board.receive(Delivery { variety, grower: "", stems: 2, fresh_days: 9.0 })
+  board.take_apart(board.split(id, 1))
+
+  // Editing a customer or a variety doesn't add another.
+  (customers, varieties) = (copy board.customers, copy board.varieties)
+  for customer in customers { board.save_customer(customer, customer) }
+  for listed in varieties { board.save_variety(listed, listed) }
+  expect board.customers.size == customers.size and board.varieties == varieties
+}
+
+test "with any one number at an extreme, a board is turned down, or else it works and opens again" {
+  extreme = each("0", "-1", "72057594037927935", "9223372036854775807", "-9223372036854775808")
+  for (from, to) in numbers_in(first_release) {
+    damaged = "{first_release[..from]}{extreme}{first_release[to..]}"
+    var board = json.try_decode<Board>(damaged) else continue
+    work_with(edit board)
+    expect json.try_decode<Board>(json.encode(board)) == board
+  }
 }
