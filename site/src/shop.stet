@@ -18,8 +18,8 @@ pub table Mode | label: Str {
 pub Mode is Json
 
 var first_practice_board = sample.practice_board(wall_clock())
-live practice = storage.slot("practice", @first_practice_board)
-live own = storage.slot("board", sample.empty_board())
+live practice = storage.slot("practice", @first_practice_board, from_text: Board.read)
+live own = storage.slot("board", sample.empty_board(), from_text: Board.read)
 live last_mode = storage.slot("mode", Mode.practice)
 
 // Each tab has its own mode, so that another tab can't swap the board under an open form.

@@ -92,3 +92,11 @@ test "a saved board with a stay that's too long to work out is reported" {
   tab.reload()
   expect tab.has_text(css(".alert"), "couldn’t be read")
 }
+
+test "a practice board that can't be worked with gives way to the sample" {
+  tab = open_tab("/")
+  damaged = json.encode(small_board()).replace(`"minutes":0`, `"minutes":72057594037927935`)
+  tab.store(:local, "practice", damaged)
+  tab.reload()
+  expect days(tab).size == 11
+}

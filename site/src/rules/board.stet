@@ -98,17 +98,28 @@ fn Board.from_saved(take value: SavedBoard) -> Board? {
 // The test of a saved board never turns down one that the page made.
 pub proof fn reopens(board: Board) { claim Board.from_saved(board.to_saved()) == board }
 
-// A stay that's longer than the calendar can only be damage, and working out its life could
-// overflow.
-pub fn Board.from_backup(text: Str) -> Board? {
+// Reads a board that was kept in the browser or in a backup.
+pub fn Board.read(text: Str) -> Board? {
   board = try json.try_decode<Board>(text)
-  for lot in board.lots {
-    for part in lot.parts {
-      if part.history().any(stay => Minute.of(stay.minutes) is none) { return none }
-    }
-  }
+  if board.is_within_limits() { board } else { none }
+}
 
-  board
+// Ids are given out one at a time, so only damage gets near this.
+const highest_id = 1_000_000_000_000_000
+
+// Past these limits, a life or the next id could overflow, or an id be taken for `unsaved`.
+fn Board.is_within_limits(self) -> Bool {
+  ids = @varieties.map(it => it.id) + @lots.map(it => it.variety.id) + @customers.map(it => it.id)
+  ids.all(id => unsaved < id <= highest_id)
+    and @last_card_id <= highest_id
+    and @last_lot_number <= highest_id
+    and @lots.all(lot => lot.parts.all(part => fits_the_calendar(part)))
+}
+
+fn fits_the_calendar(part: Part) -> Bool {
+  var age = 0
+  for stay in part.history() { age = Minute.of(age + stay.minutes) else return false }
+  true
 }
 
 pub fn Board.new(varieties: [Variety], customers: [Customer]) -> Board {

@@ -10,12 +10,12 @@ import ./trend
 const first_release: Str = embed "golden/first_release.json"
 
 fn opens_with(saved: Str, was: Str, now: Str) -> Bool {
-  expect saved.contains(was) and json.try_decode<Board>(saved) is not none
-  json.try_decode<Board>(saved.replace(was, now)) is not none
+  expect saved.contains(was) and Board.read(saved) is not none
+  Board.read(saved.replace(was, now)) is not none
 }
 
 test "a board that the first release saved still opens" {
-  board = json.decode<Board>(first_release)
+  board = Board.read(first_release) else panic("it didn't open")
   expect board.cards.map(card => lives(board, card.id)) == [[760, 700], [820], [820]]
 }
 
@@ -93,8 +93,8 @@ test "with any one number at an extreme, a board is turned down, or else it work
   extreme = each("0", "-1", "72057594037927935", "9223372036854775807", "-9223372036854775808")
   for (from, to) in numbers_in(first_release) {
     damaged = "{first_release[..from]}{extreme}{first_release[to..]}"
-    var board = json.try_decode<Board>(damaged) else continue
+    var board = Board.read(damaged) else continue
     work_with(edit board)
-    expect json.try_decode<Board>(json.encode(board)) == board
+    expect Board.read(json.encode(board)) == board
   }
 }

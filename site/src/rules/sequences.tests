@@ -160,7 +160,7 @@ fn play(steps: [Step]) {
   expect_to_reopen(pair.board)
 }
 
-fn expect_to_reopen(board: Board) { expect Board.from_backup(json.encode(board)) == board }
+fn expect_to_reopen(board: Board) { expect Board.read(json.encode(board)) == board }
 
 test "a board agrees with its model on every card, stem, life and stay" (steps: List<Step>) {
   play(steps)

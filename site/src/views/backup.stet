@@ -26,7 +26,7 @@ fn download() {
 action restore(file: File) {
   skip if running
 
-  board = Board.from_backup((await Files.read_text(file)) else "") else {
+  board = Board.read((await Files.read_text(file)) else "") else {
     toasts.show("That file isn’t a backup of a board.", kind: :error)
     return
   }
