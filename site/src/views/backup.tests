@@ -72,3 +72,16 @@ test "a backup that has no id left for a new card is turned down" {
   choose(tab, saved.replace(`"last_card_id":2`, `"last_card_id":9223372036854775807`))
   expect tab.is_visible("That file isn’t a backup of a board.") and days(tab) == ["11.0"]
 }
+
+test "a board that can't be read can still be saved to a file, mended and opened" {
+  tab = open_with_roses()
+  damaged =
+    (tab.stored(:local, "board") else "").replace(`"card":1,"stems":50`, `"card":1,"stems":51`)
+  tab.store(:local, "board", damaged)
+  tab.reload()
+  expect days(tab) == [] and tab.is_enabled("Save a backup")
+  tab.click("Save a backup")
+  choose(tab, tab.downloads()[0].text().replace(`"stems":51`, `"stems":50`))
+  tab.click("Replace it")
+  expect days(tab) == ["11.0"]
+}
