@@ -85,3 +85,20 @@ test "a board that can't be read can still be saved to a file, mended and opened
   tab.click("Replace it")
   expect days(tab) == ["11.0"]
 }
+
+test "whatever is kept in the browser, a backup has every byte of it" {
+  tab = open_with_roses()
+  saved = tab.stored(:local, "board") else ""
+  kept = each(
+    saved,
+    saved[..saved.size / 2],
+    saved.replace(`"place":"intake"`, `"place":"greenhouse"`),
+    saved.replace(`"card":1,`, `"card":9,`),
+    saved.replace(`"minutes":0`, `"minutes":72057594037927935`),
+  )
+  tab.store(:local, "board", kept)
+  if each(true, false) { tab.reload() }
+  expect tab.is_enabled("Save a backup")
+  tab.click("Save a backup")
+  expect tab.downloads()[0].text() == kept
+}
