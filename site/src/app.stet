@@ -38,7 +38,7 @@ view Page() {
     <main>
       if shop.is_unreadable {
         <p class="alert danger">
-          "Your saved board couldn’t be read. Any change starts a new one."
+          "Your saved board couldn’t be read. Any change writes over it, so save a backup first. That file may be mended, and opened again."
         </p>
       }
       <tabs.Panel id="screens" class="screen">

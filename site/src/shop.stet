@@ -17,9 +17,11 @@ pub table Mode | label: Str {
 
 pub Mode is Json
 
+const own_key = "board"
+
 var first_practice_board = sample.practice_board(wall_clock())
 live practice = storage.slot("practice", @first_practice_board, from_text: Board.read)
-live own = storage.slot("board", sample.empty_board(), from_text: Board.read)
+live own = storage.slot(own_key, sample.empty_board(), from_text: Board.read)
 live last_mode = storage.slot("mode", Mode.practice)
 
 // Each tab has its own mode, so that another tab can't swap the board under an open form.
@@ -53,6 +55,12 @@ fn save(make_change: pure fn(edit Board) fails Refusal) {
       make_change(edit it)
     })
   }
+}
+
+// A board that can't be read is given as it's stored, so that someone can mend it.
+pub fn backup_text() -> Text {
+  if @own.is_unreadable and Storage.get(:local, own_key) is some(text) { return text }
+  json.encode(@own.value)
 }
 
 pub fn replace_own_board(take backup: Board) {

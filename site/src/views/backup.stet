@@ -1,6 +1,5 @@
 // The exporter's board lives in one browser, so she can keep a copy of it in a file.
 import browser
-import json
 import uploads
 import widgets/dialog
 import widgets/toasts
@@ -8,7 +7,7 @@ import ../rules/board { Board }
 import ../shop
 
 pub view BackupButtons() {
-  <button class="ghost" disabled={shop.is_unreadable} on.click={download()}>"Save a backup"</button>
+  <button class="ghost" on.click={download()}>"Save a backup"</button>
   <uploads.FileButton
     class="ghost"
     accept=".json"
@@ -20,7 +19,7 @@ pub view BackupButtons() {
 }
 
 fn download() {
-  Files.download(File([json.encode(shop.board)], "flower-board.json"))
+  Files.download(File([shop.backup_text()], "flower-board.json"))
 }
 
 action restore(file: File) {
