@@ -98,3 +98,14 @@ test "with any one number at an extreme, a board is turned down, or else it work
     expect Board.read(json.encode(board)) == board
   }
 }
+
+test "a board doesn't open if a lot would age by other rates than its variety lists" {
+  saved = json.encode(small_board())
+  listed =
+    `"varieties":[{"id":1,"name":"Rose","shape":"rose","color":"red","vase_days":9.0,"curve":`
+  expect not opens_with(
+    saved,
+    listed + `{"at_0":0.10,"at_10":0.40`,
+    listed + `{"at_0":0.10,"at_10":0.90`,
+  )
+}

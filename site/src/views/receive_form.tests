@@ -1,6 +1,8 @@
+import json
 import test_tabs { css }
 import ../page_helpers { days, open_with, titles_in }
-import ../rules/helpers { small_board }
+import ../rules/aging { Variety }
+import ../rules/helpers { rose, small_board, tulip }
 
 with test_tabs
 
@@ -36,4 +38,15 @@ test "a lot without a proper count isn't received" {
 
   tab.click("Cancel")
   expect days(tab).size == 2
+}
+
+test "a lot isn't received with rates that another tab has only just changed" {
+  var board = small_board()
+  tab = open_with(board)
+  tab.click("Receive a lot")
+  tab.type("Stems", "50")
+  board.save_variety(rose, Variety { ..rose, curve: tulip.curve })
+  tab.store(:local, "practice", json.encode(board), is_heard: false)
+  tab.click("Add to intake")
+  expect days(tab).size == 2 and tab.value("Stems") == "50"
 }
