@@ -4,10 +4,10 @@ import extra/sortable/moves { Move }
 import ./aging { Celsius, Variety }
 import ./card { Bouquet, Card, Departure, Outcome, Refusal }
 import ./holdings {
-  all_age_in, are_filled, are_passed_on, are_settled, count_parts, count_stems, has_card,
-  have_sound_ids, held_lots_have_every_part, is_held, is_loose, is_on_board, keeps_layout,
-  keeps_past, keeps_stems, layout_is_kept, only_part_has_every_stem, stay_settled, strands_nothing,
-  touches_only,
+  all_age_in, are_filled, are_passed_on, are_settled, count_parts, count_stems, follow_the_list,
+  has_card, have_sound_ids, held_lots_have_every_part, is_held, is_loose, is_on_board, keeps_layout,
+  keeps_past, keeps_stems, keeps_varieties, layout_is_kept, only_part_has_every_stem, stay_settled,
+  strands_nothing, touches_only,
 }
 import ./lot {
   Delivery, Lot, divides_evenly, has_aged_by, is_fair_split, is_just_delivered, is_no_fresher,
@@ -50,6 +50,13 @@ pub type Board {
   claim every pub method except [set_celsius] { @temperatures == old @temperatures }
   claim every pub method except [save_customer, remove_customer] { @customers == old @customers }
   claim every pub method except [save_variety, remove_variety] { @varieties == old @varieties }
+  // A lot ages by the rates that she sees in the list, and only saving a variety changes them.
+  claim every pub method {
+    if follow_the_list(old @lots, old @varieties) { follow_the_list(@lots, @varieties) }
+  }
+  claim every pub method except [receive, clear_log, save_variety] {
+    keeps_varieties(@lots, old @lots)
+  }
   // A change that's refused changes nothing.
   claim every pub method { succeeds or identical(self, old self) }
   // Stems only change cards in a split, a bunching or a taking apart.
@@ -100,6 +107,8 @@ pub proof fn reopens(board: Board) { claim Board.from_saved(board.to_saved()) ==
 
 // Reads a board that was kept in the browser or in a backup.
 pub fn Board.read(text: Str) -> Board? {
+  claim if result is some(opened) { follow_the_list(opened.lots, opened.varieties) }
+
   board = try json.try_decode<Board>(text)
   if board.is_within_limits() { board } else { none }
 }
@@ -280,7 +289,7 @@ pub fn Board.make_bouquets(edit self, bouquet: Bouquet, recipe: Map<Int, Stems>)
 
   new_id = @next_card_id()
   for id, stems_each in recipe {
-    invariant keeps_stems(@lots, old @lots)
+    invariant keeps_stems(@lots, old @lots) and keeps_varieties(@lots, old @lots)
     invariant have_sound_ids(@cards, @lots, new_id) and are_filled(@cards, @lots)
     invariant strands_nothing(@cards, @lots, old @cards, old @lots, new_id)
     invariant not has_card(@cards, new_id)
@@ -341,7 +350,7 @@ pub fn Board.take_apart(edit self, id: Int) {
   while holdings.find_last_part(@lots, id) is some(part) {
     // The cards are in order throughout. Only the parts that still have `id` are on none.
     invariant have_sound_ids(@cards, @lots, @last_card_id) and are_filled(@cards, @lots)
-    invariant keeps_stems(@lots, old @lots)
+    invariant keeps_stems(@lots, old @lots) and keeps_varieties(@lots, old @lots)
     invariant strands_nothing(@cards, @lots, old @cards, old @lots, id)
     invariant not has_card(@cards, id) and touches_only(@lots, old @lots, [id])
     invariant every card in @cards {

@@ -1,7 +1,7 @@
 // How the lots' parts are tied to the cards, and the steps that pass stems from one card to
 // another. A board's claims don't hold between these steps, so they take its lots and its cards
 // instead.
-import ./aging { Celsius }
+import ./aging { Celsius, Variety }
 import ./card { Card }
 import ./lot {
   Lot, ages_in, divides_evenly, gain, has_same_layout, has_same_past, has_same_stems, is_fair_split,
@@ -67,6 +67,17 @@ pub spec fn are_settled(cards: [Card], lots: [Lot], temperatures: [Celsius; 5]) 
   every card in cards {
     card.departure is not none or all_age_in(lots, card.id, card.place, temperatures)
   }
+}
+
+// A lot's copy of its variety is the one that's listed, unless that has been removed.
+pub spec fn follow_the_list(lots: [Lot], varieties: [Variety]) -> Bool {
+  every lot in lots {
+    every listed in varieties { listed.id != lot.variety.id or listed == lot.variety }
+  }
+}
+
+pub spec fn keeps_varieties(after: [Lot], before: [Lot]) -> Bool {
+  after.size == before.size and every i, lot in before { after[i].variety == lot.variety }
 }
 
 pub spec fn are_passed_on(after: [Lot], before: [Lot], from: Int, to: Int) -> Bool {
