@@ -110,7 +110,11 @@ pub fn Board.read(text: Str) -> Board? {
   claim if result is some(opened) { follow_the_list(opened.lots, opened.varieties) }
 
   board = try json.try_decode<Board>(text)
-  if board.is_within_limits() { board } else { none }
+  if board.is_within_limits() and board.has_listed_varieties() { board } else { none }
+}
+
+fn Board.has_listed_varieties(self) -> Bool {
+  @lots.all(lot => @varieties.all(listed => listed.id != lot.variety.id or listed == lot.variety))
 }
 
 // Ids are given out one at a time, so only damage gets near this.
@@ -186,10 +190,17 @@ pub fn Board.advance_to(edit self, now: Minute) {
 
 // Returns the id of the new lot's card.
 pub fn Board.receive(edit self, delivery: Delivery) -> Int {
-  claim @lots.size == old @lots.size + 1 and (old @lots).is_prefix_of(@lots)
-  claim @cards == old @cards + [Card { id: result, place: :intake }]
-  claim @lots.last() is some(lot) and is_just_delivered(lot, delivery, result)
+  claim succeeds == (old @varieties).has(delivery.variety)
+  claim if succeeds {
+    @lots.size == old @lots.size + 1 and (old @lots).is_prefix_of(@lots)
+  }
 
+  claim if succeeds { @cards == old @cards + [Card { id: result, place: :intake }] }
+  claim if succeeds {
+    @lots.last() is some(lot) and is_just_delivered(lot, delivery, result)
+  }
+
+  if not @varieties.has(delivery.variety) { fail Refusal.variety_changed }
   id = @next_card_id()
   @last_lot_number += 1
   @lots.push(Lot(@last_lot_number, delivery, id, @celsius(:intake), @now))

@@ -45,6 +45,10 @@ fn refusal_of(change: fn() fails Refusal) -> Refusal? {
 
 data Pair { board: Board = Board([rose, tulip], [paris, oslo]), model: Model = Model {} }
 
+fn Pair.listed(self, is_rose: Bool) -> Variety {
+  @board.varieties[if is_rose { 0 } else { 1 }]
+}
+
 // Both have to accept the change, or else refuse it for the same reason.
 fn Pair.both(edit self, real: fn(edit Board) fails Refusal, plain: fn(edit Model) fails Refusal) {
   before = copy @board
@@ -61,7 +65,7 @@ fn Pair.take_step(edit self, step: Step) {
     :wait(minutes) => @advance_to(@model.now + minutes)
     :set_clock_back(minutes) => @advance_to(max(0, @model.now - minutes))
     :receive(is_rose, stems, fresh_days) => {
-      delivery = Delivery { variety: variety_for(is_rose), grower: "", stems, fresh_days }
+      delivery = Delivery { variety: @listed(is_rose), grower: "", stems, fresh_days }
       @both(it => _ = it.receive(delivery), it => it.receive(delivery))
     }
     :move(card, place) => {
@@ -90,7 +94,7 @@ fn Pair.take_step(edit self, step: Step) {
     :heat(place, celsius) =>
       @both(it => it.set_celsius(place, celsius), it => it.temperatures[Int(place)] = celsius)
     :change_rates(is_rose, curve) => {
-      was = copy @board.varieties[if is_rose { 0 } else { 1 }]
+      was = @listed(is_rose)
       variety = Variety { ..was, curve }
       @both(it => it.save_variety(was, variety), it => it.save_variety(variety))
     }
