@@ -6,15 +6,17 @@ import ./card { Bouquet, Card, Departure, Outcome, Refusal }
 import ./holdings {
   all_age_in, are_filled, are_passed_on, are_settled, count_parts, count_stems, follow_the_list,
   has_card, have_sound_ids, held_lots_have_every_part, is_held, is_loose, is_on_board, keeps_layout,
-  keeps_past, keeps_stems, keeps_varieties, layout_is_kept, only_part_has_every_stem, stay_settled,
-  strands_nothing, touches_only,
+  keeps_log, keeps_past, keeps_stems, keeps_varieties, layout_is_kept, only_part_has_every_stem,
+  stay_settled, strands_nothing, touches_only,
 }
 import ./lot {
   Delivery, Lot, divides_evenly, has_aged_by, is_fair_split, is_just_delivered, is_no_fresher,
   is_on_card, shares_divide_evenly,
 }
 import ./part { Minute, Part, Place, Stems }
-import ./reach { Customer, Flower, are_fit_after, can_reach, is_fit_after, weakest_on_arrival }
+import ./reach {
+  Customer, Flower, are_fit_after, can_reach, is_fit_after, left_on_arrival, weakest_on_arrival,
+}
 import ./saved { SavedBoard }
 
 // The id of a customer or a variety that isn't on a board yet.
@@ -56,6 +58,10 @@ pub type Board {
   }
   claim every pub method except [receive, clear_log, save_variety] {
     keeps_varieties(@lots, old @lots)
+  }
+  // No other change can pass a card off as shipped, or bring back one that has left.
+  claim every pub method except [ship, discard, put_back, undo_departure, clear_log] {
+    keeps_log(@cards, old @cards)
   }
   // A change that's refused changes nothing.
   claim every pub method { succeeds or identical(self, old self) }
@@ -303,7 +309,7 @@ pub fn Board.make_bouquets(edit self, bouquet: Bouquet, recipe: Map<Int, Stems>)
     invariant keeps_stems(@lots, old @lots) and keeps_varieties(@lots, old @lots)
     invariant have_sound_ids(@cards, @lots, new_id) and are_filled(@cards, @lots)
     invariant strands_nothing(@cards, @lots, old @cards, old @lots, new_id)
-    invariant not has_card(@cards, new_id)
+    invariant not has_card(@cards, new_id) and keeps_log(@cards, old @cards)
     invariant touches_only(@lots, old @lots, recipe.keys())
     invariant every other: Int {
       drawn = if _rest.has(other) { 0 } else { (recipe.get(other) else 0) * bouquet.count }
@@ -364,6 +370,7 @@ pub fn Board.take_apart(edit self, id: Int) {
     invariant keeps_stems(@lots, old @lots) and keeps_varieties(@lots, old @lots)
     invariant strands_nothing(@cards, @lots, old @cards, old @lots, id)
     invariant not has_card(@cards, id) and touches_only(@lots, old @lots, [id])
+    invariant keeps_log(@cards, old @cards)
     invariant every card in @cards {
       (old @cards).has(card) or card == Card { id: card.id, place }
     }
@@ -525,6 +532,19 @@ pub fn Board.ship(edit self, id: Int, customer_id: Int) {
   claim succeeds == (is_loaded and is_fit)
   claim if succeeds { not is_on_board(@cards, id) }
 
+  // Only this card leaves, and the log has the customer's city and the days that it arrives with.
+  claim every customer in old @customers {
+    if succeeds and customer.id == customer_id {
+      any flower in (old self).flowers_on(id) {
+        life = flower.life_on_arrival(customer)
+        has_left(@cards, old @cards, id, Departure {
+          at: @now,
+          outcome: :shipped(customer.city, life),
+        }) and every other in (old self).flowers_on(id) { life <= left_on_arrival(other, customer) }
+      }
+    }
+  }
+
   if @cards[@find_card(id)].place != :truck { fail Refusal.not_loaded }
   customer =
     @customers.first_where(other => other.id == customer_id) else fail Refusal.customer_gone
@@ -534,7 +554,18 @@ pub fn Board.ship(edit self, id: Int, customer_id: Int) {
   @depart(id, :shipped(customer.city, life))
 }
 
-pub fn Board.discard(edit self, id: Int) { @depart(id, :discarded) }
+pub fn Board.discard(edit self, id: Int) {
+  claim succeeds == is_on_board(old @cards, id)
+  claim if succeeds {
+    has_left(@cards, old @cards, id, Departure { at: @now, outcome: :discarded })
+  }
+
+  @depart(id, :discarded)
+}
+
+spec fn has_left(after: [Card], before: [Card], id: Int, departure: Departure) -> Bool {
+  after == before.map(card => if card.id == id { Card { ..card, departure } } else { card })
+}
 
 fn Board.depart(edit self, id: Int, outcome: Outcome) {
   at = @find_card(id)

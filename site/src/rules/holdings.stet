@@ -129,6 +129,12 @@ pub spec fn keeps_stems(after: [Lot], before: [Lot]) -> Bool {
   after.size == before.size and every i, lot in before { has_same_stems(after[i], lot) }
 }
 
+// No card has gone into the log or come out of it, and none that's there has changed.
+pub spec fn keeps_log(after: [Card], before: [Card]) -> Bool {
+  (every card in after { card.departure is none or before.has(card) })
+    and every card in before { card.departure is none or after.has(card) }
+}
+
 // These very stems were on no card before. A lot keeps such a part when its card is cleared from
 // the log, so that it still adds up.
 spec fn was_cleared(part: Part, before: Part?, old_cards: [Card]) -> Bool {
@@ -218,6 +224,7 @@ pub fn insert_card(edit cards: List<Card>, at: Size, new: Card) {
   claim cards.all_distinct(card => card.id)
   claim cards.has(new)
   claim every card in cards { card == new or (old cards).has(card) }
+  claim every card in old cards { cards.has(card) }
   claim every id: Int {
     has_card(cards, id) == (id == new.id or has_card(old cards, id))
   }
@@ -365,6 +372,7 @@ pub fn add_card_for(
   claim touches_only(lots, old lots, [from])
   claim are_passed_on(lots, old lots, from, card.id)
   claim every other in cards { other == card or (old cards).has(other) }
+  claim every other in old cards { cards.has(other) }
 
   prove count_parts(lots, card.id) == 0
   insert_card(edit cards, at, card)
