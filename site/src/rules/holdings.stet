@@ -4,8 +4,9 @@
 import ./aging { Celsius, Variety }
 import ./card { Card }
 import ./lot {
-  Lot, ages_in, divides_evenly, gain, has_same_layout, has_same_past, has_same_stems, is_fair_split,
-  is_moved, is_passed_on, is_shared_out, is_taken, parts_on, stems_on,
+  Lot, ages_in, divides_evenly, gain, has_same_layout, has_same_past, has_same_stays,
+  has_same_stems, is_fair_split, is_moved, is_passed_on, is_shared_out, is_taken, parts_on,
+  stems_on,
 }
 import ./part { Minute, Part, Place, Stems }
 
@@ -126,7 +127,9 @@ pub proof fn layout_is_kept(after: [Lot], before: [Lot]) {
 }
 
 pub spec fn keeps_stems(after: [Lot], before: [Lot]) -> Bool {
-  after.size == before.size and every i, lot in before { has_same_stems(after[i], lot) }
+  after.size == before.size and every i, lot in before {
+    has_same_stems(after[i], lot) and has_same_stays(after[i], lot)
+  }
 }
 
 // No card has gone into the log or come out of it, and none that's there has changed.

@@ -86,6 +86,13 @@ pub spec fn has_same_stems(after: Lot, before: Lot) -> Bool {
   }
 }
 
+// No part has traded its life or its history with another, which has_same_stems would allow.
+pub spec fn has_same_stays(after: Lot, before: Lot) -> Bool {
+  after.parts.size >= before.parts.size and every i, part in before.parts {
+    used_by(after.parts[i]) == used_by(part) and lived(after.parts[i]) == lived(part)
+  }
+}
+
 // Each part is on the card that it was on, with as many stems.
 pub spec fn has_same_layout(after: Lot, before: Lot) -> Bool {
   after.parts.size == before.parts.size and every i, part in before.parts {
@@ -152,7 +159,7 @@ pub spec fn is_moved(
 // Puts the parts that are on any of these cards in a place.
 pub fn Lot.moved(self, cards: [Int], place: Place, celsius: Celsius, now: Minute) -> Lot {
   claim has_same_past(result, self) and has_same_stems(result, self)
-  claim has_same_layout(result, self)
+  claim has_same_layout(result, self) and has_same_stays(result, self)
   claim every id: Int { parts_on(result, id) == parts_on(self, id) }
   claim is_moved(result, self, cards, place, celsius)
 
