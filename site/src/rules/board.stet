@@ -5,9 +5,9 @@ import ./aging { Celsius, Variety }
 import ./card { Bouquet, Card, Departure, Outcome, Refusal }
 import ./holdings {
   all_age_in, are_filled, are_passed_on, are_settled, count_parts, count_stems, follow_the_list,
-  has_card, have_sound_ids, held_lots_have_every_part, is_held, is_loose, is_on_board, keeps_layout,
-  keeps_log, keeps_past, keeps_stems, keeps_varieties, layout_is_kept, only_part_has_every_stem,
-  stay_settled, strands_nothing, touches_only,
+  go_only_to, has_card, have_sound_ids, held_lots_have_every_part, is_held, is_loose, is_on_board,
+  keeps_layout, keeps_log, keeps_past, keeps_stems, keeps_varieties, layout_is_kept,
+  only_part_has_every_stem, stay_settled, strands_nothing, touches_only,
 }
 import ./lot {
   Delivery, Lot, divides_evenly, has_aged_by, is_fair_split, is_just_delivered, is_no_fresher,
@@ -293,6 +293,7 @@ pub fn Board.make_bouquets(edit self, bouquet: Bouquet, recipe: Map<Int, Stems>)
     }
   }
 
+  claim if succeeds { go_only_to(@lots, old @lots, result) }
   claim if succeeds { @cards.has(Card { id: result, place: :bunching, bouquet }) }
 
   if recipe.size < 2 { fail Refusal.not_mixed }
@@ -311,6 +312,7 @@ pub fn Board.make_bouquets(edit self, bouquet: Bouquet, recipe: Map<Int, Stems>)
     invariant strands_nothing(@cards, @lots, old @cards, old @lots, new_id)
     invariant not has_card(@cards, new_id) and keeps_log(@cards, old @cards)
     invariant touches_only(@lots, old @lots, recipe.keys())
+    invariant go_only_to(@lots, old @lots, new_id)
     invariant every other: Int {
       drawn = if _rest.has(other) { 0 } else { (recipe.get(other) else 0) * bouquet.count }
       other == new_id or count_stems(@lots, other) == count_stems(old @lots, other) - drawn

@@ -33,6 +33,15 @@ pub spec fn touches_only(after: [Lot], before: [Lot], ids: [Int]) -> Bool {
   }
 }
 
+// Each part is on the card that it was on, or else on `to`, as is any new one.
+pub spec fn go_only_to(after: [Lot], before: [Lot], to: Int) -> Bool {
+  after.size == before.size and every i, lot in after {
+    every j, part in lot.parts {
+      part.card == to or (before[i].parts.get(j) is some(was) and was.card == part.card)
+    }
+  }
+}
+
 pub proof fn held_lots_have_every_part(lots: [Lot], cards: [Card], id: Int) {
   require has_card(cards, id)
   claim count_parts(lots.filter(lot => is_held(lot, cards)), id) == count_parts(lots, id)
@@ -325,7 +334,7 @@ pub fn draw_stems(edit cards: List<Card>, edit lots: List<Lot>, from: Int, stems
   claim have_sound_ids(cards, lots, to) and are_filled(cards, lots)
   claim keeps_stems(lots, old lots)
   claim strands_nothing(cards, lots, old cards, old lots, to)
-  claim touches_only(lots, old lots, [from])
+  claim touches_only(lots, old lots, [from]) and go_only_to(lots, old lots, to)
   claim every id: Int {
     count_stems(lots, id) == count_stems(old lots, id) + gain(id, from, to, stems)
   }
