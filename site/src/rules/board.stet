@@ -185,7 +185,8 @@ pub fn Board.advance_to(edit self, now: Minute) {
   claim every i, lot in old @lots { is_no_fresher(@lots[i], lot) }
   claim every i, lot in old @lots { has_aged_by(@lots[i], lot, max(0, now - old @now)) }
 
-  // So no minute is charged twice.
+  // The next call counts from here. So a clock that's set back and then put right is charged for
+  // the jump forward.
   claim identical(self, Board { ..old self, now, lots: @lots })
 
   elapsed = max(0, now - @now)

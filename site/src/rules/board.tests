@@ -34,6 +34,25 @@ test "a clock that's set back restores nothing, and doesn't stop the aging" {
   expect lives(board, 2) == [700]
 }
 
+// The next two show what README.md asks the owner about.
+test "a clock that's set back and then put right costs the time that it jumps" {
+  var board = small_board(now: 3 * day)
+  board.advance_to(0)
+  board.advance_to(3 * day)
+  expect lives(board, 2) == [700]
+}
+
+test "a card that's in the log while its place warms up comes back fresher than its other half" {
+  var board = small_board()
+  board.move(2, :cooler)
+  half = board.split(2, 100)
+  board.discard(half)
+  board.set_celsius(:cooler, 20)
+  board.advance_to(day)
+  board.put_back(half)
+  expect lives(board, 2) == [800] and lives(board, half) == [980]
+}
+
 test "a card ships once, from the truck, to a customer that it can reach" {
   var board = small_board()
   expect board.ship(2, paris.id) fails Refusal.not_loaded
