@@ -437,6 +437,7 @@ pub fn Board.save_variety(edit self, was: Variety, variety: Variety) {
     any saved in @varieties { saved == Variety { ..variety, id: saved.id } }
   }
 
+  claim fails or was.id == unsaved or @varieties.has(variety)
   claim every other in old @varieties { other == was or @varieties.has(other) }
   claim keeps_past(@lots, old @lots)
   claim if was.id == unsaved {
@@ -491,6 +492,7 @@ pub fn Board.save_customer(edit self, was: Customer, customer: Customer) {
     any saved in @customers { saved == Customer { ..customer, id: saved.id } }
   }
 
+  claim fails or was.id == unsaved or @customers.has(customer)
   claim every other in old @customers { other == was or @customers.has(other) }
 
   if was.id != unsaved and not @customers.has(was) { fail Refusal.customer_changed }
