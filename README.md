@@ -9,6 +9,17 @@ It's a web page with no server, written in Stet. Stet's pages are experimental, 
     stet prove          # proves the claims
     stet release        # writes the site to site/dist
 
+## Questions for the owner
+
+The spec doesn't settle these. Each can give a wrong figure or lose work, so please answer them before the board is relied on.
+
+1. **Should the page ask before it charges a jump of the clock?** Today every jump forward is charged, for good. A clock that's wrongly set ten days ahead, or set ten days back and then put right, can leave every card spent, and only a backup undoes that. The page can't tell such a jump from having been closed, and forgiving it unasked could show more life than there is.
+2. **How should a card age while it's in the log?** Today it keeps the rate that it left with. Discard half a lot by mistake, let the cooler warm to 20 °C for a day, and Put back can show 9.8 days beside the other half's 8.0. A shipment that comes back is charged at the truck's temperature, and not the journey's. It could instead follow its place, or Put back could ask where it has been.
+3. **May an old backup bring life back?** Opening one forgets every move and shipment since, so a card that has since stood on the dock is fresh again, and a shipped one is for sale again. The page only asks first. It could instead list the cards that would gain life.
+4. **Should backups have a checksum?** Damage that leaves a consistent board isn't noticed. A changed number of days opens, and so does a bouquet of three flowers whose weakest has been given a retired card's id, which is then judged by the other two. A checksum would catch both, but a file could no longer be mended by hand.
+5. **Is the browser's plain storage safe enough?** By Stet's guide, a browser that's killed can lose a minute of changes, and one of two saves within a few milliseconds can be lost. Each open tab of My board saves once a minute. A sturdier store would need today's boards moved into it.
+6. **Can two customers share a city?** They can be entered, but cards, advice and the log name only the city, so they can't be told apart there.
+
 ## Using it
 
 The page opens on a **Practice** board. Press **Let time run** to pass an hour each second, and see what the dock does to the tulips. **My board** is a separate one that follows the real clock, even while the page is closed.
@@ -26,11 +37,13 @@ Boards are kept in the browser, so save a backup now and then. Clear the log whe
 
 **Aging.** A variety has four rates, at 0, 10, 20 and 30 °C, each higher than the last. A rate is the days of vase life that one day uses up. Other temperatures, in whole degrees up to 40, follow straight lines through those. Days left are shown rounded down.
 
-**Life never comes back.** The cooler only slows aging. A new temperature or rate counts from when it's entered. A card that's put back from the log has aged as it did in its last place. If the device's clock is set back, nothing grows younger, so a clock that was wrongly set ahead costs life too. Opening a backup replaces the whole board, and ages it up to now.
+**Life never comes back.** The cooler only slows aging. A new temperature or rate counts from when it's entered. A card that's put back from the log has aged at the rate that it left with. If the device's clock is set back, nothing grows younger, and any jump forward costs life. The exception is opening a backup, which replaces the whole board, and ages it up to now.
 
 **Splits.** The parts of a lot keep its history, and add up to its stems, counting those that are in bouquets or have left.
 
-**Damaged boards.** A backup is turned down if its lots and cards don't match, an id is used twice, a card doesn't age at its place's rate, or a stay is thousands of years long. The first three also make a board that's kept in the browser unreadable. Damage that leaves a consistent board, such as a changed number of days, can't be noticed.
+**Damaged boards.** A backup is turned down if its lots and cards don't match, an id is used twice or is out of range, a card doesn't age at its place's rate, a lot's variety differs from the listed one, or a part is thousands of years old. The same damage makes a board that's kept in the browser unreadable. Until her next change writes over it, Save a backup gives that board just as it's stored, so that it can be mended. An unreadable practice board gives way to the sample.
+
+**Changes that come too late.** Saving or removing a customer or a variety is refused if another tab has changed it since it was opened, and a form keeps what was typed. Undo is refused if its card has changed since it left.
 
 **Customers.** A card can reach a customer if every flower on it has at least their minimum after the journey, which has its own length and temperature. So a bouquet is judged by the flower that's shortest-lived on arrival. Time in the Truck column is waiting, and the journey begins at Ship.
 
@@ -44,8 +57,9 @@ The rules are in site/src/rules, and the claims on a whole board are at the top 
 
 - A colder temperature always ages a variety more slowly.
 - Every flower on the board ages at its variety's rate for its card's place. That's still so after a move, a new temperature, a new rate or Put back.
+- A lot's rates are those that Varieties lists, unless its variety has been removed. That's so of a board that has just been read, and every change keeps it so.
 - When a board's clock goes forward, each part loses exactly those minutes at its rate, down to no life, and only its current stay grows. Setting the clock back changes no part.
-- Nothing else changes any stem's life, or where it has spent its time. That covers splitting, bunching and taking apart, and any method that's added to Board later. A new lot starts with the days that were entered.
+- Nothing else changes any stem's life, or where it has spent its time, and no two parts trade theirs. That covers splitting, bunching and taking apart, and any method that's added to Board later. A new lot starts with the days that were entered.
 
 **Stems and cards**
 
@@ -53,7 +67,7 @@ The rules are in site/src/rules, and the claims on a whole board are at the top 
 - A stem that's on a card stays on one, until that card is cleared from the log. Clearing drops just the cards that have left, and the lots that have nothing on the board. A lot that stays keeps its cleared parts, on no card.
 - A card of loose stems has one part. A card of bouquets has at least two, which divide evenly among its bouquets. No two cards, lots, customers or varieties share an id.
 - A card on the board can be split exactly when that leaves something on both halves. The new card gets its exact share of each lot, with its history.
-- Bouquets are made exactly when two or more cards of loose stems are named, and each is on the board and has enough. Each gives just what the recipe asks.
+- Bouquets are made exactly when two or more cards of loose stems are named, and each is on the board and has enough. Each gives just what the recipe asks, and only to the new card.
 - Taking a card apart leaves cards of loose stems in its place. None of these three changes touches another card's stems.
 - A change that's refused leaves the board as it was.
 
@@ -66,20 +80,29 @@ The rules are in site/src/rules, and the claims on a whole board are at the top 
 - Cool first picks the most urgent card by the rule above, with a tie going to the earlier one. Each of that card's flowers would age more slowly in the cooler.
 - A card ships to a customer exactly when it's in the truck and can reach them, and then it leaves the board.
 
+**The log**
+
+- Shipping or discarding takes just that card off the board. The log has the time, and for a shipment, the customer's city and the days of the flower that's shortest-lived on arrival.
+- Put back returns just that card. Undo does so exactly when the card is still as it left.
+- Apart from those and clearing the log, no method of Board puts a card in the log, changes one that's there or takes one out.
+
+**Customers and varieties**
+
+- Saving or removing one succeeds exactly when it's new, or is still as she saw it. All the others stay, and nothing else changes either list.
+
 **Backups**
 
 - The function that puts a backup in place of your board is only called after you've said yes. This one rests on Stet's experimental model of pages.
 
 ## What's checked as it runs
 
-Each board that's read from the browser or a backup is checked for the damage that's described above. It's proved that any board which passes meets a board's claims, and that the check of those claims passes every board that the page can make. The limit on a backup's stays is only tested.
+Each board that's read from the browser or a backup is checked for the damage that's described above. It's proved that any board which passes meets a board's claims, and that the check of those claims passes every board that the page can make. The limits on ids and ages are only tested, by setting each number of a saved board to its extremes. That the page reads every board through this check is only tested too.
 
 ## What's only tested
 
 - The rates between the four that are entered.
-- The number of bouquets on each half of a split, where a new card goes in the board's order, that Discard and Put back take a card off the board and return it, and what the log records.
-- Editing the lists of customers and varieties.
-- That the page passes the rules the right card, figures and time, and otherwise replaces a board only on Start over. That includes the clocks, saving and two tabs at once.
+- The number of bouquets on each half of a split, where a new card goes in the board's order, and the order of customers.
+- That the page passes the rules the right card, figures and time, and otherwise replaces a board only on Start over. That includes the clocks, saving, two tabs at once, and that bouquets take just what their form shows.
 - That a board reads back from its JSON, including one that the first release saved.
 - What the page draws, including its rounding, totals and chart, the cost of each stay, and the cards that a city picks out. Page tests compare those with answers that were worked out by hand.
 
