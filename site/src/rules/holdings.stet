@@ -215,6 +215,7 @@ proof fn is_only_part(lots: [Lot], at: Size, index: Size) {
     every j, part in lot.parts { part.card != id or (i == at and j == index) }
   }
 
+  // This lot accounts for the card's one part, which leaves none for the others.
   prove parts_on(lots[at], id) == 1
   prove every lot in lots.without(at) { parts_on(lot, id) == 0 }
 }
@@ -227,6 +228,8 @@ pub proof fn only_part_has_every_stem(lots: [Lot], id: Int) {
 
   if find_last_part(lots, id) is some((at, index)) {
     is_only_part(lots, at, index)
+
+    // With no other part on the card, the sum has just one term.
     prove stems_on(lots[at], id) == lots[at].parts[index].stems
   }
 }
