@@ -5,6 +5,11 @@ import ../rules/helpers { paris, small_board }
 
 with test_tabs
 
+// The page saved this on Mar 2, 2027 at 9:00, when a card in the log still kept the rate that it
+// left with. The cooler had been at 20 °C for a day, so the 200 tulips there had 8.0 days, and the
+// 100 in the log had 9.8.
+const frozen_log: Str = embed "../rules/golden/frozen_log.json"
+
 fn open_with_roses() -> BrowserTab {
   tab = open_tab("/")
   tab.click("My board")
@@ -101,4 +106,22 @@ test "whatever is kept in the browser, a backup has every byte of it" {
   expect tab.is_enabled("Save a backup")
   tab.click("Save a backup")
   expect tab.downloads()[0].text() == kept
+}
+
+test "an older board keeps its lives, and its log follows the places from when it was saved" {
+  tab = open_tab("/")
+
+  // A test begins on Mar 1 at 9:00.
+  wait(48h)
+  tab.click("My board")
+  if each(true, false) {
+    choose(tab, frozen_log)
+    tab.click("Replace it")
+  } else {
+    tab.store(:local, "board", frozen_log)
+    tab.reload()
+  }
+
+  for step in ["Log", "Put back Tulip #102.2", "Board"] { tab.click(step) }
+  expect days(tab) == ["8.2", "6.0", "7.8"]
 }

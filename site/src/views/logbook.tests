@@ -41,3 +41,70 @@ test "a lot still adds up once the log has been cleared" {
   tab.click("Open Rose #101.1")
   expect tab.texts(css(".family b")) == ["380", "120"]
 }
+
+fn pass_hours(tab: BrowserTab, hours: Int) {
+  for _ in 0..hours { tab.click("+1 hour") }
+}
+
+fn split_off(tab: BrowserTab, card: Str, stems: Int) {
+  tab.click("Open {card}")
+  tab.type("Stems to split off", "{stems}")
+  tab.click("Split")
+}
+
+fn set_celsius(tab: BrowserTab, place: Str, celsius: Int) {
+  tab.type("{place} temperature", "{celsius}")
+  tab.press("tab")
+}
+
+test "a discarded card follows its place's temperature, like the half that stayed" {
+  set_time_limit(120s)
+  var board = small_board()
+  board.move(2, :cooler)
+  tab = open_with(board)
+  split_off(tab, "Tulip #102", 100)
+  for step in ["Open Tulip #102.2", "Discard"] { tab.click(step) }
+  set_celsius(tab, "Cooler", 20)
+  pass_hours(tab, 48)
+  for step in ["Log", "Put back Tulip #102.2", "Board"] { tab.click(step) }
+  expect tab.texts(css("#place-cooler .days")) == ["6.0", "6.0"]
+  expect tab.texts(css("#place-cooler .open")) == ["Paris", "Paris"]
+  expect tab.count(css("#place-cooler s")) == 2
+}
+
+test "a shipped card follows the truck up and down, and its entry stays as written" {
+  set_time_limit(120s)
+  var board = small_board()
+  board.move(1, :truck)
+  tab = open_with(board)
+  split_off(tab, "Rose #101", 120)
+  for step in ["Open Rose #101.2", "Ship to Oslo"] { tab.click(step) }
+  for (celsius, hours) in [(10, 24), (30, 12), (0, 24)] {
+    set_celsius(tab, "Truck", celsius)
+    pass_hours(tab, hours)
+  }
+
+  tab.click("Log")
+  expect tab.texts(css("tbody td"))[1..5] == ["Jan 1, 12:00 AM", "Oslo", "120", "8.6"]
+  for step in ["Put back Rose #101.2", "Board"] { tab.click(step) }
+  expect tab.texts(css("#place-truck .days")) == ["7.0", "7.0"]
+  for code in ["101.1", "101.2"] {
+    tab.click("Open Rose #{code}")
+    expect tab.texts(css(".stay p"))
+      == ["1 d in the truck at 10 °C", "12 h in the truck at 30 °C", "1 d in the truck at 0 °C"]
+    expect tab.texts(css(".stay b")) == ["−0.40 days", "−1.50 days", "−0.10 days"]
+    tab.press("escape")
+  }
+}
+
+test "a discarded card follows its variety's new rate" {
+  set_time_limit(120s)
+  tab = open_with(small_board())
+  split_off(tab, "Tulip #102", 100)
+  for step in ["Open Tulip #102.2", "Discard", "Varieties", "Edit Tulip"] { tab.click(step) }
+  tab.type("At 10 °C", "1.50")
+  tab.click("Save")
+  pass_hours(tab, 48)
+  for step in ["Log", "Put back Tulip #102.2", "Board"] { tab.click(step) }
+  expect days(tab) == ["8.2", "7.0", "7.0"]
+}
