@@ -5,9 +5,9 @@ import ./aging { Celsius, Variety }
 import ./card { Bouquet, Card, Departure, Outcome, Refusal }
 import ./holdings {
   all_age_in, are_filled, are_passed_on, are_settled, count_parts, count_stems, follow_the_list,
-  go_only_to, has_card, have_sound_ids, held_lots_have_every_part, is_held, is_loose, is_on_board,
-  keeps_layout, keeps_log, keeps_past, keeps_stems, keeps_varieties, layout_is_kept,
-  only_part_has_every_stem, stay_settled, strands_nothing, touches_only,
+  go_only_to, has_card, have_sound_ids, held_lots_have_every_part, is_held, is_log_settled,
+  is_loose, is_on_board, keeps_layout, keeps_log, keeps_past, keeps_stems, keeps_varieties,
+  layout_is_kept, only_part_has_every_stem, stay_settled, strands_nothing, touches_only,
 }
 import ./lot {
   Delivery, Lot, divides_evenly, has_aged_by, is_fair_split, is_just_delivered, is_no_fresher,
@@ -44,6 +44,12 @@ pub type Board {
   claim every lot in @lots { is_held(lot, @cards) }
   // Every flower on the board ages at its variety's rate for the temperature of its card's place.
   claim are_settled(@cards, @lots, @temperatures)
+  // So does every flower in the log, from when a board is made or read.
+  claim every pub method {
+    if is_log_settled(old @cards, old @lots, old @temperatures) {
+      is_log_settled(@cards, @lots, @temperatures)
+    }
+  }
   // The rest are about each change, and the exceptions have claims of their own. Only time changes
   // a stem's life or its history.
   claim every pub method except [advance_to, receive, clear_log] { keeps_stems(@lots, old @lots) }
@@ -114,6 +120,16 @@ pub proof fn reopens(board: Board) { claim Board.from_saved(board.to_saved()) ==
 // Reads a board that was kept in the browser or in a backup.
 pub fn Board.read(text: Str) -> Board? {
   claim if result is some(opened) { follow_the_list(opened.lots, opened.varieties) }
+  claim if result is some(opened) {
+    is_log_settled(opened.cards, opened.lots, opened.temperatures)
+  }
+
+  // It opens at the time that it was saved, with the log and the lives that it was saved with.
+  claim if result is some(opened) {
+    json.try_decode<Board>(text) is some(saved)
+      and identical(opened, Board { ..saved, lots: opened.lots })
+      and keeps_past(opened.lots, saved.lots)
+  }
 
   board = try json.try_decode<Board>(text)
   if board.is_within_limits() and board.has_listed_varieties() { board } else { none }
@@ -536,6 +552,7 @@ pub fn Board.ship(edit self, id: Int, customer_id: Int) {
 
   claim succeeds == (is_loaded and is_fit)
   claim if succeeds { not is_on_board(@cards, id) }
+  claim @lots == old @lots
 
   // Only this card leaves, and the log has the customer's city and the days that it arrives with.
   claim every customer in old @customers {
@@ -565,6 +582,8 @@ pub fn Board.discard(edit self, id: Int) {
     has_left(@cards, old @cards, id, Departure { at: @now, outcome: :discarded })
   }
 
+  claim @lots == old @lots
+
   @depart(id, :discarded)
 }
 
@@ -583,6 +602,7 @@ pub fn Board.put_back(edit self, id: Int) {
   claim @cards
     == (old @cards).map(card => if card.id == id { Card { ..card, departure: none } } else { card })
   claim keeps_past(@lots, old @lots)
+  claim if is_log_settled(old @cards, old @lots, @temperatures) { @lots == old @lots }
 
   at = @cards.find_where(card => card.id == id) else fail Refusal.card_gone
   @cards[at].departure = none

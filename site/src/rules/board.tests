@@ -1,5 +1,5 @@
 import json
-import ./aging { life_of }
+import ./aging { Curve, life_of }
 import ./helpers { lives, oslo, paris, rose, small_board, tulip }
 
 const day = 1440
@@ -184,7 +184,7 @@ test "whatever is done, the cards hold every stem, and only time changes a stem'
       }
     }
 
-    for card in board.cards.filter(it => it.departure is none) {
+    for card in board.cards {
       for flower in board.flowers_on(card.id) {
         expect flower.climate.place == card.place
         expect flower.climate.pace == flower.variety.curve.pace(board.celsius(card.place))
@@ -193,4 +193,30 @@ test "whatever is done, the cards hold every stem, and only time changes a stem'
   }
 
   expect json.try_decode<Board>(json.encode(board)) == board
+}
+
+test "time in the log costs a card exactly what it would have cost on the board" (
+  steps: List<(Few, Place, Celsius, Curve)>,
+) {
+  var kept = small_board()
+  kept.move(1, :truck)
+  var logged = copy kept
+  logged.ship(1, oslo.id)
+  logged.discard(2)
+  for step in steps {
+    weather(edit kept, step)
+    weather(edit logged, step)
+  }
+
+  for id in [1, 2] { logged.put_back(id) }
+  expect logged == kept
+}
+
+// Changes a temperature and one variety's rates, and then waits.
+fn weather(edit board: Board, step: (Few, Place, Celsius, Curve)) {
+  (minutes, place, celsius, curve) = step
+  board.set_celsius(place, celsius)
+  was = copy board.varieties[minutes % 2]
+  board.save_variety(was, Variety { ..was, curve })
+  board.advance_to(board.now + minutes)
 }

@@ -72,10 +72,17 @@ pub spec fn all_age_in(lots: [Lot], id: Int, place: Place, temperatures: [Celsiu
   every lot in lots { ages_in(lot, id, place, temperatures[Int(place)]) }
 }
 
-// A card in the log is left out, since it goes on aging as it did when it left.
+// The cards in the log are left to is_log_settled, since an older saved board's may not be.
 pub spec fn are_settled(cards: [Card], lots: [Lot], temperatures: [Celsius; 5]) -> Bool {
   every card in cards {
     card.departure is not none or all_age_in(lots, card.id, card.place, temperatures)
+  }
+}
+
+// Each card in the log ages as if it still stood in its last place.
+pub spec fn is_log_settled(cards: [Card], lots: [Lot], temperatures: [Celsius; 5]) -> Bool {
+  every card in cards {
+    card.departure is none or all_age_in(lots, card.id, card.place, temperatures)
   }
 }
 

@@ -49,10 +49,9 @@ fn Model.draw(edit self, at: Size, index: Size, stems: Int) -> Bundle {
   drawn
 }
 
-// Call this after each change. Whatever is on the board takes on the climate of its place.
+// Call this after each change. Every card takes on the climate of its place, even in the log.
 pub fn Model.settle(edit self) {
   for edit holder in @holders {
-    if holder.card.departure is not none { continue }
     place = holder.card.place
     celsius = @temperatures[Int(place)]
     for edit bundle in holder.bundles {
