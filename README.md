@@ -14,7 +14,6 @@ It's a web page with no server, written in Stet. Stet's pages are experimental, 
 The spec doesn't settle these. Each can give a wrong figure or lose work, so please answer them before the board is relied on.
 
 1. **Should the page ask before it charges a jump of the clock?** Today every jump forward is charged, for good. A clock that's wrongly set ten days ahead, or set ten days back and then put right, can leave every card spent, and only a backup undoes that. The page can't tell such a jump from having been closed, and forgiving it unasked could show more life than there is.
-2. **How should a card age while it's in the log?** Today it keeps the rate that it left with. Discard half a lot by mistake, let the cooler warm to 20 °C for a day, and Put back can show 9.8 days beside the other half's 8.0. A shipment that comes back is charged at the truck's temperature, and not the journey's. It could instead follow its place, or Put back could ask where it has been.
 3. **May an old backup bring life back?** Opening one forgets every move and shipment since, so a card that has since stood on the dock is fresh again, and a shipped one is for sale again. The page only asks first. It could instead list the cards that would gain life.
 4. **Should backups have a checksum?** Damage that leaves a consistent board isn't noticed. A changed number of days opens, and so does a bouquet of three flowers whose weakest has been given a retired card's id, which is then judged by the other two. A checksum would catch both, but a file could no longer be mended by hand.
 5. **Is the browser's plain storage safe enough?** By Stet's guide, a browser that's killed can lose a minute of changes, and one of two saves within a few milliseconds can be lost. Each open tab of My board saves once a minute. A sturdier store would need today's boards moved into it.
@@ -37,11 +36,13 @@ Boards are kept in the browser, so save a backup now and then. Clear the log whe
 
 **Aging.** A variety has four rates, at 0, 10, 20 and 30 °C, each higher than the last. A rate is the days of vase life that one day uses up. Other temperatures, in whole degrees up to 40, follow straight lines through those. Days left are shown rounded down.
 
-**Life never comes back.** The cooler only slows aging. A new temperature or rate counts from when it's entered. A card that's put back from the log has aged at the rate that it left with. If the device's clock is set back, nothing grows younger, and any jump forward costs life. The exception is opening a backup, which replaces the whole board, and ages it up to now.
+**Life never comes back.** The cooler only slows aging. A new temperature or rate counts from when it's entered. If the device's clock is set back, nothing grows younger, and any jump forward costs life. The exception is opening a backup, which replaces the whole board, and ages it up to now.
+
+**The log.** Put back is for a card that never really left. So a card in the log, shipped or discarded, ages as if it still stood in its last place. It follows each new temperature there and each new rate of its varieties, and its story shows those stays. The log's time and days on arrival stay as written. If a shipment really returns, receive it as a new lot, with its days lowered. A board or a backup from before this rule opens with the lives that it was saved with, and its logged cards follow their places from the moment of that saving.
 
 **Splits.** The parts of a lot keep its history, and add up to its stems, counting those that are in bouquets or have left.
 
-**Damaged boards.** A backup is turned down if its lots and cards don't match, an id is used twice or is out of range, a card doesn't age at its place's rate, a lot's variety differs from the listed one, or a part is thousands of years old. The same damage makes a board that's kept in the browser unreadable. Until her next change writes over it, Save a backup gives that board just as it's stored, so that it can be mended. An unreadable practice board gives way to the sample.
+**Damaged boards.** A backup is turned down if its lots and cards don't match, an id is used twice or is out of range, a card that's on the board doesn't age at its place's rate, a lot's variety differs from the listed one, or a part is thousands of years old. The same damage makes a board that's kept in the browser unreadable. Until her next change writes over it, Save a backup gives that board just as it's stored, so that it can be mended. An unreadable practice board gives way to the sample.
 
 **Changes that come too late.** Saving or removing a customer or a variety is refused if another tab has changed it since it was opened, and a form keeps what was typed. Undo is refused if its card has changed since it left.
 
@@ -57,6 +58,8 @@ The rules are in site/src/rules, and the claims on a whole board are at the top 
 
 - A colder temperature always ages a variety more slowly.
 - Every flower on the board ages at its variety's rate for its card's place. That's still so after a move, a new temperature, a new rate or Put back.
+- So does every flower in the log, for its card's last place. That's so of a board that has just been read, and every change keeps it so. Shipping, discarding and Put back then change no flower, so time in the log costs just what it would on the board.
+- Reading a board changes no life, no time that's been spent anywhere, and nothing in the log's entries.
 - A lot's rates are those that Varieties lists, unless its variety has been removed. That's so of a board that has just been read, and every change keeps it so.
 - When a board's clock goes forward, each part loses exactly those minutes at its rate, down to no life, and only its current stay grows. Setting the clock back changes no part.
 - Nothing else changes any stem's life, or where it has spent its time, and no two parts trade theirs. That covers splitting, bunching and taking apart, and any method that's added to Board later. A new lot starts with the days that were entered.

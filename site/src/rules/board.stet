@@ -131,8 +131,21 @@ pub fn Board.read(text: Str) -> Board? {
       and keeps_past(opened.lots, saved.lots)
   }
 
-  board = try json.try_decode<Board>(text)
-  if board.is_within_limits() and board.has_listed_varieties() { board } else { none }
+  var board = try json.try_decode<Board>(text)
+  if not (board.is_within_limits() and board.has_listed_varieties()) { return none }
+  board.settle_log()
+  board
+}
+
+// On an older board, a card in the log may still have the rate that it left with. It follows its
+// place from the moment that the board was saved.
+fn Board.settle_log(edit self) {
+  claim is_log_settled(@cards, @lots, @temperatures)
+  claim identical(self, Board { ..old self, lots: @lots })
+  claim keeps_past(@lots, old @lots) and keeps_varieties(@lots, old @lots)
+  claim if is_log_settled(@cards, old @lots, @temperatures) { @lots == old @lots }
+
+  holdings.update_all_paces(edit @lots, @cards, @temperatures, @now)
 }
 
 fn Board.has_listed_varieties(self) -> Bool {
@@ -339,6 +352,9 @@ pub fn Board.make_bouquets(edit self, bouquet: Bouquet, recipe: Map<Int, Stems>)
     invariant count_parts(@lots, new_id) == recipe.size - _rest.size()
     invariant every lot in @lots { divides_evenly(lot, new_id, bouquet.count) }
     invariant are_settled(@cards, @lots, @temperatures)
+    invariant if is_log_settled(old @cards, old @lots, @temperatures) {
+      is_log_settled(@cards, @lots, @temperatures)
+    }
 
     spec (cards, lots) = (@cards, @lots)
     holdings.draw_stems(edit @cards, edit @lots, id, stems_each * bouquet.count, new_id)
@@ -396,6 +412,9 @@ pub fn Board.take_apart(edit self, id: Int) {
 
     invariant are_settled(@cards, @lots, @temperatures)
       and all_age_in(@lots, id, place, @temperatures)
+    invariant if is_log_settled(old @cards, old @lots, @temperatures) {
+      is_log_settled(@cards, @lots, @temperatures)
+    }
 
     spec (cards, lots) = (@cards, @lots)
     @last_card_id += 1
@@ -472,15 +491,7 @@ pub fn Board.save_variety(edit self, was: Variety, variety: Variety) {
   @lots =
     @lots.map(lot => if lot.variety.id == variety.id { lot.with_variety(variety) } else { lot })
   proof layout_is_kept(@lots, old @lots)
-  for done, place in Place.all {
-    invariant every card in @cards {
-      if card.departure is none and Int(card.place) < done {
-        all_age_in(@lots, card.id, card.place, @temperatures)
-      }
-    }
-
-    holdings.update_paces(edit @lots, @cards, place, @temperatures, @now)
-  }
+  holdings.update_all_paces(edit @lots, @cards, @temperatures, @now)
 }
 
 // Lots have their own copy of a variety, and go on aging by it.
@@ -596,7 +607,7 @@ fn Board.depart(edit self, id: Int, outcome: Outcome) {
   @cards[at].departure = Departure { at: @now, outcome }
 }
 
-// A card that has left goes on aging as it did in its last place, so it comes back no fresher.
+// A card in the log has aged as if it still stood in its last place, so it comes back as it is.
 pub fn Board.put_back(edit self, id: Int) {
   claim succeeds == has_card(old @cards, id)
   claim @cards
@@ -606,6 +617,8 @@ pub fn Board.put_back(edit self, id: Int) {
 
   at = @cards.find_where(card => card.id == id) else fail Refusal.card_gone
   @cards[at].departure = none
+
+  // This changes nothing on a board that came through `read`, but the saved type allows others.
   holdings.update_paces(edit @lots, @cards, @cards[at].place, @temperatures, @now)
 }
 

@@ -34,7 +34,6 @@ test "a clock that's set back restores nothing, and doesn't stop the aging" {
   expect lives(board, 2) == [700]
 }
 
-// The next two show what README.md asks the owner about.
 test "a clock that's set back and then put right costs the time that it jumps" {
   var board = small_board(now: 3 * day)
   board.advance_to(0)
@@ -42,7 +41,7 @@ test "a clock that's set back and then put right costs the time that it jumps" {
   expect lives(board, 2) == [700]
 }
 
-test "a card that's in the log while its place warms up comes back fresher than its other half" {
+test "a card that's in the log while its place warms up comes back like its other half" {
   var board = small_board()
   board.move(2, :cooler)
   half = board.split(2, 100)
@@ -50,7 +49,7 @@ test "a card that's in the log while its place warms up comes back fresher than 
   board.set_celsius(:cooler, 20)
   board.advance_to(day)
   board.put_back(half)
-  expect lives(board, 2) == [800] and lives(board, half) == [980]
+  expect lives(board, 2) == [800] and lives(board, half) == [800]
 }
 
 test "a card ships once, from the truck, to a customer that it can reach" {
@@ -65,14 +64,14 @@ test "a card ships once, from the truck, to a customer that it can reach" {
   expect board.ship(2, paris.id) fails Refusal.card_gone
 }
 
-test "a card that's put back has aged meanwhile, and takes on today's temperature" {
+test "a card that's put back has aged meanwhile, and goes on at today's temperature" {
   var board = small_board()
   board.discard(2)
   board.set_celsius(:intake, 20)
   board.advance_to(day)
   board.put_back(2)
   board.advance_to(2 * day)
-  expect lives(board, 2) == [700]
+  expect lives(board, 2) == [600]
 }
 
 test "clearing the log keeps what's on the board" {

@@ -112,6 +112,10 @@ pub proof fn stay_settled(
   require are_passed_on(after, before, from, to)
   require are_settled(cards, before, temperatures) and not has_card(cards, to)
   claim are_settled(cards, after, temperatures)
+  claim if is_log_settled(cards, before, temperatures) {
+    is_log_settled(cards, after, temperatures)
+  }
+
   claim every place: Place {
     if count_parts(before, to) == 0 and all_age_in(before, from, place, temperatures) {
       all_age_in(after, from, place, temperatures) and all_age_in(after, to, place, temperatures)
@@ -295,7 +299,7 @@ pub fn move(
   now: Minute,
 ) {
   claim keeps_past(lots, old lots) and keeps_stems(lots, old lots)
-  claim keeps_layout(lots, old lots)
+  claim keeps_layout(lots, old lots) and touches_only(lots, old lots, ids)
   claim every i, lot in old lots { lots[i].variety == lot.variety }
   claim every id in ids { all_age_in(lots, id, place, temperatures) }
   claim every id: Int {
@@ -306,11 +310,14 @@ pub fn move(
     }
   }
 
+  claim if every id in ids { all_age_in(old lots, id, place, temperatures) } { lots == old lots }
+
   lots = lots.map(lot => lot.moved(ids, place, temperatures[Int(place)], now))
   proof layout_is_kept(lots, old lots)
 }
 
-// Starts a new stay for everything in a place whose temperature or rate has changed.
+// Starts a new stay for everything in a place whose temperature or rate has changed. That
+// includes the cards that left from there.
 pub fn update_paces(
   edit lots: List<Lot>,
   cards: [Card],
@@ -322,18 +329,42 @@ pub fn update_paces(
   claim keeps_past(lots, old lots) and keeps_stems(lots, old lots) and keeps_layout(lots, old lots)
   claim every i, lot in old lots { lots[i].variety == lot.variety }
   claim every card in cards {
-    if card.departure is none
-        and (card.place == place or all_age_in(old lots, card.id, card.place, temperatures)) {
+    if card.place == place or all_age_in(old lots, card.id, card.place, temperatures) {
       all_age_in(lots, card.id, card.place, temperatures)
     }
   }
 
-  here = cards.filter(card => card.place == place and card.departure is none).map(card => card.id)
-  prove every card in cards {
-    here.has(card.id) == (card.place == place and card.departure is none)
+  claim if every card in cards { all_age_in(old lots, card.id, card.place, temperatures) } {
+    lots == old lots
   }
 
+  here = cards.filter(card => card.place == place).map(card => card.id)
+  prove every card in cards { here.has(card.id) == (card.place == place) }
   move(edit lots, here, place, temperatures, now)
+}
+
+// Does that for every place.
+pub fn update_all_paces(
+  edit lots: List<Lot>,
+  cards: [Card],
+  temperatures: [Celsius; 5],
+  now: Minute,
+) {
+  proved require cards.all_distinct(card => card.id)
+  claim keeps_past(lots, old lots) and keeps_stems(lots, old lots) and keeps_layout(lots, old lots)
+  claim keeps_varieties(lots, old lots)
+  claim are_settled(cards, lots, temperatures) and is_log_settled(cards, lots, temperatures)
+  claim if every card in cards { all_age_in(old lots, card.id, card.place, temperatures) } {
+    lots == old lots
+  }
+
+  for done, place in Place.all {
+    invariant every card in cards {
+      if Int(card.place) < done { all_age_in(lots, card.id, card.place, temperatures) }
+    }
+
+    update_paces(edit lots, cards, place, temperatures, now)
+  }
 }
 
 // Takes stems from a card of loose ones, which goes if that leaves it empty. `to` is the id of a

@@ -19,6 +19,15 @@ test "a board that the first release saved still opens" {
   expect board.cards.map(card => lives(board, card.id)) == [[760, 700], [820], [820]]
 }
 
+test "an older board's discarded card takes on its place's warmth from when the board was saved" {
+  var board = Board.read(first_release) else panic("it didn't open")
+  board.advance_to(board.now + 1440)
+  stays = board.part_of(board.flowers_on(5)[0]).history()
+  expect stays.map(stay => (stay.since, stay.minutes, stay.climate.celsius))
+    == [(0, 2880, 10), (2880, 1440, 20)]
+  expect lives(board, 5) == [720]
+}
+
 test "a board doesn't open with its roses on no card, or with two lots on one card" {
   saved = json.encode(small_board())
   expect not opens_with(saved, `"card":1,`, `"card":9,`)
