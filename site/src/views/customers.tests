@@ -1,4 +1,4 @@
-import test_tabs { css, open_tab }
+import test_tabs { BrowserTab, css, open_tab, role, wait }
 import ../page_helpers { open_with }
 import ../rules/helpers { small_board }
 
@@ -66,4 +66,81 @@ test "a form doesn't lower a minimum that another tab has raised, and keeps what
   first.click("Save")
   expect second.texts(css("tbody tr:first-child td"))[..5] == ["Paris", "", "0", "10", "9.5"]
   expect first.is_visible(changed_meanwhile) and first.value("Name (optional)") == "Fleurs"
+}
+
+// Names the customer in Oslo, and stays on the Customers screen.
+fn open_with_nordlys() -> BrowserTab {
+  tab = open_with(small_board())
+  for step in ["Customers", "Edit Oslo"] { tab.click(step) }
+  tab.type("Name (optional)", "Nordlys")
+  tab.click("Save")
+  tab
+}
+
+fn add(tab: BrowserTab, city: Str, name: Str, hours: Int = 24, minimum: Str = "7.0") {
+  tab.click("Add a customer")
+  tab.type("City", city)
+  tab.type("Name (optional)", name)
+  tab.type("Hours on the way", "{hours}")
+  tab.type("Average °C", "10")
+  tab.type("Minimum days", minimum)
+  tab.click("Save")
+}
+
+test "customers go by their names for just as long as they share a city" {
+  tab = open_with_nordlys()
+  tab.click("Board")
+  expect tab.texts(css(".open")) == ["Paris", "Oslo", "Paris", "Oslo"]
+
+  tab.click("Customers")
+  add(tab, "Oslo", "Fjord", minimum: "8.5")
+  tab.click("Board")
+  for card in [1, 2] {
+    expect tab.texts(css("#card-{card} .open")) == ["Paris", "Oslo (Nordlys)", "Oslo (Fjord)"]
+  }
+
+  expect tab.texts(css(".loss")) == ["Loses Oslo (Fjord) in 6 h", "Loses Oslo (Fjord) in 12 h"]
+  expect tab.is_visible("Cool first: Rose #101")
+
+  for step in ["Customers", "Remove Oslo (Fjord)", "Remove", "Board"] { tab.click(step) }
+  expect tab.texts(css(".open")) == ["Paris", "Oslo", "Paris", "Oslo"]
+}
+
+test "the log keeps a shipment's city and name, whatever becomes of the customer" {
+  tab = open_with_nordlys()
+  tab.click("Board")
+  for (card, city) in [("Rose #101", "Oslo"), ("Tulip #102", "Paris")] {
+    for step in ["Open {card}", role(:button, "Truck"), "Ship to {city}"] { tab.click(step) }
+    expect tab.is_visible("Shipped to {city}.")
+  }
+
+  for step in ["Customers", "Remove Oslo", "Remove", "Log"] { tab.click(step) }
+  expect tab.texts(css("tbody td:first-child")) == ["Rose #101", "Tulip #102"]
+  expect tab.texts(css("tbody td:nth-child(3)")) == ["Oslo (Nordlys)", "Paris"]
+  tab.type("Search the log", "Nordlys")
+  wait(1s)
+  expect tab.texts(css("tbody td:first-child")) == ["Rose #101"]
+}
+
+test "a second customer with the same city and name is refused, and the form keeps its text" {
+  tab = open_with_nordlys()
+  (city, name) = each((" oslo", "NORDLYS"), ("Paris", ""))
+  add(tab, city, name)
+  expect tab.is_visible("There is already a customer with that city and name.")
+  expect tab.value("City") == city and tab.value("Name (optional)") == name
+  tab.click("Cancel")
+  expect tab.texts(css("tbody td:first-child")) == ["Paris", "Oslo"]
+}
+
+test "a customer isn't their own double, and one without a name goes by the city" {
+  tab = open_with_nordlys()
+  tab.click("Edit Oslo")
+  tab.type("Minimum days", "7.5")
+  tab.click("Save")
+  expect tab.texts(css("tbody tr:last-child td"))[..5] == ["Oslo", "Nordlys", "24", "10", "7.5"]
+  add(tab, "Paris", "Fleurs", hours: 0, minimum: "5.0")
+  tab.click("Board")
+  for card in [1, 2] {
+    expect tab.texts(css("#card-{card} .open")) == ["Paris", "Paris (Fleurs)", "Oslo"]
+  }
 }
