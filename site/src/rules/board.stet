@@ -13,6 +13,7 @@ import ./lot {
   Delivery, Lot, divides_evenly, has_aged_by, is_fair_split, is_just_delivered, is_no_fresher,
   is_on_card, shares_divide_evenly,
 }
+import ./naming { are_namesakes, full_label, has_no_namesakes }
 import ./part { Minute, Part, Place, Stems }
 import ./reach {
   Customer, Flower, are_fit_after, can_reach, is_fit_after, left_on_arrival, weakest_on_arrival,
@@ -58,6 +59,10 @@ pub type Board {
   claim every pub method except [set_celsius] { @temperatures == old @temperatures }
   claim every pub method except [save_customer, remove_customer] { @customers == old @customers }
   claim every pub method except [save_variety, remove_variety] { @varieties == old @varieties }
+  // She can't enter two customers with the same city and name, though an older board may have them.
+  claim every pub method {
+    if has_no_namesakes(old @customers) { has_no_namesakes(@customers) }
+  }
   // A lot ages by the rates that she sees in the list, and only saving a variety changes them.
   claim every pub method {
     if follow_the_list(old @lots, old @varieties) { follow_the_list(@lots, @varieties) }
@@ -514,7 +519,11 @@ fn Board.unused_variety_id(self) -> Int {
 // first.
 pub fn Board.save_customer(edit self, was: Customer, customer: Customer) {
   require customer.id == was.id
-  claim succeeds == (was.id == unsaved or (old @customers).has(was))
+  spec is_taken = any other in old @customers {
+    (was.id == unsaved or other != was) and are_namesakes(other, customer)
+  }
+
+  claim succeeds == ((was.id == unsaved or (old @customers).has(was)) and not is_taken)
   claim if succeeds {
     any saved in @customers { saved == Customer { ..customer, id: saved.id } }
   }
@@ -565,14 +574,15 @@ pub fn Board.ship(edit self, id: Int, customer_id: Int) {
   claim if succeeds { not is_on_board(@cards, id) }
   claim @lots == old @lots
 
-  // Only this card leaves, and the log has the customer's city and the days that it arrives with.
+  // Only this card leaves, and the log has the customer's city and name, and the days that it
+  // arrives with.
   claim every customer in old @customers {
     if succeeds and customer.id == customer_id {
       any flower in (old self).flowers_on(id) {
         life = flower.life_on_arrival(customer)
         has_left(@cards, old @cards, id, Departure {
           at: @now,
-          outcome: :shipped(customer.city, life),
+          outcome: :shipped(full_label(customer), life),
         }) and every other in (old self).flowers_on(id) { life <= left_on_arrival(other, customer) }
       }
     }

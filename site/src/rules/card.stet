@@ -21,6 +21,7 @@ pub table Refusal  | message: Str {
   card_changed     | "That can’t be undone, since the card has changed."
   customer_gone    | "That customer has been removed."
   customer_changed | "That customer has been changed or removed meanwhile. Open it again."
+  customer_exists  | "There is already a customer with that city and name."
   variety_changed  | "That variety has been changed or removed meanwhile. Open it again."
   not_loaded       | "Load the card onto the truck first."
   below_minimum    | "It would arrive below the customer’s minimum."
