@@ -48,6 +48,8 @@ Boards are kept in the browser, so save a backup now and then. Clear the log whe
 
 **Customers.** A card can reach a customer if every flower on it has at least their minimum after the journey, which has its own length and temperature. So a bouquet is judged by the flower that's shortest-lived on arrival. Time in the Truck column is waiting, and the journey begins at Ship.
 
+**Customers in one city.** A customer can't be saved with the same city and name as another. Capitals, and spaces at either end, don't count in that. An older board that has such a pair still opens, and saving either of the two is refused until its city or name differs.
+
 **Cool first.** Of the cards that have life left and are somewhere warmer than the cooler, the most urgent is the first to lose a customer. Those that have no customer left come last, and a tie goes to the card that's earlier in the board's order.
 
 ## What's proved
@@ -91,7 +93,8 @@ The rules are in site/src/rules, and the claims on a whole board are at the top 
 
 **Customers and varieties**
 
-- Saving or removing one succeeds exactly when it's new, or is still as she saw it. All the others stay, and nothing else changes either list.
+- Saving or removing one succeeds exactly when it's new, or is still as she saw it, and a customer that's saved has no other's city and name. All the others stay, and nothing else changes either list.
+- If no two customers have the same city and name, no change makes it so.
 
 **Backups**
 

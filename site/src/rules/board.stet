@@ -533,6 +533,10 @@ pub fn Board.save_customer(edit self, was: Customer, customer: Customer) {
 
   if was.id != unsaved and not @customers.has(was) { fail Refusal.customer_changed }
   id = if was.id == unsaved { @unused_customer_id() } else { was.id }
+  if @customers.any(other => other.id != id and are_namesakes(other, customer)) {
+    fail Refusal.customer_exists
+  }
+
   @customers.retain(other => other.id != id)
   @customers.push(Customer { ..customer, id })
   @customers.sort_by(other => (other.journey_hours, other.id))

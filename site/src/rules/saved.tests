@@ -1,4 +1,5 @@
 import ./board { Board, unsaved }
+import ./card { Refusal }
 import ./helpers { lives, oslo, rose, small_board }
 import ./lot { Delivery }
 import ./outlook { outlooks }
@@ -85,7 +86,8 @@ fn work_with(edit board: Board) {
     }
   }
 
-  board.save_customer(Customer { ..oslo, id: unsaved }, Customer { ..oslo, id: unsaved })
+  lima = Customer { ..oslo, id: unsaved, city: "Lima" }
+  board.save_customer(lima, lima)
   board.save_variety(Variety { ..rose, id: unsaved }, Variety { ..rose, id: unsaved })
   variety = copy board.varieties[0]
   id = board.receive(Delivery { variety, grower: "", stems: 2, fresh_days: 9.0 })
@@ -117,4 +119,16 @@ test "a board doesn't open if a lot would age by other rates than its variety li
     listed + `{"at_0":0.10,"at_10":0.40`,
     listed + `{"at_0":0.10,"at_10":0.90`,
   )
+}
+
+test "an older board opens with two customers of one city and name, and either can be renamed" {
+  var board = Board.read(first_release.replace("Paris", "oslo ")) else panic("it didn't open")
+  was = copy board.customers[each(0, 1)]
+  expect board.save_customer(was, Customer {
+    ..was,
+    minimum_days: 8.0,
+  }) fails Refusal.customer_exists
+
+  board.save_customer(was, Customer { ..was, name: "Fjord" })
+  expect board.customers.size == 2 and board.customers.count(it => it.name == "Fjord") == 1
 }
