@@ -17,7 +17,6 @@ The spec doesn't settle these. Each can give a wrong figure or lose work, so ple
 3. **May an old backup bring life back?** Opening one forgets every move and shipment since, so a card that has since stood on the dock is fresh again, and a shipped one is for sale again. The page only asks first. It could instead list the cards that would gain life.
 4. **Should backups have a checksum?** Damage that leaves a consistent board isn't noticed. A changed number of days opens, and so does a bouquet of three flowers whose weakest has been given a retired card's id, which is then judged by the other two. A checksum would catch both, but a file could no longer be mended by hand.
 5. **Is the browser's plain storage safe enough?** By Stet's guide, a browser that's killed can lose a minute of changes, and one of two saves within a few milliseconds can be lost. Each open tab of My board saves once a minute. A sturdier store would need today's boards moved into it.
-6. **Can two customers share a city?** They can be entered, but cards, advice and the log name only the city, so they can't be told apart there.
 
 ## Using it
 
@@ -48,7 +47,7 @@ Boards are kept in the browser, so save a backup now and then. Clear the log whe
 
 **Customers.** A card can reach a customer if every flower on it has at least their minimum after the journey, which has its own length and temperature. So a bouquet is judged by the flower that's shortest-lived on arrival. Time in the Truck column is waiting, and the journey begins at Ship.
 
-**Customers in one city.** A customer can't be saved with the same city and name as another. Capitals, and spaces at either end, don't count in that. An older board that has such a pair still opens, and saving either of the two is refused until its city or name differs.
+**Customers in one city.** While customers share a city, each is shown as "Oslo (Nordlys)". One who has no name, or is alone in a city, goes by the city. A shipment is logged with the name whenever there is one, and renaming or removing the customer doesn't change that. A customer can't be saved with the same city and name as another. Cities and names are compared without regard to capitals, or to spaces at either end. An older board that has such a pair still opens, and saving either of the two is refused until its city or name differs.
 
 **Cool first.** Of the cards that have life left and are somewhere warmer than the cooler, the most urgent is the first to lose a customer. Those that have no customer left come last, and a tie goes to the card that's earlier in the board's order.
 
@@ -87,7 +86,7 @@ The rules are in site/src/rules, and the claims on a whole board are at the top 
 
 **The log**
 
-- Shipping or discarding takes just that card off the board. The log has the time, and for a shipment, the customer's city and the days of the flower that's shortest-lived on arrival.
+- Shipping or discarding takes just that card off the board. The log has the time, and for a shipment, the customer's city and name, and the days of the flower that's shortest-lived on arrival.
 - Put back returns just that card. Undo does so exactly when the card is still as it left.
 - Apart from those and clearing the log, no method of Board puts a card in the log, changes one that's there or takes one out.
 

@@ -2,11 +2,12 @@
 import widgets/toasts
 import ./rules/reach { Customer }
 import ./shop
+import ./words
 
 // Each of these returns false if the rules refused it.
 pub fn ship(id: Int, customer: Customer) -> Bool {
   is_shipped = shop.change(it => it.ship(id, customer.id))
-  if is_shipped { offer_undo(id, "Shipped to {customer.city}.") }
+  if is_shipped { offer_undo(id, "Shipped to {words.label(customer)}.") }
   is_shipped
 }
 

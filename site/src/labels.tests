@@ -38,7 +38,7 @@ fn expect_labels(tab: BrowserTab, first: Str, other: Str, logged: Str) {
   expect tab.is_visible("Remove {first}?")
 
   for step in ["Cancel", "Board", "Open Rose #101.1"] { tab.click(step) }
-  expect tab.texts(css(".city")) == [first] and tab.count(css("circle title", text: first)) == 1
+  expect tab.texts(css(".city")) == [first] and tab.name_of(css(".stays circle")) == first
   expect tab.is_disabled("Ship to {other}")
   tab.click("Ship to {first}")
   expect tab.is_visible("Shipped to {first}.")

@@ -4,6 +4,7 @@ import storage
 import widgets/toasts
 import ./rules/board { Board }
 import ./rules/card { Refusal }
+import ./rules/naming
 import ./rules/outlook
 import ./rules/part { Minute }
 import ./rules/sample
@@ -32,6 +33,7 @@ pub live board = if @mode == :own { @own.value } else { @practice.value }
 pub live is_unreadable = @mode == :own and @own.is_unreadable
 pub live cards = outlook.outlooks(@board)
 pub live loose_cards = @cards.filter(it => it.card.bouquet is none)
+pub live shared_cities = naming.shared_cities(@board.customers)
 pub live most_urgent = outlook.most_urgent(@cards)
 
 fn wall_clock() -> Minute { Clock.now().ms() / 60_000 }

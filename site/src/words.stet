@@ -2,9 +2,11 @@
 import locale
 import ./rules/aging { Life, Pace, life_per_day, life_per_tenth }
 import ./rules/card { Card }
+import ./rules/naming
 import ./rules/outlook { Loss }
 import ./rules/part { Minute }
-import ./rules/reach { Flower }
+import ./rules/reach { Customer, Flower }
+import ./shop
 
 // This rounds down, so a figure never seems to meet a minimum that it misses.
 pub fn days(life: Life) -> Text {
@@ -32,9 +34,12 @@ pub fn time(minute: Minute) -> Text {
   "{locale.moment_date(moment, :month_and_day)}, {locale.moment_time(moment)}"
 }
 
+// Use this wherever the page names a customer, since the city alone may not say which.
+pub fn label(customer: Customer) -> Text { naming.label(customer, shop.shared_cities) }
+
 pub fn loss(next: Loss) -> Text {
-  match next.city {
-    some(city) => "Loses {city} in {span(next.minutes)}"
+  match next.customer {
+    some(customer) => "Loses {label(customer)} in {span(next.minutes)}"
     none => "Spent in {span(next.minutes)}"
   }
 }

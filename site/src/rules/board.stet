@@ -598,7 +598,7 @@ pub fn Board.ship(edit self, id: Int, customer_id: Int) {
   flowers = @flowers_on(id)
   if not can_reach(flowers, customer) { fail Refusal.below_minimum }
   life = weakest_on_arrival(flowers, customer).life_on_arrival(customer)
-  @depart(id, :shipped(customer.city, life))
+  @depart(id, :shipped(full_label(customer), life))
 }
 
 pub fn Board.discard(edit self, id: Int) {

@@ -5,6 +5,7 @@ import ./part { Minute, Place, Stems }
 
 pub data Bouquet { name: Name, count: Stems }
 
+// `city` has the customer's name too, if they had one when it was written.
 pub type Outcome = shipped(city: Text, life_on_arrival: Life) | discarded
 pub data Departure { at: Minute, outcome: Outcome }
 

@@ -143,7 +143,8 @@ pub fn Model.ship(edit self, id: Int, customer: Customer) {
   }
 
   if least < customer.minimum_days.units * 144_000 { fail Refusal.below_minimum }
-  @holders[at].card.departure = Departure { at: @now, outcome: :shipped(customer.city, least) }
+  sent_to = if customer.name == "" { customer.city } else { "{customer.city} ({customer.name})" }
+  @holders[at].card.departure = Departure { at: @now, outcome: :shipped(sent_to, least) }
 }
 
 pub fn Model.discard(edit self, id: Int) {

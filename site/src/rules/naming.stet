@@ -20,3 +20,28 @@ pub fn full_label(customer: Customer) -> Text {
   name = unicode.trim(customer.name)
   if name.is_empty() { customer.city } else { "{unicode.trim(customer.city)} ({name})" }
 }
+
+// The keys of the cities that have more than one customer.
+pub fn shared_cities(customers: [Customer]) -> Set<Text> {
+  claim every city: Text {
+    result.has(city) == (customers.count(it => city_key(it) == city) > 1)
+  }
+
+  var seen = Set<Text>(), shared = Set<Text>()
+  for at, customer in customers {
+    invariant every city: Text {
+      count = customers[..at].count(it => city_key(it) == city)
+      seen.has(city) == (count > 0) and shared.has(city) == (count > 1)
+    }
+
+    city = city_key(customer)
+    if seen.has(city) { shared.add(city) } else { seen.add(city) }
+  }
+
+  shared
+}
+
+// The city alone will do, unless it's among those that are shared.
+pub fn label(customer: Customer, shared: Set<Text>) -> Text {
+  if shared.has(city_key(customer)) { full_label(customer) } else { customer.city }
+}

@@ -20,7 +20,7 @@ pub data Prospect {
 
 // The next thing that a card stands to lose. That's a customer, or with none left, the last of its
 // life.
-pub data Loss { city: Text?, minutes: Int, minutes_if_cooled: Int }
+pub data Loss { customer: Customer?, minutes: Int, minutes_if_cooled: Int }
 
 pub data Outlook {
   card: Card,
@@ -126,7 +126,7 @@ spec fn is_first_customer_lost(
   customers: [Customer],
 ) -> Bool {
   (any customer in customers {
-    loss.city == customer.city
+    loss.customer == customer
       and is_deadline(loss.minutes, flowers, customer)
       and is_deadline(loss.minutes_if_cooled, if_cooled, customer)
   })
@@ -145,7 +145,7 @@ spec fn is_next_loss(
     next is some(loss) and is_first_customer_lost(loss, flowers, if_cooled, customers)
   } else if every flower in flowers { flower.life > 0 } {
     next is some(loss)
-      and loss.city is none
+      and loss.customer is none
       and is_spent_in(loss.minutes, flowers)
       and is_spent_in(loss.minutes_if_cooled, if_cooled)
   } else {
@@ -162,7 +162,7 @@ fn next_loss(flowers: [Flower], if_cooled: [Flower], customers: [Customer]) -> L
   claim is_next_loss(result, flowers, if_cooled, customers)
 
   losses = customers.filter_map(customer => Loss {
-    city: customer.city,
+    customer,
     minutes: try minutes_to_leave(flowers, customer),
     minutes_if_cooled: try minutes_to_leave(if_cooled, customer),
   })
@@ -177,7 +177,7 @@ fn next_loss(flowers: [Flower], if_cooled: [Flower], customers: [Customer]) -> L
 
   if flowers.any(flower => flower.life == 0) { return none }
   Loss {
-    city: none,
+    customer: none,
     minutes: try minutes_to_wilt(flowers),
     minutes_if_cooled: try minutes_to_wilt(if_cooled),
   }
@@ -218,10 +218,10 @@ pub proof fn cooling_helps(board: Board, card: Card) {
 }
 
 spec fn is_at_least_as_urgent(loss: Loss, other: Loss) -> Bool {
-  if (loss.city is none) == (other.city is none) {
+  if (loss.customer is none) == (other.customer is none) {
     loss.minutes <= other.minutes
   } else {
-    other.city is none
+    other.customer is none
   }
 }
 
@@ -250,5 +250,5 @@ pub fn most_urgent(cards: [Outlook]) -> Outlook? {
 
 fn urgency(card: Outlook) -> (Bool, Int) {
   loss = card.next_loss else panic("a card with nothing to lose isn't urgent")
-  (loss.city is none, loss.minutes)
+  (loss.customer is none, loss.minutes)
 }

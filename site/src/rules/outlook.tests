@@ -1,5 +1,5 @@
 import extra/sortable/moves { Move }
-import ./helpers { small_board }
+import ./helpers { oslo, small_board }
 
 fn urgent_id(board: Board) -> Int? { most_urgent(outlooks(board)).map(first => first.card.id) }
 
@@ -9,7 +9,7 @@ test "the next loss is the customer whose deadline comes first" {
 
   // The roses have 1.6 days to spare for Oslo, which go at 3 a day here and 0.1 in the cooler.
   expect outlooks(board)[0].next_loss
-    == Loss { city: "Oslo", minutes: 768, minutes_if_cooled: 23_040 }
+    == Loss { customer: oslo, minutes: 768, minutes_if_cooled: 23_040 }
 }
 
 test "the most urgent card is the first to lose a customer, and not the one with least life" {
@@ -45,7 +45,7 @@ test "with no customer left, the next loss is the last of a card's life" {
 
   // The tulips have 4 days left, which go at 6 a day here and 0.2 in the cooler.
   expect outlooks(board)[1].next_loss
-    == Loss { city: none, minutes: 960, minutes_if_cooled: 28_800 }
+    == Loss { customer: none, minutes: 960, minutes_if_cooled: 28_800 }
 }
 
 // The halves of a split are exactly alike. By the later time, they have no customer left.

@@ -9,6 +9,7 @@ import ./helpers { oslo, paris, rose, tulip }
 import ./lot { Delivery }
 import ./model { Bundle, Holder, Model }
 import ./part { Place, Stay, Stems }
+import ./reach { Customer }
 
 type Few = Int where 1 <= it <= 300
 
@@ -43,7 +44,9 @@ fn refusal_of(change: fn() fails Refusal) -> Refusal? {
   none
 }
 
-data Pair { board: Board = Board([rose, tulip], [paris, oslo]), model: Model = Model {} }
+const nordlys = Customer { ..oslo, name: "Nordlys" }
+
+data Pair { board: Board = Board([rose, tulip], [paris, nordlys]), model: Model = Model {} }
 
 fn Pair.listed(self, is_rose: Bool) -> Variety {
   @board.varieties[if is_rose { 0 } else { 1 }]
@@ -100,7 +103,7 @@ fn Pair.take_step(edit self, step: Step) {
     }
     :ship(card, is_far) => {
       id = pick(@model, card)
-      customer = if is_far { oslo } else { paris }
+      customer = if is_far { nordlys } else { paris }
       @both(it => it.ship(id, customer.id), it => it.ship(id, customer))
     }
     :discard(card) => {

@@ -55,9 +55,9 @@ pub view Cities(prospects: [Prospect]) {
   <p class="cities">
     for prospect in prospects key prospect.customer.id {
       if prospect.is_open() {
-        <span class="open">{prospect.customer.city}</span>
+        <span class="open">{words.label(prospect.customer)}</span>
       } else {
-        <s><span class="sr-only">"not "</span>{prospect.customer.city}</s>
+        <s><span class="sr-only">"not "</span>{words.label(prospect.customer)}</s>
       }
     }
   </p>

@@ -6,6 +6,7 @@ import ../rules/aging { Celsius, Days, Name }
 import ../rules/board { unsaved }
 import ../rules/reach { Customer, Hours }
 import ../shop
+import ../words
 import ./form_dialog { FormDialog }
 
 const blank = Customer {
@@ -43,14 +44,14 @@ pub view CustomersScreen() {
         if field == "actions" {
           <button
             class="ghost icon"
-            aria-label="Edit {customer.city}"
+            aria-label="Edit {words.label(customer)}"
             on.click={@editing = customer}
           >
             <Icon name={icons.pencil}/>
           </button>
           <button
             class="ghost icon"
-            aria-label="Remove {customer.city}"
+            aria-label="Remove {words.label(customer)}"
             on.click={remove(customer)}
           >
             <Icon name={icons.trash_2}/>
@@ -69,7 +70,11 @@ pub view CustomersScreen() {
 action remove(customer: Customer) {
   skip if running
 
-  if await dialog.confirm("Remove {customer.city}?", accept: "Remove", is_destructive: true) {
+  if await dialog.confirm(
+    "Remove {words.label(customer)}?",
+    accept: "Remove",
+    is_destructive: true,
+  ) {
     shop.change(it => it.remove_customer(customer))
   }
 }
@@ -99,7 +104,7 @@ view CustomerForm(first: Customer, on.close) {
   }
 
   <FormDialog
-    title={if first.id == unsaved { "New customer" } else { first.city }}
+    title={if first.id == unsaved { "New customer" } else { words.label(first) }}
     accept="Save"
     on.accept={save()}
     on.close={on.close()}

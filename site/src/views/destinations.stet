@@ -1,6 +1,7 @@
 // How much of the stock can still reach each customer. Choosing one picks out its cards.
 import ../rules/reach { Customer }
 import ../shop
+import ../words
 
 var chosen_id: Int? = none
 
@@ -22,7 +23,7 @@ view Destination(customer: Customer) {
     aria-pressed={@is_chosen}
     on.click={@chosen_id = if @is_chosen { none } else { customer.id }}
   >
-    <b>{customer.city}</b>
+    <b>{words.label(customer)}</b>
     <small>"{customer.journey_hours} h away, needs {customer.minimum_days} days"</small>
     <span class="share"><span style.width="{@stems * 100 / max(1, @all_stems)}%"></span></span>
     <small class="reach">"{@stems.with_commas()} of {@all_stems.with_commas()} stems can go"</small>

@@ -109,15 +109,15 @@ view Forecast(scale: Scale, flowers: [Flower]) {
   <text class="ends" x={right + 5} y={scale.y(@last.life) + 4.0}>{words.days(@last.life)}</text>
 }
 
-type Mark { x: Int, y: F64, city: Text }
+type Mark { x: Int, y: F64, label: Text }
 
 view Deadlines(scale: Scale, outlook: Outlook) {
   live marks = deadline_marks(scale, outlook)
 
   for i, mark in @marks key i {
-    <circle cx={mark.x} cy={mark.y} r="3.5"><title>{mark.city}</title></circle>
+    <circle cx={mark.x} cy={mark.y} r="3.5"><title>{mark.label}</title></circle>
     if i == 0 or mark.x - @marks[i - 1].x >= label_gap or mark.y - @marks[i - 1].y >= 10.0 {
-      <text class="city" x={mark.x} y={mark.y + 17.0} text-anchor="middle">{mark.city}</text>
+      <text class="city" x={mark.x} y={mark.y + 17.0} text-anchor="middle">{mark.label}</text>
     }
   }
 }
@@ -127,7 +127,7 @@ fn deadline_marks(scale: Scale, outlook: Outlook) -> List<Mark> {
     minutes = try prospect.minutes_to_leave
     if minutes > minutes_ahead { return none }
     life = trend.life_after(outlook.flowers, minutes).life
-    Mark { x: scale.x(minutes), y: scale.y(life), city: prospect.customer.city }
+    Mark { x: scale.x(minutes), y: scale.y(life), label: words.label(prospect.customer) }
   })
 
   marks.sorted_by(mark => mark.x)

@@ -31,7 +31,7 @@ pub view Prospects(outlook: Outlook, on.ship: Customer) {
           if outlook.card.place == :truck {
             <button
               class="small"
-              aria-label="Ship to {prospect.customer.city}"
+              aria-label="Ship to {words.label(prospect.customer)}"
               disabled={not prospect.is_open()}
               on.click={on.ship(prospect.customer)}
             >
