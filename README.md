@@ -49,6 +49,8 @@ Boards are kept in the browser, so save a backup now and then. Clear the log whe
 
 **Customers in one city.** While customers share a city, each is shown as "Oslo (Nordlys)". One who has no name, or is alone in a city, goes by the city. A shipment is logged with the name whenever there is one, and renaming or removing the customer doesn't change that. A customer can't be saved with the same city and name as another. Cities and names are compared without regard to capitals, or to spaces at either end. An older board that has such a pair still opens, and saving either of the two is refused until its city or name differs.
 
+**The chart** leaves out a customer's label if it would run into an earlier one. The dot stays, and pointing at it gives the label.
+
 **Cool first.** Of the cards that have life left and are somewhere warmer than the cooler, the most urgent is the first to lose a customer. Those that have no customer left come last, and a tie goes to the card that's earlier in the board's order.
 
 ## What's proved

@@ -41,6 +41,9 @@ h2, h3 { font-family: var(--font-heading); }
 .tools { display: flex; flex-wrap: wrap; gap: 0.4rem; }
 .welcome { padding: 0.9rem 1rem; border-radius: 1rem; background: var(--leaf-wash); }
 
+/* A customer's label can be one long word, and shows in all of these. */
+.cities, .loss, .advice p, .destination, .family, .toasts, dialog h2 { overflow-wrap: anywhere; }
+
 .form-dialog { width: 36rem; }
 .form-dialog h2 { font-size: 1.4rem; }
 .form-dialog h3 { font-size: 1.1rem; }

@@ -61,3 +61,38 @@ test "a customer has one label everywhere, which has their name if the city is s
   tab = open_with(board_with(Customer { ..oslo, name }, other_city, other_name))
   expect_labels(tab, first, other, logged)
 }
+
+fn expect_to_fit(tab: BrowserTab, selectors: [Str]) {
+  for selector in selectors { expect not tab.overflows_horizontally(css(selector)) }
+}
+
+test "the longest cities and names fit a phone" {
+  set_time_limit(120s)
+  (city, name) = each(
+    ("Gasselternijveenschemond", "Bloemengroothandel Van der Meer en Zonen"),
+    ("W".repeat(24), "W".repeat(40)),
+  )
+  label = "{city} ({name})"
+  tab = open_with(board_with(Customer { ..oslo, city, name }, city, "M".repeat(40)))
+  tab.resize(each(320, 390), 800)
+  expect_to_fit(tab, ["html", ".lot", ".advice", ".destination"])
+
+  tab.click("Make bouquets")
+  for card in ["Rose #101.1", "Tulip #102"] { tab.type("Stems of {card}", "1") }
+  expect_to_fit(tab, ["dialog[open]", ".preview"])
+  for step in ["Cancel", "Customers"] { tab.click(step) }
+  for button in ["Edit {label}", "Remove {label}"] {
+    tab.click(button)
+    expect_to_fit(tab, ["html", "dialog[open]"])
+    tab.click("Cancel")
+  }
+
+  for step in ["Board", "Open Rose #101.1"] { tab.click(step) }
+  (chart, text) = (tab.bounding_box(css("figure svg")), tab.bounding_box(css(".city")))
+  expect chart.x <= text.x and text.x + text.width <= chart.x + chart.width
+  for step in ["Ship to {label}", "Open Rose #101.2"] { tab.click(step) }
+  expect_to_fit(tab, [".card-sheet", ".toast"])
+  tab.press("escape")
+  tab.click("Log")
+  expect_to_fit(tab, ["html", ".ledger"])
+}

@@ -3,7 +3,7 @@
 .destination {
   flex: 1 0 11.5rem;
   display: grid;
-  grid-template-columns: 100%;
+  grid-template: 1fr auto auto auto / 100%;
   gap: 0.1rem;
   padding: 0.4rem 0.7rem;
   border: 1px solid var(--border);

@@ -1,4 +1,5 @@
 // Draws a card's vase life so far, and its next three days if it stays or if it's cooled.
+import unicode
 import ../rules/aging { Life, life_per_day }
 import ../rules/outlook { Outlook, cooled }
 import ../rules/reach { Flower }
@@ -16,8 +17,11 @@ const right = 490
 const top = 10
 const bottom = 170
 
-// The room that a city's name needs beside the one before it.
-const label_gap = 40
+// The room that a customer's label takes. A long one is set to just this much for each letter, so
+// that it fits whatever its letters are.
+const least_label_width = 40
+const letter_width = 6
+const label_height = 10.0
 
 type Scale { minutes_back: Int, top_days: Int }
 
@@ -111,14 +115,48 @@ view Forecast(scale: Scale, flowers: [Flower]) {
 
 type Mark { x: Int, y: F64, label: Text }
 
+fn Mark.label_width(self) -> Int {
+  (unicode.display_width(@label) * letter_width).clamp(least_label_width, right - left)
+}
+
+// A label is centered on its dot, unless that would take it off the plot.
+fn Mark.label_x(self) -> Int {
+  half = @label_width() / 2
+  @x.clamp(left + half, right - half)
+}
+
+fn Mark.crowds(self, other: Mark) -> Bool {
+  (@label_x() - other.label_x()).abs() < (@label_width() + other.label_width()) / 2
+    and (@y - other.y).abs() < label_height
+}
+
+// A label is left out if it would run into an earlier one.
+fn with_room(marks: [Mark]) -> List<Mark> {
+  var kept = List<Mark>()
+  for mark in marks {
+    if not kept.any(earlier => mark.crowds(earlier)) { kept.push(mark) }
+  }
+
+  kept
+}
+
 view Deadlines(scale: Scale, outlook: Outlook) {
   live marks = deadline_marks(scale, outlook)
 
   for i, mark in @marks key i {
     <circle cx={mark.x} cy={mark.y} r="3.5"><title>{mark.label}</title></circle>
-    if i == 0 or mark.x - @marks[i - 1].x >= label_gap or mark.y - @marks[i - 1].y >= 10.0 {
-      <text class="city" x={mark.x} y={mark.y + 17.0} text-anchor="middle">{mark.label}</text>
-    }
+  }
+  for i, mark in with_room(@marks) key i {
+    <text
+      class="city"
+      x={mark.label_x()}
+      y={mark.y + 17.0}
+      text-anchor="middle"
+      textLength={if mark.label_width() > least_label_width { mark.label_width() } else { none }}
+      lengthAdjust="spacingAndGlyphs"
+    >
+      {mark.label}
+    </text>
   }
 }
 

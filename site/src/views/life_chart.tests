@@ -1,8 +1,11 @@
 import test_tabs { css }
 import ../page_helpers { open_with }
+import ../rules/aging { Days }
+import ../rules/board { unsaved }
 import ../rules/card { Bouquet }
-import ../rules/helpers { small_board }
+import ../rules/helpers { oslo, small_board }
 import ../rules/part { Stems }
+import ../rules/reach { Customer }
 
 with test_tabs
 
@@ -40,4 +43,19 @@ test "a bouquet's future follows whichever flower is shortest-lived by then" {
 
   // In the cooler that's still the rose. In bunching, the tulip overtakes it.
   expect tab.texts(css(".ends")) == ["8.7", "4.0"]
+}
+
+test "a label is left out if it would run into an earlier one, and its dot stays" {
+  var board = small_board()
+  board.save_customer(oslo, Customer { ..oslo, name: "Nordlys" })
+  for (name, minimum_days) in [("Fjord", Days.units(85)), ("Aurora", Days.units(81))] {
+    other = Customer { ..oslo, id: unsaved, name, minimum_days }
+    board.save_customer(other, other)
+  }
+
+  // The tulips lose them in 12, 21.6 and 48 hours. The first two dots are 61 units apart.
+  tab = open_with(board)
+  tab.click("Open Tulip #102")
+  expect tab.texts(css(".city")) == ["Oslo (Fjord)", "Oslo (Nordlys)"]
+  expect tab.count(css(".stays circle")) == 3
 }
