@@ -14,7 +14,6 @@ It's a web page with no server, written in Stet. Stet's pages are experimental, 
 The spec doesn't settle these. Each can give a wrong figure or lose work, so please answer them before the board is relied on.
 
 1. **Should the page ask before it charges a jump of the clock?** Today every jump forward is charged, for good. A clock that's wrongly set ten days ahead, or set ten days back and then put right, can leave every card spent, and only a backup undoes that. The page can't tell such a jump from having been closed, and forgiving it unasked could show more life than there is.
-3. **May an old backup bring life back?** Opening one forgets every move and shipment since, so a card that has since stood on the dock is fresh again, and a shipped one is for sale again. The page only asks first. It could instead list the cards that would gain life.
 4. **Should backups have a checksum?** Damage that leaves a consistent board isn't noticed. A changed number of days opens, and so does a bouquet of three flowers whose weakest has been given a retired card's id, which is then judged by the other two. A checksum would catch both, but a file could no longer be mended by hand.
 5. **Is the browser's plain storage safe enough?** By Stet's guide, a browser that's killed can lose a minute of changes, and one of two saves within a few milliseconds can be lost. Each open tab of My board saves once a minute. A sturdier store would need today's boards moved into it.
 
@@ -35,7 +34,7 @@ Boards are kept in the browser, so save a backup now and then. Clear the log whe
 
 **Aging.** A variety has four rates, at 0, 10, 20 and 30 °C, each higher than the last. A rate is the days of vase life that one day uses up. Other temperatures, in whole degrees up to 40, follow straight lines through those. Days left are shown rounded down.
 
-**Life never comes back.** The cooler only slows aging. A new temperature or rate counts from when it's entered. If the device's clock is set back, nothing grows younger, and any jump forward costs life. The exception is opening a backup, which replaces the whole board, and ages it up to now.
+**Life never comes back.** The cooler only slows aging. A new temperature or rate counts from when it's entered. If the device's clock is set back, nothing grows younger, and any jump forward costs life. The exception is opening a backup, which replaces the whole board, and ages it up to now. The page first gives the date and time that the backup was saved, and warns that later moves and shipments are forgotten.
 
 **The log.** Put back is for a card that never really left. So a card in the log, shipped or discarded, ages as if it still stood in its last place. It follows each new temperature there and each new rate of its varieties, and its story shows those stays. The log's time and days on arrival stay as written. If a shipment really returns, receive it as a new lot, with its days lowered. A board or a backup from before this rule opens with the lives that it was saved with, and its logged cards follow their places from the moment of that saving.
 

@@ -62,13 +62,17 @@ fn save(make_change: pure fn(edit Board) fails Refusal) {
 // A board that can't be read is given as it's stored, so that someone can mend it.
 pub fn backup_text() -> Text {
   if @own.is_unreadable and Storage.get(:local, own_key) is some(text) { return text }
-  json.encode(@own.value)
+
+  // The board's clock is the backup's date, and it lags for a moment after the device wakes.
+  json.encode(aged_to(@own.value, wall_clock()))
 }
 
-pub fn replace_own_board(take backup: Board) {
-  backup.advance_to(wall_clock())
-  @own.set(backup)
+fn aged_to(take older: Board, now: Minute) -> Board {
+  older.advance_to(now)
+  older
 }
+
+pub fn replace_own_board(take backup: Board) { @own.set(aged_to(backup, wall_clock())) }
 
 pub fn switch_to(next: Mode) {
   @mode = next

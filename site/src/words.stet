@@ -29,9 +29,10 @@ pub fn span(minutes: Int) -> Text {
   if hours % 24 == 0 { "{hours / 24} d" } else { "{hours / 24} d {hours % 24} h" }
 }
 
-pub fn time(minute: Minute) -> Text {
+pub fn time(minute: Minute, with_year: Bool = false) -> Text {
   moment = Moment.checked_from_ms(minute * 60_000) else panic("every Minute is a Moment")
-  "{locale.moment_date(moment, :month_and_day)}, {locale.moment_time(moment)}"
+  date = locale.moment_date(moment, if with_year { :medium } else { :month_and_day })
+  "{date}, {locale.moment_time(moment)}"
 }
 
 // Use this wherever the page names a customer, since the city alone may not say which.

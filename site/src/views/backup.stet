@@ -5,6 +5,7 @@ import widgets/dialog
 import widgets/toasts
 import ../rules/board { Board }
 import ../shop
+import ../words
 
 pub view BackupButtons() {
   <button class="ghost" on.click={download()}>"Save a backup"</button>
@@ -30,7 +31,10 @@ action restore(file: File) {
     return
   }
 
-  detail = "The backup’s flowers are aged up to now, as if they had stayed where they were."
+  detail = "This backup was saved on {words.time(board.now, with_year: true)}."
+    + " Its flowers are aged up to now, as if they had stayed where they were."
+    + " Later moves and shipments are forgotten, so cards may look fresher than they are,"
+    + " and shipped ones may come back."
   if await dialog.confirm(
     "Replace your board?",
     detail,

@@ -1,5 +1,5 @@
 import json
-import test_tabs { BrowserTab, css, open_tab, wait }
+import test_tabs { BrowserTab, css, open_blank_tab, open_tab, wait }
 import ../page_helpers { days }
 import ../rules/helpers { paris, small_board }
 
@@ -124,4 +124,32 @@ test "an older board keeps its lives, and its log follows the places from when i
 
   for step in ["Log", "Put back Tulip #102.2", "Board"] { tab.click(step) }
   expect days(tab) == ["8.2", "6.0", "7.8"]
+}
+
+test "the question says when the backup was saved, in her time zone, and what it forgets" {
+  (zone, time) = each(("UTC", "9:00 AM"), ("Europe/Amsterdam", "10:00 AM"))
+  tab = open_blank_tab()
+  tab.set_time_zone(zone)
+  tab.visit("/")
+  wait(48h)
+  tab.click("My board")
+  choose(tab, frozen_log)
+  for text in [
+    "Replace your board?",
+    "This backup was saved on Mar 2, 2027, {time}.",
+    "Later moves and shipments are forgotten, so cards may look fresher than they are, and shipped ones may come back.",
+  ] {
+    expect tab.has_text(css("dialog[open]"), text)
+  }
+}
+
+test "a backup that's saved just as the device wakes has the time of its saving" {
+  tab = open_with_roses()
+  tab.store(:local, "board", json.encode(small_board(now: Clock.now().ms() / 60_000 - 1440)))
+  tab.click("Save a backup")
+  wait(2m)
+  choose(tab, tab.downloads()[0].body)
+  expect tab.has_text(css("dialog[open]"), "saved on Mar 1, 2027, 9:00 AM.")
+  tab.click("Replace it")
+  expect days(tab) == ["8.5", "8.9"]
 }
