@@ -100,3 +100,16 @@ test "a practice board that can't be worked with gives way to the sample" {
   tab.reload()
   expect days(tab).size == 11
 }
+
+fn clock(tab: BrowserTab) -> List<Text> { tab.texts(css(".clock time")) }
+
+test "the clock shows the present time after a reload with a board that can't be read" {
+  tab = open_own_board()
+  tab.store(:local, "board", "nonsense")
+  tab.reload()
+  expect clock(tab) == ["Mar 1, 9:00 AM"]
+  wait(2m)
+  expect clock(tab) == ["Mar 1, 9:02 AM"]
+  tab.click("Save a backup")
+  expect tab.downloads()[0].text() == "nonsense" and tab.stored(:local, "board") == "nonsense"
+}
