@@ -113,3 +113,26 @@ test "the clock shows the present time after a reload with a board that can't be
   tab.click("Save a backup")
   expect tab.downloads()[0].text() == "nonsense" and tab.stored(:local, "board") == "nonsense"
 }
+
+test "whatever is stored, and however she comes to it, My board shows the present" {
+  tab = open_own_board()
+  sound = tab.stored(:local, "board") else ""
+  (kept, is_damaged) = each<(Text?, Bool)>(
+    (some(sound), false),
+    (none, false),
+    (some("nonsense"), true),
+    (some(sound.replace(`"card":1,`, `"card":9,`)), true),
+  )
+  tab.store(:local, "board", kept)
+  (is_reloaded, has_practiced) = (each(false, true), each(false, true))
+  if is_reloaded { tab.reload() }
+  if has_practiced { tab.click("Practice") }
+  wait(10m + 5s)
+  if has_practiced { tab.click("My board") }
+  expect clock(tab) == ["Mar 1, 9:10 AM"]
+
+  // An open page goes on showing the last board that it could read, and that has to age too.
+  has_cards = if is_damaged { not is_reloaded } else { kept is not none }
+  expect days(tab) == if has_cards { ["8.9", "9.9"] } else { [] }
+  if is_damaged { expect tab.stored(:local, "board") == kept }
+}
