@@ -40,7 +40,7 @@ Boards are kept in the browser, so save a backup now and then. Clear the log whe
 
 **Splits.** The parts of a lot keep its history, and add up to its stems, counting those that are in bouquets or have left.
 
-**Damaged boards.** A backup is turned down if its lots and cards don't match, an id is used twice or is out of range, a card that's on the board doesn't age at its place's rate, a lot's variety differs from the listed one, or a part is thousands of years old. The same damage makes a board that's kept in the browser unreadable. Until her next change writes over it, Save a backup gives that board just as it's stored, so that it can be mended. An unreadable practice board gives way to the sample.
+**Damaged boards.** A backup is turned down if its lots and cards don't match, an id is used twice or is out of range, a card that's on the board doesn't age at its place's rate, a lot's variety differs from the listed one, or a part is thousands of years old. The same damage makes a board that's kept in the browser unreadable. Until her next change writes over it, Save a backup gives that board just as it's stored, so that it can be mended. Meanwhile the clock shows the present time. An unreadable practice board gives way to the sample.
 
 **Changes that come too late.** Saving or removing a customer or a variety is refused if another tab has changed it since it was opened, and a form keeps what was typed. Undo is refused if its card has changed since it left.
 

@@ -29,7 +29,11 @@ live last_mode = storage.slot("mode", Mode.practice)
 pub var mode = @last_mode.value
 pub var is_running = false
 
-pub live board = if @mode == :own { @own.value } else { @practice.value }
+// A board that can't be read mustn't be saved over, so what's shown for it is aged without saving.
+var last_tick = wall_clock()
+live own_board = if @own.is_unreadable { aged_to(@own.value, @last_tick) } else { @own.value }
+
+pub live board = if @mode == :own { @own_board } else { @practice.value }
 pub live is_unreadable = @mode == :own and @own.is_unreadable
 pub live cards = outlook.outlooks(@board)
 pub live loose_cards = @cards.filter(it => it.card.bouquet is none)
@@ -95,6 +99,7 @@ task follow_wall_clock {
 
   loop {
     now = wall_clock()
+    @last_tick = now
     if now != @own.value.now and not @is_unreadable { @own.change(it => it.advance_to(now)) }
     await sleep(5s)
   }
