@@ -136,3 +136,13 @@ test "whatever is stored, and however she comes to it, My board shows the presen
   expect days(tab) == if has_cards { ["8.9", "9.9"] } else { [] }
   if is_damaged { expect tab.stored(:local, "board") == kept }
 }
+
+const end_of_9999 = 4_223_371_679
+
+test "the practice clock stays at the last minute of 9999" {
+  tab = open_with(small_board(now: end_of_9999))
+  tab.click("+1 hour")
+  tab.click("Let time run")
+  wait(2s)
+  expect clock(tab) == ["Dec 31, 11:59 PM"] and days(tab) == ["9.0", "10.0"]
+}
