@@ -6,7 +6,7 @@ import ./rules/board { Board }
 import ./rules/card { Refusal }
 import ./rules/naming
 import ./rules/outlook
-import ./rules/part { Minute }
+import ./rules/part { Minute, minute_after }
 import ./rules/sample
 
 // The exporter's own board follows the real clock. The practice board's only moves when it's told
@@ -86,7 +86,9 @@ pub fn switch_to(next: Mode) {
 
 pub fn toggle_running() { @is_running = not @is_running }
 
-pub fn skip_ahead(minutes: Int) { @practice.change(it => it.advance_to(it.now + minutes)) }
+pub fn skip_ahead(minutes: Size) {
+  @practice.change(it => it.advance_to(minute_after(it.now, minutes)))
+}
 
 pub fn reset_practice() {
   @is_running = false

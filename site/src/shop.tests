@@ -1,4 +1,4 @@
-import test_tabs { BrowserTab, css, open_tab, wait }
+import test_tabs { BrowserTab, css, open_blank_tab, open_tab, wait }
 import ./page_helpers { days, open_with, titles_in }
 import ./rules/helpers { small_board }
 
@@ -145,4 +145,19 @@ test "the practice clock stays at the last minute of 9999" {
   tab.click("Let time run")
   wait(2s)
   expect clock(tab) == ["Dec 31, 11:59 PM"] and days(tab) == ["9.0", "10.0"]
+}
+
+test "the practice clock runs up to its last minute, and charges only the minutes that were left" {
+  tab = open_blank_tab()
+  (zone, time) = each(("UTC", "Dec 31, 11:59 PM"), ("Europe/Amsterdam", "Jan 1, 12:59 AM"))
+  tab.set_time_zone(zone)
+  tab.visit("/")
+  minutes_left = each(1, 14, 59)
+  tab.store(:local, "practice", json.encode(small_board(now: end_of_9999 - minutes_left)))
+  tab.click(each("+1 hour", "Let time run"))
+  wait(2s)
+  tab.reload()
+  expect clock(tab) == [time]
+  tab.click("Open Tulip #102")
+  expect tab.texts(css(".stay p")) == ["{minutes_left} min at intake at 10 °C"]
 }

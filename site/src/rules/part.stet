@@ -13,6 +13,16 @@ pub table Place | label: Str | whereabouts: Str {
 // A time, in minutes since 1970 began, up to the end of the year 9999.
 pub type Minute = Int where 0 <= it < 4_223_371_680
 
+const last_minute = 4_223_371_679
+
+// The calendar ends, so a clock that's moved on stops at its last minute.
+pub fn minute_after(now: Minute, minutes: Size) -> Minute {
+  claim never panics
+  claim if now + minutes <= last_minute { result == now + minutes } else { result == last_minute }
+
+  now + minutes
+}
+
 // A stay records its own pace, so a later change to a temperature or a rate can't alter the past.
 pub data Climate { place: Place, celsius: Celsius, pace: Pace }
 pub data Stay { climate: Climate, since: Minute, minutes: Size = 0 }

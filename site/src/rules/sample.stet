@@ -3,7 +3,7 @@ import ./aging { Color, Curve, Days, Rate, Shape, Variety }
 import ./board { Board }
 import ./card { Bouquet }
 import ./lot { Delivery }
-import ./part { Minute, Place, Stems }
+import ./part { Minute, Place, Stems, minute_after }
 import ./reach { Customer }
 
 const rose = variety(1, "Naomi rose", :rose, :red, 11.0, [0.10, 0.36, 1.00, 2.90])
@@ -92,4 +92,6 @@ fn bring(edit board: Board, kind: Variety, grower: Str, stems: Stems, place: Pla
   id
 }
 
-fn pass_hours(edit board: Board, hours: Int) { board.advance_to(board.now + hours * 60) }
+fn pass_hours(edit board: Board, hours: Int) {
+  board.advance_to(minute_after(board.now, hours * 60))
+}
