@@ -38,6 +38,8 @@ Boards are kept in the browser, so save a backup now and then. Clear the log whe
 
 **The log.** Put back is for a card that never really left. So a card in the log, shipped or discarded, ages as if it still stood in its last place. It follows each new temperature there and each new rate of its varieties, and its story shows those stays. The log's time and days on arrival stay as written. If a shipment really returns, receive it as a new lot, with its days lowered. A board or a backup from before this rule opens with the lives that it was saved with, and its logged cards follow their places from the moment of that saving.
 
+**The practice clock** stops at the last minute of the year 9999, in UTC.
+
 **Splits.** The parts of a lot keep its history, and add up to its stems, counting those that are in bouquets or have left.
 
 **Damaged boards.** A backup is turned down if its lots and cards don't match, an id is used twice or is out of range, a card that's on the board doesn't age at its place's rate, a lot's variety differs from the listed one, or a part is thousands of years old. The same damage makes a board that's kept in the browser unreadable. Until her next change writes over it, Save a backup gives that board just as it's stored, so that it can be mended. Meanwhile the clock shows the present time. An unreadable practice board gives way to the sample.
@@ -64,6 +66,7 @@ The rules are in site/src/rules, and the claims on a whole board are at the top 
 - Reading a board changes no life, no time that's been spent anywhere, and nothing in the log's entries.
 - A lot's rates are those that Varieties lists, unless its variety has been removed. That's so of a board that has just been read, and every change keeps it so.
 - When a board's clock goes forward, each part loses exactly those minutes at its rate, down to no life, and only its current stay grows. Setting the clock back changes no part.
+- Adding minutes to the practice clock never panics, and gives the later time, or else the last minute of 9999.
 - Nothing else changes any stem's life, or where it has spent its time, and no two parts trade theirs. That covers splitting, bunching and taking apart, and any method that's added to Board later. A new lot starts with the days that were entered.
 
 **Stems and cards**

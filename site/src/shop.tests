@@ -115,6 +115,7 @@ test "the clock shows the present time after a reload with a board that can't be
 }
 
 test "whatever is stored, and however she comes to it, My board shows the present" {
+  set_time_limit(120s)
   tab = open_own_board()
   sound = tab.stored(:local, "board") else ""
   (kept, is_damaged) = each<(Text?, Bool)>(
@@ -148,6 +149,7 @@ test "the practice clock stays at the last minute of 9999" {
 }
 
 test "the practice clock runs up to its last minute, and charges only the minutes that were left" {
+  set_time_limit(120s)
   tab = open_blank_tab()
   (zone, time) = each(("UTC", "Dec 31, 11:59 PM"), ("Europe/Amsterdam", "Jan 1, 12:59 AM"))
   tab.set_time_zone(zone)

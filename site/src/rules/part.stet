@@ -20,7 +20,7 @@ pub fn minute_after(now: Minute, minutes: Size) -> Minute {
   claim never panics
   claim if now + minutes <= last_minute { result == now + minutes } else { result == last_minute }
 
-  now + minutes
+  min(now + minutes, last_minute)
 }
 
 // A stay records its own pace, so a later change to a temperature or a rate can't alter the past.
