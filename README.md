@@ -9,21 +9,13 @@ It's a web page with no server, written in Stet. Stet's pages are experimental, 
     stet prove          # proves the claims
     stet release        # writes the site to site/dist
 
-## Questions for the owner
-
-The spec doesn't settle these. Each can give a wrong figure or lose work, so please answer them before the board is relied on.
-
-1. **Should the page ask before it charges a jump of the clock?** Today every jump forward is charged, for good. A clock that's wrongly set ten days ahead, or set ten days back and then put right, can leave every card spent, and only a backup undoes that. The page can't tell such a jump from having been closed, and forgiving it unasked could show more life than there is.
-4. **Should backups have a checksum?** Damage that leaves a consistent board isn't noticed. A changed number of days opens, and so does a bouquet of three flowers whose weakest has been given a retired card's id, which is then judged by the other two. A checksum would catch both, but a file could no longer be mended by hand.
-5. **Is the browser's plain storage safe enough?** By Stet's guide, a browser that's killed can lose a minute of changes, and one of two saves within a few milliseconds can be lost. Each open tab of My board saves once a minute. A sturdier store would need today's boards moved into it.
-
 ## Using it
 
 The page opens on a **Practice** board. Press **Let time run** to pass an hour each second, and see what the dock does to the tulips. **My board** is a separate one that follows the real clock, even while the page is closed.
 
 - Drag a card to another place, and type each place's temperature above it.
 - Click a card for its chart, its deadlines and its history, or to split or discard it. Once it's in the truck, you can ship it from there.
-- Click a city to pick out the cards that can reach it.
+- Click a customer, above the places, to pick out the cards that can reach them.
 - **Make bouquets** mixes stems from several cards, and shows beforehand where they could go.
 - Put in your own **Customers** and **Varieties**. Those that it starts with are made up, and so are their rates.
 - The **Log** lists what has left, and can put a card back.
@@ -53,6 +45,16 @@ Boards are kept in the browser, so save a backup now and then. Clear the log whe
 **The chart** leaves out a customer's label if it would run into an earlier one. The dot stays, and pointing at it gives the label.
 
 **Cool first.** Of the cards that have life left and are somewhere warmer than the cooler, the most urgent is the first to lose a customer. Those that have no customer left come last, and a tie goes to the card that's earlier in the board's order.
+
+## Limits
+
+The owner has chosen to live with these.
+
+- **Every forward jump of the clock is charged, for good,** since too little life is better than too much. A clock that's wrongly set ten days ahead, or set back and then put right, can leave every card spent, and only a backup undoes that.
+- **An old backup may replace the board.** Its cards may look fresher than they are, and shipped ones may come back.
+- **Backups have no checksum.** So a file can be mended by hand, but damage that leaves a consistent board, such as a changed number of days, isn't noticed.
+- **Boards are in the browser's plain storage.** By Stet's guide, a browser that's killed can lose a minute of changes, and one of two saves within a few milliseconds can be lost. Each open tab of My board saves once a minute.
+- **Stems are typed without thousands separators,** as 1200.
 
 ## What's proved
 
@@ -98,6 +100,7 @@ The rules are in site/src/rules, and the claims on a whole board are at the top 
 
 - Saving or removing one succeeds exactly when it's new, or is still as she saw it, and a customer that's saved has no other's city and name. All the others stay, and nothing else changes either list.
 - If no two customers have the same city and name, no change makes it so.
+- A city counts as shared exactly when two or more customers are in it.
 
 **Backups**
 
@@ -110,10 +113,11 @@ Each board that's read from the browser or a backup is checked for the damage th
 ## What's only tested
 
 - The rates between the four that are entered.
+- That capitals and outer spaces don't count in a city or a name, how a customer's label is worded, and that the page shows it everywhere and fits it on a phone.
 - The number of bouquets on each half of a split, where a new card goes in the board's order, and the order of customers.
-- That the page passes the rules the right card, figures and time, and otherwise replaces a board only on Start over. That includes the clocks, saving, two tabs at once, and that bouquets take just what their form shows.
-- That a board reads back from its JSON, including one that the first release saved.
-- What the page draws, including its rounding, totals and chart, the cost of each stay, and the cards that a city picks out. Page tests compare those with answers that were worked out by hand.
+- That the page passes the rules the right card, figures and time, and otherwise replaces a board only on Start over. That includes the clocks, a backup's date, saving, two tabs at once, and that bouquets take just what their form shows.
+- That a board reads back from its JSON, including one that the first release saved, one whose log kept its old rates, and one with the same customer twice.
+- What the page draws, including its rounding, totals and chart, the cost of each stay, and the cards that a customer's button picks out. Page tests compare those with answers that were worked out by hand.
 
 Generated sequences also compare the board with a plain model (sequences.tests and model.tests). They receive, move, reorder, split, bunch, take apart, ship, discard, put back, clear the log, change temperatures and rates, and set the clock both ways. After each step, the two must agree on any refusal, and on every card, stem, life and stay.
 
