@@ -144,3 +144,15 @@ test "a customer isn't their own double, and one without a name goes by the city
     expect tab.texts(css("#card-{card} .open")) == ["Paris", "Paris (Fleurs)", "Oslo"]
   }
 }
+
+test "two tabs that fill in the same customer at once add just one" {
+  tabs = [open_with(small_board()), open_tab("/")]
+  for tab in tabs {
+    for step in ["Customers", "Add a customer"] { tab.click(step) }
+    tab.type("City", "Lima")
+  }
+
+  for tab in tabs { tab.click("Save") }
+  expect tabs[0].texts(css("tbody td:first-child")) == ["Paris", "Oslo", "Lima"]
+  expect tabs[1].is_visible("There is already a customer with that city and name.")
+}
