@@ -539,6 +539,9 @@ pub fn Board.save_customer(edit self, was: Customer, customer: Customer) {
 
   @customers.retain(other => other.id != id)
   @customers.push(Customer { ..customer, id })
+
+  // Sorting keeps the ids distinct, but the search doesn't find that without this step.
+  prove @customers.all_distinct(other => other.id)
   @customers.sort_by(other => (other.journey_hours, other.id))
 }
 
@@ -666,6 +669,7 @@ pub fn Board.clear_log(edit self) {
   prove every card in @cards {
     count_parts(@lots, card.id) == count_parts(old @lots, card.id)
   } by {
+    // A lot that's dropped had no part on any card that stays.
     held_lots_have_every_part(old @lots, @cards, card.id)
   }
 }

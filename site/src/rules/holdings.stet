@@ -121,10 +121,6 @@ pub proof fn stay_settled(
       all_age_in(after, from, place, temperatures) and all_age_in(after, to, place, temperatures)
     }
   }
-
-  if count_parts(before, to) == 0 {
-    prove every lot in before { parts_on(lot, to) == 0 }
-  }
 }
 
 pub spec fn keeps_past(after: [Lot], before: [Lot]) -> Bool {
@@ -228,7 +224,6 @@ proof fn is_only_part(lots: [Lot], at: Size, index: Size) {
 
   // This lot accounts for the card's one part, which leaves none for the others.
   prove parts_on(lots[at], id) == 1
-  prove every lot in lots.without(at) { parts_on(lot, id) == 0 }
 }
 
 pub proof fn only_part_has_every_stem(lots: [Lot], id: Int) {
