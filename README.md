@@ -1,6 +1,6 @@
 # Flower Freshness Board
 
-A board for a cut-flower exporter. Each of its five places uses up a lot's vase life at its own rate. Every card shows the days that it has left and the customers that it can still reach, and the board says which card to cool first.
+A board for a cut-flower exporter. Each of its five places uses up a lot's vase life at its own rate. Every card shows the days that it has left and the customers that it can still reach, and the board says which card to cool first. Orders keep cards for a customer, so that no stem is promised twice.
 
 It's a web page with no server, written in Stet. Stet's pages are experimental, and this one has only been tried in Chromium.
 
@@ -17,6 +17,7 @@ The page opens on a **Practice** board. Press **Let time run** to pass an hour e
 - Click a card for its chart, its deadlines and its history, or to split or discard it. Once it's in the truck, you can ship it from there.
 - Click a customer, above the places, to pick out the cards that can reach them.
 - **Make bouquets** mixes stems from several cards, and shows beforehand where they could go.
+- Take **Orders**, and **Fill**, **Load** and **Ship** each one. A card's sheet can also reserve it or free it.
 - Put in your own **Customers** and **Varieties**. Those that it starts with are made up, and so are their rates.
 - The **Log** lists what has left, and can put a card back.
 
@@ -34,17 +35,39 @@ Boards are kept in the browser, so save a backup now and then. Clear the log whe
 
 **Splits.** The parts of a lot keep its history, and add up to its stems, counting those that are in bouquets or have left.
 
-**Damaged boards.** A backup is turned down if its lots and cards don't match, an id is used twice or is out of range, a card that's on the board doesn't age at its place's rate, a lot's variety differs from the listed one, or a part is thousands of years old. The same damage makes a board that's kept in the browser unreadable. Until her next change writes over it, Save a backup gives that board just as it's stored, so that it can be mended. Meanwhile the clock shows the present time. An unreadable practice board gives way to the sample.
+**Damaged boards.** A backup is turned down if its lots and cards don't match, an id is used twice or is out of range, a card that's on the board doesn't age at its place's rate, a lot's variety differs from the listed one, or a part is thousands of years old. So is one in which a stem is reserved twice, a card is reserved in the log or for no order, or an order holds too much or the wrong product, or asks for a customer or a variety that isn't listed. The same damage makes a board that's kept in the browser unreadable. Until her next change writes over it, Save a backup gives that board just as it's stored, so that it can be mended. Meanwhile the clock shows the present time. An unreadable practice board gives way to the sample.
 
-**Changes that come too late.** Saving or removing a customer or a variety is refused if another tab has changed it since it was opened, and a form keeps what was typed. Undo is refused if its card has changed since it left.
+**Changes that come too late.** Saving or removing a customer or a variety is refused if another tab has changed it since it was opened, and a form keeps what was typed. So is saving, cancelling or shipping an order, which has also changed if it holds other cards or another amount. Moving its cards doesn't count. Undo is refused if its card has changed since it left.
 
 **Customers.** A card can reach a customer if every flower on it has at least their minimum after the journey, which has its own length and temperature. So a bouquet is judged by the flower that's shortest-lived on arrival. Time in the Truck column is waiting, and the journey begins at Ship.
 
 **Customers in one city.** While customers share a city, each is shown as "Oslo (Nordlys)". One who has no name, or is alone in a city, goes by the city. A shipment is logged with the name whenever there is one, and renaming or removing the customer doesn't change that. A customer can't be saved with the same city and name as another. Cities and names are compared without regard to capitals, or to spaces at either end. An older board that has such a pair still opens, and saving either of the two is refused until its city or name differs.
 
-**The chart** leaves out a customer's label if it would run into an earlier one. The dot stays, and pointing at it gives the label.
+**The chart** joins each dot to a number above the plot, and a key below it gives each number's customer and deadline. If there are more than 20 dots, neighbors share a number.
 
-**Cool first.** Of the cards that have life left and are somewhere warmer than the cooler, the most urgent is the first to lose a customer. Those that have no customer left come last, and a tie goes to the card that's earlier in the board's order.
+**Cool first** picks the reserved card with the shortest "Cool within", and names its order. Without one, it looks at the cards that have life left, are somewhere warmer than the cooler and aren't on course. The most urgent of those is the first to lose a customer, and those that have no customer left come last. Either way, a tie goes to the card that's earlier in the board's order.
+
+### Orders
+
+Three rules must always hold:
+
+- No stem is reserved twice, and an order never holds more than its quantity, or the wrong product.
+- An order ships whole or not at all, and every flower in it arrives with the customer's minimum.
+- Every board and backup from before there were orders still opens, with none.
+
+**An order** has a customer, a quantity up to 1,000,000, a time to leave and one product. That's loose stems of a variety, or bouquets of a name, whatever its capitals and outer spaces. Orders are numbered from 1, and listed by time and then number. A board never reuses a number, but a backup brings its own numbering with it. From the minute after its time, an order is "Late", and is judged as leaving now. Its time can be changed, even to one that has passed, and so can its quantity, but not to less than it holds. Cancelling it asks first, and frees its cards.
+
+**A reserved card** shows its order, its customer and one of three states, in place of its cities and next loss.
+
+- "On course": it can wait where it is until the order leaves, and still reach the customer.
+- "Cool within 7 h 26 min": it can't, but waiting in the cooler would do, if it's moved by that minute. From a day up, this is rounded down to the hour.
+- "Won't make it": neither would do. It stays reserved, and counts toward the order, until she frees it or presses Fill.
+
+**Fill** frees the order's cards that won't make it. Then it reserves free cards of the product, first those that would be on course and then those that need cooling. In each group the fewest days left go first, unrounded, and a tie goes to the card that's earlier in the board's order. It splits off just what's needed from the last card, keeps what it finds if that's too little, and moves nothing. A card's sheet can free it, or reserve it for any short order whose Fill could use it, with the same split.
+
+**Reserved cards** move and age as usual, and both halves of a split stay reserved. Bunching one, taking it apart or shipping it alone is refused, naming the order. So is removing a customer or a variety that an order asks for. Discarding frees a card, and whatever comes back from the log is free. A customer's button doesn't count or pick out cards that are reserved for someone else.
+
+**Load** moves all of an order's cards to the truck. **Ship,** early or late, is refused with the reason unless the order is full, and every card is in the truck and can reach the customer now. Otherwise it asks, since there's no Undo, and checks again after the answer. It logs each card with the order's number, and removes the order.
 
 ## Limits
 
