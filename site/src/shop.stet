@@ -45,7 +45,7 @@ fn wall_clock() -> Minute { Clock.now().ms() / 60_000 }
 // Saves a change. If the rules refuse it, this says why and returns false.
 pub fn change(make_change: pure fn(edit Board) fails Refusal) -> ignorable Bool {
   save(make_change) catch refusal {
-    toasts.show(refusal.message, kind: :error)
+    toasts.show(refusal.message(), kind: :error)
     return false
   }
 

@@ -14,11 +14,14 @@ import ./lot {
   is_on_card, shares_divide_evenly,
 }
 import ./naming { are_namesakes, full_label, has_no_namesakes }
+import ./order { Order, Product, have_sound_numbers }
 import ./part { Minute, Part, Place, Stems }
 import ./reach {
   Customer, Flower, are_fit_after, can_reach, is_fit_after, left_on_arrival, weakest_on_arrival,
 }
 import ./saved { SavedBoard }
+
+part ordering
 
 // The id of a customer or a variety that isn't on a board yet.
 pub const unsaved = 0
@@ -30,8 +33,10 @@ pub type Board {
   pub readonly customers: List<Customer>,
   pub readonly lots: List<Lot> = [],
   pub readonly cards: List<Card> = [],
+  pub readonly orders: List<Order> = [],
   last_card_id: Int = 0,
   last_lot_number: Int = 100,
+  last_order_number: Int = 0,
 }
   // A saved board or a backup that breaks one of these can't be opened. First, no id is used twice,
   // and the next that's given out is new.
@@ -40,6 +45,9 @@ pub type Board {
   claim @lots.all_distinct(lot => lot.number)
   claim every lot in @lots { lot.number <= @last_lot_number }
   claim have_sound_ids(@cards, @lots, @last_card_id)
+  claim have_sound_numbers(@orders, @last_order_number)
+  // An order's customer and its variety stay listed.
+  claim every order in @orders { order.is_listed(@customers, @varieties) }
   // Every card has its stems, and every lot has a card.
   claim are_filled(@cards, @lots)
   claim every lot in @lots { is_held(lot, @cards) }
@@ -59,6 +67,9 @@ pub type Board {
   claim every pub method except [set_celsius] { @temperatures == old @temperatures }
   claim every pub method except [save_customer, remove_customer] { @customers == old @customers }
   claim every pub method except [save_variety, remove_variety] { @varieties == old @varieties }
+  claim every pub method except [place_order, save_order, cancel_order] { @orders == old @orders }
+  // Only a new order moves the numbering on, and nothing sets it back.
+  claim every pub method except [place_order] { @last_order_number == old @last_order_number }
   // She can't enter two customers with the same city and name, though an older board may have them.
   claim every pub method {
     if has_no_namesakes(old @customers) { has_no_namesakes(@customers) }
@@ -98,8 +109,10 @@ fn Board.to_saved(self) -> SavedBoard {
     customers: @customers,
     lots: @lots,
     cards: @cards,
+    orders: @orders,
     last_card_id: @last_card_id,
     last_lot_number: @last_lot_number,
+    last_order_number: @last_order_number,
   }
 }
 
@@ -112,11 +125,24 @@ fn Board.from_saved(take value: SavedBoard) -> Board? {
     customers,
     lots,
     cards,
+    orders,
     last_card_id,
     last_lot_number,
+    last_order_number,
   } = take value
 
-  Board { now, temperatures, varieties, customers, lots, cards, last_card_id, last_lot_number }
+  Board {
+    now,
+    temperatures,
+    varieties,
+    customers,
+    lots,
+    cards,
+    orders,
+    last_card_id,
+    last_lot_number,
+    last_order_number,
+  }
 }
 
 // The test of a saved board never turns down one that the page made.
@@ -166,6 +192,8 @@ fn Board.is_within_limits(self) -> Bool {
   ids.all(id => unsaved < id <= highest_id)
     and @last_card_id <= highest_id
     and @last_lot_number <= highest_id
+    and 0 <= @last_order_number <= highest_id
+    and @orders.all(order => order.number > 0)
     and @lots.all(lot => lot.parts.all(part => fits_the_calendar(part)))
 }
 
@@ -501,12 +529,17 @@ pub fn Board.save_variety(edit self, was: Variety, variety: Variety) {
 
 // Lots have their own copy of a variety, and go on aging by it.
 pub fn Board.remove_variety(edit self, was: Variety) {
-  claim succeeds == (old @varieties).has(was)
+  spec is_ordered = any order in old @orders { order.product == :stems(was.id) }
+  claim succeeds == ((old @varieties).has(was) and not is_ordered)
   claim every other: Variety {
-    @varieties.has(other) == (other != was and (old @varieties).has(other))
+    fails or @varieties.has(other) == (other != was and (old @varieties).has(other))
   }
 
   if not @varieties.has(was) { fail Refusal.variety_changed }
+  if @orders.first_where(order => order.product == :stems(was.id)) is some(order) {
+    fail Refusal.variety_ordered(order.number)
+  }
+
   @varieties.retain(variety => variety.id != was.id)
 }
 
@@ -546,12 +579,17 @@ pub fn Board.save_customer(edit self, was: Customer, customer: Customer) {
 }
 
 pub fn Board.remove_customer(edit self, was: Customer) {
-  claim succeeds == (old @customers).has(was)
+  spec is_ordered = any order in old @orders { order.customer_id == was.id }
+  claim succeeds == ((old @customers).has(was) and not is_ordered)
   claim every other: Customer {
-    @customers.has(other) == (other != was and (old @customers).has(other))
+    fails or @customers.has(other) == (other != was and (old @customers).has(other))
   }
 
   if not @customers.has(was) { fail Refusal.customer_changed }
+  if @orders.first_where(order => order.customer_id == was.id) is some(order) {
+    fail Refusal.customer_ordered(order.number)
+  }
+
   @customers.retain(customer => customer.id != was.id)
 }
 

@@ -17,16 +17,39 @@ pub Outcome is Json
 pub Departure is Json
 pub Card is Json
 
-pub table Refusal  | message: Str {
-  card_gone        | "That card is no longer on the board."
-  card_changed     | "That can’t be undone, since the card has changed."
-  customer_gone    | "That customer has been removed."
-  customer_changed | "That customer has been changed or removed meanwhile. Open it again."
-  customer_exists  | "There is already a customer with that city and name."
-  variety_changed  | "That variety has been changed or removed meanwhile. Open it again."
-  not_loaded       | "Load the card onto the truck first."
-  below_minimum    | "It would arrive below the customer’s minimum."
-  nothing_left     | "A split has to leave something on each card."
-  not_mixed        | "Choose at least two cards of loose stems."
-  too_few_stems    | "There aren’t enough stems for that many bouquets."
+pub type Refusal =
+  | card_gone
+  | card_changed
+  | customer_gone
+  | customer_changed
+  | customer_exists
+  | customer_ordered(order: Int)
+  | variety_gone
+  | variety_changed
+  | variety_ordered(order: Int)
+  | order_changed
+  | not_loaded
+  | below_minimum
+  | nothing_left
+  | not_mixed
+  | too_few_stems
+
+pub fn Refusal.message(self) -> Text {
+  match self {
+    :card_gone => "That card is no longer on the board."
+    :card_changed => "That can’t be undone, since the card has changed."
+    :customer_gone => "That customer has been removed."
+    :customer_changed => "That customer has been changed or removed meanwhile. Open it again."
+    :customer_exists => "There is already a customer with that city and name."
+    :customer_ordered(order) => "That customer can’t be removed, since order {order} is for them."
+    :variety_gone => "That variety has been removed."
+    :variety_changed => "That variety has been changed or removed meanwhile. Open it again."
+    :variety_ordered(order) => "That variety can’t be removed, since order {order} asks for it."
+    :order_changed => "That order has been changed or removed meanwhile. Open it again."
+    :not_loaded => "Load the card onto the truck first."
+    :below_minimum => "It would arrive below the customer’s minimum."
+    :nothing_left => "A split has to leave something on each card."
+    :not_mixed => "Choose at least two cards of loose stems."
+    :too_few_stems => "There aren’t enough stems for that many bouquets."
+  }
 }

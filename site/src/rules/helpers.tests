@@ -3,7 +3,8 @@
 import ./aging { Curve, Variety }
 import ./board { Board }
 import ./lot { Delivery }
-import ./part { Minute }
+import ./order { Order }
+import ./part { Minute, Stems }
 import ./reach { Customer }
 
 pub const rose = Variety {
@@ -61,4 +62,19 @@ pub fn small_board(now: Minute = 0) -> Board {
 // The life of each flower on a card, in hundredths of a day.
 pub fn lives(board: Board, card_id: Int) -> List<Int> {
   board.flowers_on(card_id).map(flower => flower.life / 14_400)
+}
+
+// Orders loose stems, to leave some hours from now, and returns the order's number.
+pub fn order_stems(
+  edit board: Board,
+  quantity: Stems,
+  variety: Variety,
+  customer: Customer,
+  hours: Int,
+) -> Int {
+  board.place_order(customer.id, :stems(variety.id), quantity, board.now + hours * 60)
+}
+
+pub fn order_numbered(board: Board, number: Int) -> Order {
+  board.orders.first_where(order => order.number == number) else panic("there's no such order")
 }

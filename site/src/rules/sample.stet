@@ -51,7 +51,7 @@ pub fn practice_board(now: Minute) -> Board {
     play_earlier_days(edit board)
     play_today(edit board)
   } catch refusal {
-    panic("{refusal.message}")
+    panic("{refusal.message()}")
   }
 
   board

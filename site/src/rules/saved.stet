@@ -4,6 +4,7 @@ import ./aging { Celsius, Variety }
 import ./card { Card }
 import ./holdings { are_filled, are_settled, count_parts, have_sound_ids, is_held }
 import ./lot { Lot, ages_in, climate_for, divides_evenly }
+import ./order { Order, have_sound_numbers }
 import ./part { Minute }
 import ./reach { Customer }
 
@@ -14,8 +15,10 @@ pub data SavedBoard {
   customers: List<Customer>,
   lots: List<Lot> = [],
   cards: List<Card> = [],
+  orders: List<Order> = [],
   last_card_id: Int = 0,
   last_lot_number: Int = 100,
+  last_order_number: Int = 0,
 }
 
 pub SavedBoard is Json
@@ -28,6 +31,17 @@ pub fn SavedBoard.is_sound(self) -> Bool {
     and @lots.all(lot => lot.number <= @last_lot_number)
     and @has_sound_card_ids()
     and fit_together(@cards, @lots, @temperatures)
+    and @has_sound_orders()
+}
+
+fn SavedBoard.has_sound_orders(self) -> Bool {
+  claim result
+    == (have_sound_numbers(@orders, @last_order_number)
+      and every order in @orders { order.is_listed(@customers, @varieties) })
+
+  are_distinct(@orders.map(order => order.number))
+    and @orders.all(order => order.number <= @last_order_number)
+    and @orders.all(order => order.is_listed(@customers, @varieties))
 }
 
 fn are_distinct(ids: [Int]) -> Bool {

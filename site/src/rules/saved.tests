@@ -1,6 +1,6 @@
 import ./board { Board, unsaved }
 import ./card { Refusal }
-import ./helpers { lives, oslo, rose, small_board }
+import ./helpers { lives, order_stems, oslo, rose, small_board }
 import ./lot { Delivery }
 import ./outlook { outlooks }
 import ./trend
@@ -18,6 +18,7 @@ fn opens_with(saved: Str, was: Str, now: Str) -> Bool {
 test "a board that the first release saved still opens" {
   board = Board.read(first_release) else panic("it didn't open")
   expect board.cards.map(card => lives(board, card.id)) == [[760, 700], [820], [820]]
+  expect board.orders.is_empty()
 }
 
 test "an older board's discarded card takes on its place's warmth from when the board was saved" {
@@ -60,6 +61,19 @@ test "a board doesn't open if a card wouldn't age at the rate of its place" {
   expect not opens_with(saved, `"id":1,"place":"intake"`, `"id":1,"place":"dock"`)
   expect not opens_with(saved, `"temperatures":[10,`, `"temperatures":[30,`)
   expect not opens_with(saved, `"pace":400`, `"pace":40`)
+}
+
+test "a board doesn't open if an order's number is wrong, or what it asks for isn't listed" {
+  var board = small_board()
+  for hours in [1, 2] { _ = order_stems(edit board, 10, rose, oslo, hours) }
+  saved = json.encode(board)
+  expect Board.read(saved) == board
+  expect not opens_with(saved, `{"number":2,`, `{"number":1,`)
+  expect not opens_with(saved, `{"number":2,`, `{"number":0,`)
+  expect not opens_with(saved, `"last_order_number":2`, `"last_order_number":1`)
+  expect not opens_with(saved, `"customer_id":3`, `"customer_id":9`)
+  expect not opens_with(saved, `{"stems":1}`, `{"stems":9}`)
+  expect not opens_with(saved, `"quantity":10`, `"quantity":1000001`)
 }
 
 // Where each number starts and ends.
