@@ -6,6 +6,7 @@ import ./views/board_screen { BoardScreen }
 import ./views/clock { ClockBar }
 import ./views/customers { CustomersScreen }
 import ./views/logbook { LogScreen }
+import ./views/orders { OrdersScreen }
 import ./views/varieties { VarietiesScreen }
 
 // A backup never replaces her board without asking.
@@ -13,6 +14,7 @@ claim before shop.replace_own_board(_) { dialog.confirm returned true }
 
 table Screen | label: Str {
   board      | "Board"
+  orders     | "Orders"
   customers  | "Customers"
   varieties  | "Varieties"
   log        | "Log"
@@ -44,6 +46,7 @@ view Page() {
       <tabs.Panel id="screens" class="screen">
         match @screen {
           :board => <BoardScreen/>
+          :orders => <OrdersScreen/>
           :customers => <CustomersScreen/>
           :varieties => <VarietiesScreen/>
           :log => <LogScreen/>

@@ -38,7 +38,7 @@ test "a new temperature changes the outlook, and one that's out of range doesn't
 test "every screen fits a phone" {
   tab = open_tab("/")
   tab.resize(390, 800)
-  for name in ["Customers", "Varieties", "Log", "Board", "My board"] {
+  for name in ["Orders", "Customers", "Varieties", "Log", "Board", "My board"] {
     tab.click(name)
     expect not tab.overflows_horizontally(css("html"))
   }

@@ -13,3 +13,7 @@ pub fn open_with(board: Board) -> BrowserTab {
 pub fn titles_in(tab: BrowserTab, place: Str) -> List<Text> { tab.texts(css("#place-{place} h3")) }
 
 pub fn days(tab: BrowserTab) -> List<Text> { tab.texts(css(".lot .days")) }
+
+pub fn click_all(tab: BrowserTab, targets: [Str]) {
+  for target in targets { tab.click(target) }
+}

@@ -3,6 +3,7 @@ import locale
 import ./rules/aging { Life, Pace, life_per_day, life_per_tenth }
 import ./rules/card { Card }
 import ./rules/naming
+import ./rules/order { Order, Product }
 import ./rules/outlook { Loss }
 import ./rules/part { Minute }
 import ./rules/reach { Customer, Flower }
@@ -29,8 +30,12 @@ pub fn span(minutes: Int) -> Text {
   if hours % 24 == 0 { "{hours / 24} d" } else { "{hours / 24} d {hours % 24} h" }
 }
 
+pub fn moment_of(minute: Minute) -> Moment {
+  Moment.checked_from_ms(minute * 60_000) else panic("every Minute is a Moment")
+}
+
 pub fn time(minute: Minute, with_year: Bool = false) -> Text {
-  moment = Moment.checked_from_ms(minute * 60_000) else panic("every Minute is a Moment")
+  moment = moment_of(minute)
   date = locale.moment_date(moment, if with_year { :medium } else { :month_and_day })
   "{date}, {locale.moment_time(moment)}"
 }
@@ -62,6 +67,20 @@ pub fn lots(flowers: [Flower]) -> Text { flowers.map(flower => "#{flower.code}")
 
 // Tells a card from the others of its variety.
 pub fn full_name(card: Card, flowers: [Flower]) -> Text { "{title(card, flowers)} {lots(flowers)}" }
+
+pub fn order_title(order: Order) -> Text {
+  "Order {order.number} for {label(shop.board.customer_of(order))}"
+}
+
+pub fn goods(product: Product, count: Int) -> Text {
+  match product {
+    :stems(id) => {
+      variety = shop.board.varieties.first_where(it => it.id == id) else panic("it isn't listed")
+      "{stems(count)} of {variety.name}"
+    }
+    :bouquets(name) => "{count.with_noun("bouquet", "bouquets")} of {name}"
+  }
+}
 
 expect days(7 * life_per_day - 1) == "6.9"
 

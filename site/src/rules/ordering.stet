@@ -11,6 +11,12 @@ pub fn Board.timetable(self) -> List<Order> {
   @orders.sorted_by(order => (order.leaves_at, order.number))
 }
 
+pub fn Board.customer_of(self, order: Order) -> Customer {
+  claim @customers.has(result) and result.id == order.customer_id
+
+  @customers.first_where(it => it.id == order.customer_id) else panic("an order has no customer")
+}
+
 // Returns the new order's number.
 pub fn Board.place_order(
   edit self,

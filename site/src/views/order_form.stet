@@ -1,0 +1,97 @@
+// Takes an order, or changes its time and its quantity.
+import widgets/toasts
+import ../rules/aging { Name }
+import ../rules/order { Order, Product }
+import ../rules/part { Minute, Stems, minute_after }
+import ../shop
+import ../words
+import ./form_dialog { FormDialog }
+
+table Kind | label: Str {
+  stems    | "Loose stems"
+  bouquets | "Bouquets"
+}
+
+pub view NewOrderForm(on.close) {
+  var customer_id: Int? = shop.board.customers.first()?.id
+  var kind = Kind.stems
+  var variety_id: Int? = shop.board.varieties.first()?.id
+  var name: Name? = none
+  var quantity: Stems? = none
+  var leaves: Moment? = words.moment_of(minute_after(shop.board.now, 24 * 60))
+  live bouquet_names = Set.of(shop.cards.filter_map(it => it.card.bouquet?.name))
+
+  fn product() -> Product? {
+    match @kind {
+      :stems => :stems(try @variety_id)
+      :bouquets => :bouquets((try @name).trim())
+    }
+  }
+
+  fn place() {
+    (some(customer), some(wanted), some(count)) = (@customer_id, product(), @quantity) else return
+    at = minute_entered(@leaves) else return
+    if shop.change(it => _ = it.place_order(customer, wanted, count, at)) { on.close() }
+  }
+
+  <FormDialog title="New order" accept="Save" on.accept={place()} on.close={on.close()}>
+    <label>
+      "Customer"
+      <select required value={edit @customer_id}>
+        for customer in shop.board.customers {
+          <option value="{customer.id}">{words.label(customer)}</option>
+        }
+      </select>
+    </label>
+    <div class="fields">
+      <label>
+        "Product"
+        <select value={edit @kind}>
+          for choice in Kind.all { <option value={choice.name}>{choice.label}</option> }
+        </select>
+      </label>
+      if @kind == :stems {
+        <label>
+          "Variety"
+          <select required value={edit @variety_id}>
+            for variety in shop.board.varieties {
+              <option value="{variety.id}">{variety.name}</option>
+            }
+          </select>
+        </label>
+      } else {
+        <label>"Bouquet name" <input required list="bouquet-names" value={edit @name}/></label>
+        <datalist id="bouquet-names">
+          for known in @bouquet_names { <option value={known}></option> }
+        </datalist>
+      }
+    </div>
+    <Terms quantity={edit @quantity} leaves={edit @leaves}/>
+  </FormDialog>
+}
+
+pub view ChangeOrderForm(first: Order, on.close) {
+  var quantity: Stems? = first.quantity
+  var leaves: Moment? = words.moment_of(first.leaves_at)
+
+  fn save() {
+    (was, some(count), some(at)) = (copy first, @quantity, minute_entered(@leaves)) else return
+    if shop.change(it => it.save_order(was, count, at)) { on.close() }
+  }
+
+  <FormDialog title="Order {first.number}" accept="Save" on.accept={save()} on.close={on.close()}>
+    <Terms quantity={edit @quantity} leaves={edit @leaves}/>
+  </FormDialog>
+}
+
+view Terms(edit quantity: Stems?, edit leaves: Moment?) {
+  <label>"Quantity" <input required inputmode="numeric" value={edit @quantity}/></label>
+  <label>"Leaves" <input required type="datetime-local" value={edit @leaves}/></label>
+}
+
+// The field takes years that a board's clock doesn't have, and then this says so.
+fn minute_entered(moment: Moment?) -> Minute? {
+  minute = Minute.of((try moment).ms().floor_div(60_000))
+  if minute is none { toasts.show("Enter a time from 1970 to 9999.", kind: :error) }
+  minute
+}

@@ -1,0 +1,17 @@
+.orders { display: grid; grid-template-columns: repeat(auto-fill, minmax(min(24rem, 100%), 1fr)); gap: 0.8rem; }
+
+.order {
+  display: flex;
+  flex-direction: column;
+  gap: 0.3rem;
+  padding: 0.8rem 1rem 1rem;
+  border: 1px solid var(--border);
+  border-radius: 1rem;
+  background: var(--card);
+  overflow-wrap: anywhere;
+}
+
+header { display: flex; gap: 0.3rem; align-items: center; }
+h2 { flex: 1; font-size: 1.3rem; }
+.goods { font-weight: 600; }
+.due { display: flex; flex-wrap: wrap; gap: 0.2rem 0.5rem; align-items: center; }
