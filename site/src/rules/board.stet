@@ -20,6 +20,7 @@ import ./reach {
   Customer, Flower, are_fit_after, can_reach, is_fit_after, left_on_arrival, weakest_on_arrival,
 }
 import ./saved { SavedBoard }
+import ./standing { Standing, Trip, standing_for }
 
 part ordering
 

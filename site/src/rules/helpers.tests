@@ -2,6 +2,7 @@
 // more.
 import ./aging { Curve, Variety }
 import ./board { Board }
+import ./card { Bouquet }
 import ./lot { Delivery }
 import ./order { Order }
 import ./part { Minute, Stems }
@@ -77,4 +78,10 @@ pub fn order_stems(
 
 pub fn order_numbered(board: Board, number: Int) -> Order {
   board.orders.first_where(order => order.number == number) else panic("there's no such order")
+}
+
+// Makes bouquets of 3 roses and 2 tulips, from cards 1 and 2.
+pub fn make_spring(edit board: Board, count: Stems) -> Int {
+  recipe: List<(Int, Stems)> = [(1, 3), (2, 2)]
+  board.make_bouquets(Bouquet { name: "Spring", count }, Map.of(recipe, pick => pick))
 }

@@ -17,6 +17,21 @@ pub fn Board.customer_of(self, order: Order) -> Customer {
   @customers.first_where(it => it.id == order.customer_id) else panic("an order has no customer")
 }
 
+// A late order is judged as leaving now.
+pub fn Board.trip_for(self, order: Order) -> Trip {
+  claim result.wait == if order.leaves_at > @now { order.leaves_at - @now } else { 0 }
+  claim @customers.has(result.customer) and result.customer.id == order.customer_id
+  claim result.cooler == @celsius(:cooler)
+
+  wait = max(0, order.leaves_at - @now)
+  Trip { wait, customer: @customer_of(order), cooler: @celsius(:cooler) }
+}
+
+// How a card stands for an order, whether or not it's reserved for it.
+pub fn Board.standing(self, card_id: Int, order: Order) -> Standing {
+  standing_for(@flowers_on(card_id), @trip_for(order))
+}
+
 // Returns the new order's number.
 pub fn Board.place_order(
   edit self,
