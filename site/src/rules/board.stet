@@ -14,10 +14,13 @@ import ./lot {
   is_on_card, shares_divide_evenly,
 }
 import ./naming { are_namesakes, full_label, has_no_namesakes }
-import ./order { Order, Product, have_sound_numbers }
+import ./order { Booking, Order, Product, have_sound_numbers }
 import ./part { Minute, Part, Place, Stems }
 import ./reach {
   Customer, Flower, are_fit_after, can_reach, is_fit_after, left_on_arrival, weakest_on_arrival,
+}
+import ./reservations {
+  amount_on, are_as_ordered, are_within_quantity, held_by, is_product, is_reserved,
 }
 import ./saved { SavedBoard }
 import ./standing { Standing, Trip, standing_for }
@@ -49,6 +52,9 @@ pub type Board {
   claim have_sound_numbers(@orders, @last_order_number)
   // An order's customer and its variety stay listed.
   claim every order in @orders { order.is_listed(@customers, @varieties) }
+  // An order never holds the wrong product, or more than its quantity.
+  claim are_as_ordered(@cards, @lots, @orders)
+  claim are_within_quantity(@cards, @lots, @orders)
   // Every card has its stems, and every lot has a card.
   claim are_filled(@cards, @lots)
   claim every lot in @lots { is_held(lot, @cards) }
@@ -89,7 +95,7 @@ pub type Board {
   // A change that's refused changes nothing.
   claim every pub method { succeeds or identical(self, old self) }
   // Stems only change cards in a split, a bunching or a taking apart.
-  claim every pub method except [receive, clear_log, split, make_bouquets, take_apart] {
+  claim every pub method except [receive, clear_log, split, make_bouquets, take_apart, reserve] {
     keeps_layout(@lots, old @lots)
   }
   // A stem that's on a card stays on one, until that card is cleared from the log.
@@ -242,6 +248,12 @@ fn Board.find_card(self, id: Int) -> Size {
   @cards.find_where(card => card.id == id and card.departure is none) else fail Refusal.card_gone
 }
 
+fn Board.find_free_card(self, id: Int) -> Size {
+  at = @find_card(id)
+  if @cards[at].order is some(number) { fail Refusal.card_reserved(number) }
+  at
+}
+
 // If the clock has been set back, nothing grows younger, and aging goes on from the new time.
 pub fn Board.advance_to(edit self, now: Minute) {
   claim @lots.size == old @lots.size
@@ -287,11 +299,6 @@ fn Board.next_card_id(edit self) -> Int {
   @last_card_id
 }
 
-// A card's bouquets, or else its stems.
-spec fn amount_on(card: Card, lots: [Lot]) -> Int {
-  if card.bouquet is some(bouquet) { bouquet.count } else { count_stems(lots, card.id) }
-}
-
 // Takes some of a card's stems, or some of its bouquets, for a new card, and returns that card's
 // id.
 pub fn Board.split(edit self, id: Int, amount: Stems) -> Int {
@@ -307,6 +314,15 @@ pub fn Board.split(edit self, id: Int, amount: Stems) -> Int {
     if succeeds and card.id == id {
       every i, lot in old @lots {
         is_fair_split(@lots[i], lot, id, result, amount, amount_on(card, old @lots))
+      }
+    }
+  }
+
+  // Both halves are reserved as the whole was.
+  claim every card in old @cards {
+    if succeeds and card.id == id {
+      every half in @cards {
+        (half.id != id and half.id != result) or half.order == card.order
       }
     }
   }
@@ -406,19 +422,20 @@ pub fn Board.make_bouquets(edit self, bouquet: Bouquet, recipe: Map<Int, Stems>)
 spec fn can_supply(board: Board, id: Int, needed: Int) -> Bool {
   is_on_board(board.cards, id)
     and is_loose(board.cards, id)
+    and not is_reserved(board.cards, id)
     and needed <= count_stems(board.lots, id)
 }
 
 fn Board.check_loose_stems(self, id: Int, needed: Int) {
   claim succeeds == can_supply(self, id, needed)
 
-  if @cards[@find_card(id)].bouquet is not none { fail Refusal.not_mixed }
+  if @cards[@find_free_card(id)].bouquet is not none { fail Refusal.not_mixed }
   if needed > @flowers_on(id).sum(flower => flower.stems) { fail Refusal.too_few_stems }
 }
 
 // Gives each flower of a batch of bouquets a card of its own.
 pub fn Board.take_apart(edit self, id: Int) {
-  claim succeeds == is_on_board(old @cards, id)
+  claim succeeds == (is_on_board(old @cards, id) and not is_reserved(old @cards, id))
   claim touches_only(@lots, old @lots, [id])
 
   // The card makes way for cards of loose stems, in the same place.
@@ -431,7 +448,7 @@ pub fn Board.take_apart(edit self, id: Int) {
     }
   }
 
-  at = @find_card(id)
+  at = @find_free_card(id)
   place = @cards.remove(at).place
   while holdings.find_last_part(@lots, id) is some(part) {
     // The cards are in order throughout. Only the parts that still have `id` are on none.
@@ -607,7 +624,7 @@ pub fn Board.ship(edit self, id: Int, customer_id: Int) {
     }
   }
 
-  // A card that's loaded and fit does ship, and none ships twice.
+  // A free card that's loaded and fit does ship, and none ships twice.
   spec is_loaded = any card in old @cards {
     card.id == id and card.departure is none and card.place == :truck
   }
@@ -616,7 +633,7 @@ pub fn Board.ship(edit self, id: Int, customer_id: Int) {
     customer.id == customer_id and are_fit_after((old self).flowers_on(id), 0, customer)
   }
 
-  claim succeeds == (is_loaded and is_fit)
+  claim succeeds == (is_loaded and is_fit and not is_reserved(old @cards, id))
   claim if succeeds { not is_on_board(@cards, id) }
   claim @lots == old @lots
 
@@ -634,7 +651,7 @@ pub fn Board.ship(edit self, id: Int, customer_id: Int) {
     }
   }
 
-  if @cards[@find_card(id)].place != :truck { fail Refusal.not_loaded }
+  if @cards[@find_free_card(id)].place != :truck { fail Refusal.not_loaded }
   customer =
     @customers.first_where(other => other.id == customer_id) else fail Refusal.customer_gone
   flowers = @flowers_on(id)
@@ -655,12 +672,17 @@ pub fn Board.discard(edit self, id: Int) {
 }
 
 spec fn has_left(after: [Card], before: [Card], id: Int, departure: Departure) -> Bool {
-  after == before.map(card => if card.id == id { Card { ..card, departure } } else { card })
+  after == before.map(card => if card.id == id {
+    Card { ..card, departure, order: none }
+  } else {
+    card
+  })
 }
 
 fn Board.depart(edit self, id: Int, outcome: Outcome) {
   at = @find_card(id)
   @cards[at].departure = Departure { at: @now, outcome }
+  @cards[at].order = none
 }
 
 // A card in the log has aged as if it still stood in its last place, so it comes back as it is.

@@ -9,8 +9,15 @@ pub data Bouquet { name: Name, count: Stems }
 pub type Outcome = shipped(city: Text, life_on_arrival: Life) | discarded
 pub data Departure { at: Minute, outcome: Outcome }
 
-// A card that has a departure has left the board, and is only in the log.
-pub data Card { key id: Int, place: Place, bouquet: Bouquet? = none, departure: Departure? = none }
+// A card that has a departure has left the board, and is only in the log. `order` is the number of
+// the order that it's reserved for. A stem is on just one card, so none can be reserved twice.
+pub data Card {
+  key id: Int,
+  place: Place,
+  bouquet: Bouquet? = none,
+  departure: Departure? = none,
+  order: Int? = none,
+}
 
 pub Bouquet is Json
 pub Outcome is Json
@@ -20,6 +27,7 @@ pub Card is Json
 pub type Refusal =
   | card_gone
   | card_changed
+  | card_reserved(order: Int)
   | customer_gone
   | customer_changed
   | customer_exists
@@ -27,7 +35,10 @@ pub type Refusal =
   | variety_gone
   | variety_changed
   | variety_ordered(order: Int)
+  | order_gone
   | order_changed
+  | holds_more(held: Int)
+  | not_wanted(order: Int)
   | not_loaded
   | below_minimum
   | nothing_left
@@ -38,6 +49,7 @@ pub fn Refusal.message(self) -> Text {
   match self {
     :card_gone => "That card is no longer on the board."
     :card_changed => "That can’t be undone, since the card has changed."
+    :card_reserved(order) => "That card is reserved for order {order}. Free it first."
     :customer_gone => "That customer has been removed."
     :customer_changed => "That customer has been changed or removed meanwhile. Open it again."
     :customer_exists => "There is already a customer with that city and name."
@@ -45,7 +57,10 @@ pub fn Refusal.message(self) -> Text {
     :variety_gone => "That variety has been removed."
     :variety_changed => "That variety has been changed or removed meanwhile. Open it again."
     :variety_ordered(order) => "That variety can’t be removed, since order {order} asks for it."
+    :order_gone => "That order has been shipped or cancelled."
     :order_changed => "That order has been changed or removed meanwhile. Open it again."
+    :holds_more(held) => "The order holds {held.with_commas()}. To go lower, free a card first."
+    :not_wanted(order) => "Order {order} is full, or can’t use that card."
     :not_loaded => "Load the card onto the truck first."
     :below_minimum => "It would arrive below the customer’s minimum."
     :nothing_left => "A split has to leave something on each card."

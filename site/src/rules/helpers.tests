@@ -4,7 +4,7 @@ import ./aging { Curve, Variety }
 import ./board { Board }
 import ./card { Bouquet }
 import ./lot { Delivery }
-import ./order { Order }
+import ./order { Booking, Order }
 import ./part { Minute, Stems }
 import ./reach { Customer }
 
@@ -78,6 +78,17 @@ pub fn order_stems(
 
 pub fn order_numbered(board: Board, number: Int) -> Order {
   board.orders.first_where(order => order.number == number) else panic("there's no such order")
+}
+
+pub fn seen(board: Board, number: Int) -> Booking { board.booking(order_numbered(board, number)) }
+
+// Each card on the board: its id, its stems and the order that it's reserved for, or 0.
+pub fn stock(board: Board) -> List<(Int, Int, Int)> {
+  board.cards
+    .filter(card => card.departure is none)
+    .map(
+      card => (card.id, board.flowers_on(card.id).sum(flower => flower.stems), card.order else 0)
+    )
 }
 
 // Makes bouquets of 3 roses and 2 tulips, from cards 1 and 2.

@@ -18,6 +18,11 @@ pub data Order {
 pub Product is Json
 pub Order is Json
 
+// An order as she sees it, with the ids of its cards, lowest first, and how much they hold.
+pub data Booking { order: Order, cards: List<Int>, held: Int }
+
+pub fn Booking.shortfall(self) -> Int { @order.quantity - @held }
+
 pub fn Order.is_late(self, now: Minute) -> Bool { now > @leaves_at }
 
 // No two orders share a number, and none has one that's yet to be given out.

@@ -11,6 +11,16 @@ pub fn Board.timetable(self) -> List<Order> {
   @orders.sorted_by(order => (order.leaves_at, order.number))
 }
 
+pub fn Board.booking(self, order: Order) -> Booking {
+  claim result.order == order and result.held == held_by(order.number, @cards, @lots)
+  claim every id: Int {
+    result.cards.has(id) == any card in @cards { card.id == id and card.order == order.number }
+  }
+
+  cards = @cards.filter(card => card.order == order.number).map(card => card.id).sorted()
+  Booking { order, cards, held: reservations.count_held(order.number, @cards, @lots) }
+}
+
 pub fn Board.customer_of(self, order: Order) -> Customer {
   claim @customers.has(result) and result.id == order.customer_id
 
@@ -60,11 +70,27 @@ pub fn Board.place_order(
   number
 }
 
+// The order, and what it holds, are still as she saw them.
+spec fn is_current(board: Board, was: Booking) -> Bool {
+  board.orders.has(was.order) and board.booking(was.order) == was
+}
+
+// Returns the order's position.
+fn Board.find_unchanged(self, was: Booking) -> Size {
+  claim succeeds == is_current(self, was)
+  claim fails or @orders.get(result) == was.order
+
+  at = @orders.find(was.order) else fail Refusal.order_changed
+  if @booking(was.order) != was { fail Refusal.order_changed }
+  at
+}
+
 // Changes the order that she saw as `was`.
-pub fn Board.save_order(edit self, was: Order, quantity: Stems, leaves_at: Minute) {
-  claim succeeds == (old @orders).has(was)
+pub fn Board.save_order(edit self, was: Booking, quantity: Stems, leaves_at: Minute) {
+  claim succeeds
+    == (is_current(old self, was) and quantity >= held_by(was.order.number, @cards, @lots))
   claim if succeeds {
-    @orders == (old @orders).map(order => if order == was {
+    @orders == (old @orders).map(order => if order == was.order {
       Order { ..order, quantity, leaves_at }
     } else {
       order
@@ -73,16 +99,93 @@ pub fn Board.save_order(edit self, was: Order, quantity: Stems, leaves_at: Minut
 
   claim @cards == old @cards and @lots == old @lots
 
-  at = @orders.find(was) else fail Refusal.order_changed
-  @orders[at] = Order { ..was, quantity, leaves_at }
+  at = @find_unchanged(was)
+  if quantity < was.held { fail Refusal.holds_more(was.held) }
+  @orders[at] = Order { ..was.order, quantity, leaves_at }
 }
 
-pub fn Board.cancel_order(edit self, was: Order) {
-  claim succeeds == (old @orders).has(was)
+pub fn Board.cancel_order(edit self, was: Booking) {
+  claim succeeds == is_current(old self, was)
   claim if succeeds {
-    @orders == (old @orders).filter(order => order.number != was.number)
+    @orders == (old @orders).filter(order => order.number != was.order.number)
   }
 
-  if not @orders.has(was) { fail Refusal.order_changed }
-  @orders.retain(order => order.number != was.number)
+  claim if succeeds {
+    @cards
+      == (old @cards).map(card => if card.order == was.order.number { freed(card) } else { card })
+  }
+
+  _ = @find_unchanged(was)
+  number = was.order.number
+  @cards = @cards.map(card => if card.order == number { freed(card) } else { card })
+  @orders.retain(order => order.number != number)
+}
+
+fn freed(card: Card) -> Card { Card { ..card, order: none } }
+
+pub fn Board.free(edit self, id: Int) {
+  claim succeeds == is_on_board(old @cards, id)
+  claim if succeeds {
+    @cards == (old @cards).map(card => if card.id == id { freed(card) } else { card })
+  }
+
+  at = @find_card(id)
+  @cards[at].order = none
+}
+
+// The card is free, is what the order asks for, and would make it, if need be by way of the cooler.
+spec fn is_usable(board: Board, card: Card, order: Order) -> Bool {
+  card.departure is none
+    and card.order is none
+    and is_product(card, board.lots, order.product)
+    and board.standing(card.id, order) != :wont_make_it
+}
+
+fn Board.can_use(self, card: Card, order: Order) -> Bool {
+  claim result == is_usable(self, card, order)
+
+  card.departure is none
+    and card.order is none
+    and reservations.matches(card, @lots, order.product)
+    and @standing(card.id, order) != :wont_make_it
+}
+
+fn Board.shortfall(self, order: Order) -> Int {
+  claim result == order.quantity - held_by(order.number, @cards, @lots)
+
+  order.quantity - reservations.count_held(order.number, @cards, @lots)
+}
+
+pub fn Board.can_reserve(self, card: Card, order: Order) -> Bool {
+  claim result
+    == (is_usable(self, card, order) and held_by(order.number, @cards, @lots) < order.quantity)
+
+  @can_use(card, order) and @shortfall(order) > 0
+}
+
+// Reserves a card, or as much of it as the order lacks.
+pub fn Board.reserve(edit self, id: Int, number: Int) {
+  claim succeeds == any card in old @cards {
+    card.id == id and any order in old @orders {
+      order.number == number and (old self).can_reserve(card, order)
+    }
+  }
+
+  order = @find_order(number)
+  card = copy @cards[@find_free_card(id)]
+  if not @can_reserve(card, order) { fail Refusal.not_wanted(number) }
+  _ = @set_aside(card, order, @shortfall(order))
+}
+
+fn Board.find_order(self, number: Int) -> Order {
+  @orders.first_where(order => order.number == number) else fail Refusal.order_gone
+}
+
+// Returns how much it reserved. If the card has more than is needed, the rest stays on it, free.
+fn Board.set_aside(edit self, card: Card, order: Order, needed: Stems) -> Int {
+  amount = reservations.amount_of(card, @lots)
+  id = if amount > needed { @split(card.id, needed) } else { card.id }
+  at = @find_card(id)
+  @cards[at].order = order.number
+  min(amount, needed)
 }

@@ -7,6 +7,7 @@ import ./lot { Lot, ages_in, climate_for, divides_evenly }
 import ./order { Order, have_sound_numbers }
 import ./part { Minute }
 import ./reach { Customer }
+import ./reservations
 
 pub data SavedBoard {
   now: Minute = 0,
@@ -32,6 +33,7 @@ pub fn SavedBoard.is_sound(self) -> Bool {
     and @has_sound_card_ids()
     and fit_together(@cards, @lots, @temperatures)
     and @has_sound_orders()
+    and reservations.are_sound(@cards, @lots, @orders)
 }
 
 fn SavedBoard.has_sound_orders(self) -> Bool {

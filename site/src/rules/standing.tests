@@ -1,5 +1,5 @@
 import ./board { Board }
-import ./helpers { make_spring, order_numbered, order_stems, oslo, small_board, tulip }
+import ./helpers { make_spring, order_numbered, order_stems, oslo, seen, small_board, tulip }
 
 // How a card stands for order 1.
 fn standing_of(board: Board, id: Int) -> Standing { board.standing(id, order_numbered(board, 1)) }
@@ -8,7 +8,7 @@ test "a card is on course with not a minute to spare, and needs cooling with one
   var board = small_board()
   _ = order_stems(edit board, 300, tulip, oslo, 48)
   expect standing_of(board, 2) == :on_course
-  board.save_order(order_numbered(board, 1), 300, 48 * 60 + 1)
+  board.save_order(seen(board, 1), 300, 48 * 60 + 1)
   expect standing_of(board, 2) == :cool_within(48 * 60 - 1)
 }
 
@@ -51,7 +51,7 @@ test "a cooler that's no colder doesn't help, and nothing lasts until the year 9
   if each(true, false) {
     board.set_celsius(:cooler, each(10, 11))
   } else {
-    board.save_order(order_numbered(board, 1), 300, 4_223_371_679)
+    board.save_order(seen(board, 1), 300, 4_223_371_679)
   }
 
   expect standing_of(board, 2) == :wont_make_it

@@ -1,7 +1,7 @@
 // Takes an order, or changes its time and its quantity.
 import widgets/toasts
 import ../rules/aging { Name }
-import ../rules/order { Order, Product }
+import ../rules/order { Booking, Product }
 import ../rules/part { Minute, Stems, minute_after }
 import ../shop
 import ../words
@@ -70,16 +70,21 @@ pub view NewOrderForm(on.close) {
   </FormDialog>
 }
 
-pub view ChangeOrderForm(first: Order, on.close) {
-  var quantity: Stems? = first.quantity
-  var leaves: Moment? = words.moment_of(first.leaves_at)
+pub view ChangeOrderForm(first: Booking, on.close) {
+  var quantity: Stems? = first.order.quantity
+  var leaves: Moment? = words.moment_of(first.order.leaves_at)
 
   fn save() {
     (was, some(count), some(at)) = (copy first, @quantity, minute_entered(@leaves)) else return
     if shop.change(it => it.save_order(was, count, at)) { on.close() }
   }
 
-  <FormDialog title="Order {first.number}" accept="Save" on.accept={save()} on.close={on.close()}>
+  <FormDialog
+    title="Order {first.order.number}"
+    accept="Save"
+    on.accept={save()}
+    on.close={on.close()}
+  >
     <Terms quantity={edit @quantity} leaves={edit @leaves}/>
   </FormDialog>
 }

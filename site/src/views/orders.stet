@@ -1,14 +1,14 @@
 // The orders, with the first to leave on top.
 import icons { Icon }
 import widgets/dialog
-import ../rules/order { Order }
+import ../rules/order { Booking }
 import ../shop
 import ../words
 import ./order_form { ChangeOrderForm, NewOrderForm }
 
 pub view OrdersScreen() {
   var is_adding = false
-  var editing: Order? = none
+  var editing: Booking? = none
 
   <header class="intro">
     <p>"An order keeps its cards for its customer, so that no stem is promised twice."</p>
@@ -22,22 +22,27 @@ pub view OrdersScreen() {
     <p class="empty">"There are no orders."</p>
   }
   <div class="orders">
-    for order in shop.board.timetable() { <OrderCard order={order} on.choose={@editing = order}/> }
+    for order in shop.board.timetable() {
+      booking = shop.board.booking(order)
+      <OrderCard booking={booking} on.choose={@editing = booking}/>
+    }
   </div>
   if @is_adding { <NewOrderForm on.close={@is_adding = false}/> }
-  if @editing is some(order) {
-    <ChangeOrderForm key={order.number} first={order} on.close={@editing = none}/>
+  if @editing is some(booking) {
+    <ChangeOrderForm key={booking.order.number} first={booking} on.close={@editing = none}/>
   }
 }
 
-view OrderCard(order: Order, on.choose) {
+view OrderCard(booking: Booking, on.choose) {
+  order = booking.order
+
   <article class="order" id="order-{order.number}">
     <header>
       <h2>{words.order_title(order)}</h2>
       <button class="ghost icon" aria-label="Edit order {order.number}" on.click={on.choose()}>
         <Icon name={icons.pencil}/>
       </button>
-      <button class="ghost icon" aria-label="Cancel order {order.number}" on.click={cancel(order)}>
+      <button class="ghost icon" aria-label="Cancel order {order.number}" on.click={cancel(booking)}>
         <Icon name={icons.trash_2}/>
       </button>
     </header>
@@ -49,16 +54,16 @@ view OrderCard(order: Order, on.choose) {
   </article>
 }
 
-action cancel(order: Order) {
+action cancel(booking: Booking) {
   skip if running
 
   if await dialog.confirm(
-    "Cancel order {order.number}?",
+    "Cancel order {booking.order.number}?",
     "Any cards that it holds are freed.",
     accept: "Cancel it",
     decline: "Keep it",
     is_destructive: true,
   ) {
-    shop.change(it => it.cancel_order(order))
+    shop.change(it => it.cancel_order(booking))
   }
 }
