@@ -1,7 +1,7 @@
 // The whole board, and each change that can be made to it.
 import json
 import extra/sortable/moves { Move }
-import ./aging { Celsius, Variety }
+import ./aging { Celsius, Life, Variety }
 import ./card { Bouquet, Card, Departure, Outcome, Refusal }
 import ./holdings {
   all_age_in, are_filled, are_passed_on, are_settled, count_parts, count_stems, follow_the_list,
@@ -95,9 +95,15 @@ pub type Board {
   // A change that's refused changes nothing.
   claim every pub method { succeeds or identical(self, old self) }
   // Stems only change cards in a split, a bunching or a taking apart.
-  claim every pub method except [receive, clear_log, split, make_bouquets, take_apart, reserve] {
-    keeps_layout(@lots, old @lots)
-  }
+  claim every pub method except [
+    receive,
+    clear_log,
+    split,
+    make_bouquets,
+    take_apart,
+    reserve,
+    fill,
+  ] { keeps_layout(@lots, old @lots) }
   // A stem that's on a card stays on one, until that card is cleared from the log.
   claim every pub method except [receive, clear_log] {
     strands_nothing(@cards, @lots, old @cards, old @lots, none)

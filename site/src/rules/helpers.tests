@@ -1,6 +1,6 @@
 // Two varieties with round numbers. The rose starts with less life, but the tulip minds warmth
 // more.
-import ./aging { Curve, Variety }
+import ./aging { Curve, Days, Variety }
 import ./board { Board }
 import ./card { Bouquet }
 import ./lot { Delivery }
@@ -63,6 +63,11 @@ pub fn small_board(now: Minute = 0) -> Board {
 // The life of each flower on a card, in hundredths of a day.
 pub fn lives(board: Board, card_id: Int) -> List<Int> {
   board.flowers_on(card_id).map(flower => flower.life / 14_400)
+}
+
+// Receives a lot, and returns its card's id.
+pub fn deliver(edit board: Board, stems: Stems, variety: Variety, fresh_days: Days) -> Int {
+  board.receive(Delivery { variety, grower: "", stems, fresh_days })
 }
 
 // Orders loose stems, to leave some hours from now, and returns the order's number.

@@ -189,3 +189,38 @@ fn Board.set_aside(edit self, card: Card, order: Order, needed: Stems) -> Int {
   @cards[at].order = order.number
   min(amount, needed)
 }
+
+// Frees the order's cards that won't make it, and then reserves the best that are free.
+pub fn Board.fill(edit self, number: Int) {
+  claim succeeds == any order in old @orders { order.number == number }
+
+  order = @find_order(number)
+  @free_hopeless(order)
+  var needed = @shortfall(order)
+  for offer in @offers(order) {
+    if needed == 0 { break }
+    needed -= @set_aside(offer.card, order, needed)
+  }
+}
+
+fn Board.free_hopeless(edit self, order: Order) {
+  @cards = @cards.map(card => if @is_hopeless(card, order) { freed(card) } else { card })
+}
+
+fn Board.is_hopeless(self, card: Card, order: Order) -> Bool {
+  card.order == order.number and @standing(card.id, order) == :wont_make_it
+}
+
+// A free card that an order could use, and the life of its shortest-lived flower.
+data Offer { card: Card, needs_cooling: Bool, life: Life }
+
+// The best come first. The sort is stable, so a tie goes to the card that's earlier on the board.
+fn Board.offers(self, order: Order) -> List<Offer> {
+  offers = @cards.filter(card => @can_use(card, order)).map(card => @offer(card, order))
+  offers.sorted_by(offer => (offer.needs_cooling, offer.life))
+}
+
+fn Board.offer(self, card: Card, order: Order) -> Offer {
+  life = @flowers_on(card.id).map(flower => flower.life).min() else panic("a card has no flowers")
+  Offer { card, needs_cooling: @standing(card.id, order) != :on_course, life }
+}
