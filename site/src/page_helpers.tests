@@ -17,3 +17,14 @@ pub fn days(tab: BrowserTab) -> List<Text> { tab.texts(css(".lot .days")) }
 pub fn click_all(tab: BrowserTab, targets: [Str]) {
   for target in targets { tab.click(target) }
 }
+
+pub fn pass_hours(tab: BrowserTab, hours: Int) {
+  for _ in 0..hours { tab.click("+1 hour") }
+}
+
+pub fn split_off(tab: BrowserTab, card: Str, stems: Int) {
+  tab.click("Open {card}")
+  tab.type("Stems to split off", "{stems}")
+  tab.click("Split")
+}
+

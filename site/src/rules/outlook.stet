@@ -4,11 +4,13 @@ import ./board { Board }
 import ./card { Card }
 import ./holdings { count_parts }
 import ./lot { climate_for }
+import ./order { Order }
 import ./part { Climate }
 import ./reach {
   Customer, Flower, are_fit_after, is_deadline, left_on_arrival, minutes_to_leave,
   weakest_on_arrival,
 }
+import ./standing { Standing, is_true_standing }
 
 // How a card would fare with one customer. It has no `minutes_to_leave` if it's too late already.
 pub data Prospect {
@@ -22,6 +24,8 @@ pub data Prospect {
 // life.
 pub data Loss { customer: Customer?, minutes: Int, minutes_if_cooled: Int }
 
+pub data Reservation { order: Order, standing: Standing }
+
 pub data Outlook {
   card: Card,
   flowers: List<Flower>,
@@ -29,6 +33,7 @@ pub data Outlook {
   prospects: List<Prospect>,
   next_loss: Loss?,
   is_warmer_than_cooler: Bool,
+  reservation: Reservation?,
 }
 
 // All that a card shows is true of its own flowers, and of the board's customers and temperatures.
@@ -43,6 +48,11 @@ spec fn is_true_outlook(shown: Outlook, board: Board) -> Bool {
     })
     and is_next_loss(shown.next_loss, flowers, cooled(board, flowers), board.customers)
     and shown.is_warmer_than_cooler == (board.celsius(shown.card.place) > board.celsius(:cooler))
+    and shown.reservation?.order.number == shown.card.order
+    and if shown.reservation is some(kept) {
+      board.orders.has(kept.order)
+        and is_true_standing(kept.standing, flowers, board.trip_for(kept.order))
+    }
 }
 
 // One for each card that's on the board.
@@ -54,7 +64,7 @@ pub fn outlooks(board: Board) -> List<Outlook> {
 }
 
 fn outlook_for(board: Board, card: Card) -> Outlook {
-  proved require count_parts(board.lots, card.id) > 0
+  proved require board.cards.has(card) and count_parts(board.lots, card.id) > 0
   claim result.card == card and is_true_outlook(result, board)
 
   flowers = board.flowers_on(card.id)
@@ -66,7 +76,14 @@ fn outlook_for(board: Board, card: Card) -> Outlook {
     prospects: board.customers.map(customer => prospect_for(flowers, customer)),
     next_loss: next_loss(flowers, cooled(board, flowers), board.customers),
     is_warmer_than_cooler: board.celsius(card.place) > board.celsius(:cooler),
+    reservation: reservation_for(board, card, flowers),
   }
+}
+
+fn reservation_for(board: Board, card: Card, flowers: [Flower]) -> Reservation? {
+  number = try card.order
+  order = board.orders.first_where(it => it.number == number) else panic("a card has no order")
+  Reservation { order, standing: standing.standing_for(flowers, board.trip_for(order)) }
 }
 
 spec fn is_true_prospect(shown: Prospect, flowers: [Flower], customer: Customer) -> Bool {
@@ -193,7 +210,11 @@ pub fn Prospect.is_open(self) -> Bool { @minutes_to_leave is not none }
 
 pub fn Outlook.stems(self) -> Int { @flowers.sum(flower => flower.stems) }
 
-pub fn Outlook.can_reach(self, customer_id: Int) -> Bool {
+// It can reach the customer, and isn't reserved for someone else.
+pub fn Outlook.can_go_to(self, customer_id: Int) -> Bool {
+  claim if @reservation is some(kept) and kept.order.customer_id != customer_id { not result }
+
+  if @reservation is some(kept) and kept.order.customer_id != customer_id { return false }
   @prospects.any(prospect => prospect.customer.id == customer_id and prospect.is_open())
 }
 

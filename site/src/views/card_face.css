@@ -44,6 +44,17 @@ h3 { font: 700 1.08rem/1.2 var(--font-heading); }
 .open { background: var(--leaf-wash); color: var(--leaf-text); font-weight: 600; }
 s { color: var(--muted-foreground); }
 
+.reserved {
+  padding: 0.15rem 0.5rem;
+  border-radius: 0.4rem;
+  background: color-mix(in srgb, var(--frost) 14%, var(--card));
+  font-size: 0.8rem;
+  font-weight: 600;
+  overflow-wrap: anywhere;
+}
+
 .details { justify-self: start; min-height: 0; margin-inline-end: 1.2rem; padding: 0; text-align: start; }
-.loss { display: flex; gap: 0.3rem; align-items: center; color: var(--muted-foreground); font-size: 0.8rem; }
+.loss, .standing { display: flex; gap: 0.3rem; align-items: center; color: var(--muted-foreground); font-size: 0.8rem; }
 .soon { color: var(--heat); font-weight: 600; }
+.on-course { color: var(--leaf-text); font-weight: 600; }
+.needs-cooling { color: var(--frost); font-weight: 600; }

@@ -3,6 +3,7 @@ import icons { Icon }
 import ../rules/aging { life_of }
 import ../rules/outlook { Loss, Outlook, Prospect }
 import ../rules/reach { Flower }
+import ../rules/standing { Standing }
 import ../shop
 import ./card_sheet
 import ./destinations
@@ -15,7 +16,7 @@ const soon_minutes = 6 * 60
 pub view CardFace(outlook: Outlook) {
   live weakest = outlook.weakest
   live is_urgent = shop.most_urgent?.card.id == outlook.card.id
-  live is_dimmed = destinations.chosen is some(customer) and not outlook.can_reach(customer.id)
+  live is_dimmed = destinations.chosen is some(customer) and not outlook.can_go_to(customer.id)
 
   <article
     class="lot"
@@ -40,13 +41,19 @@ pub view CardFace(outlook: Outlook) {
     if outlook.flowers.size > 1 {
       <p class="weakest">"Shortest-lived: {@weakest.variety.name}"</p>
     }
-    <Cities prospects={outlook.prospects}/>
+    match outlook.reservation {
+      some(kept) => <p class="reserved">{words.order_title(kept.order)}</p>
+      none => <Cities prospects={outlook.prospects}/>
+    }
     // This is the keyboard's way in. Its click bubbles up to the card.
     <button
       class="plain details"
       aria-label="Open {words.full_name(outlook.card, outlook.flowers)}"
     >
-      <NextLoss loss={outlook.next_loss}/>
+      match outlook.reservation {
+        some(kept) => <StandingLine standing={kept.standing}/>
+        none => <NextLoss loss={outlook.next_loss}/>
+      }
     </button>
   </article>
 }
@@ -69,6 +76,16 @@ view NextLoss(loss: Loss?) {
       <Icon name={icons.hourglass}/>{words.loss(next)}
     </span>
     none => <span class="loss soon">"No vase life left"</span>
+  }
+}
+
+pub view StandingLine(standing: Standing) {
+  match standing {
+    :on_course => <span class="standing on-course"><Icon name={icons.check}/>"On course"</span>
+    :cool_within(minutes) => <span class="standing needs-cooling">
+      <Icon name={icons.snowflake}/>"Cool within {words.span(minutes)}"
+    </span>
+    :wont_make_it => <span class="standing soon"><Icon name={icons.x}/>"Won’t make it"</span>
   }
 }
 

@@ -8,6 +8,7 @@ import ../shop
 import ../words
 import ./card_actions { CardActions }
 import ./card_face { Posy }
+import ./card_orders { CardOrders }
 import ./history { History }
 import ./life_chart { LifeChart }
 import ./prospects { Prospects }
@@ -32,6 +33,7 @@ pub view CardSheet() {
       <Heading outlook={outlook}/>
       <PlaceChooser id={outlook.card.id} current={outlook.card.place}/>
       <CardActions outlook={outlook} on.done={close()}/>
+      <CardOrders outlook={outlook} on.done={close()}/>
       <LifeChart outlook={outlook}/>
       <Prospects
         outlook={outlook}

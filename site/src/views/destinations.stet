@@ -1,4 +1,4 @@
-// How much of the stock can still reach each customer. Choosing one picks out its cards.
+// How much of the stock can still go to each customer. Choosing one picks out its cards.
 import ../rules/reach { Customer }
 import ../shop
 import ../words
@@ -15,7 +15,7 @@ pub view Destinations() {
 
 view Destination(customer: Customer) {
   live all_stems = shop.cards.sum(card => card.stems())
-  live stems = shop.cards.filter(card => card.can_reach(customer.id)).sum(card => card.stems())
+  live stems = shop.cards.filter(card => card.can_go_to(customer.id)).sum(card => card.stems())
   live is_chosen = @chosen_id == customer.id
 
   <button

@@ -1,5 +1,5 @@
 import test_tabs { BrowserTab, css }
-import ../page_helpers { days, open_with }
+import ../page_helpers { days, open_with, pass_hours, split_off }
 import ../rules/helpers { oslo, small_board }
 
 with test_tabs
@@ -40,16 +40,6 @@ test "a lot still adds up once the log has been cleared" {
   tab.click("Board")
   tab.click("Open Rose #101.1")
   expect tab.texts(css(".family b")) == ["380", "120"]
-}
-
-fn pass_hours(tab: BrowserTab, hours: Int) {
-  for _ in 0..hours { tab.click("+1 hour") }
-}
-
-fn split_off(tab: BrowserTab, card: Str, stems: Int) {
-  tab.click("Open {card}")
-  tab.type("Stems to split off", "{stems}")
-  tab.click("Split")
 }
 
 fn set_celsius(tab: BrowserTab, place: Str, celsius: Int) {

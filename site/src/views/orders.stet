@@ -2,8 +2,11 @@
 import icons { Icon }
 import widgets/dialog
 import ../rules/order { Booking }
+import ../rules/outlook { Outlook }
 import ../shop
 import ../words
+import ./card_face { Posy, StandingLine }
+import ./card_sheet { CardSheet }
 import ./order_form { ChangeOrderForm, NewOrderForm }
 
 pub view OrdersScreen() {
@@ -27,6 +30,7 @@ pub view OrdersScreen() {
       <OrderCard booking={booking} on.choose={@editing = booking}/>
     }
   </div>
+  <CardSheet/>
   if @is_adding { <NewOrderForm on.close={@is_adding = false}/> }
   if @editing is some(booking) {
     <ChangeOrderForm key={booking.order.number} first={booking} on.close={@editing = none}/>
@@ -42,7 +46,11 @@ view OrderCard(booking: Booking, on.choose) {
       <button class="ghost icon" aria-label="Edit order {order.number}" on.click={on.choose()}>
         <Icon name={icons.pencil}/>
       </button>
-      <button class="ghost icon" aria-label="Cancel order {order.number}" on.click={cancel(booking)}>
+      <button
+        class="ghost icon"
+        aria-label="Cancel order {order.number}"
+        on.click={cancel(booking)}
+      >
         <Icon name={icons.trash_2}/>
       </button>
     </header>
@@ -50,9 +58,35 @@ view OrderCard(booking: Booking, on.choose) {
     <p class="due">
       <span class="muted">"Leaves {words.time(order.leaves_at, with_year: true)}"</span>
       if order.is_late(shop.board.now) { <b class="badge danger">"Late"</b> }
+      if booking.shortfall() > 0 {
+        <b class="badge warning shortfall">"Short by {booking.shortfall().with_commas()}"</b>
+      }
     </p>
+    for card in shop.cards.filter(it => it.card.order == order.number) key card.card.id {
+      <HeldCard outlook={card}/>
+    }
+    <footer>
+      <button aria-label="Fill order {order.number}" on.click={fill(order.number)}>"Fill"</button>
+    </footer>
   </article>
 }
+
+view HeldCard(outlook: Outlook) {
+  live name = words.full_name(outlook.card, outlook.flowers)
+
+  <button class="plain held" aria-label="Open {@name}" on.click={card_sheet.open(outlook.card.id)}>
+    <Posy flowers={outlook.flowers}/>
+    <span class="about">
+      <b>{@name}</b>
+      <small>
+        "{words.amount(outlook.card, outlook.flowers)} {outlook.card.place.whereabouts}"
+      </small>
+    </span>
+    if outlook.reservation is some(kept) { <StandingLine standing={kept.standing}/> }
+  </button>
+}
+
+fn fill(number: Int) { shop.change(it => it.fill(number)) }
 
 action cancel(booking: Booking) {
   skip if running
