@@ -218,12 +218,22 @@ pub fn Outlook.can_go_to(self, customer_id: Int) -> Bool {
   @prospects.any(prospect => prospect.customer.id == customer_id and prospect.is_open())
 }
 
+pub fn Outlook.is_on_course(self) -> Bool { @reservation?.standing == :on_course }
+
+// Its "Cool within", if it has one.
+pub fn Outlook.minutes_to_cool(self) -> Int? {
+  claim every minutes: Int { (result == minutes) == (@reservation?.standing == :cool_within(minutes)) }
+
+  :cool_within(minutes) = (try @reservation).standing else return none
+  minutes
+}
+
 // What the cooler would put off, if it would help this card at all.
 pub fn Outlook.loss_to_put_off(self) -> Loss? {
-  claim (result is none) == (@next_loss is none or not @is_warmer_than_cooler)
+  claim (result is none) == (@next_loss is none or not @is_warmer_than_cooler or @is_on_course())
   claim result is none or result == @next_loss
 
-  if @is_warmer_than_cooler { @next_loss } else { none }
+  if @is_warmer_than_cooler and not @is_on_course() { @next_loss } else { none }
 }
 
 // The advice does no harm. Each flower on a card that could be picked would age more slowly in the
@@ -246,9 +256,29 @@ spec fn is_at_least_as_urgent(loss: Loss, other: Loss) -> Bool {
   }
 }
 
+// The card to cool first. Those that an order needs cooled come before all the others.
+pub fn most_urgent(cards: [Outlook]) -> Outlook? {
+  spec is_needed = any card in cards { card.minutes_to_cool() is not none }
+  claim if is_needed {
+    any at, first in cards {
+      result == first and first.minutes_to_cool() is some(least) and every i, card in cards {
+        if card.minutes_to_cool() is some(minutes) { least < minutes or (least == minutes and at <= i) }
+      }
+    }
+  } else {
+    result == first_to_lose(cards)
+  }
+
+  claim if result is some(first) { first.reservation?.standing != :on_course }
+
+  needed = cards.filter(card => card.minutes_to_cool() is not none)
+  if needed.is_empty() { return first_to_lose(cards) }
+  needed.min_by(card => card.minutes_to_cool() else panic("it needs no cooling"))
+}
+
 // Of the cards that the cooler would help, this is the first to lose a customer. Those that have no
 // customer left to lose come after all that do.
-pub fn most_urgent(cards: [Outlook]) -> Outlook? {
+pub fn first_to_lose(cards: [Outlook]) -> Outlook? {
   claim (result is none) == every card in cards { card.loss_to_put_off() is none }
   claim if result is some(first) { cards.has(first) and first.loss_to_put_off() is not none }
   claim if result is some(first) and first.loss_to_put_off() is some(loss) {

@@ -1,5 +1,5 @@
 import extra/sortable/moves { Move }
-import ./helpers { oslo, small_board }
+import ./helpers { order_stems, oslo, rose, small_board, tulip }
 
 fn urgent_id(board: Board) -> Int? { most_urgent(outlooks(board)).map(first => first.card.id) }
 
@@ -59,4 +59,31 @@ test "a tie goes to the card that's earlier on the board, whatever its id" {
   top = moves.Place { list: 0, index: 0 }
   board.reorder(Move { id: half, from: moves.Place { ..top, index: 1 }, to: top, before: 2 })
   expect urgent_id(board) == half
+}
+
+test "the shortest Cool within comes first, and a tie goes to the earlier card" {
+  var board = small_board()
+  board.move(1, :dock)
+  board.move(2, :dock)
+  board.fill(order_stems(edit board, 500, rose, oslo, 24))
+
+  // The free tulips lose Oslo in 8 hours, and the roses could wait for 12.
+  expect urgent_id(board) == 1
+  board.fill(order_stems(edit board, 300, tulip, oslo, 24))
+  half = board.split(2, 100)
+  expect urgent_id(board) == 2
+
+  top = moves.Place { list: 0, index: 0 }
+  board.reorder(Move { id: half, from: top, to: top, before: 1 })
+  expect urgent_id(board) == half
+}
+
+test "a card that's on course is never picked, but one that won't make it may be" {
+  var board = small_board()
+  board.fill(order_stems(edit board, 300, tulip, oslo, 1))
+  expect urgent_id(board) == 1
+  board.move(1, :cooler)
+  expect urgent_id(board) is none
+  board.advance_to(49 * 60)
+  expect urgent_id(board) == 2
 }

@@ -120,3 +120,21 @@ test "bouquets are ordered by name, and judged by the flower that minds warmth m
   order_and_fill(tab, 2, 500, "Rose", "Paris", 1)
   expect held(tab, 2) == ["Short by 150", "Rose #101.1, 350 stems at intake, On course"]
 }
+
+test "Cool first guards an order before a customer who has ordered nothing" {
+  var board = small_board()
+  board.move(deliver(edit board, 100, rose, 7.5), :dock)
+  board.move(2, :dock)
+  tab = open_with(board)
+  advice = css(".advice .words > *")
+  before = tab.texts(advice)
+  expect before[0] == "Cool first: Rose #103" and before[1].starts_with("Loses Oslo in 48 min")
+
+  order_and_fill(tab, 1, 300, "Tulip", "Oslo", 24)
+  tab.click("Board")
+  expect tab.texts(css(".lot.urgent :is(h3, .standing)")) == ["Tulip", "Cool within 7 h 26 min"]
+  expect tab.texts(advice)
+    == ["Cool first: Tulip #102", "Order 1 for Oslo needs it in the cooler within 7 h 26 min."]
+  tab.click("Cool it")
+  expect tab.texts(css("#card-2 .standing")) == ["On course"] and tab.texts(advice) == before
+}

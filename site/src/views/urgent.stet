@@ -1,6 +1,6 @@
 // Says which card most needs cooling, and what cooling it would gain.
 import icons { Icon }
-import ../rules/outlook { Loss, Outlook }
+import ../rules/outlook { Outlook }
 import ../rules/part { Place }
 import ../shop
 import ../words
@@ -8,11 +8,11 @@ import ./card_face { Posy }
 
 pub view Urgent() {
   <section class="advice" class.alarmed={shop.most_urgent is not none} aria-label="Cooling advice">
-    if shop.most_urgent is some(first) and first.next_loss is some(loss) {
+    if shop.most_urgent is some(first) {
       <Posy flowers={first.flowers}/>
       <div class="words">
         <h2>"Cool first: {words.full_name(first.card, first.flowers)}"</h2>
-        <p>{reason(first, loss)}</p>
+        <p>{reason(first)}</p>
         <WarmCoolerWarning/>
       </div>
       <button class="primary" disabled={cool.running} on.click={cool(first.card.id)}>
@@ -22,7 +22,11 @@ pub view Urgent() {
       <Icon name={icons.snowflake}/>
       <div class="words">
         <h2>"Nothing to cool"</h2>
-        <p>"No card with vase life left is anywhere warmer than the cooler."</p>
+        if shop.cards.any(it => it.is_warmer_than_cooler and it.is_on_course()) {
+          <p>"Each card that’s warmer than the cooler is on course, or has no vase life left."</p>
+        } else {
+          <p>"No card with vase life left is anywhere warmer than the cooler."</p>
+        }
         <WarmCoolerWarning/>
       </div>
     }
@@ -35,7 +39,12 @@ view WarmCoolerWarning() {
   }
 }
 
-fn reason(first: Outlook, loss: Loss) -> Text {
+fn reason(first: Outlook) -> Text {
+  if first.reservation is some(kept) and kept.standing is :cool_within(minutes) {
+    return "{words.order_title(kept.order)} needs it in the cooler within {words.span(minutes)}."
+  }
+
+  loss = first.next_loss else panic("a card with nothing to lose isn't urgent")
   "{words.loss(loss)} {first.card.place.whereabouts}. The cooler would stretch that to {words.span(loss.minutes_if_cooled)}."
 }
 
