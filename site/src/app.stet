@@ -1,6 +1,7 @@
 import widgets/dialog
 import widgets/tabs
 import widgets/toasts
+import ./departures
 import ./shop
 import ./views/board_screen { BoardScreen }
 import ./views/clock { ClockBar }
@@ -11,6 +12,9 @@ import ./views/varieties { VarietiesScreen }
 
 // A backup never replaces her board without asking.
 claim before shop.replace_own_board(_) { dialog.confirm returned true }
+
+// Nor does an order ship, since that has no Undo.
+claim before departures.ship_order(_) { dialog.confirm returned true }
 
 table Screen | label: Str {
   board      | "Board"

@@ -1,5 +1,6 @@
-// Takes cards off the board, with a chance to undo that.
+// Takes cards off the board, mostly with a chance to undo that.
 import widgets/toasts
+import ./rules/order { Booking }
 import ./rules/reach { Customer }
 import ./shop
 import ./words
@@ -15,6 +16,11 @@ pub fn discard(id: Int) -> Bool {
   is_discarded = shop.change(it => it.discard(id))
   if is_discarded { offer_undo(id, "Discarded.") }
   is_discarded
+}
+
+// This has no Undo, so ask first.
+pub fn ship_order(was: Booking) {
+  if shop.change(it => it.ship_order(was)) { toasts.show("Shipped order {was.order.number}.") }
 }
 
 pub fn put_back(id: Int) { shop.change(it => it.put_back(id)) }

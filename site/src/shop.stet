@@ -45,12 +45,14 @@ fn wall_clock() -> Minute { Clock.now().ms() / 60_000 }
 // Saves a change. If the rules refuse it, this says why and returns false.
 pub fn change(make_change: pure fn(edit Board) fails Refusal) -> ignorable Bool {
   save(make_change) catch refusal {
-    toasts.show(refusal.message(), kind: :error)
+    explain(refusal)
     return false
   }
 
   true
 }
+
+pub fn explain(refusal: Refusal) { toasts.show(refusal.message(), kind: :error) }
 
 fn save(make_change: pure fn(edit Board) fails Refusal) {
   now = wall_clock()

@@ -74,7 +74,9 @@ pub type Board {
   claim every pub method except [set_celsius] { @temperatures == old @temperatures }
   claim every pub method except [save_customer, remove_customer] { @customers == old @customers }
   claim every pub method except [save_variety, remove_variety] { @varieties == old @varieties }
-  claim every pub method except [place_order, save_order, cancel_order] { @orders == old @orders }
+  claim every pub method except [place_order, save_order, cancel_order, ship_order] {
+    @orders == old @orders
+  }
   // Only a new order moves the numbering on, and nothing sets it back.
   claim every pub method except [place_order] { @last_order_number == old @last_order_number }
   // She can't enter two customers with the same city and name, though an older board may have them.
@@ -89,7 +91,7 @@ pub type Board {
     keeps_varieties(@lots, old @lots)
   }
   // No other change can pass a card off as shipped, or bring back one that has left.
-  claim every pub method except [ship, discard, put_back, undo_departure, clear_log] {
+  claim every pub method except [ship, ship_order, discard, put_back, undo_departure, clear_log] {
     keeps_log(@cards, old @cards)
   }
   // A change that's refused changes nothing.
@@ -207,7 +209,14 @@ fn Board.is_within_limits(self) -> Bool {
     and @last_lot_number <= highest_id
     and 0 <= @last_order_number <= highest_id
     and @orders.all(order => order.number > 0)
+    and @cards.all(card => @has_sound_entry(card))
     and @lots.all(lot => lot.parts.all(part => fits_the_calendar(part)))
+}
+
+// An order in the log has gone, and its number won't be given out again.
+fn Board.has_sound_entry(self, card: Card) -> Bool {
+  number = card.departure?.order else return true
+  0 < number <= @last_order_number and not @orders.any(order => order.number == number)
 }
 
 fn fits_the_calendar(part: Part) -> Bool {
@@ -662,8 +671,11 @@ pub fn Board.ship(edit self, id: Int, customer_id: Int) {
     @customers.first_where(other => other.id == customer_id) else fail Refusal.customer_gone
   flowers = @flowers_on(id)
   if not can_reach(flowers, customer) { fail Refusal.below_minimum }
-  life = weakest_on_arrival(flowers, customer).life_on_arrival(customer)
-  @depart(id, :shipped(full_label(customer), life))
+  @depart(id, shipment(flowers, customer))
+}
+
+fn shipment(flowers: [Flower], customer: Customer) -> Outcome {
+  :shipped(full_label(customer), weakest_on_arrival(flowers, customer).life_on_arrival(customer))
 }
 
 pub fn Board.discard(edit self, id: Int) {

@@ -7,7 +7,9 @@ pub data Bouquet { name: Name, count: Stems }
 
 // `city` has the customer's name too, if they had one when it was written.
 pub type Outcome = shipped(city: Text, life_on_arrival: Life) | discarded
-pub data Departure { at: Minute, outcome: Outcome }
+
+// `order` is the number of the order that the card was shipped in.
+pub data Departure { at: Minute, outcome: Outcome, order: Int? = none }
 
 // A card that has a departure has left the board, and is only in the log. `order` is the number of
 // the order that it's reserved for. A stem is on just one card, so none can be reserved twice.
@@ -39,6 +41,9 @@ pub type Refusal =
   | order_changed
   | holds_more(held: Int)
   | not_wanted(order: Int)
+  | order_short(lacking: Int)
+  | order_not_loaded
+  | order_below_minimum
   | not_loaded
   | below_minimum
   | nothing_left
@@ -61,6 +66,9 @@ pub fn Refusal.message(self) -> Text {
     :order_changed => "That order has been changed or removed meanwhile. Open it again."
     :holds_more(held) => "The order holds {held.with_commas()}. To go lower, free a card first."
     :not_wanted(order) => "Order {order} is full, or can’t use that card."
+    :order_short(lacking) => "It can’t ship, since it’s short by {lacking.with_commas()}."
+    :order_not_loaded => "It can’t ship until all of its cards are in the truck. Load it first."
+    :order_below_minimum => "It can’t ship, since a card would arrive below the customer’s minimum."
     :not_loaded => "Load the card onto the truck first."
     :below_minimum => "It would arrive below the customer’s minimum."
     :nothing_left => "A split has to leave something on each card."

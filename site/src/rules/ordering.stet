@@ -224,3 +224,90 @@ fn Board.offer(self, card: Card, order: Order) -> Offer {
   life = @flowers_on(card.id).map(flower => flower.life).min() else panic("a card has no flowers")
   Offer { card, needs_cooling: @standing(card.id, order) != :on_course, life }
 }
+
+// Moves all of an order's cards to the truck.
+pub fn Board.load(edit self, number: Int) {
+  claim succeeds == any order in old @orders { order.number == number }
+  claim keeps_past(@lots, old @lots)
+  claim if succeeds {
+    @cards == (old @cards).map(card => if card.order == number {
+      Card { ..card, place: :truck }
+    } else {
+      card
+    })
+  }
+
+  _ = @find_order(number)
+  ids = @cards.filter(card => card.order == number).map(card => card.id)
+  @cards =
+    @cards.map(card => if card.order == number { Card { ..card, place: :truck } } else { card })
+  holdings.move(edit @lots, ids, :truck, @temperatures, @now)
+}
+
+// The order is full, and each of its cards is in the truck and can reach the customer now.
+spec fn is_ready(board: Board, order: Order) -> Bool {
+  held_by(order.number, board.cards, board.lots) == order.quantity and every card in board.cards {
+    if card.order == order.number {
+      card.place == :truck and are_fit_after(board.flowers_on(card.id), 0, board.customer_of(order))
+    }
+  }
+}
+
+// Fails with the reason why an order can't ship.
+pub fn Board.check_shipment(self, was: Booking) {
+  claim succeeds == (is_current(self, was) and is_ready(self, was.order))
+
+  _ = @find_unchanged(was)
+  if was.shortfall() > 0 { fail Refusal.order_short(was.shortfall()) }
+  cards = @cards.filter(card => card.order == was.order.number)
+  if cards.any(card => card.place != :truck) { fail Refusal.order_not_loaded }
+  customer = @customer_of(was.order)
+  if cards.any(card => not can_reach(@flowers_on(card.id), customer)) {
+    fail Refusal.order_below_minimum
+  }
+}
+
+// Logs each of an order's cards, and removes the order.
+pub fn Board.ship_order(edit self, was: Booking) {
+  spec number = was.order.number
+  claim succeeds == (is_current(old self, was) and is_ready(old self, was.order))
+  claim if succeeds {
+    @orders == (old @orders).filter(order => order.number != number)
+  }
+
+  claim @lots == old @lots and @cards.size == old @cards.size
+
+  // All of its cards leave, and no other does.
+  claim every i, card in old @cards {
+    if succeeds and card.order == number {
+      is_shipped(@cards[i], card, old self, was.order)
+    } else {
+      @cards[i] == card
+    }
+  }
+
+  @check_shipment(was)
+  order = was.order
+  @cards = @cards.map(card => if card.order == order.number { @shipped(card, order) } else { card })
+  @orders.retain(other => other.number != order.number)
+}
+
+// The log has the time, the order, the customer's city and name, and the days of the flower that's
+// shortest-lived on arrival, which are no fewer than the customer's minimum.
+spec fn is_shipped(after: Card, before: Card, board: Board, order: Order) -> Bool {
+  (flowers, customer) = (board.flowers_on(before.id), board.customer_of(order))
+  after.departure is some(left)
+    and after == Card { ..before, order: none, departure: left }
+    and left.at == board.now
+    and left.order == order.number
+    and left.outcome is :shipped(label, life)
+    and label == full_label(customer)
+    and life >= customer.minimum_days.units * 144_000
+    and (every flower in flowers { life <= left_on_arrival(flower, customer) })
+    and any flower in flowers { life == left_on_arrival(flower, customer) }
+}
+
+fn Board.shipped(self, card: Card, order: Order) -> Card {
+  outcome = shipment(@flowers_on(card.id), @customer_of(order))
+  Card { ..card, order: none, departure: Departure { at: @now, outcome, order: order.number } }
+}

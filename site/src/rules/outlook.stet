@@ -222,7 +222,9 @@ pub fn Outlook.is_on_course(self) -> Bool { @reservation?.standing == :on_course
 
 // Its "Cool within", if it has one.
 pub fn Outlook.minutes_to_cool(self) -> Int? {
-  claim every minutes: Int { (result == minutes) == (@reservation?.standing == :cool_within(minutes)) }
+  claim every minutes: Int {
+    (result == minutes) == (@reservation?.standing == :cool_within(minutes))
+  }
 
   :cool_within(minutes) = (try @reservation).standing else return none
   minutes
@@ -262,7 +264,9 @@ pub fn most_urgent(cards: [Outlook]) -> Outlook? {
   claim if is_needed {
     any at, first in cards {
       result == first and first.minutes_to_cool() is some(least) and every i, card in cards {
-        if card.minutes_to_cool() is some(minutes) { least < minutes or (least == minutes and at <= i) }
+        if card.minutes_to_cool() is some(minutes) {
+          least < minutes or (least == minutes and at <= i)
+        }
       }
     }
   } else {

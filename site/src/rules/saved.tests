@@ -1,6 +1,6 @@
 import ./board { Board, unsaved }
 import ./card { Refusal }
-import ./helpers { lives, order_stems, oslo, rose, small_board }
+import ./helpers { lives, order_stems, oslo, rose, seen, small_board }
 import ./lot { Delivery }
 import ./outlook { outlooks }
 import ./trend
@@ -76,6 +76,21 @@ test "a board doesn't open if an order's number is wrong, or what it asks for is
   expect not opens_with(saved, `"quantity":10`, `"quantity":1000001`)
 }
 
+// Order 1 has shipped, and order 2 holds 100 roses of its 600.
+fn board_with_orders() -> Board {
+  var board = small_board()
+  board.fill(order_stems(edit board, 400, rose, oslo, 1))
+  board.load(1)
+  board.ship_order(seen(board, 1))
+  board.fill(order_stems(edit board, 600, rose, oslo, 1))
+  board
+}
+
+test "a board doesn't open if an order in its log is still open, or is yet to be taken" {
+  saved = json.encode(board_with_orders())
+  expect not opens_with(saved, `"order":1`, `"order":` + each("0", "2", "3"))
+}
+
 // Where each number starts and ends.
 fn numbers_in(saved: Str) -> List<(Size, Size)> {
   var found = List<(Size, Size)>()
@@ -106,6 +121,8 @@ fn work_with(edit board: Board) {
   variety = copy board.varieties[0]
   id = board.receive(Delivery { variety, grower: "", stems: 2, fresh_days: 9.0 })
   board.take_apart(board.split(id, 1))
+  _ = board.place_order(board.customers[0].id, :stems(variety.id), 1, board.now)
+  for order in board.timetable() { board.fill(order.number) }
 
   // Editing a customer or a variety doesn't add another.
   (customers, varieties) = (copy board.customers, copy board.varieties)
@@ -116,8 +133,9 @@ fn work_with(edit board: Board) {
 
 test "with any one number at an extreme, a board is turned down, or else it works and opens again" {
   extreme = each("0", "-1", "72057594037927935", "9223372036854775807", "-9223372036854775808")
-  for (from, to) in numbers_in(first_release) {
-    damaged = "{first_release[..from]}{extreme}{first_release[to..]}"
+  saved: Text = if each(true, false) { first_release } else { json.encode(board_with_orders()) }
+  for (from, to) in numbers_in(saved) {
+    damaged = "{saved[..from]}{extreme}{saved[to..]}"
     var board = Board.read(damaged) else continue
     work_with(edit board)
     expect Board.read(json.encode(board)) == board

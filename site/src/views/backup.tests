@@ -1,7 +1,7 @@
 import json
 import test_tabs { BrowserTab, css, open_blank_tab, open_tab, wait }
-import ../page_helpers { days }
-import ../rules/helpers { paris, small_board }
+import ../page_helpers { click_all, days }
+import ../rules/helpers { order_stems, paris, rose, small_board }
 
 with test_tabs
 
@@ -152,4 +152,23 @@ test "a backup that's saved just as the device wakes has the time of its saving"
   expect tab.has_text(css("dialog[open]"), "saved on Mar 1, 2027, 9:00 AM.")
   tab.click("Replace it")
   expect days(tab) == ["8.5", "8.9"]
+}
+
+test "a backup keeps a late order and its cards, and is turned down if the order holds too much" {
+  tab = open_with_roses()
+  var board = small_board(now: Clock.now().ms() / 60_000 - 120)
+  board.fill(order_stems(edit board, 500, rose, paris, 1))
+  board.load(1)
+  tab.store(:local, "board", json.encode(board))
+  tab.click("Save a backup")
+  backup = tab.downloads()[0].text()
+
+  phone = open_tab("/", browser: "phone")
+  phone.click("My board")
+  choose(phone, backup.replace(`"quantity":500`, `"quantity":499`))
+  expect phone.is_visible("That file isn’t a backup of a board.")
+  choose(phone, backup)
+  click_all(phone, ["Replace it", "Orders"])
+  expect phone.texts(css(".order :is(h2, .badge, .about small, .standing)"))
+    == ["Order 1 for Paris", "Late", "500 stems in the truck", "On course"]
 }

@@ -27,7 +27,10 @@ fn entry_for(board: Board, card: Card) -> Entry? {
   }
 
   match departure.outcome {
-    :shipped(city, life) => Entry { ..entry, sent_to: city, life_on_arrival: life }
+    :shipped(city, life) => {
+      sent_to = if departure.order is some(number) { "{city}, order {number}" } else { city }
+      Entry { ..entry, sent_to, life_on_arrival: life }
+    }
     :discarded => entry
   }
 }

@@ -1,6 +1,7 @@
 // The orders, with the first to leave on top.
 import icons { Icon }
 import widgets/dialog
+import ../departures
 import ../rules/order { Booking }
 import ../rules/outlook { Outlook }
 import ../shop
@@ -67,6 +68,8 @@ view OrderCard(booking: Booking, on.choose) {
     }
     <footer>
       <button aria-label="Fill order {order.number}" on.click={fill(order.number)}>"Fill"</button>
+      <button aria-label="Load order {order.number}" on.click={load(order.number)}>"Load"</button>
+      <button aria-label="Ship order {order.number}" on.click={ship(booking)}>"Ship"</button>
     </footer>
   </article>
 }
@@ -87,6 +90,21 @@ view HeldCard(outlook: Outlook) {
 }
 
 fn fill(number: Int) { shop.change(it => it.fill(number)) }
+
+fn load(number: Int) { shop.change(it => it.load(number)) }
+
+// The rules test the order again after her answer, since time and other tabs go on meanwhile.
+action ship(booking: Booking) {
+  skip if running
+
+  shop.board.check_shipment(booking) catch refusal { return shop.explain(refusal) }
+  order = booking.order
+  customer = words.label(shop.board.customer_of(order))
+  detail = "It sends {words.goods(order.product, order.quantity)} to {customer}. There’s no Undo."
+  if await dialog.confirm("Ship order {order.number}?", detail, accept: "Ship it") {
+    departures.ship_order(booking)
+  }
+}
 
 action cancel(booking: Booking) {
   skip if running

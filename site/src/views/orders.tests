@@ -1,7 +1,7 @@
 // The cases of the ticket that brought orders. Each begins on Jan 1, 1970 at midnight.
-import test_tabs { BrowserTab, css, role }
-import ../page_helpers { click_all, open_with, pass_hours, split_off }
-import ../rules/helpers { deliver, make_spring, rose, small_board, tulip }
+import test_tabs { BrowserTab, css, open_tab, role }
+import ../page_helpers { click_all, open_with, pass_hours, split_off, titles_in }
+import ../rules/helpers { deliver, make_spring, order_stems, oslo, paris, rose, small_board, tulip }
 
 with test_tabs
 
@@ -59,6 +59,9 @@ test "two orders never share a stem, and one that's short says by how much" {
     "Rose #101.1, 350 stems at intake, On course",
     "Rose #104, 100 stems at intake, On course",
   ]
+  click_all(tab, ["Load order 2", "Ship order 2"])
+  expect tab.is_visible("It can’t ship, since it’s short by 150.") and not tab.is_visible("Ship it")
+  expect held(tab, 1) == first and held(tab, 2)[2] == "Rose #104, 100 stems in the truck, On course"
 }
 
 test "a card that won't make it stays reserved, until Fill replaces it" {
@@ -137,4 +140,148 @@ test "Cool first guards an order before a customer who has ordered nothing" {
     == ["Cool first: Tulip #102", "Order 1 for Oslo needs it in the cooler within 7 h 26 min."]
   tab.click("Cool it")
   expect tab.texts(css("#card-2 .standing")) == ["On course"] and tab.texts(advice) == before
+}
+
+// Where each card in the log went, its stems, and its days on arrival.
+fn logged(tab: BrowserTab) -> List<Text> {
+  tab.click("Log")
+  tab.texts(css("tbody td")).chunks(6).map(row => row[2..5].join("; "))
+}
+
+test "an order ships with not a minute to spare, and what comes back from the log is free" {
+  set_time_limit(120s)
+  var board = small_board()
+  board.move(1, :cooler)
+  tab = open_with(board)
+  order_and_fill(tab, 1, 300, "Tulip", "Oslo", 48)
+  tab.click("Board")
+  expect tab.texts(css(".standing")) == ["On course"]
+  expect tab.texts(css(".advice .words > *")) == [
+    "Nothing to cool",
+    "Each card that’s warmer than the cooler is on course, or has no vase life left.",
+  ]
+  split_off(tab, "Tulip #102", 100)
+  expect tab.texts(css(".reserved")) == ["Order 1 for Oslo", "Order 1 for Oslo"]
+
+  click_all(tab, ["Orders", "Ship order 1"])
+  expect tab.is_visible("It can’t ship until all of its cards are in the truck. Load it first.")
+  tab.click("Load order 1")
+  pass_hours(tab, 48)
+  click_all(tab, ["Ship order 1", "Cancel", "Ship order 1", "Ship it"])
+  expect tab.is_visible("There are no orders.") and not tab.is_visible("Undo")
+  expect logged(tab) == ["Oslo, order 1; 200; 7.0", "Oslo, order 1; 100; 7.0"]
+
+  click_all(tab, ["Put back Tulip #102.2", "Board"])
+  expect free_amounts(tab) == ["500 stems", "100 stems"]
+  order_and_fill(tab, 2, 1, "Rose", "Paris", 72)
+  expect tab.texts(css(".order h2")) == ["Order 2 for Paris"]
+}
+
+test "one card that can't reach the customer holds back the whole order" {
+  set_time_limit(120s)
+  tab = open_with(small_board())
+  order_and_fill(tab, 1, 300, "Tulip", "Oslo", 24)
+  split_off(tab, "Tulip #102", 100)
+  tab.click("Open Tulip #102.2")
+  tab.click(role(:button, "Dock"))
+  tab.click("Close")
+  pass_hours(tab, 9)
+  click_all(tab, ["Load order 1", "Ship order 1", "Board"])
+  expect tab.is_visible("It can’t ship, since a card would arrive below the customer’s minimum.")
+  expect titles_in(tab, "truck") == ["Tulip", "Tulip"]
+
+  click_all(tab, ["Open Tulip #102.2", "Free it", "Orders", "Edit order 1"])
+  tab.type("Quantity", "199")
+  tab.click("Save")
+  expect tab.is_visible("The order holds 200. To go lower, free a card first.")
+  tab.type("Quantity", "200")
+  click_all(tab, ["Save", "Ship order 1", "Ship it"])
+  expect logged(tab) == ["Oslo, order 1; 200; 8.6"]
+}
+
+// Dismisses the message too, so that the next refusal has to bring its own.
+fn expect_refusal(tab: BrowserTab, message: Str) {
+  expect tab.is_visible(message)
+  tab.click("Dismiss")
+  expect not tab.is_visible(message)
+}
+
+test "a late order keeps its cards, its customer and its variety" {
+  set_time_limit(120s)
+  tab = open_with(small_board())
+  order_and_fill(tab, 1, 500, "Rose", "Paris", 1)
+  tab.click("Load order 1")
+  pass_hours(tab, 2)
+  tab.reload()
+  tab.click("Orders")
+  expect tab.is_visible("Late") and held(tab, 1) == ["Rose #101, 500 stems in the truck, On course"]
+
+  saved = tab.stored(:local, "practice")
+  reserved = "That card is reserved for order 1. Free it first."
+  click_all(tab, ["Open Rose #101", "Ship to Paris"])
+  expect_refusal(tab, reserved)
+  click_all(tab, ["Close", "Board", "Make bouquets"])
+  for card in ["Rose #101", "Tulip #102"] { tab.type("Stems of {card}", "1") }
+  tab.click("Bunch them")
+  expect_refusal(tab, reserved)
+  click_all(tab, ["Cancel", "Customers", "Remove Paris", "Remove"])
+  expect_refusal(tab, "That customer can’t be removed, since order 1 is for them.")
+  click_all(tab, ["Varieties", "Remove Rose", "Remove"])
+  expect_refusal(tab, "That variety can’t be removed, since order 1 asks for it.")
+  expect tab.stored(:local, "practice") == saved
+
+  tab.click("Board")
+  expect tab.texts(css(".reach")) == ["800 of 800 stems can go", "300 of 800 stems can go"]
+  click_all(tab, ["Open Rose #101", "Discard", "Undo"])
+  expect free_amounts(tab) == ["300 stems", "500 stems"]
+  tab.click("Orders")
+  expect held(tab, 1) == ["Short by 500"]
+}
+
+test "an order doesn't ship if it changes, leaves or spoils while she's being asked" {
+  set_time_limit(120s)
+  var board = small_board()
+  _ = deliver(edit board, 300, tulip, 20.0)
+  board.fill(order_stems(edit board, 300, tulip, oslo, 24))
+  board.load(1)
+  first = open_with(board)
+  click_all(first, ["Orders", "Ship order 1"])
+  second = open_tab("/")
+  second.click("Orders")
+  change = each(0..3)
+  match change {
+    0 => click_all(second, [
+      "Open Tulip #102",
+      "Free it",
+      "Board",
+      "Open Tulip #103",
+      "Reserve for order 1",
+      "Orders",
+      "Load order 1",
+    ])
+    1 => click_all(second, ["Ship order 1", "Ship it", "Log", "Put back Tulip #102"])
+    else => pass_hours(second, 49)
+  }
+
+  first.click("Ship it")
+  expect first.is_visible(
+    if change == 2 {
+      "It can’t ship, since a card would arrive below the customer’s minimum."
+    } else {
+      "That order has been changed or removed meanwhile. Open it again."
+    }
+  )
+  expect first.texts(css(".toast")).size == 1
+    and second.stored(:local, "practice") is some(saved)
+    and not saved.contains("departure")
+}
+
+test "two tabs that fill orders for the same roses share them out once" {
+  var board = small_board()
+  for customer in [oslo, paris] { _ = order_stems(edit board, 300, rose, customer, 1) }
+  tabs = [open_with(board), open_tab("/")]
+  for tab in tabs { tab.click("Orders") }
+  for i, tab in tabs { tab.click("Fill order {i + 1}") }
+  expect held(tabs[0], 2) == ["Short by 100", "Rose #101.1, 200 stems at intake, On course"]
+  expect held(tabs[1], 1) == ["Rose #101.2, 300 stems at intake, On course"]
 }
