@@ -50,6 +50,7 @@ pub fn practice_board(now: Minute) -> Board {
   {
     play_earlier_days(edit board)
     play_today(edit board)
+    take_orders(edit board)
   } catch refusal {
     panic("{refusal.message()}")
   }
@@ -84,6 +85,12 @@ fn play_today(edit board: Board) {
   board.move(board.split(tulips, 500), :dock)
   _ = bring(edit board, santini, "Maasland", 750, :intake)
   pass_hours(edit board, 2)
+}
+
+// For Milan and London. Filling the first takes some tulips that need cooling.
+fn take_orders(edit board: Board) {
+  _ = board.place_order(2, :stems(tulip.id), 1800, minute_after(board.now, 24 * 60))
+  _ = board.place_order(1, :bouquets("King’s Day"), 40, minute_after(board.now, 10 * 60))
 }
 
 fn bring(edit board: Board, kind: Variety, grower: Str, stems: Stems, place: Place) -> Int {
