@@ -3,8 +3,10 @@
 import ./aging { Celsius, Variety }
 import ./card { Bouquet, Card, Departure, Refusal }
 import ./lot { Delivery }
+import ./order { Order, Product }
 import ./part { Climate, Minute, Place, Stay, Stems }
 import ./reach { Customer }
+import ./standing { Standing }
 
 // One part of a lot. Its stays include those that took no time.
 pub data Bundle { lot: Int, part: Int, variety: Variety, stems: Int, life: Int, stays: List<Stay> }
@@ -16,6 +18,9 @@ pub data Model {
   holders: List<Holder> = [],
   part_counts: Map<Int, Int> = Map(),
   last_id: Int = 0,
+  customers: List<Customer> = [],
+  orders: List<Order> = [],
+  orders_taken: Int = 0,
 }
 
 fn pace_at(variety: Variety, celsius: Int) -> Int {
@@ -29,6 +34,12 @@ fn pace_at(variety: Variety, celsius: Int) -> Int {
 fn Model.find(self, id: Int) -> Size {
   @holders.find_where(it => it.card.id == id and it.card.departure is none)
     else fail Refusal.card_gone
+}
+
+fn Model.find_free(self, id: Int) -> Size {
+  at = @find(id)
+  if @holders[at].card.order is some(number) { fail Refusal.card_reserved(number) }
+  at
 }
 
 fn Model.add_card(edit self, at: Size, place: Place, bouquet: Bouquet?, bundles: [Bundle]) {
@@ -103,12 +114,13 @@ pub fn Model.split(edit self, id: Int, amount: Stems) {
   for index, bundle in bundles { drawn.push(@draw(at, index, bundle.stems * amount / whole)) }
   @holders[at].card.bouquet = card.bouquet.map(it => Bouquet { ..it, count: whole - amount })
   @add_card(at + 1, card.place, card.bouquet.map(it => Bouquet { ..it, count: amount }), drawn)
+  @holders[at + 1].card.order = card.order
 }
 
 pub fn Model.make_bouquets(edit self, bouquet: Bouquet, recipe: Map<Int, Stems>) {
   if recipe.size < 2 { fail Refusal.not_mixed }
   for id, stems in recipe {
-    holder = @holders[@find(id)]
+    holder = @holders[@find_free(id)]
     if holder.card.bouquet is not none { fail Refusal.not_mixed }
     if holder.bundles[0].stems < stems * bouquet.count { fail Refusal.too_few_stems }
   }
@@ -120,7 +132,7 @@ pub fn Model.make_bouquets(edit self, bouquet: Bouquet, recipe: Map<Int, Stems>)
 }
 
 pub fn Model.take_apart(edit self, id: Int) {
-  at = @find(id)
+  at = @find_free(id)
   holder = @holders.remove(at)
   for bundle in reverse holder.bundles { @add_card(at, holder.card.place, none, [bundle]) }
 }
@@ -134,7 +146,7 @@ pub fn Model.save_variety(edit self, variety: Variety) {
 }
 
 pub fn Model.ship(edit self, id: Int, customer: Customer) {
-  at = @find(id)
+  at = @find_free(id)
   if @holders[at].card.place != :truck { fail Refusal.not_loaded }
   var least = Int.max_value()
   for bundle in @holders[at].bundles {
@@ -150,6 +162,7 @@ pub fn Model.ship(edit self, id: Int, customer: Customer) {
 pub fn Model.discard(edit self, id: Int) {
   at = @find(id)
   @holders[at].card.departure = Departure { at: @now, outcome: :discarded }
+  @holders[at].card.order = none
 }
 
 pub fn Model.put_back(edit self, id: Int) {
@@ -158,3 +171,127 @@ pub fn Model.put_back(edit self, id: Int) {
 }
 
 pub fn Model.clear_log(edit self) { @holders.retain(it => it.card.departure is none) }
+
+pub fn Model.place_order(
+  edit self,
+  customer_id: Int,
+  product: Product,
+  quantity: Stems,
+  leaves_at: Minute,
+) {
+  @orders_taken += 1
+  @orders.push(Order { number: @orders_taken, customer_id, product, quantity, leaves_at })
+}
+
+pub fn Model.order(self, number: Int) -> Order {
+  @orders.first_where(it => it.number == number) else fail Refusal.order_gone
+}
+
+fn Model.customer(self, order: Order) -> Customer {
+  @customers.first_where(it => it.id == order.customer_id) else panic("there's no such customer")
+}
+
+fn Holder.amount(self) -> Int { @card.bouquet?.count else @bundles[0].stems }
+
+fn Model.cards_of(self, number: Int) -> List<Holder> {
+  @holders.filter(it => it.card.order == number)
+}
+
+pub fn Model.held(self, number: Int) -> Int { @cards_of(number).sum(it => it.amount()) }
+
+// Whether the card arrives well enough, if it leaves after `wait` and is cooled after `delay`.
+fn Model.arrives_well(self, holder: Holder, order: Order, wait: Int, delay: Int) -> Bool {
+  customer = @customer(order)
+  holder.bundles.all(bundle => {
+    var life = bundle.life
+    life -= delay * pace_at(bundle.variety, @temperatures[Int(holder.card.place)])
+    life -= (wait - delay) * pace_at(bundle.variety, @temperatures[Int(Place.cooler)])
+    life -= customer.journey_hours * 60 * pace_at(bundle.variety, customer.journey_celsius)
+    life >= customer.minimum_days.units * 144_000
+  })
+}
+
+pub fn Model.standing(self, holder: Holder, order: Order) -> Standing {
+  wait = max(0, order.leaves_at - @now)
+  if @arrives_well(holder, order, wait, wait) { return :on_course }
+  if not @arrives_well(holder, order, wait, 0) { return :wont_make_it }
+  var delay = 0
+  for stride in [100, 10, 1] {
+    while @arrives_well(holder, order, wait, delay + stride) { delay += stride }
+  }
+
+  :cool_within(delay)
+}
+
+fn Model.could_use(self, holder: Holder, order: Order) -> Bool {
+  is_product = match order.product {
+    :stems(id) => holder.card.bouquet is none and holder.bundles[0].variety.id == id
+    :bouquets(name) => holder.card.bouquet?.name.lower_ascii() == name.trim().lower_ascii()
+  }
+
+  is_free = holder.card.departure is none and holder.card.order is none
+  is_free and is_product and @standing(holder, order) != :wont_make_it
+}
+
+pub fn Model.reserve(edit self, id: Int, number: Int) {
+  order = @order(number)
+  var at = @find_free(id)
+  lacking = order.quantity - @held(number)
+  if lacking == 0 or not @could_use(@holders[at], order) { fail Refusal.not_wanted(number) }
+  if @holders[at].amount() > lacking {
+    @split(id, lacking)
+    at += 1
+  }
+
+  @holders[at].card.order = number
+}
+
+pub fn Model.free(edit self, id: Int) {
+  at = @find(id)
+  @holders[at].card.order = none
+}
+
+pub fn Model.fill(edit self, number: Int) {
+  order = @order(number)
+  for holder in @cards_of(number) {
+    if @standing(holder, order) == :wont_make_it { @free(holder.card.id) }
+  }
+
+  for is_on_course in [true, false] {
+    while @held(number) < order.quantity {
+      group = @holders.filter(
+        it => @could_use(it, order) and (@standing(it, order) == :on_course) == is_on_course
+      )
+      oldest = group.min_by(it => it.bundles.map(bundle => bundle.life).sorted()[0]) else break
+      @reserve(oldest.card.id, number)
+    }
+  }
+}
+
+pub fn Model.save_order(edit self, number: Int, quantity: Stems, leaves_at: Minute) {
+  if quantity < @held(number) { fail Refusal.holds_more(@held(number)) }
+  @orders =
+    @orders.map(it => if it.number == number { Order { ..it, quantity, leaves_at } } else { it })
+}
+
+pub fn Model.cancel_order(edit self, number: Int) {
+  for holder in @cards_of(number) { @free(holder.card.id) }
+  @orders.retain(it => it.number != number)
+}
+
+pub fn Model.load(edit self, number: Int) {
+  for holder in @cards_of(@order(number).number) { @move(holder.card.id, :truck) }
+}
+
+pub fn Model.ship_order(edit self, number: Int) {
+  (order, cards) = (@order(number), @cards_of(number))
+  if @held(number) < order.quantity { fail Refusal.order_short(order.quantity - @held(number)) }
+  if cards.any(it => it.card.place != :truck) { fail Refusal.order_not_loaded }
+  if cards.any(it => not @arrives_well(it, order, 0, 0)) { fail Refusal.order_below_minimum }
+  @cancel_order(number)
+  for holder in cards {
+    at = @find(holder.card.id)
+    @ship(holder.card.id, @customer(order))
+    if edit @holders[at].card.departure is some(departure) { departure.order = number }
+  }
+}

@@ -5,15 +5,17 @@ import extra/sortable/moves { Move }
 import ./aging { Celsius, Curve, Days, Variety }
 import ./board { Board }
 import ./card { Bouquet, Refusal }
-import ./helpers { oslo, paris, rose, tulip }
+import ./helpers { oslo, paris, rose, seen, tulip }
 import ./lot { Delivery }
 import ./model { Bundle, Holder, Model }
+import ./order { Product }
 import ./part { Place, Stay, Stems }
 import ./reach { Customer }
 
 type Few = Int where 1 <= it <= 300
+type Hours = Int where 0 <= it <= 100
 
-// A u8 chooses a card, and a Bool one of two varieties or customers.
+// A u8 chooses a card, an order or a product, and a Bool one of two varieties or customers.
 type Step =
   | wait(Few)
   | set_clock_back(Few)
@@ -29,11 +31,33 @@ type Step =
   | discard(u8)
   | put_back(u8)
   | clear_log
+  | place_order(Bool, u8, Few, Hours)
+  | save_order(u8, Few, Hours)
+  | cancel_order(u8)
+  | fill(u8)
+  | reserve(u8, u8)
+  | free(u8)
+  | load(u8)
+  | ship_order(u8)
 
 // Now and then this is the id of no card.
 fn pick(model: Model, choice: u8) -> Int {
   model.holders.get(choice % (model.holders.size + 1))?.card.id else Int(choice)
 }
+
+// With no orders, this is the number of none.
+fn pick_order(model: Model, choice: u8) -> Int {
+  model.orders.get(choice % max(1, model.orders.size))?.number else 0
+}
+
+const products: List<Product> = [
+  :stems(rose.id),
+  :stems(tulip.id),
+  :stems(rose.id),
+  :stems(tulip.id),
+  :bouquets(" mIX"),
+  :bouquets("Max"),
+]
 
 fn variety_for(is_rose: Bool) -> Variety {
   if is_rose { rose } else { tulip }
@@ -46,7 +70,10 @@ fn refusal_of(change: fn() fails Refusal) -> Refusal? {
 
 const nordlys = Customer { ..oslo, name: "Nordlys" }
 
-data Pair { board: Board = Board([rose, tulip], [paris, nordlys]), model: Model = Model {} }
+data Pair {
+  board: Board = Board([rose, tulip], [paris, nordlys]),
+  model: Model = Model { customers: [paris, nordlys] },
+}
 
 fn Pair.listed(self, is_rose: Bool) -> Variety {
   @board.varieties[if is_rose { 0 } else { 1 }]
@@ -115,6 +142,48 @@ fn Pair.take_step(edit self, step: Step) {
       @both(it => it.put_back(id), it => it.put_back(id))
     }
     :clear_log => @both(it => it.clear_log(), it => it.clear_log())
+    :place_order(is_far, choice, quantity, hours) => {
+      (id, product) = (if is_far { nordlys.id } else { paris.id }, products[choice % products.size])
+      at = @model.now + hours * 60
+      @both(
+        it => _ = it.place_order(id, product, quantity, at),
+        it => it.place_order(id, product, quantity, at),
+      )
+    }
+    :save_order(order, quantity, hours) => {
+      (number, at) = (pick_order(@model, order), @model.now + hours * 60)
+      if number == 0 { return }
+      @both(
+        it => it.save_order(seen(it, number), quantity, at),
+        it => it.save_order(number, quantity, at),
+      )
+    }
+    :cancel_order(order) => {
+      number = pick_order(@model, order)
+      if number == 0 { return }
+      @both(it => it.cancel_order(seen(it, number)), it => it.cancel_order(number))
+    }
+    :fill(order) => {
+      number = pick_order(@model, order)
+      @both(it => it.fill(number), it => it.fill(number))
+    }
+    :reserve(card, order) => {
+      (id, number) = (pick(@model, card), pick_order(@model, order))
+      @both(it => it.reserve(id, number), it => it.reserve(id, number))
+    }
+    :free(card) => {
+      id = pick(@model, card)
+      @both(it => it.free(id), it => it.free(id))
+    }
+    :load(order) => {
+      number = pick_order(@model, order)
+      @both(it => it.load(number), it => it.load(number))
+    }
+    :ship_order(order) => {
+      number = pick_order(@model, order)
+      if number == 0 { return }
+      @both(it => it.ship_order(seen(it, number)), it => it.ship_order(number))
+    }
   }
 }
 
@@ -144,6 +213,14 @@ fn Pair.compare(self) {
   for Holder { card, bundles } in @model.holders {
     expect bundles_on(@board, card.id)
       == bundles.map(it => Bundle { ..it, stays: worth_keeping(it.stays) })
+  }
+
+  expect @board.orders == @model.orders
+  for order in @model.orders {
+    expect @board.booking(order).held == @model.held(order.number)
+    for holder in @model.holders.filter(it => it.card.order == order.number) {
+      expect @board.standing(holder.card.id, order) == @model.standing(holder, order)
+    }
   }
 
   // A lot is kept for as long as any card has some of it.
@@ -205,5 +282,30 @@ fn likely_step(edit rng: random.Rng) -> Step {
 test "a board agrees with its model through a long and busy day" (seed: u32) {
   var rng = random.new(seed), steps = List<Step>()
   for _ in 0..100 { steps.push(likely_step(edit rng)) }
+  play(steps)
+}
+
+// Small lots, some of them warm, for orders that take several of them.
+fn likely_order_step(edit rng: random.Rng) -> Step {
+  (card, order) = (u8(rng.below(256)), u8(rng.below(256)))
+  choice = rng.below(2) == 0
+  match rng.below(32) {
+    0..=2 => :place_order(choice, card, 1 + rng.below(16), rng.below(60))
+    3 => :save_order(order, 1 + rng.below(16), rng.below(60))
+    4 => :cancel_order(order)
+    5..=8 => :fill(order)
+    9..=10 => :reserve(card, order)
+    11 => :free(card)
+    12..=13 => :load(order)
+    14..=16 => :ship_order(order)
+    17..=19 => :receive(choice, 1 + rng.below(8), Days.units(70 + 5 * rng.below(5)))
+    20..=21 => :move(card, :dock)
+    else => likely_step(edit rng)
+  }
+}
+
+test "a board agrees with its model through a day of orders" (seed: u32) {
+  var rng = random.new(seed), steps = List<Step>()
+  for _ in 0..120 { steps.push(likely_order_step(edit rng)) }
   play(steps)
 }
