@@ -1,5 +1,4 @@
 // Draws a card's vase life so far, and its next three days if it stays or if it's cooled.
-import unicode
 import ../rules/aging { Life, life_per_day }
 import ../rules/outlook { Outlook, cooled }
 import ../rules/reach { Flower }
@@ -17,11 +16,11 @@ const right = 490
 const top = 10
 const bottom = 170
 
-// The room that a customer's label takes. A long one is set to just this much for each letter, so
-// that it fits whatever its letters are.
-const least_label_width = 40
-const letter_width = 6
-const label_height = 10.0
+// Each dot has a numbered tag, in a row above the plot, where no line runs.
+const tag_y = -14
+const tag_radius = 11
+const tag_gap = 24
+const most_tags = (right - left) / tag_gap + 1
 
 type Scale { minutes_back: Int, top_days: Int }
 
@@ -52,10 +51,12 @@ pub view LifeChart(outlook: Outlook) {
   )
   live scale = Scale(@pasts)
   live weakest_part = shop.board.part_of(outlook.weakest)
+  live marks = deadline_marks(@scale, outlook)
+  live tags = tags_for(@marks)
 
   <figure>
     <svg
-      viewBox="0 0 530 192"
+      viewBox={if @tags.is_empty() { "0 0 530 192" } else { "0 -28 530 220" }}
       role="img"
       aria-label="Days of vase life so far, and for the next three days"
     >
@@ -69,6 +70,7 @@ pub view LifeChart(outlook: Outlook) {
         />
       }
       <Axes scale={@scale}/>
+      <Tags tags={@tags}/>
       for i, points in @pasts key i { <polyline class="past" points="{@scale.line(points)}"/> }
       if outlook.is_warmer_than_cooler {
         <g class="cooled">
@@ -77,7 +79,9 @@ pub view LifeChart(outlook: Outlook) {
       }
       <g class="stays" class.cooled={not outlook.is_warmer_than_cooler}>
         <Forecast scale={@scale} flowers={outlook.flowers}/>
-        <Deadlines scale={@scale} outlook={outlook}/>
+        for i, mark in @marks key i {
+          <circle cx={mark.x} cy={mark.y} r="3.5"><title>{mark.label}</title></circle>
+        }
       </g>
     </svg>
     <figcaption>
@@ -86,6 +90,7 @@ pub view LifeChart(outlook: Outlook) {
       </b>
       if outlook.is_warmer_than_cooler { <b class="cooled">"If it’s cooled now"</b> }
       <span>"A dot is the last moment to leave for a city."</span>
+      if not @tags.is_empty() { <Key tags={@tags}/> }
     </figcaption>
   </figure>
 }
@@ -113,60 +118,59 @@ view Forecast(scale: Scale, flowers: [Flower]) {
   <text class="ends" x={right + 5} y={scale.y(@last.life) + 4.0}>{words.days(@last.life)}</text>
 }
 
-type Mark { x: Int, y: F64, label: Text }
-
-fn Mark.label_width(self) -> Int {
-  (unicode.display_width(@label) * letter_width).clamp(least_label_width, right - left)
-}
-
-// A label is centered on its dot, unless that would take it off the plot.
-fn Mark.label_x(self) -> Int {
-  half = @label_width() / 2
-  @x.clamp(left + half, right - half)
-}
-
-fn Mark.crowds(self, other: Mark) -> Bool {
-  (@label_x() - other.label_x()).abs() < (@label_width() + other.label_width()) / 2
-    and (@y - other.y).abs() < label_height
-}
-
-// A label is left out if it would run into an earlier one.
-fn with_room(marks: [Mark]) -> List<Mark> {
-  var kept = List<Mark>()
-  for mark in marks {
-    if not kept.any(earlier => mark.crowds(earlier)) { kept.push(mark) }
-  }
-
-  kept
-}
-
-view Deadlines(scale: Scale, outlook: Outlook) {
-  live marks = deadline_marks(scale, outlook)
-
-  for i, mark in @marks key i {
-    <circle cx={mark.x} cy={mark.y} r="3.5"><title>{mark.label}</title></circle>
-  }
-  for i, mark in with_room(@marks) key i {
-    <text
-      class="city"
-      x={mark.label_x()}
-      y={mark.y + 17.0}
-      text-anchor="middle"
-      textLength={if mark.label_width() > least_label_width { mark.label_width() } else { none }}
-      lengthAdjust="spacingAndGlyphs"
-    >
-      {mark.label}
-    </text>
-  }
-}
+// The last moment to leave for a customer, and where its dot is.
+type Mark { minutes: Int, x: Int, y: F64, label: Text }
+type Tag { x: Int, marks: List<Mark> }
 
 fn deadline_marks(scale: Scale, outlook: Outlook) -> List<Mark> {
   marks = outlook.prospects.filter_map(prospect => {
     minutes = try prospect.minutes_to_leave
     if minutes > minutes_ahead { return none }
     life = trend.life_after(outlook.flowers, minutes).life
-    Mark { x: scale.x(minutes), y: scale.y(life), label: words.label(prospect.customer) }
+    Mark { minutes, x: scale.x(minutes), y: scale.y(life), label: words.label(prospect.customer) }
   })
 
-  marks.sorted_by(mark => mark.x)
+  marks.sorted_by(mark => mark.minutes)
+}
+
+// Each tag is as near its dot as the others allow. If the row is too short, neighbors share one.
+fn tags_for(marks: [Mark]) -> List<Tag> {
+  groups = marks.chunks(max(1, marks.size.ceil_div(most_tags))).list()
+  var tags = List<Tag>(), leftmost = left
+  for i, group in groups {
+    rightmost = right - (groups.size - 1 - i) * tag_gap
+    x = group[0].x.clamp(leftmost, rightmost)
+    tags.push(Tag { x, marks: group })
+    leftmost = x + tag_gap
+  }
+
+  tags
+}
+
+view Tags(tags: [Tag]) {
+  for i, tag in tags key i {
+    <g class="tag">
+      for j, mark in tag.marks key j {
+        <polyline
+          class="leader"
+          points="{mark.x},{mark.y.to_fixed(1)} {mark.x},{top} {tag.x},{tag_y + tag_radius}"
+        />
+      }
+      <circle cx={tag.x} cy={tag_y} r={tag_radius}/>
+      <text x={tag.x} y={tag_y}>"{i + 1}"</text>
+    </g>
+  }
+}
+
+view Key(tags: [Tag]) {
+  <ul class="key" aria-label="The dots">
+    for i, tag in tags key i {
+      for j, mark in tag.marks key j {
+        <li>
+          <b>"{i + 1}"</b>
+          <span><span class="city">{mark.label}</span>" in {words.span(mark.minutes)}"</span>
+        </li>
+      }
+    }
+  </ul>
 }

@@ -45,7 +45,7 @@ test "a bouquet's future follows whichever flower is shortest-lived by then" {
   expect tab.texts(css(".ends")) == ["8.7", "4.0"]
 }
 
-test "a label is left out if it would run into an earlier one, and its dot stays" {
+test "each dot leads to its own number, and the key says whose that is" {
   var board = small_board()
   board.save_customer(oslo, Customer { ..oslo, name: "Nordlys" })
   for (name, minimum_days) in [("Fjord", Days.units(85)), ("Aurora", Days.units(81))] {
@@ -56,6 +56,40 @@ test "a label is left out if it would run into an earlier one, and its dot stays
   // The tulips lose them in 12, 21.6 and 48 hours. The first two dots are 61 units apart.
   tab = open_with(board)
   tab.click("Open Tulip #102")
-  expect tab.texts(css(".city")) == ["Oslo (Fjord)", "Oslo (Nordlys)"]
+  expect tab.texts(css(".key b")) == ["1", "2", "3"]
+    and tab.texts(css(".tag text")) == ["1", "2", "3"]
+  expect tab.texts(css(".key li > span"))
+    == ["Oslo (Fjord) in 12 h", "Oslo (Aurora) in 21 h 36 min", "Oslo (Nordlys) in 2 d"]
   expect tab.count(css(".stays circle")) == 3
+  expect tab.attribute(css(".tag + .tag + .tag .leader"), "points") == "336,63.3 336,10 336,-3"
+}
+
+test "however many dots share a spot, every customer is named and no tag touches another" {
+  set_time_limit(120s)
+  var board = small_board()
+  (count, tag_count) = each((2, 2), (20, 20), (21, 11))
+
+  // The tulips lose them all at the plot's right edge.
+  board.remove_customer(oslo)
+  for i in 0..count {
+    other = Customer { ..oslo, id: unsaved, name: "Nordlys Blomster {i}", minimum_days: 6.0 }
+    board.save_customer(other, other)
+  }
+
+  tab = open_with(board)
+  tab.resize(320, 800)
+  tab.click("Open Tulip #102")
+  expect tab.count(css(".city")) == count and tab.count(css(".leader")) == count
+  expect tab.count(css(".tag")) == tag_count and not tab.overflows_horizontally(css(".card-sheet"))
+
+  (chart, plot) = (tab.bounding_box(css("figure svg")), tab.bounding_box(css("figure rect")))
+  var edge = chart.x
+  for number in 1..=tag_count {
+    tag = tab.bounding_box(css(".tag:nth-of-type({number}) circle"))
+    expect edge <= tag.x and chart.y <= tag.y and tag.y + tag.height < plot.y
+    edge = tag.x + tag.width
+  }
+
+  expect edge <= chart.x + chart.width
+  expect tab.bounding_box(css(".key")).y >= chart.y + chart.height
 }
