@@ -42,7 +42,7 @@ h2, h3 { font-family: var(--font-heading); }
 .welcome { padding: 0.9rem 1rem; border-radius: 1rem; background: var(--leaf-wash); }
 
 /* A customer's label can be one long word, and shows in all of these. */
-.cities, .loss, .advice p, .destination, .family, .toasts, dialog h2 { overflow-wrap: anywhere; }
+.cities, .loss, .advice :is(h2, p), .destination, .family, .toasts, dialog h2, .confirm p { overflow-wrap: anywhere; }
 
 .form-dialog { width: 36rem; }
 .form-dialog h2 { font-size: 1.4rem; }
@@ -56,7 +56,7 @@ h2, h3 { font-family: var(--font-heading); }
 .card-sheet > header > button { margin-inline-start: auto; }
 .card-sheet > section { display: grid; gap: 0.4rem; }
 .card-sheet h2 { font-size: 1.6rem; overflow-wrap: anywhere; }
-.card-sheet h3 { font-size: 1.15rem; }
+.card-sheet h3 { font-size: 1.15rem; overflow-wrap: anywhere; }
 .card-sheet :is(ul, ol) { margin: 0; padding: 0; list-style: none; }
 .card-sheet .segmented { width: 100%; }
 .card-sheet .segmented > button { flex: 1; padding-inline: 0.3rem; }
@@ -67,4 +67,5 @@ h2, h3 { font-family: var(--font-heading); }
   .masthead h1 { gap: 0.1rem; font-size: 1.1rem; order: -2; }
   .masthead img { width: 1.4rem; }
   .masthead .segmented { order: -1; }
+  .masthead [role="tablist"] { gap: 0.9rem; }
 }

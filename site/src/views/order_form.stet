@@ -43,29 +43,27 @@ pub view NewOrderForm(on.close) {
         }
       </select>
     </label>
-    <div class="fields">
+    <label>
+      "Product"
+      <select value={edit @kind}>
+        for choice in Kind.all { <option value={choice.name}>{choice.label}</option> }
+      </select>
+    </label>
+    if @kind == :stems {
       <label>
-        "Product"
-        <select value={edit @kind}>
-          for choice in Kind.all { <option value={choice.name}>{choice.label}</option> }
+        "Variety"
+        <select required value={edit @variety_id}>
+          for variety in shop.board.varieties {
+            <option value="{variety.id}">{variety.name}</option>
+          }
         </select>
       </label>
-      if @kind == :stems {
-        <label>
-          "Variety"
-          <select required value={edit @variety_id}>
-            for variety in shop.board.varieties {
-              <option value="{variety.id}">{variety.name}</option>
-            }
-          </select>
-        </label>
-      } else {
-        <label>"Bouquet name" <input required list="bouquet-names" value={edit @name}/></label>
-        <datalist id="bouquet-names">
-          for known in @bouquet_names { <option value={known}></option> }
-        </datalist>
-      }
-    </div>
+    } else {
+      <label>"Bouquet name" <input required list="bouquet-names" value={edit @name}/></label>
+      <datalist id="bouquet-names">
+        for known in @bouquet_names { <option value={known}></option> }
+      </datalist>
+    }
     <Terms quantity={edit @quantity} leaves={edit @leaves}/>
   </FormDialog>
 }

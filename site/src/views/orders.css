@@ -22,6 +22,7 @@ h2 { flex: 1; font-size: 1.3rem; }
   flex-wrap: wrap;
   gap: 0.2rem 0.5rem;
   align-items: center;
+  justify-content: end;
   padding: 0.4rem 0 0;
   border-top: 1px solid var(--border);
   border-radius: 0;

@@ -1,6 +1,8 @@
 // The cases of the ticket that brought orders. Each begins on Jan 1, 1970 at midnight.
 import test_tabs { BrowserTab, css, open_tab, role }
 import ../page_helpers { click_all, open_with, pass_hours, split_off, titles_in }
+import ../rules/aging { Variety }
+import ../rules/reach { Customer }
 import ../rules/helpers { deliver, make_spring, order_stems, oslo, paris, rose, small_board, tulip }
 
 with test_tabs
@@ -284,4 +286,33 @@ test "two tabs that fill orders for the same roses share them out once" {
   for i, tab in tabs { tab.click("Fill order {i + 1}") }
   expect held(tabs[0], 2) == ["Short by 100", "Rose #101.1, 200 stems at intake, On course"]
   expect held(tabs[1], 1) == ["Rose #101.2, 300 stems at intake, On course"]
+}
+
+test "orders with the longest names and numbers fit a phone" {
+  set_time_limit(120s)
+  var board = small_board()
+  (city, name) = ("W".repeat(24), "W".repeat(40))
+  board.save_customer(oslo, Customer { ..oslo, city, name })
+  board.save_customer(paris, Customer { ..paris, city })
+  board.save_variety(tulip, Variety { ..tulip, name: city })
+  board.move(2, :dock)
+  board.fill(order_stems(edit board, 100, tulip, oslo, 24))
+  _ = order_stems(edit board, 1_000_000, tulip, oslo, 0)
+  _ = board.place_order(oslo.id, :bouquets(name), 1_000_000, 0)
+  board.advance_to(1)
+  tab = open_with(board)
+  tab.resize(each(320, 390), 800)
+  for (step, selectors) in [
+    ("Board", ["html", ".advice", ".lot.urgent"]),
+    ("Open {city} #102.1", ["html", ".card-sheet", ".order-line"]),
+    ("Close", ["html", ".advice", "#card-2"]),
+    ("Orders", ["html", "#order-2", "[role=tablist]"]),
+    ("Add an order", ["html", "dialog[open]", "dialog[open] form"]),
+    ("Cancel", ["html", "#order-1", "#order-3"]),
+    ("Load order 1", ["html", "#order-1", ".held"]),
+    ("Ship order 1", ["html", "dialog[open]", "dialog[open] p"]),
+  ] {
+    tab.click(step)
+    for selector in selectors { expect not tab.overflows_horizontally(css(selector)) }
+  }
 }
