@@ -27,4 +27,3 @@ pub fn split_off(tab: BrowserTab, card: Str, stems: Int) {
   tab.type("Stems to split off", "{stems}")
   tab.click("Split")
 }
-

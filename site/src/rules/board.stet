@@ -5,9 +5,10 @@ import ./aging { Celsius, Life, Variety }
 import ./card { Bouquet, Card, Departure, Outcome, Refusal }
 import ./holdings {
   all_age_in, are_filled, are_passed_on, are_settled, count_parts, count_stems, follow_the_list,
-  go_only_to, has_card, have_sound_ids, held_lots_have_every_part, is_held, is_log_settled,
-  is_loose, is_on_board, keeps_layout, keeps_log, keeps_past, keeps_stems, keeps_varieties,
-  layout_is_kept, only_part_has_every_stem, stay_settled, strands_nothing, touches_only,
+  go_only_to, has_card, have_sound_ids, held_lots_have_every_part, held_lots_have_every_stem,
+  is_held, is_log_settled, is_loose, is_on_board, keeps_layout, keeps_log, keeps_past, keeps_stems,
+  keeps_varieties, layout_is_kept, only_part_has_every_stem, stay_settled, strands_nothing,
+  touches_only,
 }
 import ./lot {
   Delivery, Lot, divides_evenly, has_aged_by, is_fair_split, is_just_delivered, is_no_fresher,
@@ -20,7 +21,9 @@ import ./reach {
   Customer, Flower, are_fit_after, can_reach, is_fit_after, left_on_arrival, weakest_on_arrival,
 }
 import ./reservations {
-  amount_on, are_as_ordered, are_within_quantity, held_by, is_product, is_reserved,
+  amount_on, are_as_ordered, are_within_quantity, has_same_flowers, held_by, is_piece, is_product,
+  is_reserved, is_split, layout_keeps_orders, shares_add_up, split_keeps_orders, stay_kept,
+  varieties_are_passed_on,
 }
 import ./saved { SavedBoard }
 import ./standing { Standing, Trip, standing_for }
@@ -192,6 +195,7 @@ fn Board.settle_log(edit self) {
   claim if is_log_settled(@cards, old @lots, @temperatures) { @lots == old @lots }
 
   holdings.update_all_paces(edit @lots, @cards, @temperatures, @now)
+  proof layout_keeps_orders(@cards, @lots, old @lots, @orders)
 }
 
 fn Board.has_listed_varieties(self) -> Bool {
@@ -282,6 +286,7 @@ pub fn Board.advance_to(edit self, now: Minute) {
   elapsed = max(0, now - @now)
   @lots = @lots.map(lot => lot.aged(elapsed))
   proof layout_is_kept(@lots, old @lots)
+  proof layout_keeps_orders(@cards, @lots, old @lots, @orders)
   @now = now
 }
 
@@ -302,6 +307,8 @@ pub fn Board.receive(edit self, delivery: Delivery) -> Int {
   @last_lot_number += 1
   @lots.push(Lot(@last_lot_number, delivery, id, @celsius(:intake), @now))
   @cards.push(Card { id, place: :intake })
+  prove every card in old @cards { has_same_flowers(@lots, old @lots, card.id) }
+  proof stay_kept(@cards, @lots, old @cards, old @lots, @orders)
   id
 }
 
@@ -333,13 +340,33 @@ pub fn Board.split(edit self, id: Int, amount: Stems) -> Int {
     }
   }
 
-  // Both halves are reserved as the whole was.
+  // Both halves are the same product in the same place, and are reserved as the whole was.
   claim every card in old @cards {
     if succeeds and card.id == id {
       every half in @cards {
-        (half.id != id and half.id != result) or half.order == card.order
+        if half.id == id or half.id == result { is_piece(half, @lots, card, old @lots) }
       }
     }
+  }
+
+  claim if succeeds {
+    not has_card(old @cards, result)
+      and has_card(@cards, id)
+      and any half in @cards { half.id == result and amount_on(half, @lots) == amount }
+  }
+
+  // No other card changes, and each order holds what it did.
+  claim every card in old @cards {
+    card.id == id
+      or (@cards.has(card) and count_stems(@lots, card.id) == count_stems(old @lots, card.id))
+  }
+
+  claim if succeeds {
+    every card in @cards { card.id == id or card.id == result or (old @cards).has(card) }
+  }
+
+  claim every number: Int {
+    held_by(number, @cards, @lots) == held_by(number, old @cards, old @lots)
   }
 
   at = @find_card(id)
@@ -368,8 +395,20 @@ pub fn Board.split(edit self, id: Int, amount: Stems) -> Int {
   prove all_age_in(@lots, new_id, card.place, @temperatures)
   prove strands_nothing(@cards, @lots, old @cards, old @lots, new_id)
   taken = card.bouquet.map(bouquet => Bouquet { ..bouquet, count: amount })
-  holdings.insert_card(edit @cards, at + 1, Card { ..card, id: new_id, bouquet: taken })
+  half = Card { ..card, id: new_id, bouquet: taken }
+  proof shares_add_up(@lots, old @lots, id, new_id, amount, whole)
+  proof varieties_are_passed_on(@lots, old @lots, id, new_id)
+  proof if half.bouquet is none { cancel(count_stems(@lots, new_id), amount, whole) }
+  prove amount_on(half, @lots) == amount and amount_on(@cards[at], @lots) == whole - amount
+  prove is_split(@cards, @lots, half, old @cards, old @lots, at)
+  proof split_keeps_orders(@cards, @lots, half, old @cards, old @lots, at, @orders)
+  holdings.insert_card(edit @cards, at + 1, half)
   new_id
+}
+
+proof fn cancel(share: Int, amount: Int, whole: Int) {
+  require whole > 0 and share * whole == whole * amount
+  claim share == amount
 }
 
 // `recipe` says how many stems each bouquet takes from each card. The new card is in bunching.
@@ -400,6 +439,7 @@ pub fn Board.make_bouquets(edit self, bouquet: Bouquet, recipe: Map<Int, Stems>)
     @check_loose_stems(id, stems_each * bouquet.count)
   }
 
+  prove every card in @cards { card.order is none or not recipe.has(card.id) }
   new_id = @next_card_id()
   for id, stems_each in recipe {
     invariant keeps_stems(@lots, old @lots) and keeps_varieties(@lots, old @lots)
@@ -413,6 +453,7 @@ pub fn Board.make_bouquets(edit self, bouquet: Bouquet, recipe: Map<Int, Stems>)
       other == new_id or count_stems(@lots, other) == count_stems(old @lots, other) - drawn
     }
 
+    invariant every card in @cards { (old @cards).has(card) }
     invariant every waiting, _ in _rest { is_loose(@cards, waiting) }
     invariant count_parts(@lots, new_id) == recipe.size - _rest.size()
     invariant every lot in @lots { divides_evenly(lot, new_id, bouquet.count) }
@@ -430,7 +471,18 @@ pub fn Board.make_bouquets(edit self, bouquet: Bouquet, recipe: Map<Int, Stems>)
   prove have_sound_ids(@cards, @lots, new_id)
   prove are_filled(@cards, @lots)
   prove strands_nothing(@cards, @lots, old @cards, old @lots, none)
+  prove every card in @cards {
+    card.order is none or (card.id != new_id and not recipe.has(card.id))
+  }
+
+  prove every card in @cards {
+    card.order is none or has_same_flowers(@lots, old @lots, card.id)
+  }
+
+  proof stay_kept(@cards, @lots, old @cards, old @lots, @orders)
+  spec drawn_lots = @lots
   holdings.move(edit @lots, [new_id], :bunching, @temperatures, @now)
+  proof layout_keeps_orders(@cards, @lots, drawn_lots, @orders)
   new_id
 }
 
@@ -471,7 +523,11 @@ pub fn Board.take_apart(edit self, id: Int) {
     invariant keeps_stems(@lots, old @lots) and keeps_varieties(@lots, old @lots)
     invariant strands_nothing(@cards, @lots, old @cards, old @lots, id)
     invariant not has_card(@cards, id) and touches_only(@lots, old @lots, [id])
-    invariant keeps_log(@cards, old @cards)
+    invariant keeps_log(@cards, old @cards) and @last_card_id >= old @last_card_id
+    invariant every card in old @cards {
+      card.id == id or has_same_flowers(@lots, old @lots, card.id)
+    }
+
     invariant every card in @cards {
       (old @cards).has(card) or card == Card { id: card.id, place }
     }
@@ -487,7 +543,10 @@ pub fn Board.take_apart(edit self, id: Int) {
     prove count_parts(@lots, @last_card_id) == 0
     holdings.add_card_for(edit @cards, edit @lots, part, at, Card { id: @last_card_id, place })
     proof stay_settled(cards, @lots, lots, id, @last_card_id, @temperatures)
+    proof varieties_are_passed_on(@lots, lots, id, @last_card_id)
   }
+
+  proof stay_kept(@cards, @lots, old @cards, old @lots, @orders)
 }
 
 pub fn Board.move(edit self, id: Int, place: Place) {
@@ -509,6 +568,7 @@ pub fn Board.move(edit self, id: Int, place: Place) {
   at = @find_card(id)
   @cards[at].place = place
   holdings.move(edit @lots, [id], place, @temperatures, @now)
+  proof layout_keeps_orders(@cards, @lots, old @lots, @orders)
 }
 
 pub fn Board.reorder(edit self, move: Move<Int>) { move.apply(edit @cards, card => card.id) }
@@ -521,6 +581,7 @@ pub fn Board.set_celsius(edit self, place: Place, celsius: Celsius) {
 
   @temperatures[Int(place)] = celsius
   holdings.update_paces(edit @lots, @cards, place, @temperatures, @now)
+  proof layout_keeps_orders(@cards, @lots, old @lots, @orders)
 }
 
 spec fn has_new_variety(after: [Lot], before: [Lot], variety: Variety) -> Bool {
@@ -558,6 +619,7 @@ pub fn Board.save_variety(edit self, was: Variety, variety: Variety) {
     @lots.map(lot => if lot.variety.id == variety.id { lot.with_variety(variety) } else { lot })
   proof layout_is_kept(@lots, old @lots)
   holdings.update_all_paces(edit @lots, @cards, @temperatures, @now)
+  proof layout_keeps_orders(@cards, @lots, old @lots, @orders)
 }
 
 // Lots have their own copy of a variety, and go on aging by it.
@@ -716,6 +778,7 @@ pub fn Board.put_back(edit self, id: Int) {
 
   // This changes nothing on a board that came through `read`, but the saved type allows others.
   holdings.update_paces(edit @lots, @cards, @cards[at].place, @temperatures, @now)
+  proof layout_keeps_orders(@cards, @lots, old @lots, @orders)
 }
 
 // Puts back a card that was seen to leave. By now it may have left again, or a backup may have
@@ -751,4 +814,10 @@ pub fn Board.clear_log(edit self) {
     // A lot that's dropped had no part on any card that stays.
     held_lots_have_every_part(old @lots, @cards, card.id)
   }
+
+  prove every card in @cards { has_same_flowers(@lots, old @lots, card.id) } by {
+    held_lots_have_every_stem(old @lots, @cards, card.id)
+  }
+
+  proof stay_kept(@cards, @lots, old @cards, old @lots, @orders)
 }

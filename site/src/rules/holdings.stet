@@ -47,6 +47,11 @@ pub proof fn held_lots_have_every_part(lots: [Lot], cards: [Card], id: Int) {
   claim count_parts(lots.filter(lot => is_held(lot, cards)), id) == count_parts(lots, id)
 }
 
+pub proof fn held_lots_have_every_stem(lots: [Lot], cards: [Card], id: Int) {
+  require has_card(cards, id)
+  claim count_stems(lots.filter(lot => is_held(lot, cards)), id) == count_stems(lots, id)
+}
+
 // No two cards share an id, and nothing has one that's yet to be given out.
 pub spec fn have_sound_ids(cards: [Card], lots: [Lot], last_id: Int) -> Bool {
   cards.all_distinct(card => card.id)
@@ -232,17 +237,18 @@ pub proof fn only_part_has_every_stem(lots: [Lot], id: Int) {
     every part in lot.parts { part.card != id or part.stems == count_stems(lots, id) }
   }
 
-  if find_last_part(lots, id) is some((at, index)) {
-    is_only_part(lots, at, index)
+  at = lots.find_where(lot => lot.parts.any(part => part.card == id)) else return
+  index = lots[at].parts.find_where(part => part.card == id) else return
+  is_only_part(lots, at, index)
 
-    // With no other part on the card, the sum has just one term.
-    prove stems_on(lots[at], id) == lots[at].parts[index].stems
-  }
+  // With no other part on the card, the sum has just one term.
+  prove stems_on(lots[at], id) == lots[at].parts[index].stems
 }
 
 pub fn insert_card(edit cards: List<Card>, at: Size, new: Card) {
   proved require cards.all_distinct(card => card.id) and not has_card(cards, new.id)
   claim cards.all_distinct(card => card.id)
+  claim cards == (old cards)[..at] + [new] + (old cards)[at..]
   claim cards.has(new)
   claim every card in cards { card == new or (old cards).has(card) }
   claim every card in old cards { cards.has(card) }
@@ -419,6 +425,10 @@ pub fn add_card_for(
   claim not has_card(cards, from)
   claim touches_only(lots, old lots, [from])
   claim are_passed_on(lots, old lots, from, card.id)
+  claim every id: Int {
+    id == from or id == card.id or count_stems(lots, id) == count_stems(old lots, id)
+  }
+
   claim every other in cards { other == card or (old cards).has(other) }
   claim every other in old cards { cards.has(other) }
 

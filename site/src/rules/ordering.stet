@@ -171,6 +171,18 @@ pub fn Board.reserve(edit self, id: Int, number: Int) {
     }
   }
 
+  claim every card in old @cards { card.id == id or is_untouched(card, self, old self) }
+  claim every card in old @cards {
+    every order in old @orders {
+      if succeeds and card.id == id and order.number == number {
+        held_by(number, @cards, @lots) == min(
+          order.quantity,
+          held_by(number, old @cards, old @lots) + amount_on(card, old @lots),
+        )
+      }
+    }
+  }
+
   order = @find_order(number)
   card = copy @cards[@find_free_card(id)]
   if not @can_reserve(card, order) { fail Refusal.not_wanted(number) }
@@ -181,8 +193,45 @@ fn Board.find_order(self, number: Int) -> Order {
   @orders.first_where(order => order.number == number) else fail Refusal.order_gone
 }
 
+fn kept_for(card: Card, order: Order) -> Card { Card { ..card, order: order.number } }
+
+spec fn is_untouched(card: Card, after: Board, before: Board) -> Bool {
+  after.cards.has(card) and count_stems(after.lots, card.id) == count_stems(before.lots, card.id)
+}
+
 // Returns how much it reserved. If the card has more than is needed, the rest stays on it, free.
 fn Board.set_aside(edit self, card: Card, order: Order, needed: Stems) -> Int {
+  proved require @cards.has(card) and card.departure is none and card.order is none
+  proved require @orders.has(order) and is_product(card, @lots, order.product)
+  proved require needed == order.quantity - held_by(order.number, @cards, @lots)
+  claim succeeds and result == min(needed, amount_on(card, old @lots))
+  claim succeeds and held_by(order.number, @cards, @lots) == order.quantity - needed + result
+  claim if amount_on(card, old @lots) <= needed {
+    identical(self, Board { ..old self, cards: @cards })
+      and @cards == (old @cards).map(it => if it == card { kept_for(card, order) } else { it })
+  }
+
+  claim every other in old @cards { other == card or is_untouched(other, self, old self) }
+  claim every other in @cards {
+    (old @cards).has(other)
+      or (other.place == card.place and (other.id == card.id or not has_card(old @cards, other.id)))
+  }
+
+  // The rest is what Board asks of each of its changes.
+  claim identical(self, Board {
+    ..old self,
+    cards: @cards,
+    lots: @lots,
+    last_card_id: @last_card_id,
+  })
+
+  claim keeps_stems(@lots, old @lots) and keeps_varieties(@lots, old @lots)
+  claim keeps_log(@cards, old @cards)
+    and strands_nothing(@cards, @lots, old @cards, old @lots, none)
+  claim if is_log_settled(old @cards, old @lots, @temperatures) {
+    is_log_settled(@cards, @lots, @temperatures)
+  }
+
   amount = reservations.amount_of(card, @lots)
   id = if amount > needed { @split(card.id, needed) } else { card.id }
   at = @find_card(id)
@@ -192,18 +241,101 @@ fn Board.set_aside(edit self, card: Card, order: Order, needed: Stems) -> Int {
 
 // Frees the order's cards that won't make it, and then reserves the best that are free.
 pub fn Board.fill(edit self, number: Int) {
-  claim succeeds == any order in old @orders { order.number == number }
+  spec wanted = (old @orders).first_where(order => order.number == number)
+  claim succeeds == (wanted is not none)
+
+  // It frees just those, and takes nothing that's another order's or that won't make it.
+  claim if wanted is some(order) {
+    every card in old @cards {
+      if (old self).is_hopeless(card, order) {
+        @cards.has(freed(card))
+      } else {
+        is_usable(old self, card, order) or is_untouched(card, self, old self)
+      }
+    }
+  }
+
+  // The order is only left short if it has every card that it could use.
+  claim if wanted is some(order) and held_by(number, @cards, @lots) < order.quantity {
+    every card in old @cards {
+      if is_usable(old self, card, order) { @cards.has(kept_for(card, order)) }
+    }
+  }
+
+  // It only draws on a card once it has all of each better one.
+  claim if wanted is some(order) {
+    every i, better in old @cards {
+      every j, worse in old @cards {
+        if is_usable(old self, better, order)
+            and is_usable(old self, worse, order)
+            and (old self).offer(i, order).comes_before((old self).offer(j, order)) {
+          @cards.has(kept_for(better, order)) or is_untouched(worse, self, old self)
+        }
+      }
+    }
+  }
+
+  // It moves nothing.
+  claim every was in old @cards {
+    every card in @cards { card.id != was.id or card.place == was.place }
+  }
 
   order = @find_order(number)
+  offers = @offers(order)
   @free_hopeless(order)
+  spec start = @cards
   var needed = @shortfall(order)
-  for offer in @offers(order) {
-    if needed == 0 { break }
+  if needed == 0 { return }
+  for done, offer in offers {
+    invariant identical(self, Board { ..old self, cards: @cards }) and @cards.size == start.size
+    invariant 0 < needed == order.quantity - held_by(number, @cards, @lots)
+    invariant every i, card in start {
+      @cards[i] == card or any k in 0..done { offers[k].at == i }
+    }
+
+    invariant every k in 0..done { @cards[offers[k].at] == kept_for(offers[k].card, order) }
+
+    prove @cards[offer.at] == offer.card
+    prove every i, card in old @cards { @cards[i] == Card { ..card, order: @cards[i].order } }
+    prove if is_log_settled(old @cards, @lots, @temperatures) {
+      is_log_settled(@cards, @lots, @temperatures)
+    }
+
+    // Of the cards that it could use, those before this one are taken, and those after are free.
+    prove every i, card in old @cards {
+      if is_usable(old self, card, order) {
+        other = (old self).offer(i, order)
+        if other.comes_before(offer) {
+          @cards[i] == kept_for(card, order)
+        } else {
+          @cards[i] == card
+        }
+      }
+    }
+
+    spec before = @cards
     needed -= @set_aside(offer.card, order, needed)
+    prove every i, card in before {
+      i == offer.at
+        or (@cards.has(card) and count_stems(@lots, card.id) == count_stems(old @lots, card.id))
+    }
+
+    prove every i, was in old @cards {
+      every card in @cards { card.id != was.id or card.place == was.place }
+    } by {
+      prove before[i].id == was.id and before[i].place == was.place and has_card(before, was.id)
+    }
+
+    if needed == 0 { return }
   }
 }
 
 fn Board.free_hopeless(edit self, order: Order) {
+  claim identical(self, Board { ..old self, cards: @cards }) and @cards.size == old @cards.size
+  claim every i, card in old @cards {
+    @cards[i] == if (old self).is_hopeless(card, order) { freed(card) } else { card }
+  }
+
   @cards = @cards.map(card => if @is_hopeless(card, order) { freed(card) } else { card })
 }
 
@@ -211,18 +343,72 @@ fn Board.is_hopeless(self, card: Card, order: Order) -> Bool {
   card.order == order.number and @standing(card.id, order) == :wont_make_it
 }
 
-// A free card that an order could use, and the life of its shortest-lived flower.
-data Offer { card: Card, needs_cooling: Bool, life: Life }
+// A free card that an order could use, its position on the board, and the life of its
+// shortest-lived flower.
+data Offer { card: Card, at: Size, needs_cooling: Bool, life: Life }
 
-// The best come first. The sort is stable, so a tie goes to the card that's earlier on the board.
-fn Board.offers(self, order: Order) -> List<Offer> {
-  offers = @cards.filter(card => @can_use(card, order)).map(card => @offer(card, order))
-  offers.sorted_by(offer => (offer.needs_cooling, offer.life))
+spec fn Offer.comes_before(self, other: Offer) -> Bool {
+  if @needs_cooling != other.needs_cooling {
+    other.needs_cooling
+  } else {
+    @life < other.life or (@life == other.life and @at < other.at)
+  }
 }
 
-fn Board.offer(self, card: Card, order: Order) -> Offer {
-  life = @flowers_on(card.id).map(flower => flower.life).min() else panic("a card has no flowers")
-  Offer { card, needs_cooling: @standing(card.id, order) != :on_course, life }
+// The best come first.
+fn Board.offers(self, order: Order) -> List<Offer> {
+  claim every offer in result {
+    @cards.get(offer.at) == offer.card
+      and is_usable(self, offer.card, order)
+      and offer == @offer(offer.at, order)
+  }
+
+  claim every at, card in @cards {
+    if is_usable(self, card, order) {
+      any offer in result { offer.at == at }
+    }
+  }
+
+  claim every later in 0..result.size {
+    every earlier in 0..later { result[earlier].comes_before(result[later]) }
+  }
+
+  var offers = List<Offer>()
+  for at, card in @cards {
+    invariant every offer in offers {
+      offer.at < at
+        and @cards.get(offer.at) == offer.card
+        and is_usable(self, offer.card, order)
+        and offer == @offer(offer.at, order)
+    }
+
+    invariant offers.all_distinct(offer => offer.at)
+    invariant every i in 0..at {
+      if is_usable(self, @cards[i], order) {
+        any offer in offers { offer.at == i }
+      }
+    }
+
+    if @can_use(card, order) { offers.push(@offer(at, order)) }
+  }
+
+  offers.sort_by(offer => (offer.needs_cooling, offer.life, offer.at))
+  prove offers.all_distinct(offer => offer.at)
+  offers
+}
+
+fn Board.offer(self, at: Size, order: Order) -> Offer {
+  require at < @cards.size
+  spec flowers = @flowers_on(@cards[at].id)
+  claim result.at == at and result.card == @cards[at]
+  claim result.needs_cooling
+    == not are_fit_after(flowers, @trip_for(order).wait, @customer_of(order))
+  claim every flower in flowers { result.life <= flower.life }
+  claim any flower in flowers { result.life == flower.life }
+
+  card = @cards[at]
+  weakest = @flowers_on(card.id).min_by(flower => flower.life) else panic("a card has no flowers")
+  Offer { card, at, needs_cooling: @standing(card.id, order) != :on_course, life: weakest.life }
 }
 
 // Moves all of an order's cards to the truck.
@@ -241,7 +427,9 @@ pub fn Board.load(edit self, number: Int) {
   ids = @cards.filter(card => card.order == number).map(card => card.id)
   @cards =
     @cards.map(card => if card.order == number { Card { ..card, place: :truck } } else { card })
+  prove every card in @cards { ids.has(card.id) == (card.order == number) }
   holdings.move(edit @lots, ids, :truck, @temperatures, @now)
+  proof layout_keeps_orders(@cards, @lots, old @lots, @orders)
 }
 
 // The order is full, and each of its cards is in the truck and can reach the customer now.

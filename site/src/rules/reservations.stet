@@ -1,9 +1,12 @@
 // How cards are tied to orders. These take a board's parts, so that a saved board can be tested.
 import unicode
 import ./card { Card }
-import ./holdings { count_stems }
-import ./lot { Lot, parts_on }
+import ./holdings { are_passed_on, count_parts, count_stems, keeps_layout }
+import ./lot { Lot, is_fair_split, is_shared_out, parts_on, stems_on }
 import ./order { Order, Product }
+import ./part { Stems }
+
+part reservation_proofs
 
 // A card's bouquets, or else its stems.
 pub spec fn amount_on(card: Card, lots: [Lot]) -> Int {
@@ -15,7 +18,9 @@ pub spec fn held_by(number: Int, cards: [Card], lots: [Lot]) -> Int {
 }
 
 pub spec fn is_all_of(variety_id: Int, card_id: Int, lots: [Lot]) -> Bool {
-  every lot in lots { lot.variety.id == variety_id or parts_on(lot, card_id) == 0 }
+  every lot in lots {
+    lot.variety.id == variety_id or every part in lot.parts { part.card != card_id }
+  }
 }
 
 pub spec fn is_product(card: Card, lots: [Lot], product: Product) -> Bool {

@@ -45,7 +45,19 @@ pub fn standing_for(flowers: [Flower], trip: Trip) -> Standing {
     return :wont_make_it
   }
 
-  :cool_within(at_risk.map(flower => minutes_to_cool(flower, trip)).min() else panic("it's empty"))
+  first = at_risk.min_by(flower => minutes_to_cool(flower, trip)) else panic("it's empty")
+  minutes = minutes_to_cool(first, trip)
+  prove every flower in flowers { is_fit_if_cooled(flower, minutes, trip) } by {
+    is_at_risk = spare_life(flower, flower.climate.pace, trip) < 0
+    sooner_will_do(
+      flower,
+      minutes,
+      if is_at_risk { minutes_to_cool(flower, trip) } else { trip.wait },
+      trip,
+    )
+  }
+
+  :cool_within(minutes)
 }
 
 fn cold_pace(flower: Flower, trip: Trip) -> Int { flower.variety.curve.pace(trip.cooler) }
@@ -59,6 +71,18 @@ fn spare_life(flower: Flower, pace: Int, trip: Trip) -> Life {
 
 // Each minute out of the cooler costs the difference between the two paces.
 fn minutes_to_cool(flower: Flower, trip: Trip) -> Int {
+  require spare_life(flower, flower.climate.pace, trip) < 0
+  require spare_life(flower, cold_pace(flower, trip), trip) >= 0
+  claim 0 <= result < trip.wait
+  claim is_fit_if_cooled(flower, result, trip) and not is_fit_if_cooled(flower, result + 1, trip)
+
   cold = cold_pace(flower, trip)
   spare_life(flower, cold, trip) / (flower.climate.pace - cold)
+}
+
+// A flower that can be cooled now, or else after some time, can be cooled at any minute between.
+proof fn sooner_will_do(flower: Flower, delay: Int, later: Int, trip: Trip) {
+  require is_fit_if_cooled(flower, 0, trip) and is_fit_if_cooled(flower, later, trip)
+  require 0 <= delay <= later
+  claim is_fit_if_cooled(flower, delay, trip)
 }

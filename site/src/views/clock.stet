@@ -32,7 +32,8 @@ pub view ClockBar() {
 action start_over() {
   skip if running
 
-  detail = "Its lots, orders, customers and varieties go back to the sample. Your own board isn’t touched."
+  detail =
+    "Its lots, orders, customers and varieties go back to the sample. Your own board isn’t touched."
   if await dialog.confirm("Reset the practice board?", detail, accept: "Reset it") {
     shop.reset_practice()
   }
