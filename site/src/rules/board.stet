@@ -22,8 +22,8 @@ import ./reach {
 }
 import ./reservations {
   amount_on, are_as_ordered, are_within_quantity, has_same_flowers, held_by, is_piece, is_product,
-  is_reserved, is_split, layout_keeps_orders, shares_add_up, split_keeps_orders, stay_kept,
-  varieties_are_passed_on,
+  is_reserved, is_split, keeps_reservations, layout_keeps_orders, shares_add_up, split_keeps_orders,
+  stay_kept, varieties_are_passed_on,
 }
 import ./saved { SavedBoard }
 import ./standing { Standing, Trip, standing_for }
@@ -79,6 +79,10 @@ pub type Board {
   claim every pub method except [save_variety, remove_variety] { @varieties == old @varieties }
   claim every pub method except [place_order, save_order, cancel_order, ship_order] {
     @orders == old @orders
+  }
+  // A card stays with its order until she frees it, or one of the two goes.
+  claim every pub method except [free, fill, discard, cancel_order, ship_order] {
+    keeps_reservations(@cards, old @cards)
   }
   // Only a new order moves the numbering on, and nothing sets it back.
   claim every pub method except [place_order] { @last_order_number == old @last_order_number }
@@ -454,6 +458,7 @@ pub fn Board.make_bouquets(edit self, bouquet: Bouquet, recipe: Map<Int, Stems>)
     }
 
     invariant every card in @cards { (old @cards).has(card) }
+    invariant every card in old @cards { card.order is none or @cards.has(card) }
     invariant every waiting, _ in _rest { is_loose(@cards, waiting) }
     invariant count_parts(@lots, new_id) == recipe.size - _rest.size()
     invariant every lot in @lots { divides_evenly(lot, new_id, bouquet.count) }

@@ -212,7 +212,11 @@ pub fn Outlook.stems(self) -> Int { @flowers.sum(flower => flower.stems) }
 
 // It can reach the customer, and isn't reserved for someone else.
 pub fn Outlook.can_go_to(self, customer_id: Int) -> Bool {
-  claim if @reservation is some(kept) and kept.order.customer_id != customer_id { not result }
+  spec is_theirs = @reservation is none or @reservation?.order.customer_id == customer_id
+  claim result
+    == (is_theirs and any prospect in @prospects {
+      prospect.customer.id == customer_id and prospect.minutes_to_leave is not none
+    })
 
   if @reservation is some(kept) and kept.order.customer_id != customer_id { return false }
   @prospects.any(prospect => prospect.customer.id == customer_id and prospect.is_open())

@@ -50,6 +50,12 @@ pub spec fn is_reserved(cards: [Card], id: Int) -> Bool {
   any card in cards { card.id == id and card.order is not none }
 }
 
+pub spec fn keeps_reservations(after: [Card], before: [Card]) -> Bool {
+  every was in before {
+    was.order is none or any card in after { card.id == was.id and card.order == was.order }
+  }
+}
+
 pub fn amount_of(card: Card, lots: [Lot]) -> Int {
   claim result == amount_on(card, lots)
 
