@@ -79,6 +79,7 @@ view Ingredient(outlook: Outlook, first: StemsEach?, on.pick: StemsEach?) {
       {@name}
       <small>
         "{words.days(outlook.weakest.life)} days, {words.stems(outlook.stems())} {outlook.card.place.whereabouts}"
+        if outlook.card.order is some(number) { ", reserved for order {number}" }
       </small>
     </p>
     <input

@@ -105,3 +105,15 @@ test "two tabs that take an order at once get different numbers" {
   expect tabs[0].texts(css(".order h2"))
     == ["Order 1 for Oslo", "Order 2 for Paris", "Order 3 for Paris"]
 }
+
+test "an order can be taken and changed at the last minute of 9999" {
+  tab = open_blank_tab()
+  tab.set_time_zone(each("UTC", "Europe/Amsterdam"))
+  tab.visit("/")
+  tab.store(:local, "practice", json.encode(small_board(now: 4_223_371_679)))
+  click_all(tab, ["Orders", "Add an order"])
+  tab.type("Quantity", "5")
+  tab.type("Leaves", "9999-12-31T23:59")
+  click_all(tab, ["Save", "Edit order 1", "Save"])
+  expect lines(tab)[2] == "Leaves Dec 31, 9999, 11:59 PM" and tab.count(css("dialog[open]")) == 0
+}

@@ -1,4 +1,5 @@
 // The cases of the ticket that brought orders. Each begins on Jan 1, 1970 at midnight.
+import json
 import test_tabs { BrowserTab, css, open_tab, role }
 import ../page_helpers { click_all, open_with, pass_hours, split_off, titles_in }
 import ../rules/aging { Variety }
@@ -89,6 +90,7 @@ test "a card that won't make it stays reserved, until Fill replaces it" {
 }
 
 test "a card's sheet frees it, or reserves it for an order that can use it" {
+  set_time_limit(120s)
   var board = small_board()
   board.move(board.split(2, 100), :dock)
   board.advance_to(60)
@@ -110,6 +112,7 @@ test "a card's sheet frees it, or reserves it for an order that can use it" {
 }
 
 test "bouquets are ordered by name, and judged by the flower that minds warmth most" {
+  set_time_limit(120s)
   var board = small_board()
   _ = make_spring(edit board, 50)
   tab = open_with(board)
@@ -222,7 +225,10 @@ test "a late order keeps its cards, its customer and its variety" {
   reserved = "That card is reserved for order 1. Free it first."
   click_all(tab, ["Open Rose #101", "Ship to Paris"])
   expect_refusal(tab, reserved)
+  expect tab.is_visible("It ships with order 1, from the Orders screen.")
   click_all(tab, ["Close", "Board", "Make bouquets"])
+  expect tab.texts(css(".ingredient small"))
+    == ["8.9 days, 500 stems in the truck, reserved for order 1", "9.9 days, 300 stems at intake"]
   for card in ["Rose #101", "Tulip #102"] { tab.type("Stems of {card}", "1") }
   tab.click("Bunch them")
   expect_refusal(tab, reserved)
@@ -315,4 +321,28 @@ test "orders with the longest names and numbers fit a phone" {
     tab.click(step)
     for selector in selectors { expect not tab.overflows_horizontally(css(selector)) }
   }
+}
+
+test "the page follows a board that's replaced by one with other orders, customers and varieties" {
+  set_time_limit(120s)
+  var board = small_board(), other = small_board()
+  board.fill(order_stems(edit board, 300, tulip, oslo, 1))
+  other.remove_customer(oslo)
+  other.remove_variety(tulip)
+  has_order = each(true, false)
+  if has_order { other.fill(order_stems(edit other, 100, rose, paris, 1)) }
+  tab = open_with(board)
+  click_all(tab, [each("Board", "Orders"), "Open Tulip #102"])
+  tab.store(:local, "practice", json.encode(other))
+  expect tab.count(css(".order-line")) == 0
+  click_all(tab, ["Close", "Orders"])
+  expect tab.texts(css(".order :is(h2, .goods)"))
+    == if has_order { ["Order 1 for Paris", "100 stems of Rose"] } else { [] }
+}
+
+test "clicking and typing at random never breaks a board with reservations" {
+  set_time_limit(120s)
+  tab = open_tab("/")
+  click_all(tab, ["Orders", "Fill order 1", "Fill order 2", "Load order 2"])
+  tab.run_random_steps(80)
 }

@@ -41,7 +41,11 @@ pub view Prospects(outlook: Outlook, on.ship: Customer) {
         </li>
       }
     </ul>
-    if outlook.card.place != :truck { <p class="muted">"To ship it, move it to the truck."</p> }
+    if outlook.card.order is some(number) {
+      <p class="muted">"It ships with order {number}, from the Orders screen."</p>
+    } else if outlook.card.place != :truck {
+      <p class="muted">"To ship it, move it to the truck."</p>
+    }
   </section>
 }
 
