@@ -527,6 +527,8 @@ pub fn Board.take_apart(edit self, id: Int) {
     invariant have_sound_ids(@cards, @lots, @last_card_id) and are_filled(@cards, @lots)
     invariant keeps_stems(@lots, old @lots) and keeps_varieties(@lots, old @lots)
     invariant strands_nothing(@cards, @lots, old @cards, old @lots, id)
+
+    // Only this card's parts are handed on.
     invariant not has_card(@cards, id) and touches_only(@lots, old @lots, [id])
     invariant keeps_log(@cards, old @cards) and @last_card_id >= old @last_card_id
     invariant every card in old @cards {
@@ -539,6 +541,8 @@ pub fn Board.take_apart(edit self, id: Int) {
 
     invariant are_settled(@cards, @lots, @temperatures)
       and all_age_in(@lots, id, place, @temperatures)
+
+    // The cards in the log go on aging as they did.
     invariant if is_log_settled(old @cards, old @lots, @temperatures) {
       is_log_settled(@cards, @lots, @temperatures)
     }

@@ -396,6 +396,8 @@ pub fn draw_stems(edit cards: List<Card>, edit lots: List<Lot>, from: Int, stems
   proof is_only_part(lots, at, index)
   if is_used_up { remove_card(edit cards, from) }
   take_stems(edit lots, at, index, stems, to)
+
+  // Every card that stays has as many parts as it had.
   prove every id: Int {
     if id != to and not (is_used_up and id == from) {
       count_parts(lots, id) == count_parts(old lots, id)

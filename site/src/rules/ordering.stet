@@ -288,6 +288,8 @@ pub fn Board.fill(edit self, number: Int) {
   if needed == 0 { return }
   for done, offer in offers {
     invariant identical(self, Board { ..old self, cards: @cards }) and @cards.size == start.size
+
+    // Each offer so far was taken whole, and the order is still short.
     invariant 0 < needed == order.quantity - held_by(number, @cards, @lots)
     invariant every i, card in start {
       @cards[i] == card or any k in 0..done { offers[k].at == i }
@@ -297,9 +299,6 @@ pub fn Board.fill(edit self, number: Int) {
 
     prove @cards[offer.at] == offer.card
     prove every i, card in old @cards { @cards[i] == Card { ..card, order: @cards[i].order } }
-    prove if is_log_settled(old @cards, @lots, @temperatures) {
-      is_log_settled(@cards, @lots, @temperatures)
-    }
 
     // Of the cards that it could use, those before this one are taken, and those after are free.
     prove every i, card in old @cards {
@@ -393,7 +392,6 @@ fn Board.offers(self, order: Order) -> List<Offer> {
   }
 
   offers.sort_by(offer => (offer.needs_cooling, offer.life, offer.at))
-  prove offers.all_distinct(offer => offer.at)
   offers
 }
 

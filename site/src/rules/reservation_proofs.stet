@@ -35,6 +35,8 @@ pub proof fn stay_kept(
     held_by(order.number, cards, lots) <= held_by(order.number, old_cards, old_lots)
   } by {
     holds_no_more(order.number, cards, old_cards, old_lots)
+
+    // And each of those cards holds what it did.
     prove held_by(order.number, cards, lots) == held_by(order.number, cards, old_lots)
   }
 }
@@ -63,6 +65,7 @@ pub proof fn layout_keeps_orders(cards: [Card], after: [Lot], before: [Lot], ord
 
   prove every id: Int { has_same_flowers(after, before, id) }
 
+  // It's the case in which the cards are the same.
   stay_kept(cards, after, cards, before, orders)
 }
 
@@ -86,6 +89,8 @@ proof fn others_keep_their_stems(
 
   (older, newer) = (after.parts[..before.parts.size], after.parts[before.parts.size..])
   prove older.sum(part => if part.card == id { part.stems } else { 0 }) == stems_on(before, id)
+
+  // The new parts are all on `to`.
   prove newer.sum(part => if part.card == id { part.stems } else { 0 }) == 0
 }
 
