@@ -1,4 +1,6 @@
 // Takes an order, or changes its time and its quantity.
+import text_search
+import widgets/combobox
 import widgets/toasts
 import ../rules/aging { Name }
 import ../rules/order { Booking, Product }
@@ -16,15 +18,14 @@ pub view NewOrderForm(on.close) {
   var customer_id: Int? = shop.board.customers.first()?.id
   var kind = Kind.stems
   var variety_id: Int? = shop.board.varieties.first()?.id
-  var name: Name? = none
+  var name = ""
   var quantity: Stems? = none
   var leaves: Moment? = words.moment_of(minute_after(shop.board.now, 24 * 60))
-  live bouquet_names = Set.of(shop.cards.filter_map(it => it.card.bouquet?.name))
 
   fn product() -> Product? {
     match @kind {
       :stems => :stems(try @variety_id)
-      :bouquets => :bouquets((try @name).trim())
+      :bouquets => :bouquets(try Name.of(@name.trim()))
     }
   }
 
@@ -34,7 +35,13 @@ pub view NewOrderForm(on.close) {
     if shop.change(it => _ = it.place_order(customer, wanted, count, at)) { on.close() }
   }
 
-  <FormDialog title="New order" accept="Save" on.accept={place()} on.close={on.close()}>
+  <FormDialog
+    title="New order"
+    accept="Save"
+    is_ready={@kind == :stems or not @name.is_blank()}
+    on.accept={place()}
+    on.close={on.close()}
+  >
     <label>
       "Customer"
       <select required value={edit @customer_id}>
@@ -59,10 +66,7 @@ pub view NewOrderForm(on.close) {
         </select>
       </label>
     } else {
-      <label>"Bouquet name" <input required list="bouquet-names" value={edit @name}/></label>
-      <datalist id="bouquet-names">
-        for known in @bouquet_names { <option value={known}></option> }
-      </datalist>
+      <BouquetName name={edit @name}/>
     }
     <Terms quantity={edit @quantity} leaves={edit @leaves}/>
   </FormDialog>
@@ -85,6 +89,25 @@ pub view ChangeOrderForm(first: Booking, on.close) {
   >
     <Terms quantity={edit @quantity} leaves={edit @leaves}/>
   </FormDialog>
+}
+
+// Suggests the names that are on the board, but the bouquets may be yet to be made.
+view BouquetName(edit name: Text) {
+  live known =
+    Set.of(shop.cards.filter_map(it => it.card.bouquet.map(bouquet => Text(bouquet.name))))
+  live matches = @known.keys().filter(it => text_search.contains(it, @name.trim()))
+
+  <label>
+    "Bouquet name"
+    <combobox.Combobox
+      text={@name}
+      options={@matches}
+      on.input={@name = value}
+      on.pick={@name = value}
+    >
+      view row(choice) { {choice} }
+    </combobox.Combobox>
+  </label>
 }
 
 view Terms(edit quantity: Stems?, edit leaves: Moment?) {

@@ -1,7 +1,7 @@
 import json
-import test_tabs { BrowserTab, css, open_blank_tab, open_tab }
+import test_tabs { BrowserTab, css, open_blank_tab, open_tab, role }
 import ../page_helpers { click_all, open_with }
-import ../rules/helpers { order_stems, oslo, rose, small_board }
+import ../rules/helpers { make_spring, order_stems, oslo, rose, small_board }
 
 with test_tabs
 
@@ -40,6 +40,21 @@ test "orders of stems and of bouquets are listed by time, and are there after a 
     "1,000,000 stems of Tulip",
     "Leaves Jan 2, 1970, 12:00 AM",
   ]
+}
+
+test "a bouquet's name can't be blank, and those on the board are suggested" {
+  var board = small_board()
+  for _ in 0..2 { _ = make_spring(edit board, 5) }
+  tab = open_with(board)
+  click_all(tab, ["Orders", "Add an order"])
+  tab.type("Product", "Bouquets")
+  tab.type("Quantity", "5")
+  tab.type("Bouquet name", " ")
+  expect tab.is_disabled("Save")
+  tab.type("Bouquet name", "sp")
+  tab.click(role(:option, "Spring"))
+  tab.click("Save")
+  expect lines(tab)[1] == "5 bouquets of Spring"
 }
 
 test "a time is typed and shown in her own zone" {
