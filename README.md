@@ -9,6 +9,11 @@ It's a web page with no server, written in Stet. Stet's pages are experimental, 
     stet prove          # proves the claims
     stet release        # writes the site to site/dist
 
+## Questions for the owner
+
+- **Should order numbers outlast a backup?** A backup replaces the whole board, so after opening an old one, the numbers that were given out since are given out again.
+- **Has an order "changed" when another tab fills it, or frees or splits one of its cards?** For now it has, so that you never ship or cancel cards that you didn't see. Saving is refused then too.
+
 ## Using it
 
 The page opens on a **Practice** board. Press **Let time run** to pass an hour each second, and see what the dock does to the tulips. **My board** is a separate one that follows the real clock, even while the page is closed.
@@ -21,7 +26,7 @@ The page opens on a **Practice** board. Press **Let time run** to pass an hour e
 - Put in your own **Customers** and **Varieties**. Those that it starts with are made up, and so are their rates.
 - The **Log** lists what has left, and can put a card back.
 
-Boards are kept in the browser, so save a backup now and then. Clear the log when it grows to some hundreds of cards, since it slows each change.
+Boards are kept in the browser, so save a backup now and then. Reload any tab that's still running the page from before there were orders, since it would save the board without them. Clear the log when it grows to some hundreds of cards, since it slows each change.
 
 ## The rules
 
@@ -35,7 +40,7 @@ Boards are kept in the browser, so save a backup now and then. Clear the log whe
 
 **Splits.** The parts of a lot keep its history, and add up to its stems, counting those that are in bouquets or have left.
 
-**Damaged boards.** A backup is turned down if its lots and cards don't match, an id is used twice or is out of range, a card that's on the board doesn't age at its place's rate, a lot's variety differs from the listed one, or a part is thousands of years old. So is one in which a stem is reserved twice, a card is reserved in the log or for no order, or an order holds too much or the wrong product, or asks for a customer or a variety that isn't listed. The same damage makes a board that's kept in the browser unreadable. Until her next change writes over it, Save a backup gives that board just as it's stored, so that it can be mended. Meanwhile the clock shows the present time. An unreadable practice board gives way to the sample.
+**Damaged boards.** A backup is turned down if its lots and cards don't match, an id is used twice or is out of range, a card that's on the board doesn't age at its place's rate, a lot's variety differs from the listed one, or a part is thousands of years old. So is one in which a stem is reserved twice, a card is reserved in the log or for no order, the log names an order that's still open, or an order holds too much or the wrong product, or asks for a customer or a variety that isn't listed. The same damage makes a board that's kept in the browser unreadable. Until her next change writes over it, Save a backup gives that board just as it's stored, so that it can be mended. Meanwhile the clock shows the present time. An unreadable practice board gives way to the sample.
 
 **Changes that come too late.** Saving or removing a customer or a variety is refused if another tab has changed it since it was opened, and a form keeps what was typed. So is saving, cancelling or shipping an order, which has also changed if it holds other cards or another amount. Moving its cards doesn't count. Undo is refused if its card has changed since it left.
 
@@ -67,7 +72,7 @@ Three rules must always hold:
 
 **Reserved cards** move and age as usual, and both halves of a split stay reserved. Bunching one, taking it apart or shipping it alone is refused, naming the order. So is removing a customer or a variety that an order asks for. Discarding frees a card, and whatever comes back from the log is free. A customer's button doesn't count or pick out cards that are reserved for someone else.
 
-**Load** moves all of an order's cards to the truck. **Ship,** early or late, is refused with the reason unless the order is full, and every card is in the truck and can reach the customer now. Otherwise it asks, since there's no Undo, and checks again after the answer. It logs each card with the order's number, and removes the order.
+**Load** moves all of an order's cards to the truck. **Ship,** early or late, is refused with the reason unless the order is full, and every card is in the truck and can reach the customer now. Otherwise it asks, since there's no Undo, and checks again after the answer. It logs each card with the order's number, as "Oslo, order 1", and removes the order.
 
 ## Limits
 
@@ -81,7 +86,7 @@ The owner has chosen to live with these.
 
 ## What's proved
 
-The rules are in site/src/rules, and the claims on a whole board are at the top of board.stet. They hold for every input on which the code returns. It isn't proved never to panic.
+The rules are in site/src/rules, the claims on a whole board are at the top of board.stet, and those on orders are in ordering.stet. They hold for every input on which the code returns. It isn't proved never to panic.
 
 **Aging**
 
@@ -100,7 +105,7 @@ The rules are in site/src/rules, and the claims on a whole board are at the top 
 - A stem that's on a card stays on one, until that card is cleared from the log. Clearing drops just the cards that have left, and the lots that have nothing on the board. A lot that stays keeps its cleared parts, on no card.
 - A card of loose stems has one part. A card of bouquets has at least two, which divide evenly among its bouquets. No two cards, lots, customers or varieties share an id.
 - A card on the board can be split exactly when that leaves something on both halves. The new card gets its exact share of each lot, with its history.
-- Bouquets are made exactly when two or more cards of loose stems are named, and each is on the board and has enough. Each gives just what the recipe asks, and only to the new card.
+- Bouquets are made exactly when two or more cards of loose stems are named, and each is on the board, is free and has enough. Each gives just what the recipe asks, and only to the new card.
 - Taking a card apart leaves cards of loose stems in its place. None of these three changes touches another card's stems.
 - A change that's refused leaves the board as it was.
 
@@ -110,45 +115,60 @@ The rules are in site/src/rules, and the claims on a whole board are at the top 
 - Its days left are its shortest-lived flower's, and for each customer, its days on arrival are those of the flower that's shortest-lived by then.
 - It can reach a customer exactly when every flower meets the minimum after the journey, and its deadline is the last minute at which that's so.
 - Its next loss is the customer whose deadline comes first, or with none left, the end of its life. How long that would take in the cooler is right too.
-- Cool first picks the most urgent card by the rule above, with a tie going to the earlier one. Each of that card's flowers would age more slowly in the cooler.
-- A card ships to a customer exactly when it's in the truck and can reach them, and then it leaves the board.
+- A reserved card has its own order, and the state that the rule above gives for all of its flowers. "Cool within" is the last minute that would do, and a card that can't reach its customer even now is always "Won't make it".
+- Cool first picks the card that the rule above gives, with a tie going to the earlier one, and never one that's on course. In a place that's warmer than the cooler, each flower on a card would age more slowly in the cooler.
+- A customer's button offers a card exactly when it can reach them and isn't reserved for someone else.
+- A card ships by itself exactly when it's free, is in the truck and can reach the customer, and then it leaves the board.
+
+**Orders**
+
+- On every board, an order holds no more than its quantity, and only cards of its product that are on the board. Its customer and its variety are listed. A stem is on one card, and a card has room for one order, so no stem is reserved twice.
+- Each new order gets the next number, and no change sets the numbering back. Orders are listed by time, and then number.
+- Saving an order succeeds exactly when it's still as she saw it and the quantity isn't less than it holds. Cancelling one succeeds exactly when it's still as she saw it, and frees just its cards.
+- A card only leaves its order by Free, Fill, Discard, Cancel or Ship. Both halves of a split are reserved as the whole was, and the order holds as much as before.
+- Fill frees just the order's cards that won't make it, and draws only on free cards of the product that would make it. It draws on one only once it has all of each better one, and leaves the order short only if it has them all. No card that was on the board changes its place.
+- Reserving a card succeeds exactly when the order is short and Fill could use it. The order gains the card's amount, or else just what it lacked, and no other card changes.
+- Load moves just the order's cards to the truck.
+- An order ships exactly when it's still as she saw it, is full, and each of its cards is in the truck with every flower able to reach the customer now. Then all of its cards leave and no others, each is logged with the order's number and its days on arrival, and the order is removed. Otherwise nothing changes.
 
 **The log**
 
 - Shipping or discarding takes just that card off the board. The log has the time, and for a shipment, the customer's city and name, and the days of the flower that's shortest-lived on arrival.
 - Put back returns just that card. Undo does so exactly when the card is still as it left.
-- Apart from those and clearing the log, no method of Board puts a card in the log, changes one that's there or takes one out.
+- Apart from those, shipping an order and clearing the log, no method of Board puts a card in the log, changes one that's there or takes one out.
 
 **Customers and varieties**
 
-- Saving or removing one succeeds exactly when it's new, or is still as she saw it, and a customer that's saved has no other's city and name. All the others stay, and nothing else changes either list.
+- Saving or removing one succeeds exactly when it's new, or is still as she saw it, a customer that's saved has no other's city and name, and one that's removed is in no order. All the others stay, and nothing else changes either list.
 - If no two customers have the same city and name, no change makes it so.
 - A city counts as shared exactly when two or more customers are in it.
 
-**Backups**
+**Questions**
 
-- The function that puts a backup in place of your board is only called after you've said yes. This one rests on Stet's experimental model of pages.
+- The function that puts a backup in place of your board, and the one that ships an order, are only called after you've said yes. This rests on Stet's experimental model of pages.
 
 ## What's checked as it runs
 
-Each board that's read from the browser or a backup is checked for the damage that's described above. It's proved that any board which passes meets a board's claims, and that the check of those claims passes every board that the page can make. The limits on ids and ages are only tested, by setting each number of a saved board to its extremes. That the page reads every board through this check is only tested too.
+Each board that's read from the browser or a backup is checked for the damage that's described above. It's proved that any board which passes meets a board's claims, and that the check of those claims passes every board that the page can make. The limits on ids and ages, and on the order numbers in the log, are only tested, by setting each number of a saved board to its extremes. That the page reads every board through this check is only tested too.
 
 ## What's only tested
 
 - The rates between the four that are entered.
 - That capitals and outer spaces don't count in a city or a name, how a customer's label is worded, and that the page shows it everywhere and fits it on a phone.
-- The number of bouquets on each half of a split, where a new card goes in the board's order, and the order of customers.
+- Where a new card goes in the board's order, and the order of customers.
+- That capitals and outer spaces don't count in a bouquet's name, when an order is marked "Late", which reason and which order a refusal gives, and that the card which Fill or Reserve splits off stays in its place.
 - That the page passes the rules the right card, figures and time, and otherwise replaces a board only on Start over. That includes the clocks, a backup's date, saving, two tabs at once, and that bouquets take just what their form shows.
-- That a board reads back from its JSON, including one that the first release saved, one whose log kept its old rates, and one with the same customer twice.
-- What the page draws, including its rounding, totals and chart, the cost of each stay, and the cards that a customer's button picks out. Page tests compare those with answers that were worked out by hand.
+- That a board reads back from its JSON, including one with orders, one that the first release saved, one whose log kept its old rates, and one with the same customer twice.
+- What the page draws, including its rounding, totals and chart, the cost of each stay, the order form's times, and how all of it fits a phone. Page tests compare those with answers that were worked out by hand.
 
-Generated sequences also compare the board with a plain model (sequences.tests and model.tests). They receive, move, reorder, split, bunch, take apart, ship, discard, put back, clear the log, change temperatures and rates, and set the clock both ways. After each step, the two must agree on any refusal, and on every card, stem, life and stay.
+Generated sequences also compare the board with a plain model (sequences.tests and model.tests). They receive, move, reorder, split, bunch, take apart, ship, discard, put back, clear the log, change temperatures and rates, and set the clock both ways. They also take, change, cancel, fill, load and ship orders, and reserve and free cards. After each step, the two must agree on any refusal, and on every order, card, state, stem, life and stay.
 
 ## Stet's parts
 
-The page uses the starter's look, extra/sortable, extra/data_table, dialog, toasts, tabs, uploads and icons. It leaves these:
+The page uses the starter's look, extra/sortable, extra/data_table, dialog, toasts, tabs, combobox, uploads and icons. It leaves these:
 
 - **extra/undo,** since going back to an earlier board would restore vase life. Put back, Take apart and dragging back undo a mistake, and keep the aging.
 - **extra/data_table in a card's sheet,** where the customers are a bar chart and the stays are a timeline. It does draw the Customers and the Log.
-- **combobox,** since a plain select does for a short list of varieties.
+- **extra/data_table for the Orders,** since they have one fixed sequence, and each holds a list of cards and not a row of values.
+- **combobox for varieties and customers,** since a plain select does for a short list. It does suggest a bouquet's name.
 - **menus, tooltips and shortcuts,** since there are few commands, and they're all in view.
