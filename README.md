@@ -155,7 +155,7 @@ Each board that's read from the browser or a backup is checked for the damage th
 
 - The rates between the four that are entered.
 - That capitals and outer spaces don't count in a city or a name, how a customer's label is worded, and that the page shows it everywhere and fits it on a phone.
-- Where a new card goes in the board's order, and the order of customers.
+- The number of bouquets that a split leaves behind, where a new card goes in the board's order, and the order of customers.
 - That capitals and outer spaces don't count in a bouquet's name, when an order is marked "Late", which reason and which order a refusal gives, and that the card which Fill or Reserve splits off stays in its place.
 - That the page passes the rules the right card, figures and time, and otherwise replaces a board only on Start over. That includes the clocks, a backup's date, saving, two tabs at once, and that bouquets take just what their form shows.
 - That a board reads back from its JSON, including one with orders, one that the first release saved, one whose log kept its old rates, and one with the same customer twice.
