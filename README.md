@@ -9,10 +9,9 @@ It's a web page with no server, written in Stet. Stet's pages are experimental, 
     stet prove          # proves the claims
     stet release        # writes the site to site/dist
 
-## Questions for the owner
+## A question for the owner
 
-- **Should order numbers outlast a backup?** A backup replaces the whole board, so after opening an old one, the numbers that were given out since are given out again.
-- **Has an order "changed" when another tab fills it, or frees or splits one of its cards?** For now it has, so that you never ship or cancel cards that you didn't see. Saving is refused then too.
+- **May a late move give life back?** Say that you carried tulips from the dock to the cooler at noon, and enter that at 3:00 PM. Counting those hours in the cooler would raise their days, and could turn "Won't make it" into a card that ships. SPEC.md says that the cooler never restores life, and the ticket for late moves doesn't lift that. So for now such a move is refused, and you can only move the card from now. If you allow it, a mistyped time could make flowers look fresher than they are.
 
 ## Using it
 
@@ -20,6 +19,7 @@ The page opens on a **Practice** board. Press **Let time run** to pass an hour e
 
 - Drag a card to another place, and type each place's temperature above it.
 - Click a card for its chart, its deadlines and its history, or to split or discard it. Once it's in the truck, you can ship it from there.
+- If you forgot to move a card, fill in **Moved at** on its sheet, and then choose the place.
 - Click a customer, above the places, to pick out the cards that can reach them.
 - **Make bouquets** mixes stems from several cards, and shows beforehand where they could go.
 - Take **Orders**, and **Fill**, **Load** and **Ship** each one. A card's sheet can also reserve it or free it.
@@ -32,7 +32,16 @@ Boards are kept in the browser, so save a backup now and then. Reload any tab th
 
 **Aging.** A variety has four rates, at 0, 10, 20 and 30 °C, each higher than the last. A rate is the days of vase life that one day uses up. Other temperatures, in whole degrees up to 40, follow straight lines through those. Days left are shown rounded down.
 
-**Life never comes back.** The cooler only slows aging. A new temperature or rate counts from when it's entered. If the device's clock is set back, nothing grows younger, and any jump forward costs life. The exception is opening a backup, which replaces the whole board, and ages it up to now. The page first gives the date and time that the backup was saved, and warns that later moves and shipments are forgotten.
+**Life never comes back.** The cooler only slows aging. A new temperature or rate counts from when it's entered, and a late move can only cost life or leave it as it is. If the device's clock is set back, nothing grows younger, and any jump forward costs life. The exception is opening a backup, which replaces the whole board, and ages it up to now. The page first gives the date and time that the backup was saved, and warns that later moves and shipments are forgotten.
+
+**Late moves.** With a time in "Moved at", choosing a place on a card's sheet records the move from then. For each flower on the card, the minutes since are taken off its current stay, and spent in the new place, at its present temperature and today's rates. A stay that's left with no time drops out of the story, and a reserved card stays reserved. No other card changes, and each flower's story covers the same total time as before. It's refused, with the first of these reasons that applies, if:
+
+- the time is later than now;
+- the card is already in that place;
+- it's longer ago than the current stay has lasted, for any flower on the card. That's the last line of its story, so a new temperature or rate starts one, and a split doesn't; or
+- any flower would be left with more life than it has now. That's so when the new place is colder, unless the time is now, or the flowers would still be spent.
+
+The field empties after a move and when the sheet closes, and keeps its time after a refusal. While it's empty, a card moves from now, as it always does by dragging, Cool it and Load. While it's half filled in, choosing a place moves nothing.
 
 **The log.** Put back is for a card that never really left. So a card in the log, shipped or discarded, ages as if it still stood in its last place. It follows each new temperature there and each new rate of its varieties, and its story shows those stays. The log's time and days on arrival stay as written. If a shipment really returns, receive it as a new lot, with its days lowered. A board or a backup from before this rule opens with the lives that it was saved with, and its logged cards follow their places from the moment of that saving.
 
@@ -42,7 +51,7 @@ Boards are kept in the browser, so save a backup now and then. Reload any tab th
 
 **Damaged boards.** A backup is turned down if its lots and cards don't match, an id is used twice or is out of range, a card that's on the board doesn't age at its place's rate, a lot's variety differs from the listed one, or a part is thousands of years old. So is one in which a stem is reserved twice, a card is reserved in the log or for no order, the log names an order that's still open, or an order holds too much or the wrong product, or asks for a customer or a variety that isn't listed. The same damage makes a board that's kept in the browser unreadable. Until her next change writes over it, Save a backup gives that board just as it's stored, so that it can be mended. Meanwhile the clock shows the present time. An unreadable practice board gives way to the sample.
 
-**Changes that come too late.** Saving or removing a customer or a variety is refused if another tab has changed it since it was opened, and a form keeps what was typed. So is saving, cancelling or shipping an order, which has also changed if it holds other cards or another amount. Moving its cards doesn't count. Undo is refused if its card has changed since it left.
+**Changes that come too late.** Saving or removing a customer or a variety is refused if another tab has changed it since it was opened, and a form keeps what was typed. So is saving, cancelling or shipping an order, which has also changed if it holds other cards or another amount, as when another tab fills it, or frees or splits one of its cards. Moving its cards doesn't count. Undo is refused if its card has changed since it left.
 
 **Customers.** A card can reach a customer if every flower on it has at least their minimum after the journey, which has its own length and temperature. So a bouquet is judged by the flower that's shortest-lived on arrival. Time in the Truck column is waiting, and the journey begins at Ship.
 
@@ -80,6 +89,9 @@ The owner has chosen to live with these.
 
 - **Every forward jump of the clock is charged, for good,** since too little life is better than too much. A clock that's wrongly set ten days ahead, or set back and then put right, can leave every card spent, and only a backup undoes that.
 - **An old backup may replace the board.** Its cards may look fresher than they are, and shipped ones may come back.
+- **A backup brings its own order numbers.** After opening an old one, the numbers that were given out since are given out again.
+- **A late move doesn't use a place's earlier temperatures.** All of its minutes are counted at the temperature that the place has now.
+- **Only the current stay can be corrected.** A late move can't reach back past the card's last move, or past a new temperature or rate.
 - **Backups have no checksum.** So a file can be mended by hand, but damage that leaves a consistent board, such as a changed number of days, isn't noticed.
 - **Boards are in the browser's plain storage.** By Stet's guide, a browser that's killed can lose a minute of changes, and one of two saves within a few milliseconds can be lost. Each open tab of My board saves once a minute.
 - **Stems are typed without thousands separators,** as 1200.
