@@ -69,9 +69,11 @@ pub type Board {
       is_log_settled(@cards, @lots, @temperatures)
     }
   }
-  // The rest are about each change, and the exceptions have claims of their own. Only time changes
-  // a stem's life or its history.
-  claim every pub method except [advance_to, receive, clear_log] { keeps_stems(@lots, old @lots) }
+  // The rest are about each change, and the exceptions have claims of their own. Only time and a
+  // late move change a stem's life or its history.
+  claim every pub method except [advance_to, move_late, receive, clear_log] {
+    keeps_stems(@lots, old @lots)
+  }
   // Nothing else sets the clock, which would let minutes pass without aging, or a temperature.
   claim every pub method except [advance_to] { @now == old @now }
   claim every pub method except [set_celsius] { @temperatures == old @temperatures }
@@ -578,6 +580,27 @@ pub fn Board.move(edit self, id: Int, place: Place) {
   @cards[at].place = place
   holdings.move(edit @lots, [id], place, @temperatures, @now)
   proof layout_keeps_orders(@cards, @lots, old @lots, @orders)
+}
+
+// Records a move that was made at `since`.
+pub fn Board.move_late(edit self, id: Int, place: Place, since: Minute) {
+  at = @find_card(id)
+  if since > @now { fail Refusal.later_than_now }
+  if @cards[at].place == place { fail Refusal.already_there(place) }
+
+  // A stay's own `since` won't do for this, as the clock may have been set back during it.
+  minutes = @now - since
+  if @lots.any(lot => lot.parts.any(part => part.card == id and part.stay.minutes < minutes)) {
+    fail Refusal.before_stay
+  }
+
+  lots = @lots.map(lot => lot.moved_late(id, place, @celsius(place), since, minutes))
+  for i, lot in lots {
+    if lot.is_fresher_than(@lots[i]) { fail Refusal.restores_life }
+  }
+
+  @cards[at].place = place
+  @lots = lots
 }
 
 pub fn Board.reorder(edit self, move: Move<Int>) { move.apply(edit @cards, card => card.id) }

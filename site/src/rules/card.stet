@@ -30,6 +30,10 @@ pub type Refusal =
   | card_gone
   | card_changed
   | card_reserved(order: Int)
+  | later_than_now
+  | already_there(place: Place)
+  | before_stay
+  | restores_life
   | customer_gone
   | customer_changed
   | customer_exists
@@ -55,6 +59,10 @@ pub fn Refusal.message(self) -> Text {
     :card_gone => "That card is no longer on the board."
     :card_changed => "That can’t be undone, since the card has changed."
     :card_reserved(order) => "That card is reserved for order {order}. Free it first."
+    :later_than_now => "That time is later than now."
+    :already_there(place) => "That card is already {place.whereabouts}."
+    :before_stay => "That’s longer ago than the card’s current stay has lasted."
+    :restores_life => "That would give vase life back. Empty “Moved at” to move it from now."
     :customer_gone => "That customer has been removed."
     :customer_changed => "That customer has been changed or removed meanwhile. Open it again."
     :customer_exists => "There is already a customer with that city and name."

@@ -168,6 +168,32 @@ pub fn Lot.moved(self, cards: [Int], place: Place, celsius: Celsius, now: Minute
   Lot { ..self, parts }
 }
 
+// Has the parts that are on this card spend their last `minutes` in another place.
+pub fn Lot.moved_late(
+  self,
+  card: Int,
+  place: Place,
+  celsius: Celsius,
+  since: Minute,
+  minutes: Size,
+) -> Lot {
+  climate = climate_for(@variety, place, celsius)
+  parts = @parts.map(
+    part => if part.card == card { part.moved_late(climate, since, minutes) } else { part }
+  )
+  Lot { ..self, parts }
+}
+
+pub fn Lot.is_fresher_than(self, before: Lot) -> Bool {
+  require @parts.size == before.parts.size
+
+  for i, part in before.parts {
+    if @life_left(@parts[i]) > before.life_left(part) { return true }
+  }
+
+  false
+}
+
 // Takes some of a part's stems for another card.
 fn Lot.split(edit self, index: Size, stems: Stems, card: Int) {
   require index < @parts.size and stems < @parts[index].stems

@@ -85,3 +85,11 @@ pub fn Part.moved(self, climate: Climate, now: Minute) -> Part {
   past = if @stay.minutes == 0 { @past } else { @history() }
   Part { ..self, past, stay: Stay { climate, since: now } }
 }
+
+// Takes the last `minutes` off the current stay, and spends them in a new one.
+pub fn Part.moved_late(self, climate: Climate, since: Minute, minutes: Size) -> Part {
+  require minutes <= @stay.minutes and climate != @stay.climate
+
+  as_it_was = Part { ..self, stay: Stay { ..@stay, minutes: @stay.minutes - minutes } }
+  as_it_was.moved(climate, since).aged(minutes)
+}
