@@ -17,6 +17,7 @@ pub data Model {
   temperatures: [Celsius; 5] = [14, 2, 16, 22, 5],
   holders: List<Holder> = [],
   part_counts: Map<Int, Int> = Map(),
+  fresh_lives: Map<Int, Int> = Map(),
   last_id: Int = 0,
   customers: List<Customer> = [],
   orders: List<Order> = [],
@@ -91,6 +92,7 @@ pub fn Model.receive(edit self, delivery: Delivery) {
   lot = 101 + @part_counts.size
   @part_counts[lot] = 1
   life = delivery.fresh_days.units * 144_000
+  @fresh_lives[lot] = life
   (variety, stems) = (delivery.variety, delivery.stems)
   @add_card(@holders.size, :intake, none, [
     Bundle { lot, part: 0, variety, stems, life, stays: [] },
@@ -100,6 +102,32 @@ pub fn Model.receive(edit self, delivery: Delivery) {
 pub fn Model.move(edit self, id: Int, place: Place) {
   at = @find(id)
   @holders[at].card.place = place
+}
+
+// Rewrites the end of each flower's story, and then lives through all of it again.
+pub fn Model.move_late(edit self, id: Int, place: Place, since: Minute) {
+  at = @find(id)
+  var holder = copy @holders[at]
+  if since > @now { fail Refusal.later_than_now }
+  if holder.card.place == place { fail Refusal.already_there(place) }
+  (minutes, celsius) = (@now - since, @temperatures[Int(place)])
+  if holder.bundles.any(it => minutes > it.stays[it.stays.size - 1].minutes) {
+    fail Refusal.before_stay
+  }
+
+  holder.card.place = place
+  for edit bundle in holder.bundles {
+    last = bundle.stays.size - 1
+    bundle.stays[last].minutes -= minutes
+    climate = Climate { place, celsius, pace: pace_at(bundle.variety, celsius) }
+    bundle.stays.push(Stay { climate, since, minutes })
+    var life = @fresh_lives[bundle.lot]
+    for stay in bundle.stays { life = max(0, life - stay.minutes * stay.climate.pace) }
+    if life > bundle.life { fail Refusal.restores_life }
+    bundle.life = life
+  }
+
+  @holders[at] = holder
 }
 
 pub fn Model.put_last(edit self, id: Int) { @holders.sort_by(it => it.card.id == id) }

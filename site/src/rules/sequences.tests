@@ -15,12 +15,16 @@ import ./reach { Customer }
 type Few = Int where 1 <= it <= 300
 type Hours = Int where 0 <= it <= 100
 
+// Minutes before now, so one below zero is in the future.
+type Ago = Int where -10 <= it <= 300
+
 // A u8 chooses a card, an order or a product, and a Bool one of two varieties or customers.
 type Step =
   | wait(Few)
   | set_clock_back(Few)
   | receive(Bool, Few, Days)
   | move(u8, Place)
+  | move_late(u8, Place, Ago)
   | put_last(u8)
   | split(u8, Few)
   | bunch(List<(u8, Few)>, Few)
@@ -101,6 +105,10 @@ fn Pair.take_step(edit self, step: Step) {
     :move(card, place) => {
       id = pick(@model, card)
       @both(it => it.move(id, place), it => it.move(id, place))
+    }
+    :move_late(card, place, ago) => {
+      (id, since) = (pick(@model, card), max(0, @model.now - ago))
+      @both(it => it.move_late(id, place, since), it => it.move_late(id, place, since))
     }
     :put_last(card) => {
       id = pick(@model, card)
@@ -307,5 +315,23 @@ fn likely_order_step(edit rng: random.Rng) -> Step {
 test "a board agrees with its model through a day of orders" (seed: u32) {
   var rng = random.new(seed), steps = List<Step>()
   for _ in 0..120 { steps.push(likely_order_step(edit rng)) }
+  play(steps)
+}
+
+// With whole hours, a late move often takes all of a stay. Some lots are soon spent.
+fn likely_late_step(edit rng: random.Rng) -> Step {
+  match rng.below(12) {
+    0..=3 => :move_late(u8(rng.below(256)), Place.all[rng.below(5)], 60 * rng.below(4))
+    4 => :move_late(u8(rng.below(256)), Place.all[rng.below(5)], rng.below(70) - 5)
+    5..=6 => :wait(60 + 60 * rng.below(3))
+    7 => :receive(rng.below(2) == 0, 1 + rng.below(24), Days.units(1 + rng.below(3)))
+    8..=9 => likely_order_step(edit rng)
+    else => likely_step(edit rng)
+  }
+}
+
+test "a board agrees with its model through a day of forgotten moves" (seed: u32) {
+  var rng = random.new(seed), steps = List<Step>()
+  for _ in 0..80 { steps.push(likely_late_step(edit rng)) }
   play(steps)
 }
