@@ -3,7 +3,6 @@ import icons { Icon }
 import widgets/dialog
 import ../departures
 import ../rules/outlook { Outlook }
-import ../rules/part { Place }
 import ../shop
 import ../words
 import ./card_actions { CardActions }
@@ -11,6 +10,7 @@ import ./card_face { Posy }
 import ./card_orders { CardOrders }
 import ./history { History }
 import ./life_chart { LifeChart }
+import ./place_chooser { PlaceChooser }
 import ./prospects { Prospects }
 
 var open_id: Int? = none
@@ -60,13 +60,3 @@ view Heading(outlook: Outlook) {
     <button class="ghost icon" aria-label="Close" on.click={close()}><Icon name={icons.x}/></button>
   </header>
 }
-
-view PlaceChooser(id: Int, current: Place) {
-  <div class="segmented" role="group" aria-label="Where it is">
-    for place in Place.all {
-      <button aria-pressed={place == current} on.click={move(id, place)}>{place.label}</button>
-    }
-  </div>
-}
-
-fn move(id: Int, place: Place) { shop.change(it => it.move(id, place)) }

@@ -1,13 +1,12 @@
 // Takes an order, or changes its time and its quantity.
 import text_search
 import widgets/combobox
-import widgets/toasts
 import ../rules/aging { Name }
 import ../rules/order { Booking, Product }
-import ../rules/part { Minute, Stems, minute_after }
+import ../rules/part { Stems, minute_after }
 import ../shop
 import ../words
-import ./form_dialog { FormDialog }
+import ./form_dialog { FormDialog, minute_entered }
 
 table Kind | label: Str {
   stems    | "Loose stems"
@@ -113,11 +112,4 @@ view BouquetName(edit name: Text) {
 view Terms(edit quantity: Stems?, edit leaves: Moment?) {
   <label>"Quantity" <input required inputmode="numeric" value={edit @quantity}/></label>
   <label>"Leaves" <input required type="datetime-local" value={edit @leaves}/></label>
-}
-
-// The field takes years that a board's clock doesn't have, and then this says so.
-fn minute_entered(moment: Moment?) -> Minute? {
-  minute = Minute.of((try moment).ms().floor_div(60_000))
-  if minute is none { toasts.show("Enter a time from 1970 to 9999.", kind: :error) }
-  minute
 }
