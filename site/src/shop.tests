@@ -1,6 +1,7 @@
-import test_tabs { BrowserTab, css, open_blank_tab, open_tab, wait }
+import test_tabs { BrowserTab, css, open_blank_tab, open_tab, role, wait }
 import ./page_helpers { days, open_with, titles_in }
 import ./rules/helpers { small_board }
+import ./words { moment_of }
 
 with test_tabs
 
@@ -75,6 +76,15 @@ test "a card that's cooled just as the device wakes is charged for where it had 
   tab = open_own_board(minutes_behind: 1440)
   tab.click("Cool it")
   expect days(tab) == ["8.6", "9.0"]
+}
+
+test "a late move that's entered just as the device wakes counts up to the real time" {
+  tab = open_own_board(minutes_behind: 1440)
+  asleep = json.decode<Board>(tab.stored(:local, "board") else "")
+  tab.click("Open Tulip #102")
+  tab.type("Moved at", "{moment_of(asleep.now + 18 * 60)}".first_bytes(16))
+  tab.click(role(:button, "Dock"))
+  expect tab.texts(css(".stay p")) == ["18 h at intake at 10 °C", "6 h on the dock at 30 °C"]
 }
 
 test "a clock that's been set back a day restores nothing, and her board goes on aging" {

@@ -1,4 +1,8 @@
-form { display: flex; flex-flow: row wrap; gap: 0.4rem 0.7rem; align-items: center; }
-label { display: flex; gap: 0.5rem; align-items: center; min-width: 0; white-space: nowrap; }
-input { min-width: 0; }
-small { color: var(--muted-foreground); }
+form, label { display: flex; flex-flow: row wrap; gap: 0.4rem 0.6rem; align-items: center; }
+input { width: auto; }
+small { margin: 0; color: var(--muted-foreground); }
+
+/* A touch screen has larger text, with which the five places wouldn't fit a narrow phone. */
+@media (width < 22rem) {
+  button { font-size: 0.85rem; }
+}

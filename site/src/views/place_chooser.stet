@@ -18,8 +18,9 @@ pub view PlaceChooser(id: Int, current: Place) {
   }
 
   <form on.submit={move()}>
-    // Enter in the field presses a form's first button, which mustn't be Intake.
-    <button hidden disabled>"Move"</button>
+    // Enter in the field presses a form's first button that isn't disabled, which mustn't be
+    // Intake.
+    <button hidden on.click={event.prevent_default()}>"Move"</button>
     <label>
       <span>"Moved at"</span>
       <input type="datetime-local" aria-describedby="moved-at-hint" value={edit @moved_at}/>

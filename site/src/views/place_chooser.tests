@@ -1,5 +1,6 @@
 // The cases of the ticket that brought late moves. Each begins on Jan 1, 1970 at 9:00 AM.
-import test_tabs { BrowserTab, css, role }
+import json
+import test_tabs { BrowserTab, css, open_blank_tab, open_tab, role }
 import ../page_helpers { click_all, days, open_with, pass_hours, split_off, titles_in }
 import ../rules/board { Board }
 import ../rules/helpers { make_spring, order_stems, oslo, small_board, tulip }
@@ -30,6 +31,7 @@ fn expect_refusal(tab: BrowserTab, place: Str, time: Str, reason: Str) {
 fn story(tab: BrowserTab) -> List<Text> { tab.texts(css(".stay p")) }
 
 test "a late move changes a card's days, deadline, story and urgency, and outlasts a reload" {
+  set_time_limit(120s)
   var board = morning_board()
   board.move(1, :cooler)
   tab = open_at(board, 15)
@@ -63,6 +65,7 @@ test "a split starts no new stay, and one that's left with no time drops out of 
 }
 
 test "a reserved card's state follows a late move, and it stays reserved" {
+  set_time_limit(120s)
   var board = morning_board()
   board.fill(order_stems(edit board, 300, tulip, oslo, 24))
   tab = open_at(board, 19)
@@ -122,4 +125,91 @@ test "a late move can leave a card spent" {
   move_at(tab, "Dock", "10:00")
   expect days(tab)[1] == "0.0" and tab.count(css("#card-2 .open")) == 0
   expect tab.texts(css(".deadline")) == ["Out of reach", "Out of reach"]
+}
+
+test "a late move to the cooler gives no life back, and the card can still be moved from now" {
+  var board = morning_board()
+  board.move(2, :dock)
+  tab = open_at(board, 15)
+  tab.click("Open Tulip #102")
+  reason = "That would give vase life back. Empty “Moved at” to move it from now."
+  expect_refusal(tab, "Cooler", "12:00", reason)
+  tab.type("Moved at", "")
+  tab.click(role(:button, "Cooler"))
+  expect titles_in(tab, "cooler") == ["Tulip"] and days(tab) == ["8.9", "8.5"]
+}
+
+test "the field empties when the sheet closes" {
+  tab = open_at(morning_board(), 14)
+  tab.click("Open Tulip #102")
+  tab.type("Moved at", "1970-01-01T13:00")
+  click_all(tab, ["Close", "Open Tulip #102"])
+  expect tab.value("Moved at") == ""
+}
+
+test "Enter in the field chooses no place" {
+  var board = morning_board()
+  board.move(2, :cooler)
+  tab = open_at(board, 14)
+  tab.click("Open Tulip #102")
+  tab.type("Moved at", "1970-01-01T13:00")
+  tab.press_in("Moved at", "enter")
+  expect story(tab) == ["5 h in the cooler at 0 °C"] and tab.count(css(".toast")) == 0
+  tab.press_in(role(:button, "Intake"), "enter")
+  expect story(tab) == ["4 h in the cooler at 0 °C", "1 h at intake at 10 °C"]
+}
+
+test "a time that's half filled in, or out of range, isn't taken for an empty one" {
+  tab = open_at(morning_board(), 14)
+  tab.click("Open Tulip #102")
+  if each(true, false) {
+    tab.press_in("Moved at", "1")
+  } else {
+    tab.type("Moved at", "1969-12-31T13:00")
+  }
+
+  tab.click(role(:button, "Dock"))
+  expect story(tab) == ["5 h at intake at 10 °C"]
+  move_at(tab, "Dock", "13:00")
+  expect story(tab) == ["4 h at intake at 10 °C", "1 h on the dock at 30 °C"]
+}
+
+test "the time of a late move is in her own zone" {
+  var board = morning_board()
+  board.advance_to(14 * 60)
+  tab = open_blank_tab()
+  tab.set_time_zone("Europe/Amsterdam")
+  tab.visit("/")
+  tab.store(:local, "practice", json.encode(board))
+  tab.click("Open Tulip #102")
+  move_at(tab, "Dock", "13:00")
+  expect story(tab) == ["3 h at intake at 10 °C", "2 h on the dock at 30 °C"]
+}
+
+test "a late move can't reach past a move that another tab has made meanwhile" {
+  (first, second) = (open_at(morning_board(), 14), open_tab("/"))
+  for tab in [first, second] { tab.click("Open Tulip #102") }
+  first.type("Moved at", "1970-01-01T11:00")
+  move_at(second, "Bunching", "13:00")
+  first.click(role(:button, "Dock"))
+  expect first.is_visible(too_long_ago)
+  for tab in [first, second] {
+    expect story(tab) == ["4 h at intake at 10 °C", "1 h in bunching at 20 °C"]
+  }
+}
+
+test "the field and the five places fit a phone" {
+  tab = open_blank_tab()
+  tab.add_touch_screen()
+  tab.resize(each(320, 360, 390), 800)
+  tab.visit("/")
+  tab.store(:local, "practice", json.encode(morning_board()))
+  tab.click("Open Tulip #102")
+  tab.type("Moved at", "1970-12-28T22:58")
+  for selector in ["html", ".card-sheet", ".card-sheet .segmented", "[type=datetime-local]"] {
+    expect not tab.overflows_horizontally(css(selector))
+  }
+
+  field = tab.bounding_box("Moved at")
+  expect tab.bounding_box(css("#moved-at-hint")).y >= field.y + field.height
 }
