@@ -91,7 +91,7 @@ The owner has chosen to live with these.
 - **An old backup may replace the board.** Its cards may look fresher than they are, and shipped ones may come back.
 - **A backup brings its own order numbers.** After opening an old one, the numbers that were given out since are given out again.
 - **A late move doesn't use a place's earlier temperatures.** All of its minutes are counted at the temperature that the place has now.
-- **Only the current stay can be corrected.** A late move can't reach back past the card's last move, or past a new temperature or rate.
+- **Only the current stay can be corrected.** A late move can't reach back past the card's last move, or past a new temperature or rate. Since life never comes back, what a mistyped time has cost is charged for good.
 - **Backups have no checksum.** So a file can be mended by hand, but damage that leaves a consistent board, such as a changed number of days, isn't noticed.
 - **Boards are in the browser's plain storage.** By Stet's guide, a browser that's killed can lose a minute of changes, and one of two saves within a few milliseconds can be lost. Each open tab of My board saves once a minute.
 - **Stems are typed without thousands separators,** as 1200.
@@ -109,7 +109,14 @@ The rules are in site/src/rules, the claims on a whole board are at the top of b
 - A lot's rates are those that Varieties lists, unless its variety has been removed. That's so of a board that has just been read, and every change keeps it so.
 - When a board's clock goes forward, each part loses exactly those minutes at its rate, down to no life, and only its current stay grows. Setting the clock back changes no part.
 - Adding minutes to the practice clock never panics, and gives the later time, or else the last minute of 9999.
-- Nothing else changes any stem's life, or where it has spent its time, and no two parts trade theirs. That covers splitting, bunching and taking apart, and any method that's added to Board later. A new lot starts with the days that were entered.
+- Apart from a late move, nothing else changes any stem's life, or where it has spent its time, and no two parts trade theirs. That covers splitting, bunching and taking apart, and any method that's added to Board later. A new lot starts with the days that were entered.
+
+**Late moves**
+
+- One is accepted exactly when the card is on the board and in another place, the time isn't later than now, each of its flowers' current stays has lasted that long, and none of them would gain life.
+- Each flower on the card then has a new stay from that time, at the place's present temperature and its variety's rate. The stay before is that much shorter, and is dropped if that leaves it no time. Earlier stays are as they were.
+- The card keeps its stems and any reservation, no other card or flower changes, and each flower's story covers the same total time as before.
+- No flower gains life. That's checked on every late move, and the proof is that the check misses none.
 
 **Stems and cards**
 
@@ -167,13 +174,14 @@ Each board that's read from the browser or a backup is checked for the damage th
 
 - The rates between the four that are entered.
 - That capitals and outer spaces don't count in a city or a name, how a customer's label is worded, and that the page shows it everywhere and fits it on a phone.
+- Which reason a refused late move gives, that "Moved at" is read in your time zone, when it empties, and that Enter or a half-filled time moves nothing.
 - The number of bouquets that a split leaves behind, where a new card goes in the board's order, and the order of customers.
 - That capitals and outer spaces don't count in a bouquet's name, when an order is marked "Late", which reason and which order a refusal gives, and that the card which Fill or Reserve splits off stays in its place.
 - That the page passes the rules the right card, figures and time, and otherwise replaces a board only on Start over. That includes the clocks, a backup's date, saving, two tabs at once, and that bouquets take just what their form shows.
 - That a board reads back from its JSON, including one with orders, one that the first release saved, one whose log kept its old rates, and one with the same customer twice.
 - What the page draws, including its rounding, totals and chart, the cost of each stay, the order form's times, and how all of it fits a phone. Page tests compare those with answers that were worked out by hand.
 
-Generated sequences also compare the board with a plain model (sequences.tests and model.tests). They receive, move, reorder, split, bunch, take apart, ship, discard, put back, clear the log, change temperatures and rates, and set the clock both ways. They also take, change, cancel, fill, load and ship orders, and reserve and free cards. After each step, the two must agree on any refusal, and on every order, card, state, stem, life and stay.
+Generated sequences also compare the board with a plain model (sequences.tests and model.tests). They receive, move, move late, reorder, split, bunch, take apart, ship, discard, put back, clear the log, change temperatures and rates, and set the clock both ways. They also take, change, cancel, fill, load and ship orders, and reserve and free cards. After each step, the two must agree on any refusal, and on every order, card, state, stem, life and stay.
 
 ## Stet's parts
 

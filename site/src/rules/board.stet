@@ -11,8 +11,8 @@ import ./holdings {
   touches_only,
 }
 import ./lot {
-  Delivery, Lot, divides_evenly, has_aged_by, is_fair_split, is_just_delivered, is_no_fresher,
-  is_on_card, shares_divide_evenly,
+  Delivery, Lot, divides_evenly, has_aged_by, is_as_old, is_fair_split, is_just_delivered,
+  is_moved_late_to, is_no_fresher, is_on_card, shares_divide_evenly, would_gain_life,
 }
 import ./naming { are_namesakes, full_label, has_no_namesakes }
 import ./order { Booking, Order, Product, have_sound_numbers }
@@ -584,6 +584,32 @@ pub fn Board.move(edit self, id: Int, place: Place) {
 
 // Records a move that was made at `since`.
 pub fn Board.move_late(edit self, id: Int, place: Place, since: Minute) {
+  spec ago = old @now - since
+  spec is_elsewhere = any card in old @cards {
+    card.id == id and card.departure is none and card.place != place
+  }
+
+  spec is_within_stay = every lot in old @lots {
+    every part in lot.parts { part.card != id or ago <= part.stay.minutes }
+  }
+
+  spec gains_life = any lot in old @lots { would_gain_life(lot, id, old @celsius(place), ago) }
+  claim succeeds == (ago >= 0 and is_elsewhere and is_within_stay and not gains_life)
+  claim if succeeds {
+    @cards == (old @cards).map(card => if card.id == id { Card { ..card, place } } else { card })
+  }
+
+  claim if succeeds {
+    every i, lot in old @lots {
+      is_moved_late_to(@lots[i], lot, id, place, @celsius(place), since, ago)
+    }
+  }
+
+  // Whatever time she enters, no other card changes, no flower gains life, and no story gains or
+  // loses a minute.
+  claim touches_only(@lots, old @lots, [id])
+  claim every i, lot in old @lots { is_no_fresher(@lots[i], lot) and is_as_old(@lots[i], lot) }
+
   at = @find_card(id)
   if since > @now { fail Refusal.later_than_now }
   if @cards[at].place == place { fail Refusal.already_there(place) }
@@ -601,6 +627,8 @@ pub fn Board.move_late(edit self, id: Int, place: Place, since: Minute) {
 
   @cards[at].place = place
   @lots = lots
+  proof layout_is_kept(@lots, old @lots)
+  proof layout_keeps_orders(@cards, @lots, old @lots, @orders)
 }
 
 pub fn Board.reorder(edit self, move: Move<Int>) { move.apply(edit @cards, card => card.id) }

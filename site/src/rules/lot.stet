@@ -1,7 +1,9 @@
 // One delivery from a grower, and the parts that it has been split into.
 import json { Json }
 import ./aging { Celsius, Days, Life, Variety, life_of }
-import ./part { Climate, Minute, Part, Place, Stay, Stems, is_older_by, lived, used_by }
+import ./part {
+  Climate, Minute, Part, Place, Stay, Stems, age_of, is_moved_late, is_older_by, lived, used_by,
+}
 import ./reach { Flower }
 
 pub type Lot {
@@ -168,6 +170,46 @@ pub fn Lot.moved(self, cards: [Int], place: Place, celsius: Celsius, now: Minute
   Lot { ..self, parts }
 }
 
+// Each part that's on the card has spent the minutes from `since` in this place, at its variety's
+// rate there. The other parts are as they were.
+pub spec fn is_moved_late_to(
+  after: Lot,
+  before: Lot,
+  card: Int,
+  place: Place,
+  celsius: Celsius,
+  since: Minute,
+  minutes: Int,
+) -> Bool {
+  climate = Climate { place, celsius, pace: before.variety.curve.pace(celsius) }
+  is_same_delivery(after, before)
+    and has_same_layout(after, before)
+    and every i, part in before.parts {
+      if part.card == card {
+        after.parts[i].stay.minutes == minutes and is_moved_late(after.parts[i], part, Stay {
+          climate,
+          since,
+          minutes: after.parts[i].stay.minutes,
+        })
+      } else {
+        after.parts[i] == part
+      }
+    }
+}
+
+pub spec fn is_as_old(after: Lot, before: Lot) -> Bool {
+  after.parts.size == before.parts.size
+    and every i, part in before.parts { age_of(after.parts[i]) == age_of(part) }
+}
+
+// Some part on the card would have more life left, had it spent its last minutes at `celsius`.
+pub spec fn would_gain_life(lot: Lot, card: Int, celsius: Celsius, minutes: Int) -> Bool {
+  any part in lot.parts {
+    saving = minutes * (part.stay.climate.pace - lot.variety.curve.pace(celsius))
+    part.card == card and life_of(lot.fresh_days) - used_by(part) + saving > left_in(lot, part)
+  }
+}
+
 // Has the parts that are on this card spend their last `minutes` in another place.
 pub fn Lot.moved_late(
   self,
@@ -177,15 +219,23 @@ pub fn Lot.moved_late(
   since: Minute,
   minutes: Size,
 ) -> Lot {
+  claim is_moved_late_to(result, self, card, place, celsius, since, minutes)
+  claim is_as_old(result, self) and result.variety == @variety
+  claim is_no_fresher(result, self) == not would_gain_life(self, card, celsius, minutes)
+
   climate = climate_for(@variety, place, celsius)
-  parts = @parts.map(
-    part => if part.card == card { part.moved_late(climate, since, minutes) } else { part }
-  )
+  parts = @parts.map(part => if part.card == card {
+    part.moved_late(climate, since, minutes)
+  } else {
+    part
+  })
+
   Lot { ..self, parts }
 }
 
 pub fn Lot.is_fresher_than(self, before: Lot) -> Bool {
-  require @parts.size == before.parts.size
+  require @parts.size == before.parts.size and @stems == before.stems
+  claim result == not is_no_fresher(self, before)
 
   for i, part in before.parts {
     if @life_left(@parts[i]) > before.life_left(part) { return true }

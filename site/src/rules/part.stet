@@ -86,9 +86,30 @@ pub fn Part.moved(self, climate: Climate, now: Minute) -> Part {
   Part { ..self, past, stay: Stay { climate, since: now } }
 }
 
+// All of the time that a part's story covers.
+pub spec fn age_of(part: Part) -> Int { part.past.sum(stay => stay.minutes) + part.stay.minutes }
+
+// The part's current stay is `stay`. The one before has given up that much time, and is only kept
+// if it has some left.
+pub spec fn is_moved_late(after: Part, before: Part, stay: Stay) -> Bool {
+  after.stay == stay
+    and if stay.minutes == before.stay.minutes {
+      after.past == before.past
+    } else {
+      after.past.last() is some(cut)
+        and after.past == before.past + [cut]
+        and cut == Stay { ..before.stay, minutes: cut.minutes }
+        and cut.minutes == before.stay.minutes - stay.minutes
+    }
+}
+
 // Takes the last `minutes` off the current stay, and spends them in a new one.
 pub fn Part.moved_late(self, climate: Climate, since: Minute, minutes: Size) -> Part {
   require minutes <= @stay.minutes and climate != @stay.climate
+  claim is_moved_late(result, self, Stay { climate, since, minutes })
+  claim used_by(result) == used_by(self) + minutes * (climate.pace - @stay.climate.pace)
+  claim age_of(result) == age_of(self)
+  claim result.stems == @stems and result.card == @card
 
   as_it_was = Part { ..self, stay: Stay { ..@stay, minutes: @stay.minutes - minutes } }
   as_it_was.moved(climate, since).aged(minutes)
