@@ -11,7 +11,7 @@ It's a web page with no server, written in Stet. Stet's pages are experimental, 
 
 ## A question for the owner
 
-- **May a late move give life back?** Say that you carried tulips from the dock to the cooler at noon, and enter that at 3:00 PM. Counting those hours in the cooler would raise their days, and could turn "Won't make it" into a card that ships. SPEC.md says that the cooler never restores life, and the ticket for late moves doesn't lift that. So for now such a move is refused, and you can only move the card from now. If you allow it, a mistyped time could make flowers look fresher than they are.
+- **May a late move give life back?** Say that you carried tulips from the dock to the cooler at noon, and enter that at 3:00 PM. Counting those hours in the cooler would raise their days, and could turn "Won't make it" into a card that ships. SPEC.md says that the cooler never restores life, and the ticket for late moves doesn't lift that. So for now such a move is refused, and you can only move the card from now. Nor can a second late move undo what a mistaken one has cost. If you allow it, a mistyped time could make flowers look fresher than they are.
 
 ## Using it
 
@@ -91,7 +91,7 @@ The owner has chosen to live with these.
 - **An old backup may replace the board.** Its cards may look fresher than they are, and shipped ones may come back.
 - **A backup brings its own order numbers.** After opening an old one, the numbers that were given out since are given out again.
 - **A late move doesn't use a place's earlier temperatures.** All of its minutes are counted at the temperature that the place has now.
-- **Only the current stay can be corrected.** A late move can't reach back past the card's last move, or past a new temperature or rate. Since life never comes back, what a mistyped time has cost is charged for good.
+- **Only the current stay can be corrected.** A late move can't reach back past the card's last move, or past a new temperature or rate.
 - **Backups have no checksum.** So a file can be mended by hand, but damage that leaves a consistent board, such as a changed number of days, isn't noticed.
 - **Boards are in the browser's plain storage.** By Stet's guide, a browser that's killed can lose a minute of changes, and one of two saves within a few milliseconds can be lost. Each open tab of My board saves once a minute.
 - **Stems are typed without thousands separators,** as 1200.
