@@ -98,73 +98,85 @@ The owner has chosen to live with these.
 
 ## What's proved
 
-The rules are in site/src/rules, the claims on a whole board are at the top of board.stet, and those on orders are in ordering.stet. They hold for every input on which the code returns. It isn't proved never to panic.
+These hold for every board and every input, unless the code stops with an error (a panic). It isn't proved never to do that. The rules are in site/src/rules, the claims on a whole board are at the top of board.stet, and those on orders are in ordering.stet.
+
+They're about changes to a board, so they leave out opening a backup and Start over, which replace it. **It isn't proved that a change gets saved.** If the browser's storage is full, a change still shows, but is lost on a reload (see REVIEWS.md).
+
+A *part* is some stems of one lot that have been kept together. A *stay* is one line of their story.
 
 **Aging**
 
 - A colder temperature always ages a variety more slowly.
 - Every flower on the board ages at its variety's rate for its card's place. That's still so after a move, a new temperature, a new rate or Put back.
-- So does every flower in the log, for its card's last place. That's so of a board that has just been read, and every change keeps it so. Shipping, discarding and Put back then change no flower, so time in the log costs just what it would on the board.
-- Reading a board changes no life, no time that's been spent anywhere, and nothing in the log's entries.
-- A lot's rates are those that Varieties lists, unless its variety has been removed. That's so of a board that has just been read, and every change keeps it so.
-- When a board's clock goes forward, each part loses exactly those minutes at its rate, down to no life, and only its current stay grows. Setting the clock back changes no part.
-- Adding minutes to the practice clock never panics, and gives the later time, or else the last minute of 9999.
-- Apart from a late move, nothing else changes any stem's life, or where it has spent its time, and no two parts trade theirs. That covers splitting, bunching and taking apart, and any method that's added to Board later. A new lot starts with the days that were entered.
+- So does every flower in the log, for its card's last place. Shipping, discarding and Put back change no flower, so time in the log costs just what it would on the board.
+- A lot's rates are those that Varieties lists, unless its variety has been removed.
+- A new lot starts with the days that were entered.
+- When a board's clock goes forward, each flower loses exactly those minutes at its rate, down to no life, and only its current stay grows. Setting the clock back changes no flower.
+- Only time and a late move change a stem's life, or where it has spent its time. Splitting, bunching and taking apart don't, and nor does any other change.
+- A saved board is read with the lives, the time spent in each place and the log entries that it was saved with.
+- Adding minutes to the practice clock gives the later time, or else the last minute of 9999.
 
 **Late moves**
 
-- One is accepted exactly when the card is on the board and in another place, the time isn't later than now, each of its flowers' current stays has lasted that long, and none of them would gain life.
+- One is accepted exactly when the card is on the board and in another place, the time isn't later than now, each flower's current stay reaches back that far, and no flower would gain life.
 - Each flower on the card then has a new stay from that time, at the place's present temperature and its variety's rate. The stay before is that much shorter, and is dropped if that leaves it no time. Earlier stays are as they were.
 - The card keeps its stems and any reservation, no other card or flower changes, and each flower's story covers the same total time as before.
-- No flower gains life. That's checked on every late move, and the proof is that the check misses none.
+- No flower gains life. That's checked on every late move, and it's proved that the check misses none.
 
 **Stems and cards**
 
 - A lot's parts always add up to its stems.
-- A stem that's on a card stays on one, until that card is cleared from the log. Clearing drops just the cards that have left, and the lots that have nothing on the board. A lot that stays keeps its cleared parts, on no card.
-- A card of loose stems has one part. A card of bouquets has at least two, which divide evenly among its bouquets. No two cards, lots, customers or varieties share an id.
+- A stem stays on some card until that card is cleared from the log. Clearing drops just the cards that have left, and the lots that have nothing on the board. A lot that stays still counts its cleared stems.
+- A card of loose stems has one part. A card of bouquets has at least two, which divide evenly among its bouquets.
+- No two cards, lots, customers or varieties share an id.
 - A card on the board can be split exactly when that leaves something on both halves. The new card gets its exact share of each lot, with its history.
-- Bouquets are made exactly when two or more cards of loose stems are named, and each is on the board, is free and has enough. Each gives just what the recipe asks, and only to the new card.
-- Taking a card apart leaves cards of loose stems in its place. None of these three changes touches another card's stems.
+- Bouquets can be made exactly when two or more cards of loose stems are chosen, and each is on the board, is free and has enough. Each gives just what the recipe asks, and only to the new card.
+- Taking a card apart leaves cards of loose stems in its place.
+- Splitting, bunching and taking apart touch no other card's stems.
 - A change that's refused leaves the board as it was.
 
 **What a card shows**
 
-- Every card on the board has an outlook, in the board's order. It's worked out from all of that card's flowers and no others.
-- Its days left are its shortest-lived flower's, and for each customer, its days on arrival are those of the flower that's shortest-lived by then.
+- Every card on the board gets its figures from all of its own flowers, and from no others.
+- Its days left are its shortest-lived flower's. For each customer, its days on arrival are those of the flower that's shortest-lived by then.
 - It can reach a customer exactly when every flower meets the minimum after the journey, and its deadline is the last minute at which that's so.
-- Its next loss is the customer whose deadline comes first, or with none left, the end of its life. How long that would take in the cooler is right too.
-- A reserved card has its own order, and the state that the rule above gives for all of its flowers. "Cool within" is the last minute that would do, and a card that can't reach its customer even now is always "Won't make it".
-- Cool first picks the card that the rule above gives, with a tie going to the earlier one, and never one that's on course. In a place that's warmer than the cooler, each flower on a card would age more slowly in the cooler.
-- A customer's button offers a card exactly when it can reach them and isn't reserved for someone else.
-- A card ships by itself exactly when it's free, is in the truck and can reach the customer, and then it leaves the board.
+- Its next loss is the customer whose deadline comes first, or with none left, the end of its life. The time until that loss is right, both where it is and in the cooler.
+- A reserved card shows its own order, and is "On course", "Cool within" or "Won't make it" just as the rules above say. "Cool within" is the last minute that would do, and a card that can't reach its customer even now is always "Won't make it".
+- Cool first picks the card with the shortest "Cool within". Without one, it picks the most urgent of the cards that it looks at. A tie goes to the earlier card, and it never picks one that's on course. That it looks at every card that it should is only tested.
+- A card that's somewhere warmer than the cooler would age more slowly in the cooler.
+- A customer's button picks out a card exactly when it can reach them and isn't reserved for someone else.
 
 **Orders**
 
-- On every board, an order holds no more than its quantity, and only cards of its product that are on the board. Its customer and its variety are listed. A stem is on one card, and a card has room for one order, so no stem is reserved twice.
+- An order holds no more than its quantity, and only cards of its product that are on the board. Its customer and its variety stay listed.
+- No stem is reserved twice, since a stem is on one card, and a card has at most one order.
 - Each new order gets the next number, and no change sets the numbering back. Orders are listed by time, and then number.
-- Saving an order succeeds exactly when it's still as she saw it and the quantity isn't less than it holds. Cancelling one succeeds exactly when it's still as she saw it, and frees just its cards.
+- You can save an order exactly when it hasn't changed since you opened it, and the quantity isn't less than it holds. You can cancel one exactly when it hasn't changed, and that frees just its cards.
 - A card only leaves its order by Free, Fill, Discard, Cancel or Ship. Both halves of a split are reserved as the whole was, and the order holds as much as before.
-- Fill frees just the order's cards that won't make it, and draws only on free cards of the product that would make it. It draws on one only once it has all of each better one, and leaves the order short only if it has them all. No card that was on the board changes its place.
-- Reserving a card succeeds exactly when the order is short and Fill could use it. The order gains the card's amount, or else just what it lacked, and no other card changes.
+- Fill takes only free cards of the product. Of those that it finds would make it, it takes the best first, and leaves the order short only if it has taken them all. It moves no card.
+- You can reserve a card exactly when the order is short and Fill could use it. The order gains the whole card, or just what it lacked, and no other card changes.
+- Fill and Reserve should take no card that won't make it, and Fill should free just its own order's cards that won't. **Finding those cards is only tested.**
 - Load moves just the order's cards to the truck.
-- An order ships exactly when it's still as she saw it, is full, and each of its cards is in the truck with every flower able to reach the customer now. Then all of its cards leave and no others, each is logged with the order's number and its days on arrival, and the order is removed. Otherwise nothing changes.
+- An order can ship exactly when it hasn't changed since you pressed Ship, is full, and each of its cards is in the truck with every flower able to reach the customer now. Then all of its cards leave and no others, each is logged with the order's number and its days on arrival, and the order is removed. Otherwise nothing changes.
 
 **The log**
 
-- Shipping or discarding takes just that card off the board. The log has the time, and for a shipment, the customer's city and name, and the days of the flower that's shortest-lived on arrival.
+- You can ship a single card exactly when it's free, is in the truck and can reach the customer.
+- Shipping or discarding takes just that card off the board. The log has the time, and for a shipment, the customer and the days of the flower that's shortest-lived on arrival.
 - Put back returns just that card. Undo does so exactly when the card is still as it left.
-- Apart from those, shipping an order and clearing the log, no method of Board puts a card in the log, changes one that's there or takes one out.
+- Only shipping, discarding, Put back, Undo and clearing the log change which cards are in the log, or their entries.
 
 **Customers and varieties**
 
-- Saving or removing one succeeds exactly when it's new, or is still as she saw it, a customer that's saved has no other's city and name, and one that's removed is in no order. All the others stay, and nothing else changes either list.
+- You can add or save one exactly when it's new or hasn't changed since you opened it. A customer must also differ from every other in city or name.
+- You can remove one exactly when it hasn't changed, and no order asks for it.
+- Saving or removing one keeps all the others, and nothing else changes either list.
 - If no two customers have the same city and name, no change makes it so.
 - A city counts as shared exactly when two or more customers are in it.
 
 **Questions**
 
-- The function that puts a backup in place of your board, and the one that ships an order, are only called after you've said yes. This rests on Stet's experimental model of pages.
+- Opening a backup replaces your board, and Ship sends an order, only after you've said yes. This rests on Stet's experimental model of pages.
 
 ## What's checked as it runs
 
@@ -172,12 +184,12 @@ Each board that's read from the browser or a backup is checked for the damage th
 
 ## What's only tested
 
-- The rates between the four that are entered.
+- The rates between the four that are entered, and above 30 °C.
 - That capitals and outer spaces don't count in a city or a name, how a customer's label is worded, and that the page shows it everywhere and fits it on a phone.
 - Which reason a refused late move gives, that "Moved at" is read in your time zone, when it empties, and that Enter or a half-filled time moves nothing.
 - The number of bouquets that a split leaves behind, where a new card goes in the board's order, and the order of customers.
 - That capitals and outer spaces don't count in a bouquet's name, when an order is marked "Late", which reason and which order a refusal gives, and that the card which Fill or Reserve splits off stays in its place.
-- That the page passes the rules the right card, figures and time, and otherwise replaces a board only on Start over. That includes the clocks, a backup's date, saving, two tabs at once, and that bouquets take just what their form shows.
+- That the page passes the rules the right card, figures and time, and otherwise replaces a board only on Start over. That includes the clocks, a backup's date, saving, two tabs at once, and that bouquets take just what their form shows. Saving when the browser's storage is full has no test.
 - That a board reads back from its JSON, including one with orders, one that the first release saved, one whose log kept its old rates, and one with the same customer twice.
 - What the page draws, including its rounding, totals and chart, the cost of each stay, the order form's times, and how all of it fits a phone. Page tests compare those with answers that were worked out by hand.
 
