@@ -46,3 +46,40 @@ None of these is in the program. I made each in a scratch copy, where all 379 cl
 - `Board.is_hopeless` ignores whose card it is, so Fill frees other orders' cards.
 - `Board.standing` never answers "Won't make it", so Fill and Reserve take such cards.
 - `Outlook.is_on_course` is true of every reserved card, so Cool first passes over one that won't make it.
+
+## 2027-01-08, a second review, at d6604d0
+
+I read the rules and the views, and drove the built page in Chromium, where the first review didn't look:
+
+- long lists of customers, the Log's search, and odd text in cities and bouquet names;
+- odd entries in the temperature fields and the bouquet form, and a late order;
+- dragging by touch and by keys, and changing boards while holding a card;
+- a tab that was frozen, or left and returned to, and another tab's changes during a question;
+- killing the browser 1, 10 and 70 seconds after a shipment, which lost nothing, in one try each;
+- 200 random cards, with rates, temperatures and journeys up to their limits. Their days, days on arrival and deadlines all matched sums that I worked out separately.
+
+I found one new bug. The code hasn't changed since the first review, so its two are still open, and I didn't try them again. The examples use the board of TICKET.md's cases, unless they say otherwise.
+
+### Bug
+
+**The Customers screen shows only 25 customers, and gives no sign that there are more.**
+
+- Input: on a new My board, which has six customers, add 20 more, "Town 1" to "Town 20". Leave the rest of each form as it is.
+- Right answer: all 26 are listed, or there's a way to the next page, as in the Log. This screen is the only place to change or remove a customer, and README.md sets no limit on them.
+- What it did: the last Save made Tokyo vanish from the list, with no notice. There are 25 rows, and no count, search or next page, even after a reload. Tokyo is still saved, and still on the Board screen. A phone shows 25 too.
+- If the new customer is the farthest, it's the one that's hidden. So Save seems to have done nothing, and a second try says "There is already a customer with that city and name."
+- Sorting a column backward shows the last 25, but that isn't always enough. With "Town 01" to "Town 60", 1 to 60 hours away and otherwise alike, no column in either direction showed Towns 26 to 35. Their journeys and minimums couldn't be changed.
+
+### For the owner to decide
+
+README.md allows each of these, or doesn't rule it out, but they could hurt.
+
+1. **A temperature that's typed doesn't count until she presses Enter or leaves the field, and nothing says so.** Type 30 above Intake at 9:00 AM, and walk away. At 3:00 PM the field says 30 °C, but the tulips have 9.7 days, and not 8.5. Enter then counts it from 3:00 PM, and a reload puts 10 back.
+2. **A late order's card goes from "On course" to "Won't make it" with no warning.** Reserve the tulips for Oslo, leaving at 4:00 PM, and put them on the dock and the roses in the cooler at 9:00 AM. At 5:00 PM, their last minute, the board says "On course" and "Nothing to cool". At 5:01 they won't make it, and only then are they the card to cool first.
+3. **Choosing a variety overwrites the days that she has typed.** In Receive a lot, type 4 days, and then change Rose to Tulip. The field goes to 10.0, with no notice, and the lot is received with that.
+4. **A mistyped lot can't be corrected.** Roses, which have 9.0 days when fresh, were received with 40 and no question. The only way out is Discard, which counts them under "Stems discarded".
+5. **Ship can send an order somewhere other than its question says.** While it asked about sending tulips "to Oslo", another tab changed that customer's city to Bergen. The question still said Oslo, and the log said "Bergen, order 1".
+6. **Clear the log takes more than she sees.** With a search showing 1 of 30 cards, it cleared all 30, and its question gives no number. It also cleared a card that another tab discarded during the question, so that tab's Undo was refused.
+7. **A bouquet's name has to have the same kind of apostrophe.** With 10 "King’s Day" free, an order for 10 "King's Day" stayed short by 10, and Fill gave no reason. The form does suggest the name that's on the board. An order's product can't be changed afterward.
+8. **Two varieties may have the same name,** though two customers may not. The order form then offers "Rose" twice, with nothing to tell them apart.
+9. **A reload can change boards.** After another tab had chosen Practice, reloading a tab of My board opened Practice. Only the switch and the clock's buttons say which board it is.
