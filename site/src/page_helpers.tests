@@ -2,11 +2,21 @@
 import json
 import test_tabs { BrowserTab, css, open_tab }
 import ./rules/board { Board }
+import ./rules/helpers { small_board }
 
 // Opens the page with this as its practice board.
 pub fn open_with(board: Board) -> BrowserTab {
   tab = open_tab("/")
   tab.store(:local, "practice", json.encode(board))
+  tab
+}
+
+// Opens My board, with the roses and the tulips just received.
+pub fn open_own_board(minutes_behind: Int = 0) -> BrowserTab {
+  tab = open_tab("/")
+  tab.click("My board")
+  saved = json.decode<Board>(tab.stored(:local, "board") else "")
+  tab.store(:local, "board", json.encode(small_board(now: saved.now - minutes_behind)))
   tab
 }
 

@@ -1,17 +1,9 @@
 import test_tabs { BrowserTab, css, open_blank_tab, open_tab, role, wait }
-import ./page_helpers { days, open_with, titles_in }
+import ./page_helpers { days, open_own_board, open_with, titles_in }
 import ./rules/helpers { small_board }
 import ./words { moment_of }
 
 with test_tabs
-
-fn open_own_board(minutes_behind: Int = 0) -> BrowserTab {
-  tab = open_tab("/")
-  tab.click("My board")
-  saved = json.decode<Board>(tab.stored(:local, "board") else "")
-  tab.store(:local, "board", json.encode(small_board(now: saved.now - minutes_behind)))
-  tab
-}
 
 test "the practice clock moves only when it's told to" {
   tab = open_with(small_board())
