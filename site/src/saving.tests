@@ -1,7 +1,9 @@
 // What the page does when the browser won't store a board.
-import test_tabs { BrowserTab, css, role, wait }
-import ./page_helpers { click_all, open_own_board, titles_in }
+import json
+import test_tabs { BrowserTab, css, open_tab, role, wait }
+import ./page_helpers { click_all, open_own_board, open_with, titles_in }
 import ./rules/board { Board }
+import ./rules/helpers { oslo, small_board, tulip }
 
 with test_tabs
 
@@ -58,4 +60,65 @@ test "while storage is full every screen says so, until a save has all that she 
   expect titles_in(tab, "cooler") == ["Rose"]
   tab.click("Log")
   expect tab.texts(css("tbody td:first-child")) == ["Tulip #102"]
+}
+
+// One of each way that the page writes a board.
+type Write = change | skip_an_hour | start_over | let_time_pass | open_a_backup
+
+fn write(tab: BrowserTab, kind: Write) {
+  match kind {
+    :change => receive(tab, 777)
+    :skip_an_hour => tab.click("+1 hour")
+    :start_over => click_all(tab, ["Start over", "Reset it"])
+    :let_time_pass => wait(1m + 5s)
+    :open_a_backup => {
+      backup = Board([tulip], [oslo])
+      tab.add_file("board.json", "application/json", json.encode(backup))
+      tab.type(css("input[type=file]"), "board.json")
+      tab.click("Replace it")
+    }
+  }
+}
+
+fn showing(tab: BrowserTab) -> List<Text> { tab.texts(css(".destination, .lot")) }
+
+test "however a board is written, she's warned just while what it shows isn't stored" {
+  set_time_limit(120s)
+  (key, kind) = each<(Str, Write)>(
+    ("board", :change),
+    ("board", :let_time_pass),
+    ("board", :open_a_backup),
+    ("practice", :change),
+    ("practice", :skip_an_hour),
+    ("practice", :start_over),
+  )
+  tab = if key == "board" { open_own_board() } else { open_with(small_board()) }
+  for is_full in [false, true, true, false] {
+    // Each write has to make a difference.
+    if kind is :start_over | :open_a_backup { receive(tab, 1) }
+    tab.set_storage_full(is_full)
+    if kind == :start_over { wait(1m) }
+    before = tab.stored(:local, key)
+    write(tab, kind)
+    dismiss_all(tab)
+    expect (tab.stored(:local, key) == before) == is_full
+    expect is_warned(tab) == is_full
+  }
+
+  saved = showing(tab)
+  tab.reload()
+  expect showing(tab) == saved
+}
+
+test "whatever was stored before, the backup that she's told to save has what she sees" {
+  tab = open_tab("/")
+  tab.store(
+    :local,
+    "board",
+    each<Text?>(none, some("nonsense"), some(json.encode(Board([tulip], [])))),
+  )
+  tab.set_storage_full(true)
+  tab.click("My board")
+  receive(tab, 777)
+  expect backed_up(tab) == [(777, false)] and is_warned(tab)
 }
