@@ -26,7 +26,7 @@ The page opens on a **Practice** board. Press **Let time run** to pass an hour e
 - Put in your own **Customers** and **Varieties**. Those that it starts with are made up, and so are their rates.
 - The **Log** lists what has left, and can put a card back.
 
-Boards are kept in the browser, so save a backup now and then. Reload any tab that's still running the page from before there were orders, since it would save the board without them. Clear the log when it grows to some hundreds of cards, since it slows each change.
+Boards are kept in the browser, so save a backup now and then. Reload any tab that's still running the page from before there were orders, since it would save the board without them. Clear the log when it grows to some hundreds of cards, since it slows each change and fills the browser's storage.
 
 ## The rules
 
@@ -49,7 +49,9 @@ The field empties after a move and when the sheet closes, and keeps its time aft
 
 **Splits.** The parts of a lot keep its history, and add up to its stems, counting those that are in bouquets or have left.
 
-**Damaged boards.** A backup is turned down if its lots and cards don't match, an id is used twice or is out of range, a card that's on the board doesn't age at its place's rate, a lot's variety differs from the listed one, or a part is thousands of years old. So is one in which a stem is reserved twice, a card is reserved in the log or for no order, the log names an order that's still open, or an order holds too much or the wrong product, or asks for a customer or a variety that isn't listed. The same damage makes a board that's kept in the browser unreadable. Until her next change writes over it, Save a backup gives that board just as it's stored, so that it can be mended. Meanwhile the clock shows the present time. An unreadable practice board gives way to the sample.
+**A board that isn't saved.** While the board that's showing isn't saved, as when the browser's storage is full, every screen and a card's sheet have a warning that can't be dismissed. It says that a reload will lose changes, and to save a backup and then clear the log. Changes still show, and a backup has them all. Saving is tried again at each change, and on My board each minute, and the warning goes once a save has all of those changes.
+
+**Damaged boards.** A backup is turned down if its lots and cards don't match, an id is used twice or is out of range, a card that's on the board doesn't age at its place's rate, a lot's variety differs from the listed one, or a part is thousands of years old. So is one in which a stem is reserved twice, a card is reserved in the log or for no order, the log names an order that's still open, or an order holds too much or the wrong product, or asks for a customer or a variety that isn't listed. The same damage makes a board that's kept in the browser unreadable. Until her next change takes its place, Save a backup gives that board just as it's stored, so that it can be mended. Meanwhile the clock shows the present time. An unreadable practice board gives way to the sample.
 
 **Changes that come too late.** Saving or removing a customer or a variety is refused if another tab has changed it since it was opened, and a form keeps what was typed. So is saving, cancelling or shipping an order, which has also changed if it holds other cards or another amount, as when another tab fills it, or frees or splits one of its cards. Moving its cards doesn't count. Undo is refused if its card has changed since it left.
 
@@ -93,6 +95,7 @@ The owner has chosen to live with these.
 - **A late move doesn't use a place's earlier temperatures.** All of its minutes are counted at the temperature that the place has now.
 - **Only the current stay can be corrected.** A late move can't reach back past the card's last move, or past a new temperature or rate.
 - **Backups have no checksum.** So a file can be mended by hand, but damage that leaves a consistent board, such as a changed number of days, isn't noticed.
+- **The browser stores about 5 MB, for both boards together.** A long log fills that fastest, since each new temperature adds a stay to every logged card in that place. With 300 shipped cards, some 200 changes of the truck's temperature are enough.
 - **Boards are in the browser's plain storage.** By Stet's guide, a browser that's killed can lose a minute of changes, and one of two saves within a few milliseconds can be lost. Each open tab of My board saves once a minute.
 - **Stems are typed without thousands separators,** as 1200.
 
@@ -100,7 +103,7 @@ The owner has chosen to live with these.
 
 These hold for every board and every input, unless the code stops with an error (a panic). It isn't proved never to do that. The rules are in site/src/rules, the claims on a whole board are at the top of board.stet, and those on orders are in ordering.stet.
 
-They're about changes to a board, so they leave out opening a backup and Start over, which replace it. **It isn't proved that a change gets saved.** If the browser's storage is full, a change still shows, but is lost on a reload (see REVIEWS.md).
+They're about changes to a board, so they leave out opening a backup and Start over, which replace it. **It isn't proved that a change gets saved.** That the page warns when one isn't is only tested.
 
 A *part* is some stems of one lot that have been kept together. A *stay* is one line of their story.
 
@@ -189,7 +192,8 @@ Each board that's read from the browser or a backup is checked for the damage th
 - Which reason a refused late move gives, that "Moved at" is read in your time zone, when it empties, and that Enter or a half-filled time moves nothing.
 - The number of bouquets that a split leaves behind, where a new card goes in the board's order, and the order of customers.
 - That capitals and outer spaces don't count in a bouquet's name, when an order is marked "Late", which reason and which order a refusal gives, and that the card which Fill or Reserve splits off stays in its place.
-- That the page passes the rules the right card, figures and time, and otherwise replaces a board only on Start over. That includes the clocks, a backup's date, saving, two tabs at once, and that bouquets take just what their form shows. Saving when the browser's storage is full has no test.
+- That the page passes the rules the right card, figures and time, and otherwise replaces a board only on Start over. That includes the clocks, a backup's date, saving, two tabs at once, and that bouquets take just what their form shows.
+- That the warning shows just while a board isn't saved, for each way of writing either board, and that a backup then has what's showing.
 - That a board reads back from its JSON, including one with orders, one that the first release saved, one whose log kept its old rates, and one with the same customer twice.
 - What the page draws, including its rounding, totals and chart, the cost of each stay, the order form's times, and how all of it fits a phone. Page tests compare those with answers that were worked out by hand.
 

@@ -8,6 +8,7 @@ import ./views/clock { ClockBar }
 import ./views/customers { CustomersScreen }
 import ./views/logbook { LogScreen }
 import ./views/orders { OrdersScreen }
+import ./views/unsaved_warning { UnsavedWarning }
 import ./views/varieties { VarietiesScreen }
 
 // A backup never replaces her board without asking.
@@ -42,6 +43,7 @@ view Page() {
       <ClockBar/>
     </header>
     <main>
+      <UnsavedWarning/>
       if shop.is_unreadable {
         <p class="alert danger">
           "Your saved board couldn’t be read. Any change writes over it, so save a backup first. That file may be mended, and opened again."

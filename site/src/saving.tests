@@ -122,3 +122,27 @@ test "whatever was stored before, the backup that she's told to save has what sh
   receive(tab, 777)
   expect backed_up(tab) == [(777, false)] and is_warned(tab)
 }
+
+test "on a phone the warning stays in view, down the page and on a card's sheet" {
+  tab = open_own_board()
+  tab.resize(390, 500)
+  tab.set_storage_full(true)
+  click_all(tab, ["Open Tulip #102", role(:button, "Dock")])
+  expect tab.has_text(css(".card-sheet"), warning)
+  tab.click("Close")
+  tab.scroll_by(css("#card-1 .amount"), 0.0, 2000.0)
+  expect tab.bounding_box(css("h1")).y < -200.0 and tab.bounding_box(css(".unsaved")).y == 0.0
+}
+
+test "the warning is about the board that's showing, whose changes outlast a visit to the other" {
+  tab = open_own_board()
+  tab.set_storage_full(true)
+  receive(tab, 777)
+  tab.click("Practice")
+  expect not is_warned(tab)
+  tab.click("+1 hour")
+  expect tab.texts(css(".unsaved"))
+    == ["{warning} On My board, save a backup, and then clear the log."]
+  tab.click("My board")
+  expect is_warned(tab) and backed_up(tab) == [(500, false), (300, false), (777, false)]
+}

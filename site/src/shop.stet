@@ -21,20 +21,27 @@ pub Mode is Json
 const own_key = "board"
 
 var first_practice_board = sample.practice_board(wall_clock())
-live practice = storage.slot("practice", @first_practice_board, from_text: Board.read)
-live own = storage.slot(own_key, sample.empty_board(), from_text: Board.read)
+
+live practice =
+  storage.slot("practice", @first_practice_board, from_text: Board.read, shows_notice: false)
+
+live own = storage.slot(own_key, sample.empty_board(), from_text: Board.read, shows_notice: false)
 live last_mode = storage.slot("mode", Mode.practice)
 
 // Each tab has its own mode, so that another tab can't swap the board under an open form.
 pub var mode = @last_mode.value
 pub var is_running = false
 
+// Her first change takes the place of a board that can't be read, even if it's yet to be saved.
+live is_own_unreadable = @own.is_unreadable and not @own.has_failed
+
 // A board that can't be read mustn't be saved over, so what's shown for it is aged without saving.
 var last_tick = wall_clock()
-live own_board = if @own.is_unreadable { aged_to(@own.value, @last_tick) } else { @own.value }
+live own_board = if @is_own_unreadable { aged_to(@own.value, @last_tick) } else { @own.value }
 
 pub live board = if @mode == :own { @own_board } else { @practice.value }
-pub live is_unreadable = @mode == :own and @own.is_unreadable
+pub live is_unreadable = @mode == :own and @is_own_unreadable
+pub live is_unsaved = if @mode == :own { @own.has_failed } else { @practice.has_failed }
 pub live cards = outlook.outlooks(@board)
 pub live loose_cards = @cards.filter(it => it.card.bouquet is none)
 pub live shared_cities = naming.shared_cities(@board.customers)
@@ -67,7 +74,7 @@ fn save(make_change: pure fn(edit Board) fails Refusal) {
 
 // A board that can't be read is given as it's stored, so that someone can mend it.
 pub fn backup_text() -> Text {
-  if @own.is_unreadable and Storage.get(:local, own_key) is some(text) { return text }
+  if @is_own_unreadable and Storage.get(:local, own_key) is some(text) { return text }
 
   // The board's clock is the backup's date, and it lags for a moment after the device wakes.
   json.encode(aged_to(@own.value, wall_clock()))

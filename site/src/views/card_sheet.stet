@@ -12,6 +12,7 @@ import ./history { History }
 import ./life_chart { LifeChart }
 import ./place_chooser { PlaceChooser }
 import ./prospects { Prospects }
+import ./unsaved_warning { UnsavedWarning }
 
 var open_id: Int? = none
 live shown = shop.cards.first_where(it => @open_id == it.card.id)
@@ -31,6 +32,8 @@ pub view CardSheet() {
   if @shown is some(outlook) {
     <dialog.Sheet side={:right} class="card-sheet" aria-label="Card details" on.close={close()}>
       <Heading outlook={outlook}/>
+      // On a phone the sheet covers the page, and it stays open after a move.
+      <UnsavedWarning/>
       <PlaceChooser id={outlook.card.id} current={outlook.card.place}/>
       <CardActions outlook={outlook} on.done={close()}/>
       <CardOrders outlook={outlook} on.done={close()}/>
