@@ -146,3 +146,38 @@ test "the warning is about the board that's showing, whose changes outlast a vis
   tab.click("My board")
   expect is_warned(tab) and backed_up(tab) == [(500, false), (300, false), (777, false)]
 }
+
+// Each tab of My board saves once a minute, even if she's doing nothing there.
+test "a tab that she isn't using doesn't keep her changes from being saved" {
+  set_time_limit(120s)
+  tabs = [open_own_board(), open_tab("/")]
+  (busy, idle) = each((tabs[0], tabs[1]), (tabs[1], tabs[0]))
+  busy.set_storage_full(true)
+  receive(busy, 777)
+  wait(each(0m, 2m))
+  busy.set_storage_full(false)
+  wait(3m)
+  for tab in tabs {
+    expect tab.texts(css(".amount")) == ["500 stems", "300 stems", "777 stems"]
+    expect not is_warned(tab)
+  }
+
+  busy.reload()
+  receive(idle, 5)
+  expect busy.count(css(".lot")) == 4
+}
+
+test "two tabs that each have changes never drop the other's, and the unsaved one says so" {
+  set_time_limit(120s)
+  (first, second) = (open_own_board(), open_tab("/"))
+  first.set_storage_full(true)
+  receive(first, 777)
+  first.set_storage_full(false)
+  receive(second, 5)
+  wait(3m)
+  receive(first, 888)
+  expect is_warned(first) and not is_warned(second)
+  expect backed_up(first)[2..] == [(777, false), (888, false)]
+  second.reload()
+  expect backed_up(second)[2..] == [(5, false)]
+}
