@@ -62,14 +62,46 @@ pub fn change(make_change: pure fn(edit Board) fails Refusal) -> ignorable Bool 
 pub fn explain(refusal: Refusal) { toasts.show(refusal.message(), kind: :error) }
 
 fn save(make_change: pure fn(edit Board) fails Refusal) {
-  now = wall_clock()
   match @mode {
     :practice => @practice.change(it => make_change(edit it))
-    :own => @own.change(it => {
-      it.advance_to(now)
-      make_change(edit it)
-    })
+    :own => save_own(wall_clock(), make_change)
   }
+}
+
+// What was stored when the saves of her board began to fail, if they're failing.
+var parted_from: Text? = none
+
+fn save_own<E>(now: Minute, make_change: pure fn(edit Board) fails E) fails E {
+  if @own.has_failed { rejoin_other_tabs() } else { @parted_from = Storage.get(:local, own_key) }
+  @own.change(it => {
+    it.advance_to(now)
+    make_change(edit it)
+  })
+}
+
+// After a failed save, a slot neither takes another tab's board nor writes over it. But each tab
+// saves every minute, and where only time has passed on one of the two boards, the other has all.
+fn rejoin_other_tabs() {
+  stored = Storage.get(:local, own_key) else return
+  if @parted_from == stored { return }
+
+  shared = if @parted_from is some(text) {
+    Board.read(text) else return
+  } else {
+    sample.empty_board()
+  }
+
+  theirs = Board.read(stored) else return
+  if theirs == aged_to(shared, theirs.now) {
+    overwrite_own(@own.value)
+  } else if @own.value == aged_to(shared, @own.value.now) {
+    overwrite_own(theirs)
+  }
+}
+
+fn overwrite_own(next: Board) {
+  @own.set(next)
+  @parted_from = Storage.get(:local, own_key)
 }
 
 // A board that can't be read is given as it's stored, so that someone can mend it.
@@ -85,7 +117,7 @@ fn aged_to(take older: Board, now: Minute) -> Board {
   older
 }
 
-pub fn replace_own_board(take backup: Board) { @own.set(aged_to(backup, wall_clock())) }
+pub fn replace_own_board(take backup: Board) { overwrite_own(aged_to(backup, wall_clock())) }
 
 pub fn switch_to(next: Mode) {
   @mode = next
@@ -111,7 +143,10 @@ task follow_wall_clock {
   loop {
     now = wall_clock()
     @last_tick = now
-    if now != @own.value.now and not @is_unreadable { @own.change(it => it.advance_to(now)) }
+    if now != @own.value.now and not @is_unreadable {
+      save_own(now, _ => {})
+    }
+
     await sleep(5s)
   }
 }
