@@ -60,6 +60,13 @@ pub fn outlooks(board: Board) -> List<Outlook> {
   claim result.map(shown => shown.card) == board.cards.filter(card => card.departure is none)
   claim every shown in result { is_true_outlook(shown, board) }
 
+  // A card that's waiting for no set time can't be called safe.
+  claim every shown in result {
+    if shown.reservation is some(kept) and kept.order.leaves_at < board.now {
+      kept.standing != :on_course
+    }
+  }
+
   board.cards.filter(card => card.departure is none).map(card => outlook_for(board, card))
 }
 
@@ -252,6 +259,15 @@ pub proof fn cooling_helps(board: Board, card: Card) {
   } by {
     colder_is_slower(flower.variety.curve, board.celsius(:cooler), board.celsius(card.place))
   }
+}
+
+// The board never says "Nothing to cool" while the cooler could still help a late order's card.
+pub proof fn late_cards_get_advice(board: Board, card: Card, order: Order) {
+  require board.cards.has(card) and card.departure is none and card.order == order.number
+  require board.orders.has(order) and order.leaves_at < board.now
+  require are_fit_after(board.flowers_on(card.id), 0, board.customer_of(order))
+  require board.celsius(card.place) > board.celsius(:cooler)
+  claim most_urgent(outlooks(board)) is not none
 }
 
 spec fn is_at_least_as_urgent(loss: Loss, other: Loss) -> Bool {
