@@ -61,25 +61,27 @@ The field empties after a move and when the sheet closes, and keeps its time aft
 
 **The chart** joins each dot to a number above the plot, and a key below it gives each number's customer and deadline. If there are more than 20 dots, neighbors share a number.
 
-**Cool first** picks the reserved card with the shortest "Cool within", and names its order. Without one, it looks at the cards that have life left, are somewhere warmer than the cooler and aren't on course. The most urgent of those is the first to lose a customer, and those that have no customer left come last. Either way, a tie goes to the card that's earlier in the board's order.
+**Cool first** picks the reserved card with the shortest "Cool within", and names its order. A "Leave within" counts as one, if its card is somewhere warmer than the cooler. Without either, it looks at the cards that have life left, are somewhere warmer than the cooler and aren't on course. The most urgent of those is the first to lose a customer, and those that have no customer left come last. Either way, a tie goes to the card that's earlier in the board's order.
 
 ### Orders
 
-Three rules must always hold:
+Four rules must always hold:
 
 - No stem is reserved twice, and an order never holds more than its quantity, or the wrong product.
 - An order ships whole or not at all, and every flower in it arrives with the customer's minimum.
+- The board never says "Nothing to cool" while a late order's card can still reach its customer and is somewhere warmer than the cooler.
 - Every board and backup from before there were orders still opens, with none.
 
 **An order** has a customer, a quantity up to 1,000,000, a time to leave and one product. That's loose stems of a variety, or bouquets of a name, whatever its capitals and outer spaces. Orders are numbered from 1, and listed by time and then number. A board never reuses a number, but a backup brings its own numbering with it. From the minute after its time, an order is "Late", and is judged as leaving now. Its time can be changed, even to one that has passed, and so can its quantity, but not to less than it holds. Cancelling it asks first, and frees its cards.
 
-**A reserved card** shows its order, its customer and one of three states, in place of its cities and next loss.
+**A reserved card** shows its order, its customer and one of four states, in place of its cities and next loss.
 
 - "On course": it can wait where it is until the order leaves, and still reach the customer.
 - "Cool within 7 h 26 min": it can't, but waiting in the cooler would do, if it's moved by that minute. From a day up, this is rounded down to the hour.
-- "Won't make it": neither would do. It stays reserved, and counts toward the order, until she frees it or presses Fill.
+- "Leave within 1 h", in place of "On course" while the order is Late: that's the time to the last minute at which it can reach the customer, if it stays where it is. It's rounded in the same way. A free card's sheet shows it too, beside a late order that could use the card.
+- "Won't make it": it can't reach the customer when the order leaves, even by way of the cooler. It stays reserved, and counts toward the order, until she frees it or presses Fill.
 
-**Fill** frees the order's cards that won't make it. Then it reserves free cards of the product, first those that would be on course and then those that need cooling. In each group the fewest days left go first, unrounded, and a tie goes to the card that's earlier in the board's order. It splits off just what's needed from the last card, keeps what it finds if that's too little, and moves nothing. A card's sheet can free it, or reserve it for any short order whose Fill could use it, with the same split.
+**Fill** frees the order's cards that won't make it. Then it reserves free cards of the product, first those that can wait where they are and then those that need cooling. In each group the fewest days left go first, unrounded, and a tie goes to the card that's earlier in the board's order. It splits off just what's needed from the last card, keeps what it finds if that's too little, and moves nothing. A card's sheet can free it, or reserve it for any short order whose Fill could use it, with the same split.
 
 **Reserved cards** move and age as usual, and both halves of a split stay reserved. Bunching one, taking it apart or shipping it alone is refused, naming the order. So is removing a customer or a variety that an order asks for. Discarding frees a card, and whatever comes back from the log is free. A customer's button doesn't count or pick out cards that are reserved for someone else.
 

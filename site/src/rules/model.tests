@@ -241,6 +241,15 @@ fn Model.arrives_well(self, holder: Holder, order: Order, wait: Int, delay: Int)
 
 pub fn Model.standing(self, holder: Holder, order: Order) -> Standing {
   wait = max(0, order.leaves_at - @now)
+  if @now > order.leaves_at and @arrives_well(holder, order, 0, 0) {
+    var left = 0
+    for stride in [100_000, 10_000, 1000, 100, 10, 1] {
+      while @arrives_well(holder, order, left + stride, left + stride) { left += stride }
+    }
+
+    return :leave_within(left)
+  }
+
   if @arrives_well(holder, order, wait, wait) { return :on_course }
   if not @arrives_well(holder, order, wait, 0) { return :wont_make_it }
   var delay = 0
@@ -285,10 +294,10 @@ pub fn Model.fill(edit self, number: Int) {
     if @standing(holder, order) == :wont_make_it { @free(holder.card.id) }
   }
 
-  for is_on_course in [true, false] {
+  for needs_cooling in [false, true] {
     while @held(number) < order.quantity {
       group = @holders.filter(
-        it => @could_use(it, order) and (@standing(it, order) == :on_course) == is_on_course
+        it => @could_use(it, order) and (@standing(it, order) is :cool_within(_)) == needs_cooling
       )
       oldest = group.min_by(it => it.bundles.map(bundle => bundle.life).sorted()[0]) else break
       @reserve(oldest.card.id, number)

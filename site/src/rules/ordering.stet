@@ -30,11 +30,17 @@ pub fn Board.customer_of(self, order: Order) -> Customer {
 // A late order is judged as leaving now.
 pub fn Board.trip_for(self, order: Order) -> Trip {
   claim result.wait == if order.leaves_at > @now { order.leaves_at - @now } else { 0 }
+  claim result.is_late == (order.leaves_at < @now)
   claim @customers.has(result.customer) and result.customer.id == order.customer_id
   claim result.cooler == @celsius(:cooler)
 
   wait = max(0, order.leaves_at - @now)
-  Trip { wait, customer: @customer_of(order), cooler: @celsius(:cooler) }
+  Trip {
+    wait,
+    is_late: order.is_late(@now),
+    customer: @customer_of(order),
+    cooler: @celsius(:cooler),
+  }
 }
 
 // How a card stands for an order, whether or not it's reserved for it.
@@ -406,7 +412,8 @@ fn Board.offer(self, at: Size, order: Order) -> Offer {
 
   card = @cards[at]
   weakest = @flowers_on(card.id).min_by(flower => flower.life) else panic("a card has no flowers")
-  Offer { card, at, needs_cooling: @standing(card.id, order) != :on_course, life: weakest.life }
+  can_wait = @standing(card.id, order) is :on_course | :leave_within(_)
+  Offer { card, at, needs_cooling: not can_wait, life: weakest.life }
 }
 
 // Moves all of an order's cards to the truck.

@@ -231,14 +231,19 @@ pub fn Outlook.can_go_to(self, customer_id: Int) -> Bool {
 
 pub fn Outlook.is_on_course(self) -> Bool { @reservation?.standing == :on_course }
 
-// Its "Cool within", if it has one.
+// Its "Cool within", or its "Leave within" if it's somewhere warmer than the cooler.
 pub fn Outlook.minutes_to_cool(self) -> Int? {
   claim every minutes: Int {
-    (result == minutes) == (@reservation?.standing == :cool_within(minutes))
+    (result == minutes)
+      == (@reservation?.standing == :cool_within(minutes)
+        or (@reservation?.standing == :leave_within(minutes) and @is_warmer_than_cooler))
   }
 
-  :cool_within(minutes) = (try @reservation).standing else return none
-  minutes
+  match (try @reservation).standing {
+    :cool_within(minutes) => minutes
+    :leave_within(minutes) if @is_warmer_than_cooler => minutes
+    else => none
+  }
 }
 
 // What the cooler would put off, if it would help this card at all.
@@ -268,6 +273,17 @@ pub proof fn late_cards_get_advice(board: Board, card: Card, order: Order) {
   require are_fit_after(board.flowers_on(card.id), 0, board.customer_of(order))
   require board.celsius(card.place) > board.celsius(:cooler)
   claim most_urgent(outlooks(board)) is not none
+
+  // The card is among those that are shown, and its "Leave within" counts.
+  prove outlooks(board).map(shown => shown.card).has(card)
+  prove every shown in outlooks(board) {
+    if shown.card == card { shown.minutes_to_cool() is not none }
+  } by {
+    if shown.card == card {
+      prove shown.reservation?.order == order
+      prove shown.reservation?.standing is some(:leave_within(_))
+    }
+  }
 }
 
 spec fn is_at_least_as_urgent(loss: Loss, other: Loss) -> Bool {

@@ -1,5 +1,5 @@
 import extra/sortable/moves { Move }
-import ./helpers { order_stems, oslo, rose, small_board, tulip }
+import ./helpers { order_stems, oslo, rose, seen, small_board, tulip }
 
 fn urgent_id(board: Board) -> Int? { most_urgent(outlooks(board)).map(first => first.card.id) }
 
@@ -86,4 +86,27 @@ test "a card that's on course is never picked, but one that won't make it may be
   expect urgent_id(board) is none
   board.advance_to(49 * 60)
   expect urgent_id(board) == 2
+}
+
+test "a Leave within ties with a Cool within, and only counts somewhere warmer than the cooler" {
+  var board = small_board()
+  board.fill(order_stems(edit board, 500, rose, oslo, 0))
+  board.fill(order_stems(edit board, 300, tulip, oslo, 24))
+  board.move(1, :bunching)
+  board.advance_to(1)
+
+  // The roses began with 1.6 days to spare, or 2304 minutes here. The tulips' new time is chosen
+  // to give them just as long.
+  board.save_order(seen(board, 2), 300, 5184)
+  expect outlooks(board).map(it => it.reservation?.standing)
+    == [some(:leave_within(2303)), some(:cool_within(2303))]
+  expect urgent_id(board) == 1
+  top = moves.Place { list: 0, index: 0 }
+  board.reorder(Move { id: 2, from: top, to: top, before: 1 })
+  expect urgent_id(board) == 2
+
+  board.set_celsius(:cooler, 20)
+  expect urgent_id(board) is none
+  board.set_celsius(:cooler, 19)
+  expect urgent_id(board) == 1
 }

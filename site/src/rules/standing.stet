@@ -1,11 +1,16 @@
 // Whether some flowers will still do for a customer, when their order leaves.
 import ./aging { Celsius, Life, life_of }
-import ./reach { Customer, Flower, are_fit_after }
+import ./reach { Customer, Flower, are_fit_after, is_deadline, minutes_to_leave }
 
-pub type Standing = on_course | cool_within(minutes: Int) | wont_make_it
+pub type Standing =
+  | on_course
+  | leave_within(minutes: Int)
+  | cool_within(minutes: Int)
+  | wont_make_it
 
-// The minutes until an order leaves, who it's for, and how cold the cooler is meanwhile.
-pub data Trip { wait: Size, customer: Customer, cooler: Celsius }
+// The minutes until an order leaves, who it's for, and how cold the cooler is meanwhile. A late
+// order has none to wait.
+pub data Trip { wait: Size, is_late: Bool, customer: Customer, cooler: Celsius }
 
 // The flower stays where it is for `delay`, waits out the rest in the cooler, and then arrives with
 // the customer's minimum.
@@ -22,7 +27,11 @@ pub spec fn are_fit_if_cooled(flowers: [Flower], delay: Int, trip: Trip) -> Bool
 
 pub spec fn is_true_standing(standing: Standing, flowers: [Flower], trip: Trip) -> Bool {
   if are_fit_after(flowers, trip.wait, trip.customer) {
-    standing == :on_course
+    if trip.is_late {
+      standing is :leave_within(minutes) and is_deadline(minutes, flowers, trip.customer)
+    } else {
+      standing == :on_course
+    }
   } else if are_fit_if_cooled(flowers, 0, trip) {
     standing is :cool_within(minutes)
       and 0 <= minutes < trip.wait
@@ -40,7 +49,11 @@ pub fn standing_for(flowers: [Flower], trip: Trip) -> Standing {
   claim result == :wont_make_it or are_fit_after(flowers, 0, trip.customer)
 
   at_risk = flowers.filter(flower => spare_life(flower, flower.climate.pace, trip) < 0)
-  if at_risk.is_empty() { return :on_course }
+  if at_risk.is_empty() {
+    if not trip.is_late { return :on_course }
+    return :leave_within(minutes_to_leave(flowers, trip.customer) else panic("none is at risk"))
+  }
+
   if flowers.any(flower => spare_life(flower, cold_pace(flower, trip), trip) < 0) {
     return :wont_make_it
   }

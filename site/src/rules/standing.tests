@@ -39,10 +39,24 @@ test "bouquets are judged by whichever flower has to be cooled first" {
 test "a late order is judged as leaving now" {
   var board = small_board()
   _ = order_stems(edit board, 300, tulip, oslo, 1)
-  board.advance_to(48 * 60)
+  board.advance_to(60)
   expect standing_of(board, 2) == :on_course
+  board.advance_to(61)
+  expect standing_of(board, 2) == :leave_within(47 * 60 - 1)
+  board.advance_to(48 * 60)
+  expect standing_of(board, 2) == :leave_within(0)
   board.advance_to(48 * 60 + 1)
   expect standing_of(board, 2) == :wont_make_it
+}
+
+test "a late order's bouquets have to leave by their first flower's deadline" {
+  var board = small_board()
+  id = make_spring(edit board, 50)
+  _ = board.place_order(oslo.id, :bouquets("Spring"), 20, 0)
+  board.advance_to(60)
+
+  // The roses have less life, but could wait for 38 hours and 24 minutes in all.
+  expect standing_of(board, id) == :leave_within(23 * 60)
 }
 
 test "a cooler that's no colder doesn't help, and nothing lasts until the year 9999" {

@@ -170,5 +170,5 @@ test "a backup keeps a late order and its cards, and is turned down if the order
   choose(phone, backup)
   click_all(phone, ["Replace it", "Orders"])
   expect phone.texts(css(".order :is(h2, .badge, .about small, .standing)"))
-    == ["Order 1 for Paris", "Late", "500 stems in the truck", "On course"]
+    == ["Order 1 for Paris", "Late", "500 stems in the truck", "Leave within 9 d 22 h"]
 }

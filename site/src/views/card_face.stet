@@ -82,6 +82,9 @@ view NextLoss(loss: Loss?) {
 pub view StandingLine(standing: Standing) {
   match standing {
     :on_course => <span class="standing on-course"><Icon name={icons.check}/>"On course"</span>
+    :leave_within(minutes) => <span class="standing soon">
+      <Icon name={icons.hourglass}/>"Leave within {words.span(minutes)}"
+    </span>
     :cool_within(minutes) => <span class="standing needs-cooling">
       <Icon name={icons.snowflake}/>"Cool within {words.span(minutes)}"
     </span>

@@ -219,7 +219,8 @@ test "a late order keeps its cards, its customer and its variety" {
   pass_hours(tab, 2)
   tab.reload()
   tab.click("Orders")
-  expect tab.is_visible("Late") and held(tab, 1) == ["Rose #101, 500 stems in the truck, On course"]
+  expect tab.is_visible("Late")
+    and held(tab, 1) == ["Rose #101, 500 stems in the truck, Leave within 9 d 22 h"]
 
   saved = tab.stored(:local, "practice")
   reserved = "That card is reserved for order 1. Free it first."

@@ -44,6 +44,10 @@ fn reason(first: Outlook) -> Text {
     return "{words.order_title(kept.order)} needs it in the cooler within {words.span(minutes)}."
   }
 
+  if first.reservation is some(kept) and kept.standing is :leave_within(minutes) {
+    return "{words.order_title(kept.order)} is late, and needs it to leave within {words.span(minutes)}."
+  }
+
   loss = first.next_loss else panic("a card with nothing to lose isn't urgent")
   "{words.loss(loss)} {first.card.place.whereabouts}. The cooler would stretch that to {words.span(loss.minutes_if_cooled)}."
 }
