@@ -1,5 +1,8 @@
+import json
 import test_tabs { BrowserTab, css, wait }
-import ../page_helpers { days, open_own_board }
+import ../page_helpers { days, open_own_board, open_with }
+import ../rules/board { Board }
+import ../rules/helpers { small_board }
 
 with test_tabs
 
@@ -37,4 +40,50 @@ test "an entry that can't count changes nothing, and the page says what still do
   expect reminders(tab) == ["10 °C still counts at intake."]
   tab.press("enter")
   expect reminders(tab) == []
+}
+
+table Entry | text: Str | celsius: Int? {
+  first     | "10"      | 10
+  coldest   | "0"       | 0
+  hottest   | "40"      | 40
+  too_hot   | "41"      | none
+  freezing  | "-1"      | none
+  fraction  | "2.5"     | none
+  nothing   | ""        | none
+}
+
+type Finish = go_on | pause | press_enter | leave
+
+test "whatever she types, the field soon shows what counts, or else the page says what does" (
+  steps: [(Entry, Finish); 5],
+) {
+  set_time_limit(120s)
+  tab = open_with(small_board())
+  var counted = 10, is_reminded = false
+  for (entry, finish) in steps {
+    // Emptying an empty field isn't typing.
+    if entry.text == "" and tab.value(field) == "" { tab.type(field, "1") }
+    tab.type(field, entry.text)
+    if entry.celsius == counted { is_reminded = false }
+    wait(4900ms)
+    expect_counted(tab, counted, is_reminded)
+
+    match finish {
+      :go_on => continue
+      :pause => wait(200ms)
+      :press_enter => tab.press("enter")
+      :leave => tab.press("tab")
+    }
+
+    counted = entry.celsius else counted
+    is_shown = entry.celsius is not none or finish == :leave
+    is_reminded = not is_shown and (is_reminded or finish == :pause)
+    expect_counted(tab, counted, is_reminded)
+    expect tab.value(field) == if is_shown { "{counted}" } else { entry.text }
+  }
+}
+
+fn expect_counted(tab: BrowserTab, celsius: Int, is_reminded: Bool) {
+  expect json.decode<Board>(tab.stored(:local, "practice") else "").celsius(:intake) == celsius
+  expect reminders(tab) == if is_reminded { ["{celsius} °C still counts at intake."] } else { [] }
 }
