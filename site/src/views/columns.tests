@@ -1,5 +1,5 @@
 import json
-import test_tabs { BrowserTab, css, wait }
+import test_tabs { BrowserTab, css, open_tab, wait }
 import ../page_helpers { days, open_own_board, open_with }
 import ../rules/board { Board }
 import ../rules/helpers { small_board }
@@ -40,6 +40,49 @@ test "an entry that can't count changes nothing, and the page says what still do
   expect reminders(tab) == ["10 °C still counts at intake."]
   tab.press("enter")
   expect reminders(tab) == []
+}
+
+test "going back to the first temperature counts at once, after a pause has counted another" {
+  tab = open_with(small_board())
+  tab.type(field, "30")
+  wait(6s)
+  tab.type(field, "10")
+  tab.press(each("enter", "tab"))
+  expect_counted(tab, 10, false)
+}
+
+test "leaving an entry that isn't allowed says why, and brings back what counts" {
+  tab = open_with(small_board())
+  tab.type(field, each("45", "2.5", ""))
+  tab.press("tab")
+  expect tab.texts(css(".toast")).size == 1
+  expect tab.is_visible("Intake stays at 10 °C. Enter whole degrees from 0 to 40.")
+  expect tab.value(field) == "10"
+}
+
+test "another tab's temperature takes the place of what's typed, and isn't undone later" {
+  (first, second) = (open_with(small_board()), open_tab("/"))
+  (typed, pause) = each(("30", 2s), ("30", 6s), ("45", 6s))
+  first.type(field, typed)
+  wait(pause)
+  second.type(field, "20")
+  second.press("enter")
+  wait(6s)
+  expect first.value(field) == "20" and reminders(first) == []
+  first.press("tab")
+  expect_counted(first, 20, false)
+}
+
+test "a temperature stays with its own board, and passing through a field saves nothing" {
+  tab = open_with(small_board())
+  tab.store(:local, "board", "nonsense")
+  tab.type(field, "30")
+  tab.click("My board")
+  tab.press_in(field, "enter")
+  tab.press("tab")
+  wait(6s)
+  expect tab.value(field) == "14" and tab.stored(:local, "board") == "nonsense"
+  expect_counted(tab, 30, false)
 }
 
 table Entry | text: Str | celsius: Int? {
