@@ -50,3 +50,26 @@ test "a lot isn't received with rates that another tab has only just changed" {
   tab.click("Add to intake")
   expect days(tab).size == 2 and tab.value("Stems") == "50"
 }
+
+const days_field = "Days of vase life"
+
+test "the days that she has typed outlast a change of variety" {
+  tab = open_with(small_board())
+  tab.click("Receive a lot")
+  tab.type(days_field, "4")
+  tab.type("Variety", "Tulip")
+  tab.type("Stems", "50")
+  tab.click("Add to intake")
+  expect days(tab) == ["9.0", "10.0", "4.0"] and titles_in(tab, "intake")[2] == "Tulip"
+
+  tab.click("Receive a lot")
+  expect tab.value("Variety") == "{rose.id}" and tab.value(days_field) == "9.0"
+  tab.type("Variety", "Tulip")
+  expect tab.value(days_field) == "10.0"
+  tab.type(days_field, "6")
+  tab.type("Variety", "Rose")
+  expect tab.value(days_field) == "6"
+  tab.type(days_field, "")
+  tab.type("Variety", "Tulip")
+  expect tab.value(days_field) == "10.0"
+}
