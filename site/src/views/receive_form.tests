@@ -73,3 +73,19 @@ test "the days that she has typed outlast a change of variety" {
   tab.type("Variety", "Tulip")
   expect tab.value(days_field) == "10.0"
 }
+
+test "no other field changes what she has typed, even a mistake, and blank days follow the variety" {
+  set_time_limit(120s)
+  tab = open_with(small_board())
+  tab.click("Receive a lot")
+  for typed in [each("", "4", "99"), each("", " ", "4", "9.0", "10.0", "0", "four")] {
+    tab.type(days_field, typed)
+    tab.type("Stems", "50")
+    tab.type("Grower (optional)", "Berg")
+    for (name, fresh) in [("Tulip", "10.0"), ("Rose", "9.0")] {
+      tab.type("Variety", name)
+      expect tab.value(days_field) == if typed.is_blank() { fresh } else { typed }
+      expect tab.value("Stems") == "50" and tab.value("Grower (optional)") == "Berg"
+    }
+  }
+}
