@@ -34,6 +34,8 @@ Boards are kept in the browser, so save a backup now and then. Reload any tab th
 
 **A typed temperature** counts on Enter, on leaving the field, or once you've stopped typing for five seconds, from then. An empty field, or an entry that isn't allowed, changes nothing. After those five seconds the page says which temperature still counts, until the field shows that one or a new one counts. Leaving such a field brings back the one that counts, and says why. A new one from another tab replaces what's typed.
 
+**A new lot's days** are its variety's until you type in that field, and again if you leave it empty. Choosing a variety keeps whatever you've typed there, even a mistake.
+
 **Life never comes back.** The cooler only slows aging. A new temperature or rate counts from when it's entered, and a late move can only cost life or leave it as it is. If the device's clock is set back, nothing grows younger, and any jump forward costs life. The exception is opening a backup, which replaces the whole board, and ages it up to now. The page first gives the date and time that the backup was saved, and warns that later moves and shipments are forgotten.
 
 **Late moves.** With a time in "Moved at", choosing a place on a card's sheet records the move from then. For each flower on the card, the minutes since are taken off its current stay, and spent in the new place, at its present temperature and today's rates. A stay that's left with no time drops out of the story, and a reserved card stays reserved. No other card changes, and each flower's story covers the same total time as before. It's refused, with the first of these reasons that applies, if:
@@ -194,6 +196,7 @@ Each board that's read from the browser or a backup is checked for the damage th
 - The rates between the four that are entered, and above 30 °C.
 - That capitals and outer spaces don't count in a city or a name, how a customer's label is worded, and that the page shows it everywhere and fits it on a phone.
 - When a typed temperature counts, and when the page says which one still does. Drawn runs of typing check both.
+- That choosing a variety keeps the days that you've typed for a new lot.
 - Which reason a refused late move gives, that "Moved at" is read in your time zone, when it empties, and that Enter or a half-filled time moves nothing.
 - The number of bouquets that a split leaves behind, where a new card goes in the board's order, and the order of customers.
 - That capitals and outer spaces don't count in a bouquet's name, when an order is marked "Late", which reason and which order a refusal gives, and that the card which Fill or Reserve splits off stays in its place.
