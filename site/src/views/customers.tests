@@ -1,5 +1,5 @@
 import test_tabs { BrowserTab, css, open_tab, role, wait }
-import ../page_helpers { open_with }
+import ../page_helpers { click_all, open_with }
 import ../rules/helpers { small_board }
 
 with test_tabs
@@ -155,4 +155,55 @@ test "two tabs that fill in the same customer at once add just one" {
   for tab in tabs { tab.click("Save") }
   expect tabs[0].texts(css("tbody td:first-child")) == ["Paris", "Oslo", "Lima"]
   expect tabs[1].is_visible("There is already a customer with that city and name.")
+}
+
+fn town(number: Int) -> Text { "Town {number.zero_pad(2)}" }
+
+// Paris and Oslo, and then towns that are each an hour farther away.
+fn open_with_towns(count: Int) -> BrowserTab {
+  var board = small_board()
+  for number in 1..=count {
+    board.save_customer(blank, Customer { ..blank, city: town(number), journey_hours: number })
+  }
+
+  tab = open_with(board)
+  tab.click("Customers")
+  tab
+}
+
+fn cities(tab: BrowserTab) -> List<Text> { tab.texts(css("tbody td:first-child")).sorted() }
+
+const headings: List<Text> = [
+  "Destination", "Customer", "Journey (hours)", "On the way (°C)", "Minimum (days)",
+]
+
+test "all of 62 customers are listed under each sort, and can be changed and removed" {
+  set_time_limit(120s)
+  tab = open_with_towns(60)
+  var all = ["Oslo", "Paris"] + List.filled_by(60, i => town(i + 1))
+  is_phone = each(false, true)
+  if is_phone { tab.resize(390, 800) }
+  for i, heading in headings {
+    for j, direction in ["ascending", "descending"] {
+      if is_phone {
+        tab.type("Sort by", tab.texts(css("option"))[1 + 2 * i + j])
+      } else {
+        tab.click(role(:button, heading))
+      }
+
+      expect tab.attribute(css("th[aria-sort]"), "aria-sort") == direction
+      expect cities(tab) == all
+    }
+  }
+
+  tab.click("Edit Town 30")
+  tab.type("Minimum days", "6.0")
+  click_all(tab, ["Save", "Remove Town 31", "Remove"])
+  all.retain(city => city != "Town 31")
+  for _ in 0..2 {
+    expect cities(tab) == all and not tab.overflows_horizontally(css("html"))
+    expect tab.texts(css("tr:has([aria-label='Edit Town 30']) td:nth-child(5)")) == ["6.0"]
+    tab.reload()
+    tab.click("Customers")
+  }
 }
