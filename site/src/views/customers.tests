@@ -207,3 +207,10 @@ test "all of 62 customers are listed under each sort, and can be changed and rem
     tab.click("Customers")
   }
 }
+
+test "however many customers there are, each has its row" {
+  set_time_limit(120s)
+  count = each(0, 23, 24, 99, 500)
+  expect cities(open_with_towns(count))
+    == (["Oslo", "Paris"] + List.filled_by(count, i => town(i + 1))).sorted()
+}
