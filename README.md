@@ -59,7 +59,7 @@ The field empties after a move and when the sheet closes, and keeps its time aft
 
 **Changes that come too late.** Saving or removing a customer or a variety is refused if another tab has changed it since it was opened, and a form keeps what was typed. So is saving, cancelling or shipping an order, which has also changed if it holds other cards or another amount, as when another tab fills it, or frees or splits one of its cards. Moving its cards doesn't count. Undo is refused if its card has changed since it left.
 
-**Customers.** A card can reach a customer if every flower on it has at least their minimum after the journey, which has its own length and temperature. So a bouquet is judged by the flower that's shortest-lived on arrival. Time in the Truck column is waiting, and the journey begins at Ship.
+**Customers.** A card can reach a customer if every flower on it has at least their minimum after the journey, which has its own length and temperature. So a bouquet is judged by the flower that's shortest-lived on arrival. Time in the Truck column is waiting, and the journey begins at Ship. The Customers screen lists all of them at once, however many there are.
 
 **Customers in one city.** While customers share a city, each is shown as "Oslo (Nordlys)". One who has no name, or is alone in a city, goes by the city. A shipment is logged with the name whenever there is one, and renaming or removing the customer doesn't change that. A customer can't be saved with the same city and name as another. Cities and names are compared without regard to capitals, or to spaces at either end. An older board that has such a pair still opens, and saving either of the two is refused until its city or name differs.
 
@@ -196,6 +196,7 @@ Each board that's read from the browser or a backup is checked for the damage th
 - The rates between the four that are entered, and above 30 °C.
 - That capitals and outer spaces don't count in a city or a name, how a customer's label is worded, and that the page shows it everywhere and fits it on a phone.
 - When a typed temperature counts, and when the page says which one still does. Drawn runs of typing check both.
+- That the Customers screen lists every customer, under each sort and on a phone.
 - That choosing a variety keeps the days that you've typed for a new lot.
 - Which reason a refused late move gives, that "Moved at" is read in your time zone, when it empties, and that Enter or a half-filled time moves nothing.
 - The number of bouquets that a split leaves behind, where a new card goes in the board's order, and the order of customers.

@@ -18,6 +18,8 @@ const blank = Customer {
   minimum_days: 7.0,
 }
 
+const largest_page: data_table.PageSize = 0xffff_ffff
+
 pub view CustomersScreen() {
   var editing: Customer? = none
   live columns = [
@@ -28,7 +30,16 @@ pub view CustomersScreen() {
     data_table.column("minimum_days", "Minimum (days)", numeric: true),
     data_table.actions_column("Actions", width: 110),
   ]
-  live table = data_table.table(shop.board.customers, customer => "{customer.id}", @columns)
+
+  // One page has them all. With `is_paged: false`, only the rows in view would be drawn.
+  var query = data_table.Query { page_size: largest_page }
+  live table = data_table.table(
+    shop.board.customers,
+    customer => "{customer.id}",
+    @columns,
+    query: @query,
+    on.query: @query = value,
+  )
 
   <header class="intro">
     <p>
