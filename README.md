@@ -9,10 +9,6 @@ It's a web page with no server, written in Stet. Stet's pages are experimental, 
     stet prove          # proves the claims
     stet release        # writes the site to site/dist
 
-## A question for the owner
-
-- **May a late move give life back?** Say that you carried tulips from the dock to the cooler at noon, and enter that at 3:00 PM. Counting those hours in the cooler would raise their days, and could turn "Won't make it" into a card that ships. SPEC.md says that the cooler never restores life, and the ticket for late moves doesn't lift that. So for now such a move is refused, and you can only move the card from now. Nor can a second late move undo what a mistaken one has cost. If you allow it, a mistyped time could make flowers look fresher than they are.
-
 ## Using it
 
 The page opens on a **Practice** board. Press **Let time run** to pass an hour each second, and see what the dock does to the tulips. **My board** is a separate one that follows the real clock, even while the page is closed.
@@ -26,7 +22,7 @@ The page opens on a **Practice** board. Press **Let time run** to pass an hour e
 - Put in your own **Customers** and **Varieties**. Those that it starts with are made up, and so are their rates.
 - The **Log** lists what has left, and can put a card back.
 
-Boards are kept in the browser, so save a backup now and then. Reload any tab that's still running the page from before there were orders, since it would save the board without them. Clear the log when it grows to some hundreds of cards, since it slows each change and fills the browser's storage.
+Boards are kept in the browser, so save a backup now and then. Clear the log when it grows to some hundreds of cards, since it slows each change and fills the browser's storage.
 
 ## The rules
 
@@ -53,7 +49,9 @@ The field empties after a move and when the sheet closes, and keeps its time aft
 
 **Splits.** The parts of a lot keep its history, and add up to its stems, counting those that are in bouquets or have left.
 
-**A board that isn't saved.** While the board that's showing isn't saved, as when the browser's storage is full, every screen and a card's sheet have a warning that can't be dismissed. It says that a reload will lose changes, and to save a backup and then clear the log. Changes still show, and a backup has them all. Saving is tried again at each change, and on My board each minute, and the warning goes once a save has all of those changes. A tab of My board that you aren't using doesn't stand in its way. But if you've changed the board in another tab meanwhile, neither is written over the other, and the warning stays until you reload or open a backup.
+**A board that isn't saved.** While the board that's showing isn't saved, as when the browser's storage is full, every screen and a card's sheet have a warning that can't be dismissed. It says that a reload will lose changes, and to save a backup and then clear the log. Changes still show, and a backup of My board has them all. Practice has no backup, so its warning sends you to My board to make room. Saving is tried again at each change, and on My board each minute, and the warning goes once a save has all of those changes. A tab of My board that you aren't using doesn't stand in its way. But if you've changed the board in another tab meanwhile, neither is written over the other, and the warning stays until you reload or open a backup.
+
+**Older boards.** Every board and backup that an earlier version of the page opened still opens, with the same lives.
 
 **Damaged boards.** A backup is turned down if its lots and cards don't match, an id is used twice or is out of range, a card that's on the board doesn't age at its place's rate, a lot's variety differs from the listed one, or a part is thousands of years old. So is one in which a stem is reserved twice, a card is reserved in the log or for no order, the log names an order that's still open, or an order holds too much or the wrong product, or asks for a customer or a variety that isn't listed. The same damage makes a board that's kept in the browser unreadable. Until her next change takes its place, Save a backup gives that board just as it's stored, so that it can be mended. Meanwhile the clock shows the present time. An unreadable practice board gives way to the sample.
 
@@ -98,8 +96,19 @@ The owner has chosen to live with these.
 - **Every forward jump of the clock is charged, for good,** since too little life is better than too much. A clock that's wrongly set ten days ahead, or set back and then put right, can leave every card spent, and only a backup undoes that.
 - **An old backup may replace the board.** Its cards may look fresher than they are, and shipped ones may come back.
 - **A backup brings its own order numbers.** After opening an old one, the numbers that were given out since are given out again.
+- **A forgotten move to a colder place only counts from now,** since a late move may not give life back. The card keeps fewer days than it really has.
+- **A mistaken late move can't be undone,** and the page doesn't ask first.
 - **A late move doesn't use a place's earlier temperatures.** All of its minutes are counted at the temperature that the place has now.
-- **Only the current stay can be corrected.** A late move can't reach back past the card's last move, or past a new temperature or rate.
+- **Only the current stay can be corrected.** A late move can't reach back past the card's last move, or past a new temperature or rate. A move by mistake counts, even if you move the card straight back.
+- **Closing a refusal empties a half-filled "Moved at".** The next move is then from now.
+- **In the hour that repeats when summer time ends, a time means the earlier one.** A late move can be charged an hour too much.
+- **A mistyped lot can't be corrected.** Any days up to 60 are taken without a question, and the only way out is Discard, which counts its stems as discarded.
+- **Two varieties may have the same name,** so you may choose the wrong one for a lot or an order. One that's removed and added again is another variety, whose rates and orders don't apply to the old lots.
+- **Ship's question doesn't follow another tab's change to the customer,** so the order can go to another city than it names.
+- **Put back erases an order's shipment from the log without asking,** and the order doesn't return.
+- **Clear the log clears all of it,** including cards that a search hides, and any that leave in another tab while it asks.
+- **A reload opens the board that was last chosen in any tab,** so real work could be entered on Practice.
+- **A tab that's still running the page from before there were orders erases them** when it saves. Reload it.
 - **Backups have no checksum.** So a file can be mended by hand, but damage that leaves a consistent board, such as a changed number of days, isn't noticed.
 - **The browser stores about 5 MB, for both boards together.** A long log fills that fastest, since each new temperature adds a stay to every logged card in that place. With 300 shipped cards, some 200 changes of the truck's temperature are enough.
 - **Boards are in the browser's plain storage.** By Stet's guide, a browser that's killed can lose a minute of changes, and one of two saves within a few milliseconds can be lost. Each open tab of My board saves once a minute.
@@ -150,8 +159,9 @@ A *part* is some stems of one lot that have been kept together. A *stay* is one 
 - Its days left are its shortest-lived flower's. For each customer, its days on arrival are those of the flower that's shortest-lived by then.
 - It can reach a customer exactly when every flower meets the minimum after the journey, and its deadline is the last minute at which that's so.
 - Its next loss is the customer whose deadline comes first, or with none left, the end of its life. The time until that loss is right, both where it is and in the cooler.
-- A reserved card shows its own order, and is "On course", "Cool within" or "Won't make it" just as the rules above say. "Cool within" is the last minute that would do, and a card that can't reach its customer even now is always "Won't make it".
-- Cool first picks the card with the shortest "Cool within". Without one, it picks the most urgent of the cards that it looks at. A tie goes to the earlier card, and it never picks one that's on course. That it looks at every card that it should is only tested.
+- A reserved card shows its own order, and is "On course", "Cool within", "Leave within" or "Won't make it" just as the rules above say. Each "within" is the last minute that would do. A late order's card is never "On course", and a card that can't reach its customer even now is always "Won't make it".
+- Cool first always picks some card while a late order's card can still reach its customer and is somewhere warmer than the cooler. That the page then doesn't say "Nothing to cool" is tested.
+- Cool first picks the card with the shortest "Cool within", or "Leave within" somewhere warmer than the cooler. Without either, it picks the most urgent of the cards that it looks at. A tie goes to the earlier card, and it never picks one that's on course. That it looks at every card that it should is only tested.
 - A card that's somewhere warmer than the cooler would age more slowly in the cooler.
 - A customer's button picks out a card exactly when it can reach them and isn't reserved for someone else.
 
