@@ -278,11 +278,6 @@ pub proof fn late_cards_get_advice(board: Board, card: Card, order: Order) {
   prove outlooks(board).map(shown => shown.card).has(card)
   prove every shown in outlooks(board) {
     if shown.card == card { shown.minutes_to_cool() is not none }
-  } by {
-    if shown.card == card {
-      prove shown.reservation?.order == order
-      prove shown.reservation?.standing is some(:leave_within(_))
-    }
   }
 }
 
