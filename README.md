@@ -212,7 +212,7 @@ Each board that's read from the browser or a backup is checked for the damage th
 - The number of bouquets that a split leaves behind, where a new card goes in the board's order, and the order of customers.
 - That capitals and outer spaces don't count in a bouquet's name, when an order is marked "Late", which reason and which order a refusal gives, and that the card which Fill or Reserve splits off stays in its place.
 - That the page passes the rules the right card, figures and time, and otherwise replaces a board only on Start over. That includes the clocks, a backup's date, saving, two tabs at once, and that bouquets take just what their form shows.
-- That the warning shows just while a board isn't saved, for each way of writing either board, that a backup then has what's showing, and that a second tab neither blocks that save nor loses its own changes.
+- That the warning shows just while a board isn't saved, for each way of writing either board, that a backup then has what's showing, and that a second tab neither blocks that save nor loses its own changes. One test fills Chromium's storage with a real log.
 - That a board reads back from its JSON, including one with orders, one that the first release saved, one whose log kept its old rates, and one with the same customer twice.
 - What the page draws, including its rounding, totals and chart, the cost of each stay, the order form's times, and how all of it fits a phone. Page tests compare those with answers that were worked out by hand.
 

@@ -3,7 +3,7 @@ import json
 import test_tabs { BrowserTab, css, open_tab, role, wait }
 import ./page_helpers { click_all, open_own_board, open_with, titles_in }
 import ./rules/board { Board }
-import ./rules/helpers { oslo, small_board, tulip }
+import ./rules/helpers { deliver, oslo, small_board, tulip }
 
 with test_tabs
 
@@ -180,4 +180,43 @@ test "two tabs that each have changes never drop the other's, and the unsaved on
   expect backed_up(first)[2..] == [(777, false), (888, false)]
   second.reload()
   expect backed_up(second)[2..] == [(5, false)]
+}
+
+test "a log that really fills Chromium's storage brings the warning, and clearing it saves all" {
+  set_time_limit(120s)
+  tab = open_own_board()
+
+  // Asking about the layout moves the test to Chromium.
+  expect not tab.overflows_horizontally(css("html"))
+  var board = json.decode<Board>(tab.stored(:local, "board") else "")
+  now = board.now
+  board.advance_to(now - 1000)
+  for _ in 0..300 {
+    id = deliver(edit board, 10, tulip, 10.0)
+    board.move(id, :truck)
+    board.ship(id, oslo.id)
+  }
+
+  for i in 0..200 {
+    board.advance_to(board.now + 1)
+    board.set_celsius(:truck, 4 + i % 2)
+  }
+
+  board.advance_to(now)
+  tab.store(:local, "board", json.encode(board))
+  other = open_tab("/")
+  expect not is_warned(tab)
+  for celsius in 10..20 {
+    tab.type("Truck temperature", "{celsius}")
+    tab.press("enter")
+    wait(1m)
+  }
+
+  receive(tab, 777)
+  expect is_warned(tab) and backed_up(tab).size == 303
+  click_all(tab, ["Log", "Clear the log", "Clear it"])
+  expect not is_warned(tab)
+  other.reload()
+  expect other.value("Truck temperature") == "19"
+  expect other.texts(css(".amount")) == ["500 stems", "300 stems", "777 stems"]
 }
