@@ -51,7 +51,7 @@ The field empties after a move and when the sheet closes, and keeps its time aft
 
 **A board that isn't saved.** While the board that's showing isn't saved, as when the browser's storage is full, every screen and a card's sheet have a warning that can't be dismissed. It says that a reload will lose changes, and to save a backup and then clear the log. Changes still show, and a backup of My board has them all. Practice has no backup, so its warning sends you to My board to make room. Saving is tried again at each change, and on My board each minute, and the warning goes once a save has all of those changes. A tab of My board that you aren't using doesn't stand in its way. But if you've changed the board in another tab meanwhile, neither is written over the other, and the warning stays until you reload or open a backup.
 
-**Older boards.** Every board and backup that an earlier version of the page opened still opens, with the same lives.
+**Older boards.** Every board and backup that opens today must always open, with the same lives.
 
 **Damaged boards.** A backup is turned down if its lots and cards don't match, an id is used twice or is out of range, a card that's on the board doesn't age at its place's rate, a lot's variety differs from the listed one, or a part is thousands of years old. So is one in which a stem is reserved twice, a card is reserved in the log or for no order, the log names an order that's still open, or an order holds too much or the wrong product, or asks for a customer or a variety that isn't listed. The same damage makes a board that's kept in the browser unreadable. Until her next change takes its place, Save a backup gives that board just as it's stored, so that it can be mended. Meanwhile the clock shows the present time. An unreadable practice board gives way to the sample.
 

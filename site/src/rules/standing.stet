@@ -51,7 +51,8 @@ pub fn standing_for(flowers: [Flower], trip: Trip) -> Standing {
   at_risk = flowers.filter(flower => spare_life(flower, flower.climate.pace, trip) < 0)
   if at_risk.is_empty() {
     if not trip.is_late { return :on_course }
-    return :leave_within(minutes_to_leave(flowers, trip.customer) else panic("none is at risk"))
+    left = minutes_to_leave(flowers, trip.customer) else panic("a safe card has no deadline")
+    return :leave_within(left)
   }
 
   if flowers.any(flower => spare_life(flower, cold_pace(flower, trip), trip) < 0) {
