@@ -104,10 +104,12 @@ The owner has chosen to live with these.
 - **In the hour that repeats when summer time ends, a time means the earlier one.** A late move can be charged an hour too much.
 - **A mistyped lot can't be corrected.** Any days up to 60 are taken without a question, and the only way out is Discard, which counts its stems as discarded.
 - **Two varieties may have the same name,** so you may choose the wrong one for a lot or an order. One that's removed and added again is another variety, whose rates and orders don't apply to the old lots.
+- **Bouquet names that differ in their kind of apostrophe are different products.** An order for "King's Day" can't use "King’s Day".
 - **Ship's question doesn't follow another tab's change to the customer,** so the order can go to another city than it names.
 - **Put back erases an order's shipment from the log without asking,** and the order doesn't return.
 - **Clear the log clears all of it,** including cards that a search hides, and any that leave in another tab while it asks.
 - **A reload opens the board that was last chosen in any tab,** so real work could be entered on Practice.
+- **If My board isn't saved and you switch to Practice, there's no warning there,** and a reload loses its changes.
 - **A tab that's still running the page from before there were orders erases them** when it saves. Reload it.
 - **Backups have no checksum.** So a file can be mended by hand, but damage that leaves a consistent board, such as a changed number of days, isn't noticed.
 - **The browser stores about 5 MB, for both boards together.** A long log fills that fastest, since each new temperature adds a stay to every logged card in that place. With 300 shipped cards, some 200 changes of the truck's temperature are enough.
