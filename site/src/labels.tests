@@ -1,6 +1,6 @@
 // Goes through every place where the page names a customer.
 import test_tabs { BrowserTab, css }
-import ./page_helpers { open_with }
+import ./page_helpers { click_all, open_with }
 import ./rules/board { Board, unsaved }
 import ./rules/helpers { oslo, paris, small_board }
 import ./rules/reach { Customer }
@@ -32,12 +32,12 @@ fn expect_labels(tab: BrowserTab, first: Str, other: Str, logged: Str) {
   tab.click("Make bouquets")
   for card in ["Rose #101.1", "Tulip #102"] { tab.type("Stems of {card}", "1") }
   expect tab.texts(css(".preview .cities > *")) == [first, "not {other}"]
-  for step in ["Cancel", "Customers", "Edit {first}"] { tab.click(step) }
+  click_all(tab, ["Cancel", "Customers", "Edit {first}"])
   expect tab.texts(css(".form-dialog h2")) == [first]
-  for step in ["Cancel", "Remove {first}"] { tab.click(step) }
+  click_all(tab, ["Cancel", "Remove {first}"])
   expect tab.is_visible("Remove {first}?")
 
-  for step in ["Cancel", "Board", "Open Rose #101.1"] { tab.click(step) }
+  click_all(tab, ["Cancel", "Board", "Open Rose #101.1"])
   expect tab.texts(css(".city")) == [first] and tab.name_of(css(".stays circle")) == first
   expect tab.is_disabled("Ship to {other}")
   tab.click("Ship to {first}")
@@ -80,17 +80,17 @@ test "the longest cities and names fit a phone" {
   tab.click("Make bouquets")
   for card in ["Rose #101.1", "Tulip #102"] { tab.type("Stems of {card}", "1") }
   expect_to_fit(tab, ["dialog[open]", ".preview"])
-  for step in ["Cancel", "Customers"] { tab.click(step) }
+  click_all(tab, ["Cancel", "Customers"])
   for button in ["Edit {label}", "Remove {label}"] {
     tab.click(button)
     expect_to_fit(tab, ["html", "dialog[open]"])
     tab.click("Cancel")
   }
 
-  for step in ["Board", "Open Rose #101.1"] { tab.click(step) }
+  click_all(tab, ["Board", "Open Rose #101.1"])
   (chart, text) = (tab.bounding_box(css("figure svg")), tab.bounding_box(css(".city")))
   expect chart.x <= text.x and text.x + text.width <= chart.x + chart.width
-  for step in ["Ship to {label}", "Open Rose #101.2"] { tab.click(step) }
+  click_all(tab, ["Ship to {label}", "Open Rose #101.2"])
   expect_to_fit(tab, [".card-sheet", ".toast"])
   tab.press("escape")
   tab.click("Log")

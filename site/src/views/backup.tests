@@ -122,7 +122,7 @@ test "an older board keeps its lives, and its log follows the places from when i
     tab.reload()
   }
 
-  for step in ["Log", "Put back Tulip #102.2", "Board"] { tab.click(step) }
+  click_all(tab, ["Log", "Put back Tulip #102.2", "Board"])
   expect days(tab) == ["8.2", "6.0", "7.8"]
 }
 

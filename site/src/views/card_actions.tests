@@ -1,5 +1,5 @@
 import test_tabs { css, open_tab, role }
-import ../page_helpers { days, open_with, titles_in }
+import ../page_helpers { click_all, days, open_with, titles_in }
 import ../rules/helpers { small_board }
 
 with test_tabs
@@ -59,9 +59,7 @@ test "Undo for a discard doesn't take back a shipment that another tab has made 
   first.click("Open Rose #101")
   first.click("Discard")
   second = open_tab("/")
-  for step in ["Log", "Put back Rose #101", "Board", "Open Rose #101", "Ship to Paris"] {
-    second.click(step)
-  }
+  click_all(second, ["Log", "Put back Rose #101", "Board", "Open Rose #101", "Ship to Paris"])
 
   first.click("Undo")
   expect titles_in(first, "truck") == []

@@ -44,8 +44,8 @@ test "a form or a question about a removed customer leaves alone the next one wh
   first = open_with(small_board())
   second = open_tab("/")
   (begin, finish) = each(("Edit Paris", "Save"), ("Remove Paris", "Remove"))
-  for step in ["Customers", begin] { first.click(step) }
-  for step in ["Customers", "Remove Paris", "Remove", "Add a customer"] { second.click(step) }
+  click_all(first, ["Customers", begin])
+  click_all(second, ["Customers", "Remove Paris", "Remove", "Add a customer"])
   second.type("City", "Lima")
   second.click("Save")
   first.click(finish)
@@ -56,9 +56,7 @@ test "a form or a question about a removed customer leaves alone the next one wh
 test "a form doesn't lower a minimum that another tab has raised, and keeps what was typed" {
   first = open_with(small_board())
   second = open_tab("/")
-  for tab in [first, second] {
-    for step in ["Customers", "Edit Paris"] { tab.click(step) }
-  }
+  for tab in [first, second] { click_all(tab, ["Customers", "Edit Paris"]) }
 
   second.type("Minimum days", "9.5")
   second.click("Save")
@@ -71,7 +69,7 @@ test "a form doesn't lower a minimum that another tab has raised, and keeps what
 // Names the customer in Oslo, and stays on the Customers screen.
 fn open_with_nordlys() -> BrowserTab {
   tab = open_with(small_board())
-  for step in ["Customers", "Edit Oslo"] { tab.click(step) }
+  click_all(tab, ["Customers", "Edit Oslo"])
   tab.type("Name (optional)", "Nordlys")
   tab.click("Save")
   tab
@@ -102,7 +100,7 @@ test "customers go by their names for just as long as they share a city" {
   expect tab.texts(css(".loss")) == ["Loses Oslo (Fjord) in 6 h", "Loses Oslo (Fjord) in 12 h"]
   expect tab.is_visible("Cool first: Rose #101")
 
-  for step in ["Customers", "Remove Oslo (Fjord)", "Remove", "Board"] { tab.click(step) }
+  click_all(tab, ["Customers", "Remove Oslo (Fjord)", "Remove", "Board"])
   expect tab.texts(css(".open")) == ["Paris", "Oslo", "Paris", "Oslo"]
 }
 
@@ -110,11 +108,11 @@ test "the log keeps a shipment's city and name, whatever becomes of the customer
   tab = open_with_nordlys()
   tab.click("Board")
   for (card, city) in [("Rose #101", "Oslo"), ("Tulip #102", "Paris")] {
-    for step in ["Open {card}", role(:button, "Truck"), "Ship to {city}"] { tab.click(step) }
+    click_all(tab, ["Open {card}", role(:button, "Truck"), "Ship to {city}"])
     expect tab.is_visible("Shipped to {city}.")
   }
 
-  for step in ["Customers", "Remove Oslo", "Remove", "Log"] { tab.click(step) }
+  click_all(tab, ["Customers", "Remove Oslo", "Remove", "Log"])
   expect tab.texts(css("tbody td:first-child")) == ["Rose #101", "Tulip #102"]
   expect tab.texts(css("tbody td:nth-child(3)")) == ["Oslo (Nordlys)", "Paris"]
   tab.type("Search the log", "Nordlys")
@@ -148,7 +146,7 @@ test "a customer isn't their own double, and one without a name goes by the city
 test "two tabs that fill in the same customer at once add just one" {
   tabs = [open_with(small_board()), open_tab("/")]
   for tab in tabs {
-    for step in ["Customers", "Add a customer"] { tab.click(step) }
+    click_all(tab, ["Customers", "Add a customer"])
     tab.type("City", "Lima")
   }
 

@@ -1,5 +1,5 @@
 import test_tabs { BrowserTab, css }
-import ../page_helpers { days, open_with, pass_hours, split_off }
+import ../page_helpers { click_all, days, open_with, pass_hours, split_off }
 import ../rules/helpers { oslo, small_board }
 
 with test_tabs
@@ -53,10 +53,10 @@ test "a discarded card follows its place's temperature, like the half that staye
   board.move(2, :cooler)
   tab = open_with(board)
   split_off(tab, "Tulip #102", 100)
-  for step in ["Open Tulip #102.2", "Discard"] { tab.click(step) }
+  click_all(tab, ["Open Tulip #102.2", "Discard"])
   set_celsius(tab, "Cooler", 20)
   pass_hours(tab, 48)
-  for step in ["Log", "Put back Tulip #102.2", "Board"] { tab.click(step) }
+  click_all(tab, ["Log", "Put back Tulip #102.2", "Board"])
   expect tab.texts(css("#place-cooler .days")) == ["6.0", "6.0"]
   expect tab.texts(css("#place-cooler .open")) == ["Paris", "Paris"]
   expect tab.count(css("#place-cooler s")) == 2
@@ -68,7 +68,7 @@ test "a shipped card follows the truck up and down, and its entry stays as writt
   board.move(1, :truck)
   tab = open_with(board)
   split_off(tab, "Rose #101", 120)
-  for step in ["Open Rose #101.2", "Ship to Oslo"] { tab.click(step) }
+  click_all(tab, ["Open Rose #101.2", "Ship to Oslo"])
   for (celsius, hours) in [(10, 24), (30, 12), (0, 24)] {
     set_celsius(tab, "Truck", celsius)
     pass_hours(tab, hours)
@@ -76,7 +76,7 @@ test "a shipped card follows the truck up and down, and its entry stays as writt
 
   tab.click("Log")
   expect tab.texts(css("tbody td"))[1..5] == ["Jan 1, 12:00 AM", "Oslo", "120", "8.6"]
-  for step in ["Put back Rose #101.2", "Board"] { tab.click(step) }
+  click_all(tab, ["Put back Rose #101.2", "Board"])
   expect tab.texts(css("#place-truck .days")) == ["7.0", "7.0"]
   for code in ["101.1", "101.2"] {
     tab.click("Open Rose #{code}")
@@ -91,10 +91,10 @@ test "a discarded card follows its variety's new rate" {
   set_time_limit(120s)
   tab = open_with(small_board())
   split_off(tab, "Tulip #102", 100)
-  for step in ["Open Tulip #102.2", "Discard", "Varieties", "Edit Tulip"] { tab.click(step) }
+  click_all(tab, ["Open Tulip #102.2", "Discard", "Varieties", "Edit Tulip"])
   tab.type("At 10 °C", "1.50")
   tab.click("Save")
   pass_hours(tab, 48)
-  for step in ["Log", "Put back Tulip #102.2", "Board"] { tab.click(step) }
+  click_all(tab, ["Log", "Put back Tulip #102.2", "Board"])
   expect days(tab) == ["8.2", "7.0", "7.0"]
 }

@@ -1,7 +1,7 @@
 // The cases of the ticket that brought late moves. Each begins on Jan 1, 1970 at 9:00 AM.
 import json
 import test_tabs { BrowserTab, css, open_blank_tab, open_tab, role }
-import ../page_helpers { click_all, days, open_with, pass_hours, split_off, titles_in }
+import ../page_helpers { click_all, days, open_with, split_off, titles_in }
 import ../rules/board { Board }
 import ../rules/helpers { make_spring, order_stems, oslo, small_board, tulip }
 

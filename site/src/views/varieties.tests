@@ -1,5 +1,5 @@
 import test_tabs { css, open_tab }
-import ../page_helpers { days, open_with }
+import ../page_helpers { click_all, days, open_with }
 import ../rules/helpers { small_board }
 
 with test_tabs
@@ -49,8 +49,8 @@ test "a form or a question about a variety doesn't undo the rates that another t
   first = open_with(small_board())
   second = open_tab("/")
   (begin, finish) = each(("Edit Tulip", "Save"), ("Remove Tulip", "Remove"))
-  for step in ["Varieties", begin] { first.click(step) }
-  for step in ["Varieties", "Edit Tulip"] { second.click(step) }
+  click_all(first, ["Varieties", begin])
+  click_all(second, ["Varieties", "Edit Tulip"])
   second.type("At 10 °C", "1.5")
   second.click("Save")
   first.click(finish)
