@@ -1,5 +1,5 @@
 import test_tabs { css, open_tab, wait }
-import ./page_helpers { days, open_with, titles_in }
+import ./page_helpers { days, expect_to_fit, open_with, titles_in }
 import ./rules/helpers { small_board }
 
 with test_tabs
@@ -40,7 +40,7 @@ test "every screen fits a phone" {
   tab.resize(390, 800)
   for name in ["Orders", "Customers", "Varieties", "Log", "Board", "My board"] {
     tab.click(name)
-    expect not tab.overflows_horizontally(css("html"))
+    expect_to_fit(tab, ["html"])
   }
 }
 

@@ -1,6 +1,6 @@
 // Goes through every place where the page names a customer.
 import test_tabs { BrowserTab, css }
-import ./page_helpers { click_all, open_with }
+import ./page_helpers { click_all, expect_to_fit, open_with }
 import ./rules/board { Board, unsaved }
 import ./rules/helpers { oslo, paris, small_board }
 import ./rules/reach { Customer }
@@ -60,10 +60,6 @@ test "a customer has one label everywhere, which has their name if the city is s
   )
   tab = open_with(board_with(Customer { ..oslo, name }, other_city, other_name))
   expect_labels(tab, first, other, logged)
-}
-
-fn expect_to_fit(tab: BrowserTab, selectors: [Str]) {
-  for selector in selectors { expect not tab.overflows_horizontally(css(selector)) }
 }
 
 test "the longest cities and names fit a phone" {

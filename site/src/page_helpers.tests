@@ -1,13 +1,15 @@
-// What the page tests share.
+// What the page tests share. A board that they're given begins on Jan 1, 1970, and the real clock
+// begins on Mar 1, 2027 at 9:00 AM.
 import json
-import test_tabs { BrowserTab, css, open_tab }
+import test_tabs { BrowserTab, css, open_blank_tab, open_tab }
 import ./rules/board { Board }
 import ./rules/helpers { small_board }
+import ./shop { Mode }
 
 // Opens the page with this as its practice board.
 pub fn open_with(board: Board) -> BrowserTab {
   tab = open_tab("/")
-  tab.store(:local, "practice", json.encode(board))
+  store_board(tab, board)
   tab
 }
 
@@ -15,14 +17,41 @@ pub fn open_with(board: Board) -> BrowserTab {
 pub fn open_own_board(minutes_behind: Int = 0) -> BrowserTab {
   tab = open_tab("/")
   tab.click("My board")
-  saved = json.decode<Board>(tab.stored(:local, "board") else "")
-  tab.store(:local, "board", json.encode(small_board(now: saved.now - minutes_behind)))
+  now = stored_board(tab, mode: :own).now
+  store_board(tab, small_board(now: now - minutes_behind), mode: :own)
   tab
 }
 
-pub fn titles_in(tab: BrowserTab, place: Str) -> List<Text> { tab.texts(css("#place-{place} h3")) }
+pub fn open_in_zone(zone: Str) -> BrowserTab {
+  tab = open_blank_tab()
+  tab.set_time_zone(zone)
+  tab.visit("/")
+  tab
+}
 
-pub fn days(tab: BrowserTab) -> List<Text> { tab.texts(css(".lot .days")) }
+// The board as it will be at this time, counted from midnight on its first day.
+pub fn at_time(take board: Board, hour: Int, minute: Int = 0) -> Board {
+  board.advance_to(hour * 60 + minute)
+  board
+}
+
+table key_for(mode: Mode) -> Str {
+  :practice => "practice"
+  :own      => "board"
+}
+
+// The page hears this as another tab's save.
+pub fn store_board(tab: BrowserTab, board: Board, mode: Mode = :practice) {
+  tab.store(:local, key_for(mode), json.encode(board))
+}
+
+pub fn stored_text(tab: BrowserTab, mode: Mode = :practice) -> Text? {
+  tab.stored(:local, key_for(mode))
+}
+
+pub fn stored_board(tab: BrowserTab, mode: Mode = :practice) -> Board {
+  json.decode<Board>(stored_text(tab, mode: mode) else "")
+}
 
 pub fn click_all(tab: BrowserTab, targets: [Str]) {
   for target in targets { tab.click(target) }
@@ -32,8 +61,60 @@ pub fn pass_hours(tab: BrowserTab, hours: Int) {
   for _ in 0..hours { tab.click("+1 hour") }
 }
 
+// Receives a lot of the first variety, unless it's given another.
+pub fn receive_lot(tab: BrowserTab, stems: Int, variety: Str? = none) {
+  click_all(tab, ["Board", "Receive a lot"])
+  if variety is some(name) { tab.type("Variety", name) }
+  tab.type("Stems", "{stems}")
+  tab.click("Add to intake")
+}
+
 pub fn split_off(tab: BrowserTab, card: Str, stems: Int) {
   tab.click("Open {card}")
   tab.type("Stems to split off", "{stems}")
   tab.click("Split")
+}
+
+pub fn enter_celsius(tab: BrowserTab, place: Str, celsius: Int) {
+  tab.type("{place} temperature", "{celsius}")
+  tab.press("tab")
+}
+
+// Returns the file's text.
+pub fn save_backup(tab: BrowserTab) -> Text {
+  tab.click("Save a backup")
+  tab.downloads().last()?.text() else panic("nothing was downloaded")
+}
+
+// This stops at the page's question.
+pub fn choose_backup(tab: BrowserTab, text: Str) {
+  tab.add_file("board.json", "application/json", text)
+  tab.type(css("input[type=file]"), "board.json")
+}
+
+pub fn open_backup(tab: BrowserTab, text: Str) {
+  choose_backup(tab, text)
+  tab.click("Replace it")
+}
+
+pub fn titles_in(tab: BrowserTab, place: Str) -> List<Text> { tab.texts(css("#place-{place} h3")) }
+
+pub fn days(tab: BrowserTab) -> List<Text> { tab.texts(css(".lot .days")) }
+
+// The stays on the sheet that's open.
+pub fn story(tab: BrowserTab) -> List<Text> { tab.texts(css(".stay p")) }
+
+// What Cool first says, line by line.
+pub fn advice(tab: BrowserTab) -> List<Text> { tab.texts(css(".advice .words > *")) }
+
+// Dismisses the message too, so that the next refusal has to bring its own.
+pub fn expect_refusal(tab: BrowserTab, message: Str) {
+  expect tab.is_visible(message)
+  tab.click("Dismiss")
+  expect not tab.is_visible(message)
+}
+
+// None of these is wider than the room that it has.
+pub fn expect_to_fit(tab: BrowserTab, selectors: [Str]) {
+  for selector in selectors { expect not tab.overflows_horizontally(css(selector)) }
 }

@@ -1,9 +1,13 @@
 // What the page does when the browser won't store a board.
 import json
 import test_tabs { BrowserTab, css, open_tab, role, wait }
-import ./page_helpers { click_all, open_own_board, open_with, titles_in }
+import ./page_helpers {
+  click_all, expect_to_fit, open_backup, open_own_board, open_with, receive_lot, save_backup,
+  store_board, stored_board, stored_text, titles_in,
+}
 import ./rules/board { Board }
 import ./rules/helpers { deliver, oslo, small_board, tulip }
+import ./shop { Mode }
 
 with test_tabs
 
@@ -11,20 +15,13 @@ const warning = "This board isn’t saved, so a reload will lose changes."
 
 fn is_warned(tab: BrowserTab) -> Bool { tab.has_text(css("body"), warning) }
 
-fn receive(tab: BrowserTab, stems: Int) {
-  click_all(tab, ["Board", "Receive a lot"])
-  tab.type("Stems", "{stems}")
-  tab.click("Add to intake")
-}
-
 fn dismiss_all(tab: BrowserTab) {
   while tab.is_visible("Dismiss") { tab.click("Dismiss") }
 }
 
 // The stems on each card of a new backup, and whether that card is in the log.
 fn backed_up(tab: BrowserTab) -> List<(Int, Bool)> {
-  tab.click("Save a backup")
-  board = Board.read(tab.downloads().last()?.text() else "") else panic("it isn't a backup")
+  board = Board.read(save_backup(tab)) else panic("it isn't a backup")
   board.cards.map(
     card => (board.flowers_on(card.id).sum(flower => flower.stems), card.departure is not none)
   )
@@ -35,7 +32,7 @@ test "while storage is full every screen says so, until a save has all that she 
   tab = open_own_board()
   expect not is_warned(tab)
   tab.set_storage_full(true)
-  receive(tab, 777)
+  receive_lot(tab, 777)
   expect is_warned(tab)
 
   dismiss_all(tab)
@@ -47,7 +44,7 @@ test "while storage is full every screen says so, until a save has all that she 
     tab.click(screen)
     expect tab.texts(css(".unsaved")) == ["{warning} Save a backup, and then clear the log."]
     expect tab.count(css(".unsaved button")) == 0
-    for selector in ["html", ".unsaved"] { expect not tab.overflows_horizontally(css(selector)) }
+    expect_to_fit(tab, ["html", ".unsaved"])
   }
 
   expect backed_up(tab) == [(500, false), (300, true), (777, false)]
@@ -67,16 +64,11 @@ type Write = change | skip_an_hour | start_over | let_time_pass | open_a_backup
 
 fn write(tab: BrowserTab, kind: Write) {
   match kind {
-    :change => receive(tab, 777)
+    :change => receive_lot(tab, 777)
     :skip_an_hour => tab.click("+1 hour")
     :start_over => click_all(tab, ["Start over", "Reset it"])
     :let_time_pass => wait(1m + 5s)
-    :open_a_backup => {
-      backup = Board([tulip], [oslo])
-      tab.add_file("board.json", "application/json", json.encode(backup))
-      tab.type(css("input[type=file]"), "board.json")
-      tab.click("Replace it")
-    }
+    :open_a_backup => open_backup(tab, json.encode(Board([tulip], [oslo])))
   }
 }
 
@@ -84,24 +76,24 @@ fn showing(tab: BrowserTab) -> List<Text> { tab.texts(css(".destination, .lot"))
 
 test "however a board is written, she's warned just while what it shows isn't stored" {
   set_time_limit(120s)
-  (key, kind) = each<(Str, Write)>(
-    ("board", :change),
-    ("board", :let_time_pass),
-    ("board", :open_a_backup),
-    ("practice", :change),
-    ("practice", :skip_an_hour),
-    ("practice", :start_over),
+  (mode, kind) = each<(Mode, Write)>(
+    (:own, :change),
+    (:own, :let_time_pass),
+    (:own, :open_a_backup),
+    (:practice, :change),
+    (:practice, :skip_an_hour),
+    (:practice, :start_over),
   )
-  tab = if key == "board" { open_own_board() } else { open_with(small_board()) }
+  tab = if mode == :own { open_own_board() } else { open_with(small_board()) }
   for is_full in [false, true, true, false] {
     // Each write has to make a difference.
-    if kind is :start_over | :open_a_backup { receive(tab, 1) }
+    if kind is :start_over | :open_a_backup { receive_lot(tab, 1) }
     tab.set_storage_full(is_full)
     if kind == :start_over { wait(1m) }
-    before = tab.stored(:local, key)
+    before = stored_text(tab, mode: mode)
     write(tab, kind)
     dismiss_all(tab)
-    expect (tab.stored(:local, key) == before) == is_full
+    expect (stored_text(tab, mode: mode) == before) == is_full
     expect is_warned(tab) == is_full
   }
 
@@ -119,7 +111,7 @@ test "whatever was stored before, the backup that she's told to save has what sh
   )
   tab.set_storage_full(true)
   tab.click("My board")
-  receive(tab, 777)
+  receive_lot(tab, 777)
   expect backed_up(tab) == [(777, false)] and is_warned(tab)
 }
 
@@ -137,7 +129,7 @@ test "on a phone the warning stays in view, down the page and on a card's sheet"
 test "the warning is about the board that's showing, whose changes outlast a visit to the other" {
   tab = open_own_board()
   tab.set_storage_full(true)
-  receive(tab, 777)
+  receive_lot(tab, 777)
   tab.click("Practice")
   expect not is_warned(tab)
   tab.click("+1 hour")
@@ -153,7 +145,7 @@ test "a tab that she isn't using doesn't keep her changes from being saved" {
   tabs = [open_own_board(), open_tab("/")]
   (busy, idle) = each((tabs[0], tabs[1]), (tabs[1], tabs[0]))
   busy.set_storage_full(true)
-  receive(busy, 777)
+  receive_lot(busy, 777)
   wait(each(0m, 2m))
   busy.set_storage_full(false)
   wait(3m)
@@ -163,7 +155,7 @@ test "a tab that she isn't using doesn't keep her changes from being saved" {
   }
 
   busy.reload()
-  receive(idle, 5)
+  receive_lot(idle, 5)
   expect busy.count(css(".lot")) == 4
 }
 
@@ -171,11 +163,11 @@ test "two tabs that each have changes never drop the other's, and the unsaved on
   set_time_limit(120s)
   (first, second) = (open_own_board(), open_tab("/"))
   first.set_storage_full(true)
-  receive(first, 777)
+  receive_lot(first, 777)
   first.set_storage_full(false)
-  receive(second, 5)
+  receive_lot(second, 5)
   wait(3m)
-  receive(first, 888)
+  receive_lot(first, 888)
   expect is_warned(first) and not is_warned(second)
   expect backed_up(first)[2..] == [(777, false), (888, false)]
   second.reload()
@@ -187,8 +179,8 @@ test "a log that really fills Chromium's storage brings the warning, and clearin
   tab = open_own_board()
 
   // Asking about the layout moves the test to Chromium.
-  expect not tab.overflows_horizontally(css("html"))
-  var board = json.decode<Board>(tab.stored(:local, "board") else "")
+  expect_to_fit(tab, ["html"])
+  var board = stored_board(tab, mode: :own)
   now = board.now
   board.advance_to(now - 1000)
   for _ in 0..300 {
@@ -203,7 +195,7 @@ test "a log that really fills Chromium's storage brings the warning, and clearin
   }
 
   board.advance_to(now)
-  tab.store(:local, "board", json.encode(board))
+  store_board(tab, board, mode: :own)
   other = open_tab("/")
   expect not is_warned(tab)
   for celsius in 10..20 {
@@ -212,7 +204,7 @@ test "a log that really fills Chromium's storage brings the warning, and clearin
     wait(1m)
   }
 
-  receive(tab, 777)
+  receive_lot(tab, 777)
   expect is_warned(tab) and backed_up(tab).size == 303
   click_all(tab, ["Log", "Clear the log", "Clear it"])
   expect not is_warned(tab)

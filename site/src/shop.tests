@@ -1,5 +1,8 @@
-import test_tabs { BrowserTab, css, open_blank_tab, open_tab, role, wait }
-import ./page_helpers { days, open_own_board, open_with, titles_in }
+import test_tabs { BrowserTab, css, open_tab, role, wait }
+import ./page_helpers {
+  days, open_in_zone, open_own_board, open_with, save_backup, store_board, stored_board,
+  stored_text, story, titles_in,
+}
 import ./rules/helpers { small_board }
 import ./words { moment_of }
 
@@ -61,7 +64,7 @@ test "a saved board whose stems don't add up is reported, and isn't written over
   tab.store(:local, "board", damaged)
   wait(2m)
   expect tab.has_text(css(".alert"), "couldn’t be read")
-  expect tab.stored(:local, "board") == damaged
+  expect stored_text(tab, mode: :own) == damaged
 }
 
 test "a card that's cooled just as the device wakes is charged for where it had been" {
@@ -72,11 +75,11 @@ test "a card that's cooled just as the device wakes is charged for where it had 
 
 test "a late move that's entered just as the device wakes counts up to the real time" {
   tab = open_own_board(minutes_behind: 1440)
-  asleep = json.decode<Board>(tab.stored(:local, "board") else "")
+  asleep = stored_board(tab, mode: :own)
   tab.click("Open Tulip #102")
   tab.type("Moved at", "{moment_of(asleep.now + 18 * 60)}".first_bytes(16))
   tab.click(role(:button, "Dock"))
-  expect tab.texts(css(".stay p")) == ["18 h at intake at 10 °C", "6 h on the dock at 30 °C"]
+  expect story(tab) == ["18 h at intake at 10 °C", "6 h on the dock at 30 °C"]
 }
 
 test "a clock that's been set back a day restores nothing, and her board goes on aging" {
@@ -112,14 +115,13 @@ test "the clock shows the present time after a reload with a board that can't be
   expect clock(tab) == ["Mar 1, 9:00 AM"]
   wait(2m)
   expect clock(tab) == ["Mar 1, 9:02 AM"]
-  tab.click("Save a backup")
-  expect tab.downloads()[0].text() == "nonsense" and tab.stored(:local, "board") == "nonsense"
+  expect save_backup(tab) == "nonsense" and stored_text(tab, mode: :own) == "nonsense"
 }
 
 test "whatever is stored, and however she comes to it, My board shows the present" {
   set_time_limit(120s)
   tab = open_own_board()
-  sound = tab.stored(:local, "board") else ""
+  sound = stored_text(tab, mode: :own) else ""
   (kept, is_damaged) = each<(Text?, Bool)>(
     (some(sound), false),
     (none, false),
@@ -137,7 +139,7 @@ test "whatever is stored, and however she comes to it, My board shows the presen
   // An open page goes on showing the last board that it could read, and that has to age too.
   has_cards = if is_damaged { not is_reloaded } else { kept is not none }
   expect days(tab) == if has_cards { ["8.9", "9.9"] } else { [] }
-  if is_damaged { expect tab.stored(:local, "board") == kept }
+  if is_damaged { expect stored_text(tab, mode: :own) == kept }
 }
 
 const end_of_9999 = 4_223_371_679
@@ -152,16 +154,14 @@ test "the practice clock stays at the last minute of 9999" {
 
 test "the practice clock runs up to its last minute, and charges only the minutes that were left" {
   set_time_limit(120s)
-  tab = open_blank_tab()
   (zone, time) = each(("UTC", "Dec 31, 11:59 PM"), ("Europe/Amsterdam", "Jan 1, 12:59 AM"))
-  tab.set_time_zone(zone)
-  tab.visit("/")
+  tab = open_in_zone(zone)
   minutes_left = each(1, 14, 59)
-  tab.store(:local, "practice", json.encode(small_board(now: end_of_9999 - minutes_left)))
+  store_board(tab, small_board(now: end_of_9999 - minutes_left))
   tab.click(each("+1 hour", "Let time run"))
   wait(2s)
   tab.reload()
   expect clock(tab) == [time]
   tab.click("Open Tulip #102")
-  expect tab.texts(css(".stay p")) == ["{minutes_left} min at intake at 10 °C"]
+  expect story(tab) == ["{minutes_left} min at intake at 10 °C"]
 }

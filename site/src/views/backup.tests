@@ -1,6 +1,9 @@
 import json
-import test_tabs { BrowserTab, css, open_blank_tab, open_tab, wait }
-import ../page_helpers { click_all, days }
+import test_tabs { BrowserTab, css, open_tab, wait }
+import ../page_helpers {
+  choose_backup, click_all, days, open_backup, open_in_zone, receive_lot, save_backup, store_board,
+  stored_text,
+}
 import ../rules/helpers { order_stems, paris, rose, small_board }
 
 with test_tabs
@@ -13,48 +16,42 @@ const frozen_log: Str = embed "../rules/golden/frozen_log.json"
 fn open_with_roses() -> BrowserTab {
   tab = open_tab("/")
   tab.click("My board")
-  tab.click("Receive a lot")
-  tab.type("Stems", "50")
-  tab.click("Add to intake")
+  receive_lot(tab, 50)
   tab
-}
-
-fn choose(tab: BrowserTab, bytes: [u8]) {
-  tab.add_file("board.json", "application/json", bytes)
-  tab.type(css("input[type=file]"), "board.json")
 }
 
 test "a backup opens in another browser, older by the time that has passed" {
   tab = open_with_roses()
-  tab.click("Save a backup")
-  backup = tab.downloads()[0].body
+  backup = save_backup(tab)
   wait(2m)
   phone = open_tab("/", browser: "phone")
   phone.click("My board")
-  choose(phone, backup)
+  choose_backup(phone, backup)
   phone.click("Cancel")
   expect days(phone) == []
-  choose(phone, backup)
-  phone.click("Replace it")
+  open_backup(phone, backup)
   expect days(phone) == ["10.9"]
 }
 
 test "any other file is turned down" {
   tab = open_with_roses()
-  choose(tab, `{}`)
+  choose_backup(tab, `{}`)
   expect tab.is_visible("That file isn’t a backup of a board.") and days(tab) == ["11.0"]
 }
 
 test "a backup whose lots and cards don't match is turned down" {
   tab = open_with_roses()
   (was, now) = each((`"card":1,`, `"card":9,`), (`"card":2,`, `"card":1,`))
-  choose(tab, json.encode(small_board()).replace(was, now))
+  choose_backup(tab, json.encode(small_board()).replace(was, now))
   expect tab.is_visible("That file isn’t a backup of a board.") and days(tab) == ["11.0"]
 }
 
 test "a backup with a stay that's too long to work out is turned down" {
   tab = open_with_roses()
-  choose(tab, json.encode(small_board()).replace(`"minutes":0`, `"minutes":72057594037927935`))
+  choose_backup(
+    tab,
+    json.encode(small_board()).replace(`"minutes":0`, `"minutes":72057594037927935`),
+  )
   expect tab.is_visible("That file isn’t a backup of a board.") and days(tab) == ["11.0"]
 }
 
@@ -65,8 +62,7 @@ test "Undo doesn't bring back a backup's card that happens to have the same id" 
   var board = small_board(now: Clock.now().ms() / 60_000)
   board.move(1, :truck)
   board.ship(1, paris.id)
-  choose(tab, json.encode(board))
-  tab.click("Replace it")
+  open_backup(tab, json.encode(board))
   tab.click("Undo")
   expect tab.texts(css(".lot h3")) == ["Tulip"]
 }
@@ -74,26 +70,24 @@ test "Undo doesn't bring back a backup's card that happens to have the same id" 
 test "a backup that has no id left for a new card is turned down" {
   tab = open_with_roses()
   saved = json.encode(small_board())
-  choose(tab, saved.replace(`"last_card_id":2`, `"last_card_id":9223372036854775807`))
+  choose_backup(tab, saved.replace(`"last_card_id":2`, `"last_card_id":9223372036854775807`))
   expect tab.is_visible("That file isn’t a backup of a board.") and days(tab) == ["11.0"]
 }
 
 test "a board that can't be read can still be saved to a file, mended and opened" {
   tab = open_with_roses()
   damaged =
-    (tab.stored(:local, "board") else "").replace(`"card":1,"stems":50`, `"card":1,"stems":51`)
+    (stored_text(tab, mode: :own) else "").replace(`"card":1,"stems":50`, `"card":1,"stems":51`)
   tab.store(:local, "board", damaged)
   tab.reload()
   expect days(tab) == [] and tab.is_enabled("Save a backup")
-  tab.click("Save a backup")
-  choose(tab, tab.downloads()[0].text().replace(`"stems":51`, `"stems":50`))
-  tab.click("Replace it")
+  open_backup(tab, save_backup(tab).replace(`"stems":51`, `"stems":50`))
   expect days(tab) == ["11.0"]
 }
 
 test "whatever is kept in the browser, a backup has every byte of it" {
   tab = open_with_roses()
-  saved = tab.stored(:local, "board") else ""
+  saved = stored_text(tab, mode: :own) else ""
   kept = each(
     saved,
     saved[..saved.size / 2],
@@ -104,8 +98,7 @@ test "whatever is kept in the browser, a backup has every byte of it" {
   tab.store(:local, "board", kept)
   if each(true, false) { tab.reload() }
   expect tab.is_enabled("Save a backup")
-  tab.click("Save a backup")
-  expect tab.downloads()[0].text() == kept
+  expect save_backup(tab) == kept
 }
 
 test "an older board keeps its lives, and its log follows the places from when it was saved" {
@@ -115,8 +108,7 @@ test "an older board keeps its lives, and its log follows the places from when i
   wait(48h)
   tab.click("My board")
   if each(true, false) {
-    choose(tab, frozen_log)
-    tab.click("Replace it")
+    open_backup(tab, frozen_log)
   } else {
     tab.store(:local, "board", frozen_log)
     tab.reload()
@@ -128,12 +120,10 @@ test "an older board keeps its lives, and its log follows the places from when i
 
 test "the question says when the backup was saved, in her time zone, and what it forgets" {
   (zone, time) = each(("UTC", "9:00 AM"), ("Europe/Amsterdam", "10:00 AM"))
-  tab = open_blank_tab()
-  tab.set_time_zone(zone)
-  tab.visit("/")
+  tab = open_in_zone(zone)
   wait(48h)
   tab.click("My board")
-  choose(tab, frozen_log)
+  choose_backup(tab, frozen_log)
   for text in [
     "Replace your board?",
     "This backup was saved on Mar 2, 2027, {time}.",
@@ -145,10 +135,10 @@ test "the question says when the backup was saved, in her time zone, and what it
 
 test "a backup that's saved just as the device wakes has the time of its saving" {
   tab = open_with_roses()
-  tab.store(:local, "board", json.encode(small_board(now: Clock.now().ms() / 60_000 - 1440)))
-  tab.click("Save a backup")
+  store_board(tab, small_board(now: Clock.now().ms() / 60_000 - 1440), mode: :own)
+  backup = save_backup(tab)
   wait(2m)
-  choose(tab, tab.downloads()[0].body)
+  choose_backup(tab, backup)
   expect tab.has_text(css("dialog[open]"), "saved on Mar 1, 2027, 9:00 AM.")
   tab.click("Replace it")
   expect days(tab) == ["8.5", "8.9"]
@@ -159,16 +149,15 @@ test "a backup keeps a late order and its cards, and is turned down if the order
   var board = small_board(now: Clock.now().ms() / 60_000 - 120)
   board.fill(order_stems(edit board, 500, rose, paris, 1))
   board.load(1)
-  tab.store(:local, "board", json.encode(board))
-  tab.click("Save a backup")
-  backup = tab.downloads()[0].text()
+  store_board(tab, board, mode: :own)
+  backup = save_backup(tab)
 
   phone = open_tab("/", browser: "phone")
   phone.click("My board")
-  choose(phone, backup.replace(`"quantity":500`, `"quantity":499`))
+  choose_backup(phone, backup.replace(`"quantity":500`, `"quantity":499`))
   expect phone.is_visible("That file isn’t a backup of a board.")
-  choose(phone, backup)
-  click_all(phone, ["Replace it", "Orders"])
+  open_backup(phone, backup)
+  phone.click("Orders")
   expect phone.texts(css(".order :is(h2, .badge, .about small, .standing)"))
     == ["Order 1 for Paris", "Late", "500 stems in the truck", "Leave within 9 d 22 h"]
 }

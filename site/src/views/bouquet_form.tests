@@ -1,8 +1,6 @@
-import json
 import random
 import test_tabs { BrowserTab, css }
-import ../page_helpers { days, open_with, titles_in }
-import ../rules/board { Board }
+import ../page_helpers { days, open_with, store_board, stored_board, titles_in }
 import ../rules/helpers { small_board }
 
 with test_tabs
@@ -46,7 +44,7 @@ test "a card that another tab takes away drops out of the recipe" {
   tab = start_bouquet()
   var board = small_board()
   board.discard(1)
-  tab.store(:local, "practice", json.encode(board))
+  store_board(tab, board)
   expect tab.is_disabled("Bunch them")
 }
 
@@ -66,9 +64,9 @@ test "a card that another tab takes away and puts back shows the stems that it w
   tab = start_bouquet()
   var board = small_board()
   board.discard(2)
-  tab.store(:local, "practice", json.encode(board))
+  store_board(tab, board)
   board.put_back(2)
-  tab.store(:local, "practice", json.encode(board))
+  store_board(tab, board)
   expect tab.value("Stems of Tulip #102") == "7"
   tab.click("Bunch them")
   expect tab.texts(css(".amount")) == ["470 stems", "230 stems", "10 bouquets"]
@@ -92,7 +90,7 @@ test "whatever another tab does meanwhile, bouquets take just what the fields sh
       tab.type(fields[row], "{rng.below(4)}")
     }
 
-    tab.store(:local, "practice", json.encode(board))
+    store_board(tab, board)
   }
 
   // Here a blank field, or a card that has gone, gives nothing.
@@ -102,7 +100,7 @@ test "whatever another tab does meanwhile, bouquets take just what the fields sh
   if tab.is_disabled("Bunch them") { return }
 
   tab.click("Bunch them")
-  after = json.decode<Board>(tab.stored(:local, "practice") else "")
+  after = stored_board(tab)
   for row, stems in shown {
     expect after.flowers_on(row + 1)[0].stems == board.flowers_on(row + 1)[0].stems - 10 * stems
   }

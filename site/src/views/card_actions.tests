@@ -1,5 +1,5 @@
 import test_tabs { css, open_tab, role }
-import ../page_helpers { click_all, days, open_with, titles_in }
+import ../page_helpers { click_all, days, open_with, split_off, story, titles_in }
 import ../rules/helpers { small_board }
 
 with test_tabs
@@ -8,13 +8,11 @@ test "both halves of a split have the history, and add up to the lot" {
   var board = small_board()
   board.advance_to(1440)
   tab = open_with(board)
-  tab.click("Open Rose #101")
-  tab.type("Stems to split off", "120")
-  tab.click("Split")
+  split_off(tab, "Rose #101", 120)
   expect tab.texts(css(".amount")) == ["380 stems", "120 stems", "300 stems"]
   expect days(tab) == ["8.6", "8.6", "9.0"]
   tab.click("Open Rose #101.2")
-  expect tab.texts(css(".stay p")) == ["1 d at intake at 10 °C"]
+  expect story(tab) == ["1 d at intake at 10 °C"]
   tab.click(role(:button, "Dock"))
   expect tab.texts(css(".family b")) == ["380", "120"]
   expect tab.texts(css(".family small")) == ["#101.1 at intake", "#101.2 on the dock"]
@@ -22,9 +20,7 @@ test "both halves of a split have the history, and add up to the lot" {
 
 test "splitting off everything is refused" {
   tab = open_with(small_board())
-  tab.click("Open Rose #101")
-  tab.type("Stems to split off", "500")
-  tab.click("Split")
+  split_off(tab, "Rose #101", 500)
   expect tab.is_visible("A split has to leave something on each card.") and days(tab).size == 2
 }
 

@@ -1,6 +1,5 @@
-import json
 import test_tabs { css, role }
-import ../page_helpers { open_with, titles_in }
+import ../page_helpers { open_with, store_board, story, titles_in }
 import ../rules/helpers { small_board }
 
 with test_tabs
@@ -32,7 +31,7 @@ test "an hour on the dock stays in the story after a return to the cooler" {
   expect titles_in(tab, "cooler") == ["Tulip"]
   tab.click("Open Tulip #102")
   expect tab.texts(css(".origin")) == ["Lot 102 came in from Smit as 300 stems with 10.0 days."]
-  expect tab.texts(css(".stay p")) == ["1 h on the dock at 30 °C", "1 h in the cooler at 0 °C"]
+  expect story(tab) == ["1 h on the dock at 30 °C", "1 h in the cooler at 0 °C"]
   expect tab.texts(css(".stay b")) == ["−0.25 days", "−0.01 days"]
   expect tab.has_text(css(".stay.hot"), "aging at 6.00×")
 }
@@ -50,10 +49,10 @@ test "the sheet closes for good when another tab takes its card away" {
   tab = open_with(board)
   tab.click("Open Tulip #102")
   board.discard(2)
-  tab.store(:local, "practice", json.encode(board))
+  store_board(tab, board)
   expect not tab.is_visible("If it left now")
   board.put_back(2)
-  tab.store(:local, "practice", json.encode(board))
+  store_board(tab, board)
   expect titles_in(tab, "intake") == ["Rose", "Tulip"] and not tab.is_visible("If it left now")
 }
 

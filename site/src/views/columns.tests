@@ -1,7 +1,5 @@
-import json
 import test_tabs { BrowserTab, css, open_tab, wait }
-import ../page_helpers { days, open_own_board, open_with }
-import ../rules/board { Board }
+import ../page_helpers { days, open_own_board, open_with, stored_board, stored_text, story }
 import ../rules/helpers { small_board }
 
 with test_tabs
@@ -22,7 +20,7 @@ test "a temperature counts once she has stopped typing, and its first digit neve
   tab.press("enter")
   for card in ["Rose #101", "Tulip #102"] {
     tab.click("Open {card}")
-    expect tab.texts(css(".stay p")) == ["6 h at intake at 30 °C"]
+    expect story(tab) == ["6 h at intake at 30 °C"]
     tab.click("Close")
   }
 
@@ -81,7 +79,7 @@ test "a temperature stays with its own board, and passing through a field saves 
   tab.press_in(field, "enter")
   tab.press("tab")
   wait(6s)
-  expect tab.value(field) == "14" and tab.stored(:local, "board") == "nonsense"
+  expect tab.value(field) == "14" and stored_text(tab, mode: :own) == "nonsense"
   expect_counted(tab, 30, false)
 }
 
@@ -127,6 +125,6 @@ test "whatever she types, the field soon shows what counts, or else the page say
 }
 
 fn expect_counted(tab: BrowserTab, celsius: Int, is_reminded: Bool) {
-  expect json.decode<Board>(tab.stored(:local, "practice") else "").celsius(:intake) == celsius
+  expect stored_board(tab).celsius(:intake) == celsius
   expect reminders(tab) == if is_reminded { ["{celsius} °C still counts at intake."] } else { [] }
 }

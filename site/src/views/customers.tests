@@ -1,5 +1,5 @@
 import test_tabs { BrowserTab, css, open_tab, role, wait }
-import ../page_helpers { click_all, open_with }
+import ../page_helpers { click_all, expect_to_fit, open_with }
 import ../rules/helpers { small_board }
 
 with test_tabs
@@ -199,7 +199,8 @@ test "all of 62 customers are listed under each sort, and can be changed and rem
   click_all(tab, ["Save", "Remove Town 31", "Remove"])
   all.retain(city => city != "Town 31")
   for _ in 0..2 {
-    expect cities(tab) == all and not tab.overflows_horizontally(css("html"))
+    expect cities(tab) == all
+    expect_to_fit(tab, ["html"])
     expect tab.texts(css("tr:has([aria-label='Edit Town 30']) td:nth-child(5)")) == ["6.0"]
     tab.reload()
     tab.click("Customers")

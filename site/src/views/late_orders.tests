@@ -1,7 +1,6 @@
 // What a late order's cards say, and how Cool first counts them.
-import json
 import test_tabs { BrowserTab, css }
-import ../page_helpers { click_all, days, open_with }
+import ../page_helpers { advice, at_time, click_all, days, open_with, store_board, stored_text }
 import ../rules/board { Board }
 import ../rules/helpers { order_stems, oslo, paris, rose, small_board, tulip }
 import ../rules/reach { Customer }
@@ -17,24 +16,17 @@ fn tulips_on_dock(customer: Customer = oslo) -> Board {
   board
 }
 
-fn show_at(tab: BrowserTab, take board: Board, hour: Int, minute: Int = 0) {
-  board.advance_to(hour * 60 + minute)
-  tab.store(:local, "practice", json.encode(board))
-}
-
 fn states(tab: BrowserTab) -> List<Text> { tab.texts(css(".standing")) }
-
-fn advice(tab: BrowserTab) -> List<Text> { tab.texts(css(".advice .words > *")) }
 
 test "a late order's card counts down to its last minute, and is cooled first" {
   board = tulips_on_dock()
   tab = open_with(board)
   for minute in [0, 30] {
-    show_at(tab, board, 15, minute: minute)
+    store_board(tab, at_time(board, 15, minute: minute))
     expect states(tab) == ["On course"] and advice(tab)[0] == "Nothing to cool"
   }
 
-  show_at(tab, board, 16)
+  store_board(tab, at_time(board, 16))
   expect days(tab) == ["8.9", "8.2"] and states(tab) == ["Leave within 1 h"]
   expect advice(tab)
     == ["Cool first: Tulip #102", "Order 1 for Oslo is late, and needs it to leave within 1 h."]
@@ -44,9 +36,9 @@ test "a late order's card counts down to its last minute, and is cooled first" {
   expect tab.texts(css(".order-line .standing")) == ["Leave within 1 h"]
   tab.click("Close")
 
-  show_at(tab, board, 17, minute: 1)
+  store_board(tab, at_time(board, 17, minute: 1))
   expect states(tab) == ["Won’t make it"]
-  show_at(tab, board, 17)
+  store_board(tab, at_time(board, 17))
   expect states(tab) == ["Leave within 0 min"]
   click_all(tab, ["Load order 1", "Ship order 1", "Ship it"])
   expect tab.is_visible("Shipped order 1.")
@@ -54,13 +46,13 @@ test "a late order's card counts down to its last minute, and is cooled first" {
 
 test "a late order's card still has a deadline in the cooler, until the order has a new time" {
   tab = open_with(tulips_on_dock())
-  show_at(tab, tulips_on_dock(), 16)
+  store_board(tab, at_time(tulips_on_dock(), 16))
   tab.click("Cool it")
   expect states(tab) == ["Leave within 1 d 6 h"] and advice(tab)[0] == "Nothing to cool"
 
-  saved = tab.stored(:local, "practice")
+  saved = stored_text(tab)
   click_all(tab, ["Orders", "Fill order 1"])
-  expect tab.stored(:local, "practice") == saved
+  expect stored_text(tab) == saved
   tab.click("Edit order 1")
   tab.type("Leaves", "1970-01-01T18:00")
   tab.click("Save")
@@ -77,16 +69,16 @@ fn both_on_dock(first_customer: Customer) -> Board {
 
 test "Cool first weighs a Leave within against a Cool within" {
   tab = open_with(both_on_dock(oslo))
-  show_at(tab, both_on_dock(oslo), 15)
+  store_board(tab, at_time(both_on_dock(oslo), 15))
   expect states(tab) == ["Cool within 6 h 24 min", "On course"]
   expect advice(tab)[0] == "Cool first: Rose #101"
-  show_at(tab, both_on_dock(oslo), 16)
+  store_board(tab, at_time(both_on_dock(oslo), 16))
   expect states(tab) == ["Cool within 5 h 24 min", "Leave within 1 h"]
   expect advice(tab)[0] == "Cool first: Tulip #102"
   tab.click("Cool it")
   expect advice(tab)[0] == "Cool first: Rose #101"
 
-  show_at(tab, both_on_dock(paris), 16)
+  store_board(tab, at_time(both_on_dock(paris), 16))
   expect states(tab) == ["Cool within 5 h 24 min", "Leave within 13 h"]
   expect advice(tab)[0] == "Cool first: Rose #101"
 }

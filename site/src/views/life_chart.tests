@@ -1,5 +1,5 @@
 import test_tabs { css }
-import ../page_helpers { open_with }
+import ../page_helpers { expect_to_fit, open_with }
 import ../rules/aging { Days }
 import ../rules/board { unsaved }
 import ../rules/card { Bouquet }
@@ -80,7 +80,8 @@ test "however many dots share a spot, every customer is named and no tag touches
   tab.resize(320, 800)
   tab.click("Open Tulip #102")
   expect tab.count(css(".city")) == count and tab.count(css(".leader")) == count
-  expect tab.count(css(".tag")) == tag_count and not tab.overflows_horizontally(css(".card-sheet"))
+  expect tab.count(css(".tag")) == tag_count
+  expect_to_fit(tab, [".card-sheet"])
 
   (chart, plot) = (tab.bounding_box(css("figure svg")), tab.bounding_box(css("figure rect")))
   var edge = chart.x

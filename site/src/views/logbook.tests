@@ -1,5 +1,5 @@
 import test_tabs { BrowserTab, css }
-import ../page_helpers { click_all, days, open_with, pass_hours, split_off }
+import ../page_helpers { click_all, days, enter_celsius, open_with, pass_hours, split_off, story }
 import ../rules/helpers { oslo, small_board }
 
 with test_tabs
@@ -42,11 +42,6 @@ test "a lot still adds up once the log has been cleared" {
   expect tab.texts(css(".family b")) == ["380", "120"]
 }
 
-fn set_celsius(tab: BrowserTab, place: Str, celsius: Int) {
-  tab.type("{place} temperature", "{celsius}")
-  tab.press("tab")
-}
-
 test "a discarded card follows its place's temperature, like the half that stayed" {
   set_time_limit(120s)
   var board = small_board()
@@ -54,7 +49,7 @@ test "a discarded card follows its place's temperature, like the half that staye
   tab = open_with(board)
   split_off(tab, "Tulip #102", 100)
   click_all(tab, ["Open Tulip #102.2", "Discard"])
-  set_celsius(tab, "Cooler", 20)
+  enter_celsius(tab, "Cooler", 20)
   pass_hours(tab, 48)
   click_all(tab, ["Log", "Put back Tulip #102.2", "Board"])
   expect tab.texts(css("#place-cooler .days")) == ["6.0", "6.0"]
@@ -70,7 +65,7 @@ test "a shipped card follows the truck up and down, and its entry stays as writt
   split_off(tab, "Rose #101", 120)
   click_all(tab, ["Open Rose #101.2", "Ship to Oslo"])
   for (celsius, hours) in [(10, 24), (30, 12), (0, 24)] {
-    set_celsius(tab, "Truck", celsius)
+    enter_celsius(tab, "Truck", celsius)
     pass_hours(tab, hours)
   }
 
@@ -80,7 +75,7 @@ test "a shipped card follows the truck up and down, and its entry stays as writt
   expect tab.texts(css("#place-truck .days")) == ["7.0", "7.0"]
   for code in ["101.1", "101.2"] {
     tab.click("Open Rose #{code}")
-    expect tab.texts(css(".stay p"))
+    expect story(tab)
       == ["1 d in the truck at 10 °C", "12 h in the truck at 30 °C", "1 d in the truck at 0 °C"]
     expect tab.texts(css(".stay b")) == ["−0.40 days", "−1.50 days", "−0.10 days"]
     tab.press("escape")

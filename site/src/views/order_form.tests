@@ -1,6 +1,5 @@
-import json
-import test_tabs { BrowserTab, css, open_blank_tab, open_tab, role }
-import ../page_helpers { click_all, open_with }
+import test_tabs { BrowserTab, css, open_tab, role }
+import ../page_helpers { click_all, open_in_zone, open_with, store_board }
 import ../rules/helpers { make_spring, order_stems, oslo, rose, small_board }
 
 with test_tabs
@@ -58,10 +57,8 @@ test "a bouquet's name can't be blank, and those on the board are suggested" {
 }
 
 test "a time is typed and shown in her own zone" {
-  tab = open_blank_tab()
-  tab.set_time_zone("Europe/Amsterdam")
-  tab.visit("/")
-  tab.store(:local, "practice", json.encode(small_board()))
+  tab = open_in_zone("Europe/Amsterdam")
+  store_board(tab, small_board())
   click_all(tab, ["Orders", "Add an order"])
   tab.type("Quantity", "5")
   tab.type("Leaves", "1970-01-01T02:00")
@@ -122,10 +119,8 @@ test "two tabs that take an order at once get different numbers" {
 }
 
 test "an order can be taken and changed at the last minute of 9999" {
-  tab = open_blank_tab()
-  tab.set_time_zone(each("UTC", "Europe/Amsterdam"))
-  tab.visit("/")
-  tab.store(:local, "practice", json.encode(small_board(now: 4_223_371_679)))
+  tab = open_in_zone(each("UTC", "Europe/Amsterdam"))
+  store_board(tab, small_board(now: 4_223_371_679))
   click_all(tab, ["Orders", "Add an order"])
   tab.type("Quantity", "5")
   tab.type("Leaves", "9999-12-31T23:59")

@@ -1,7 +1,9 @@
 // The cases of the ticket that brought orders. Each begins on Jan 1, 1970 at midnight.
-import json
 import test_tabs { BrowserTab, css, open_tab, role }
-import ../page_helpers { click_all, open_with, pass_hours, split_off, titles_in }
+import ../page_helpers {
+  advice, click_all, expect_refusal, expect_to_fit, open_with, pass_hours, receive_lot, split_off,
+  store_board, stored_text, titles_in,
+}
 import ../rules/aging { Variety }
 import ../rules/reach { Customer }
 import ../rules/helpers { deliver, make_spring, order_stems, oslo, paris, rose, small_board, tulip }
@@ -50,9 +52,9 @@ test "two orders never share a stem, and one that's short says by how much" {
     "Rose #103, 200 stems at intake, On course",
   ]
   expect held(tab, 1) == first
-  saved = tab.stored(:local, "practice")
+  saved = stored_text(tab)
   tab.click("Fill order 1")
-  expect tab.stored(:local, "practice") == saved
+  expect stored_text(tab) == saved
 
   order_and_fill(tab, 2, 600, "Rose", "Paris", 12)
   expect tab.texts(css(".order h2")) == ["Order 2 for Paris", "Order 1 for Oslo"]
@@ -80,10 +82,8 @@ test "a card that won't make it stays reserved, until Fill replaces it" {
   expect tab.texts(css("#card-2 :is(.reserved, .standing)"))
     == ["Order 1 for Oslo", "Won’t make it"]
 
-  tab.click("Receive a lot")
-  tab.type("Variety", "Tulip")
-  tab.type("Stems", "400")
-  click_all(tab, ["Add to intake", "Orders", "Fill order 1"])
+  receive_lot(tab, 400, variety: "Tulip")
+  click_all(tab, ["Orders", "Fill order 1"])
   expect held(tab, 1) == ["Tulip #103.2, 300 stems at intake, On course"]
   tab.click("Board")
   expect free_amounts(tab) == ["500 stems", "100 stems", "300 stems"]
@@ -134,17 +134,16 @@ test "Cool first guards an order before a customer who has ordered nothing" {
   board.move(deliver(edit board, 100, rose, 7.5), :dock)
   board.move(2, :dock)
   tab = open_with(board)
-  advice = css(".advice .words > *")
-  before = tab.texts(advice)
+  before = advice(tab)
   expect before[0] == "Cool first: Rose #103" and before[1].starts_with("Loses Oslo in 48 min")
 
   order_and_fill(tab, 1, 300, "Tulip", "Oslo", 24)
   tab.click("Board")
   expect tab.texts(css(".lot.urgent :is(h3, .standing)")) == ["Tulip", "Cool within 7 h 26 min"]
-  expect tab.texts(advice)
+  expect advice(tab)
     == ["Cool first: Tulip #102", "Order 1 for Oslo needs it in the cooler within 7 h 26 min."]
   tab.click("Cool it")
-  expect tab.texts(css("#card-2 .standing")) == ["On course"] and tab.texts(advice) == before
+  expect tab.texts(css("#card-2 .standing")) == ["On course"] and advice(tab) == before
 }
 
 // Where each card in the log went, its stems, and its days on arrival.
@@ -161,7 +160,7 @@ test "an order ships with not a minute to spare, and what comes back from the lo
   order_and_fill(tab, 1, 300, "Tulip", "Oslo", 48)
   tab.click("Board")
   expect tab.texts(css(".standing")) == ["On course"]
-  expect tab.texts(css(".advice .words > *")) == [
+  expect advice(tab) == [
     "Nothing to cool",
     "Each card that’s warmer than the cooler is on course, or has no vase life left.",
   ]
@@ -204,13 +203,6 @@ test "one card that can't reach the customer holds back the whole order" {
   expect logged(tab) == ["Oslo, order 1; 200; 8.6"]
 }
 
-// Dismisses the message too, so that the next refusal has to bring its own.
-fn expect_refusal(tab: BrowserTab, message: Str) {
-  expect tab.is_visible(message)
-  tab.click("Dismiss")
-  expect not tab.is_visible(message)
-}
-
 test "a late order keeps its cards, its customer and its variety" {
   set_time_limit(120s)
   tab = open_with(small_board())
@@ -222,7 +214,7 @@ test "a late order keeps its cards, its customer and its variety" {
   expect tab.is_visible("Late")
     and held(tab, 1) == ["Rose #101, 500 stems in the truck, Leave within 9 d 22 h"]
 
-  saved = tab.stored(:local, "practice")
+  saved = stored_text(tab)
   reserved = "That card is reserved for order 1. Free it first."
   click_all(tab, ["Open Rose #101", "Ship to Paris"])
   expect_refusal(tab, reserved)
@@ -237,7 +229,7 @@ test "a late order keeps its cards, its customer and its variety" {
   expect_refusal(tab, "That customer can’t be removed, since order 1 is for them.")
   click_all(tab, ["Varieties", "Remove Rose", "Remove"])
   expect_refusal(tab, "That variety can’t be removed, since order 1 asks for it.")
-  expect tab.stored(:local, "practice") == saved
+  expect stored_text(tab) == saved
 
   tab.click("Board")
   expect tab.texts(css(".reach")) == ["800 of 800 stems can go", "300 of 800 stems can go"]
@@ -281,7 +273,7 @@ test "an order doesn't ship if it changes, leaves or spoils while she's being as
     }
   )
   expect first.texts(css(".toast")).size == 1
-    and second.stored(:local, "practice") is some(saved)
+    and stored_text(second) is some(saved)
     and not saved.contains("departure")
 }
 
@@ -320,7 +312,7 @@ test "orders with the longest names and numbers fit a phone" {
     ("Ship order 1", ["html", "dialog[open]", "dialog[open] p"]),
   ] {
     tab.click(step)
-    for selector in selectors { expect not tab.overflows_horizontally(css(selector)) }
+    expect_to_fit(tab, selectors)
   }
 }
 
@@ -334,7 +326,7 @@ test "the page follows a board that's replaced by one with other orders, custome
   if has_order { other.fill(order_stems(edit other, 100, rose, paris, 1)) }
   tab = open_with(board)
   click_all(tab, [each("Board", "Orders"), "Open Tulip #102"])
-  tab.store(:local, "practice", json.encode(other))
+  store_board(tab, other)
   expect tab.count(css(".order-line")) == 0
   click_all(tab, ["Close", "Orders"])
   expect tab.texts(css(".order :is(h2, .goods)"))

@@ -1,7 +1,9 @@
 // The cases of the ticket that brought late moves. Each begins on Jan 1, 1970 at 9:00 AM.
-import json
 import test_tabs { BrowserTab, css, open_blank_tab, open_tab, role }
-import ../page_helpers { click_all, days, open_with, split_off, titles_in }
+import ../page_helpers {
+  at_time, click_all, days, expect_to_fit, open_in_zone, open_with, split_off, store_board,
+  stored_text, story, titles_in,
+}
 import ../rules/board { Board }
 import ../rules/helpers { make_spring, order_stems, oslo, small_board, tulip }
 
@@ -11,30 +13,24 @@ const too_long_ago = "That’s longer ago than the card’s current stay has las
 
 fn morning_board() -> Board { small_board(now: 9 * 60) }
 
-fn open_at(take board: Board, hour: Int) -> BrowserTab {
-  board.advance_to(hour * 60)
-  open_with(board)
-}
-
 fn move_at(tab: BrowserTab, place: Str, time: Str) {
   tab.type("Moved at", "1970-01-01T{time}")
   tab.click(role(:button, place))
 }
 
-fn expect_refusal(tab: BrowserTab, place: Str, time: Str, reason: Str) {
-  saved = tab.stored(:local, "practice")
+// The move is refused for this reason, and the field keeps its time.
+fn expect_no_move_at(tab: BrowserTab, place: Str, time: Str, reason: Str) {
+  saved = stored_text(tab)
   move_at(tab, place, time)
-  expect tab.is_visible(reason) and tab.stored(:local, "practice") == saved
+  expect tab.is_visible(reason) and stored_text(tab) == saved
   expect tab.value("Moved at") == "1970-01-01T{time}"
 }
-
-fn story(tab: BrowserTab) -> List<Text> { tab.texts(css(".stay p")) }
 
 test "a late move changes a card's days, deadline, story and urgency, and outlasts a reload" {
   set_time_limit(120s)
   var board = morning_board()
   board.move(1, :cooler)
-  tab = open_at(board, 15)
+  tab = open_with(at_time(board, 15))
   expect days(tab) == ["9.7", "8.9"] and tab.is_visible("Cool first: Tulip #102")
   tab.click("Open Rose #101")
   move_at(tab, "Dock", "12:00")
@@ -53,10 +49,10 @@ test "a late move changes a card's days, deadline, story and urgency, and outlas
 }
 
 test "a split starts no new stay, and one that's left with no time drops out of the story" {
-  tab = open_at(morning_board(), 13)
+  tab = open_with(at_time(morning_board(), 13))
   split_off(tab, "Tulip #102", 100)
   tab.click("Open Tulip #102.2")
-  expect_refusal(tab, "Dock", "08:59", too_long_ago)
+  expect_no_move_at(tab, "Dock", "08:59", too_long_ago)
   move_at(tab, "Dock", "09:00")
   expect story(tab) == ["4 h on the dock at 30 °C"]
   expect tab.texts(css("#place-dock :is(.days, .amount)")).sorted() == ["100 stems", "9.0"]
@@ -68,7 +64,7 @@ test "a reserved card's state follows a late move, and it stays reserved" {
   set_time_limit(120s)
   var board = morning_board()
   board.fill(order_stems(edit board, 300, tulip, oslo, 24))
-  tab = open_at(board, 19)
+  tab = open_with(at_time(board, 19))
   expect tab.texts(css("#card-2 .standing")) == ["On course"]
   (time, left, state) =
     each(("13:00", "8.3", "Cool within 53 min"), ("11:00", "7.9", "Won’t make it"))
@@ -81,7 +77,7 @@ test "a reserved card's state follows a late move, and it stays reserved" {
 test "a late move goes for each flower of a bouquet, and not for the rest of their lots" {
   var board = morning_board()
   _ = make_spring(edit board, 50)
-  tab = open_at(board, 15)
+  tab = open_with(at_time(board, 15))
   expect days(tab) == ["8.9", "9.7", "8.7"]
   tab.click("Open Spring #101.2 #102.2")
   move_at(tab, "Dock", "13:00")
@@ -98,7 +94,7 @@ test "a new temperature starts a stay, and a late move uses its place's present 
   board.set_celsius(:dock, 25)
   tab = open_with(board)
   tab.click("Open Tulip #102")
-  expect_refusal(tab, "Dock", "11:59", too_long_ago)
+  expect_no_move_at(tab, "Dock", "11:59", too_long_ago)
   expect days(tab)[1] == "9.7"
   move_at(tab, "Dock", "12:00")
   expect days(tab)[1] == "9.5"
@@ -106,10 +102,10 @@ test "a new temperature starts a stay, and a late move uses its place's present 
 }
 
 test "a time to come and the card's own place are refused, and the field empties after a move" {
-  tab = open_at(morning_board(), 14)
+  tab = open_with(at_time(morning_board(), 14))
   tab.click("Open Tulip #102")
-  expect_refusal(tab, "Truck", "14:01", "That time is later than now.")
-  expect_refusal(tab, "Intake", "13:00", "That card is already at intake.")
+  expect_no_move_at(tab, "Truck", "14:01", "That time is later than now.")
+  expect_no_move_at(tab, "Intake", "13:00", "That card is already at intake.")
   move_at(tab, "Truck", "13:00")
   stays: List<Text> = ["4 h at intake at 10 °C", "1 h in the truck at 10 °C"]
   expect story(tab) == stays and days(tab)[1] == "9.7" and tab.value("Moved at") == ""
@@ -119,7 +115,7 @@ test "a time to come and the card's own place are refused, and the field empties
 }
 
 test "a late move can leave a card spent" {
-  tab = open_at(morning_board(), 9 + 48)
+  tab = open_with(at_time(morning_board(), 9 + 48))
   expect days(tab)[1] == "8.0" and tab.texts(css("#card-2 .open")) == ["Paris", "Oslo"]
   tab.click("Open Tulip #102")
   move_at(tab, "Dock", "10:00")
@@ -130,17 +126,17 @@ test "a late move can leave a card spent" {
 test "a late move to the cooler gives no life back, and the card can still be moved from now" {
   var board = morning_board()
   board.move(2, :dock)
-  tab = open_at(board, 15)
+  tab = open_with(at_time(board, 15))
   tab.click("Open Tulip #102")
   reason = "That would give vase life back. Empty “Moved at” to move it from now."
-  expect_refusal(tab, "Cooler", "12:00", reason)
+  expect_no_move_at(tab, "Cooler", "12:00", reason)
   tab.type("Moved at", "")
   tab.click(role(:button, "Cooler"))
   expect titles_in(tab, "cooler") == ["Tulip"] and days(tab) == ["8.9", "8.5"]
 }
 
 test "the field empties when the sheet closes" {
-  tab = open_at(morning_board(), 14)
+  tab = open_with(at_time(morning_board(), 14))
   tab.click("Open Tulip #102")
   tab.type("Moved at", "1970-01-01T13:00")
   click_all(tab, ["Close", "Open Tulip #102"])
@@ -150,7 +146,7 @@ test "the field empties when the sheet closes" {
 test "Enter in the field chooses no place" {
   var board = morning_board()
   board.move(2, :cooler)
-  tab = open_at(board, 14)
+  tab = open_with(at_time(board, 14))
   tab.click("Open Tulip #102")
   tab.type("Moved at", "1970-01-01T13:00")
   tab.press_in("Moved at", "enter")
@@ -160,7 +156,7 @@ test "Enter in the field chooses no place" {
 }
 
 test "a time that's half filled in, or out of range, isn't taken for an empty one" {
-  tab = open_at(morning_board(), 14)
+  tab = open_with(at_time(morning_board(), 14))
   tab.click("Open Tulip #102")
   if each(true, false) {
     tab.press_in("Moved at", "1")
@@ -177,17 +173,15 @@ test "a time that's half filled in, or out of range, isn't taken for an empty on
 test "the time of a late move is in her own zone" {
   var board = morning_board()
   board.advance_to(14 * 60)
-  tab = open_blank_tab()
-  tab.set_time_zone("Europe/Amsterdam")
-  tab.visit("/")
-  tab.store(:local, "practice", json.encode(board))
+  tab = open_in_zone("Europe/Amsterdam")
+  store_board(tab, board)
   tab.click("Open Tulip #102")
   move_at(tab, "Dock", "13:00")
   expect story(tab) == ["3 h at intake at 10 °C", "2 h on the dock at 30 °C"]
 }
 
 test "a late move can't reach past a move that another tab has made meanwhile" {
-  (first, second) = (open_at(morning_board(), 14), open_tab("/"))
+  (first, second) = (open_with(at_time(morning_board(), 14)), open_tab("/"))
   for tab in [first, second] { tab.click("Open Tulip #102") }
   first.type("Moved at", "1970-01-01T11:00")
   move_at(second, "Bunching", "13:00")
@@ -203,12 +197,10 @@ test "the field and the five places fit a phone" {
   tab.add_touch_screen()
   tab.resize(each(320, 360, 390), 800)
   tab.visit("/")
-  tab.store(:local, "practice", json.encode(morning_board()))
+  store_board(tab, morning_board())
   tab.click("Open Tulip #102")
   tab.type("Moved at", "1970-12-28T22:58")
-  for selector in ["html", ".card-sheet", ".card-sheet .segmented", "[type=datetime-local]"] {
-    expect not tab.overflows_horizontally(css(selector))
-  }
+  expect_to_fit(tab, ["html", ".card-sheet", ".card-sheet .segmented", "[type=datetime-local]"])
 
   field = tab.bounding_box("Moved at")
   expect tab.bounding_box(css("#moved-at-hint")).y >= field.y + field.height

@@ -1,6 +1,6 @@
 import json
 import test_tabs { css }
-import ../page_helpers { days, open_with, titles_in }
+import ../page_helpers { days, open_with, receive_lot, titles_in }
 import ../rules/aging { Variety }
 import ../rules/helpers { rose, small_board, tulip }
 
@@ -8,10 +8,7 @@ with test_tabs
 
 test "a new lot arrives at intake with its variety's vase life" {
   tab = open_with(small_board())
-  tab.click("Receive a lot")
-  tab.type("Variety", "Tulip")
-  tab.type("Stems", "1200")
-  tab.click("Add to intake")
+  receive_lot(tab, 1200, variety: "Tulip")
   expect titles_in(tab, "intake") == ["Rose", "Tulip", "Tulip"]
   expect tab.texts(css("#card-3 .names p")) == ["1,200 stems", "#103"]
   expect days(tab) == ["9.0", "10.0", "10.0"]

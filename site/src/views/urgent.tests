@@ -1,12 +1,12 @@
 import test_tabs { css, wait }
-import ../page_helpers { days, open_with, titles_in }
+import ../page_helpers { advice, days, open_with, titles_in }
 import ../rules/helpers { small_board }
 
 with test_tabs
 
 test "the advice names the card to cool, and goes on to the next when that's done" {
   tab = open_with(small_board())
-  expect tab.texts(css(".advice .words > *")) == [
+  expect advice(tab) == [
     "Cool first: Tulip #102",
     "Loses Oslo in 2 d at intake. The cooler would stretch that to 10 d.",
   ]
