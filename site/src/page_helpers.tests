@@ -75,6 +75,30 @@ pub fn split_off(tab: BrowserTab, card: Str, stems: Int) {
   tab.click("Split")
 }
 
+// Takes an order and fills it, and stays on the Orders screen. `hours` counts from midnight on
+// Jan 1, 1970.
+pub fn order_and_fill(
+  tab: BrowserTab,
+  number: Int,
+  quantity: Int,
+  product: Str,
+  city: Str,
+  hours: Int,
+) {
+  click_all(tab, ["Orders", "Add an order"])
+  tab.type("Customer", city)
+  if product is "Rose" | "Tulip" {
+    tab.type("Variety", product)
+  } else {
+    tab.type("Product", "Bouquets")
+    tab.type("Bouquet name", product)
+  }
+
+  tab.type("Quantity", "{quantity}")
+  tab.type("Leaves", "1970-01-0{1 + hours / 24}T{(hours % 24).zero_pad(2)}:00")
+  click_all(tab, ["Save", "Fill order {number}"])
+}
+
 pub fn enter_celsius(tab: BrowserTab, place: Str, celsius: Int) {
   tab.type("{place} temperature", "{celsius}")
   tab.press("tab")
@@ -100,6 +124,17 @@ pub fn open_backup(tab: BrowserTab, text: Str) {
 pub fn titles_in(tab: BrowserTab, place: Str) -> List<Text> { tab.texts(css("#place-{place} h3")) }
 
 pub fn days(tab: BrowserTab) -> List<Text> { tab.texts(css(".lot .days")) }
+
+// An order's shortfall, and then each card's name, amount and state.
+pub fn held(tab: BrowserTab, number: Int) -> List<Text> {
+  cards = tab.texts(css("#order-{number} :is(.about > *, .standing)"))
+  tab.texts(css("#order-{number} .shortfall")) + cards.chunks(3).map(card => card.join(", "))
+}
+
+pub fn free_amounts(tab: BrowserTab) -> List<Text> { tab.texts(css(".lot:has(.cities) .amount")) }
+
+// What each reserved card says.
+pub fn states(tab: BrowserTab) -> List<Text> { tab.texts(css(".standing")) }
 
 // The stays on the sheet that's open.
 pub fn story(tab: BrowserTab) -> List<Text> { tab.texts(css(".stay p")) }

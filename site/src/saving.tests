@@ -1,10 +1,7 @@
 // What the page does when the browser won't store a board.
 import json
 import test_tabs { BrowserTab, css, open_tab, role, wait }
-import ./page_helpers {
-  click_all, expect_to_fit, open_backup, open_own_board, open_with, receive_lot, save_backup,
-  store_board, stored_board, stored_text, titles_in,
-}
+import ./page_helpers { click_all, expect_to_fit, open_backup, open_own_board, open_with, receive_lot, save_backup, store_board, stored_board, stored_text, titles_in }
 import ./rules/board { Board }
 import ./rules/helpers { deliver, oslo, small_board, tulip }
 import ./shop { Mode }

@@ -1,8 +1,5 @@
 import test_tabs { BrowserTab, css, open_tab, role, wait }
-import ./page_helpers {
-  days, open_in_zone, open_own_board, open_with, save_backup, store_board, stored_board,
-  stored_text, story, titles_in,
-}
+import ./page_helpers { days, open_in_zone, open_own_board, open_with, save_backup, store_board, stored_board, stored_text, story, titles_in }
 import ./rules/helpers { small_board }
 import ./words { moment_of }
 

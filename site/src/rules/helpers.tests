@@ -101,3 +101,12 @@ pub fn make_spring(edit board: Board, count: Stems) -> Int {
   recipe: List<(Int, Stems)> = [(1, 3), (2, 2)]
   board.make_bouquets(Bouquet { name: "Spring", count }, Map.of(recipe, pick => pick))
 }
+
+// It's 9:00 AM. The tulips are on the dock, and order 1 has them, to leave at 3:30 PM.
+pub fn tulips_on_dock(customer: Customer = oslo) -> Board {
+  var board = small_board(now: 9 * 60)
+  board.fill(board.place_order(customer.id, :stems(tulip.id), 300, 15 * 60 + 30))
+  board.move(2, :dock)
+  board.move(1, :cooler)
+  board
+}

@@ -1,9 +1,6 @@
 import json
 import test_tabs { BrowserTab, css, open_tab, wait }
-import ../page_helpers {
-  choose_backup, click_all, days, open_backup, open_in_zone, receive_lot, save_backup, store_board,
-  stored_text,
-}
+import ../page_helpers { choose_backup, click_all, days, open_backup, open_in_zone, receive_lot, save_backup, store_board, stored_text }
 import ../rules/helpers { order_stems, paris, rose, small_board }
 
 with test_tabs

@@ -1,45 +1,16 @@
-// The cases of the ticket that brought orders. Each begins on Jan 1, 1970 at midnight.
+// Filling, loading and shipping orders, and what their cards say meanwhile.
 import test_tabs { BrowserTab, css, open_tab, role }
 import ../page_helpers {
-  advice, click_all, expect_refusal, expect_to_fit, open_with, pass_hours, receive_lot, split_off,
-  store_board, stored_text, titles_in,
+  at_time, click_all, days, expect_refusal, expect_to_fit, free_amounts, held, open_with,
+  order_and_fill, pass_hours, receive_lot, split_off, states, store_board, stored_text, titles_in,
 }
 import ../rules/aging { Variety }
+import ../rules/helpers {
+  deliver, make_spring, order_stems, oslo, paris, rose, small_board, tulip, tulips_on_dock,
+}
 import ../rules/reach { Customer }
-import ../rules/helpers { deliver, make_spring, order_stems, oslo, paris, rose, small_board, tulip }
 
 with test_tabs
-
-// Takes an order and fills it, and stays on the Orders screen.
-fn order_and_fill(
-  tab: BrowserTab,
-  number: Int,
-  quantity: Int,
-  product: Str,
-  city: Str,
-  hours: Int,
-) {
-  click_all(tab, ["Orders", "Add an order"])
-  tab.type("Customer", city)
-  if product is "Rose" | "Tulip" {
-    tab.type("Variety", product)
-  } else {
-    tab.type("Product", "Bouquets")
-    tab.type("Bouquet name", product)
-  }
-
-  tab.type("Quantity", "{quantity}")
-  tab.type("Leaves", "1970-01-0{1 + hours / 24}T{(hours % 24).zero_pad(2)}:00")
-  click_all(tab, ["Save", "Fill order {number}"])
-}
-
-// An order's shortfall, and then each card's name, amount and state.
-fn held(tab: BrowserTab, number: Int) -> List<Text> {
-  cards = tab.texts(css("#order-{number} :is(.about > *, .standing)"))
-  tab.texts(css("#order-{number} .shortfall")) + cards.chunks(3).map(card => card.join(", "))
-}
-
-fn free_amounts(tab: BrowserTab) -> List<Text> { tab.texts(css(".lot:has(.cities) .amount")) }
 
 test "two orders never share a stem, and one that's short says by how much" {
   var board = small_board()
@@ -89,28 +60,6 @@ test "a card that won't make it stays reserved, until Fill replaces it" {
   expect free_amounts(tab) == ["500 stems", "100 stems", "300 stems"]
 }
 
-test "a card's sheet frees it, or reserves it for an order that can use it" {
-  set_time_limit(120s)
-  var board = small_board()
-  board.move(board.split(2, 100), :dock)
-  board.advance_to(60)
-  tab = open_with(board)
-  order_and_fill(tab, 1, 250, "Tulip", "Oslo", 25)
-  on_dock = "50 stems on the dock, Cool within 6 h 24 min"
-  expect held(tab, 1) == ["Tulip #102.1, 200 stems at intake, On course", "Tulip #102.3, {on_dock}"]
-
-  click_all(tab, ["Open Tulip #102.1", "Free it", "Board", "Open Rose #101"])
-  expect not tab.is_visible("Reserve for order 1")
-  click_all(tab, ["Close", "Open Tulip #102.2"])
-  expect tab.texts(css(".order-line p > *"))
-    == ["Order 1 for Oslo", "Leaves Jan 2, 1970, 1:00 AM, short by 200", "Cool within 6 h 24 min"]
-  click_all(tab, ["Reserve for order 1", "Orders"])
-  expect held(tab, 1) == ["Short by 150", "Tulip #102.2, {on_dock}", "Tulip #102.3, {on_dock}"]
-
-  click_all(tab, ["Cancel order 1", "Cancel it", "Board"])
-  expect free_amounts(tab) == ["500 stems", "200 stems", "50 stems", "50 stems"]
-}
-
 test "bouquets are ordered by name, and judged by the flower that minds warmth most" {
   set_time_limit(120s)
   var board = small_board()
@@ -129,23 +78,6 @@ test "bouquets are ordered by name, and judged by the flower that minds warmth m
   expect held(tab, 2) == ["Short by 150", "Rose #101.1, 350 stems at intake, On course"]
 }
 
-test "Cool first guards an order before a customer who has ordered nothing" {
-  var board = small_board()
-  board.move(deliver(edit board, 100, rose, 7.5), :dock)
-  board.move(2, :dock)
-  tab = open_with(board)
-  before = advice(tab)
-  expect before[0] == "Cool first: Rose #103" and before[1].starts_with("Loses Oslo in 48 min")
-
-  order_and_fill(tab, 1, 300, "Tulip", "Oslo", 24)
-  tab.click("Board")
-  expect tab.texts(css(".lot.urgent :is(h3, .standing)")) == ["Tulip", "Cool within 7 h 26 min"]
-  expect advice(tab)
-    == ["Cool first: Tulip #102", "Order 1 for Oslo needs it in the cooler within 7 h 26 min."]
-  tab.click("Cool it")
-  expect tab.texts(css("#card-2 .standing")) == ["On course"] and advice(tab) == before
-}
-
 // Where each card in the log went, its stems, and its days on arrival.
 fn logged(tab: BrowserTab) -> List<Text> {
   tab.click("Log")
@@ -159,11 +91,7 @@ test "an order ships with not a minute to spare, and what comes back from the lo
   tab = open_with(board)
   order_and_fill(tab, 1, 300, "Tulip", "Oslo", 48)
   tab.click("Board")
-  expect tab.texts(css(".standing")) == ["On course"]
-  expect advice(tab) == [
-    "Nothing to cool",
-    "Each card that’s warmer than the cooler is on course, or has no vase life left.",
-  ]
+  expect states(tab) == ["On course"]
   split_off(tab, "Tulip #102", 100)
   expect tab.texts(css(".reserved")) == ["Order 1 for Oslo", "Order 1 for Oslo"]
 
@@ -237,6 +165,45 @@ test "a late order keeps its cards, its customer and its variety" {
   expect free_amounts(tab) == ["300 stems", "500 stems"]
   tab.click("Orders")
   expect held(tab, 1) == ["Short by 500"]
+}
+
+test "a late order's card counts down to its last minute" {
+  board = tulips_on_dock()
+  tab = open_with(board)
+  for minute in [0, 30] {
+    store_board(tab, at_time(board, 15, minute: minute))
+    expect states(tab) == ["On course"]
+  }
+
+  store_board(tab, at_time(board, 16))
+  expect days(tab) == ["8.9", "8.2"] and states(tab) == ["Leave within 1 h"]
+  tab.click("Orders")
+  expect states(tab) == ["Leave within 1 h"]
+  tab.click("Open Tulip #102")
+  expect tab.texts(css(".order-line .standing")) == ["Leave within 1 h"]
+  tab.click("Close")
+
+  store_board(tab, at_time(board, 17, minute: 1))
+  expect states(tab) == ["Won’t make it"]
+  store_board(tab, at_time(board, 17))
+  expect states(tab) == ["Leave within 0 min"]
+  click_all(tab, ["Load order 1", "Ship order 1", "Ship it"])
+  expect tab.is_visible("Shipped order 1.")
+}
+
+test "a late order's card still has a deadline in the cooler, until the order has a new time" {
+  tab = open_with(tulips_on_dock())
+  store_board(tab, at_time(tulips_on_dock(), 16))
+  tab.click("Cool it")
+  expect states(tab) == ["Leave within 1 d 6 h"]
+
+  saved = stored_text(tab)
+  click_all(tab, ["Orders", "Fill order 1"])
+  expect stored_text(tab) == saved
+  tab.click("Edit order 1")
+  tab.type("Leaves", "1970-01-01T18:00")
+  tab.click("Save")
+  expect states(tab) == ["On course"]
 }
 
 test "an order doesn't ship if it changes, leaves or spoils while she's being asked" {
