@@ -110,3 +110,11 @@ pub fn tulips_on_dock(customer: Customer = oslo) -> Board {
   board.move(1, :cooler)
   board
 }
+
+// Order 1 is 350 roses for Oslo, and holds card 3.
+pub fn reserved_board() -> Board {
+  var board = small_board()
+  _ = order_stems(edit board, 350, rose, oslo, 24)
+  board.reserve(1, 1)
+  board
+}

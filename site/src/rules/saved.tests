@@ -1,6 +1,8 @@
 import ./board { Board, unsaved }
 import ./card { Refusal }
-import ./helpers { lives, order_stems, oslo, rose, seen, small_board }
+import ./helpers {
+  lives, make_spring, order_stems, oslo, paris, reserved_board, rose, seen, small_board,
+}
 import ./lot { Delivery }
 import ./outlook { outlooks }
 import ./trend
@@ -74,6 +76,30 @@ test "a board doesn't open if an order's number is wrong, or what it asks for is
   expect not opens_with(saved, `"customer_id":3`, `"customer_id":9`)
   expect not opens_with(saved, `{"stems":1}`, `{"stems":9}`)
   expect not opens_with(saved, `"quantity":10`, `"quantity":1000001`)
+}
+
+test "a board keeps its reservations, and is damaged if one breaks a rule" {
+  var board = reserved_board()
+  spring = make_spring(edit board, 10)
+  _ = board.place_order(paris.id, :bouquets("spring"), 10, 60)
+  board.reserve(spring, 2)
+  saved = json.encode(board)
+  expect Board.read(saved) == board
+  for (was, now) in [
+    (`"quantity":350`, `"quantity":349`),
+    (`"quantity":10`, `"quantity":9`),
+    (`{"id":1,"place":"intake"`, `{"id":1,"place":"intake","order":1`),
+    (`{"stems":1}`, `{"stems":2}`),
+    (`{"stems":1}`, `{"bouquets":"Rose"}`),
+    (`{"bouquets":"spring"}`, `{"bouquets":"summer"}`),
+    (`{"bouquets":"spring"}`, `{"stems":1}`),
+    (`"order":1`, `"order":3`),
+    (`"order":1`, `"order":1,"order":2`),
+    (`"order":1`, `"order":1,"departure":{"at":0,"outcome":"discarded"}`),
+    (`"cards":[`, `"cards":[{"id":3,"place":"intake","order":2},`),
+  ] {
+    expect saved.contains(was) and Board.read(saved.replace(was, now)) is none
+  }
 }
 
 // Order 1 has shipped, and order 2 holds 100 roses of its 600.
