@@ -1,5 +1,5 @@
 import test_tabs { css, open_tab, wait }
-import ./page_helpers { days, expect_to_fit, open_with, titles_in }
+import ./page_helpers { days, expect_to_fit, losses, open_with, titles_in }
 import ./rules/helpers { small_board }
 
 with test_tabs
@@ -13,7 +13,7 @@ test "a card shows its life, the cities that it can reach and the next that it l
   expect days(tab) == ["7.8", "7.0"]
   expect tab.texts(css("#card-1 .open")) == ["Paris", "Oslo"]
   expect tab.texts(css("#card-2 .open")) == ["Paris"]
-  expect tab.texts(css(".loss")) == ["Loses Oslo in 1 d", "Loses Paris in 2 d"]
+  expect losses(tab) == ["Loses Oslo in 1 d", "Loses Paris in 2 d"]
   expect tab.texts(css(".total")) == ["800 stems", "0 stems", "0 stems", "0 stems", "0 stems"]
   expect tab.attribute(css("#card-2 .gauge > div"), "style") == "width: 70%;"
 }

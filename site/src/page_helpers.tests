@@ -1,7 +1,7 @@
 // What the page tests share. A board that they're given begins on Jan 1, 1970, and the real clock
 // begins on Mar 1, 2027 at 9:00 AM.
 import json
-import test_tabs { BrowserTab, css, open_blank_tab, open_tab }
+import test_tabs { BrowserTab, css, open_blank_tab, open_tab, role }
 import ./rules/board { Board }
 import ./rules/helpers { small_board }
 import ./shop { Mode }
@@ -67,6 +67,11 @@ pub fn receive_lot(tab: BrowserTab, stems: Int, variety: Str? = none) {
   if variety is some(name) { tab.type("Variety", name) }
   tab.type("Stems", "{stems}")
   tab.click("Add to intake")
+}
+
+// Moves a card from its sheet, and closes that.
+pub fn move_to(tab: BrowserTab, card: Str, place: Str) {
+  click_all(tab, ["Open {card}", role(:button, place), "Close"])
 }
 
 pub fn split_off(tab: BrowserTab, card: Str, stems: Int) {
@@ -136,11 +141,20 @@ pub fn free_amounts(tab: BrowserTab) -> List<Text> { tab.texts(css(".lot:has(.ci
 // What each reserved card says.
 pub fn states(tab: BrowserTab) -> List<Text> { tab.texts(css(".standing")) }
 
+// What each free card loses next.
+pub fn losses(tab: BrowserTab) -> List<Text> { tab.texts(css(".loss")) }
+
 // The stays on the sheet that's open.
 pub fn story(tab: BrowserTab) -> List<Text> { tab.texts(css(".stay p")) }
 
 // What Cool first says, line by line.
 pub fn advice(tab: BrowserTab) -> List<Text> { tab.texts(css(".advice .words > *")) }
+
+// Where each card in the log went, its stems, and its days on arrival.
+pub fn logged(tab: BrowserTab) -> List<Text> {
+  tab.click("Log")
+  tab.texts(css("tbody td")).chunks(6).map(row => row[2..5].join("; "))
+}
 
 // Dismisses the message too, so that the next refusal has to bring its own.
 pub fn expect_refusal(tab: BrowserTab, message: Str) {

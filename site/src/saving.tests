@@ -1,7 +1,10 @@
 // What the page does when the browser won't store a board.
 import json
 import test_tabs { BrowserTab, css, open_tab, role, wait }
-import ./page_helpers { click_all, expect_to_fit, open_backup, open_own_board, open_with, receive_lot, save_backup, store_board, stored_board, stored_text, titles_in }
+import ./page_helpers {
+  click_all, days, expect_to_fit, move_to, open_backup, open_own_board, open_with, receive_lot,
+  save_backup, store_board, stored_board, stored_text, titles_in,
+}
 import ./rules/board { Board }
 import ./rules/helpers { deliver, oslo, small_board, tulip }
 import ./shop { Mode }
@@ -169,6 +172,21 @@ test "two tabs that each have changes never drop the other's, and the unsaved on
   expect backed_up(first)[2..] == [(777, false), (888, false)]
   second.reload()
   expect backed_up(second)[2..] == [(5, false)]
+}
+
+test "opening a backup ends the warning of a tab whose changes clash with another's" {
+  set_time_limit(120s)
+  (first, second) = (open_own_board(), open_tab("/"))
+  first.set_storage_full(true)
+  click_all(first, ["Open Tulip #102", "Discard"])
+  first.set_storage_full(false)
+  move_to(second, "Rose #101", "Cooler")
+  wait(3m)
+  expect is_warned(first) and not is_warned(second)
+  open_backup(first, save_backup(first))
+  for tab in [first, second] {
+    expect not is_warned(tab) and titles_in(tab, "intake") == ["Rose"] and days(tab).size == 1
+  }
 }
 
 test "a log that really fills Chromium's storage brings the warning, and clearing it saves all" {

@@ -1,7 +1,11 @@
 import json
 import test_tabs { BrowserTab, css, open_tab, wait }
-import ../page_helpers { choose_backup, click_all, days, open_backup, open_in_zone, receive_lot, save_backup, store_board, stored_text }
+import ../page_helpers {
+  choose_backup, click_all, days, open_backup, open_in_zone, receive_lot, save_backup, store_board,
+  stored_text,
+}
 import ../rules/helpers { order_stems, paris, rose, small_board }
+import ../rules/part { Place }
 
 with test_tabs
 
@@ -157,4 +161,13 @@ test "a backup keeps a late order and its cards, and is turned down if the order
   phone.click("Orders")
   expect phone.texts(css(".order :is(h2, .badge, .about small, .standing)"))
     == ["Order 1 for Paris", "Late", "500 stems in the truck", "Leave within 9 d 22 h"]
+}
+
+test "a backup with only varieties and customers gets the first temperatures and lot number" {
+  tab = open_with_roses()
+  open_backup(tab, `{"varieties":` + json.encode(small_board().varieties) + `,"customers":[]}`)
+  expect Place.all.map(place => tab.value("{place.label} temperature"))
+    == ["14", "2", "16", "22", "5"]
+  receive_lot(tab, 50)
+  expect tab.texts(css(".lot :is(.codes, .days, .loss)")) == ["#101", "9.0", "Spent in 14 d 1 h"]
 }

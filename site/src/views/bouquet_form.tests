@@ -1,7 +1,9 @@
 import random
-import test_tabs { BrowserTab, css }
-import ../page_helpers { days, open_with, store_board, stored_board, titles_in }
-import ../rules/helpers { small_board }
+import test_tabs { BrowserTab, css, role }
+import ../page_helpers {
+  at_time, click_all, days, logged, open_with, store_board, stored_board, titles_in,
+}
+import ../rules/helpers { make_spring, small_board }
 
 with test_tabs
 
@@ -58,6 +60,23 @@ test "a batch can be split by the bouquet, and taken apart" {
   tab.click("Take apart")
   expect titles_in(tab, "bunching") == ["Mixed bouquet", "Rose", "Tulip"]
   expect tab.texts(css("#place-bunching .amount")) == ["6 bouquets", "12 stems", "28 stems"]
+}
+
+test "bouquets are logged by the flower that's weakest on arrival, and every stem is counted" {
+  set_time_limit(120s)
+  var board = small_board(now: 9 * 60)
+  board.move(make_spring(edit board, 50), :dock)
+  tab = open_with(at_time(board, 15))
+  expect tab.texts(css("#card-3 :is(.days, .weakest, .loss)"))
+    == ["8.2", "Shortest-lived: Rose", "Loses Oslo in 2 h"]
+
+  click_all(tab, ["Open Spring #101.2 #102.2", role(:button, "Truck")])
+  tab.type("Bouquets to split off", "20")
+  click_all(tab, ["Split", "Open Spring #101.3 #102.3", "Ship to Oslo"])
+  click_all(tab, ["Open Spring #101.2 #102.2", "Take apart"])
+  expect tab.texts(css("#place-truck :is(h3, .amount, .days)"))
+    == ["Rose", "90 stems", "8.2", "Tulip", "60 stems", "8.5"]
+  expect logged(tab) == ["Oslo; 100; 7.5"] and tab.texts(css(".stats dd")) == ["700", "100", "0"]
 }
 
 test "a card that another tab takes away and puts back shows the stems that it will give" {

@@ -1,6 +1,6 @@
 import test_tabs { css }
-import ../page_helpers { click_all, free_amounts, held, open_with, order_and_fill }
-import ../rules/helpers { small_board }
+import ../page_helpers { advice, at_time, click_all, free_amounts, held, open_with, order_and_fill }
+import ../rules/helpers { oslo, small_board, tulip }
 
 with test_tabs
 
@@ -24,4 +24,23 @@ test "a card's sheet frees it, or reserves it for an order that can use it" {
 
   click_all(tab, ["Cancel order 1", "Cancel it", "Board"])
   expect free_amounts(tab) == ["500 stems", "200 stems", "50 stems", "50 stems"]
+}
+
+test "reserving for a late order splits off what it lacks, and that half has to leave first" {
+  set_time_limit(120s)
+  var board = small_board(now: 9 * 60)
+  _ = board.place_order(oslo.id, :stems(tulip.id), 200, 15 * 60 + 30)
+  board.move(2, :dock)
+  board.move(1, :cooler)
+  tab = open_with(at_time(board, 16))
+  expect tab.texts(css("#card-2 .loss")) == ["Loses Oslo in 1 h"]
+  tab.click("Open Tulip #102")
+  expect tab.texts(css(".order-line p > *"))
+    == ["Order 1 for Oslo", "Leaves Jan 1, 1970, 3:30 PM, short by 200", "Leave within 1 h"]
+
+  tab.click("Reserve for order 1")
+  expect tab.texts(css("#place-dock :is(.amount, .codes, .loss, .standing)"))
+    == ["100 stems", "#102.1", "Loses Oslo in 1 h", "200 stems", "#102.2", "Leave within 1 h"]
+  expect advice(tab)
+    == ["Cool first: Tulip #102.2", "Order 1 for Oslo is late, and needs it to leave within 1 h."]
 }

@@ -1,5 +1,5 @@
 import test_tabs { BrowserTab, css, open_tab, role, wait }
-import ../page_helpers { click_all, expect_to_fit, open_with }
+import ../page_helpers { click_all, expect_to_fit, losses, open_with }
 import ../rules/helpers { small_board }
 
 with test_tabs
@@ -35,7 +35,7 @@ test "a customer can be changed, and all of them removed" {
   }
 
   tab.click("Board")
-  expect tab.texts(css(".loss")) == ["Spent in 22 d 12 h", "Spent in 10 d"]
+  expect losses(tab) == ["Spent in 22 d 12 h", "Spent in 10 d"]
 }
 
 const changed_meanwhile = "That customer has been changed or removed meanwhile. Open it again."
@@ -97,7 +97,7 @@ test "customers go by their names for just as long as they share a city" {
     expect tab.texts(css("#card-{card} .open")) == ["Paris", "Oslo (Nordlys)", "Oslo (Fjord)"]
   }
 
-  expect tab.texts(css(".loss")) == ["Loses Oslo (Fjord) in 6 h", "Loses Oslo (Fjord) in 12 h"]
+  expect losses(tab) == ["Loses Oslo (Fjord) in 6 h", "Loses Oslo (Fjord) in 12 h"]
   expect tab.is_visible("Cool first: Rose #101")
 
   click_all(tab, ["Customers", "Remove Oslo (Fjord)", "Remove", "Board"])

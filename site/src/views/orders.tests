@@ -1,7 +1,7 @@
 // Filling, loading and shipping orders, and what their cards say meanwhile.
-import test_tabs { BrowserTab, css, open_tab, role }
+import test_tabs { css, open_tab, role }
 import ../page_helpers {
-  at_time, click_all, days, expect_refusal, expect_to_fit, free_amounts, held, open_with,
+  at_time, click_all, days, expect_refusal, expect_to_fit, free_amounts, held, logged, open_with,
   order_and_fill, pass_hours, receive_lot, split_off, states, store_board, stored_text, titles_in,
 }
 import ../rules/aging { Variety }
@@ -40,6 +40,24 @@ test "two orders never share a stem, and one that's short says by how much" {
   expect held(tab, 1) == first and held(tab, 2)[2] == "Rose #104, 100 stems in the truck, On course"
 }
 
+test "a refusal names the first order that was taken, and Ship gives a shortfall before all else" {
+  var board = small_board(now: 9 * 60)
+  _ = order_stems(edit board, 100, tulip, oslo, 24)
+  _ = order_stems(edit board, 400, tulip, oslo, 1)
+  tab = open_with(board)
+  click_all(tab, ["Customers", "Remove Oslo", "Remove"])
+  expect_refusal(tab, "That customer can’t be removed, since order 1 is for them.")
+  click_all(tab, ["Varieties", "Remove Tulip", "Remove"])
+  expect_refusal(tab, "That variety can’t be removed, since order 1 asks for it.")
+
+  click_all(tab, ["Orders", "Fill order 2", "Ship order 2"])
+  expect tab.texts(css(".order h2")) == ["Order 2 for Oslo", "Order 1 for Oslo"]
+  expect held(tab, 2) == ["Short by 100", "Tulip #102, 300 stems at intake, On course"]
+  expect_refusal(tab, "It can’t ship, since it’s short by 100.")
+  tab.click("Fill order 1")
+  expect held(tab, 1) == ["Short by 100"]
+}
+
 test "a card that won't make it stays reserved, until Fill replaces it" {
   var board = small_board()
   board.move(2, :dock)
@@ -76,12 +94,6 @@ test "bouquets are ordered by name, and judged by the flower that minds warmth m
   tab.click("Close")
   order_and_fill(tab, 2, 500, "Rose", "Paris", 1)
   expect held(tab, 2) == ["Short by 150", "Rose #101.1, 350 stems at intake, On course"]
-}
-
-// Where each card in the log went, its stems, and its days on arrival.
-fn logged(tab: BrowserTab) -> List<Text> {
-  tab.click("Log")
-  tab.texts(css("tbody td")).chunks(6).map(row => row[2..5].join("; "))
 }
 
 test "an order ships with not a minute to spare, and what comes back from the log is free" {

@@ -76,6 +76,20 @@ test "an order's card is cooled first once the order is late, until it's in the 
   expect advice(tab)[0] == "Nothing to cool"
 }
 
+test "a late order's card isn't sent to a cooler that's warmer than its place" {
+  var board = small_board(now: 9 * 60)
+  board.fill(order_stems(edit board, 300, tulip, oslo, 0))
+  board.move(1, :cooler)
+  board.set_celsius(:cooler, 12)
+  tab = open_with(at_time(board, 10))
+  expect states(tab) == ["Leave within 1 d 23 h"]
+  expect advice(tab) == [
+    "Nothing to cool",
+    "No card with vase life left is anywhere warmer than the cooler.",
+    "Check the cooler. It isn’t the coldest place.",
+  ]
+}
+
 // The roses are on the dock too, for an order that leaves for Oslo at 9:00 AM tomorrow.
 fn both_on_dock(first_customer: Customer) -> Board {
   var board = tulips_on_dock(customer: first_customer)

@@ -1,5 +1,5 @@
 import test_tabs { css, open_tab }
-import ../page_helpers { click_all, days, open_with }
+import ../page_helpers { click_all, days, enter_celsius, losses, open_with, pass_hours }
 import ../rules/helpers { small_board }
 
 with test_tabs
@@ -57,4 +57,17 @@ test "a form or a question about a variety doesn't undo the rates that another t
   expect second.texts(css("#variety-2 .pace b")) == ["1.50×", "0.20×", "2.00×", "6.00×", "1.50×"]
   expect first.is_visible("That variety has been changed or removed meanwhile. Open it again.")
   expect first.is_visible("At 10 °C") == (finish == "Save")
+}
+
+test "rates follow a straight line between those that are entered, and on past 30 °C" {
+  tab = open_with(small_board())
+  enter_celsius(tab, "Intake", 40)
+  enter_celsius(tab, "Dock", 25)
+  tab.click("Varieties")
+  expect tab.texts(css("#variety-1 .pace b")) == ["5.00×", "0.10×", "1.00×", "2.00×", "0.40×"]
+  expect tab.texts(css("#variety-2 .pace b")) == ["10.00×", "0.20×", "2.00×", "4.00×", "1.00×"]
+  tab.click("Board")
+  pass_hours(tab, 6)
+  expect days(tab) == ["7.7", "7.5"]
+  expect losses(tab) == ["Loses Oslo in 1 h 40 min", "Loses Paris in 6 h"]
 }
