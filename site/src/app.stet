@@ -2,6 +2,7 @@ import widgets/dialog
 import widgets/tabs
 import widgets/toasts
 import ./departures
+import ./own_board
 import ./shop
 import ./views/board_screen { BoardScreen }
 import ./views/clock { ClockBar }
@@ -12,7 +13,7 @@ import ./views/unsaved_warning { UnsavedWarning }
 import ./views/varieties { VarietiesScreen }
 
 // A backup never replaces her board without asking.
-claim before shop.replace_own_board(_) { dialog.confirm returned true }
+claim before own_board.replace(_) { dialog.confirm returned true }
 
 // Nor does an order ship, since that has no Undo.
 claim before departures.ship_order(_) { dialog.confirm returned true }
@@ -44,7 +45,7 @@ view Page() {
     </header>
     <main>
       <UnsavedWarning/>
-      if shop.is_unreadable {
+      if shop.save_state == :unreadable {
         <p class="alert danger">
           "Your saved board couldn’t be read. Any change writes over it, so save a backup first. That file may be mended, and opened again."
         </p>

@@ -126,6 +126,8 @@ pub fn open_backup(tab: BrowserTab, text: Str) {
   tab.click("Replace it")
 }
 
+pub fn clock(tab: BrowserTab) -> List<Text> { tab.texts(css(".clock time")) }
+
 pub fn titles_in(tab: BrowserTab, place: Str) -> List<Text> { tab.texts(css("#place-{place} h3")) }
 
 pub fn days(tab: BrowserTab) -> List<Text> { tab.texts(css(".lot .days")) }

@@ -3,8 +3,8 @@ import browser
 import uploads
 import widgets/dialog
 import widgets/toasts
+import ../own_board
 import ../rules/board { Board }
-import ../shop
 import ../words
 
 pub view BackupButtons() {
@@ -20,7 +20,7 @@ pub view BackupButtons() {
 }
 
 fn download() {
-  Files.download(File([shop.backup_text()], "flower-board.json"))
+  Files.download(File([own_board.backup_text()], "flower-board.json"))
 }
 
 action restore(file: File) {
@@ -41,6 +41,6 @@ action restore(file: File) {
     accept: "Replace it",
     is_destructive: true,
   ) {
-    shop.replace_own_board(board)
+    own_board.replace(board)
   }
 }

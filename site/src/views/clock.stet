@@ -1,6 +1,7 @@
 // The choice of board, and that board's clock.
 import icons { Icon }
 import widgets/dialog
+import ../practice
 import ../shop { Mode }
 import ../words
 import ./backup { BackupButtons }
@@ -9,14 +10,14 @@ pub view ClockBar() {
   <div class="row clock">
     <time>{words.time(shop.board.now)}</time>
     if shop.mode == :practice {
-      <button class="run" on.click={shop.toggle_running()}>
-        if shop.is_running {
+      <button class="run" on.click={practice.toggle_running()}>
+        if practice.is_running {
           <Icon name={icons.pause}/>"Pause"
         } else {
           <Icon name={icons.play}/>"Let time run"
         }
       </button>
-      <button on.click={shop.skip_ahead(60)}>"+1 hour"</button>
+      <button on.click={practice.skip_ahead(60)}>"+1 hour"</button>
       <button class="ghost" on.click={start_over()}>"Start over"</button>
     } else {
       <BackupButtons/>
@@ -35,6 +36,6 @@ action start_over() {
   detail =
     "Its lots, orders, customers and varieties go back to the sample. Your own board isn’t touched."
   if await dialog.confirm("Reset the practice board?", detail, accept: "Reset it") {
-    shop.reset_practice()
+    practice.start_over()
   }
 }

@@ -1,6 +1,9 @@
 // Moving a card from its sheet, now or at the time in "Moved at".
 import test_tabs { BrowserTab, css, open_blank_tab, open_tab, role }
-import ../page_helpers { at_time, click_all, days, expect_to_fit, open_in_zone, open_with, split_off, store_board, stored_text, story, titles_in }
+import ../page_helpers {
+  at_time, click_all, days, expect_to_fit, open_in_zone, open_with, split_off, store_board,
+  stored_text, story, titles_in,
+}
 import ../rules/board { Board }
 import ../rules/helpers { make_spring, order_stems, oslo, small_board, tulip }
 

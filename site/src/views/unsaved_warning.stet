@@ -2,7 +2,7 @@
 import ../shop
 
 pub view UnsavedWarning() {
-  if shop.is_unsaved {
+  if shop.save_state == :unsaved {
     <p class="alert danger unsaved" role="alert">
       <span>
         <b>"This board isn’t saved, so a reload will lose changes."</b>

@@ -1,25 +1,11 @@
-import test_tabs { BrowserTab, css, open_tab, role, wait }
-import ./page_helpers { days, open_in_zone, open_own_board, open_with, save_backup, store_board, stored_board, stored_text, story, titles_in }
+import test_tabs { css, open_tab, role, wait }
+import ./page_helpers {
+  clock, days, open_own_board, save_backup, stored_board, stored_text, story, titles_in,
+}
 import ./rules/helpers { small_board }
 import ./words { moment_of }
 
 with test_tabs
-
-test "the practice clock moves only when it's told to" {
-  tab = open_with(small_board())
-  wait(1h)
-  expect days(tab) == ["9.0", "10.0"]
-  tab.click("+1 hour")
-  expect tab.texts(css("#card-2 .loss")) == ["Loses Oslo in 1 d 23 h"]
-  tab.click("Let time run")
-  wait(23s)
-  tab.click("Pause")
-  wait(10s)
-  expect days(tab) == ["8.6", "9.0"]
-  tab.click("Start over")
-  tab.click("Reset it")
-  expect days(tab).size == 11
-}
 
 test "her own board ages in real time, even while the page is closed" {
   tab = open_own_board()
@@ -28,18 +14,6 @@ test "her own board ages in real time, even while the page is closed" {
   tab.close()
   wait(24h)
   expect days(open_tab("/")) == ["8.5", "8.9"]
-}
-
-test "practice never touches her own board" {
-  tab = open_own_board()
-  tab.click("Practice")
-  tab.click("Start over")
-  tab.click("Reset it")
-  tab.click("Let time run")
-  wait(2s)
-  tab.click("My board")
-  wait(2s)
-  expect days(tab) == ["9.0", "10.0"]
 }
 
 test "two tabs that work on one board keep each other's changes, and don't age it twice" {
@@ -95,16 +69,6 @@ test "a saved board with a stay that's too long to work out is reported" {
   expect tab.has_text(css(".alert"), "couldn’t be read")
 }
 
-test "a practice board that can't be worked with gives way to the sample" {
-  tab = open_tab("/")
-  damaged = json.encode(small_board()).replace(`"minutes":0`, `"minutes":72057594037927935`)
-  tab.store(:local, "practice", damaged)
-  tab.reload()
-  expect days(tab).size == 11
-}
-
-fn clock(tab: BrowserTab) -> List<Text> { tab.texts(css(".clock time")) }
-
 test "the clock shows the present time after a reload with a board that can't be read" {
   tab = open_own_board()
   tab.store(:local, "board", "nonsense")
@@ -137,28 +101,4 @@ test "whatever is stored, and however she comes to it, My board shows the presen
   has_cards = if is_damaged { not is_reloaded } else { kept is not none }
   expect days(tab) == if has_cards { ["8.9", "9.9"] } else { [] }
   if is_damaged { expect stored_text(tab, mode: :own) == kept }
-}
-
-const end_of_9999 = 4_223_371_679
-
-test "the practice clock stays at the last minute of 9999" {
-  tab = open_with(small_board(now: end_of_9999))
-  tab.click("+1 hour")
-  tab.click("Let time run")
-  wait(2s)
-  expect clock(tab) == ["Dec 31, 11:59 PM"] and days(tab) == ["9.0", "10.0"]
-}
-
-test "the practice clock runs up to its last minute, and charges only the minutes that were left" {
-  set_time_limit(120s)
-  (zone, time) = each(("UTC", "Dec 31, 11:59 PM"), ("Europe/Amsterdam", "Jan 1, 12:59 AM"))
-  tab = open_in_zone(zone)
-  minutes_left = each(1, 14, 59)
-  store_board(tab, small_board(now: end_of_9999 - minutes_left))
-  tab.click(each("+1 hour", "Let time run"))
-  wait(2s)
-  tab.reload()
-  expect clock(tab) == [time]
-  tab.click("Open Tulip #102")
-  expect story(tab) == ["{minutes_left} min at intake at 10 °C"]
 }
