@@ -5,8 +5,9 @@ import ../rules/part { Stems }
 import ../rules/reach { Flower }
 import ../shop
 import ../words
-import ./card_face { Cities, Posy }
+import ./cities { Cities }
 import ./form_dialog { FormDialog }
+import ./posy { Posy }
 
 type StemsEach = Int where 0 <= it <= 999, "Enter a whole number from 0 to 999."
 

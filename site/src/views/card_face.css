@@ -10,7 +10,8 @@
   box-shadow: 0 0 0 1px #0000000d, 0 2px 5px #3a2d1017;
 }
 
-.dimmed > * { opacity: 0.3; }
+/* Some of these are drawn by other files. */
+.dimmed > :global(*) { opacity: 0.3; }
 .urgent { box-shadow: 0 0 0 2px var(--heat), 0 3px 12px #b3321c40; }
 
 .flag {
@@ -32,17 +33,8 @@ h3 { font: 700 1.08rem/1.2 var(--font-heading); }
 .life { text-align: end; line-height: 1.1; }
 .days { display: block; color: var(--foreground); font: 700 1.7rem/1 var(--font-heading); }
 
-.posy { display: grid; flex: none; }
-.posy > div { grid-area: 1 / 1; display: flex; transform-origin: 46% 88%; }
-.mixed > div { scale: 0.8; }
-
 .gauge { height: 5px; border-radius: 3px; background: var(--border); overflow: hidden; }
 .gauge > div { height: 100%; background: var(--leaf); transition: width 0.3s; }
-
-.cities { display: flex; flex-wrap: wrap; gap: 3px; font-size: 0.72rem; }
-.cities > * { position: relative; padding: 0.05rem 0.4rem; border-radius: 1rem; }
-.open { background: var(--leaf-wash); color: var(--leaf-text); font-weight: 600; }
-s { color: var(--muted-foreground); }
 
 .reserved {
   padding: 0.15rem 0.5rem;
@@ -54,7 +46,3 @@ s { color: var(--muted-foreground); }
 }
 
 .details { justify-self: start; min-height: 0; margin-inline-end: 1.2rem; padding: 0; text-align: start; }
-.loss, .standing { display: flex; gap: 0.3rem; align-items: center; color: var(--muted-foreground); font-size: 0.8rem; }
-.soon { color: var(--heat); font-weight: 600; }
-.on-course { color: var(--leaf-text); font-weight: 600; }
-.needs-cooling { color: var(--frost); font-weight: 600; }

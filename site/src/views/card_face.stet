@@ -1,17 +1,13 @@
 // A card, as it's seen on the board.
-import icons { Icon }
 import ../rules/aging { life_of }
-import ../rules/outlook { Loss, Outlook, Prospect }
-import ../rules/reach { Flower }
-import ../rules/standing { Standing }
+import ../rules/outlook { Outlook }
 import ../shop
-import ./card_sheet
-import ./destinations
 import ../words
-import ./bloom { Bloom }
-
-// A loss that's this near is shown in red.
-const soon_minutes = 6 * 60
+import ./card_sheet
+import ./cities { Cities }
+import ./destinations
+import ./posy { Posy }
+import ./status_line { NextLoss, StandingLine }
 
 pub view CardFace(outlook: Outlook) {
   live weakest = outlook.weakest
@@ -56,51 +52,4 @@ pub view CardFace(outlook: Outlook) {
       }
     </button>
   </article>
-}
-
-pub view Cities(prospects: [Prospect]) {
-  <p class="cities">
-    for prospect in prospects key prospect.customer.id {
-      if prospect.is_open() {
-        <span class="open">{words.label(prospect.customer)}</span>
-      } else {
-        <s><span class="sr-only">"not "</span>{words.label(prospect.customer)}</s>
-      }
-    }
-  </p>
-}
-
-view NextLoss(loss: Loss?) {
-  match loss {
-    some(next) => <span class="loss" class.soon={next.minutes < soon_minutes}>
-      <Icon name={icons.hourglass}/>{words.loss(next)}
-    </span>
-    none => <span class="loss soon">"No vase life left"</span>
-  }
-}
-
-pub view StandingLine(standing: Standing) {
-  match standing {
-    :on_course => <span class="standing on-course"><Icon name={icons.check}/>"On course"</span>
-    :leave_within(minutes) => <span class="standing soon">
-      <Icon name={icons.hourglass}/>"Leave within {words.span(minutes)}"
-    </span>
-    :cool_within(minutes) => <span class="standing needs-cooling">
-      <Icon name={icons.snowflake}/>"Cool within {words.span(minutes)}"
-    </span>
-    :wont_make_it => <span class="standing soon"><Icon name={icons.x}/>"Won’t make it"</span>
-  }
-}
-
-// The first few flowers of a card, fanned out as if they were tied together.
-pub view Posy(flowers: [Flower]) {
-  live count = min(3, flowers.size)
-
-  <div class="posy" class.mixed={@count > 1}>
-    for i, flower in flowers[..@count] key i {
-      <div style.rotate="{(2 * i + 1 - @count) * 13}deg">
-        <Bloom variety={flower.variety} life={flower.life}/>
-      </div>
-    }
-  </div>
 }

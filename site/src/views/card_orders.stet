@@ -4,7 +4,7 @@ import ../rules/outlook { Outlook }
 import ../rules/standing { Standing }
 import ../shop
 import ../words
-import ./card_face { StandingLine }
+import ./status_line { StandingLine }
 
 pub view CardOrders(outlook: Outlook, on.done) {
   live wanting = shop.board.timetable().filter(order => shop.board.can_reserve(outlook.card, order))

@@ -6,11 +6,11 @@ import ../rules/outlook { Outlook }
 import ../shop
 import ../words
 import ./card_actions { CardActions }
-import ./card_face { Posy }
 import ./card_orders { CardOrders }
 import ./history { History }
 import ./life_chart { LifeChart }
 import ./place_chooser { PlaceChooser }
+import ./posy { Posy }
 import ./prospects { Prospects }
 import ./unsaved_warning { UnsavedWarning }
 

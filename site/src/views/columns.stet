@@ -7,6 +7,7 @@ import ../rules/part { Place }
 import ../shop
 import ../words
 import ./card_face { CardFace }
+import ./warmth { warmth }
 
 table icon_for(place: Place) -> icons.Drawing {
   :intake   => icons.inbox
@@ -14,15 +15,6 @@ table icon_for(place: Place) -> icons.Drawing {
   :bunching => icons.scissors
   :dock     => icons.warehouse
   :truck    => icons.truck
-}
-
-// The class that gives something the color of a temperature.
-pub table warmth(celsius: Celsius) -> Literal {
-  0..=3   => "icy"
-  4..=9   => "cold"
-  10..=17 => "mild"
-  18..=24 => "warm"
-  else    => "hot"
 }
 
 fn drop_card(move: sortable.Move<Int>) {

@@ -1,6 +1,4 @@
 import widgets/dialog
-import widgets/toasts
-import ../rules/part { Minute }
 
 // A stray click outside doesn't close this, since that would lose what's been typed.
 pub view FormDialog(
@@ -21,11 +19,4 @@ pub view FormDialog(
       </footer>
     </form>
   </dialog.AlertDialog>
-}
-
-// A time's field takes years that a board's clock doesn't have, and then this says so.
-pub fn minute_entered(moment: Moment?) -> Minute? {
-  minute = Minute.of((try moment).ms().floor_div(60_000))
-  if minute is none { toasts.show("Enter a time from 1970 to 9999.", kind: :error) }
-  minute
 }

@@ -5,7 +5,7 @@ import ../rules/reach { Flower }
 import ../rules/trend
 import ../shop
 import ../words
-import ./columns { warmth }
+import ./warmth { warmth }
 
 pub view History(flower: Flower) {
   lot = shop.board.lot_of(flower)

@@ -5,7 +5,7 @@ import ../rules/reach { Flower }
 import ../rules/trend { Point }
 import ../shop
 import ../words
-import ./columns { warmth }
+import ./warmth { warmth }
 
 const hours_ahead = 72
 const minutes_ahead = hours_ahead * 60

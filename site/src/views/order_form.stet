@@ -6,7 +6,8 @@ import ../rules/order { Booking, Product }
 import ../rules/part { Stems, minute_after }
 import ../shop
 import ../words
-import ./form_dialog { FormDialog, minute_entered }
+import ./form_dialog { FormDialog }
+import ./time_field { minute_entered }
 
 table Kind | label: Str {
   stems    | "Loose stems"

@@ -6,9 +6,10 @@ import ../rules/order { Booking }
 import ../rules/outlook { Outlook }
 import ../shop
 import ../words
-import ./card_face { Posy, StandingLine }
 import ./card_sheet { CardSheet }
 import ./order_form { ChangeOrderForm, NewOrderForm }
+import ./posy { Posy }
+import ./status_line { StandingLine }
 
 pub view OrdersScreen() {
   var is_adding = false

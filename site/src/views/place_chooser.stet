@@ -1,7 +1,7 @@
 // Moves a card, from now or from the time that she really moved it.
 import ../rules/part { Place }
 import ../shop
-import ./form_dialog { minute_entered }
+import ./time_field { minute_entered }
 
 // This is a form so that a time that's half filled in stops the move, and isn't taken for none.
 pub view PlaceChooser(id: Int, current: Place) {

@@ -4,7 +4,7 @@ import ../rules/outlook { Outlook }
 import ../rules/part { Place }
 import ../shop
 import ../words
-import ./card_face { Posy }
+import ./posy { Posy }
 
 pub view Urgent() {
   <section class="advice" class.alarmed={shop.most_urgent is not none} aria-label="Cooling advice">

@@ -6,8 +6,8 @@ import ../rules/part { Place }
 import ../shop
 import ../words
 import ./bloom { Bloom }
-import ./columns { warmth }
 import ./variety_form { VarietyForm, blank }
+import ./warmth { warmth }
 
 pub view VarietiesScreen() {
   var editing: Variety? = none
