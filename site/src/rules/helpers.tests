@@ -45,6 +45,9 @@ pub const paris = Customer {
   minimum_days: 5.0,
 }
 
+// In minutes.
+pub const day = 1440
+
 // Card 1 has 500 roses and card 2 has 300 tulips, both at intake. The places are at 10, 0, 20, 30
 // and 10 °C.
 pub fn small_board(now: Minute = 0) -> Board {
@@ -63,6 +66,10 @@ pub fn small_board(now: Minute = 0) -> Board {
 // The life of each flower on a card, in hundredths of a day.
 pub fn lives(board: Board, card_id: Int) -> List<Int> {
   board.flowers_on(card_id).map(flower => flower.life / 14_400)
+}
+
+pub fn stems_of(board: Board, id: Int) -> List<Int> {
+  board.flowers_on(id).map(flower => flower.stems)
 }
 
 // Receives a lot, and returns its card's id.
@@ -94,6 +101,11 @@ pub fn stock(board: Board) -> List<(Int, Int, Int)> {
     .map(
       card => (card.id, board.flowers_on(card.id).sum(flower => flower.stems), card.order else 0)
     )
+}
+
+// `recipe` has a card's id, and the stems that each bouquet takes from it.
+pub fn bunch(edit board: Board, count: Stems, recipe: [(Int, Stems)]) -> Int {
+  board.make_bouquets(Bouquet { name: "Mix", count }, Map.of(recipe, pick => pick))
 }
 
 // Makes bouquets of 3 roses and 2 tulips, from cards 1 and 2.
