@@ -1,6 +1,6 @@
 // The whole board, what must always hold of it, its clock and its new lots. The other changes that
-// can be made to it are in its parts.
-import json
+// can be made to it are in its parts, and so is reading a saved one.
+import json { Json }
 import extra/sortable/moves { Move }
 import ./aging { Celsius, Life, Variety }
 import ./card { Bouquet, Card, Departure, Outcome, Refusal }
@@ -12,8 +12,9 @@ import ./holdings {
   touches_only,
 }
 import ./lot {
-  Delivery, Lot, divides_evenly, has_aged_by, is_as_old, is_fair_split, is_just_delivered,
-  is_moved_late_to, is_no_fresher, is_on_card, shares_divide_evenly, would_gain_life,
+  Delivery, Lot, ages_in, climate_for, divides_evenly, has_aged_by, is_as_old, is_fair_split,
+  is_just_delivered, is_moved_late_to, is_no_fresher, is_on_card, shares_divide_evenly,
+  would_gain_life,
 }
 import ./naming { are_namesakes, full_label, has_no_namesakes }
 import ./order { Booking, Order, Product, have_sound_numbers }
@@ -26,24 +27,27 @@ import ./reservations {
   is_reserved, is_split, keeps_reservations, layout_keeps_orders, shares_add_up, split_keeps_orders,
   stay_kept, varieties_are_passed_on,
 }
-import ./saved { SavedBoard }
 import ./standing { Standing, Trip, standing_for }
 
-part bunching, customers, departing, moving, ordering, splitting, varieties
+part bunching, customers, departing, moving, ordering, saved, splitting, varieties
 
 // The id of a customer or a variety that isn't on a board yet.
 pub const unsaved = 0
 
+// A new board starts from these, and so does a saved one that leaves them out.
+const first_temperatures: [Celsius; 5] = [14, 2, 16, 22, 5]
+const first_lot_number = 101
+
 pub type Board {
   pub readonly now: Minute = 0,
-  temperatures: [Celsius; 5] = [14, 2, 16, 22, 5],
+  temperatures: [Celsius; 5] = first_temperatures,
   pub readonly varieties: List<Variety>,
   pub readonly customers: List<Customer>,
   pub readonly lots: List<Lot> = [],
   pub readonly cards: List<Card> = [],
   pub readonly orders: List<Order> = [],
   last_card_id: Int = 0,
-  last_lot_number: Int = 100,
+  last_lot_number: Int = first_lot_number - 1,
   last_order_number: Int = 0,
 }
   // A saved board or a backup that breaks one of these can't be opened. First, no id is used twice,
@@ -120,121 +124,6 @@ pub type Board {
   claim every pub method except [receive, clear_log] {
     strands_nothing(@cards, @lots, old @cards, old @lots, none)
   }
-
-pub Board is StandIn {
-  fn stand_in(self) -> SavedBoard { @to_saved() }
-  fn from_stand_in(take value: SavedBoard) -> Board? { Board.from_saved(value) }
-}
-
-fn Board.to_saved(self) -> SavedBoard {
-  SavedBoard {
-    now: @now,
-    temperatures: @temperatures,
-    varieties: @varieties,
-    customers: @customers,
-    lots: @lots,
-    cards: @cards,
-    orders: @orders,
-    last_card_id: @last_card_id,
-    last_lot_number: @last_lot_number,
-    last_order_number: @last_order_number,
-  }
-}
-
-fn Board.from_saved(take value: SavedBoard) -> Board? {
-  if not value.is_sound() { return none }
-  SavedBoard {
-    now,
-    temperatures,
-    varieties,
-    customers,
-    lots,
-    cards,
-    orders,
-    last_card_id,
-    last_lot_number,
-    last_order_number,
-  } = take value
-
-  Board {
-    now,
-    temperatures,
-    varieties,
-    customers,
-    lots,
-    cards,
-    orders,
-    last_card_id,
-    last_lot_number,
-    last_order_number,
-  }
-}
-
-// The test of a saved board never turns down one that the page made.
-pub proof fn reopens(board: Board) { claim Board.from_saved(board.to_saved()) == board }
-
-// Reads a board that was kept in the browser or in a backup.
-pub fn Board.read(text: Str) -> Board? {
-  claim if result is some(opened) { follow_the_list(opened.lots, opened.varieties) }
-  claim if result is some(opened) {
-    is_log_settled(opened.cards, opened.lots, opened.temperatures)
-  }
-
-  // It opens at the time that it was saved, with the log and the lives that it was saved with.
-  claim if result is some(opened) {
-    json.try_decode<Board>(text) is some(saved)
-      and identical(opened, Board { ..saved, lots: opened.lots })
-      and keeps_past(opened.lots, saved.lots)
-  }
-
-  var board = try json.try_decode<Board>(text)
-  if not (board.is_within_limits() and board.has_listed_varieties()) { return none }
-  board.settle_log()
-  board
-}
-
-// On an older board, a card in the log may still have the rate that it left with. It follows its
-// place from the moment that the board was saved.
-fn Board.settle_log(edit self) {
-  claim is_log_settled(@cards, @lots, @temperatures)
-  claim identical(self, Board { ..old self, lots: @lots })
-  claim keeps_past(@lots, old @lots) and keeps_varieties(@lots, old @lots)
-  claim if is_log_settled(@cards, old @lots, @temperatures) { @lots == old @lots }
-
-  holdings.update_all_paces(edit @lots, @cards, @temperatures, @now)
-  proof layout_keeps_orders(@cards, @lots, old @lots, @orders)
-}
-
-fn Board.has_listed_varieties(self) -> Bool {
-  @lots.all(lot => @varieties.all(listed => listed.id != lot.variety.id or listed == lot.variety))
-}
-
-// Ids are given out one at a time, so only damage gets near this.
-const highest_id = 1_000_000_000_000_000
-
-// Past these limits, a life or the next id could overflow, or an id be taken for `unsaved`.
-fn Board.is_within_limits(self) -> Bool {
-  ids = @varieties.map(it => it.id) + @lots.map(it => it.variety.id) + @customers.map(it => it.id)
-  ids.all(id => unsaved < id <= highest_id)
-    and @last_card_id <= highest_id
-    and @last_lot_number <= highest_id
-    and 0 <= @last_order_number <= highest_id
-    and @orders.all(order => order.number > 0)
-    and @cards.all(card => @has_sound_entry(card))
-    and @lots.all(lot => lot.parts.all(part => fits_the_calendar(part)))
-}
-
-// An order in the log has gone, and its number won't be given out again.
-fn Board.has_sound_entry(self, card: Card) -> Bool {
-  number = card.departure?.order else return true
-  0 < number <= @last_order_number and not @orders.any(order => order.number == number)
-}
-
-fn fits_the_calendar(part: Part) -> Bool {
-  var age = 0
-  for stay in part.history() { age = Minute.of(age + stay.minutes) else return false }
-  true
-}
 
 pub fn Board.new(varieties: [Variety], customers: [Customer]) -> Board {
   proved require varieties.all_distinct(variety => variety.id)

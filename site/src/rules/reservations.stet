@@ -79,15 +79,3 @@ pub fn matches(card: Card, lots: [Lot], product: Product) -> Bool {
     else => false
   }
 }
-
-pub fn are_sound(cards: [Card], lots: [Lot], orders: [Order]) -> Bool {
-  claim result == (are_as_ordered(cards, lots, orders) and are_within_quantity(cards, lots, orders))
-
-  cards.all(card => card.order is none or is_as_ordered(card, lots, orders))
-    and orders.all(order => count_held(order.number, cards, lots) <= order.quantity)
-}
-
-fn is_as_ordered(card: Card, lots: [Lot], orders: [Order]) -> Bool {
-  card.departure is none
-    and orders.any(order => card.order == order.number and matches(card, lots, order.product))
-}

@@ -1,9 +1,6 @@
-import ./board { Board, unsaved }
-import ./card { Refusal }
 import ./helpers {
   lives, make_spring, order_stems, oslo, paris, reserved_board, rose, seen, small_board,
 }
-import ./lot { Delivery }
 import ./outlook { outlooks }
 import ./trend
 
