@@ -8,8 +8,8 @@ import ./holdings {
   all_age_in, are_filled, are_passed_on, are_settled, count_parts, count_stems, follow_the_list,
   go_only_to, has_card, have_sound_ids, held_lots_have_every_part, held_lots_have_every_stem,
   is_held, is_log_settled, is_loose, is_on_board, keeps_layout, keeps_log, keeps_past, keeps_stems,
-  keeps_varieties, layout_is_kept, only_part_has_every_stem, stay_settled, strands_nothing,
-  touches_only,
+  keeps_varieties, layout_is_kept, only_part_has_every_stem, passing_on_keeps_rates,
+  strands_nothing, touches_only,
 }
 import ./lot {
   Delivery, Lot, ages_in, climate_for, divides_evenly, has_aged_by, is_as_old, is_fair_split,
@@ -20,12 +20,13 @@ import ./naming { are_namesakes, full_label, has_no_namesakes }
 import ./order { Booking, Order, Product, have_sound_numbers }
 import ./part { Minute, Part, Place, Stems }
 import ./reach {
-  Customer, Flower, are_fit_after, can_reach, is_fit_after, left_on_arrival, weakest_on_arrival,
+  Customer, Flower, are_fit_after, can_reach, is_fit_after, left_on_arrival, minimum_life,
+  weakest_on_arrival,
 }
 import ./reservations {
   amount_on, are_as_ordered, are_within_quantity, has_same_flowers, held_by, is_piece, is_product,
-  is_reserved, is_split, keeps_reservations, layout_keeps_orders, shares_add_up, split_keeps_orders,
-  stay_kept, varieties_are_passed_on,
+  is_reserved, is_split, keeps_reservations, layout_keeps_orders, same_flowers_keep_orders,
+  shares_add_up, split_keeps_orders, varieties_are_passed_on,
 }
 import ./standing { Standing, Trip, standing_for }
 
@@ -204,7 +205,7 @@ pub fn Board.receive(edit self, delivery: Delivery) -> Int {
   @lots.push(Lot(@last_lot_number, delivery, id, @celsius(:intake), @now))
   @cards.push(Card { id, place: :intake })
   prove every card in old @cards { has_same_flowers(@lots, old @lots, card.id) }
-  proof stay_kept(@cards, @lots, old @cards, old @lots, @orders)
+  proof same_flowers_keep_orders(@cards, @lots, old @cards, old @lots, @orders)
   id
 }
 

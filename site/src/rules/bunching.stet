@@ -55,7 +55,7 @@ pub fn Board.make_bouquets(edit self, bouquet: Bouquet, recipe: Map<Int, Stems>)
 
     spec (cards, lots) = (@cards, @lots)
     holdings.draw_stems(edit @cards, edit @lots, id, stems_each * bouquet.count, new_id)
-    proof stay_settled(cards, @lots, lots, id, new_id, @temperatures)
+    proof passing_on_keeps_rates(cards, @lots, lots, id, new_id, @temperatures)
   }
 
   holdings.insert_card(edit @cards, 0, Card { id: new_id, place: :bunching, bouquet })
@@ -70,7 +70,7 @@ pub fn Board.make_bouquets(edit self, bouquet: Bouquet, recipe: Map<Int, Stems>)
     card.order is none or has_same_flowers(@lots, old @lots, card.id)
   }
 
-  proof stay_kept(@cards, @lots, old @cards, old @lots, @orders)
+  proof same_flowers_keep_orders(@cards, @lots, old @cards, old @lots, @orders)
   spec drawn_lots = @lots
   holdings.move(edit @lots, [new_id], :bunching, @temperatures, @now)
   proof layout_keeps_orders(@cards, @lots, drawn_lots, @orders)
@@ -137,9 +137,9 @@ pub fn Board.take_apart(edit self, id: Int) {
     @last_card_id += 1
     prove count_parts(@lots, @last_card_id) == 0
     holdings.add_card_for(edit @cards, edit @lots, part, at, Card { id: @last_card_id, place })
-    proof stay_settled(cards, @lots, lots, id, @last_card_id, @temperatures)
+    proof passing_on_keeps_rates(cards, @lots, lots, id, @last_card_id, @temperatures)
     proof varieties_are_passed_on(@lots, lots, id, @last_card_id)
   }
 
-  proof stay_kept(@cards, @lots, old @cards, old @lots, @orders)
+  proof same_flowers_keep_orders(@cards, @lots, old @cards, old @lots, @orders)
 }

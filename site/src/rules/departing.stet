@@ -128,5 +128,5 @@ pub fn Board.clear_log(edit self) {
     held_lots_have_every_stem(old @lots, @cards, card.id)
   }
 
-  proof stay_kept(@cards, @lots, old @cards, old @lots, @orders)
+  proof same_flowers_keep_orders(@cards, @lots, old @cards, old @lots, @orders)
 }

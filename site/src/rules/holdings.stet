@@ -106,7 +106,8 @@ pub spec fn are_passed_on(after: [Lot], before: [Lot], from: Int, to: Int) -> Bo
   after.size == before.size and every i, lot in before { is_passed_on(after[i], lot, from, to) }
 }
 
-pub proof fn stay_settled(
+// Stems that are passed on to a new card go on aging as they did, and so does every other card.
+pub proof fn passing_on_keeps_rates(
   cards: [Card],
   after: [Lot],
   before: [Lot],

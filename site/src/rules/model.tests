@@ -8,6 +8,9 @@ import ./part { Climate, Minute, Place, Stay, Stems }
 import ./reach { Customer }
 import ./standing { Standing }
 
+// In thousandths of a minute, as all life is. The model has its own copy, apart from the rules'.
+const tenth_of_a_day = 144_000
+
 // One part of a lot. Its stays include those that took no time.
 pub data Bundle { lot: Int, part: Int, variety: Variety, stems: Int, life: Int, stays: List<Stay> }
 pub data Holder { card: Card, bundles: List<Bundle> }
@@ -91,7 +94,7 @@ pub fn Model.advance_to(edit self, now: Minute) {
 pub fn Model.receive(edit self, delivery: Delivery) {
   lot = 101 + @part_counts.size
   @part_counts[lot] = 1
-  life = delivery.fresh_days.units * 144_000
+  life = delivery.fresh_days.units * tenth_of_a_day
   @fresh_lives[lot] = life
   (variety, stems) = (delivery.variety, delivery.stems)
   @add_card(@holders.size, :intake, none, [
@@ -182,7 +185,7 @@ pub fn Model.ship(edit self, id: Int, customer: Customer) {
     least = min(least, bundle.life - journey)
   }
 
-  if least < customer.minimum_days.units * 144_000 { fail Refusal.below_minimum }
+  if least < customer.minimum_days.units * tenth_of_a_day { fail Refusal.below_minimum }
   sent_to = if customer.name == "" { customer.city } else { "{customer.city} ({customer.name})" }
   @holders[at].card.departure = Departure { at: @now, outcome: :shipped(sent_to, least) }
 }
@@ -235,7 +238,7 @@ fn Model.arrives_well(self, holder: Holder, order: Order, wait: Int, delay: Int)
     life -= delay * pace_at(bundle.variety, @temperatures[Int(holder.card.place)])
     life -= (wait - delay) * pace_at(bundle.variety, @temperatures[Int(Place.cooler)])
     life -= customer.journey_hours * 60 * pace_at(bundle.variety, customer.journey_celsius)
-    life >= customer.minimum_days.units * 144_000
+    life >= customer.minimum_days.units * tenth_of_a_day
   })
 }
 

@@ -495,7 +495,7 @@ spec fn is_shipped(after: Card, before: Card, board: Board, order: Order) -> Boo
     and left.order == order.number
     and left.outcome is :shipped(label, life)
     and label == full_label(customer)
-    and life >= customer.minimum_days.units * 144_000
+    and life >= minimum_life(customer)
     and (every flower in flowers { life <= left_on_arrival(flower, customer) })
     and any flower in flowers { life == left_on_arrival(flower, customer) }
 }

@@ -7,7 +7,7 @@ import ./lot { climate_for }
 import ./order { Order }
 import ./part { Climate }
 import ./reach {
-  Customer, Flower, are_fit_after, is_deadline, left_on_arrival, minutes_to_leave,
+  Customer, Flower, are_fit_after, is_deadline, left_on_arrival, minimum_life, minutes_to_leave,
   weakest_on_arrival,
 }
 import ./standing { Standing, is_true_standing }
@@ -112,7 +112,7 @@ pub fn prospect_for(flowers: [Flower], customer: Customer) -> Prospect {
 
   // A city is never offered beside a figure that misses its minimum, or struck out beside one that
   // meets it.
-  claim result.is_open() == (result.life_on_arrival >= customer.minimum_days.units * 144_000)
+  claim result.is_open() == (result.life_on_arrival >= minimum_life(customer))
 
   weakest = weakest_on_arrival(flowers, customer)
   Prospect {
@@ -231,8 +231,9 @@ pub fn Outlook.can_go_to(self, customer_id: Int) -> Bool {
 
 pub fn Outlook.is_on_course(self) -> Bool { @reservation?.standing == :on_course }
 
-// Its "Cool within", or its "Leave within" if it's somewhere warmer than the cooler.
-pub fn Outlook.minutes_to_cool(self) -> Int? {
+// How long she has to save it for its order. That's its "Cool within", or its "Leave within" if
+// it's somewhere warmer than the cooler.
+pub fn Outlook.minutes_to_act(self) -> Int? {
   claim every minutes: Int {
     (result == minutes)
       == (@reservation?.standing == :cool_within(minutes)
@@ -277,7 +278,7 @@ pub proof fn late_cards_get_advice(board: Board, card: Card, order: Order) {
   // The card is among those that are shown, and its "Leave within" counts.
   prove outlooks(board).map(shown => shown.card).has(card)
   prove every shown in outlooks(board) {
-    if shown.card == card { shown.minutes_to_cool() is not none }
+    if shown.card == card { shown.minutes_to_act() is not none }
   }
 }
 
@@ -291,11 +292,11 @@ spec fn is_at_least_as_urgent(loss: Loss, other: Loss) -> Bool {
 
 // The card to cool first. Those that an order needs cooled come before all the others.
 pub fn most_urgent(cards: [Outlook]) -> Outlook? {
-  spec is_needed = any card in cards { card.minutes_to_cool() is not none }
+  spec is_needed = any card in cards { card.minutes_to_act() is not none }
   claim if is_needed {
     any at, first in cards {
-      result == first and first.minutes_to_cool() is some(least) and every i, card in cards {
-        if card.minutes_to_cool() is some(minutes) {
+      result == first and first.minutes_to_act() is some(least) and every i, card in cards {
+        if card.minutes_to_act() is some(minutes) {
           least < minutes or (least == minutes and at <= i)
         }
       }
@@ -306,9 +307,9 @@ pub fn most_urgent(cards: [Outlook]) -> Outlook? {
 
   claim if result is some(first) { first.reservation?.standing != :on_course }
 
-  needed = cards.filter(card => card.minutes_to_cool() is not none)
+  needed = cards.filter(card => card.minutes_to_act() is not none)
   if needed.is_empty() { return first_to_lose(cards) }
-  needed.min_by(card => card.minutes_to_cool() else panic("it needs no cooling"))
+  needed.min_by(card => card.minutes_to_act() else panic("its order needs nothing"))
 }
 
 // Of the cards that the cooler would help, this is the first to lose a customer. Those that have no

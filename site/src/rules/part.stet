@@ -66,7 +66,6 @@ pub fn Part.history(self) -> List<Stay> { @past + [@stay] }
 
 pub fn Part.aged(self, minutes: Size) -> Part {
   claim used_by(result) == used_by(self) + minutes * @stay.climate.pace
-  claim used_by(result) >= used_by(self)
   claim is_older_by(result, self, minutes)
 
   Part { ..self, stay: Stay { ..@stay, minutes: @stay.minutes + minutes } }

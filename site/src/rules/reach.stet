@@ -29,10 +29,14 @@ pub data Flower {
   climate: Climate,
 }
 
+// A customer's minimum as a Life. Its units are tenths of a day, and each of those is 144,000
+// thousandths of a minute. Claims use this and not `life_of`, so that a slip there can't pass.
+pub spec fn minimum_life(customer: Customer) -> Int { customer.minimum_days.units * 144_000 }
+
 // The rule as the brief gives it. After the journey, the flower still has the customer's minimum.
 pub spec fn is_fit_after(flower: Flower, wait: Int, customer: Customer) -> Bool {
   journey = customer.journey_hours * 60 * flower.variety.curve.pace(customer.journey_celsius)
-  flower.life - wait * flower.climate.pace - journey >= customer.minimum_days.units * 144_000
+  flower.life - wait * flower.climate.pace - journey >= minimum_life(customer)
 }
 
 pub spec fn are_fit_after(flowers: [Flower], wait: Int, customer: Customer) -> Bool {

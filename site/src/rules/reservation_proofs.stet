@@ -17,7 +17,7 @@ pub spec fn has_same_flowers(after: [Lot], before: [Lot], id: Int) -> Bool {
 }
 
 // No reserved card is new, or has other flowers than it had.
-pub proof fn stay_kept(
+pub proof fn same_flowers_keep_orders(
   cards: [Card],
   lots: [Lot],
   old_cards: [Card],
@@ -66,7 +66,7 @@ pub proof fn layout_keeps_orders(cards: [Card], after: [Lot], before: [Lot], ord
   prove every id: Int { has_same_flowers(after, before, id) }
 
   // It's the case in which the cards are the same.
-  stay_kept(cards, after, cards, before, orders)
+  same_flowers_keep_orders(cards, after, cards, before, orders)
 }
 
 pub proof fn varieties_are_passed_on(after: [Lot], before: [Lot], from: Int, to: Int) {

@@ -59,7 +59,7 @@ pub fn Board.split(edit self, id: Int, amount: Stems) -> Int {
   proof if card.bouquet is none { only_part_has_every_stem(@lots, id) }
   prove every lot in @lots { divides_evenly(lot, id, whole) }
   holdings.share_out(edit @lots, id, new_id, amount, whole)
-  proof stay_settled(@cards, @lots, old @lots, id, new_id, @temperatures)
+  proof passing_on_keeps_rates(@cards, @lots, old @lots, id, new_id, @temperatures)
   prove every i, lot in @lots {
     if card.bouquet is not none {
       divides_evenly(lot, id, whole - amount) and divides_evenly(lot, new_id, amount)
@@ -78,7 +78,10 @@ pub fn Board.split(edit self, id: Int, amount: Stems) -> Int {
   half = Card { ..card, id: new_id, bouquet: taken }
   proof shares_add_up(@lots, old @lots, id, new_id, amount, whole)
   proof varieties_are_passed_on(@lots, old @lots, id, new_id)
-  proof if half.bouquet is none { cancel(count_stems(@lots, new_id), amount, whole) }
+  proof if half.bouquet is none {
+    factor_divides_out(count_stems(@lots, new_id), amount, whole)
+  }
+
   prove amount_on(half, @lots) == amount and amount_on(@cards[at], @lots) == whole - amount
   prove is_split(@cards, @lots, half, old @cards, old @lots, at)
   proof split_keeps_orders(@cards, @lots, half, old @cards, old @lots, at, @orders)
@@ -86,7 +89,7 @@ pub fn Board.split(edit self, id: Int, amount: Stems) -> Int {
   new_id
 }
 
-proof fn cancel(share: Int, amount: Int, whole: Int) {
+proof fn factor_divides_out(share: Int, amount: Int, whole: Int) {
   require whole > 0 and share * whole == whole * amount
   claim share == amount
 }

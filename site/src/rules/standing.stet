@@ -1,6 +1,6 @@
 // Whether some flowers will still do for a customer, when their order leaves.
 import ./aging { Celsius, Life, life_of }
-import ./reach { Customer, Flower, are_fit_after, is_deadline, minutes_to_leave }
+import ./reach { Customer, Flower, are_fit_after, is_deadline, minimum_life, minutes_to_leave }
 
 pub type Standing =
   | on_course
@@ -18,7 +18,7 @@ spec fn is_fit_if_cooled(flower: Flower, delay: Int, trip: Trip) -> Bool {
   (curve, customer) = (flower.variety.curve, trip.customer)
   waiting = delay * flower.climate.pace + (trip.wait - delay) * curve.pace(trip.cooler)
   journey = customer.journey_hours * 60 * curve.pace(customer.journey_celsius)
-  flower.life - waiting - journey >= customer.minimum_days.units * 144_000
+  flower.life - waiting - journey >= minimum_life(customer)
 }
 
 pub spec fn are_fit_if_cooled(flowers: [Flower], delay: Int, trip: Trip) -> Bool {
