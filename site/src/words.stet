@@ -4,7 +4,7 @@ import ./rules/aging { Life, Pace, life_per_day, life_per_tenth }
 import ./rules/card { Card }
 import ./rules/naming
 import ./rules/order { Order, Product }
-import ./rules/outlook { Loss }
+import ./rules/outlook { Loss, Outlook }
 import ./rules/part { Minute }
 import ./rules/reach { Customer, Flower }
 import ./shop
@@ -56,10 +56,10 @@ pub fn title(card: Card, flowers: [Flower]) -> Text {
   card.bouquet?.name else flowers.map(flower => flower.variety.name).join(", ")
 }
 
-pub fn amount(card: Card, flowers: [Flower]) -> Text {
-  match card.bouquet {
+pub fn amount(outlook: Outlook) -> Text {
+  match outlook.card.bouquet {
     some(bouquet) => bouquet.count.with_noun("bouquet", "bouquets")
-    none => stems(flowers.sum(flower => flower.stems))
+    none => stems(outlook.stems())
   }
 }
 

@@ -21,7 +21,7 @@ import ./order { Booking, Order, Product, have_sound_numbers }
 import ./part { Minute, Part, Place, Stems }
 import ./reach {
   Customer, Flower, are_fit_after, can_reach, is_fit_after, left_on_arrival, minimum_life,
-  weakest_on_arrival,
+  shortest_lived, weakest_on_arrival,
 }
 import ./reservations {
   amount_on, are_as_ordered, are_within_quantity, has_same_flowers, held_by, is_piece, is_product,

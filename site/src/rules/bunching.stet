@@ -87,8 +87,9 @@ spec fn can_supply(board: Board, id: Int, needed: Int) -> Bool {
 fn Board.check_loose_stems(self, id: Int, needed: Int) {
   claim succeeds == can_supply(self, id, needed)
 
-  if @cards[@find_free_card(id)].bouquet is not none { fail Refusal.not_mixed }
-  if needed > @flowers_on(id).sum(flower => flower.stems) { fail Refusal.too_few_stems }
+  card = @cards[@find_free_card(id)]
+  if card.bouquet is not none { fail Refusal.not_mixed }
+  if needed > reservations.amount_of(card, @lots) { fail Refusal.too_few_stems }
 }
 
 // Gives each flower of a batch of bouquets a card of its own.

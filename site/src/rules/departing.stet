@@ -37,12 +37,13 @@ pub fn Board.ship(edit self, id: Int, customer_id: Int) {
     }
   }
 
-  if @cards[@find_free_card(id)].place != :truck { fail Refusal.not_loaded }
+  at = @find_free_card(id)
+  if @cards[at].place != :truck { fail Refusal.not_loaded }
   customer =
     @customers.first_where(other => other.id == customer_id) else fail Refusal.customer_gone
   flowers = @flowers_on(id)
   if not can_reach(flowers, customer) { fail Refusal.below_minimum }
-  @depart(id, shipment(flowers, customer))
+  @cards[at] = @departed(@cards[at], shipment(flowers, customer))
 }
 
 fn shipment(flowers: [Flower], customer: Customer) -> Outcome {
@@ -57,7 +58,8 @@ pub fn Board.discard(edit self, id: Int) {
 
   claim @lots == old @lots
 
-  @depart(id, :discarded)
+  at = @find_card(id)
+  @cards[at] = @departed(@cards[at], :discarded)
 }
 
 spec fn has_left(after: [Card], before: [Card], id: Int, departure: Departure) -> Bool {
@@ -68,10 +70,9 @@ spec fn has_left(after: [Card], before: [Card], id: Int, departure: Departure) -
   })
 }
 
-fn Board.depart(edit self, id: Int, outcome: Outcome) {
-  at = @find_card(id)
-  @cards[at].departure = Departure { at: @now, outcome }
-  @cards[at].order = none
+// The card as the log has it, once it has left now. That frees it.
+fn Board.departed(self, card: Card, outcome: Outcome, in_order: Int? = none) -> Card {
+  Card { ..card, order: none, departure: Departure { at: @now, outcome, order: in_order } }
 }
 
 // A card in the log has aged as if it still stood in its last place, so it comes back as it is.

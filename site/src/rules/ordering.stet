@@ -13,12 +13,14 @@ pub fn Board.timetable(self) -> List<Order> {
 
 pub fn Board.booking(self, order: Order) -> Booking {
   claim result.order == order and result.held == held_by(order.number, @cards, @lots)
+  claim result.shortfall() == order.quantity - held_by(order.number, @cards, @lots)
   claim every id: Int {
     result.cards.has(id) == any card in @cards { card.id == id and card.order == order.number }
   }
 
-  cards = @cards.filter(card => card.order == order.number).map(card => card.id).sorted()
-  Booking { order, cards, held: reservations.count_held(order.number, @cards, @lots) }
+  cards = @cards.filter(card => card.order == order.number)
+  held = reservations.count_held(order.number, cards, @lots)
+  Booking { order, cards: cards.map(card => card.id).sorted(), held }
 }
 
 pub fn Board.customer_of(self, order: Order) -> Customer {
@@ -156,17 +158,11 @@ fn Board.can_use(self, card: Card, order: Order) -> Bool {
     and @standing(card.id, order) != :wont_make_it
 }
 
-fn Board.shortfall(self, order: Order) -> Int {
-  claim result == order.quantity - held_by(order.number, @cards, @lots)
-
-  order.quantity - reservations.count_held(order.number, @cards, @lots)
-}
-
 pub fn Board.can_reserve(self, card: Card, order: Order) -> Bool {
   claim result
     == (is_usable(self, card, order) and held_by(order.number, @cards, @lots) < order.quantity)
 
-  @can_use(card, order) and @shortfall(order) > 0
+  @can_use(card, order) and @booking(order).shortfall() > 0
 }
 
 // Reserves a card, or as much of it as the order lacks.
@@ -192,7 +188,7 @@ pub fn Board.reserve(edit self, id: Int, number: Int) {
   order = @find_order(number)
   card = copy @cards[@find_free_card(id)]
   if not @can_reserve(card, order) { fail Refusal.not_wanted(number) }
-  _ = @set_aside(card, order, @shortfall(order))
+  _ = @set_aside(card, order, @booking(order).shortfall())
 }
 
 fn Board.find_order(self, number: Int) -> Order {
@@ -290,7 +286,7 @@ pub fn Board.fill(edit self, number: Int) {
   offers = @offers(order)
   @free_hopeless(order)
   spec start = @cards
-  var needed = @shortfall(order)
+  var needed = @booking(order).shortfall()
   if needed == 0 { return }
   for done, offer in offers {
     invariant identical(self, Board { ..old self, cards: @cards }) and @cards.size == start.size
@@ -411,7 +407,7 @@ fn Board.offer(self, at: Size, order: Order) -> Offer {
   claim any flower in flowers { result.life == flower.life }
 
   card = @cards[at]
-  weakest = @flowers_on(card.id).min_by(flower => flower.life) else panic("a card has no flowers")
+  weakest = shortest_lived(@flowers_on(card.id))
   can_wait = @standing(card.id, order) is :on_course | :leave_within(_)
   Offer { card, at, needs_cooling: not can_wait, life: weakest.life }
 }
@@ -481,7 +477,13 @@ pub fn Board.ship_order(edit self, was: Booking) {
 
   @check_shipment(was)
   order = was.order
-  @cards = @cards.map(card => if card.order == order.number { @shipped(card, order) } else { card })
+  customer = @customer_of(order)
+  @cards = @cards.map(card => if card.order == order.number {
+    @departed(card, shipment(@flowers_on(card.id), customer), in_order: order.number)
+  } else {
+    card
+  })
+
   @orders.retain(other => other.number != order.number)
 }
 
@@ -498,9 +500,4 @@ spec fn is_shipped(after: Card, before: Card, board: Board, order: Order) -> Boo
     and life >= minimum_life(customer)
     and (every flower in flowers { life <= left_on_arrival(flower, customer) })
     and any flower in flowers { life == left_on_arrival(flower, customer) }
-}
-
-fn Board.shipped(self, card: Card, order: Order) -> Card {
-  outcome = shipment(@flowers_on(card.id), @customer_of(order))
-  Card { ..card, order: none, departure: Departure { at: @now, outcome, order: order.number } }
 }

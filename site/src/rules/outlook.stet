@@ -8,7 +8,7 @@ import ./order { Order }
 import ./part { Climate }
 import ./reach {
   Customer, Flower, are_fit_after, is_deadline, left_on_arrival, minimum_life, minutes_to_leave,
-  weakest_on_arrival,
+  shortest_lived, total_stems, weakest_on_arrival,
 }
 import ./standing { Standing, is_true_standing }
 
@@ -75,7 +75,7 @@ fn outlook_for(board: Board, card: Card) -> Outlook {
   claim result.card == card and is_true_outlook(result, board)
 
   flowers = board.flowers_on(card.id)
-  weakest = flowers.min_by(flower => flower.life) else panic("a card has no flowers")
+  weakest = shortest_lived(flowers)
   Outlook {
     card,
     flowers,
@@ -215,7 +215,7 @@ fn minutes_to_wilt(flowers: [Flower]) -> Int? {
 
 pub fn Prospect.is_open(self) -> Bool { @minutes_to_leave is not none }
 
-pub fn Outlook.stems(self) -> Int { @flowers.sum(flower => flower.stems) }
+pub fn Outlook.stems(self) -> Int { total_stems(@flowers) }
 
 // It can reach the customer, and isn't reserved for someone else.
 pub fn Outlook.can_go_to(self, customer_id: Int) -> Bool {

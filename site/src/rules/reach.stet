@@ -29,6 +29,16 @@ pub data Flower {
   climate: Climate,
 }
 
+pub fn total_stems(flowers: [Flower]) -> Int { flowers.sum(flower => flower.stems) }
+
+// The flower that has the least life now.
+pub fn shortest_lived(flowers: [Flower]) -> Flower {
+  require flowers.size > 0
+  claim flowers.has(result) and every flower in flowers { result.life <= flower.life }
+
+  flowers.min_by(flower => flower.life) else panic("there are no flowers")
+}
+
 // A customer's minimum as a Life. Its units are tenths of a day, and each of those is 144,000
 // thousandths of a minute. Claims use this and not `life_of`, so that a slip there can't pass.
 pub spec fn minimum_life(customer: Customer) -> Int { customer.minimum_days.units * 144_000 }

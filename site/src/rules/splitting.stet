@@ -51,7 +51,7 @@ pub fn Board.split(edit self, id: Int, amount: Stems) -> Int {
 
   at = @find_card(id)
   card = copy @cards[at]
-  whole = card.bouquet?.count else @flowers_on(id).sum(flower => flower.stems)
+  whole = reservations.amount_of(card, @lots)
   prove every other in @cards { other.id != id or amount_on(other, @lots) == whole }
   if amount >= whole { fail Refusal.nothing_left }
 

@@ -2,7 +2,7 @@
 import ../rules/card { Bouquet }
 import ../rules/outlook { Outlook, prospect_for }
 import ../rules/part { Stems }
-import ../rules/reach { Flower }
+import ../rules/reach { Flower, shortest_lived }
 import ../shop
 import ../words
 import ./cities { Cities }
@@ -95,7 +95,7 @@ view Ingredient(outlook: Outlook, first: StemsEach?, on.pick: StemsEach?) {
 }
 
 view Preview(flowers: [Flower]) {
-  weakest = flowers.min_by(flower => flower.life) else return
+  weakest = shortest_lived(flowers)
 
   <p class="lasts">
     "It lasts " <b>"{words.days(weakest.life)} days"</b> ", as long as its {weakest.variety.name}."

@@ -50,6 +50,14 @@ test "a card that another tab takes away drops out of the recipe" {
   expect tab.is_disabled("Bunch them")
 }
 
+test "the preview goes when another tab takes all of its cards away at once" {
+  tab = start_bouquet()
+  var board = small_board()
+  for id in [1, 2] { board.discard(id) }
+  store_board(tab, board)
+  expect tab.texts(css(".preview p")) == ["Take stems from at least two cards."]
+}
+
 test "a batch can be split by the bouquet, and taken apart" {
   tab = start_bouquet()
   tab.click("Bunch them")

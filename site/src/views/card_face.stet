@@ -26,7 +26,7 @@ pub view CardFace(outlook: Outlook) {
       <Posy flowers={outlook.flowers}/>
       <div class="names">
         <h3>{words.title(outlook.card, outlook.flowers)}</h3>
-        <p class="amount">{words.amount(outlook.card, outlook.flowers)}</p>
+        <p class="amount">{words.amount(outlook)}</p>
         <p class="codes">{words.lots(outlook.flowers)}</p>
       </div>
       <p class="life"><b class="days">{words.days(@weakest.life)}</b>" days"</p>

@@ -55,7 +55,7 @@ view Heading(outlook: Outlook) {
     <div>
       <h2>{words.title(outlook.card, outlook.flowers)}</h2>
       <p class="summary">
-        "{words.amount(outlook.card, outlook.flowers)} with "
+        "{words.amount(outlook)} with "
         <b>"{words.days(outlook.weakest.life)} days"</b>
         " of vase life left"
       </p>

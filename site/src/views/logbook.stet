@@ -7,6 +7,7 @@ import ../rules/aging { Life }
 import ../rules/board { Board }
 import ../rules/card { Card }
 import ../rules/part { Minute }
+import ../rules/reach { total_stems }
 import ../shop
 import ../words
 
@@ -21,7 +22,7 @@ fn entry_for(board: Board, card: Card) -> Entry? {
     id: card.id,
     at: departure.at,
     name: words.full_name(card, flowers),
-    stems: flowers.sum(flower => flower.stems),
+    stems: total_stems(flowers),
     sent_to: "Discarded",
     life_on_arrival: none,
   }

@@ -82,9 +82,7 @@ view HeldCard(outlook: Outlook) {
     <Posy flowers={outlook.flowers}/>
     <span class="about">
       <b>{@name}</b>
-      <small>
-        "{words.amount(outlook.card, outlook.flowers)} {outlook.card.place.whereabouts}"
-      </small>
+      <small>"{words.amount(outlook)} {outlook.card.place.whereabouts}"</small>
     </span>
     if outlook.reservation is some(kept) { <StandingLine standing={kept.standing}/> }
   </button>
