@@ -1,6 +1,6 @@
 # Flower Freshness Board
 
-A board for a cut-flower exporter. Each of its five places uses up a lot's vase life at its own rate. Every card shows the days that it has left and the customers that it can still reach, and the board says which card to cool first. Orders keep cards for a customer, so that no stem is promised twice.
+This board helps a cut-flower exporter to decide which flowers to cool, and who can still be sent them. Her flowers pass through five places, from intake to the truck, and the warmer a place is, the faster it uses up their vase life. The board shows the days that they have left and the customers that they can still reach. It also keeps flowers for orders, so that no stem is promised twice.
 
 It's a web page with no server, written in Stet. Stet's pages are experimental, and this one has only been tried in Chromium.
 
@@ -9,85 +9,117 @@ It's a web page with no server, written in Stet. Stet's pages are experimental, 
     stet prove          # proves the claims
     stet release        # writes the site to site/dist
 
+## An example
+
+The page opens on a **Practice** board, whose clock stands still until you move it. If you've used it before, press **Start over** and then **Reset it**.
+
+1. The board says "Cool first: Naomi rose #104.2". Those 400 roses are on the dock with 10.2 days left, and their card says "Loses Tokyo in 4 h 42 min".
+2. Press **Cool it**. They move to the cooler, and now say "Loses Tokyo in 1 d 18 h". They still have 10.2 days.
+3. Open **Orders**, and press **Fill** on order 1, which is 1,800 Gold tulips for Milan. It takes 1,500 at intake that are "On course", and 300 on the dock that say "Cool within 20 h 5 min".
+4. Press **Load** on that order, then **Ship**, and then **Ship it**.
+5. Open the **Log**. It counts 1,800 stems shipped and 4,150 on the board. The 1,500 arrive with 7.6 days, and the 300 with 7.5.
+
+To watch the flowers age, press **Let time run**, which passes an hour each second.
+
 ## Using it
 
-The page opens on a **Practice** board. Press **Let time run** to pass an hour each second, and see what the dock does to the tulips. **My board** is a separate one that follows the real clock, even while the page is closed.
+Your real work goes on **My board**, which follows the real clock, even while the page is closed. Its customers, varieties and rates are made up, so first put in your own **Customers** and **Varieties**, and type each place's temperature above it.
 
-- Drag a card to another place, and type each place's temperature above it.
-- Click a card for its chart, its deadlines and its history, or to split or discard it. Once it's in the truck, you can ship it from there.
-- If you forgot to move a card, fill in **Moved at** on its sheet, and then choose the place.
-- Click a customer, above the places, to pick out the cards that can reach them.
-- **Make bouquets** mixes stems from several cards, and shows beforehand where they could go.
-- Take **Orders**, and **Fill**, **Load** and **Ship** each one. A card's sheet can also reserve it or free it.
-- Put in your own **Customers** and **Varieties**. Those that it starts with are made up, and so are their rates.
-- The **Log** lists what has left, and can put a card back.
+Press **Receive a lot** for each delivery, and drag its card along as the flowers move. Click a card to open its *sheet*, where you can see its chart and its deadlines, and move, split, reserve, ship or discard it. **Make bouquets** mixes stems from several cards, and shows beforehand where they could go.
 
 Boards are kept in the browser, so save a backup now and then. Clear the log when it grows to some hundreds of cards, since it slows each change and fills the browser's storage.
 
-## The rules
+The rules use these words:
 
-**Aging.** A variety has four rates, at 0, 10, 20 and 30 °C, each higher than the last. A rate is the days of vase life that one day uses up. Other temperatures, in whole degrees up to 40, follow straight lines through those. Days left are shown rounded down.
+- A *lot* is one delivery, such as #104. A *part* is some of its stems that have been kept together, such as #104.2.
+- A *card* holds one part as loose stems, or two or more that divide evenly among a batch of bouquets. The parts on a card are its *flowers*.
+- A *stay* is the time that a part spends in one place, at one temperature and rate. A move, a new temperature or a new rate starts another, and a split doesn't. A part's *story* is the list of its stays.
+- The *log* holds the cards that have been shipped or discarded.
 
-**A typed temperature** counts on Enter, on leaving the field, or once you've stopped typing for five seconds, from then. An empty field, or an entry that isn't allowed, changes nothing. After those five seconds the page says which temperature still counts, until the field shows that one or a new one counts. Leaving such a field brings back the one that counts, and says why. A new one from another tab replaces what's typed.
+## Rules that must always hold
 
-**A new lot's days** are its variety's until you type in that field, and again if you leave it empty. Choosing a variety keeps whatever you've typed there, even a mistake.
+1. **Life never comes back.** The cooler only slows aging. Only time and a late move change a stem's life or the time that it has spent in each place. Setting the clock back makes nothing younger, and any jump forward costs life. The exceptions are opening a backup and Start over, which replace the whole board.
+2. **No stem is lost.** A lot's parts keep its story and add up to its stems, counting those that are in bouquets or have left. A stem is on some card until that card is cleared from the log.
+3. **No stem is reserved twice,** and an order never holds more than its quantity, or the wrong product.
+4. **Every flower that ships arrives with the customer's minimum,** and an order ships whole or not at all.
+5. **The board never says "Nothing to cool"** while a late order's card can still reach its customer and is somewhere warmer than the cooler.
+6. **A change that's refused changes nothing.**
+7. **Every board and backup that opens today always opens, with the same lives.** One from before there were orders has none. One whose logged cards kept their old rates has them follow their places from when it was saved. One with two customers of the same city and name keeps both.
 
-**Life never comes back.** The cooler only slows aging. A new temperature or rate counts from when it's entered, and a late move can only cost life or leave it as it is. If the device's clock is set back, nothing grows younger, and any jump forward costs life. The exception is opening a backup, which replaces the whole board, and ages it up to now. The page first gives the date and time that the backup was saved, and warns that later moves and shipments are forgotten.
+## The other rules
 
-**Late moves.** With a time in "Moved at", choosing a place on a card's sheet records the move from then. For each flower on the card, the minutes since are taken off its current stay, and spent in the new place, at its present temperature and today's rates. A stay that's left with no time drops out of the story, and a reserved card stays reserved. No other card changes, and each flower's story covers the same total time as before. It's refused, with the first of these reasons that applies, if:
+### Aging
+
+**Rates.** A rate is the days of vase life that one day uses up. A variety has four, at 0, 10, 20 and 30 °C, each higher than the last. Other temperatures, in whole degrees up to 40, follow straight lines through those. Each flower ages at its variety's rate for its card's place, until it has no life left and is *spent*. A new temperature or rate counts from when it's entered, and a removed variety's lots keep its rates.
+
+**A typed temperature** counts from when you press Enter, leave the field or have stopped typing for five seconds. An entry that's empty or isn't allowed changes nothing. After five seconds the page says which temperature still counts, until the field shows that one or a new one counts. Leaving such a field brings back the one that counts, and says why. A new one from another tab replaces what's typed.
+
+**A new lot** starts with the days in its form. Those follow the variety that you choose, unless you've typed something there, even a mistake, and haven't emptied the field since.
+
+**A late move** is one that you forgot to enter. Put its time in "Moved at" on the card's sheet, and choose the place. For each flower on the card, the minutes since then come off its current stay, and are spent in the new place, at its present temperature and today's rates. So its story covers the same total time, and a stay that's left with no time drops out. The move is refused, with the first of these reasons that applies, if:
 
 - the time is later than now;
 - the card is already in that place;
-- it's longer ago than the current stay has lasted, for any flower on the card. That's the last line of its story, so a new temperature or rate starts one, and a split doesn't; or
-- any flower would be left with more life than it has now. That's so when the new place is colder, unless the time is now, or the flowers would still be spent.
+- the time is longer ago than any flower's current stay has lasted; or
+- any flower would gain life. That's so when the new place is colder, unless the time is now or the flowers would still be spent.
 
-The field empties after a move and when the sheet closes, and keeps its time after a refusal. While it's empty, a card moves from now, as it always does by dragging, Cool it and Load. While it's half filled in, choosing a place moves nothing.
-
-**The log.** Put back is for a card that never really left. So a card in the log, shipped or discarded, ages as if it still stood in its last place. It follows each new temperature there and each new rate of its varieties, and its story shows those stays. The log's time and days on arrival stay as written. If a shipment really returns, receive it as a new lot, with its days lowered. A board or a backup from before this rule opens with the lives that it was saved with, and its logged cards follow their places from the moment of that saving.
+"Moved at" empties after a move and when the sheet closes, and keeps its time after a refusal. While it's empty, a card moves from now, and while it's half filled in, nothing moves.
 
 **The practice clock** stops at the last minute of the year 9999, in UTC.
 
-**Splits.** The parts of a lot keep its history, and add up to its stems, counting those that are in bouquets or have left.
+### Cards and customers
 
-**A board that isn't saved.** While the board that's showing isn't saved, as when the browser's storage is full, every screen and a card's sheet have a warning that can't be dismissed. It says that a reload will lose changes, and to save a backup and then clear the log. Changes still show, and a backup of My board has them all. Practice has no backup, so its warning sends you to My board to make room. Saving is tried again at each change, and on My board each minute, and the warning goes once a save has all of those changes. A tab of My board that you aren't using doesn't stand in its way. But if you've changed the board in another tab meanwhile, neither is written over the other, and the warning stays until you reload or open a backup.
+**A card's days** are those of its shortest-lived flower, rounded down.
 
-**Older boards.** Every board and backup that opens today must always open, with the same lives.
+**A card can reach a customer** if every flower on it has at least their minimum after the journey, which has its own length and temperature. So a bouquet is judged by the flower that's shortest-lived on arrival. Time in the truck is waiting, and the journey begins at Ship. A customer's button, above the places, counts and picks out the cards that can reach them and aren't reserved for someone else.
 
-**Damaged boards.** A backup is turned down if its lots and cards don't match, an id is used twice or is out of range, a card that's on the board doesn't age at its place's rate, a lot's variety differs from the listed one, or a part is thousands of years old. So is one in which a stem is reserved twice, a card is reserved in the log or for no order, the log names an order that's still open, or an order holds too much or the wrong product, or asks for a customer or a variety that isn't listed. The same damage makes a board that's kept in the browser unreadable. Until her next change takes its place, Save a backup gives that board just as it's stored, so that it can be mended. Meanwhile the clock shows the present time. An unreadable practice board gives way to the sample.
+**A deadline** is the last minute at which a card can leave for a customer, if it stays where it is. A free card shows its next loss, which is its first deadline, or with no customer left, the end of its life. The chart joins each deadline's dot to a number, and its key gives that number's customer and time. With more than 20 dots, neighbors share a number.
 
-**Changes that come too late.** Saving or removing a customer or a variety is refused if another tab has changed it since it was opened, and a form keeps what was typed. So is saving, cancelling or shipping an order, which has also changed if it holds other cards or another amount, as when another tab fills it, or frees or splits one of its cards. Moving its cards doesn't count. Undo is refused if its card has changed since it left.
+**Splitting and bunching.** A split has to leave something on both cards, and the new one gets its exact share of each part. Bouquets need two or more free cards of loose stems that each have enough, and take just what their form shows. Taking them apart leaves cards of loose stems in the same place.
 
-**Customers.** A card can reach a customer if every flower on it has at least their minimum after the journey, which has its own length and temperature. So a bouquet is judged by the flower that's shortest-lived on arrival. Time in the Truck column is waiting, and the journey begins at Ship. The Customers screen lists all of them at once, however many there are.
-
-**Customers in one city.** While customers share a city, each is shown as "Oslo (Nordlys)". One who has no name, or is alone in a city, goes by the city. A shipment is logged with the name whenever there is one, and renaming or removing the customer doesn't change that. A customer can't be saved with the same city and name as another. Cities and names are compared without regard to capitals, or to spaces at either end. An older board that has such a pair still opens, and saving either of the two is refused until its city or name differs.
-
-**The chart** joins each dot to a number above the plot, and a key below it gives each number's customer and deadline. If there are more than 20 dots, neighbors share a number.
-
-**Cool first** picks the reserved card with the shortest "Cool within", and names its order. A "Leave within" counts as one, if its card is somewhere warmer than the cooler. Without either, it looks at the cards that have life left, are somewhere warmer than the cooler and aren't on course. The most urgent of those is the first to lose a customer, and those that have no customer left come last. Either way, a tie goes to the card that's earlier in the board's order.
+**Customers in one city** are each shown as "Oslo (Nordlys)". One who has no name, or is alone in a city, goes by the city. A customer can't be saved with the same city and name as another. Capitals and outer spaces don't count in either, or in a bouquet's name. The Customers screen lists everyone at once.
 
 ### Orders
 
-Four rules must always hold:
+**An order** has a customer, a quantity up to 1,000,000, a time to leave and one product, which is loose stems of a variety or bouquets of a name. Orders are numbered from 1, and listed by time and then number. A board never reuses a number. From the minute after its time, an order is "Late", and is judged as leaving now. You can change its time, even to one that has passed, and its quantity, but not to less than it holds. Cancelling it asks first.
 
-- No stem is reserved twice, and an order never holds more than its quantity, or the wrong product.
-- An order ships whole or not at all, and every flower in it arrives with the customer's minimum.
-- The board never says "Nothing to cool" while a late order's card can still reach its customer and is somewhere warmer than the cooler.
-- Every board and backup from before there were orders still opens, with none.
+**A reserved card** shows its order, its customer and one of four states, in place of its cities and next loss. From a day up, the times are rounded down to the hour.
 
-**An order** has a customer, a quantity up to 1,000,000, a time to leave and one product. That's loose stems of a variety, or bouquets of a name, whatever its capitals and outer spaces. Orders are numbered from 1, and listed by time and then number. A board never reuses a number, but a backup brings its own numbering with it. From the minute after its time, an order is "Late", and is judged as leaving now. Its time can be changed, even to one that has passed, and so can its quantity, but not to less than it holds. Cancelling it asks first, and frees its cards.
+- "On course" means that it can wait where it is until the order leaves, and still reach the customer.
+- "Cool within 7 h 26 min" means that it can't, but waiting in the cooler would do, if it's moved by that minute.
+- "Leave within 1 h" takes the place of "On course" while the order is late, and gives the card's deadline. A free card's sheet shows it too, beside a late order that could use the card.
+- "Won't make it" means that even the cooler wouldn't do. The card still counts toward the order until it's freed.
 
-**A reserved card** shows its order, its customer and one of four states, in place of its cities and next loss.
+**Cool first** picks the card with the shortest "Cool within", and names its order. A "Leave within" counts as one, if its card is somewhere warmer than the cooler. Without either, it looks at the cards that have life left, are somewhere warmer than the cooler and aren't on course. It picks the first of those to lose a customer, and those with no customer left come last. Here and in Fill, a tie goes to the card that's earlier in the board's order.
 
-- "On course": it can wait where it is until the order leaves, and still reach the customer.
-- "Cool within 7 h 26 min": it can't, but waiting in the cooler would do, if it's moved by that minute. From a day up, this is rounded down to the hour.
-- "Leave within 1 h", in place of "On course" while the order is Late: that's the time to the last minute at which it can reach the customer, if it stays where it is. It's rounded in the same way. A free card's sheet shows it too, beside a late order that could use the card.
-- "Won't make it": it can't reach the customer when the order leaves, even by way of the cooler. It stays reserved, and counts toward the order, until she frees it or presses Fill.
+**Fill** frees the order's cards that won't make it. Then it reserves free cards of the product, first those that can wait where they are and then those that need cooling. In each group the fewest days left go first, unrounded. It splits off just what's needed from the last card, keeps what it finds if that's too little, and moves nothing. A card's sheet can reserve it, with the same split, for any short order whose Fill could use it.
 
-**Fill** frees the order's cards that won't make it. Then it reserves free cards of the product, first those that can wait where they are and then those that need cooling. In each group the fewest days left go first, unrounded, and a tie goes to the card that's earlier in the board's order. It splits off just what's needed from the last card, keeps what it finds if that's too little, and moves nothing. A card's sheet can free it, or reserve it for any short order whose Fill could use it, with the same split.
+**A card stays reserved** until you free it on its sheet, Fill frees it, it's discarded, or its order is cancelled or shipped. Both halves of a split stay reserved. Bunching it, taking it apart or shipping it alone is refused, naming the order. So is removing a customer or a variety that an order asks for.
 
-**Reserved cards** move and age as usual, and both halves of a split stay reserved. Bunching one, taking it apart or shipping it alone is refused, naming the order. So is removing a customer or a variety that an order asks for. Discarding frees a card, and whatever comes back from the log is free. A customer's button doesn't count or pick out cards that are reserved for someone else.
+**Load and Ship.** Load moves all of an order's cards to the truck. Ship, early or late, is refused with the reason unless the order is full, and every card is in the truck and can reach the customer now. Otherwise it asks, since there's no Undo, and checks again after the answer. Then it logs each card, as "Oslo, order 1", and removes the order. A free card ships from its sheet, once it's in the truck, to a customer that it can reach.
 
-**Load** moves all of an order's cards to the truck. **Ship,** early or late, is refused with the reason unless the order is full, and every card is in the truck and can reach the customer now. Otherwise it asks, since there's no Undo, and checks again after the answer. It logs each card with the order's number, as "Oslo, order 1", and removes the order.
+### The log
+
+**An entry** has the time that the card left. A shipment's also has the days on arrival, and the customer's city and any name. Those stay as written, whatever becomes of the customer.
+
+**Put back** is for a card that never really left, and returns it free. So a card in the log ages as if it still stood in its last place, through each new temperature and rate, and its story shows those stays. If a shipment really returns, receive it as a new lot, with its days lowered.
+
+**Clear the log** drops its cards, and the lots that have nothing on the board.
+
+### Saving
+
+**Opening a backup** replaces My board, and ages it up to now. The page asks first, gives the date and time that the backup was saved, and warns that later moves and shipments are forgotten.
+
+**While the board that's showing isn't saved,** as when the browser's storage is full, every screen and a card's sheet have a warning that can't be dismissed. It says that a reload will lose changes, and to save a backup, which has them all, and then clear the log. Practice has no backup, so its warning sends you to My board to make room. Saving is tried again at each change, and on My board each minute, and the warning goes once a save has all of the changes. A tab of My board that you aren't using doesn't stand in its way. But if you've changed the board in another tab meanwhile, neither is written over the other, and the warning stays until you reload or open a backup.
+
+**A damaged board** is turned down as a backup, and is unreadable if it's in the browser. Until your next change takes its place, Save a backup gives an unreadable My board just as it's stored, so that it can be mended, and the clock shows the present time. An unreadable practice board gives way to the sample. A board is damaged if:
+
+- its lots and cards don't match, or an id is used twice or is out of range;
+- a card on the board doesn't age at its place's rate, a lot's variety differs from the listed one, or a part is thousands of years old;
+- a stem is reserved twice, a card is reserved in the log or for no order, or the log names an order that's still open; or
+- an order holds too much or the wrong product, or asks for a customer or a variety that isn't listed.
+
+**A change that comes too late** is refused, and a form keeps what was typed. That goes for saving or removing a customer or a variety, and for saving, cancelling or shipping an order, if another tab has changed it since you opened it. An order has also changed if it holds other cards or another amount, but not if its cards have only moved. Undo is refused if its card has changed since it left.
 
 ## Limits
 
@@ -116,109 +148,33 @@ The owner has chosen to live with these.
 - **Boards are in the browser's plain storage.** By Stet's guide, a browser that's killed can lose a minute of changes, and one of two saves within a few milliseconds can be lost. Each open tab of My board saves once a minute.
 - **Stems are typed without thousands separators,** as 1200.
 
-## What's proved
+## What's proved, and what's only tested
 
-These hold for every board and every input, unless the code stops with an error (a panic). It isn't proved never to do that. The rules are in site/src/rules, the claims on a whole board are at the top of board.stet, and those on orders are in ordering.stet.
+A proof covers every board and every input, unless the code stops with an error, which it isn't proved never to do. The proofs are about changes to a board, so they leave out opening a backup and Start over. **It isn't proved that a change gets saved, or that the page draws the right thing.**
 
-They're about changes to a board, so they leave out opening a backup and Start over, which replace it. **It isn't proved that a change gets saved.** That the page warns when one isn't is only tested.
+| Subject | This is proved | This is only tested |
+|-|-|-|
+| Aging | Rule 1 holds, and a colder place is always slower. A new lot starts with its days. Each flower, on the board or in the log, loses exactly the clock's minutes at its rate. The practice clock's sum stops at 9999. | The rates between the four that are entered, and above 30 °C, are right. Typed temperatures and days count when they should. |
+| Late moves | One is accepted exactly when the rules say, and changes just the stays that they say. That no flower gains life is checked on every late move, and the check misses none. | A refusal gives the right reason. "Moved at" is read in your time zone, and empties when it should. |
+| Stems | Rules 2 and 6 hold, and no id is used twice. Splits and bouquets are accepted exactly when the rules say. They take just their share, and like taking apart, touch no other card's stems. | A split leaves the right number of bouquets behind, and a new card goes in the right place in the board's order. |
+| A card's figures | Its days, days on arrival, deadlines, next loss and state are right, and come from all of its own flowers. A customer's button picks out the right cards. | The rounding, the totals, the chart, the cost of each stay and the "Late" mark are right. |
+| Cool first | It picks a card whenever rule 5 needs one. It picks the most urgent of those that it looks at, and never one that's on course. The cooler would slow the aging of any card in a warmer place. | It looks at every card that it should, and the page shows its pick. |
+| Orders | Rules 3 and 4 hold. Numbering, listing, saving, cancelling, Load and Ship follow the rules, and a card leaves its order only as they say. Reserve takes no more than is lacking. Fill takes the best of the free cards that it finds, moves none, and leaves an order short only if it took them all. | **Fill and Reserve tell rightly which cards won't make it, and Fill frees only its own order's.** A refusal gives the right reason and order, and a card that's split off stays in its place. |
+| The log | Shipping, discarding, Put back, Undo and clearing do just what the rules say, and no other change touches an entry. | The Log screen lists and adds up the entries rightly. |
+| Customers and varieties | Saving or removing one is accepted exactly when the rules say, and keeps the others. No change makes two customers alike, and the shared cities are found rightly. | Capitals and outer spaces don't count in names. Labels are worded rightly everywhere, and all the customers are listed in order. |
+| Reading a board | It opens with the lives, the time in each place and the log that it was saved with. Each board is checked for damage as it's read. A board that passes meets a board's claims, and the check of those claims passes every board that the page can make. | Rule 7 holds, for boards that older releases saved. The limits on ids, ages and the log's order numbers are enough, and the page reads every board through the check. |
+| The page | Opening a backup and shipping an order happen only after a yes. This rests on Stet's experimental model of pages. | It gives the rules the right card, figures and time. The clocks, saving, its warning, backups and two tabs at once all work, and each screen fits a phone. |
 
-A *part* is some stems of one lot that have been kept together. A *stay* is one line of their story.
+The page tests compare what's drawn with answers that were worked out by hand, and one of them runs the example above. Generated runs of changes also compare the board with a slow, plain model. After each step, the two must agree on any refusal, and on every order, card, state, stem, life and stay.
 
-**Aging**
+## Where things are in the code
 
-- A colder temperature always ages a variety more slowly.
-- Every flower on the board ages at its variety's rate for its card's place. That's still so after a move, a new temperature, a new rate or Put back.
-- So does every flower in the log, for its card's last place. Shipping, discarding and Put back change no flower, so time in the log costs just what it would on the board.
-- A lot's rates are those that Varieties lists, unless its variety has been removed.
-- A new lot starts with the days that were entered.
-- When a board's clock goes forward, each flower loses exactly those minutes at its rate, down to no life, and only its current stay grows. Setting the clock back changes no flower.
-- Only time and a late move change a stem's life, or where it has spent its time. Splitting, bunching and taking apart don't, and nor does any other change.
-- A saved board is read with the lives, the time spent in each place and the log entries that it was saved with.
-- Adding minutes to the practice clock gives the later time, or else the last minute of 9999.
+It's all in site/src, and each file's tests are beside it.
 
-**Late moves**
-
-- One is accepted exactly when the card is on the board and in another place, the time isn't later than now, each flower's current stay reaches back that far, and no flower would gain life.
-- Each flower on the card then has a new stay from that time, at the place's present temperature and its variety's rate. The stay before is that much shorter, and is dropped if that leaves it no time. Earlier stays are as they were.
-- The card keeps its stems and any reservation, no other card or flower changes, and each flower's story covers the same total time as before.
-- No flower gains life. That's checked on every late move, and it's proved that the check misses none.
-
-**Stems and cards**
-
-- A lot's parts always add up to its stems.
-- A stem stays on some card until that card is cleared from the log. Clearing drops just the cards that have left, and the lots that have nothing on the board. A lot that stays still counts its cleared stems.
-- A card of loose stems has one part. A card of bouquets has at least two, which divide evenly among its bouquets.
-- No two cards, lots, customers or varieties share an id.
-- A card on the board can be split exactly when that leaves something on both halves. The new card gets its exact share of each lot, with its history.
-- Bouquets can be made exactly when two or more cards of loose stems are chosen, and each is on the board, is free and has enough. Each gives just what the recipe asks, and only to the new card.
-- Taking a card apart leaves cards of loose stems in its place.
-- Splitting, bunching and taking apart touch no other card's stems.
-- A change that's refused leaves the board as it was.
-
-**What a card shows**
-
-- Every card on the board gets its figures from all of its own flowers, and from no others.
-- Its days left are its shortest-lived flower's. For each customer, its days on arrival are those of the flower that's shortest-lived by then.
-- It can reach a customer exactly when every flower meets the minimum after the journey, and its deadline is the last minute at which that's so.
-- Its next loss is the customer whose deadline comes first, or with none left, the end of its life. The time until that loss is right, both where it is and in the cooler.
-- A reserved card shows its own order, and is "On course", "Cool within", "Leave within" or "Won't make it" just as the rules above say. Each "within" is the last minute that would do. A late order's card is never "On course", and a card that can't reach its customer even now is always "Won't make it".
-- Cool first always picks some card while a late order's card can still reach its customer and is somewhere warmer than the cooler. That the page then doesn't say "Nothing to cool" is tested.
-- Cool first picks the card with the shortest "Cool within", or "Leave within" somewhere warmer than the cooler. Without either, it picks the most urgent of the cards that it looks at. A tie goes to the earlier card, and it never picks one that's on course. That it looks at every card that it should is only tested.
-- A card that's somewhere warmer than the cooler would age more slowly in the cooler.
-- A customer's button picks out a card exactly when it can reach them and isn't reserved for someone else.
-
-**Orders**
-
-- An order holds no more than its quantity, and only cards of its product that are on the board. Its customer and its variety stay listed.
-- No stem is reserved twice, since a stem is on one card, and a card has at most one order.
-- Each new order gets the next number, and no change sets the numbering back. Orders are listed by time, and then number.
-- You can save an order exactly when it hasn't changed since you opened it, and the quantity isn't less than it holds. You can cancel one exactly when it hasn't changed, and that frees just its cards.
-- A card only leaves its order by Free, Fill, Discard, Cancel or Ship. Both halves of a split are reserved as the whole was, and the order holds as much as before.
-- Fill takes only free cards of the product. Of those that it finds would make it, it takes the best first, and leaves the order short only if it has taken them all. It moves no card.
-- You can reserve a card exactly when the order is short and Fill could use it. The order gains the whole card, or just what it lacked, and no other card changes.
-- Fill and Reserve should take no card that won't make it, and Fill should free just its own order's cards that won't. **Finding those cards is only tested.**
-- Load moves just the order's cards to the truck.
-- An order can ship exactly when it hasn't changed since you pressed Ship, is full, and each of its cards is in the truck with every flower able to reach the customer now. Then all of its cards leave and no others, each is logged with the order's number and its days on arrival, and the order is removed. Otherwise nothing changes.
-
-**The log**
-
-- You can ship a single card exactly when it's free, is in the truck and can reach the customer.
-- Shipping or discarding takes just that card off the board. The log has the time, and for a shipment, the customer and the days of the flower that's shortest-lived on arrival.
-- Put back returns just that card. Undo does so exactly when the card is still as it left.
-- Only shipping, discarding, Put back, Undo and clearing the log change which cards are in the log, or their entries.
-
-**Customers and varieties**
-
-- You can add or save one exactly when it's new or hasn't changed since you opened it. A customer must also differ from every other in city or name.
-- You can remove one exactly when it hasn't changed, and no order asks for it.
-- Saving or removing one keeps all the others, and nothing else changes either list.
-- If no two customers have the same city and name, no change makes it so.
-- A city counts as shared exactly when two or more customers are in it.
-
-**Questions**
-
-- Opening a backup replaces your board, and Ship sends an order, only after you've said yes. This rests on Stet's experimental model of pages.
-
-## What's checked as it runs
-
-Each board that's read from the browser or a backup is checked for the damage that's described above. It's proved that any board which passes meets a board's claims, and that the check of those claims passes every board that the page can make. The limits on ids and ages, and on the order numbers in the log, are only tested, by setting each number of a saved board to its extremes. That the page reads every board through this check is only tested too.
-
-## What's only tested
-
-- The rates between the four that are entered, and above 30 °C.
-- That capitals and outer spaces don't count in a city or a name, how a customer's label is worded, and that the page shows it everywhere and fits it on a phone.
-- When a typed temperature counts, and when the page says which one still does. Drawn runs of typing check both.
-- That the Customers screen lists every customer, under each sort and on a phone.
-- That choosing a variety keeps the days that you've typed for a new lot.
-- Which reason a refused late move gives, that "Moved at" is read in your time zone, when it empties, and that Enter or a half-filled time moves nothing.
-- The number of bouquets that a split leaves behind, where a new card goes in the board's order, and the order of customers.
-- That capitals and outer spaces don't count in a bouquet's name, when an order is marked "Late", which reason and which order a refusal gives, and that the card which Fill or Reserve splits off stays in its place.
-- That the page passes the rules the right card, figures and time, and otherwise replaces a board only on Start over. That includes the clocks, a backup's date, saving, two tabs at once, and that bouquets take just what their form shows.
-- That the warning shows just while a board isn't saved, for each way of writing either board, that a backup then has what's showing, and that a second tab neither blocks that save nor loses its own changes. One test fills Chromium's storage with a real log.
-- That a board reads back from its JSON, including one with orders, one that the first release saved, one whose log kept its old rates, and one with the same customer twice.
-- What the page draws, including its rounding, totals and chart, the cost of each stay, the order form's times, and how all of it fits a phone. Page tests compare those with answers that were worked out by hand.
-
-Generated sequences also compare the board with a plain model (sequences.tests and model.tests). They receive, move, move late, reorder, split, bunch, take apart, ship, discard, put back, clear the log, change temperatures and rates, and set the clock both ways. They also take, change, cancel, fill, load and ship orders, and reserve and free cards. After each step, the two must agree on any refusal, and on every order, card, state, stem, life and stay.
+- **rules/** has the rules and their claims, and nothing of the page. Start at board.stet, which has the claims on a whole board. Its parts, such as moving.stet and ordering.stet, make each kind of change, and saved.stet reads a board and checks it for damage. outlook.stet works out what a card shows, and Cool first.
+- **shop.stet** says which board is showing, and passes on the changes to it. own_board.stet and practice.stet each save one board and move its clock.
+- **app.stet** is the page's frame, **views/** has its screens and their pieces, and words.stet writes their figures.
+- **page_helpers.tests** and **rules/helpers.tests** have what the tests share. The slow model is rules/model.tests, which rules/sequences.tests runs. Keep it, and each `spec fn`, apart from the code that it checks.
 
 ## Stet's parts
 

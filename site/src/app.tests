@@ -1,10 +1,41 @@
 import test_tabs { css, open_tab, wait }
-import ./page_helpers { days, expect_to_fit, losses, open_with, titles_in }
+import ./page_helpers {
+  advice, click_all, days, expect_to_fit, held, logged, losses, open_with, titles_in,
+}
 import ./rules/helpers { small_board }
 
 with test_tabs
 
 test "a first visit shows the practice board" { expect open_tab("/").count(css(".lot")) == 11 }
+
+test "README.md's example runs as it's written" {
+  set_time_limit(120s)
+  tab = open_tab("/")
+  if each(false, true) {
+    wait(90m)
+    click_all(tab, ["+1 hour", "Cool it", "Start over", "Reset it"])
+    wait(1s)
+  }
+
+  roses = ".lot:has([aria-label='Open Naomi rose #104.2']) :is(.amount, .days, .loss)"
+  expect advice(tab)[0] == "Cool first: Naomi rose #104.2"
+  expect tab.texts(css("#place-dock {roses}")) == ["400 stems", "10.2", "Loses Tokyo in 4 h 42 min"]
+  tab.click("Cool it")
+  expect tab.texts(css("#place-cooler {roses}")) == ["400 stems", "10.2", "Loses Tokyo in 1 d 18 h"]
+
+  click_all(tab, ["Orders", "Fill order 1"])
+  expect tab.texts(css("#order-1 :is(h2, .goods)"))
+    == ["Order 1 for Milan", "1,800 stems of Gold tulip"]
+  expect held(tab, 1) == [
+    "Gold tulip #106.1, 1,500 stems at intake, On course",
+    "Gold tulip #106.3, 300 stems on the dock, Cool within 20 h 5 min",
+  ]
+
+  click_all(tab, ["Load order 1", "Ship order 1", "Ship it"])
+  expect logged(tab)
+    == ["Milan (Fiori Bellini), order 1; 1500; 7.6", "Milan (Fiori Bellini), order 1; 300; 7.5"]
+  expect tab.texts(css(".stats dd")) == ["4,150", "1,800", "0"]
+}
 
 test "a card shows its life, the cities that it can reach and the next that it loses" {
   var board = small_board()
