@@ -1,6 +1,6 @@
-// Which of the two boards is showing, and what the views draw from it. What she does to that
-// board goes through `change`. Each board's own file, practice.stet or own_board.stet, saves it,
-// moves its clock, and replaces it for Start over or a backup.
+// Which of the two boards is showing, and what the views draw from it. Her changes to its cards,
+// orders and settings go through `change`. The clocks, Start over and a backup don't, since each
+// belongs to one board. They're in practice.stet and own_board.stet, which do all of the saving.
 import json { Json }
 import storage
 import widgets/toasts
